@@ -1,0 +1,26 @@
+// Slow and obvious versions for the tests to compare with. They spell bits as the digits 0 and 1,
+// and call nothing of the program's.
+
+pub type SmallBlock = List<u8> where 1 <= it.size <= 24
+
+pub fn digits(block: [u8]) -> Text { block.map(byte => u64(byte).to_radix(2, 8)).join("") }
+
+pub fn rotated(circle: Str, by: Int) -> Text { "{circle[by..]}{circle[..by]}" }
+
+// Returns the digits of the shortest pattern that repeats to make the block.
+pub fn circle_of(block: [u8]) -> Text {
+  all = digits(block)
+  var size = 1
+  while all[..size].repeat(all.size / size) != all { size += 1 }
+  all[..size]
+}
+
+// Returns the block that's a pattern of digits, 8 times over.
+pub fn repeating(pattern: Str) -> List<u8> {
+  pattern.repeat(8).bytes.chunks(8).map(byte => u8(byte.parse_digits(2) else panic("not binary")))
+}
+
+// Returns every pattern that has from 1 to `longest` digits.
+pub fn patterns_up_to(longest: Int) -> List<Text> {
+  List.filled_by((2 << longest) - 2, i => Text(u64(i + 2).to_radix(2)[1..]))
+}
