@@ -24,3 +24,7 @@ pub fn repeating(pattern: Str) -> List<u8> {
 pub fn patterns_up_to(longest: Int) -> List<Text> {
   List.filled_by((2 << longest) - 2, i => Text(u64(i + 2).to_radix(2)[1..]))
 }
+
+pub fn sorted_rotations(circle: Str) -> List<Text> {
+  List.filled_by(circle.size, by => rotated(circle, by)).sorted()
+}
