@@ -28,3 +28,36 @@ pub fn patterns_up_to(longest: Int) -> List<Text> {
 pub fn sorted_rotations(circle: Str) -> List<Text> {
   List.filled_by(circle.size, by => rotated(circle, by)).sorted()
 }
+
+// Counts a pattern on a circle. The pattern may be longer than the circle.
+pub fn occurrences(circle: Str, pattern: Str) -> Int {
+  unrolled = circle.repeat(2 + pattern.size / circle.size)
+  var count = 0
+  for at in 0..circle.size { count += Int(unrolled[at..].starts_with(pattern)) }
+  count
+}
+
+pub data Written { length: Int, low: Int, high: Int, count: Int }
+
+// Goes through every pattern w that occurs twice or more, and tries every value for the count of
+// 0w0. Returns the counts that had more than one possible value.
+pub fn written_counts(circle: Str) -> List<Written> {
+  var written = List<Written>(), patterns: List<Text> = [""]
+  while not patterns.is_empty() {
+    for w in patterns {
+      zero_w = occurrences(circle, "0{w}")
+      w_zero = occurrences(circle, "{w}0")
+      w_one = occurrences(circle, "{w}1")
+      possible = List.filled_by(zero_w + 1, n => n).filter(n => n <= w_zero and zero_w - n <= w_one)
+      if possible is [low, .., high] {
+        written.push(Written { length: w.size + 2, low, high, count: occurrences(circle, "0{w}0") })
+      }
+    }
+
+    var longer = List<Text>()
+    for w in patterns { longer.extend(["{w}0", "{w}1"]) }
+    patterns = longer.filter(w => occurrences(circle, w) > 1)
+  }
+
+  written
+}
