@@ -1,0 +1,73 @@
+type SmallSize = Int where 1 <= it <= 40
+
+fn take_bytes(input: [u8], edit at: Size, size: Size) -> List<u8> {
+  bytes = copy input[at..].first_items(size)
+  at += bytes.size
+  bytes
+}
+
+fn packed(input: [u8], block_size: BlockSize) -> List<u8> {
+  var output = List<u8>(), at: Size = 0
+  compress(block_size, size => take_bytes(input, edit at, size), bytes => output.extend(bytes))
+  output
+}
+
+fn unpack_into(edit output: List<u8>, file: [u8]) {
+  var at: Size = 0
+  decompress(size => take_bytes(file, edit at, size), bytes => output.extend(bytes))
+}
+
+fn unpacked(file: [u8]) -> List<u8> {
+  var output = List<u8>()
+  unpack_into(edit output, file)
+  output
+}
+
+// Three blocks, of which the second is one repeated pattern.
+const sample = "abracadaxyxyxyxybra"
+
+test "a file comes back, however it's cut into blocks" (input: List<u8>, block_size: SmallSize) {
+  expect unpacked(packed(input, block_size)) == input
+}
+
+test "an empty file has no blocks" {
+  expect packed([], 8) == concat(["CSE1", [u8(0); 12]])
+  expect unpacked(packed([], 8)) == []
+}
+
+test "a file comes back across the end of a batch" {
+  input = List.filled_by(batch_blocks + each(-1, 0, 1), i => u8.wrap(i))
+  expect unpacked(packed(input, 1)) == input
+}
+
+test "a file that's cut short or runs on is refused" {
+  file = packed(sample, 8)
+  for size in 0..4 { expect unpacked(file[..size]) fails :not_compressed }
+  for size in 4..file.size { expect unpacked(file[..size]) fails :cut_short }
+  expect unpacked(file + [0]) fails :trailing_bytes
+}
+
+test "a file with any byte changed is refused, and only true blocks are written" {
+  file = packed(sample, 8)
+  flip = each(u8(0x01), u8(0x10), u8(0x80))
+  for at in 0..file.size {
+    var damaged = copy file, output = List<u8>()
+    damaged[at] ^= flip
+    expect unpack_into(edit output, damaged) fails _
+    expect sample.bytes.starts_with(output)
+  }
+}
+
+test "a lost or moved frame is noticed" {
+  file = packed("aaaabbbb", 4)
+  second = 4 + header_size + Int(file.load_le32(8))
+  end = file.size - header_size
+  expect unpacked(concat([file[..second], file[end..]])) fails :bad_end
+  expect unpacked(concat([file[..4], file[second..]])) fails :bad_block(1)
+  expect unpacked(concat([
+    file[..4],
+    file[second..end],
+    file[4..second],
+    file[end..],
+  ])) fails :bad_block(1)
+}
