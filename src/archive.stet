@@ -60,6 +60,9 @@ pub fn compress<E>(
   write(header(0, 0, checksum))
 }
 
+// Returns how many bytes a file has besides its blocks' streams.
+pub fn framing_size(blocks: Size) -> Size { magic.size + (blocks + 1) * header_size }
+
 // Cuts the input into blocks, and passes them on a batch at a time.
 pub fn for_each_batch<E>(
   block_size: BlockSize,

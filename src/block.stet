@@ -15,21 +15,40 @@ import ./transform { Sorted }
 // The stream isn't one that `encode` writes for a block of that size.
 pub data Invalid {}
 
+// A part of the stream. For a length, it says how many patterns were visited to find the counts of
+// that length, and how many of those counts were written.
+pub type Part = period | length(length: Size, visited: Size, written: Size) | rotation
+
 pub fn encode(block: [u8]) -> List<u8> {
+  encode_watched(block, (_, _) => {})
+}
+
+// Calls `watch` after each part has been written.
+pub fn encode_watched(block: [u8], watch: fn(Part, Encoder)) -> List<u8> {
   Sorted { column, origin } = transform.sort(Circle.of(block))
   var encoder = Encoder.new(), predictor = Predictor.new()
   sizes = possible_sizes(block.size)
   size_index = sizes.find(column.size) else panic("a period divides the block's size")
   _ = uniform(edit encoder, indexes(sizes.size), size_index)
-  _ = uniform(edit encoder, possible_zeros(column.size), column.zeros)
-  enumerate.send(
-    column,
-    (choice, count) => {
+  watch(:period, encoder)
+
+  zeros = possible_zeros(column.size)
+  _ = uniform(edit encoder, zeros, column.zeros)
+  watch(:length(1, 0, Int(zeros.low < zeros.high)), encoder)
+
+  var sender = enumerate.Sender.new(column)
+  while not sender.is_done() {
+    var written = 0
+    visited = sender.send_length((choice, count) => {
       _ = model.code_count(edit encoder, edit predictor, choice, count)
-    },
-    (_, _) => {},
-  )
+      written += 1
+    })
+
+    watch(:length(sender.length, visited, written), encoder)
+  }
+
   _ = uniform(edit encoder, indexes(column.size), origin)
+  watch(:rotation, encoder)
   encoder.finish()
 }
 

@@ -27,23 +27,35 @@ data Longer { after_zero: List<Fork> = [], after_one: List<Fork> = [] }
 // How many forks ahead to ask for the part of the column that will be needed.
 const lookahead = 12
 
-// Calls `write` with each count that the decoder can't work out. After each length, calls
-// `end_length` with the number of forks that were visited for it.
-pub fn send(column: Column, write: fn(Choice, Count), end_length: fn(Size, Size)) {
-  var forks = first_forks(column), longer = Longer {}, length = 2
-  while not forks.is_empty() {
-    for at, fork in forks {
-      if at + lookahead < forks.size { column.prefetch(forks[at + lookahead].split) }
-      (above, margins) = look_up(column, fork)
-      count = column.zeros_above(fork.split) - above
-      if Choice.of(margins, length) is some(choice) { write(choice, count) }
-      longer.add(fork, column.zeros, above, margins, count)
-    }
+// Goes through a column's counts a length at a time. `length` is the one that it sent last.
+pub type Sender {
+  column: read Column,
+  forks: List<Fork>,
+  longer: Longer,
+  pub readonly length: Size,
+}
 
-    end_length(length, forks.size)
-    longer.move_to(edit forks)
-    length += 1
+pub fn Sender.new(column: Column) -> Sender {
+  Sender { column, forks: first_forks(column), longer: Longer {}, length: 1 }
+}
+
+pub fn Sender.is_done(self) -> Bool { @forks.is_empty() }
+
+// Calls `write` with each count of the next length that the decoder can't work out. Returns how
+// many forks it visited.
+pub fn Sender.send_length(edit self, write: fn(Choice, Count)) -> Size {
+  @length += 1
+  for at, fork in @forks {
+    if at + lookahead < @forks.size { @column.prefetch(@forks[at + lookahead].split) }
+    (above, margins) = look_up(@column, fork)
+    count = @column.zeros_above(fork.split) - above
+    if Choice.of(margins, @length) is some(choice) { write(choice, count) }
+    @longer.add(fork, @column.zeros, above, margins, count)
   }
+
+  visited = @forks.size
+  @longer.move_to(edit @forks)
+  visited
 }
 
 // Rebuilds a column from the counts that `read` gives, which must lie within their bounds. Returns

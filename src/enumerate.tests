@@ -10,12 +10,11 @@ fn describe(choice: Choice, count: Count) -> Written {
 // Returns the counts that are sent for a block, after checking that they bring it back.
 fn sent_counts(block: [u8]) -> List<Written> {
   sorted = transform.sort(Circle.of(block))
-  var sent = List<Written>(), visited = 0
-  send(
-    sorted.column,
-    (choice, count) => sent.push(describe(choice, count)),
-    (_, forks) => { visited += forks },
-  )
+  var sender = Sender.new(sorted.column), sent = List<Written>(), visited = 0
+  while not sender.is_done() {
+    visited += sender.send_length((choice, count) => sent.push(describe(choice, count)))
+  }
+
   expect visited == sorted.column.size - 1
 
   // The decoder has to ask for the same counts, with the same bounds.

@@ -4,11 +4,13 @@ import io
 import settings
 import ./archive
 import ./circle { BlockSize }
+import ./report
 
 // Compresses data by counting its bit patterns. With no FILE, it reads standard input.
 type Command =
-  | compress(file: cli.FileOrDash?, Compress)      // compress a file
+  | compress(file: cli.FileOrDash?, Compress)  // compress a file
   | decompress(file: cli.FileOrDash?, Decompress)  // restore a compressed file
+  | report(file: cli.FileOrDash?, Report)  // show the bits that compressing spends at each length
 
 data Compress {
   output: cli.FileOrDash?,                  // write to this file instead of standard output
@@ -19,6 +21,11 @@ data Decompress {
   output: cli.FileOrDash?,  // write to this file instead of standard output
 }
 
+data Report {
+  block_size: BlockOption = default_block,  // bytes in a block, from 1 to 128M
+  group_after: report.Length?,              // add up longer lengths, in ranges that double
+}
+
 Command is cli.Cli
 
 Compress is cli.Cli {
@@ -26,6 +33,10 @@ Compress is cli.Cli {
 }
 
 Decompress is cli.Cli { output as "-o --output FILE" }
+
+Report is cli.Cli {
+  block_size as "-b --block-size SIZE", group_after as "-g --group-after LENGTH"
+}
 
 data BlockOption { bytes: BlockSize }
 
@@ -79,6 +90,11 @@ fn run(command: Command) {
       io.save_or_print(options.output?.path(), write => {
         archive.decompress(size => read_up_to(edit input, size), write)
       })
+    }
+    :report(file, options) => {
+      var input = io.reader_or_stdin(file?.path())
+      costs = report.measure(options.block_size.bytes, size => read_up_to(edit input, size))
+      io.with_stdout(write => costs.print(options.group_after, write))
     }
   }
 }

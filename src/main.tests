@@ -37,6 +37,25 @@ test "standard input and output are the defaults" with scenarios {
   })
 }
 
+test "a report" with scenarios {
+  with_tool(() => {
+    expect run_command("report -g 1", input: "UU").stdout == """
+      length                visited     written           bits
+      1                           0           0           0.00
+      2                           1           1           1.00
+      period                                              2.32
+      rotation                                            1.00
+      framing                                           251.68
+      total                       1           1         256.00
+
+      2 bytes in 1 block became 32 bytes, or 128.000 bits a byte.
+
+      """
+    expect run_command("report").stdout.ends_with("0 bytes in 0 blocks became 16 bytes.\n")
+    expect run_command("report poem").stdout.contains("became {compressed_poem().size} bytes")
+  })
+}
+
 test "damaged input exits with 1, and leaves the output file alone" with scenarios {
   with_tool(() => {
     expect run_command("decompress poem") == failure(1, "the input wasn't compressed by cse")
