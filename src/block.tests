@@ -41,7 +41,7 @@ test "a repeated pattern comes back if it's cut short, or has one bit changed" {
 test "a second copy of some data costs little, and noise hardly grows" {
   once = noise(4000)
   expect round_trip(once) < 4000 * 105 / 100
-  expect round_trip(once + [0] + once) < 4000 * 135 / 100
+  expect round_trip(once + [0] + once) < 4000 * 125 / 100
 }
 
 test "a stream that's cut short or runs on is refused" {

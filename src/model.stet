@@ -8,11 +8,6 @@ import ./counts { Bounds, Count, Margins }
 import ./enumerate { Choice }
 import ./predictor { Predictor, Situation }
 
-const is_never = 0
-const is_always = 1
-const is_below_chance = 2
-const is_farther = 3  // This has a question of its own for each doubling of the distance.
-
 // Writes or reads the count of a choice, and returns it. A decoder ignores `count`.
 pub inline fn code_count<C: Coder>(
   edit coder: C,
@@ -25,20 +20,21 @@ pub inline fn code_count<C: Coder>(
 
   Margins { total, zero_before, zero_after } = choice.margins
   Bounds { low, high } = choice.margins.bounds()
+  rare_before = min(zero_before, total - zero_before)
+  rare_after = min(zero_after, total - zero_after)
   situation = Situation {
     total,
-    rare_before: min(zero_before, total - zero_before),
-    rare_after: min(zero_after, total - zero_after),
-    length: choice.length,
+    fewer: min(rare_before, rare_after),
+    more: max(rare_before, rare_after),
   }
 
-  predictor.enter(situation)
+  // If both rare bits are the same, they meet more often as the count of 0w0 rises.
   rises = (2 * zero_before <= total) == (2 * zero_after <= total)
   meetings = if rises { count - low } else { high - count }
   most = high - low
-  coded = if predictor.ask(edit coder, is_never, meetings == 0) {
+  coded = if predictor.ask(edit coder, situation, :is_never, meetings == 0) {
     0
-  } else if most == 1 or predictor.ask(edit coder, is_always, meetings == most) {
+  } else if most == 1 or predictor.ask(edit coder, situation, :is_always, meetings == most) {
     most
   } else {
     code_between(edit coder, edit predictor, situation, most, meetings)
@@ -58,12 +54,15 @@ fn code_between<C: Coder>(
   require most >= 2
   claim 0 < result < most
 
-  by_chance = (situation.rare_before * situation.rare_after).ceil_div(situation.total)
+  by_chance = (situation.fewer * situation.more).ceil_div(situation.total)
   center = by_chance.clamp(1, most - 1)
-  if center > 1 and predictor.ask(edit coder, is_below_chance, meetings < center) {
-    center - 1 - code_distance(edit coder, edit predictor, center - 2, center - 1 - meetings)
+  if center > 1 and predictor.ask(edit coder, situation, :is_below_chance, meetings < center) {
+    center
+      - 1
+      - code_distance(edit coder, edit predictor, situation, center - 2, center - 1 - meetings)
   } else {
-    center + code_distance(edit coder, edit predictor, most - 1 - center, meetings - center)
+    center
+      + code_distance(edit coder, edit predictor, situation, most - 1 - center, meetings - center)
   }
 }
 
@@ -71,15 +70,16 @@ fn code_between<C: Coder>(
 fn code_distance<C: Coder>(
   edit coder: C,
   edit predictor: Predictor,
+  situation: Situation,
   most: Count,
   distance: Int,
 ) -> Count {
   claim result <= most
 
-  var low: Count = 0, high: Count = 0, question = is_farther
-  while high < most and predictor.ask(edit coder, question, distance > high) {
+  var low: Count = 0, high: Count = 0, step = 0
+  while high < most and predictor.ask(edit coder, situation, :is_farther(step), distance > high) {
     (low, high) = (high + 1, min(2 * high + 1, most))
-    question += 1
+    step += 1
   }
 
   uniform(edit coder, Bounds { low, high }, distance)

@@ -1,38 +1,93 @@
 // Learns how often each of the model's questions is answered yes, in each kind of situation.
+//
+// Any change to the numbers here changes the compressed format.
+import arrays
 import ./coder { Coder }
 import ./counts { Count }
 
-// What both sides know of a pattern w before its count is coded. `rare_before` is how often w comes
-// after the bit that it follows less often, and `rare_after` is the same for the bit after it.
-pub data Situation { total: Count, rare_before: Count, rare_after: Count, length: Size }
+// What both sides know of a pattern w before its count is coded. On each side of w, one bit is the
+// rarer. `fewer` and `more` are how often those two bits occur there.
+pub data Situation { total: Count, fewer: Count, more: Count } where 1 <= fewer <= more <= total / 2
 
-const question_count = 34
-const scale_count = 12
+// A distance is below 2^30, so it takes at most this many doublings to reach.
+pub type Doubling = Int where 0 <= it < doublings
 
-// After this many answers, a counter forgets old ones as fast as it learns new ones.
-const memory = 255
+pub type Question = is_never | is_always | is_below_chance | is_farther(Doubling)
 
-data Counter { chance: u16 = 1 << 15, seen: u16 = 0 }
+const doublings = 30
 
-pub type Predictor { counters: List<Counter>, context: Size }
+// How many values each feature of a situation can take.
+const sizes = 13
+const rarities = 9
+const gaps = 5
+const spreads = 64
+const small_sizes = 9
+
+const end_counters = sizes * rarities * gaps * 2 * 2
+const middle_counters = spreads * small_sizes * 2 * (1 + doublings)
+
+// A counter is the average of its answers, until it has seen this many. Then old ones fade.
+const memory = 400
+const rates: [u16; memory + 1] = arrays.filled_by(seen => u16((2 << 16) / (2 * seen + 3)))
+
+// The chance is out of 2^32, so that small steps aren't lost when an answer is all but certain.
+data Counter { chance: u32 = 1 << 31, seen: u32 = 0 }
+
+pub type Predictor { counters: List<Counter> }
 
 pub fn Predictor.new() -> Predictor {
-  Predictor { counters: List.filled(question_count * scale_count.pow(3), Counter {}), context: 0 }
+  Predictor { counters: List.filled(end_counters + middle_counters, Counter {}) }
 }
 
-// Sets the situation for the questions that follow.
-pub fn Predictor.enter(edit self, situation: Situation) {
-  rare = scale(situation.rare_before) * scale_count + scale(situation.rare_after)
-  @context = rare * scale_count + scale(situation.total)
-}
-
-pub fn Predictor.ask<C: Coder>(edit self, edit coder: C, question: Int, answer: Bool) -> Bool {
-  edit counter = @counters[@context * question_count + question]
-  is_yes = coder.ask(Int(counter.chance), answer)
-  target = if is_yes { 65_535 } else { 1 }
-  counter.chance = u16(counter.chance + (target - Int(counter.chance)) / (Int(counter.seen) + 2))
+// Writes or reads the answer to a question, and learns from it.
+pub inline fn Predictor.ask<C: Coder>(
+  edit self,
+  edit coder: C,
+  situation: Situation,
+  question: Question,
+  answer: Bool,
+) -> Bool {
+  edit counter = @counters[counter_for(situation, question)]
+  chance = Int(counter.chance)
+  is_yes = coder.ask(max(chance >> 16, 1), answer)
+  target = Int(is_yes) * Int(u32.max_value())
+  counter.chance = u32(chance + (((target - chance) * Int(rates[counter.seen])) >> 16))
   counter.seen = min(counter.seen + 1, memory)
   is_yes
 }
 
-fn scale(count: Count) -> Int { min(u64(count).bit_width(), scale_count - 1) }
+inline fn counter_for(situation: Situation, question: Question) -> Int {
+  match question {
+    :is_never => 2 * end_context(situation)
+    :is_always => 2 * end_context(situation) + 1
+    :is_below_chance => end_counters + (1 + doublings) * middle_context(situation)
+    :is_farther(step) => end_counters + (1 + doublings) * middle_context(situation) + 1 + step
+  }
+}
+
+// Whether a count is at one of its bounds depends on how wide those are, and on the table's shape.
+inline fn end_context(situation: Situation) -> Int {
+  Situation { total, fewer, more } = situation
+  size = min(scale(fewer), sizes - 1)
+  rarity = min(scale(Int(u32(2 * total) / u32(more))) - scale(4), rarities - 1)
+  gap = if fewer == more { 0 } else { min((u32(more) / u32(fewer)).bit_width(), gaps - 1) }
+  ((size * rarities + rarity) * gaps + gap) * 2 + parity(situation)
+}
+
+// How far a count strays from what chance would give depends on how much that is.
+inline fn middle_context(situation: Situation) -> Int {
+  Situation { total, fewer, more } = situation
+  spread = scale(8 * fewer * more / total)
+  (spread * small_sizes + min(fewer, small_sizes - 1)) * 2 + parity(situation)
+}
+
+// In data that occurs twice, all the counts are even.
+inline fn parity(situation: Situation) -> Int {
+  (situation.total | situation.fewer | situation.more) & 1
+}
+
+// Returns about twice the logarithm of a number. The numbers up to 4 are their own scales.
+inline fn scale(number: Int) -> Int {
+  dropped = max(u64(number).bit_width() - 2, 0)
+  2 * dropped + (number >> dropped)
+}

@@ -18,13 +18,13 @@ round_trip numbers 700000
 round_trip numbers 1200000 --block-size 4K
 
 head -c 1500000 /dev/urandom > noise
-round_trip noise 1560000
+round_trip noise 1530000
 
 yes abcdefg | head -c 3145728 > repeated
 round_trip repeated 100
 
 # These two have patterns millions of bits long, so work that isn't near linear would never end.
 { head -c 1000000 /dev/zero; printf x; } > nearly_blank
-round_trip nearly_blank 5000
+round_trip nearly_blank 200
 { head -c 500000 noise; printf x; head -c 500000 noise; } > twice
-round_trip twice 700000
+round_trip twice 620000
