@@ -10,6 +10,7 @@ import ./counts { Bounds, Count }
 import ./enumerate
 import ./model
 import ./predictor { Predictor }
+import ./spell
 import ./transform { Sorted }
 
 // The stream isn't one that `encode` writes for a block of that size.
@@ -65,7 +66,7 @@ pub fn decode(stream: [u8], block_size: BlockSize) -> List<u8> {
 
   origin = uniform(edit decoder, indexes(size), 0)
   if not decoder.is_finished() { fail Invalid {} }
-  column.spell(origin, block_size)
+  spell.block(column, origin, block_size)
 }
 
 fn indexes(size: Count) -> Bounds { Bounds { low: 0, high: size - 1 } }

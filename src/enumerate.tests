@@ -1,5 +1,6 @@
 import ./circle { Circle }
 import ./plain { SmallBlock, Written }
+import ./spell
 import ./transform
 
 fn describe(choice: Choice, count: Count) -> Written {
@@ -27,7 +28,7 @@ fn sent_counts(block: [u8]) -> List<Written> {
   }) else panic("the counts were refused")
 
   expect next == sent.size
-  expect column.spell(sorted.origin, block.size) == block
+  expect spell.block(column, sorted.origin, block.size) == block
   sent
 }
 

@@ -1,4 +1,5 @@
 import ./plain { SmallBlock }
+import ./spell
 
 fn check_transform(block: [u8]) {
   Sorted { column, origin } = sort(Circle.of(block))
@@ -10,7 +11,7 @@ fn check_transform(block: [u8]) {
     expect column.zeros_above(row) == rows[..row].count(rotation => rotation.ends_with("0"))
   }
 
-  expect column.spell(origin, block.size) == block
+  expect spell.block(column, origin, block.size) == block
 }
 
 test "matches a plain sort of every rotation" (block: SmallBlock) { check_transform(block) }
