@@ -93,8 +93,12 @@ fn run(command: Command) {
     }
     :report(file, options) => {
       var input = io.reader_or_stdin(file?.path())
-      costs = report.measure(options.block_size.bytes, size => read_up_to(edit input, size))
-      io.with_stdout(write => costs.print(options.group_after, write))
+      costs = report.measure(
+        options.block_size.bytes,
+        options.group_after,
+        size => read_up_to(edit input, size),
+      )
+      io.with_stdout(write => costs.print(write))
     }
   }
 }

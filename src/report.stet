@@ -8,8 +8,11 @@ pub type Length = Int where it >= 1
 
 data Cost { visited: Int = 0, written: Int = 0, bits: F64 = 0.0 }
 
-// The totals for all the blocks. `lengths[0]` is for the patterns of length 1.
+// The totals for all the blocks. Each length up to `group_after` has an entry in `lengths`,
+// starting with length 1. Past that, each entry is for as many lengths as all those before it.
 pub type Costs {
+  group_after: Length,
+  longest: Size = 0,
   blocks: Int = 0,
   input_bytes: Int = 0,
   stream_bytes: Int = 0,
@@ -21,13 +24,18 @@ pub type Costs {
 // A block can have as many lengths as bits, so only this many sets of totals are kept at once.
 const parts_at_once = 4
 
-pub fn measure<E>(block_size: BlockSize, read: fn(Size) -> List<u8> fails E) -> Costs {
-  var total = Costs {}
+pub fn measure<E>(
+  block_size: BlockSize,
+  group_after: Length?,
+  read: fn(Size) -> List<u8> fails E,
+) -> Costs {
+  nothing = Costs { group_after: group_after else Int.max_value() }
+  var total = copy nothing
   archive.for_each_batch(block_size, read, blocks => {
     batch = parallel.fold(
       blocks.size,
       parts_at_once,
-      Costs {},
+      nothing,
       (edit costs, at) => costs.add_block(blocks[at]),
       (edit costs, take other) => costs.add(other),
     )
@@ -58,14 +66,30 @@ fn Costs.add(edit self, other: Costs) {
   @blocks += other.blocks
   @input_bytes += other.input_bytes
   @stream_bytes += other.stream_bytes
-  for at, cost in other.lengths { @add_length(at + 1, cost) }
+  @longest = max(@longest, other.longest)
+  for entry, cost in other.lengths { @add_to_entry(entry, cost) }
   @period_bits += other.period_bits
   @rotation_bits += other.rotation_bits
 }
 
 fn Costs.add_length(edit self, length: Length, cost: Cost) {
-  if length > @lengths.size { @lengths.grow_to(length, Cost {}) }
-  @lengths[length - 1].add(cost)
+  @longest = max(@longest, length)
+  doublings = u64((length - 1) / @group_after).bit_width()
+  @add_to_entry(min(length, @group_after) - 1 + doublings, cost)
+}
+
+fn Costs.add_to_entry(edit self, entry: Size, cost: Cost) {
+  if entry >= @lengths.size { @lengths.grow_to(entry + 1, Cost {}) }
+  @lengths[entry].add(cost)
+}
+
+// Returns how many lengths the first so many entries cover.
+fn Costs.covered_by(self, entries: Size) -> Size {
+  if entries <= @group_after {
+    entries
+  } else {
+    min(@group_after << (entries - @group_after), @longest)
+  }
 }
 
 fn Cost.add(edit self, other: Cost) {
@@ -80,17 +104,17 @@ fn sum(costs: [Cost]) -> Cost {
   total
 }
 
-pub fn Costs.print<E>(self, group_after: Length?, write: fn([u8]) fails E) {
+pub fn Costs.print<E>(self, write: fn([u8]) fails E) {
   write(line("length", "visited", "written", "bits"))
+
+  // Neighboring entries share a row if nothing was written in any of them.
   var start = 0
   while start < @lengths.size {
-    end = @row_end(start, group_after)
-    write(
-      cost_line(
-        if end == start + 1 { "{end}" } else { "{start + 1}-{end}" },
-        sum(@lengths[start..end]),
-      )
-    )
+    free = @lengths[start..].find_where(cost => cost.written > 0) else (@lengths.size - start)
+    end = start + max(free, 1)
+    (first, last) = (@covered_by(start) + 1, @covered_by(end))
+    label = if first == last { "{first}" } else { "{first}-{last}" }
+    write(cost_line(label, sum(@lengths[start..end])))
     start = end
   }
 
@@ -111,15 +135,6 @@ pub fn Costs.print<E>(self, group_after: Length?, write: fn([u8]) fails E) {
   }
 
   write(".\n")
-}
-
-// Returns the last length in the row that follows the first `done` lengths. Neighboring lengths
-// share a row if nothing was written at any of them.
-fn Costs.row_end(self, done: Size, group_after: Length?) -> Size {
-  limit = min(group_after else @lengths.size, @lengths.size)
-  if done >= limit { return min(2 * done, @lengths.size) }
-  free = @lengths[done..limit].find_where(cost => cost.written > 0) else (limit - done)
-  done + max(free, 1)
 }
 
 fn cost_line(label: Str, cost: Cost) -> Text {

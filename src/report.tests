@@ -8,15 +8,15 @@ fn take_bytes(input: [u8], edit at: Size, size: Size) -> List<u8> {
   bytes
 }
 
-fn costs_of(input: [u8], block_size: BlockSize) -> Costs {
+fn costs_of(input: [u8], block_size: BlockSize, group_after: Length? = none) -> Costs {
   var at: Size = 0
-  measure(block_size, size => take_bytes(input, edit at, size))
+  measure(block_size, group_after, size => take_bytes(input, edit at, size))
 }
 
 // Returns the words of each row of the table, without its heading.
-fn rows_of(costs: Costs, group_after: Length?) -> List<List<Text>> {
+fn rows_of(costs: Costs) -> List<List<Text>> {
   var printed = List<u8>()
-  costs.print(group_after, bytes => printed.extend(bytes))
+  costs.print(bytes => printed.extend(bytes))
   lines = (printed.utf8() else panic("not text")).lines()
   lines[1..lines.size - 2].map(row => row.words().map(word => Text(word)))
 }
@@ -35,7 +35,7 @@ test "the rows add up to the size of the real file" (
     bytes => { file_size += bytes.size },
   )
 
-  rows = rows_of(costs_of(input, block_size), group_after)
+  rows = rows_of(costs_of(input, block_size, group_after))
   [.., framing, total] = rows else panic("rows are missing")
   expect bits_in(total) == F64(8 * file_size)
   expect (rows[..rows.size - 1].sum(row => bits_in(row)) - bits_in(total)).abs()
@@ -61,10 +61,25 @@ test "bits are spent at just the lengths that leave a choice" (bytes: SmallBlock
   }
 }
 
+// Returns each length's row of a report, as its label and its number of counts.
+fn rows_for(written: [Int], group_after: Length) -> Text {
+  var costs = Costs { group_after }
+  for at, count in written { costs.add_length(at + 1, Cost { written: count }) }
+  rows = rows_of(costs)
+  rows[..rows.size - 4].map(row => "{row[0]}:{row[2]}").join(" ")
+}
+
 test "lengths share a row if they're free, or past the limit" {
-  costs = Costs { lengths: [1, 0, 0, 2, 3, 0, 4, 0, 0].map(written => Cost { written }) }
-  expect rows_of(costs, none).map(row => row[0]).join(" ")
-    == "1 2-3 4 5 6 7 8-9 period rotation framing total"
-  expect rows_of(costs, 2).map(row => "{row[0]}:{row[row.size - 2]}").first_items(5).join(" ")
-    == "1:1 2:0 3-4:2 5-8:7 9:0"
+  written = [1, 0, 0, 2, 3, 0, 4, 0, 0]
+  expect rows_for(written, 9) == "1:1 2-3:0 4:2 5:3 6:0 7:4 8-9:0"
+  expect rows_for(written, 2) == "1:1 2:0 3-4:2 5-8:7 9:0"
+  expect rows_for(written, 3) == "1:1 2-3:0 4-6:5 7-9:4"
+}
+
+test "blocks that are measured together add up" (bytes: SmallBlock, copies: u8) {
+  count = 1 + Int(copies % 9)
+  one = costs_of(bytes, bytes.size, 4)
+  all = costs_of(List.filled(count, bytes).flat_map(each_copy => copy each_copy), bytes.size, 4)
+  expect all.blocks == count and all.longest == one.longest
+  expect all.lengths.map(cost => cost.written) == one.lengths.map(cost => count * cost.written)
 }
