@@ -41,7 +41,8 @@ pub fn encode_watched(block: [u8], watch: fn(Part, Encoder)) -> List<u8> {
   while not sender.is_done() {
     var written = 0
     visited = sender.send_length((choice, count) => {
-      _ = model.code_count(edit encoder, edit predictor, choice, count)
+      coded = model.code_count(edit encoder, edit predictor, choice, count)
+      if coded != count { panic("a count lies outside its bounds") }
       written += 1
     })
 
