@@ -14,7 +14,13 @@ round_trip() {
 }
 
 seq 1 400000 > numbers
-round_trip numbers 700000
+round_trip numbers 100000
+
+# This pins the format where the counts are large.
+[ "$(cksum < packed)" = "4012661087 92302" ] || { echo "the format has changed"; exit 1; }
+"$PROGRAM" report numbers | grep -q "became 92302 bytes"
+
+round_trip numbers 150000 --block-size 4M
 round_trip numbers 1200000 --block-size 4K
 
 head -c 1500000 /dev/urandom > noise
