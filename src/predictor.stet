@@ -1,7 +1,6 @@
 // Learns how often each of the model's questions is answered yes, in each kind of situation.
 //
 // Any change to the numbers here changes the compressed format.
-import arrays
 import ./coder { Coder }
 import ./counts { Count }
 
@@ -28,7 +27,7 @@ const middle_counters = spreads * small_sizes * 2 * (1 + doublings)
 
 // A counter is the average of its answers, until it has seen this many. Then old ones fade.
 const memory = 400
-const rates: [u16; memory + 1] = arrays.filled_by(seen => u16((2 << 16) / (2 * seen + 3)))
+const rates: List<u16> = List.filled_by(memory + 1, seen => u16((2 << 16) / (2 * seen + 3)))
 
 // The chance is out of 2^32, so that small steps aren't lost when an answer is all but certain.
 data Counter { chance: u32 = 1 << 31, seen: u32 = 0 }
