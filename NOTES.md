@@ -16,3 +16,12 @@
 4. No block makes the work blow up: fewer patterns are visited than the block has bits.
 5. The report accounts for every bit of the compressed file.
 6. A damaged file is refused. It never crashes the program, or passes for other data.
+
+## Other rules
+- Data that doesn't compress is still sent as counts, and never stored as it is, so that sizes show
+  what the method does.
+- An output file is replaced whole or not at all, and is refused if it's the named input. On
+  standard output, some of the blocks before a damaged one may already have been written.
+- Nothing may follow the end of a compressed file, so two that are joined are refused.
+- A report adds up all the blocks. Neighboring lengths at which nothing was written share a row.
+- In a block size, K and M are powers of 1,024. The limit of 128M keeps a bit's position in 32 bits.
