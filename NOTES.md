@@ -5,6 +5,9 @@
   the next bit, which is where two neighbors among the sorted rotations part. A block has fewer of
   those than it has bits. If such a pattern always follows the same bit, its counts are forced, and
   nothing is written. It's still visited, since that's how the decoder finds the longer patterns.
+- **What makes a value "possible"?** Here, that it lies within the bounds from the patterns one bit
+  shorter. A few such values would split the circle into several, or make it repeat. They aren't
+  ruled out, so a count can be written although only one of its values would lead to a block.
 - **Should the counts know where bytes begin?** SPEC.md speaks only of a circle of bits, so they
   don't. Counting each of a byte's eight positions apart would compress binary records better.
 

@@ -70,7 +70,7 @@ Proved, for every input:
   with a count below zero. Finding the shorter patterns' counts is only tested.
 - Whatever a stream holds, a count that's decoded from it lies within those bounds.
 - A count goes to the adaptive coder only if its bounds hold more than one value. The period, the
-  number of zeros and the rotation are coded another way, which writes nothing if they have only one.
+  number of zeros and the rotation are coded another way, which writes nothing for a forced value.
 
 Checked on every run:
 - The encoder stops if a pattern's true count isn't the one that it coded within the bounds.
@@ -78,7 +78,8 @@ Checked on every run:
 
 Only tested:
 - Every block comes back exactly, at its own rotation. The tests have generated blocks, every
-  repeated pattern of up to 8 bits, and files of several megabytes. slow/largest.sh has the largest block.
+  repeated pattern of up to 8 bits, and files of several megabytes. slow/largest.sh has the
+  largest block.
 - The counts that are written, and their bounds, match a plain version that counts substrings. The
   decoder asks for the same ones, and fewer patterns are visited than the block has bits.
 - A report adds up to the size of the real file.
