@@ -1,5 +1,6 @@
-import random
 import ./plain
+import ./reference
+import ./samples { noise }
 
 type Block = List<u8> where it.size > 0
 
@@ -10,12 +11,25 @@ fn round_trip(block: [u8]) -> Size {
   stream.size
 }
 
-fn noise(size: Size) -> List<u8> {
-  var rng = random.new(1)
-  List.filled_by(size, _ => u8(rng.below(256)))
+test "a block comes back" (block: Block) { _ = round_trip(block) }
+
+fn check_stream(block: [u8]) {
+  stream = reference.encode(block)
+  expect encode(block) == stream
+  expect decode(stream, block.size) == block
 }
 
-test "a block comes back" (block: Block) { _ = round_trip(block) }
+type MixtureSize = Int where 1 <= it <= 1500
+
+test "the stream is the one that a plain encoder writes" (size: MixtureSize, seed: u32) {
+  check_stream(samples.mixture(size, seed))
+}
+
+test "the same for text, for noise and for a larger mixture" {
+  check_stream(samples.source_code)
+  check_stream(noise(5000))
+  check_stream(samples.mixture(10_000, 1))
+}
 
 test "every block of one byte comes back" {
   for byte in 0..256 { _ = round_trip([u8(byte)]) }

@@ -1,0 +1,37 @@
+// Blocks for the tests. Drawn bytes seldom have the runs and repeats that real files do.
+import random
+
+// Real text. Any file of a few thousand bytes would do.
+pub const source_code: [u8] = embed "reference.tests"
+
+pub fn noise(size: Size, seed: Int = 1) -> List<u8> {
+  var rng = random.new(seed)
+  List.filled_by(size, _ => u8(rng.below(256)))
+}
+
+// Returns a mix of noise, text, letters of DNA, runs, repeated patterns and changed copies.
+pub fn mixture(size: Size, seed: Int) -> List<u8> {
+  var rng = random.new(seed), bytes = List<u8>()
+  while bytes.size < size {
+    length = 1 + rng.below(1 + size / (1 + rng.below(16)))
+    match rng.below(7) {
+      0 => for _ in 0..length { bytes.push(u8(rng.below(256))) }
+      1 => bytes.extend(source_code[rng.below(source_code.size)..].first_items(length))
+      2 => for _ in 0..length { bytes.push("ACGT".bytes[rng.below(4)]) }
+      3 => bytes.grow_by(length, [u8(0), 0xff, 0x55, 0x20][rng.below(4)])
+      4 => {
+        period = 1 + rng.below(min(bytes.size, 12) + 1)
+        if period <= bytes.size {
+          for _ in 0..length { bytes.push(bytes[bytes.size - period]) }
+        }
+      }
+      else => {
+        bytes.append(copy bytes[rng.below(bytes.size + 1)..].first_items(length))
+        if not bytes.is_empty() { bytes[rng.below(bytes.size)] ^= u8(1) << rng.below(8) }
+      }
+    }
+  }
+
+  bytes.truncate(size)
+  bytes
+}
