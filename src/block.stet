@@ -7,8 +7,8 @@
 import ./circle { BlockSize, Circle, possible_sizes }
 import ./coder { Decoder, Encoder, uniform }
 import ./counts { Bounds, Count }
-import ./enumerate
-import ./model
+import ./enumerate { Tally }
+import ./model { Model }
 import ./predictor { Predictor }
 import ./spell
 import ./transform { Sorted }
@@ -16,9 +16,8 @@ import ./transform { Sorted }
 // The stream isn't one that `encode` writes for a block of that size.
 pub data Invalid {}
 
-// A part of the stream. For a length, it says how many patterns were visited to find the counts of
-// that length, and how many of those counts were written.
-pub type Part = period | length(length: Size, visited: Size, written: Size) | rotation
+// A part of the stream.
+pub type Part = period | length(Tally) | rotation
 
 pub fn encode(block: [u8]) -> List<u8> {
   encode_watched(block, (_, _) => {})
@@ -27,7 +26,7 @@ pub fn encode(block: [u8]) -> List<u8> {
 // Calls `watch` after each part has been written.
 pub fn encode_watched(block: [u8], watch: fn(Part, Encoder)) -> List<u8> {
   Sorted { column, origin } = transform.sort(Circle.of(block))
-  var encoder = Encoder.new(), predictor = Predictor.new()
+  var encoder = Encoder.new()
   sizes = possible_sizes(block.size)
   size_index = sizes.find(column.size) else panic("a period divides the block's size")
   _ = uniform(edit encoder, indexes(sizes.size), size_index)
@@ -35,38 +34,24 @@ pub fn encode_watched(block: [u8], watch: fn(Part, Encoder)) -> List<u8> {
 
   zeros = possible_zeros(column.size)
   _ = uniform(edit encoder, zeros, column.zeros)
-  watch(:length(1, 0, Int(zeros.low < zeros.high)), encoder)
+  watch(:length(Tally { length: 1, visited: 0, written: Int(zeros.low < zeros.high) }), encoder)
 
-  var sender = enumerate.Sender.new(column)
-  while not sender.is_done() {
-    var written = 0
-    visited = sender.send_length((choice, count) => {
-      coded = model.code_count(edit encoder, edit predictor, choice, count)
-      if coded != count { panic("a count lies outside its bounds") }
-      written += 1
-    })
-
-    watch(:length(sender.length, visited, written), encoder)
-  }
-
-  _ = uniform(edit encoder, indexes(column.size), origin)
-  watch(:rotation, encoder)
-  encoder.finish()
+  var model = Model { coder: encoder, predictor: Predictor.new() }
+  enumerate.send(column, edit model, (tally, sent) => watch(:length(tally), sent.coder))
+  _ = uniform(edit model.coder, indexes(column.size), origin)
+  watch(:rotation, model.coder)
+  (take model.coder).finish()
 }
 
 pub fn decode(stream: [u8], block_size: BlockSize) -> List<u8> {
   var decoder = Decoder.of(stream) else fail Invalid {}
-  var predictor = Predictor.new()
   sizes = possible_sizes(block_size)
   size = sizes[uniform(edit decoder, indexes(sizes.size), 0)]
   zeros = uniform(edit decoder, possible_zeros(size), 0)
-  column = enumerate.receive(size, zeros, choice => {
-    if decoder.has_run_out() { fail Invalid {} }
-    model.code_count(edit decoder, edit predictor, choice, 0)
-  }) else fail Invalid {}
-
-  origin = uniform(edit decoder, indexes(size), 0)
-  if not decoder.is_finished() { fail Invalid {} }
+  var model = Model { coder: decoder, predictor: Predictor.new() }
+  column = enumerate.receive(size, zeros, edit model) else fail Invalid {}
+  origin = uniform(edit model.coder, indexes(size), 0)
+  if not model.coder.is_finished() { fail Invalid {} }
   spell.block(column, origin, block_size)
 }
 

@@ -10,6 +10,9 @@ pub trait Coder {
   // The encoder writes `answer` and returns it. The decoder ignores it, and returns the one it
   // reads.
   ask(edit self, chance: Chance, answer: Bool) -> Bool
+
+  // Whether a decoder has read past the end of its stream.
+  has_run_out(self) -> Bool
 }
 
 // A byte is shifted out whenever the range falls below this.
@@ -34,6 +37,8 @@ pub Encoder is Coder {
 
     answer
   }
+
+  inline fn has_run_out(self) -> Bool { false }
 }
 
 fn Encoder.shift_out(edit self) {
@@ -84,9 +89,9 @@ pub Decoder is Coder {
 
     answer
   }
-}
 
-pub fn Decoder.has_run_out(self) -> Bool { @position > @bytes.size }
+  inline fn has_run_out(self) -> Bool { @position > @bytes.size }
+}
 
 // Whether the bytes are exactly what an encoder writes for the answers that have been read.
 pub fn Decoder.is_finished(self) -> Bool { @position == @bytes.size and @offset == 0 }

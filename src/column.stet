@@ -2,20 +2,28 @@
 //
 // The rotations that begin with a pattern w are neighboring rows, and their last bits are the bits
 // that come before each w. So the count of 0w is the number of zeros in that part of the column.
+import masks { Lane16 }
 import ./counts { Count }
+import ./lanes { Lanes }
 
-// 32 rows, with a bit set in `marks` for each that holds a zero.
-data Group { zeros_above: u32 = 0, marks: u32 = 0 }
+// A group is 32 rows. Its low half has a *mark* for each that holds a zero, and its high half is
+// the number of zeros above them. That's one word, so that one gather reads it.
+pub type Column { groups: List<u64>, pub readonly size: Count, pub readonly zeros: Count }
 
-pub type Column { groups: List<Group>, pub readonly size: Count, pub readonly zeros: Count }
+inline fn group_of(zeros_above: u32, marks: u32) -> u64 { (u64(zeros_above) << 32) | u64(marks) }
+inline fn marks_of(group: u64) -> u32 { u32(group & 0xffff_ffff) }
+
+inline fn zeros_above_place(group: u64, place: u32) -> u32 {
+  u32(group >> 32) + u32((marks_of(group) & low_bits(place)).count_ones())
+}
 
 // Makes a column from the rows that hold a zero. Row r is bit r % 32 of marks[r / 32].
 pub fn Column.of_marks(size: Count, marks: [u32]) -> Column {
   require marks.size == size / 32 + 1
 
-  var groups = List<Group>(), zeros = 0
+  var groups = List<u64>(), zeros = 0
   for word in marks {
-    groups.push(Group { zeros_above: u32(zeros), marks: word })
+    groups.push(group_of(u32(zeros), word))
     zeros += word.count_ones()
   }
 
@@ -23,66 +31,141 @@ pub fn Column.of_marks(size: Count, marks: [u32]) -> Column {
 }
 
 pub inline fn Column.zeros_above(self, row: Int) -> Int {
-  group = @groups[row >> 5]
-  Int(group.zeros_above) + (group.marks & low_bits(row & 31)).count_ones()
+  zeros_above_place(@groups[row >> 5], u32(row & 31))
+}
+
+pub inline fn Column.zeros_above_each(self, rows: Lanes) -> Lanes {
+  var groups = [u64(0); lanes.width]
+  for k in 0..lanes.width { groups[k] = @groups[Int(rows[k] >> 5)] }
+  lanes.of(k => zeros_above_place(groups[k], rows[k] & 31))
 }
 
 pub inline fn Column.prefetch(self, row: Int) { @groups.prefetch(row >> 5) }
 
 // Returns the last bit of a row, and the row of the rotation that starts with that bit.
 pub inline fn Column.step_back(self, row: Int) -> (u32, Int) {
-  bit = (~@groups[row >> 5].marks >> (row & 31)) & 1
+  bit = (~marks_of(@groups[row >> 5]) >> (row & 31)) & 1
   above = @zeros_above(row)
 
   // The bit is too hard to predict for a branch.
   (bit, above + Int(bit) * (@zeros + row - 2 * above))
 }
 
-// A column that the decoder is still working out. It's only right about the zeros above the rows
-// that it's been told of. Between those, it holds the right number of zeros in any order.
+// A column that the decoder is still working out. It's right about the zeros above the rows that
+// it's been told of, and about all the rows between two of those that hold the same bit. Elsewhere
+// it holds the right number of zeros in any order.
 pub type Draft { pub readonly column: Column }
 
 pub fn Draft.new(size: Count, zeros: Count) -> Draft {
   require zeros <= size
 
-  var groups = List.filled(size / 32 + 1, Group {})
+  var groups = List.filled(size / 32 + 1, u64(0))
   groups[size / 32] = if size < 32 {
-    Group { marks: low_bits(zeros) }
+    group_of(0, low_bits(u32(zeros)))
   } else {
-    Group { zeros_above: u32(zeros) }
+    group_of(u32(zeros), 0)
   }
 
   Draft { column: Column { groups, size, zeros } }
 }
 
 // Some neighboring rows, and how many of them hold a zero.
-pub data Stretch { rows: Int, zeros: Int }
+pub data Stretch { rows: u32, zeros: u32 }
 
-// Learns that there are `zeros_above` zeros above `row`. The stretches run from there to the
-// nearest known rows, up and down. Only the row's own group changes, however long they are.
-pub inline fn Draft.learn(edit self, row: Int, zeros_above: Int, upper: Stretch, lower: Stretch) {
-  edit group = @column.groups[row >> 5]
-  place = row & 31
-  top = place - upper.rows
-  bottom = place + lower.rows
-  group.zeros_above = if top < 0 { u32(zeros_above) } else { group.zeros_above }
-  first_zero = if top < 0 { place } else { place - upper.zeros }
-  last_zero = if bottom > 31 { place } else { place + lower.zeros }
-  unknown = low_bits(min(bottom, 31)) ^ low_bits(max(top, 0))
-  group.marks = (group.marks & ~unknown) | (low_bits(last_zero) ^ low_bits(first_zero))
+// How many zeros are above a row, and the stretches from there to the nearest known rows.
+pub data Lesson { row: u32, zeros_above: u32, upper: Stretch, lower: Stretch }
+
+// Returns the marks of the row's group that the lesson changes, and what they become. It puts the
+// zeros next to the row, which is right for a stretch of one bit, and does no harm in any other.
+inline fn Lesson.changed(self) -> u32 { span(@row & 31, @upper.rows, @lower.rows) }
+inline fn Lesson.marks(self) -> u32 { span(@row & 31, @upper.zeros, @lower.zeros) }
+
+// Returns the bits from `up` below a place to `down` above it, as far as a group goes.
+inline fn span(place: u32, up: u32, down: u32) -> u32 {
+  first = place - min(up, place)
+  end = place + min(down, 32)
+  (if end >= 32 { u32.max_value() } else { low_bits(end & 31) }) ^ low_bits(first)
 }
 
-// Returns the column, once every row has been learned.
-pub fn Draft.finish(take self) -> Column {
-  var column = take @column
+// A group's total is only in doubt if no row is known from the top of the group to this one.
+inline fn Lesson.sets_total(self) -> Bool { @upper.rows > @row & 31 }
+inline fn Lesson.total(self) -> u32 { @zeros_above - min(@upper.zeros, @row & 31) }
 
-  // A group's last mark only shows in the next group's total.
-  for at in 1..column.groups.size {
-    mark = column.groups[at].zeros_above - u32(column.zeros_above(32 * at - 1))
-    column.groups[at - 1].marks |= mark << 31
+inline fn Stretch.is_plain(self) -> Bool { (@zeros == 0) | (@zeros == @rows) }
+inline fn Lesson.fills_up(self) -> Bool { @upper.is_plain() & @sets_total() }
+inline fn Lesson.fills_down(self) -> Bool { @lower.is_plain() & (@lower.rows > 32 - (@row & 31)) }
+
+pub inline fn Draft.learn(edit self, lesson: Lesson) {
+  edit group = @column.groups[Int(lesson.row >> 5)]
+  total = if lesson.sets_total() { lesson.total() } else { u32(group >> 32) }
+  group = group_of(total, (marks_of(group) & ~lesson.changed()) | lesson.marks())
+  if lesson.fills_up() { @fill_up(lesson) }
+  if lesson.fills_down() { @fill_down(lesson) }
+}
+
+// Learns the first `count` of sixteen lessons.
+pub inline fn Draft.learn_each(edit self, count: Int, lesson: fn(Lane16) -> Lesson) {
+  require 0 <= count <= lanes.width
+
+  places = lanes.of(k => lesson(k).row >> 5)
+  changed = lanes.of(k => lesson(k).changed())
+  marks = lanes.of(k => lesson(k).marks())
+  kept_total = lanes.of(k => if lesson(k).sets_total() { 0 } else { u32.max_value() })
+  total = lanes.of(k => lesson(k).total() & ~kept_total[k])
+  var kept = [u64(0); lanes.width], set = [u64(0); lanes.width]
+  for k in 0..lanes.width { kept[k] = group_of(kept_total[k], ~changed[k]) }
+  for k in 0..lanes.width { set[k] = group_of(total[k], marks[k]) }
+  edit groups = @column.groups[..]
+  for k in 0..count {
+    edit group = groups[Int(places[k])]
+    group = (group & kept[k]) | set[k]
   }
 
-  column
+  wanted = (u64(1) << count) - 1
+  var up = lanes.select(k => lesson(k).fills_up()) & wanted
+  var down = lanes.select(k => lesson(k).fills_down()) & wanted
+  while up != 0 {
+    @fill_up(lesson(up.trailing_zeros()))
+    up &= up - 1
+  }
+
+  while down != 0 {
+    @fill_down(lesson(down.trailing_zeros()))
+    down &= down - 1
+  }
 }
 
-inline fn low_bits(count: Int) -> u32 { (u32(1) << count) - 1 }
+inline fn Draft.fill_up(edit self, lesson: Lesson) {
+  @fill(
+    lesson.row - lesson.upper.rows,
+    lesson.row,
+    lesson.zeros_above - lesson.upper.zeros,
+    lesson.upper.zeros,
+  )
+}
+
+inline fn Draft.fill_down(edit self, lesson: Lesson) {
+  @fill(lesson.row, lesson.row + lesson.lower.rows, lesson.zeros_above, lesson.lower.zeros)
+}
+
+// Fills a stretch of one bit that crosses from one group to another.
+inline fn Draft.fill(edit self, start: u32, end: u32, zeros_above: u32, zeros: u32) {
+  marks = u32.max_value() * min(zeros, 1)
+  edit groups = @column.groups[Int(start >> 5)..=Int(end >> 5)]
+  first = u64(~low_bits(start & 31))
+  groups[0] = (groups[0] & ~first) | (u64(marks) & first)
+  var total = zeros_above + (marks & (32 - (start & 31)))
+  for at in 1..groups.size - 1 {
+    groups[at] = group_of(total, marks)
+    total += marks & 32
+  }
+
+  last = low_bits(end & 31)
+  edit group = groups[groups.size - 1]
+  group = group_of(total, (marks_of(group) & ~last) | (marks & last))
+}
+
+// Returns the column, once every row is in a stretch of one bit.
+pub fn Draft.finish(take self) -> Column { take @column }
+
+inline fn low_bits(count: u32) -> u32 { (u32(1) << Int(count)) - 1 }

@@ -4,139 +4,217 @@
 // Each fork is the place where two neighboring rows of the sorted rotations part, so a circle has
 // one fork fewer than it has bits. A fork without its first bit is a fork too, so each length's
 // forks are found by putting a bit in front of the last length's.
-import ./column { Column, Draft, Stretch }
+import ./choices { Channel, Choice, Choices }
+import ./column { Column, Draft, Lesson, Stretch }
 import ./counts { Count, Margins }
+import ./forks { Fork, Longer, Page, Visits }
+import ./lanes
 
-// A count that has to be written, of the pattern 0w0 that's `length` bits long.
-pub type Choice { pub readonly margins: Margins, pub readonly length: Size }
-  // A count with only one possible value is never put to the coder.
-  claim @margins.bounds().low < @margins.bounds().high
+// How many forks were visited for the counts of one length, and how many of those were written.
+pub data Tally { length: Size, visited: Size, written: Size }
 
-pub fn Choice.of(margins: Margins, length: Size) -> Choice? {
-  claim (result is not none) == (margins.bounds().low < margins.bounds().high)
-
-  if margins.leaves_choice() { Choice { margins, length } } else { none }
+// Puts each count that the decoder can't work out to the channel, and calls `watch` after each
+// length.
+pub fn send<C: Channel + Owned>(column: Column, edit channel: C, watch: fn(Tally, C)) {
+  var sender = Sender { column }
+  _ = walk(edit sender, edit channel, watch)
 }
 
-// The rows that begin with w. Those that go on with 0 are start..split, and the rest split..end.
-data Fork { start: u32, split: u32, end: u32 }
-
-// The forks of the next length, by their first bit. Both lists are in the order of the rows.
-data Longer { after_zero: List<Fork> = [], after_one: List<Fork> = [] }
-
-// How many forks ahead to ask for the part of the column that will be needed.
-const lookahead = 12
-
-// Goes through a column's counts a length at a time. `length` is the one that it sent last.
-pub type Sender {
-  column: read Column,
-  forks: List<Fork>,
-  longer: Longer,
-  pub readonly length: Size,
+// Rebuilds a column from the channel's counts. Returns none if it runs out, or if they leave some
+// rows tied, which a Circle's rotations never are.
+pub fn receive<C: Channel>(size: Count, zeros: Count, edit channel: C) -> Column? {
+  var receiver = Receiver { draft: Draft.new(size, zeros) }
+  visited = walk(edit receiver, edit channel, (_, _) => {})
+  if visited == size - 1 { (take receiver.draft).finish() } else { none }
 }
 
-pub fn Sender.new(column: Column) -> Sender {
-  Sender { column, forks: first_forks(column), longer: Longer {}, length: 1 }
+// Both sides go through the forks in the same way, and differ only in how they settle a choice.
+trait Side {
+  // It's right about the first and last rows of each fork, which are where shorter forks split.
+  known(self) -> read Column
+
+  // Returns the count of 0w0. There are `above` zeros above the fork.
+  settle<C: Channel>(edit self, edit channel: C, fork: Fork, above: Int, choice: Choice) -> Count
+  settle_all<C: Channel>(edit self, edit channel: C, edit choices: Choices)
 }
 
-pub fn Sender.is_done(self) -> Bool { @forks.is_empty() }
+type Sender { column: read Column }
 
-// Calls `write` with each count of the next length that the decoder can't work out. Returns how
-// many forks it visited.
-pub fn Sender.send_length(edit self, write: fn(Choice, Count)) -> Size {
-  @length += 1
-  for at, fork in @forks {
-    if at + lookahead < @forks.size { @column.prefetch(@forks[at + lookahead].split) }
-    (above, margins) = look_up(@column, fork)
+Sender is Side {
+  inline fn known(self) -> read Column { @column }
+
+  inline fn settle<C: Channel>(
+    edit self,
+    edit channel: C,
+    fork: Fork,
+    above: Int,
+    choice: Choice,
+  ) -> Count {
     count = @column.zeros_above(fork.split) - above
-    if Choice.of(margins, @length) is some(choice) { write(choice, count) }
-    @longer.add(fork, @column.zeros, above, margins, count)
+    if channel.pass(choice, count) != count { panic("a count lies outside its bounds") }
+    count
   }
 
-  visited = @forks.size
-  @longer.move_to(edit @forks)
-  visited
+  fn settle_all<C: Channel>(edit self, edit channel: C, edit choices: Choices) {
+    find_counts(@column, edit choices)
+    channel.pass_all(edit choices)
+  }
 }
 
-// Rebuilds a column from the counts that `read` gives, which must lie within their bounds. Returns
-// none if they leave some rows tied, which a Circle's rotations never are.
-pub fn receive<E>(size: Count, zeros: Count, read: fn(Choice) -> Count fails E) -> Column? {
-  var draft = Draft.new(size, zeros), visited = 0
-  var forks = first_forks(draft.column), longer = Longer {}, length = 2
-  while not forks.is_empty() {
-    for at, fork in forks {
-      if at + lookahead < forks.size { draft.column.prefetch(forks[at + lookahead].split) }
+simd fn find_counts(column: Column, edit choices: Choices) {
+  lanes.enable()
+  for at in 0..choices.size by lanes.width {
+    above_split = column.zeros_above_each(lanes.load(choices.splits, at))
+    above = lanes.load(choices.aboves, at)
+    lanes.store(edit choices.counts, at, lanes.of(k => above_split[k] - above[k]))
+  }
+}
 
-      // A fork's first and last rows are where shorter forks split, so the draft knows them.
-      (above, margins) = look_up(draft.column, fork)
-      count = if Choice.of(margins, length) is some(choice) {
-        read(choice)
-      } else {
-        margins.bounds().low
-      }
+type Receiver { draft: Draft }
 
-      upper = Stretch { rows: margins.zero_after, zeros: count }
-      lower = Stretch { rows: margins.total - upper.rows, zeros: margins.zero_before - count }
-      draft.learn(fork.split, above + count, upper, lower)
-      longer.add(fork, zeros, above, margins, count)
+Receiver is Side {
+  inline fn known(self) -> read Column { @draft.column }
+
+  inline fn settle<C: Channel>(
+    edit self,
+    edit channel: C,
+    fork: Fork,
+    above: Int,
+    choice: Choice,
+  ) -> Count {
+    count = channel.pass(choice, 0)
+    Margins { total, zero_before, zero_after } = choice.margins
+    @draft.learn(
+      lesson_of(fork.split, u32(above), u32(total), u32(zero_before), u32(zero_after), u32(count))
+    )
+    count
+  }
+
+  fn settle_all<C: Channel>(edit self, edit channel: C, edit choices: Choices) {
+    channel.pass_all(edit choices)
+    learn_all(edit @draft, choices)
+  }
+}
+
+simd fn learn_all(edit draft: Draft, choices: Choices) {
+  lanes.enable()
+  for at in 0..choices.size by lanes.width {
+    (split, above) = (lanes.load(choices.splits, at), lanes.load(choices.aboves, at))
+    (total, count) = (lanes.load(choices.totals, at), lanes.load(choices.counts, at))
+    (before, after) = (lanes.load(choices.zero_befores, at), lanes.load(choices.zero_afters, at))
+    draft.learn_each(
+      min(choices.size - at, lanes.width),
+      k => lesson_of(split[k], above[k], total[k], before[k], after[k], count[k]),
+    )
+  }
+}
+
+inline fn lesson_of(
+  split: u32,
+  above: u32,
+  total: u32,
+  zero_before: u32,
+  zero_after: u32,
+  count: u32,
+) -> Lesson {
+  Lesson {
+    row: split,
+    zeros_above: above + count,
+    upper: Stretch { rows: zero_after, zeros: count },
+    lower: Stretch { rows: total - zero_after, zeros: zero_before - count },
+  }
+}
+
+// A long repeat leaves a few forks at each of very many lengths. Up to this many are visited one
+// at a time, which is sooner done than a vector.
+const few = 8
+
+// `visited` is the forks of all the lengths up to `length`.
+data Progress { length: Size = 1, visited: Size = 0 }
+
+// Returns how many forks it visited.
+fn walk<S: Side, C: Channel>(edit side: S, edit channel: C, watch: fn(Tally, C)) -> Size {
+  (size, zeros) = (side.known().size, side.known().zeros)
+
+  // The empty pattern is a fork, unless all the bits are the same.
+  if zeros == 0 or zeros == size { return 0 }
+  var longer = Longer.new(), visits = Visits.new(), choices = Choices.new()
+  var pages = List<Page>(), progress = Progress {}
+  longer.push(Fork { start: 0, split: u32(zeros), end: u32(size) })
+  while not channel.has_run_out() {
+    visited = longer.move_to(edit pages)
+    if visited == 0 { break }
+    if visited <= few {
+      page = pages.pop() else panic("a few forks share a page")
+      walk_few(edit side, edit channel, page, edit longer, edit progress, watch)
+      longer.recycle(page)
+      continue
     }
 
-    visited += forks.size
-    longer.move_to(edit forks)
-    length += 1
+    var written = 0
+    progress = Progress { length: progress.length + 1, visited: progress.visited + visited }
+    while pages.pop() is some(page) {
+      visits.look_up(side.known(), page, edit choices)
+      choices.length = progress.length
+      if choices.size > 0 { side.settle_all(edit channel, edit choices) }
+      written += choices.size
+      longer.extend(page, visits, choices, zeros)
+      longer.recycle(page)
+    }
+
+    watch(Tally { length: progress.length, visited, written }, channel)
   }
 
-  if visited == size - 1 { draft.finish() } else { none }
+  progress.visited
 }
 
-// The empty pattern is a fork, unless all the bits are the same.
-fn first_forks(column: Column) -> List<Fork> {
-  if column.zeros == 0 or column.zeros == column.size { return [] }
-  [Fork { start: 0, split: u32(column.zeros), end: u32(column.size) }]
-}
-
-// Returns the number of zeros above a fork's rows, and its margins.
-inline fn look_up(column: Column, fork: Fork) -> (Int, Margins) {
-  above = column.zeros_above(fork.start)
-  margins = Margins {
-    total: fork.end - fork.start,
-    zero_before: column.zeros_above(fork.end) - above,
-    zero_after: fork.split - fork.start,
-  }
-
-  (above, margins)
-}
-
-// Adds whichever of 0w and 1w are forks, where `count` is the count of 0w0.
-inline fn Longer.add(
-  edit self,
-  fork: Fork,
-  zeros: Count,
-  above: Int,
-  margins: Margins,
-  count: Int,
+// Goes from length to length until there are no forks, or more than a few.
+simd fn walk_few<S: Side, C: Channel>(
+  edit side: S,
+  edit channel: C,
+  page: Page,
+  edit longer: Longer,
+  edit progress: Progress,
+  watch: fn(Tally, C),
 ) {
-  zero = Fork {
-    start: u32(above),
-    split: u32(above + count),
-    end: u32(above + margins.zero_before),
+  // Each half has one length's forks. Those that begin with 1 start at its middle.
+  var halves = [Fork { start: 0, split: 0, end: 0 }; 4 * few], half = 0
+  var size = page.size(), after_zero = size
+  for at in 0..size { halves[at] = page.fork(at) }
+  zeros = side.known().zeros
+  while 0 < size <= few and not channel.has_run_out() {
+    progress = Progress { length: progress.length + 1, visited: progress.visited + size }
+    other = half ^ (2 * few)
+    var next_zero = other, next_one = other + few, written = 0
+    for at in 0..size {
+      fork = halves[half + at + Int(at >= after_zero) * (few - after_zero)]
+      above = side.known().zeros_above(fork.start)
+      total = Int(fork.end) - Int(fork.start)
+      zero_before = side.known().zeros_above(fork.end) - above
+      zero_after = Int(fork.split) - Int(fork.start)
+      var count = min(zero_before, zero_after)
+      if (0 < zero_before) & (zero_before < total) {
+        choice = Choice.of(Margins { total, zero_before, zero_after }, progress.length)
+          else panic("it's a fork")
+        count = side.settle(edit channel, fork, above, choice)
+        written += 1
+      }
+
+      zero = Fork { start: u32(above), split: u32(above + count), end: u32(above + zero_before) }
+      one = fork.after_one(zero, u32(zeros))
+      halves[next_zero] = zero
+      next_zero += Int(zero.parts())
+      halves[next_one] = one
+      next_one += Int(one.parts())
+    }
+
+    watch(Tally { length: progress.length, visited: size, written }, channel)
+    after_zero = next_zero - other
+    size = after_zero + next_one - other - few
+    half = other
   }
 
-  if zero.start < zero.split < zero.end { @after_zero.push(zero) }
-
-  // The rows that don't step back by a 0 step back by a 1, to below all those that begin with 0.
-  one = Fork {
-    start: u32(zeros) + fork.start - zero.start,
-    split: u32(zeros) + fork.split - zero.split,
-    end: u32(zeros) + fork.end - zero.end,
+  for at in 0..size {
+    longer.push(halves[half + at + Int(at >= after_zero) * (few - after_zero)])
   }
-
-  if one.start < one.split < one.end { @after_one.push(one) }
-}
-
-fn Longer.move_to(edit self, edit forks: List<Fork>) {
-  swap(edit forks, edit @after_zero)
-  forks.extend(@after_one)
-  @after_zero.clear()
-  @after_one.clear()
 }

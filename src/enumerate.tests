@@ -8,28 +8,70 @@ fn describe(choice: Choice, count: Count) -> Written {
   Written { length: choice.length, low: bounds.low, high: bounds.high, count }
 }
 
+// A test's channel only has to pass one count.
+fn pass_each<C: Channel>(edit channel: C, edit choices: Choices) {
+  for at in 0..choices.size {
+    choice = Choice.of(choices.margins(at), choices.length) else panic("a forced count was passed")
+    choices.counts[at] = u32(channel.pass(choice, choices.counts[at]))
+  }
+
+  choices.counts[choices.size..choices.size + lanes.width].fill(0)
+}
+
+type Recorder { sent: List<Written> = [] }
+
+Recorder is Channel {
+  fn pass(edit self, choice: Choice, count: Int) -> Count {
+    @sent.push(describe(choice, count))
+    count
+  }
+
+  fn pass_all(edit self, edit choices: Choices) { pass_each(edit self, edit choices) }
+  fn has_run_out(self) -> Bool { false }
+}
+
+// The decoder has to ask for the same counts, with the same bounds.
+type Player { sent: List<Written>, next: Size = 0 }
+
+Player is Channel {
+  fn pass(edit self, choice: Choice, _count: Int) -> Count {
+    expected = @sent[@next]
+    @next += 1
+    expect describe(choice, expected.count) == expected
+    expected.count
+  }
+
+  fn pass_all(edit self, edit choices: Choices) { pass_each(edit self, edit choices) }
+  fn has_run_out(self) -> Bool { false }
+}
+
+// Makes up counts within their bounds.
+type Picker { picks: List<u8>, next: Size = 0 }
+
+Picker is Channel {
+  fn pass(edit self, choice: Choice, _count: Int) -> Count {
+    bounds = choice.margins.bounds()
+    @next += 1
+    bounds.low + Int(@picks.get(@next) else 1) % (bounds.high - bounds.low + 1)
+  }
+
+  fn pass_all(edit self, edit choices: Choices) { pass_each(edit self, edit choices) }
+  fn has_run_out(self) -> Bool { false }
+}
+
 // Returns the counts that are sent for a block, after checking that they bring it back.
 fn sent_counts(block: [u8]) -> List<Written> {
   sorted = transform.sort(Circle.of(block))
-  var sender = Sender.new(sorted.column), sent = List<Written>(), visited = 0
-  while not sender.is_done() {
-    visited += sender.send_length((choice, count) => sent.push(describe(choice, count)))
-  }
-
+  var recorder = Recorder {}, visited = 0
+  send(sorted.column, edit recorder, (tally, _) => { visited += tally.visited })
   expect visited == sorted.column.size - 1
 
-  // The decoder has to ask for the same counts, with the same bounds.
-  var next = 0
-  column = receive(sorted.column.size, sorted.column.zeros, choice => {
-    expected = sent[next]
-    next += 1
-    expect describe(choice, expected.count) == expected
-    expected.count
-  }) else panic("the counts were refused")
-
-  expect next == sent.size
+  var player = Player { sent: recorder.sent }
+  column = receive(sorted.column.size, sorted.column.zeros, edit player)
+    else panic("the counts were refused")
+  expect player.next == player.sent.size
   expect spell.block(column, sorted.origin, block.size) == block
-  sent
+  player.sent
 }
 
 test "the counts of 01000001, worked by hand" {
@@ -57,13 +99,9 @@ test "the same for every short pattern, repeated" {
 type Rows = Int where 2 <= it <= 200
 
 test "any counts within their bounds give a true column, or none" (size: Rows, picks: List<u8>) {
-  var next = 0
+  var picker = Picker { picks }
   zeros = 1 + Int(picks.last() else 0) % (size - 1)
-  column = receive(size, zeros, choice => {
-    bounds = choice.margins.bounds()
-    next += 1
-    bounds.low + Int(picks.get(next) else 1) % (bounds.high - bounds.low + 1)
-  }) else return
+  column = receive(size, zeros, edit picker) else return
 
   earlier_rows = List.filled_by(size, row => column.step_back(row).1)
   expect earlier_rows.sorted() == List.filled_by(size, row => row)
@@ -71,5 +109,6 @@ test "any counts within their bounds give a true column, or none" (size: Rows, p
 
 test "counts that describe a repeated pattern are refused" {
   // With two zeros, two ones and no 00, the circle is 0101.
-  expect receive(4, 2, _ => 0) is none
+  var picker = Picker { picks: [0, 0] }
+  expect receive(4, 2, edit picker) is none
 }

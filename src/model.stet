@@ -3,10 +3,30 @@
 // The count is measured by how often the rarer bit before w meets the rarer bit after it. In
 // structured data that's usually never or always, so those are asked first. Otherwise it tends to
 // be near what chance would give. A question is only asked if both answers are within the bounds.
+import ./choices { Channel, Choice, Choices }
 import ./coder { Coder, uniform }
 import ./counts { Bounds, Count, Margins }
-import ./enumerate { Choice }
+import ./lanes
 import ./predictor { Predictor, Situation }
+
+pub data Model<C: Coder> { coder: C, predictor: Predictor }
+
+pub Model<C: Coder> is Channel {
+  inline fn pass(edit self, choice: Choice, count: Int) -> Count {
+    code_count(edit @coder, edit @predictor, choice, count)
+  }
+
+  fn pass_all(edit self, edit choices: Choices) {
+    for at in 0..choices.size {
+      choice = Choice.of(choices.margins(at), choices.length) else panic("it leaves a choice")
+      choices.counts[at] = u32(code_count(edit @coder, edit @predictor, choice, choices.counts[at]))
+    }
+
+    lanes.store(edit choices.counts, choices.size, [u32(0); lanes.width])
+  }
+
+  inline fn has_run_out(self) -> Bool { @coder.has_run_out() }
+}
 
 // Writes or reads the count of a choice, and returns it. A decoder ignores `count`.
 pub inline fn code_count<C: Coder>(

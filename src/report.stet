@@ -3,6 +3,7 @@ import parallel
 import ./archive
 import ./block
 import ./circle { BlockSize }
+import ./enumerate { Tally }
 
 pub type Length = Int where it >= 1
 
@@ -52,7 +53,8 @@ fn Costs.add_block(edit self, bytes: [u8]) {
     spent += bits
     match part {
       :period => @period_bits += bits
-      :length(length, visited, written) => @add_length(length, Cost { visited, written, bits })
+      :length(Tally { length, visited, written }) =>
+        @add_length(length, Cost { visited, written, bits })
       :rotation => @rotation_bits += bits
     }
   })

@@ -1,0 +1,201 @@
+// Holds the forks of a length, and finds those of the next sixteen at a time.
+import ./choices { Choices, Numbers, capacity }
+import ./column { Column }
+import ./counts { Count }
+import ./lanes { Lanes }
+
+// The rows that begin with w. Those that go on with 0 are start..split, and the rest split..end.
+pub data Fork { start: u32, split: u32, end: u32 }
+
+// Whether the rows really do go both ways.
+pub inline fn Fork.parts(self) -> Bool { (@start < @split) & (@split < @end) }
+
+// Returns the rows of 1w, given those of 0w. The rows that don't step back by a 0 step back by a 1,
+// to below all the `zeros` that begin with 0.
+pub inline fn Fork.after_one(self, after_zero: Fork, zeros: u32) -> Fork {
+  Fork {
+    start: zeros + (@start - after_zero.start),
+    split: zeros + (@split - after_zero.split),
+    end: zeros + (@end - after_zero.end),
+  }
+}
+
+data Sheet { size: Size, starts: Numbers, splits: Numbers, ends: Numbers }
+
+// Some forks in the order of their rows. A length's forks are kept in pages so that the next
+// length's can take over their memory while it's still in the cache.
+pub type Page { sheet: Box<Sheet> }
+
+fn Page.new() -> Page {
+  zeros = [u32(0); capacity + lanes.width]
+  Page { sheet: Box.of(Sheet { size: 0, starts: zeros, splits: zeros, ends: zeros }) }
+}
+
+pub inline fn Page.size(self) -> Size { @sheet.size }
+
+pub inline fn Page.fork(self, at: Int) -> Fork {
+  Fork { start: @sheet.starts[at], split: @sheet.splits[at], end: @sheet.ends[at] }
+}
+
+// Fills up the last vector with forks of no rows, which leave no choice and lead to no others.
+inline fn Sheet.seal(edit self) {
+  nothing = [u32(0); lanes.width]
+  lanes.store(edit @starts, @size, nothing)
+  lanes.store(edit @splits, @size, nothing)
+  lanes.store(edit @ends, @size, nothing)
+}
+
+// What the column says of each fork in a page.
+pub type Visits { aboves: Numbers, zero_befores: Numbers }
+
+pub fn Visits.new() -> Visits {
+  zeros = [u32(0); capacity + lanes.width]
+  Visits { aboves: zeros, zero_befores: zeros }
+}
+
+inline fn leaves_choice(total: Lanes, zero_before: Lanes) -> u64 {
+  lanes.select(k => (0 < zero_before[k]) & (zero_before[k] < total[k]))
+}
+
+// Looks up a page's forks, and replaces `choices` with the ones that they leave.
+pub simd fn Visits.look_up(edit self, column: Column, page: Page, edit choices: Choices) {
+  lanes.enable()
+  sheet = page.sheet
+  for at in 0..sheet.size by lanes.width {
+    lanes.store(edit @aboves, at, column.zeros_above_each(lanes.load(sheet.starts, at)))
+  }
+
+  var found = 0
+  for at in 0..sheet.size by lanes.width {
+    (start, end) = (lanes.load(sheet.starts, at), lanes.load(sheet.ends, at))
+    (above, above_end) = (lanes.load(@aboves, at), column.zeros_above_each(end))
+    total = lanes.of(k => end[k] - start[k])
+    zero_before = lanes.of(k => above_end[k] - above[k])
+    lanes.store(edit @zero_befores, at, zero_before)
+    selected = leaves_choice(total, zero_before)
+    if selected != 0 {
+      split = lanes.load(sheet.splits, at)
+      lanes.pack(edit choices.totals, found, total, selected)
+      lanes.pack(edit choices.zero_befores, found, zero_before, selected)
+      lanes.pack(edit choices.zero_afters, found, lanes.of(k => split[k] - start[k]), selected)
+      lanes.pack(edit choices.splits, found, split, selected)
+      lanes.pack(edit choices.aboves, found, above, selected)
+      found += selected.count_ones()
+    }
+  }
+
+  choices.size = found
+  if found > 0 {
+    nothing = [u32(0); lanes.width]
+    lanes.store(edit choices.totals, found, nothing)
+    lanes.store(edit choices.zero_befores, found, nothing)
+    lanes.store(edit choices.zero_afters, found, nothing)
+    lanes.store(edit choices.splits, found, nothing)
+    lanes.store(edit choices.aboves, found, nothing)
+  }
+}
+
+// Pages that are being filled.
+data Pile { full: List<Page>, top: Page }
+
+fn Pile.turn(edit self, edit spare: List<Page>) {
+  @top.sheet.seal()
+  @full.push(replace(edit @top, spare.pop() else Page.new()))
+}
+
+// The forks of the next length, by their first bit.
+pub type Longer { after_zero: Pile, after_one: Pile, spare: List<Page> }
+
+pub fn Longer.new() -> Longer {
+  Longer {
+    after_zero: Pile { full: [], top: Page.new() },
+    after_one: Pile { full: [], top: Page.new() },
+    spare: [],
+  }
+}
+
+// Adds one of a few forks, which must come in order.
+pub fn Longer.push(edit self, fork: Fork) {
+  edit sheet = @after_zero.top.sheet
+  sheet.starts[sheet.size] = fork.start
+  sheet.splits[sheet.size] = fork.split
+  sheet.ends[sheet.size] = fork.end
+  sheet.size += 1
+}
+
+pub inline fn Longer.recycle(edit self, take page: Page) {
+  var spare = page
+  spare.sheet.size = 0
+  @spare.push(spare)
+}
+
+// Adds whichever of 0w and 1w are forks, for each w in a page whose choices have been settled.
+pub simd fn Longer.extend(edit self, page: Page, visits: Visits, choices: Choices, zeros: Count) {
+  lanes.enable()
+  sheet = page.sheet
+  var at = 0, settled = 0
+  while at < sheet.size {
+    if @after_zero.top.size() > capacity - lanes.width { @after_zero.turn(edit @spare) }
+    if @after_one.top.size() > capacity - lanes.width { @after_one.turn(edit @spare) }
+    edit to_zero = @after_zero.top.sheet
+    edit to_one = @after_one.top.sheet
+    var zero_size = to_zero.size, one_size = to_one.size
+    while at < sheet.size and max(zero_size, one_size) <= capacity - lanes.width {
+      (start, split, end) =
+        (lanes.load(sheet.starts, at), lanes.load(sheet.splits, at), lanes.load(sheet.ends, at))
+      (above, zero_before) = (lanes.load(visits.aboves, at), lanes.load(visits.zero_befores, at))
+      selected = leaves_choice(lanes.of(k => end[k] - start[k]), zero_before)
+      forced = lanes.of(k => min(zero_before[k], split[k] - start[k]))
+      count = lanes.unpack(choices.counts, settled, selected, forced)
+      settled += selected.count_ones()
+
+      zero_split = lanes.of(k => above[k] + count[k])
+      zero_end = lanes.of(k => above[k] + zero_before[k])
+      zero_size = to_zero.add(zero_size, above, zero_split, zero_end)
+      one_start = lanes.of(k => u32(zeros) + (start[k] - above[k]))
+      one_split = lanes.of(k => u32(zeros) + (split[k] - zero_split[k]))
+      one_end = lanes.of(k => u32(zeros) + (end[k] - zero_end[k]))
+      one_size = to_one.add(one_size, one_start, one_split, one_end)
+      at += lanes.width
+    }
+
+    to_zero.size = zero_size
+    to_one.size = one_size
+  }
+}
+
+// Stores the lanes that are forks from `at` on, and returns where they end.
+inline fn Sheet.add(edit self, at: Int, start: Lanes, split: Lanes, end: Lanes) -> Int {
+  selected = lanes.select(k => (start[k] < split[k]) & (split[k] < end[k]))
+  lanes.pack(edit @starts, at, start, selected)
+  lanes.pack(edit @splits, at, split, selected)
+  lanes.pack(edit @ends, at, end, selected)
+  at + selected.count_ones()
+}
+
+// Moves all the forks to an empty list of pages, last page first, and returns how many there are.
+pub simd fn Longer.move_to(edit self, edit pages: List<Page>) -> Size {
+  lanes.enable()
+  edit zero = @after_zero.top.sheet
+  edit one = @after_one.top.sheet
+  if @after_one.full.is_empty() and zero.size + one.size <= capacity {
+    for at in 0..one.size by lanes.width {
+      lanes.store(edit zero.starts, zero.size + at, lanes.load(one.starts, at))
+      lanes.store(edit zero.splits, zero.size + at, lanes.load(one.splits, at))
+      lanes.store(edit zero.ends, zero.size + at, lanes.load(one.ends, at))
+    }
+
+    zero.size += replace(edit one.size, 0)
+  } else {
+    @after_one.move_to(edit pages, edit @spare)
+  }
+
+  @after_zero.move_to(edit pages, edit @spare)
+  pages.sum(page => page.size())
+}
+
+inline fn Pile.move_to(edit self, edit pages: List<Page>, edit spare: List<Page>) {
+  @top.sheet.seal()
+  pages.push(replace(edit @top, spare.pop() else Page.new()))
+  while @full.pop() is some(page) { pages.push(page) }
+}

@@ -1,0 +1,46 @@
+// Sixteen numbers side by side, which a `simd fn` keeps in vectors.
+import masks { Lane16 }
+import cpu/filters
+import cpu/simd
+import cpu/simd512
+
+pub const width = 16
+
+pub type Lanes = [u32; width]
+
+// Begin a `simd fn` with this, to give it a version for AVX-512 and let it gather from tables.
+pub inline fn enable() {
+  simd512.enable()
+  simd.enable_gathers()
+}
+
+pub inline fn of(value: fn(Lane16) -> u32) -> Lanes {
+  var lanes = [u32(0); width]
+  for k in 0..width { lanes[k] = value(k) }
+  lanes
+}
+
+pub inline fn load(numbers: [u32], at: Int) -> Lanes {
+  require 0 <= at <= numbers.size - width
+
+  of(k => numbers[at + k])
+}
+
+pub inline fn store(edit numbers: [u32], at: Int, lanes: Lanes) {
+  require 0 <= at <= numbers.size - width
+
+  for k in 0..width { numbers[at + k] = lanes[k] }
+}
+
+// Returns a bit for each lane that passes a test.
+pub inline fn select(test: fn(Lane16) -> Bool) -> u64 { u64(masks.bitmask_x16(test)) }
+
+// Stores the selected lanes from `at` on. It needs room for all sixteen, and spoils the rest.
+pub inline fn pack(edit numbers: [u32], at: Int, lanes: Lanes, selected: u64) {
+  store(edit numbers, at, filters.compress_u32(lanes, selected))
+}
+
+// Undoes `pack`. The lanes that aren't selected come from `others`.
+pub inline fn unpack(numbers: [u32], at: Int, selected: u64, others: Lanes) -> Lanes {
+  filters.expand_u32(load(numbers, at), selected, others)
+}
