@@ -8,10 +8,9 @@ import ./circle { BlockSize, Circle, possible_sizes }
 import ./coder { Decoder, Encoder, uniform }
 import ./counts { Bounds, Count }
 import ./enumerate { Tally }
-import ./model { Model }
-import ./predictor { Predictor }
 import ./spell
 import ./transform { Sorted }
+import ./trees { Model }
 
 // The stream isn't one that `encode` writes for a block of that size.
 pub data Invalid {}
@@ -36,7 +35,7 @@ pub fn encode_watched(block: [u8], watch: fn(Part, Encoder)) -> List<u8> {
   _ = uniform(edit encoder, zeros, column.zeros)
   watch(:length(Tally { length: 1, visited: 0, written: Int(zeros.low < zeros.high) }), encoder)
 
-  var model = Model { coder: encoder, predictor: Predictor.new() }
+  var model = Model.new(encoder, column.size)
   enumerate.send(column, edit model, (tally, sent) => watch(:length(tally), sent.coder))
   _ = uniform(edit model.coder, indexes(column.size), origin)
   watch(:rotation, model.coder)
@@ -48,7 +47,7 @@ pub fn decode(stream: [u8], block_size: BlockSize) -> List<u8> {
   sizes = possible_sizes(block_size)
   size = sizes[uniform(edit decoder, indexes(sizes.size), 0)]
   zeros = uniform(edit decoder, possible_zeros(size), 0)
-  var model = Model { coder: decoder, predictor: Predictor.new() }
+  var model = Model.new(decoder, size)
   column = enumerate.receive(size, zeros, edit model) else fail Invalid {}
   origin = uniform(edit model.coder, indexes(size), 0)
   if not model.coder.is_finished() { fail Invalid {} }

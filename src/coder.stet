@@ -1,100 +1,154 @@
 // A binary range coder, which spends a fraction of a bit on an answer that was expected.
+import hint
 import ./counts { Bounds, Count }
 
 // The chance of a yes, out of 65,536.
 pub type Chance = Int where 1 <= it < 1 << 16
 
+// A byte is shifted out whenever the range falls below this.
+const min_range = 1 << 24
+const full_range = (1 << 32) - 1
+
+// The part of a coder that each answer changes. For the encoder, `point` is the bottom of the
+// range. For the decoder, it's how far the stream's number lies above that.
+pub type Interval { point: Int, range: Range }
+
+type Range = Int where 0 <= it <= full_range
+
+pub inline fn Interval.is_narrow(self) -> Bool { @range < min_range }
+
 // One side of the stream. Code that asks its questions through this works in both directions, so
 // the decoder can't come to ask different ones.
 pub trait Coder {
+  // A hot loop keeps a copy of the interval in registers, and puts it back when it's done.
+  interval(self) -> Interval
+  put_back(edit self, interval: Interval)
+
   // The encoder writes `answer` and returns it. The decoder ignores it, and returns the one it
-  // reads.
-  ask(edit self, chance: Chance, answer: Bool) -> Bool
+  // reads. If that leaves the interval narrow, it has to be widened before the next answer.
+  narrow(self, edit interval: Interval, chance: Chance, answer: Bool) -> Bool
+  widen(edit self, narrow: Interval) -> Interval
 
   // Whether a decoder has read past the end of its stream.
   has_run_out(self) -> Bool
 }
 
-// A byte is shifted out whenever the range falls below this.
-const min_range = 1 << 24
-const full_range = u32.max_value()
+pub inline fn ask<C: Coder>(edit coder: C, chance: Chance, answer: Bool) -> Bool {
+  var interval = coder.interval()
+  is_yes = coder.narrow(edit interval, chance, answer)
+  if interval.is_narrow() { interval = coder.widen(interval) }
+  coder.put_back(interval)
+  is_yes
+}
 
-inline fn share(range: u32, chance: Chance) -> u32 { u32((Int(range) * chance) >> 16) }
+inline fn Interval.share(self, chance: Chance) -> Range { (@range * chance) >> 16 }
 
-pub type Encoder { bytes: List<u8>, low: u64, range: u32 }
+pub type Encoder { bytes: List<u8>, now: Interval }
 
-pub fn Encoder.new() -> Encoder { Encoder { bytes: [], low: 0, range: full_range } }
+pub fn Encoder.new() -> Encoder {
+  Encoder { bytes: [], now: Interval { point: 0, range: full_range } }
+}
 
 pub Encoder is Coder {
-  inline fn ask(edit self, chance: Chance, answer: Bool) -> Bool {
-    yes = share(@range, chance)
-    @low += if answer { 0 } else { u64(yes) }
-    @range = if answer { yes } else { @range - yes }
-    while @range < min_range {
-      @shift_out()
-      @range <<= 8
+  inline fn interval(self) -> Interval { @now }
+  inline fn put_back(edit self, interval: Interval) { @now = interval }
+
+  inline fn narrow(self, edit interval: Interval, chance: Chance, answer: Bool) -> Bool {
+    yes = interval.share(chance)
+    no = interval.range - yes
+    interval = Interval {
+      point: interval.point + (if answer { 0 } else { yes }),
+      range: if answer { yes } else { no },
     }
 
     answer
+  }
+
+  inline fn widen(edit self, narrow: Interval) -> Interval {
+    var point = narrow.point, range = narrow.range
+    loop {
+      point = @shift_out(point)
+      range <<= 8
+      if range >= min_range { return Interval { point, range } }
+    }
   }
 
   inline fn has_run_out(self) -> Bool { false }
 }
 
-fn Encoder.shift_out(edit self) {
-  if @low > full_range {
-    for edit byte in reverse @bytes {
-      byte = byte +% 1
-      if byte != 0 { break }
-    }
+// Writes the top byte of the point, and returns the rest.
+inline fn Encoder.shift_out(edit self, point: Int) -> Int {
+  if @bytes.last() is some(last) {
+    // A carry is too hard to predict for a branch, but it seldom goes past one byte.
+    sum = Int(last) + (point >> 32)
+    @bytes[@bytes.size - 1] = u8.wrap(sum)
+    if sum > 255 { carry(edit @bytes[..@bytes.size - 1]) }
   }
 
-  @bytes.push(u8.wrap(@low >> 24))
-  @low = (@low & 0xff_ffff) << 8
+  @bytes.push(u8.wrap(point >> 24))
+  (point & 0xff_ffff) << 8
+}
+
+fn carry(edit bytes: [u8]) {
+  hint.no_inline()
+  for edit byte in reverse bytes {
+    byte = byte +% 1
+    if byte != 0 { break }
+  }
 }
 
 // How much has been written so far. `finish` adds from 24 to 32 bits.
 pub fn Encoder.bits_spent(self) -> F64 {
-  F64(8 * @bytes.size) + (F64(full_range) / F64(@range)).log2()
+  F64(8 * @bytes.size) + (F64(full_range) / F64(@now.range)).log2()
 }
 
 pub fn Encoder.finish(take self) -> List<u8> {
-  var encoder = self
-  for _ in 0..4 { encoder.shift_out() }
+  var encoder = self, point = encoder.now.point
+  for _ in 0..4 { point = encoder.shift_out(point) }
   encoder.bytes
 }
 
-// `offset` is how far the stream's number lies above the bottom of the range.
-pub type Decoder { bytes: [u8], position: Size, offset: u32, range: u32 }
+pub type Decoder { bytes: [u8], position: Size, now: Interval }
 
 // Returns none if no encoder's stream starts this way.
 pub fn Decoder.of(bytes: [u8]) -> Decoder? {
-  offset = try bytes.be32(0)
-  if offset == full_range { return none }
-  Decoder { bytes, position: 4, offset, range: full_range }
+  point = try bytes.be32(0)
+  if point == full_range { return none }
+  Decoder { bytes, position: 4, now: Interval { point, range: full_range } }
 }
 
 pub Decoder is Coder {
-  inline fn ask(edit self, chance: Chance, _answer: Bool) -> Bool {
-    yes = share(@range, chance)
-    answer = @offset < yes
-    @offset -= if answer { 0 } else { yes }
-    @range = if answer { yes } else { @range - yes }
-    while @range < min_range {
-      // Past the end this reads zeros, and `has_run_out` tells the caller.
-      @offset = (@offset << 8) | u32(@bytes.get(@position) else 0)
-      @position += 1
-      @range <<= 8
+  inline fn interval(self) -> Interval { @now }
+  inline fn put_back(edit self, interval: Interval) { @now = interval }
+
+  inline fn narrow(self, edit interval: Interval, chance: Chance, _answer: Bool) -> Bool {
+    yes = interval.share(chance)
+    (past, no) = (interval.point - yes, interval.range - yes)
+    answer = past < 0
+    interval = Interval {
+      point: if answer { interval.point } else { past },
+      range: if answer { yes } else { no },
     }
 
     answer
+  }
+
+  inline fn widen(edit self, narrow: Interval) -> Interval {
+    var point = narrow.point, range = narrow.range
+    loop {
+      // Past the end this reads zeros, and `has_run_out` tells the caller.
+      point = (point << 8) | Int(@bytes.get(@position) else 0)
+      @position += 1
+      range <<= 8
+      if range >= min_range { return Interval { point, range } }
+    }
   }
 
   inline fn has_run_out(self) -> Bool { @position > @bytes.size }
 }
 
 // Whether the bytes are exactly what an encoder writes for the answers that have been read.
-pub fn Decoder.is_finished(self) -> Bool { @position == @bytes.size and @offset == 0 }
+pub fn Decoder.is_finished(self) -> Bool { @position == @bytes.size and @now.point == 0 }
 
 // Codes a value that's as likely as any other within its bounds.
 pub fn uniform<C: Coder>(edit coder: C, bounds: Bounds, value: Int) -> Count {
@@ -105,7 +159,7 @@ pub fn uniform<C: Coder>(edit coder: C, bounds: Bounds, value: Int) -> Count {
   while low < high {
     values = high - low + 1
     middle = low + values / 2
-    if coder.ask(((values / 2) << 16) / values, value < middle) {
+    if ask(edit coder, ((values / 2) << 16) / values, value < middle) {
       high = middle - 1
     } else {
       low = middle

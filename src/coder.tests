@@ -1,12 +1,12 @@
 fn check_answers(answers: [(Chance, Bool)]) -> List<u8> {
   var encoder = Encoder.new()
-  for (chance, answer) in answers { _ = encoder.ask(chance, answer) }
+  for (chance, answer) in answers { _ = ask(edit encoder, chance, answer) }
   bits = encoder.bits_spent()
   bytes = encoder.finish()
   expect 23.99 <= F64(8 * bytes.size) - bits <= 32.0
 
   var decoder = Decoder.of(bytes) else panic("the stream was refused")
-  for (chance, answer) in answers { expect decoder.ask(chance, false) == answer }
+  for (chance, answer) in answers { expect ask(edit decoder, chance, false) == answer }
   expect decoder.is_finished() and not decoder.has_run_out()
   bytes
 }
@@ -19,7 +19,7 @@ test "a carry passes through a long run of bytes" {
   number[0] = 0x80
   var guide = Decoder.of(number) else panic("the stream was refused")
   var answers = List<(Chance, Bool)>()
-  for _ in 0..200 { answers.push((20_000, guide.ask(20_000, false))) }
+  for _ in 0..200 { answers.push((20_000, ask(edit guide, 20_000, false))) }
   expect check_answers(answers).starts_with([0x7f, 0xff, 0xff, 0xff, 0xff, 0xff])
 
   for _ in 0..4 { answers.push((65_535, false)) }
@@ -41,6 +41,6 @@ test "a uniform value comes back, and costs its share" (bounds: Bounds, pick: Co
 test "a decoder says when it has run out" {
   expect Decoder.of([1, 2, 3]) is none and Decoder.of([255, 255, 255, 255]) is none
   var decoder = Decoder.of([0, 0, 0, 0]) else panic("the stream was refused")
-  _ = decoder.ask(1, false)
+  _ = ask(edit decoder, 1, false)
   expect decoder.has_run_out() and not decoder.is_finished()
 }

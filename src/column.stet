@@ -10,11 +10,11 @@ import ./lanes { Lanes }
 // the number of zeros above them. That's one word, so that one gather reads it.
 pub type Column { groups: List<u64>, pub readonly size: Count, pub readonly zeros: Count }
 
-inline fn group_of(zeros_above: u32, marks: u32) -> u64 { (u64(zeros_above) << 32) | u64(marks) }
+inline fn group_of(zeros_above: u32, marks: u32) -> u64 { (u64(zeros_above) << 33) | u64(marks) }
 inline fn marks_of(group: u64) -> u32 { u32(group & 0xffff_ffff) }
 
 inline fn zeros_above_place(group: u64, place: u32) -> u32 {
-  u32(group >> 32) + u32((marks_of(group) & low_bits(place)).count_ones())
+  u32(group >> 33) + u32((marks_of(group) & low_bits(place)).count_ones())
 }
 
 // Makes a column from the rows that hold a zero. Row r is bit r % 32 of marks[r / 32].
@@ -97,7 +97,7 @@ inline fn Lesson.fills_down(self) -> Bool { @lower.is_plain() & (@lower.rows > 3
 
 pub inline fn Draft.learn(edit self, lesson: Lesson) {
   edit group = @column.groups[Int(lesson.row >> 5)]
-  total = if lesson.sets_total() { lesson.total() } else { u32(group >> 32) }
+  total = if lesson.sets_total() { lesson.total() } else { u32(group >> 33) }
   group = group_of(total, (marks_of(group) & ~lesson.changed()) | lesson.marks())
   if lesson.fills_up() { @fill_up(lesson) }
   if lesson.fills_down() { @fill_down(lesson) }
@@ -110,7 +110,7 @@ pub inline fn Draft.learn_each(edit self, count: Int, lesson: fn(Lane16) -> Less
   places = lanes.of(k => lesson(k).row >> 5)
   changed = lanes.of(k => lesson(k).changed())
   marks = lanes.of(k => lesson(k).marks())
-  kept_total = lanes.of(k => if lesson(k).sets_total() { 0 } else { u32.max_value() })
+  kept_total = lanes.of(k => if lesson(k).sets_total() { 0 } else { u32.max_value() >> 1 })
   total = lanes.of(k => lesson(k).total() & ~kept_total[k])
   var kept = [u64(0); lanes.width], set = [u64(0); lanes.width]
   for k in 0..lanes.width { kept[k] = group_of(kept_total[k], ~changed[k]) }
@@ -168,4 +168,4 @@ inline fn Draft.fill(edit self, start: u32, end: u32, zeros_above: u32, zeros: u
 // Returns the column, once every row is in a stretch of one bit.
 pub fn Draft.finish(take self) -> Column { take @column }
 
-inline fn low_bits(count: u32) -> u32 { (u32(1) << Int(count)) - 1 }
+inline fn low_bits(count: u32) -> u32 { (u32.max_value() >> 1) >> Int(31 - count) }

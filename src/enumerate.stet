@@ -38,7 +38,7 @@ trait Side {
   settle_all<C: Channel>(edit self, edit channel: C, edit choices: Choices)
 }
 
-type Sender { column: read Column }
+type Sender { column: read Column, true_counts: List<u32> = [] }
 
 Sender is Side {
   inline fn known(self) -> read Column { @column }
@@ -57,7 +57,12 @@ Sender is Side {
 
   fn settle_all<C: Channel>(edit self, edit channel: C, edit choices: Choices) {
     find_counts(@column, edit choices)
+    @true_counts.clear()
+    @true_counts.extend(choices.counts[..choices.size])
     channel.pass_all(edit choices)
+    if choices.counts[..choices.size] != @true_counts[..] {
+      panic("a count lies outside its bounds")
+    }
   }
 }
 

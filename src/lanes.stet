@@ -8,6 +8,8 @@ pub const width = 16
 
 pub type Lanes = [u32; width]
 
+pub const zeros: Lanes = [0; width]
+
 // Begin a `simd fn` with this, to give it a version for AVX-512 and let it gather from tables.
 pub inline fn enable() {
   simd512.enable()

@@ -3,29 +3,31 @@
 // The count is measured by how often the rarer bit before w meets the rarer bit after it. In
 // structured data that's usually never or always, so those are asked first. Otherwise it tends to
 // be near what chance would give. A question is only asked if both answers are within the bounds.
-import ./choices { Channel, Choice, Choices }
+import ./choices { Choice }
 import ./coder { Coder, uniform }
-import ./counts { Bounds, Count, Margins }
-import ./lanes
+import ./counts { Bounds, Count }
 import ./predictor { Predictor, Situation }
 
-pub data Model<C: Coder> { coder: C, predictor: Predictor }
+// The margins of a table, in the 32 bits of a lane.
+pub data Table { total: u32, zero_before: u32, zero_after: u32 }
 
-pub Model<C: Coder> is Channel {
-  inline fn pass(edit self, choice: Choice, count: Int) -> Count {
-    code_count(edit @coder, edit @predictor, choice, count)
+inline fn Table.one_before(self) -> u32 { @total - @zero_before }
+inline fn Table.one_after(self) -> u32 { @total - @zero_after }
+
+// The count's bounds are `fewer` apart.
+pub inline fn Table.situation(self) -> Situation {
+  rare_before = min(@zero_before, @one_before())
+  rare_after = min(@zero_after, @one_after())
+  Situation {
+    total: @total,
+    fewer: min(rare_before, rare_after),
+    more: max(rare_before, rare_after),
   }
+}
 
-  fn pass_all(edit self, edit choices: Choices) {
-    for at in 0..choices.size {
-      choice = Choice.of(choices.margins(at), choices.length) else panic("it leaves a choice")
-      choices.counts[at] = u32(code_count(edit @coder, edit @predictor, choice, choices.counts[at]))
-    }
-
-    lanes.store(edit choices.counts, choices.size, [u32(0); lanes.width])
-  }
-
-  inline fn has_run_out(self) -> Bool { @coder.has_run_out() }
+// If both rare bits are the same, they meet more often as the count of 0w0 rises.
+pub inline fn Table.rises(self) -> Bool {
+  (@zero_before <= @one_before()) == (@zero_after <= @one_after())
 }
 
 // Writes or reads the count of a choice, and returns it. A decoder ignores `count`.
@@ -36,35 +38,33 @@ pub inline fn code_count<C: Coder>(
   count: Int,
 ) -> Count {
   // Whatever the stream holds, the count is one that the shorter patterns allow.
-  claim choice.margins.allows(result)
+  tested claim choice.margins.allows(result)
 
-  Margins { total, zero_before, zero_after } = choice.margins
-  Bounds { low, high } = choice.margins.bounds()
-  rare_before = min(zero_before, total - zero_before)
-  rare_after = min(zero_after, total - zero_after)
-  situation = Situation {
-    total,
-    fewer: min(rare_before, rare_after),
-    more: max(rare_before, rare_after),
+  margins = choice.margins
+  table = Table {
+    total: u32(margins.total),
+    zero_before: u32(margins.zero_before),
+    zero_after: u32(margins.zero_after),
   }
 
-  // If both rare bits are the same, they meet more often as the count of 0w0 rises.
-  rises = (2 * zero_before <= total) == (2 * zero_after <= total)
-  meetings = if rises { count - low } else { high - count }
+  Bounds { low, high } = margins.bounds()
+  situation = table.situation()
+  question = situation.first_end_question()
+  meetings = if table.rises() { count - low } else { high - count }
   most = high - low
-  coded = if predictor.ask(edit coder, situation, :is_never, meetings == 0) {
+  coded = if predictor.ask(edit coder, question, meetings == 0) {
     0
-  } else if most == 1 or predictor.ask(edit coder, situation, :is_always, meetings == most) {
+  } else if most == 1 or predictor.ask(edit coder, question + 1, meetings == most) {
     most
   } else {
     code_between(edit coder, edit predictor, situation, most, meetings)
   }
 
-  if rises { low + coded } else { high - coded }
+  if table.rises() { low + coded } else { high - coded }
 }
 
 // Codes a number of meetings that's known to be neither 0 nor the most.
-fn code_between<C: Coder>(
+pub simd fn code_between<C: Coder>(
   edit coder: C,
   edit predictor: Predictor,
   situation: Situation,
@@ -72,34 +72,51 @@ fn code_between<C: Coder>(
   meetings: Int,
 ) -> Count {
   require most >= 2
-  claim 0 < result < most
+  tested claim 0 < result < most
 
-  by_chance = (situation.fewer * situation.more).ceil_div(situation.total)
-  center = by_chance.clamp(1, most - 1)
-  if center > 1 and predictor.ask(edit coder, situation, :is_below_chance, meetings < center) {
+  product = Int(situation.fewer) * Int(situation.more)
+  question = situation.first_middle_question(u32(8 * product / situation.total))
+  center = product.ceil_div(situation.total).clamp(1, most - 1)
+  if center > 1 and predictor.ask(edit coder, question, meetings < center) {
     center
       - 1
-      - code_distance(edit coder, edit predictor, situation, center - 2, center - 1 - meetings)
+      - code_distance(
+        edit coder,
+        edit predictor,
+        question + 1,
+        0,
+        center - 2,
+        center - 1 - meetings,
+      )
   } else {
-    center
-      + code_distance(edit coder, edit predictor, situation, most - 1 - center, meetings - center)
+    center + code_distance(
+      edit coder,
+      edit predictor,
+      question + 1,
+      0,
+      most - 1 - center,
+      meetings - center,
+    )
   }
 }
 
 // Asks which of 0, 1, 2 to 3, 4 to 7 and so on has the distance, and then where it is among those.
-fn code_distance<C: Coder>(
+// It starts with the one that begins at `least`, where it asks `first_question`.
+pub inline fn code_distance<C: Coder>(
   edit coder: C,
   edit predictor: Predictor,
-  situation: Situation,
+  first_question: Int,
+  least: Count,
   most: Count,
   distance: Int,
 ) -> Count {
-  claim result <= most
+  require least <= most
+  tested claim result <= most
 
-  var low: Count = 0, high: Count = 0, step = 0
-  while high < most and predictor.ask(edit coder, situation, :is_farther(step), distance > high) {
+  var low = least, high: Count = min(max(2 * least - 1, 0), most), question = first_question
+  while high < most and predictor.ask(edit coder, question, distance > high) {
     (low, high) = (high + 1, min(2 * high + 1, most))
-    step += 1
+    question += 1
   }
 
   uniform(edit coder, Bounds { low, high }, distance)

@@ -1,24 +1,60 @@
+import ./choices { Choices, capacity }
 import ./coder { Decoder, Encoder }
+import ./counts { Margins, max_bits }
+import ./trees { Model }
 
 fn choice_of(total: Count, before: Count, after: Count) -> Choice? {
-  margins = Margins { total, zero_before: before % (total + 1), zero_after: after % (total + 1) }
+  margins = counts.Margins {
+    total,
+    zero_before: before % (total + 1),
+    zero_after: after % (total + 1),
+  }
+
   Choice.of(margins, 2)
 }
 
 fn check_counts(sent: [(Choice, Int)]) {
-  var encoder = Encoder.new(), predictor = Predictor.new()
+  var encoder = Encoder.new(), predictor = Predictor.new(max_bits)
   for (choice, count) in sent {
     expect code_count(edit encoder, edit predictor, choice, count) == count
   }
 
   bytes = encoder.finish()
   var decoder = Decoder.of(bytes) else panic("the stream was refused")
-  predictor = Predictor.new()
+  predictor = Predictor.new(max_bits)
   for (choice, count) in sent {
     expect code_count(edit decoder, edit predictor, choice, 0) == count
   }
 
   expect decoder.is_finished()
+
+  // Trees have to ask the same questions.
+  var writer = Model.new(Encoder.new(), max_bits)
+  var reader = Model.new(Decoder.of(bytes) else panic("the stream was refused"), max_bits)
+  for some_sent in sent.chunks(capacity - 3) {
+    var written = together(some_sent), received = together(some_sent)
+    received.counts.fill(7)
+    writer.pass_all(edit written)
+    reader.pass_all(edit received)
+    expect written == together(some_sent)
+    expect received.counts[..received.size] == written.counts[..written.size]
+  }
+
+  expect reader.coder.is_finished()
+  expect (take writer.coder).finish() == bytes
+}
+
+fn together(sent: [(Choice, Int)]) -> Choices {
+  var all = Choices.new()
+  all.size = sent.size
+  for at, (choice, count) in sent {
+    all.totals[at] = u32(choice.margins.total)
+    all.zero_befores[at] = u32(choice.margins.zero_before)
+    all.zero_afters[at] = u32(choice.margins.zero_after)
+    all.counts[at] = u32(count)
+  }
+
+  all
 }
 
 test "every count of every small table comes back" {
@@ -44,4 +80,16 @@ test "counts far from chance come back from the largest block" {
   half = 1 << 29
   choice = choice_of(2 * half, half, half) else panic("there's a choice")
   check_counts([0, 1, half / 2, half - 1, half].map(count => (choice, count)))
+}
+
+test "counts come back from each side of the largest table that a tree holds" {
+  total = each(2047, 2048, 2049)
+  var sent = List<(Choice, Int)>()
+  for (before, after) in [(1024, 1024), (1023, 1022), (1000, 3), (2, 2045), (64, 32), (1500, 700)] {
+    choice = choice_of(total, before, after) else panic("there's a choice")
+    bounds = choice.margins.bounds()
+    for count in bounds.low..=bounds.high { sent.push((choice, count)) }
+  }
+
+  check_counts(sent)
 }

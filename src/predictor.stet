@@ -1,92 +1,116 @@
 // Learns how often each of the model's questions is answered yes, in each kind of situation.
 //
 // Any change to the numbers here changes the compressed format.
-import ./coder { Coder }
+import arrays
+import ./coder { Chance, Coder, ask }
 import ./counts { Count }
 
 // What both sides know of a pattern w before its count is coded. On each side of w, one bit is the
 // rarer. `fewer` and `more` are how often those two bits occur there.
-pub data Situation { total: Count, fewer: Count, more: Count } where 1 <= fewer <= more <= total / 2
+pub data Situation { total: u32, fewer: u32, more: u32 }
 
 // A distance is below 2^30, so it takes at most this many doublings to reach.
-pub type Doubling = Int where 0 <= it < doublings
-
-pub type Question = is_never | is_always | is_below_chance | is_farther(Doubling)
-
 const doublings = 30
 
 // How many values each feature of a situation can take.
 const sizes = 13
 const rarities = 9
 const gaps = 5
-const spreads = 64
 const small_sizes = 9
 
-const end_counters = sizes * rarities * gaps * 2 * 2
-const middle_counters = spreads * small_sizes * 2 * (1 + doublings)
+// A *question* is the number of its counter, which is different in each kind of situation.
+const end_questions = sizes * rarities * gaps * 2 * 2
+
+// The question whose two answers are always as likely as each other.
+pub const toss = end_questions
+const first_middle = toss + 1
 
 // A counter is the average of its answers, until it has seen this many. Then old ones fade.
 const memory = 400
-const rates: List<u16> = List.filled_by(memory + 1, seen => u16((2 << 16) / (2 * seen + 3)))
+
+// How many answers a counter has seen. The toss's counter is `frozen`, and learns nothing.
+type Age = u16 where it <= frozen
+const frozen = memory + 1
+
+// `rate` is the weight of a counter's next answer, out of 2^16.
+data Stage { rate: u16, age: Age }
+
+fn stage_at(age: Age) -> Stage {
+  Stage { rate: if age == frozen { 0 } else { u16((2 << 16) / (2 * Int(age) + 3)) }, age }
+}
+
+const next_stages: [Stage; frozen + 1] =
+  arrays.filled_by(age => stage_at(if age < memory { u16(age + 1) } else { u16(age) }))
 
 // The chance is out of 2^32, so that small steps aren't lost when an answer is all but certain.
-data Counter { chance: u32 = 1 << 31, seen: u32 = 0 }
+pub type Counter { exact: u32, stage: Stage }
 
-pub type Predictor { counters: List<Counter> }
+pub inline fn Counter.chance(self) -> Chance { max(Int(@exact >> 16), 1) }
 
-pub fn Predictor.new() -> Predictor {
-  Predictor { counters: List.filled(end_counters + middle_counters, Counter {}) }
+pub inline fn Counter.learn(edit self, is_yes: Bool) {
+  before = Int(@exact)
+  target = Int(u32(0) -% u32(is_yes))
+  @exact = u32(before + (((target - before) * Int(@stage.rate)) >> 16))
+  @stage = next_stages[Int(@stage.age)]
+}
+
+pub type Predictor { pub counters: List<Counter> }
+
+// Makes the counters that a circle of so many bits can need.
+pub fn Predictor.new(size: Count) -> Predictor {
+  count = middle_question(scale(u32(2 * size)) + 1, 0, 0)
+  var counters = List.filled(count, Counter { exact: 1 << 31, stage: stage_at(0) })
+  counters[toss].stage = stage_at(frozen)
+  Predictor { counters }
 }
 
 // Writes or reads the answer to a question, and learns from it.
 pub inline fn Predictor.ask<C: Coder>(
   edit self,
   edit coder: C,
-  situation: Situation,
-  question: Question,
+  question: Int,
   answer: Bool,
 ) -> Bool {
-  edit counter = @counters[counter_for(situation, question)]
-  chance = Int(counter.chance)
-  is_yes = coder.ask(max(chance >> 16, 1), answer)
-  target = Int(is_yes) * Int(u32.max_value())
-  counter.chance = u32(chance + (((target - chance) * Int(rates[counter.seen])) >> 16))
-  counter.seen = min(counter.seen + 1, memory)
+  edit counter = @counters[question]
+  is_yes = ask(edit coder, counter.chance(), answer)
+  counter.learn(is_yes)
   is_yes
 }
 
-inline fn counter_for(situation: Situation, question: Question) -> Int {
-  match question {
-    :is_never => 2 * end_context(situation)
-    :is_always => 2 * end_context(situation) + 1
-    :is_below_chance => end_counters + (1 + doublings) * middle_context(situation)
-    :is_farther(step) => end_counters + (1 + doublings) * middle_context(situation) + 1 + step
-  }
+// Returns the question of whether the rare bits never meet. The next is whether they always do.
+// That depends on how wide the bounds are, and on the table's shape.
+pub inline fn Situation.first_end_question(self) -> u32 {
+  // Vectors can't divide, so each ratio is found from the thresholds that it has reached.
+  thirds = @total / 3
+  rarity = doublings_within(@total >> 2, @more, 4) + doublings_within(thirds, @more, 4)
+  gap = u32(@fewer < @more) + doublings_within(@more >> 1, @fewer, 3)
+  (((min(scale(@fewer), sizes - 1) * rarities + rarity) * gaps + gap) * 2 + @parity()) * 2
 }
 
-// Whether a count is at one of its bounds depends on how wide those are, and on the table's shape.
-inline fn end_context(situation: Situation) -> Int {
-  Situation { total, fewer, more } = situation
-  size = min(scale(fewer), sizes - 1)
-  rarity = min(scale(Int(u32(2 * total) / u32(more))) - scale(4), rarities - 1)
-  gap = if fewer == more { 0 } else { min((u32(more) / u32(fewer)).bit_width(), gaps - 1) }
-  ((size * rarities + rarity) * gaps + gap) * 2 + parity(situation)
+// Returns how many of `part`, twice that, four times that and so on fit in `whole`, up to `most`.
+inline fn doublings_within(whole: u32, part: u32, most: Int) -> u32 {
+  u32(whole >= part)
+    + u32(whole >> 1 >= part)
+    + u32(whole >> 2 >= part)
+    + u32((most > 3) & (whole >> 3 >= part))
 }
 
-// How far a count strays from what chance would give depends on how much that is.
-inline fn middle_context(situation: Situation) -> Int {
-  Situation { total, fewer, more } = situation
-  spread = scale(8 * fewer * more / total)
-  (spread * small_sizes + min(fewer, small_sizes - 1)) * 2 + parity(situation)
+// Returns the question of whether the count is below what chance would give. The next ones are
+// whether it's farther from that than each doubling. They depend on how much chance would give,
+// which is `eighths` / 8.
+pub inline fn Situation.first_middle_question(self, eighths: u32) -> u32 {
+  middle_question(scale(eighths), min(@fewer, small_sizes - 1), @parity())
+}
+
+inline fn middle_question(spread: u32, size: u32, parity: u32) -> u32 {
+  first_middle + (1 + doublings) * ((spread * small_sizes + size) * 2 + parity)
 }
 
 // In data that occurs twice, all the counts are even.
-inline fn parity(situation: Situation) -> Int {
-  (situation.total | situation.fewer | situation.more) & 1
-}
+inline fn Situation.parity(self) -> u32 { (@total | @fewer | @more) & 1 }
 
 // Returns about twice the logarithm of a number. The numbers up to 4 are their own scales.
-inline fn scale(number: Int) -> Int {
-  dropped = max(u64(number).bit_width() - 2, 0)
-  2 * dropped + (number >> dropped)
+inline fn scale(number: u32) -> u32 {
+  dropped = 30 - min(u32(number.leading_zeros()), 30)
+  2 * dropped + ((number >> Int(dropped)) & 3)
 }
