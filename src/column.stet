@@ -13,6 +13,8 @@ pub type Column { groups: List<u64>, pub readonly size: Count, pub readonly zero
 inline fn group_of(zeros_above: u32, marks: u32) -> u64 { (u64(zeros_above) << 33) | u64(marks) }
 inline fn marks_of(group: u64) -> u32 { u32(group & 0xffff_ffff) }
 
+inline fn bit_at_place(group: u64, place: u32) -> u32 { (~marks_of(group) >> Int(place)) & 1 }
+
 inline fn zeros_above_place(group: u64, place: u32) -> u32 {
   u32(group >> 33) + u32((marks_of(group) & low_bits(place)).count_ones())
 }
@@ -34,21 +36,33 @@ pub inline fn Column.zeros_above(self, row: Int) -> Int {
   zeros_above_place(@groups[row >> 5], u32(row & 31))
 }
 
-pub inline fn Column.zeros_above_each(self, rows: Lanes) -> Lanes {
+inline fn Column.groups_of(self, rows: Lanes) -> [u64; lanes.width] {
   var groups = [u64(0); lanes.width]
   for k in 0..lanes.width { groups[k] = @groups[Int(rows[k] >> 5)] }
+  groups
+}
+
+pub inline fn Column.zeros_above_each(self, rows: Lanes) -> Lanes {
+  groups = @groups_of(rows)
   lanes.of(k => zeros_above_place(groups[k], rows[k] & 31))
 }
 
-pub inline fn Column.prefetch(self, row: Int) { @groups.prefetch(row >> 5) }
+pub inline fn Column.prefetch(self, row: u32) { @groups.prefetch(Int(row >> 5)) }
 
 // Returns the last bit of a row, and the row of the rotation that starts with that bit.
-pub inline fn Column.step_back(self, row: Int) -> (u32, Int) {
-  bit = (~marks_of(@groups[row >> 5]) >> (row & 31)) & 1
-  above = @zeros_above(row)
+pub inline fn Column.step_back(self, row: u32) -> (u32, u32) {
+  group = @groups[Int(row >> 5)]
+  (bit, above) = (bit_at_place(group, row & 31), zeros_above_place(group, row & 31))
+  after_one = u32(@zeros) + (row - above)
+  (bit, if bit == 0 { above } else { after_one })
+}
 
-  // The bit is too hard to predict for a branch.
-  (bit, above + Int(bit) * (@zeros + row - 2 * above))
+pub inline fn Column.step_back_each(self, rows: Lanes) -> (Lanes, Lanes) {
+  groups = @groups_of(rows)
+  bits = lanes.of(k => bit_at_place(groups[k], rows[k] & 31))
+  above = lanes.of(k => zeros_above_place(groups[k], rows[k] & 31))
+  after_one = lanes.add(lanes.all(u32(@zeros)), lanes.subtract(rows, above))
+  (bits, lanes.of(k => if bits[k] == 0 { above[k] } else { after_one[k] }))
 }
 
 // A column that the decoder is still working out. It's right about the zeros above the rows that

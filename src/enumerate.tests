@@ -103,7 +103,7 @@ test "any counts within their bounds give a true column, or none" (size: Rows, p
   zeros = 1 + Int(picks.last() else 0) % (size - 1)
   column = receive(size, zeros, edit picker) else return
 
-  earlier_rows = List.filled_by(size, row => column.step_back(row).1)
+  earlier_rows = List.filled_by(size, row => Int(column.step_back(u32(row)).1))
   expect earlier_rows.sorted() == List.filled_by(size, row => row)
 }
 

@@ -69,15 +69,15 @@ pub simd fn Visits.look_up(edit self, column: Column, page: Page, edit choices: 
   for at in 0..sheet.size by lanes.width {
     (start, end) = (lanes.load(sheet.starts, at), lanes.load(sheet.ends, at))
     (above, above_end) = (lanes.load(@aboves, at), column.zeros_above_each(end))
-    total = lanes.of(k => end[k] - start[k])
-    zero_before = lanes.of(k => above_end[k] - above[k])
+    total = lanes.subtract(end, start)
+    zero_before = lanes.subtract(above_end, above)
     lanes.store(edit @zero_befores, at, zero_before)
     selected = leaves_choice(total, zero_before)
     if selected != 0 {
       split = lanes.load(sheet.splits, at)
       lanes.pack(edit choices.totals, found, total, selected)
       lanes.pack(edit choices.zero_befores, found, zero_before, selected)
-      lanes.pack(edit choices.zero_afters, found, lanes.of(k => split[k] - start[k]), selected)
+      lanes.pack(edit choices.zero_afters, found, lanes.subtract(split, start), selected)
       lanes.pack(edit choices.splits, found, split, selected)
       lanes.pack(edit choices.aboves, found, above, selected)
       found += selected.count_ones()
@@ -133,6 +133,7 @@ pub inline fn Longer.recycle(edit self, take page: Page) {
 pub simd fn Longer.extend(edit self, page: Page, visits: Visits, choices: Choices, zeros: Count) {
   lanes.enable()
   sheet = page.sheet
+  first_one = lanes.all(u32(zeros))
   var at = 0, settled = 0
   while at < sheet.size {
     if @after_zero.top.size() > capacity - lanes.width { @after_zero.turn(edit @spare) }
@@ -144,17 +145,17 @@ pub simd fn Longer.extend(edit self, page: Page, visits: Visits, choices: Choice
       (start, split, end) =
         (lanes.load(sheet.starts, at), lanes.load(sheet.splits, at), lanes.load(sheet.ends, at))
       (above, zero_before) = (lanes.load(visits.aboves, at), lanes.load(visits.zero_befores, at))
-      selected = leaves_choice(lanes.of(k => end[k] - start[k]), zero_before)
+      selected = leaves_choice(lanes.subtract(end, start), zero_before)
       forced = lanes.of(k => min(zero_before[k], split[k] - start[k]))
       count = lanes.unpack(choices.counts, settled, selected, forced)
       settled += selected.count_ones()
 
-      zero_split = lanes.of(k => above[k] + count[k])
-      zero_end = lanes.of(k => above[k] + zero_before[k])
+      zero_split = lanes.add(above, count)
+      zero_end = lanes.add(above, zero_before)
       zero_size = to_zero.add(zero_size, above, zero_split, zero_end)
-      one_start = lanes.of(k => u32(zeros) + (start[k] - above[k]))
-      one_split = lanes.of(k => u32(zeros) + (split[k] - zero_split[k]))
-      one_end = lanes.of(k => u32(zeros) + (end[k] - zero_end[k]))
+      one_start = lanes.add(first_one, lanes.subtract(start, above))
+      one_split = lanes.add(first_one, lanes.subtract(split, zero_split))
+      one_end = lanes.add(first_one, lanes.subtract(end, zero_end))
       one_size = to_one.add(one_size, one_start, one_split, one_end)
       at += lanes.width
     }

@@ -34,6 +34,12 @@ pub inline fn store(edit numbers: [u32], at: Int, lanes: Lanes) {
   for k in 0..width { numbers[at + k] = lanes[k] }
 }
 
+// A loop over the lanes gets much better code if it has just one guard, as these do.
+pub inline fn add(a: Lanes, b: Lanes) -> Lanes { of(k => a[k] + b[k]) }
+pub inline fn subtract(a: Lanes, b: Lanes) -> Lanes { of(k => a[k] - b[k]) }
+
+pub inline fn all(number: u32) -> Lanes { [number; width] }
+
 // Returns a bit for each lane that passes a test.
 pub inline fn select(test: fn(Lane16) -> Bool) -> u64 { u64(masks.bitmask_x16(test)) }
 

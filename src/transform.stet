@@ -36,7 +36,7 @@ pub fn sort(circle: Circle) -> Sorted {
 
   // The rotations that begin with 10 are the first that begin with 1, and are in the waves' order.
   var origin = column.zeros + first_wave
-  for _ in 0..last_one { origin = column.step_back(origin).1 }
+  for _ in 0..last_one { origin = column.step_back(u32(origin)).1 }
   Sorted { column, origin }
 }
 
