@@ -1,50 +1,105 @@
 // A block as a circle of bits, with each byte's highest bit first.
+import masks
 import ./counts { Count, max_bits }
+import ./lanes { Lanes }
 
 pub const max_block_bytes = max_bits / 8
 
 pub type BlockSize = Int where 1 <= it <= max_block_bytes
 
+// How many of a word's bits are the circle's, wherever it was read.
+pub const word_bits = 57
+
+// The circle's bytes run on this far at each end, so that reading seldom has to wrap around.
+pub const margin = 16
+
 // The shortest pattern that gives a block when it's repeated. For most blocks, that's all of it.
 // No two rotations of a Circle are equal.
-pub type Circle {
-  bytes: List<u8>,  // There are 8 spare bytes at the end, so a word can be read anywhere.
-  pub readonly size: Count,
-}
+pub type Circle { pub readonly bytes: List<u8>, pub readonly size: Count }
 
 pub fn Circle.of(block: [u8]) -> Circle {
   require 1 <= block.size <= max_block_bytes
 
-  // The shortest period divides every other, so it can be reached one prime factor at a time.
-  var size = 8 * block.size
-  for prime in prime_factors(size) {
-    while size % prime == 0 and has_period(block, size, size / prime) { size /= prime }
+  var bytes = List<u8>()
+  bytes.reserve_exact(block.size + 2 * margin)
+  for at in -margin..0 { bytes.push(block[at.floor_mod(block.size)]) }
+  bytes.extend(block)
+  for at in 0..margin { bytes.push(block[at % block.size]) }
+  var circle = Circle { bytes, size: 8 * block.size }
+
+  // The shortest period divides every other, so it can be reached one prime factor at a time. The
+  // bytes can stay as they are, since they repeat with each of those periods.
+  for prime in prime_factors(circle.size) {
+    while circle.size % prime == 0
+        and circle.shared_bits(0, circle.size / prime % circle.size, circle.size) == circle.size {
+      circle.size /= prime
+    }
   }
 
-  var bytes = copy block[..size.ceil_div(8)]
-  bytes.grow_by(8, 0)
-  Circle { bytes, size }
+  circle
 }
 
-pub fn Circle.is_one(self, at: Int) -> Bool { bit(@bytes, at) }
-
-// Returns how many bits in a row equal the one at `at`, going past the end if need be.
-pub fn Circle.run_length(self, at: Int) -> Int {
-  require 0 <= at < @size, @size > 1
-
-  end = @run_end(at)
-  if end == @size and @is_one(0) == @is_one(at) { end - at + @run_end(0) } else { end - at }
+// Returns the bits from `at` on, highest first. `at` may be up to a word outside the circle.
+pub inline fn Circle.word(self, at: Int) -> u64 {
+  @bytes.load_be64(margin + (at >> 3)) <<% (at & 7)
 }
 
-inline fn Circle.run_end(self, at: Int) -> Int {
-  flip = u64(0) -% u64(@is_one(at))
-  var end = at
-  loop {
-    // The shift leaves at least 57 of the circle's bits in the word.
-    same = ((@bytes.load_be64(end >> 3) <<% (end & 7)) ^ flip).leading_zeros()
-    end += min(same, 57)
-    if same < 57 or end >= @size { return min(end, @size) }
+pub inline fn Circle.prefetch(self, at: Int) { @bytes.prefetch(margin + (at >> 3)) }
+
+pub inline fn Circle.bit_at_each(self, positions: Lanes) -> Lanes {
+  bytes = lanes.of(k => @bytes.load_le32(Int(margin + (positions[k] >> 3))))
+  lanes.of(k => (bytes[k] >> Int(7 - (positions[k] & 7))) & 1)
+}
+
+// Returns the 32 bits before `at`, with the nearest lowest.
+pub inline fn Circle.bits_before(self, at: Int) -> u32 { u32(@word(at - 32) >> 32) }
+
+// Returns the position that's `by` further round, which is at most a whole turn.
+pub inline fn Circle.advance(self, at: Int, by: Int) -> Int {
+  (plain, wrapped) = (at + by, at + by - @size)
+  if wrapped < 0 { plain } else { wrapped }
+}
+
+// Returns how many bits two rotations begin with in common, up to `most`.
+pub inline fn Circle.shared_bits(self, first: Int, second: Int, most: Int) -> Int {
+  same = (@word(first) ^ @word(second)).leading_zeros()
+  if same < word_bits { min(same, most) } else { @many_shared_bits(first, second, most) }
+}
+
+simd fn Circle.many_shared_bits(self, first: Int, second: Int, most: Int) -> Int {
+  var a = first, b = second, shared = 0
+  while shared < most {
+    // Neither comes to the end of the circle before this.
+    stretch = min(@size - max(a, b), most - shared)
+    var done = 0
+    while done < stretch {
+      same = (@word(a + done) ^ @word(b + done)).leading_zeros()
+      if same < word_bits { return min(shared + done + same, most) }
+      done += word_bits
+
+      // If they're at the same place in a byte, whole bytes can be compared.
+      if (a ^ b) & 7 == 0 and done + 256 < stretch {
+        (from_a, from_b) = (margin + (a + done) / 8, margin + (b + done) / 8)
+        done += 8 * same_bytes(@bytes[from_a..][..(stretch - done) / 8], @bytes[from_b..]) - 8
+      }
+    }
+
+    (a, b, shared) = (@advance(a, stretch), @advance(b, stretch), shared + stretch)
   }
+
+  most
+}
+
+// Returns how many bytes are the same at the start of both, to within a vector.
+inline fn same_bytes(first: [u8], second: [u8]) -> Size {
+  require first.size <= second.size
+
+  var at: Size = 0
+  while at + 32 <= first.size and masks.bitmask_x32(k => first[at + k] != second[at + k]) == 0 {
+    at += 32
+  }
+
+  at
 }
 
 // Returns the sizes that the circle of a block could have, in increasing order.
@@ -58,17 +113,6 @@ pub fn possible_sizes(block_size: BlockSize) -> List<Int> {
   sizes.sort()
   sizes.dedup()
   sizes
-}
-
-fn bit(bytes: [u8], at: Int) -> Bool { (bytes[at >> 3] >> (7 - (at & 7))) & 1 == 1 }
-
-// Whether the first `size` bits repeat every `period` bits.
-fn has_period(bytes: [u8], size: Int, period: Int) -> Bool {
-  for at in period..size {
-    if bit(bytes, at) != bit(bytes, at - period) { return false }
-  }
-
-  true
 }
 
 fn prime_factors(number: Int) -> List<Int> {

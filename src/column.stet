@@ -5,6 +5,7 @@
 import masks { Lane16 }
 import ./counts { Count }
 import ./lanes { Lanes }
+import ./tape { Tape }
 
 // A group is 32 rows. Its low half has a *mark* for each that holds a zero, and its high half is
 // the number of zeros above them. That's one word, so that one gather reads it.
@@ -19,17 +20,15 @@ inline fn zeros_above_place(group: u64, place: u32) -> u32 {
   u32(group >> 33) + u32((marks_of(group) & low_bits(place)).count_ones())
 }
 
-// Makes a column from the rows that hold a zero. Row r is bit r % 32 of marks[r / 32].
-pub fn Column.of_marks(size: Count, marks: [u32]) -> Column {
-  require marks.size == size / 32 + 1
-
-  var groups = List<u64>(), zeros = 0
-  for word in marks {
-    groups.push(group_of(u32(zeros), word))
-    zeros += word.count_ones()
+// Makes a column from a tape that has a 1 for each row that holds a zero.
+pub simd fn Column.of_marks(marks: Tape) -> Column {
+  var groups = List.filled(marks.size / 32 + 1, u64(0)), zeros = 0
+  for at, edit group in groups {
+    group = group_of(u32(zeros), marks.words[at])
+    zeros += marks.words[at].count_ones()
   }
 
-  Column { groups, size, zeros }
+  Column { groups, size: marks.size, zeros }
 }
 
 pub inline fn Column.zeros_above(self, row: Int) -> Int {
@@ -55,6 +54,12 @@ pub inline fn Column.step_back(self, row: u32) -> (u32, u32) {
   (bit, above) = (bit_at_place(group, row & 31), zeros_above_place(group, row & 31))
   after_one = u32(@zeros) + (row - above)
   (bit, if bit == 0 { above } else { after_one })
+}
+
+pub simd fn Column.steps_back(self, from: Count, steps: Size) -> Count {
+  var row = u32(from)
+  for _ in 0..steps { row = @step_back(row).1 }
+  row
 }
 
 pub inline fn Column.step_back_each(self, rows: Lanes) -> (Lanes, Lanes) {

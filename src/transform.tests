@@ -1,4 +1,6 @@
 import ./plain { SmallBlock }
+import ./reference
+import ./samples
 import ./spell
 
 fn check_transform(block: [u8]) {
@@ -12,6 +14,24 @@ fn check_transform(block: [u8]) {
   }
 
   expect spell.block(column, origin, block.size) == block
+  check_each_way(block)
+}
+
+// However the rotations are sorted, and whatever their number, the column is the same.
+fn check_each_way(block: [u8]) {
+  circle = Circle.of(block)
+  expected = reference.sort(reference.circle_of(block))
+  var ways: List<Sorted> = [sort(circle)]
+  if circle.size > 1 {
+    ways.push(spread(circle, anchors.sort(circle)))
+    ways.push(spread(circle, anchors.sort_by_phrases(circle)))
+  }
+
+  for way in ways {
+    expect way.origin == expected.origin
+    expect List.filled_by(circle.size, row => u8(way.column.step_back(u32(row)).0))
+      == expected.last_bits
+  }
 }
 
 test "matches a plain sort of every rotation" (block: SmallBlock) { check_transform(block) }
@@ -22,4 +42,28 @@ test "matches a plain sort on every short pattern, repeated" {
 
 test "long runs, across the end of the block" {
   check_transform(plain.repeating("1".repeat(each(0, 65)) + "0".repeat(70) + "1010011"))
+}
+
+type MixtureSize = Int where 1 <= it <= 2000
+
+test "matches a plain sort on runs and repeats" (size: MixtureSize, seed: u32) {
+  check_each_way(samples.mixture(size, seed))
+}
+
+test "copies of some data with long trails in it" {
+  var once = List<u8>()
+  blank = each(u8(0), u8(255))
+  for at, byte in samples.noise(40) { once.extend([byte] + List.filled(at % 9, blank)) }
+
+  check_each_way(concat([once, [1], once, once, [2], once]))
+}
+
+test "a pattern that's repeated nearly all the way round" {
+  check_each_way(each("U", "ab", "abcdefghij").repeat(1200).bytes[..1199] + [0])
+}
+
+test "a Fibonacci word" {
+  var shorter = "a", word = "ab"
+  while word.size < 1500 { (shorter, word) = (word, word + shorter) }
+  check_each_way(word)
 }
