@@ -46,6 +46,30 @@ pub inline fn Column.zeros_above_each(self, rows: Lanes) -> Lanes {
   lanes.of(k => zeros_above_place(groups[k], rows[k] & 31))
 }
 
+// Some neighboring groups, in vectors. Picking lanes from those is much quicker than a gather.
+pub type Near { first: u32, totals: [u32; near_groups], marks: [u32; near_groups] }
+
+const near_groups = 32
+
+pub inline fn Column.is_near(self, first_row: u32, last_row: u32) -> Bool {
+  first = Int(first_row >> 5)
+  (Int(last_row >> 5) < first + near_groups) & (first + near_groups <= @groups.size)
+}
+
+pub inline fn Column.near(self, first_row: u32) -> Near {
+  groups = @groups[Int(first_row >> 5)..][..near_groups]
+  var near = Near { first: first_row >> 5, totals: [0; near_groups], marks: [0; near_groups] }
+  for k in 0..near_groups { near.totals[k] = u32(groups[k] >> 33) }
+  for k in 0..near_groups { near.marks[k] = marks_of(groups[k]) }
+  near
+}
+
+pub inline fn Near.zeros_above_each(self, rows: Lanes) -> Lanes {
+  group = lanes.subtract(lanes.of(k => rows[k] >> 5), lanes.all(@first))
+  (total, marks) = (lanes.of(k => @totals[Int(group[k])]), lanes.of(k => @marks[Int(group[k])]))
+  lanes.add(total, lanes.of(k => u32((marks[k] & low_bits(rows[k] & 31)).count_ones())))
+}
+
 pub inline fn Column.prefetch(self, row: u32) { @groups.prefetch(Int(row >> 5)) }
 
 // Returns the last bit of a row, and the row of the rotation that starts with that bit.

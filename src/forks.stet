@@ -39,10 +39,9 @@ pub inline fn Page.fork(self, at: Int) -> Fork {
 
 // Fills up the last vector with forks of no rows, which leave no choice and lead to no others.
 inline fn Sheet.seal(edit self) {
-  nothing = [u32(0); lanes.width]
-  lanes.store(edit @starts, @size, nothing)
-  lanes.store(edit @splits, @size, nothing)
-  lanes.store(edit @ends, @size, nothing)
+  lanes.store(edit @starts, @size, lanes.zeros)
+  lanes.store(edit @splits, @size, lanes.zeros)
+  lanes.store(edit @ends, @size, lanes.zeros)
 }
 
 // What the column says of each fork in a page.
@@ -57,42 +56,58 @@ inline fn leaves_choice(total: Lanes, zero_before: Lanes) -> u64 {
   lanes.select(k => (0 < zero_before[k]) & (zero_before[k] < total[k]))
 }
 
+// How many forks ahead to ask for the part of the column that will be needed.
+const lookahead = 64
+
+// With a fork in every so many rows, sixteen of them are usually near each other.
+const dense_rows = 48
+
 // Looks up a page's forks, and replaces `choices` with the ones that they leave.
 pub simd fn Visits.look_up(edit self, column: Column, page: Page, edit choices: Choices) {
+  require page.size() > 0
+
   lanes.enable()
   sheet = page.sheet
-  for at in 0..sheet.size by lanes.width {
-    lanes.store(edit @aboves, at, column.zeros_above_each(lanes.load(sheet.starts, at)))
-  }
-
+  is_dense = Int(sheet.ends[sheet.size - 1]) - Int(sheet.starts[0]) < dense_rows * sheet.size
+  for at in 0..min(sheet.size, lookahead) { column.prefetch(sheet.starts[at]) }
   var found = 0
   for at in 0..sheet.size by lanes.width {
     (start, end) = (lanes.load(sheet.starts, at), lanes.load(sheet.ends, at))
-    (above, above_end) = (lanes.load(@aboves, at), column.zeros_above_each(end))
-    total = lanes.subtract(end, start)
-    zero_before = lanes.subtract(above_end, above)
-    lanes.store(edit @zero_befores, at, zero_before)
-    selected = leaves_choice(total, zero_before)
-    if selected != 0 {
-      split = lanes.load(sheet.splits, at)
-      lanes.pack(edit choices.totals, found, total, selected)
-      lanes.pack(edit choices.zero_befores, found, zero_before, selected)
-      lanes.pack(edit choices.zero_afters, found, lanes.subtract(split, start), selected)
-      lanes.pack(edit choices.splits, found, split, selected)
-      lanes.pack(edit choices.aboves, found, above, selected)
-      found += selected.count_ones()
+    last = at + lanes.width - 1
+    (above, above_end) = if is_dense
+        and last < sheet.size
+        and column.is_near(sheet.starts[at], sheet.ends[last]) {
+      near = column.near(sheet.starts[at])
+      (near.zeros_above_each(start), near.zeros_above_each(end))
+    } else {
+      if at + lookahead < sheet.size {
+        for k in 0..lanes.width { column.prefetch(sheet.starts[at + lookahead + k]) }
+      }
+
+      (column.zeros_above_each(start), column.zeros_above_each(end))
     }
+
+    split = lanes.load(sheet.splits, at)
+    (total, zero_before) = (lanes.subtract(end, start), lanes.subtract(above_end, above))
+    lanes.store(edit @aboves, at, above)
+    lanes.store(edit @zero_befores, at, zero_before)
+
+    // Often none are selected, but not often enough to predict.
+    selected = leaves_choice(total, zero_before)
+    lanes.pack(edit choices.totals, found, total, selected)
+    lanes.pack(edit choices.zero_befores, found, zero_before, selected)
+    lanes.pack(edit choices.zero_afters, found, lanes.subtract(split, start), selected)
+    lanes.pack(edit choices.splits, found, split, selected)
+    lanes.pack(edit choices.aboves, found, above, selected)
+    found += selected.count_ones()
   }
 
   choices.size = found
-  if found > 0 {
-    nothing = [u32(0); lanes.width]
-    lanes.store(edit choices.totals, found, nothing)
-    lanes.store(edit choices.zero_befores, found, nothing)
-    lanes.store(edit choices.zero_afters, found, nothing)
-    lanes.store(edit choices.splits, found, nothing)
-    lanes.store(edit choices.aboves, found, nothing)
-  }
+  lanes.store(edit choices.totals, found, lanes.zeros)
+  lanes.store(edit choices.zero_befores, found, lanes.zeros)
+  lanes.store(edit choices.zero_afters, found, lanes.zeros)
+  lanes.store(edit choices.splits, found, lanes.zeros)
+  lanes.store(edit choices.aboves, found, lanes.zeros)
 }
 
 // Pages that are being filled.
@@ -196,7 +211,10 @@ pub simd fn Longer.move_to(edit self, edit pages: List<Page>) -> Size {
 }
 
 inline fn Pile.move_to(edit self, edit pages: List<Page>, edit spare: List<Page>) {
-  @top.sheet.seal()
-  pages.push(replace(edit @top, spare.pop() else Page.new()))
+  if @top.size() > 0 {
+    @top.sheet.seal()
+    pages.push(replace(edit @top, spare.pop() else Page.new()))
+  }
+
   while @full.pop() is some(page) { pages.push(page) }
 }
