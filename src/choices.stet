@@ -23,6 +23,7 @@ pub type Numbers = [u32; capacity + lanes.width]
 pub data Choices {
   length: Size,
   size: Size,
+  has_counts: Bool = false,  // They're an encoder's, and the counts are the true ones.
   totals: Numbers,
   zero_befores: Numbers,
   zero_afters: Numbers,
@@ -42,6 +43,15 @@ pub fn Choices.new() -> Choices {
     counts: zeros,
     splits: zeros,
     aboves: zeros,
+  }
+}
+
+pub fn Choices.prefetch(self) {
+  for at in 0..=@size by lanes.width {
+    @totals.prefetch(at)
+    @zero_befores.prefetch(at)
+    @zero_afters.prefetch(at)
+    @counts.prefetch(at)
   }
 }
 

@@ -4,7 +4,9 @@
 // Each fork is the place where two neighboring rows of the sorted rotations part, so a circle has
 // one fork fewer than it has bits. A fork without its first bit is a fork too, so each length's
 // forks are found by putting a bit in front of the last length's.
-import ./choices { Channel, Choice, Choices }
+part crew
+
+import ./choices { Channel, Choice, Choices, capacity }
 import ./column { Column, Draft, Lesson, Stretch }
 import ./counts { Count, Margins }
 import ./forks { Fork, Longer, Page, Visits }
@@ -17,14 +19,14 @@ pub data Tally { length: Size, visited: Size, written: Size }
 // length.
 pub fn send<C: Channel + Owned>(column: Column, edit channel: C, watch: fn(Tally, C)) {
   var sender = Sender { column }
-  _ = walk(edit sender, edit channel, watch)
+  _ = walk(edit sender, edit channel, large, watch)
 }
 
 // Rebuilds a column from the channel's counts. Returns none if it runs out, or if they leave some
 // rows tied, which a Circle's rotations never are.
 pub fn receive<C: Channel>(size: Count, zeros: Count, edit channel: C) -> Column? {
   var receiver = Receiver { draft: Draft.new(size, zeros) }
-  visited = walk(edit receiver, edit channel, (_, _) => {})
+  visited = walk(edit receiver, edit channel, large, (_, _) => {})
   if visited == size - 1 { (take receiver.draft).finish() } else { none }
 }
 
@@ -35,10 +37,14 @@ trait Side {
 
   // Returns the count of 0w0. There are `above` zeros above the fork.
   settle<C: Channel>(edit self, edit channel: C, fork: Fork, above: Int, choice: Choice) -> Count
-  settle_all<C: Channel>(edit self, edit channel: C, edit choices: Choices)
+
+  // Many choices are settled by calling these before and after `pass_page`. The first returns
+  // whether it has found their counts.
+  prepare(self, edit choices: Choices) -> Bool
+  learn(edit self, choices: Choices)
 }
 
-type Sender { column: read Column, true_counts: List<u32> = [] }
+type Sender { column: read Column }
 
 Sender is Side {
   inline fn known(self) -> read Column { @column }
@@ -55,15 +61,12 @@ Sender is Side {
     count
   }
 
-  fn settle_all<C: Channel>(edit self, edit channel: C, edit choices: Choices) {
-    find_counts(@column, edit choices)
-    @true_counts.clear()
-    @true_counts.extend(choices.counts[..choices.size])
-    channel.pass_all(edit choices)
-    if choices.counts[..choices.size] != @true_counts[..] {
-      panic("a count lies outside its bounds")
-    }
+  inline fn prepare(self, edit choices: Choices) -> Bool {
+    if choices.size > 0 { find_counts(@column, edit choices) }
+    true
   }
+
+  inline fn learn(edit self, _choices: Choices) {}
 }
 
 simd fn find_counts(column: Column, edit choices: Choices) {
@@ -71,8 +74,10 @@ simd fn find_counts(column: Column, edit choices: Choices) {
   for at in 0..choices.size by lanes.width {
     above_split = column.zeros_above_each(lanes.load(choices.splits, at))
     above = lanes.load(choices.aboves, at)
-    lanes.store(edit choices.counts, at, lanes.of(k => above_split[k] - above[k]))
+    lanes.store(edit choices.counts, at, lanes.subtract(above_split, above))
   }
+
+  choices.has_counts = true
 }
 
 type Receiver { draft: Draft }
@@ -95,9 +100,10 @@ Receiver is Side {
     count
   }
 
-  fn settle_all<C: Channel>(edit self, edit channel: C, edit choices: Choices) {
-    channel.pass_all(edit choices)
-    learn_all(edit @draft, choices)
+  inline fn prepare(self, edit choices: Choices) -> Bool { choices.size == 0 }
+
+  inline fn learn(edit self, choices: Choices) {
+    if choices.size > 0 { learn_all(edit @draft, choices) }
   }
 }
 
@@ -130,6 +136,13 @@ inline fn lesson_of(
   }
 }
 
+// Returns how many counts were written.
+inline fn pass_page<C: Channel>(edit channel: C, edit choices: Choices, length: Size) -> Size {
+  choices.length = length
+  if choices.size > 0 { channel.pass_all(edit choices) }
+  choices.size
+}
+
 // A long repeat leaves a few forks at each of very many lengths. Up to this many are visited one
 // at a time, which is sooner done than a vector.
 const few = 8
@@ -137,14 +150,19 @@ const few = 8
 // `visited` is the forks of all the lengths up to `length`.
 data Progress { length: Size = 1, visited: Size = 0 }
 
-// Returns how many forks it visited.
-fn walk<S: Side, C: Channel>(edit side: S, edit channel: C, watch: fn(Tally, C)) -> Size {
+// Returns how many forks it visited. It has crews if the circle has at least `crew_from` bits.
+fn walk<S: Side, C: Channel>(
+  edit side: S,
+  edit channel: C,
+  crew_from: Size,
+  watch: fn(Tally, C),
+) -> Size {
   (size, zeros) = (side.known().size, side.known().zeros)
 
   // The empty pattern is a fork, unless all the bits are the same.
   if zeros == 0 or zeros == size { return 0 }
   var longer = Longer.new(), visits = Visits.new(), choices = Choices.new()
-  var pages = List<Page>(), progress = Progress {}
+  var pages = List<Page>(), progress = Progress {}, crews = Crews {}
   longer.push(Fork { start: 0, split: u32(zeros), end: u32(size) })
   while not channel.has_run_out() {
     visited = longer.move_to(edit pages)
@@ -158,11 +176,16 @@ fn walk<S: Side, C: Channel>(edit side: S, edit channel: C, watch: fn(Tally, C))
 
     var written = 0
     progress = Progress { length: progress.length + 1, visited: progress.visited + visited }
+    if visited >= many and size >= crew_from {
+      written =
+        crews.share_length(edit side, edit channel, edit pages, edit longer, progress.length)
+    }
+
     while pages.pop() is some(page) {
       visits.look_up(side.known(), page, edit choices)
-      choices.length = progress.length
-      if choices.size > 0 { side.settle_all(edit channel, edit choices) }
-      written += choices.size
+      _ = side.prepare(edit choices)
+      written += pass_page(edit channel, edit choices, progress.length)
+      side.learn(choices)
       longer.extend(page, visits, choices, zeros)
       longer.recycle(page)
     }

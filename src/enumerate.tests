@@ -1,5 +1,6 @@
 import ./circle { Circle }
 import ./plain { SmallBlock, Written }
+import ./samples
 import ./spell
 import ./transform
 
@@ -94,6 +95,28 @@ test "the same for every short pattern, repeated" {
     block = plain.repeating(pattern)
     expect sent_counts(block) == plain.written_counts(plain.circle_of(block))
   }
+}
+
+// Noise fills several rounds of pages at its widest.
+test "crews send and receive the same counts as one core does" {
+  set_time_limit(120s)
+  block = samples.noise(24_000) + samples.mixture(3000, 1)
+  sorted = transform.sort(Circle.of(block))
+  var alone = Recorder {}, shared = Recorder {}, sender = Sender { column: sorted.column }
+  send(sorted.column, edit alone, (_, _) => {})
+  var written = 0, widest = 0
+  _ = walk(edit sender, edit shared, 0, (tally, _) => {
+    written += tally.written
+    widest = max(widest, tally.visited)
+  })
+
+  expect widest > crew_size * handful
+  expect shared.sent == alone.sent and written == alone.sent.size
+
+  var player = Player { sent: alone.sent }
+  var receiver = Receiver { draft: Draft.new(sorted.column.size, sorted.column.zeros) }
+  expect walk(edit receiver, edit player, 0, (_, _) => {}) == sorted.column.size - 1
+  expect (take receiver.draft).finish() == sorted.column
 }
 
 type Rows = Int where 2 <= it <= 200

@@ -141,7 +141,23 @@ pub fn Longer.push(edit self, fork: Fork) {
 pub inline fn Longer.recycle(edit self, take page: Page) {
   var spare = page
   spare.sheet.size = 0
-  @spare.push(spare)
+  if @spare.size < most_spare { @spare.push(spare) }
+}
+
+// Pages past this many are freed.
+const most_spare = 12
+
+// Moves the forks of another to the end of these.
+pub fn Longer.append(edit self, edit later: Longer) {
+  @after_zero.append(edit later.after_zero, edit later.spare)
+  @after_one.append(edit later.after_one, edit later.spare)
+}
+
+fn Pile.append(edit self, edit later: Pile, edit spare: List<Page>) {
+  require @top.size() == 0
+
+  if later.top.size() > 0 { later.turn(edit spare) }
+  @full.append(later.full.take())
 }
 
 // Adds whichever of 0w and 1w are forks, for each w in a page whose choices have been settled.

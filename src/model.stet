@@ -3,31 +3,57 @@
 // The count is measured by how often the rarer bit before w meets the rarer bit after it. In
 // structured data that's usually never or always, so those are asked first. Otherwise it tends to
 // be near what chance would give. A question is only asked if both answers are within the bounds.
+import masks { Lane16 }
 import ./choices { Choice }
 import ./coder { Coder, uniform }
-import ./counts { Bounds, Count }
+import ./counts { Bounds, Count, Margins }
+import ./lanes { Lanes }
 import ./predictor { Predictor, Situation }
 
-// The margins of a table, in the 32 bits of a lane.
-pub data Table { total: u32, zero_before: u32, zero_after: u32 }
-
-inline fn Table.one_before(self) -> u32 { @total - @zero_before }
-inline fn Table.one_after(self) -> u32 { @total - @zero_after }
-
 // The count's bounds are `fewer` apart.
-pub inline fn Table.situation(self) -> Situation {
-  rare_before = min(@zero_before, @one_before())
-  rare_after = min(@zero_after, @one_after())
+pub inline fn situation_of(margins: Margins) -> Situation {
+  Margins { total, zero_before, zero_after } = margins
+  rare_before = min(zero_before, total - zero_before)
+  rare_after = min(zero_after, total - zero_after)
   Situation {
-    total: @total,
-    fewer: min(rare_before, rare_after),
-    more: max(rare_before, rare_after),
+    total: u32(total),
+    fewer: u32(min(rare_before, rare_after)),
+    more: u32(max(rare_before, rare_after)),
   }
 }
 
-// If both rare bits are the same, they meet more often as the count of 0w0 rises.
-pub inline fn Table.rises(self) -> Bool {
-  (@zero_before <= @one_before()) == (@zero_after <= @one_after())
+// Sixteen tables. `high` is the upper bound of each count, and `rises` is as in `code_count`.
+pub data Tables { total: Lanes, fewer: Lanes, more: Lanes, high: Lanes, rises: Lanes }
+
+pub inline fn Tables.of(total: Lanes, zero_before: Lanes, zero_after: Lanes) -> Tables {
+  (one_before, one_after) = (lanes.subtract(total, zero_before), lanes.subtract(total, zero_after))
+  rare_before = lanes.of(k => min(zero_before[k], one_before[k]))
+  rare_after = lanes.of(k => min(zero_after[k], one_after[k]))
+  Tables {
+    total,
+    fewer: lanes.of(k => min(rare_before[k], rare_after[k])),
+    more: lanes.of(k => max(rare_before[k], rare_after[k])),
+    high: lanes.of(k => min(zero_before[k], zero_after[k])),
+    rises: lanes.of(k => u32((zero_before[k] <= one_before[k]) == (zero_after[k] <= one_after[k]))),
+  }
+}
+
+pub inline fn Tables.situation(self, k: Lane16) -> Situation {
+  Situation { total: @total[k], fewer: @fewer[k], more: @more[k] }
+}
+
+// These two undo each other. Their subtractions panic if a count is outside its bounds.
+pub inline fn Tables.meetings(self, counts: Lanes) -> Lanes {
+  @flipped(lanes.subtract(@high, counts))
+}
+
+pub inline fn Tables.counts(self, meetings: Lanes) -> Lanes {
+  lanes.subtract(@high, @flipped(meetings))
+}
+
+inline fn Tables.flipped(self, numbers: Lanes) -> Lanes {
+  rest = lanes.subtract(@fewer, numbers)
+  lanes.of(k => if @rises[k] != 0 { rest[k] } else { numbers[k] })
 }
 
 // Writes or reads the count of a choice, and returns it. A decoder ignores `count`.
@@ -40,17 +66,14 @@ pub inline fn code_count<C: Coder>(
   // Whatever the stream holds, the count is one that the shorter patterns allow.
   tested claim choice.margins.allows(result)
 
-  margins = choice.margins
-  table = Table {
-    total: u32(margins.total),
-    zero_before: u32(margins.zero_before),
-    zero_after: u32(margins.zero_after),
-  }
-
-  Bounds { low, high } = margins.bounds()
-  situation = table.situation()
+  Margins { total, zero_before, zero_after } = choice.margins
+  Bounds { low, high } = choice.margins.bounds()
+  situation = situation_of(choice.margins)
   question = situation.first_end_question()
-  meetings = if table.rises() { count - low } else { high - count }
+
+  // If both rare bits are the same, they meet more often as the count of 0w0 rises.
+  rises = (2 * zero_before <= total) == (2 * zero_after <= total)
+  meetings = if rises { count - low } else { high - count }
   most = high - low
   coded = if predictor.ask(edit coder, question, meetings == 0) {
     0
@@ -60,7 +83,7 @@ pub inline fn code_count<C: Coder>(
     code_between(edit coder, edit predictor, situation, most, meetings)
   }
 
-  if table.rises() { low + coded } else { high - coded }
+  if rises { low + coded } else { high - coded }
 }
 
 // Codes a number of meetings that's known to be neither 0 nor the most.

@@ -34,6 +34,7 @@ fn check_counts(sent: [(Choice, Int)]) {
   for some_sent in sent.chunks(capacity - 3) {
     var written = together(some_sent), received = together(some_sent)
     received.counts.fill(7)
+    received.has_counts = false
     writer.pass_all(edit written)
     reader.pass_all(edit received)
     expect written == together(some_sent)
@@ -46,7 +47,7 @@ fn check_counts(sent: [(Choice, Int)]) {
 
 fn together(sent: [(Choice, Int)]) -> Choices {
   var all = Choices.new()
-  all.size = sent.size
+  (all.size, all.has_counts) = (sent.size, true)
   for at, (choice, count) in sent {
     all.totals[at] = u32(choice.margins.total)
     all.zero_befores[at] = u32(choice.margins.zero_before)

@@ -4,12 +4,13 @@
 // once for each count. Here vectors first lay out each count's questions as a tree, whose leaves
 // lead on to the next count's root. One loop then follows the edges, with nothing to guess.
 import hint
+import masks { Lane16 }
 import ./choices { Channel, Choice, Choices }
 import ./coder { Coder }
 import ./counts { Count }
 import ./lanes { Lanes }
-import ./model { Table }
-import ./predictor { Counter, Predictor, toss }
+import ./model { Tables }
+import ./predictor { Counter, Predictor, Situation, toss }
 
 // This many trees fit in the nearest cache.
 const batch = 64
@@ -100,7 +101,12 @@ pub Model<C: Coder> is Channel {
         last = @forest.follow(edit @coder, edit @predictor.counters, next)
         if leaf_of(last) is not trees.large | trees.far_below | trees.far_above { break }
         tree = Int(last % batch)
-        @forest.finish_tree(edit @coder, edit @predictor, tree, table_at(choices, first + tree))
+        @forest.finish_tree(
+          edit @coder,
+          edit @predictor,
+          tree,
+          model.situation_of(choices.margins(first + tree)),
+        )
         next = @forest.roots[tree + 1]
       }
 
@@ -111,12 +117,13 @@ pub Model<C: Coder> is Channel {
   inline fn has_run_out(self) -> Bool { @coder.has_run_out() }
 }
 
-inline fn table_at(choices: Choices, at: Int) -> Table {
-  Table {
-    total: choices.totals[at],
-    zero_before: choices.zero_befores[at],
-    zero_after: choices.zero_afters[at],
-  }
+// Sixteen choices, from `at` on.
+inline fn tables_at(choices: Choices, at: Int) -> Tables {
+  Tables.of(
+    lanes.load(choices.totals, at),
+    lanes.load(choices.zero_befores, at),
+    lanes.load(choices.zero_afters, at),
+  )
 }
 
 simd fn Forest.plant(edit self, choices: Choices, first: Size, size: Size) {
@@ -128,76 +135,24 @@ simd fn Forest.plant(edit self, choices: Choices, first: Size, size: Size) {
   @roots[size.round_up(lanes.width)] = stop
   for vector in reverse 0..size.ceil_div(lanes.width) {
     at = vector * lanes.width
-    (total, count) =
-      (lanes.load(choices.totals, first + at), lanes.load(choices.counts, first + at))
-    (before, after) =
-      (lanes.load(choices.zero_befores, first + at), lanes.load(choices.zero_afters, first + at))
-    var most = lanes.zeros, met = lanes.zeros, center = lanes.zeros
-    var end = lanes.zeros, middle = lanes.zeros
-    for k in 0..lanes.width {
-      table = Table { total: total[k], zero_before: before[k], zero_after: after[k] }
-      situation = table.situation()
-      most[k] = situation.fewer
-      end[k] = situation.first_end_question() & 0xffff
-
-      // A decoder's counts are left over from other choices, and an encoder checks its own later.
-      short = min(before[k], after[k]) -% count[k]
-      met[k] = if table.rises() { most[k] -% short } else { short }
-
-      product = min(situation.fewer, largest_total / 2) * min(situation.more, largest_total / 2)
-      divisor = max(min(total[k], largest_total), 1)
-      middle[k] = situation.first_middle_question(quotient(8 * product, divisor)) & 0xffff
-      center[k] = max(min(quotient(product + divisor - 1, divisor), max(most[k], 1) - 1), 1)
+    tables = tables_at(choices, first + at)
+    (most, tree) = (tables.fewer, lanes.of(k => u32(at + k)))
+    met = if choices.has_counts {
+      tables.meetings(lanes.load(choices.counts, first + at))
+    } else {
+      lanes.zeros
     }
 
-    tree = lanes.of(k => u32(at + k))
+    end = lanes.of(k => tables.situation(k).first_end_question())
+    lanes.store(edit @meetings, at, met)
     lanes.store(edit @roots, at, lanes.of(k => if most[k] == 0 {
       stop
     } else {
       edge(tree[k], is_never, end[k], met[k] == 0)
     }))
 
-    lanes.store(edit @meetings, at, met)
-    lanes.store(edit @centers, at, center)
-    lanes.store(edit @middle_questions, at, middle)
     onward = lanes.load(@roots, at + 1)
-
-    up = @plant_side(
-      at,
-      above,
-      tree,
-      onward,
-      middle,
-      lanes.of(k => most[k] -% 1 -% center[k]),
-      lanes.of(k => met[k] -% center[k]),
-      d => centered + d,
-    )
-    down = @plant_side(
-      at,
-      below,
-      tree,
-      onward,
-      middle,
-      lanes.of(k => center[k] -% 2),
-      lanes.of(k => center[k] -% 1 -% met[k]),
-      d => centered - 1 - d,
-    )
-    @link(at, is_below, down, up)
-
-    between = lanes.of(k => {
-      near = if center[k] > 1 {
-        edge(tree[k], is_below, middle[k], met[k] < center[k])
-      } else {
-        up[k]
-      }
-
-      if (total[k] > largest_total) & (most[k] > 2) {
-        stop | (large * leaf_unit) | tree[k]
-      } else {
-        near
-      }
-    })
-
+    between = @plant_between(at, tables, met, onward)
     always = lanes.of(k => onward[k] | (always_met * leaf_unit))
     @link(at, is_always, always, between)
     @link(
@@ -215,6 +170,63 @@ simd fn Forest.plant(edit self, choices: Choices, first: Size, size: Size) {
   }
 }
 
+// Returns a number as it is if it's from a table that a tree can hold. A larger table's lanes never
+// get as far as the nodes that use the result.
+inline fn small(number: u32) -> i32 { i32(min(number, largest_total)) }
+
+// Lays out the questions for meetings that are neither 0 nor the most, and returns the edge into
+// them.
+inline fn Forest.plant_between(
+  edit self,
+  at: Int,
+  tables: Tables,
+  met: Lanes,
+  onward: Lanes,
+) -> Lanes {
+  tree = lanes.of(k => u32(at + k))
+  product = lanes.of(k => u32(small(tables.fewer[k]) * small(tables.more[k])))
+  total = lanes.of(k => u32(max(small(tables.total[k]), 1)))
+  question =
+    lanes.of(k => tables.situation(k).first_middle_question(quotient(8 * product[k], total[k])))
+  center = lanes.of(
+    k => u32(
+      max(min(small(quotient(product[k] + total[k] - 1, total[k])), small(tables.fewer[k]) - 1), 1)
+    )
+  )
+  lanes.store(edit @centers, at, center)
+  lanes.store(edit @middle_questions, at, question)
+
+  up = @plant_side(
+    at,
+    above,
+    onward,
+    question,
+    k => small(tables.fewer[k]) - 1 - small(center[k]),
+    k => small(met[k]) - small(center[k]),
+    distance => centered + distance,
+  )
+  down = @plant_side(
+    at,
+    below,
+    onward,
+    question,
+    k => small(center[k]) - 2,
+    k => small(center[k]) - 1 - small(met[k]),
+    distance => centered - 1 - distance,
+  )
+  @link(at, is_below, down, up)
+  lanes.of(k => {
+    near = if center[k] > 1 {
+      edge(tree[k], is_below, question[k], met[k] < center[k])
+    } else {
+      up[k]
+    }
+
+    is_large = (tables.total[k] > largest_total) & (tables.fewer[k] > 2)
+    if is_large { stop | (large * leaf_unit) | tree[k] } else { near }
+  })
+}
+
 inline fn quotient(dividend: u32, divisor: u32) -> u32 {
   u32((F32(i32(dividend)) / F32(i32(divisor))).to_int_clamped(0, 1 << 24))
 }
@@ -225,29 +237,29 @@ inline fn Forest.plant_side(
   edit self,
   at: Int,
   node: u32,
-  tree: Lanes,
   onward: Lanes,
-  middle: Lanes,
-  farthest: Lanes,
-  distance: Lanes,
+  question: Lanes,
+  farthest: fn(Lane16) -> i32,
+  distance: fn(Lane16) -> i32,
   leaf: fn(u32) -> u32,
 ) -> Lanes {
+  tree = lanes.of(k => u32(at + k))
   zero = lanes.of(k => onward[k] | (leaf(0) * leaf_unit))
   one = lanes.of(k => onward[k] | (leaf(1) * leaf_unit))
   two = lanes.of(k => onward[k] | (leaf(2) * leaf_unit))
   three = lanes.of(k => onward[k] | (leaf(3) * leaf_unit))
   far = lanes.of(k => stop | (leaf(reach) * leaf_unit) | tree[k])
-  past_zero = lanes.of(k => edge(tree[k], node, middle[k] + 1, distance[k] > 0))
-  past_one = lanes.of(k => edge(tree[k], node + 1, middle[k] + 2, distance[k] > 1))
-  past_three = lanes.of(k => edge(tree[k], node + 2, middle[k] + 3, distance[k] > 3))
-  is_two = lanes.of(k => edge(tree[k], node + 3, toss, distance[k] == 2))
-  @link(at, node, lanes.of(k => if farthest[k] == 1 { one[k] } else { past_one[k] }), zero)
+  past_zero = lanes.of(k => edge(tree[k], node, question[k] + 1, distance(k) > 0))
+  past_one = lanes.of(k => edge(tree[k], node + 1, question[k] + 2, distance(k) > 1))
+  past_three = lanes.of(k => edge(tree[k], node + 2, question[k] + 3, distance(k) > 3))
+  is_two = lanes.of(k => edge(tree[k], node + 3, toss, distance(k) == 2))
+  @link(at, node, lanes.of(k => if farthest(k) == 1 { one[k] } else { past_one[k] }), zero)
   @link(
     at,
     node + 1,
-    lanes.of(k => if farthest[k] == 2 {
+    lanes.of(k => if farthest(k) == 2 {
       two[k]
-    } else if farthest[k] == 3 {
+    } else if farthest(k) == 3 {
       is_two[k]
     } else {
       past_three[k]
@@ -256,7 +268,7 @@ inline fn Forest.plant_side(
   )
   @link(at, node + 2, far, is_two)
   @link(at, node + 3, two, three)
-  lanes.of(k => if farthest[k] == 0 { zero[k] } else { past_zero[k] })
+  lanes.of(k => if farthest(k) == 0 { zero[k] } else { past_zero[k] })
 }
 
 inline fn Forest.link(edit self, at: Int, node: u32, if_yes: Lanes, if_no: Lanes) {
@@ -296,9 +308,8 @@ simd fn Forest.finish_tree<C: Coder>(
   edit coder: C,
   edit predictor: Predictor,
   tree: Int,
-  table: Table,
+  situation: Situation,
 ) {
-  situation = table.situation()
   (most, center, meetings) = (Int(situation.fewer), Int(@centers[tree]), Int(@meetings[tree]))
   question = Int(@middle_questions[tree]) + reach
   leaf = leaf_of(@exits[tree])
@@ -334,25 +345,26 @@ simd fn Forest.finish_tree<C: Coder>(
 simd fn Forest.harvest(self, edit choices: Choices, first: Size, size: Size) {
   lanes.enable()
   for at in 0..size by lanes.width {
-    total = lanes.load(choices.totals, first + at)
-    (before, after) =
-      (lanes.load(choices.zero_befores, first + at), lanes.load(choices.zero_afters, first + at))
-    (exit, center) = (lanes.load(@exits, at), lanes.load(@centers, at))
-    lanes.store(edit choices.counts, first + at, lanes.of(k => {
-      table = Table { total: total[k], zero_before: before[k], zero_after: after[k] }
-      (most, leaf) = (table.situation().fewer, leaf_of(exit[k]))
-      between = center[k] +% leaf -% centered
-      met = if (leaf == never_met) | (most == 0) {
+    tables = tables_at(choices, first + at)
+    exit = lanes.load(@exits, at)
+    leaf = lanes.of(k => if tables.fewer[k] == 0 { never_met } else { leaf_of(exit[k]) })
+    past_center = lanes.add(lanes.load(@centers, at), leaf)
+    met = lanes.of(k => {
+      between = max(past_center[k], centered) - centered
+      if leaf[k] == never_met {
         0
-      } else if leaf == always_met {
-        most
+      } else if leaf[k] == always_met {
+        tables.fewer[k]
       } else {
         between
       }
+    })
 
-      // The subtraction is a check that the count lies within its bounds.
-      missed = most - met
-      min(before[k], after[k]) - (if table.rises() { missed } else { met })
-    }))
+    (counts, given) = (tables.counts(met), lanes.load(choices.counts, first + at))
+    if choices.has_counts and lanes.select(k => counts[k] != given[k]) != 0 {
+      panic("a count isn't the one that was coded")
+    }
+
+    lanes.store(edit choices.counts, first + at, counts)
   }
 }
