@@ -11,6 +11,7 @@
 //
 // Input comes from a function `read`, which returns as many bytes as it's asked for, or else all
 // that are left.
+import cores
 import crc
 import parallel
 import ./block
@@ -22,6 +23,10 @@ const header_size = 12
 // Blocks are worked on side by side, in batches that end at either of these limits.
 const batch_blocks = 256
 const batch_bytes = 32 << 20
+
+// A core takes small blocks several at a time, up to either of these limits.
+const job_blocks = 32
+const job_bytes = 16 << 10
 
 // Blocks are numbered from 1.
 pub type Damaged = not_compressed | cut_short | bad_block(Int) | bad_end | trailing_bytes
@@ -42,45 +47,88 @@ data Frame { number: Int, block_size: BlockSize, checksum: u32, stream: List<u8>
 
 type Entry = frame(Frame) | end(checksum: u32)
 
-pub fn compress<E>(
+pub fn compress<I: Owned, E: Copy>(
   block_size: BlockSize,
-  read: fn(Size) -> List<u8> fails E,
+  take input: I,
+  read: concurrent fn(edit I, Size) -> List<u8> fails E,
   write: fn([u8]) fails E,
 ) {
   write(magic)
-  var checksum = u32(0)
-  for_each_batch(block_size, read, blocks => {
-    for at, stream in parallel.map(blocks, bytes => block.encode(bytes)) {
-      checksum = crc.crc32(checksum, blocks[at])
-      write(header(blocks[at].size, stream.size, checksum))
-      write(stream)
-    }
-  })
+  var source = Source.new(input, block_size)
+  while not source.is_finished {
+    (frames, rest) = fold_batch(
+      source,
+      read,
+      List<List<u8>>(),
+      (take blocks) => pack(blocks),
+      (edit frames, take more) => frames.push(more),
+    )
+    source = rest
+    for bytes in frames { write(bytes) }
+  }
 
-  write(header(0, 0, checksum))
+  write(header(0, 0, source.checksum))
+}
+
+fn pack(take blocks: List<Block>) -> List<u8> {
+  var frames = List<u8>()
+  for one in take blocks {
+    (size, checksum) = (one.bytes.size, one.checksum)
+    stream = block.encode(take one.bytes)
+    frames.extend(header(size, stream.size, checksum))
+    frames.extend(stream)
+  }
+
+  frames
 }
 
 // Returns how many bytes a file has besides its blocks' streams.
 pub fn framing_size(blocks: Size) -> Size { magic.size + (blocks + 1) * header_size }
 
-// Cuts the input into blocks, and passes them on a batch at a time.
-pub fn for_each_batch<E>(
-  block_size: BlockSize,
-  read: fn(Size) -> List<u8> fails E,
-  handle: fn([List<u8>]) fails E,
-) {
-  var blocks = List<List<u8>>()
-  loop {
-    bytes = read(block_size)
-    is_last = bytes.size < block_size
-    if not bytes.is_empty() { blocks.push(bytes) }
-    if is_last or is_full(blocks.size, blocks.size * block_size) {
-      handle(blocks)
-      blocks.clear()
-    }
+// `checksum` is that of this block and all those before it.
+pub data Block { bytes: List<u8>, checksum: u32 }
 
-    if is_last { return }
+// Some input that's being cut into blocks.
+pub type Source<I> {
+  input: I,
+  block_size: BlockSize,
+  checksum: u32 = 0,
+  in_batch: Size = 0,  // the bytes read for this batch
+  pub readonly is_finished: Bool = false,
+}
+
+pub fn Source.new<I>(take input: I, block_size: BlockSize) -> Source<I> {
+  Source { input, block_size }
+}
+
+// Has each core read some blocks and `work` on them, until it has done a batch. Their results are
+// added to the total in order.
+pub inline fn fold_batch<I: Owned, T: Owned, R: Copy + Owned, E: Copy>(
+  take source: Source<I>,
+  read: concurrent fn(edit I, Size) -> List<u8> fails E,
+  take total: T,
+  work: concurrent fn(take List<Block>) -> R fails E,
+  add: concurrent fn(edit T, take R) fails E,
+) -> (T, Source<I>) {
+  var fresh = source
+  fresh.in_batch = 0
+  cores.fold_stream(fresh, (edit from) => from.next_job(read), :in_order, total, work, add)
+}
+
+fn Source.next_job<I, E>(edit self, read: fn(edit I, Size) -> List<u8> fails E) -> List<Block>? {
+  var blocks = List<Block>(), size = 0
+  while not @is_finished
+      and @in_batch < batch_bytes
+      and size < job_bytes
+      and blocks.size < job_blocks {
+    bytes = read(edit @input, @block_size)
+    @is_finished = bytes.size < @block_size
+    @checksum = crc.crc32(@checksum, bytes)
+    (size, @in_batch) = (size + bytes.size, @in_batch + bytes.size + header_size)
+    if not bytes.is_empty() { blocks.push(Block { bytes, checksum: @checksum }) }
   }
+
+  if blocks.is_empty() { none } else { blocks }
 }
 
 // No block is written until its checksum has matched.

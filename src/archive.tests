@@ -1,22 +1,17 @@
 import codec
+import ./samples { Input, read_up_to }
 
 type SmallSize = Int where 1 <= it <= 40
 
-fn take_bytes(input: [u8], edit at: Size, size: Size) -> List<u8> {
-  bytes = copy input[at..].first_items(size)
-  at += bytes.size
-  bytes
-}
-
 fn packed(input: [u8], block_size: BlockSize) -> List<u8> {
-  var output = List<u8>(), at: Size = 0
-  compress(block_size, size => take_bytes(input, edit at, size), bytes => output.extend(bytes))
+  var output = List<u8>()
+  compress(block_size, Input { bytes: input }, read_up_to, bytes => output.extend(bytes))
   output
 }
 
 fn unpack_into(edit output: List<u8>, file: [u8]) {
-  var at: Size = 0
-  decompress(size => take_bytes(file, edit at, size), bytes => output.extend(bytes))
+  var input = Input { bytes: file }
+  decompress(size => read_up_to(edit input, size), bytes => output.extend(bytes))
 }
 
 fn unpacked(file: [u8]) -> List<u8> {

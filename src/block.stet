@@ -18,15 +18,15 @@ pub data Invalid {}
 // A part of the stream.
 pub type Part = period | length(Tally) | rotation
 
-pub fn encode(block: [u8]) -> List<u8> {
+pub fn encode(take block: List<u8>) -> List<u8> {
   encode_watched(block, (_, _) => {})
 }
 
 // Calls `watch` after each part has been written.
-pub fn encode_watched(block: [u8], watch: fn(Part, Encoder)) -> List<u8> {
+pub fn encode_watched(take block: List<u8>, watch: fn(Part, Encoder)) -> List<u8> {
+  sizes = possible_sizes(block.size)
   Sorted { column, origin } = transform.sort(Circle.of(block))
   var encoder = Encoder.new()
-  sizes = possible_sizes(block.size)
   size_index = sizes.find(column.size) else panic("a period divides the block's size")
   _ = uniform(edit encoder, indexes(sizes.size), size_index)
   watch(:period, encoder)

@@ -17,15 +17,20 @@ pub const margin = 16
 // No two rotations of a Circle are equal.
 pub type Circle { pub readonly bytes: List<u8>, pub readonly size: Count }
 
-pub fn Circle.of(block: [u8]) -> Circle {
+pub fn Circle.of(take block: List<u8>) -> Circle {
   require 1 <= block.size <= max_block_bytes
 
-  var bytes = List<u8>()
-  bytes.reserve_exact(block.size + 2 * margin)
-  for at in -margin..0 { bytes.push(block[at.floor_mod(block.size)]) }
-  bytes.extend(block)
-  for at in 0..margin { bytes.push(block[at % block.size]) }
-  var circle = Circle { bytes, size: 8 * block.size }
+  size = block.size
+  var bytes = block
+  bytes.reserve_exact(2 * margin)
+  bytes.grow_by(2 * margin, 0)
+  bytes.copy_items(0, margin, size)
+  for at in 0..margin {
+    bytes[margin + size + at] = bytes[margin + at]
+    bytes[margin - 1 - at] = bytes[margin - 1 - at + size]
+  }
+
+  var circle = Circle { bytes, size: 8 * size }
 
   // The shortest period divides every other, so it can be reached one prime factor at a time. The
   // bytes can stay as they are, since they repeat with each of those periods.

@@ -3,7 +3,7 @@ import cli
 import io
 import settings
 import ./archive
-import ./circle { BlockSize }
+import ./circle { BlockSize, margin }
 import ./report
 
 // Compresses data by counting its bit patterns. With no FILE, it reads standard input.
@@ -58,8 +58,13 @@ data WouldOverwriteInput {}
 
 // Returns the next `size` bytes, or all that are left.
 fn read_up_to(edit input: io.Reader, size: Size) -> List<u8> {
-  // The size may come from a damaged file, so memory is only taken as the bytes arrive.
+  // The size may come from a damaged file, so memory is only taken for bytes that exist. A block
+  // gets room for its circle's margins too.
   var bytes = List<u8>()
+  if input.size() is some(total) {
+    bytes.reserve_exact(min(size, max(total - input.position(), 0)) + 2 * margin)
+  }
+
   while bytes.size < size and input.fill(1) > 0 {
     before = bytes.size
     bytes.extend(input.buffered().first_items(size - before))
@@ -80,9 +85,10 @@ fn open_input(file: Path?, output: Path?) -> io.Reader {
 fn run(command: Command) {
   match command {
     :compress(file, options) => {
-      var input = open_input(file?.path(), options.output?.path())
+      var opened: io.Reader? = open_input(file?.path(), options.output?.path())
       io.save_or_print(options.output?.path(), write => {
-        archive.compress(options.block_size.bytes, size => read_up_to(edit input, size), write)
+        input = opened.take() else panic("the output is only filled once")
+        archive.compress(options.block_size.bytes, input, read_up_to, write)
       })
     }
     :decompress(file, options) => {
@@ -92,12 +98,8 @@ fn run(command: Command) {
       })
     }
     :report(file, options) => {
-      var input = io.reader_or_stdin(file?.path())
-      costs = report.measure(
-        options.block_size.bytes,
-        options.group_after,
-        size => read_up_to(edit input, size),
-      )
+      input = io.reader_or_stdin(file?.path())
+      costs = report.measure(options.block_size.bytes, options.group_after, input, read_up_to)
       io.with_stdout(write => costs.print(write))
     }
   }

@@ -1,5 +1,4 @@
 // Compresses some input, to show where the bits go.
-import parallel
 import ./archive
 import ./block
 import ./circle { BlockSize }
@@ -22,34 +21,38 @@ pub type Costs {
   rotation_bits: F64 = 0.0,
 }
 
-// A block can have as many lengths as bits, so only this many sets of totals are kept at once.
-const parts_at_once = 4
-
-pub fn measure<E>(
+pub fn measure<I: Owned, E: Copy>(
   block_size: BlockSize,
   group_after: Length?,
-  read: fn(Size) -> List<u8> fails E,
+  take input: I,
+  read: concurrent fn(edit I, Size) -> List<u8> fails E,
 ) -> Costs {
-  nothing = Costs { group_after: group_after else Int.max_value() }
-  var total = copy nothing
-  archive.for_each_batch(block_size, read, blocks => {
-    batch = parallel.fold(
-      blocks.size,
-      parts_at_once,
-      nothing,
-      (edit costs, at) => costs.add_block(blocks[at]),
+  limit = group_after else Int.max_value()
+  var total = Costs { group_after: limit }, source = archive.Source.new(input, block_size)
+  while not source.is_finished {
+    (total, source) = archive.fold_batch(
+      source,
+      read,
+      total,
+      (take blocks) => {
+        var costs = Costs { group_after: limit }
+        for one in take blocks { costs.add_block(take one.bytes) }
+        costs
+      },
       (edit costs, take other) => costs.add(other),
     )
-    total.add(batch)
-  })
+  }
 
   total
 }
 
-fn Costs.add_block(edit self, bytes: [u8]) {
+fn Costs.add_block(edit self, take bytes: List<u8>) {
+  @blocks += 1
+  @input_bytes += bytes.size
   var spent = 0.0
   stream = block.encode_watched(bytes, (part, encoder) => {
-    bits = encoder.bits_spent() - spent
+    is_free = part is :length(Tally { written: 0, .. })
+    bits = if is_free { 0.0 } else { encoder.bits_spent() - spent }
     spent += bits
     match part {
       :period => @period_bits += bits
@@ -59,30 +62,33 @@ fn Costs.add_block(edit self, bytes: [u8]) {
     }
   })
 
-  @blocks += 1
-  @input_bytes += bytes.size
   @stream_bytes += stream.size
 }
 
-fn Costs.add(edit self, other: Costs) {
+fn Costs.add(edit self, take other: Costs) {
   @blocks += other.blocks
   @input_bytes += other.input_bytes
   @stream_bytes += other.stream_bytes
   @longest = max(@longest, other.longest)
-  for entry, cost in other.lengths { @add_to_entry(entry, cost) }
   @period_bits += other.period_bits
   @rotation_bits += other.rotation_bits
+
+  // A block can have as many lengths as bits, so the longer list is kept and not copied.
+  var lengths = take other.lengths
+  if lengths.size > @lengths.size { swap(edit lengths, edit @lengths) }
+  for entry, cost in lengths { @lengths[entry].add(cost) }
 }
 
-fn Costs.add_length(edit self, length: Length, cost: Cost) {
+inline fn Costs.add_length(edit self, length: Length, cost: Cost) {
   @longest = max(@longest, length)
-  doublings = u64((length - 1) / @group_after).bit_width()
-  @add_to_entry(min(length, @group_after) - 1 + doublings, cost)
-}
+  entry = if length <= @group_after {
+    length - 1
+  } else {
+    @group_after - 1 + u64((length - 1) / @group_after).bit_width()
+  }
 
-fn Costs.add_to_entry(edit self, entry: Size, cost: Cost) {
-  if entry >= @lengths.size { @lengths.grow_to(entry + 1, Cost {}) }
-  @lengths[entry].add(cost)
+  // Lengths come in order.
+  if entry == @lengths.size { @lengths.push(cost) } else { @lengths[entry].add(cost) }
 }
 
 // Returns how many lengths the first so many entries cover.
@@ -110,14 +116,16 @@ pub fn Costs.print<E>(self, write: fn([u8]) fails E) {
   write(line("length", "visited", "written", "bits"))
 
   // Neighboring entries share a row if nothing was written in any of them.
-  var start = 0
+  var start = 0, rows = List<u8>()
   while start < @lengths.size {
     free = @lengths[start..].find_where(cost => cost.written > 0) else (@lengths.size - start)
     end = start + max(free, 1)
-    (first, last) = (@covered_by(start) + 1, @covered_by(end))
-    label = if first == last { "{first}" } else { "{first}-{last}" }
-    write(cost_line(label, sum(@lengths[start..end])))
+    add_row(edit rows, @covered_by(start) + 1, @covered_by(end), sum(@lengths[start..end]))
     start = end
+    if rows.size >= 1 << 18 or end == @lengths.size {
+      write(rows)
+      rows.clear()
+    }
   }
 
   // Besides the headers, framing includes the bytes that end each block's stream.
@@ -137,6 +145,40 @@ pub fn Costs.print<E>(self, write: fn([u8]) fails E) {
   }
 
   write(".\n")
+}
+
+// A long run has a row for each of its bits. So the usual row, for one length, is filled in from
+// right to left without making any strings.
+inline fn add_row(edit rows: List<u8>, first: Size, last: Size, cost: Cost) {
+  hundredths = (100.0 * cost.bits).round()
+  is_plain = first == last and max(first, cost.visited) < 100_000_000 and 0.0 <= cost.bits < 1e8
+
+  // Near a tie, the multiplication could have changed which way it rounds.
+  if not is_plain or (100.0 * cost.bits - hundredths).abs() > 0.499 {
+    rows.extend(cost_line(if first == last { "{first}" } else { "{first}-{last}" }, cost))
+    return
+  }
+
+  rows.extend(blank_row)
+  edit row = rows.last_items(blank_row.size)
+  bits = hundredths.to_int() else panic("it's small")
+  put_number(edit row[..u64(first).ilog10() + 1], first)
+  put_number(edit row[..29], cost.visited)
+  put_number(edit row[..41], cost.written)
+  put_number(edit row[..53], bits / 100)
+  put_number(edit row[..56], bits % 100)
+}
+
+const blank_row = line("", "0", "0", "0.00")
+
+// Writes a number's digits at the end of a field. Zero has none.
+inline fn put_number(edit field: [u8], number: Size) {
+  var rest = u64(number), at = field.size
+  while rest > 0 {
+    at -= 1
+    field[at] = '0' + u8(rest % 10)
+    rest /= 10
+  }
 }
 
 fn cost_line(label: Str, cost: Cost) -> Text {

@@ -1,16 +1,10 @@
 import ./plain { SmallBlock }
+import ./samples { Input, read_up_to }
 
 type SmallSize = Int where 1 <= it <= 40
 
-fn take_bytes(input: [u8], edit at: Size, size: Size) -> List<u8> {
-  bytes = copy input[at..].first_items(size)
-  at += bytes.size
-  bytes
-}
-
 fn costs_of(input: [u8], block_size: BlockSize, group_after: Length? = none) -> Costs {
-  var at: Size = 0
-  measure(block_size, group_after, size => take_bytes(input, edit at, size))
+  measure(block_size, group_after, Input { bytes: input }, read_up_to)
 }
 
 // Returns the words of each row of the table, without its heading.
@@ -28,12 +22,10 @@ test "the rows add up to the size of the real file" (
   block_size: SmallSize,
   group_after: Length?,
 ) {
-  var file_size = 0, at: Size = 0
-  archive.compress(
-    block_size,
-    size => take_bytes(input, edit at, size),
-    bytes => { file_size += bytes.size },
-  )
+  var file_size = 0
+  archive.compress(block_size, Input { bytes: input }, read_up_to, bytes => {
+    file_size += bytes.size
+  })
 
   rows = rows_of(costs_of(input, block_size, group_after))
   [.., framing, total] = rows else panic("rows are missing")
@@ -82,4 +74,27 @@ test "blocks that are measured together add up" (bytes: SmallBlock, copies: u8) 
   all = costs_of(List.filled(count, bytes).flat_map(each_copy => copy each_copy), bytes.size, 4)
   expect all.blocks == count and all.longest == one.longest
   expect all.lengths.map(cost => cost.written) == one.lengths.map(cost => count * cost.written)
+}
+
+fn check_row(length: Size, cost: Cost) {
+  var row = List<u8>()
+  add_row(edit row, length, length, cost)
+  expect row == cost_line("{length}", cost).bytes
+}
+
+test "a row that's filled in matches one that's made of strings" (
+  length: u32,
+  visited: u32,
+  written: u32,
+  thousandths: u32,
+) {
+  cost = Cost { visited, written: min(written, visited), bits: F64(thousandths) / 1000.0 }
+  check_row(Int(length) + 1, cost)
+}
+
+test "the same at the edges of a row's fields" {
+  count = each(0, 9, 10, 99_999_999, 100_000_000, 1 << 40)
+  for bits in [0.0, 0.004, 0.005, 0.015, 0.125, 0.995, 0.9999, 99_999_999.999, 1e8, 1e14] {
+    check_row(max(count, 1), Cost { visited: count, written: count, bits })
+  }
 }

@@ -35,3 +35,12 @@ pub fn mixture(size: Size, seed: Int) -> List<u8> {
   bytes.truncate(size)
   bytes
 }
+
+// Some input in memory.
+pub type Input { pub bytes: List<u8>, pub at: Size = 0 }
+
+pub fn read_up_to(edit input: Input, size: Size) -> List<u8> {
+  bytes = copy input.bytes[input.at..].first_items(size)
+  input.at += bytes.size
+  bytes
+}

@@ -34,3 +34,13 @@ round_trip repeated 100
 round_trip nearly_blank 200
 { head -c 500000 noise; printf x; head -c 500000 noise; } > twice
 round_trip twice 620000
+
+# More than one batch of blocks.
+{ head -c 40000000 /dev/zero; cat numbers; } > two_batches
+round_trip two_batches 110000
+"$PROGRAM" report two_batches --group-after 8 | grep -q "in 41 blocks became $size bytes"
+
+# Blocks whose forks are shared among cores give the same bytes on one core.
+"$PROGRAM" compress numbers --block-size 4M > packed
+[ "$(cksum < packed)" = "1115604665 136988" ] || { echo "the format has changed"; exit 1; }
+STET_CORES=1 "$PROGRAM" compress numbers --block-size 4M | cmp - packed
