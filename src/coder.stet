@@ -11,7 +11,9 @@ const full_range = (1 << 32) - 1
 
 // The part of a coder that each answer changes. For the encoder, `point` is the bottom of the
 // range. For the decoder, it's how far the stream's number lies above that.
-pub type Interval { point: Int, range: Range }
+pub type Interval { point: Point, range: Range }
+
+type Point = Int where 0 <= it
 
 type Range = Int where 0 <= it <= full_range
 
@@ -124,7 +126,7 @@ pub Decoder is Coder {
   inline fn narrow(self, edit interval: Interval, chance: Chance, _answer: Bool) -> Bool {
     yes = interval.share(chance)
     (past, no) = (interval.point - yes, interval.range - yes)
-    answer = past < 0
+    answer = interval.point < yes
     interval = Interval {
       point: if answer { interval.point } else { past },
       range: if answer { yes } else { no },

@@ -33,25 +33,26 @@ type Age = u16 where it <= frozen
 const frozen = memory + 1
 
 // `rate` is the weight of a counter's next answer, out of 2^16.
-data Stage { rate: u16, age: Age }
+data Stage { rate: u16, next: Age }
 
-fn stage_at(age: Age) -> Stage {
-  Stage { rate: if age == frozen { 0 } else { u16((2 << 16) / (2 * Int(age) + 3)) }, age }
-}
+const stages: [Stage; frozen + 1] = arrays.filled_by(age => Stage {
+  rate: if age == frozen { 0 } else { u16((2 << 16) / (2 * age + 3)) },
+  next: u16(age + Int(age < memory)),
+})
 
-const next_stages: [Stage; frozen + 1] =
-  arrays.filled_by(age => stage_at(if age < memory { u16(age + 1) } else { u16(age) }))
+// `exact` is out of 2^32, so that small steps aren't lost when an answer is all but certain.
+// `rounded` is the same for the coder, which would otherwise wait for it to be worked out.
+pub type Counter { exact: u32 = 1 << 31, rounded: Rounded = 1 << 15, age: Age = 0 }
 
-// The chance is out of 2^32, so that small steps aren't lost when an answer is all but certain.
-pub type Counter { exact: u32, stage: Stage }
+type Rounded = u16 where it >= 1
 
-pub inline fn Counter.chance(self) -> Chance { max(Int(@exact >> 16), 1) }
+pub inline fn Counter.chance(self) -> Chance { @rounded }
 
 pub inline fn Counter.learn(edit self, is_yes: Bool) {
-  before = Int(@exact)
+  (before, stage) = (Int(@exact), stages[Int(@age)])
   target = Int(u32(0) -% u32(is_yes))
-  @exact = u32(before + (((target - before) * Int(@stage.rate)) >> 16))
-  @stage = next_stages[Int(@stage.age)]
+  exact = u32(before + (((target - before) * Int(stage.rate)) >> 16))
+  self = Counter { exact, rounded: u16(max(exact >> 16, 1)), age: stage.next }
 }
 
 pub type Predictor { pub counters: List<Counter> }
@@ -59,8 +60,8 @@ pub type Predictor { pub counters: List<Counter> }
 // Makes the counters that a circle of so many bits can need.
 pub fn Predictor.new(size: Count) -> Predictor {
   count = middle_question(scale(u32(2 * size)) + 1, 0, 0)
-  var counters = List.filled(count, Counter { exact: 1 << 31, stage: stage_at(0) })
-  counters[toss].stage = stage_at(frozen)
+  var counters = List.filled(count, Counter {})
+  counters[toss].age = frozen
   Predictor { counters }
 }
 
