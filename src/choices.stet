@@ -1,6 +1,6 @@
 // The counts that have to be written, one at a time or many together.
 import ./counts { Count, Margins }
-import ./lanes
+import ./lanes { Lanes }
 
 // A count that has to be written, of the pattern 0w0 that's `length` bits long.
 pub type Choice { pub readonly margins: Margins, pub readonly length: Size }
@@ -28,8 +28,8 @@ pub data Choices {
   zero_befores: Numbers,
   zero_afters: Numbers,
   counts: Numbers,
-  splits: Numbers,  // the first row that begins with w1
-  aboves: Numbers,  // the zeros above the rows that begin with w
+  starts: Numbers,  // the first row that begins with w
+  aboves: Numbers,  // the zeros above that row
 }
 
 pub fn Choices.new() -> Choices {
@@ -41,7 +41,7 @@ pub fn Choices.new() -> Choices {
     zero_befores: zeros,
     zero_afters: zeros,
     counts: zeros,
-    splits: zeros,
+    starts: zeros,
     aboves: zeros,
   }
 }
@@ -53,6 +53,11 @@ pub fn Choices.prefetch(self) {
     @zero_afters.prefetch(at)
     @counts.prefetch(at)
   }
+}
+
+// Returns the first row that begins with w1, for sixteen choices.
+pub inline fn Choices.splits_at(self, at: Int) -> Lanes {
+  lanes.add(lanes.load(@starts, at), lanes.load(@zero_afters, at))
 }
 
 pub inline fn Choices.margins(self, at: Int) -> Margins {

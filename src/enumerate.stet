@@ -56,7 +56,7 @@ Sender is Side {
     above: Int,
     choice: Choice,
   ) -> Count {
-    count = @column.zeros_above(fork.split) - above
+    count = @column.zeros_above(fork.start + fork.zero_after) - above
     if channel.pass(choice, count) != count { panic("a count lies outside its bounds") }
     count
   }
@@ -72,7 +72,7 @@ Sender is Side {
 simd fn find_counts(column: Column, edit choices: Choices) {
   lanes.enable()
   for at in 0..choices.size by lanes.width {
-    above_split = column.zeros_above_each(lanes.load(choices.splits, at))
+    above_split = column.zeros_above_each(choices.splits_at(at))
     above = lanes.load(choices.aboves, at)
     lanes.store(edit choices.counts, at, lanes.subtract(above_split, above))
   }
@@ -95,7 +95,14 @@ Receiver is Side {
     count = channel.pass(choice, 0)
     Margins { total, zero_before, zero_after } = choice.margins
     @draft.learn(
-      lesson_of(fork.split, u32(above), u32(total), u32(zero_before), u32(zero_after), u32(count))
+      lesson_of(
+        fork.start + fork.zero_after,
+        u32(above),
+        u32(total),
+        u32(zero_before),
+        u32(zero_after),
+        u32(count),
+      )
     )
     count
   }
@@ -110,7 +117,7 @@ Receiver is Side {
 simd fn learn_all(edit draft: Draft, choices: Choices) {
   lanes.enable()
   for at in 0..choices.size by lanes.width {
-    (split, above) = (lanes.load(choices.splits, at), lanes.load(choices.aboves, at))
+    (split, above) = (choices.splits_at(at), lanes.load(choices.aboves, at))
     (total, count) = (lanes.load(choices.totals, at), lanes.load(choices.counts, at))
     (before, after) = (lanes.load(choices.zero_befores, at), lanes.load(choices.zero_afters, at))
     draft.learn_each(
@@ -163,7 +170,7 @@ fn walk<S: Side, C: Channel>(
   if zeros == 0 or zeros == size { return 0 }
   var longer = Longer.new(), visits = Visits.new(), choices = Choices.new()
   var pages = List<Page>(), progress = Progress {}, crews = Crews {}
-  longer.push(Fork { start: 0, split: u32(zeros), end: u32(size) })
+  longer.push(Fork { start: 0, zero_after: u32(zeros), total: u32(size) })
   while not channel.has_run_out() {
     visited = longer.move_to(edit pages)
     if visited == 0 { break }
@@ -206,7 +213,7 @@ simd fn walk_few<S: Side, C: Channel>(
   watch: fn(Tally, C),
 ) {
   // Each half has one length's forks. Those that begin with 1 start at its middle.
-  var halves = [Fork { start: 0, split: 0, end: 0 }; 4 * few], half = 0
+  var halves = [Fork { start: 0, zero_after: 0, total: 0 }; 4 * few], half = 0
   var size = page.size(), after_zero = size
   for at in 0..size { halves[at] = page.fork(at) }
   zeros = side.known().zeros
@@ -217,9 +224,8 @@ simd fn walk_few<S: Side, C: Channel>(
     for at in 0..size {
       fork = halves[half + at + Int(at >= after_zero) * (few - after_zero)]
       above = side.known().zeros_above(fork.start)
-      total = Int(fork.end) - Int(fork.start)
-      zero_before = side.known().zeros_above(fork.end) - above
-      zero_after = Int(fork.split) - Int(fork.start)
+      (total, zero_after) = (Int(fork.total), Int(fork.zero_after))
+      zero_before = side.known().zeros_above(Int(fork.start) + total) - above
       var count = min(zero_before, zero_after)
       if (0 < zero_before) & (zero_before < total) {
         choice = Choice.of(Margins { total, zero_before, zero_after }, progress.length)
@@ -228,7 +234,7 @@ simd fn walk_few<S: Side, C: Channel>(
         written += 1
       }
 
-      zero = Fork { start: u32(above), split: u32(above + count), end: u32(above + zero_before) }
+      zero = Fork { start: u32(above), zero_after: u32(count), total: u32(zero_before) }
       one = fork.after_one(zero, u32(zeros))
       halves[next_zero] = zero
       next_zero += Int(zero.parts())

@@ -4,23 +4,23 @@ import ./column { Column }
 import ./counts { Count }
 import ./lanes { Lanes }
 
-// The rows that begin with w. Those that go on with 0 are start..split, and the rest split..end.
-pub data Fork { start: u32, split: u32, end: u32 }
+// The `total` rows from `start` on, which begin with w. The first `zero_after` go on with 0.
+pub data Fork { start: u32, zero_after: u32, total: u32 }
 
 // Whether the rows really do go both ways.
-pub inline fn Fork.parts(self) -> Bool { (@start < @split) & (@split < @end) }
+pub inline fn Fork.parts(self) -> Bool { (0 < @zero_after) & (@zero_after < @total) }
 
 // Returns the rows of 1w, given those of 0w. The rows that don't step back by a 0 step back by a 1,
 // to below all the `zeros` that begin with 0.
 pub inline fn Fork.after_one(self, after_zero: Fork, zeros: u32) -> Fork {
   Fork {
     start: zeros + (@start - after_zero.start),
-    split: zeros + (@split - after_zero.split),
-    end: zeros + (@end - after_zero.end),
+    zero_after: @zero_after - after_zero.zero_after,
+    total: @total - after_zero.total,
   }
 }
 
-data Sheet { size: Size, starts: Numbers, splits: Numbers, ends: Numbers }
+data Sheet { size: Size, starts: Numbers, zero_afters: Numbers, totals: Numbers }
 
 // Some forks in the order of their rows. A length's forks are kept in pages so that the next
 // length's can take over their memory while it's still in the cache.
@@ -28,20 +28,20 @@ pub type Page { sheet: Box<Sheet> }
 
 fn Page.new() -> Page {
   zeros = [u32(0); capacity + lanes.width]
-  Page { sheet: Box.of(Sheet { size: 0, starts: zeros, splits: zeros, ends: zeros }) }
+  Page { sheet: Box.of(Sheet { size: 0, starts: zeros, zero_afters: zeros, totals: zeros }) }
 }
 
 pub inline fn Page.size(self) -> Size { @sheet.size }
 
 pub inline fn Page.fork(self, at: Int) -> Fork {
-  Fork { start: @sheet.starts[at], split: @sheet.splits[at], end: @sheet.ends[at] }
+  Fork { start: @sheet.starts[at], zero_after: @sheet.zero_afters[at], total: @sheet.totals[at] }
 }
 
 // Fills up the last vector with forks of no rows, which leave no choice and lead to no others.
 inline fn Sheet.seal(edit self) {
   lanes.store(edit @starts, @size, lanes.zeros)
-  lanes.store(edit @splits, @size, lanes.zeros)
-  lanes.store(edit @ends, @size, lanes.zeros)
+  lanes.store(edit @zero_afters, @size, lanes.zeros)
+  lanes.store(edit @totals, @size, lanes.zeros)
 }
 
 // What the column says of each fork in a page.
@@ -68,15 +68,16 @@ pub simd fn Visits.look_up(edit self, column: Column, page: Page, edit choices: 
 
   lanes.enable()
   sheet = page.sheet
-  is_dense = Int(sheet.ends[sheet.size - 1]) - Int(sheet.starts[0]) < dense_rows * sheet.size
+  is_dense = Int(sheet.starts[sheet.size - 1]) - Int(sheet.starts[0]) < dense_rows * sheet.size
   for at in 0..min(sheet.size, lookahead) { column.prefetch(sheet.starts[at]) }
   var found = 0
   for at in 0..sheet.size by lanes.width {
-    (start, end) = (lanes.load(sheet.starts, at), lanes.load(sheet.ends, at))
+    (start, total) = (lanes.load(sheet.starts, at), lanes.load(sheet.totals, at))
+    end = lanes.add(start, total)
     last = at + lanes.width - 1
     (above, above_end) = if is_dense
         and last < sheet.size
-        and column.is_near(sheet.starts[at], sheet.ends[last]) {
+        and column.is_near(sheet.starts[at], sheet.starts[last] + sheet.totals[last]) {
       near = column.near(sheet.starts[at])
       (near.zeros_above_each(start), near.zeros_above_each(end))
     } else {
@@ -87,8 +88,7 @@ pub simd fn Visits.look_up(edit self, column: Column, page: Page, edit choices: 
       (column.zeros_above_each(start), column.zeros_above_each(end))
     }
 
-    split = lanes.load(sheet.splits, at)
-    (total, zero_before) = (lanes.subtract(end, start), lanes.subtract(above_end, above))
+    zero_before = lanes.subtract(above_end, above)
     lanes.store(edit @aboves, at, above)
     lanes.store(edit @zero_befores, at, zero_before)
 
@@ -96,8 +96,8 @@ pub simd fn Visits.look_up(edit self, column: Column, page: Page, edit choices: 
     selected = leaves_choice(total, zero_before)
     lanes.pack(edit choices.totals, found, total, selected)
     lanes.pack(edit choices.zero_befores, found, zero_before, selected)
-    lanes.pack(edit choices.zero_afters, found, lanes.subtract(split, start), selected)
-    lanes.pack(edit choices.splits, found, split, selected)
+    lanes.pack(edit choices.zero_afters, found, lanes.load(sheet.zero_afters, at), selected)
+    lanes.pack(edit choices.starts, found, start, selected)
     lanes.pack(edit choices.aboves, found, above, selected)
     found += selected.count_ones()
   }
@@ -106,7 +106,7 @@ pub simd fn Visits.look_up(edit self, column: Column, page: Page, edit choices: 
   lanes.store(edit choices.totals, found, lanes.zeros)
   lanes.store(edit choices.zero_befores, found, lanes.zeros)
   lanes.store(edit choices.zero_afters, found, lanes.zeros)
-  lanes.store(edit choices.splits, found, lanes.zeros)
+  lanes.store(edit choices.starts, found, lanes.zeros)
   lanes.store(edit choices.aboves, found, lanes.zeros)
 }
 
@@ -133,8 +133,8 @@ pub fn Longer.new() -> Longer {
 pub fn Longer.push(edit self, fork: Fork) {
   edit sheet = @after_zero.top.sheet
   sheet.starts[sheet.size] = fork.start
-  sheet.splits[sheet.size] = fork.split
-  sheet.ends[sheet.size] = fork.end
+  sheet.zero_afters[sheet.size] = fork.zero_after
+  sheet.totals[sheet.size] = fork.total
   sheet.size += 1
 }
 
@@ -173,21 +173,21 @@ pub simd fn Longer.extend(edit self, page: Page, visits: Visits, choices: Choice
     edit to_one = @after_one.top.sheet
     var zero_size = to_zero.size, one_size = to_one.size
     while at < sheet.size and max(zero_size, one_size) <= capacity - lanes.width {
-      (start, split, end) =
-        (lanes.load(sheet.starts, at), lanes.load(sheet.splits, at), lanes.load(sheet.ends, at))
+      (zero_after, total) = (lanes.load(sheet.zero_afters, at), lanes.load(sheet.totals, at))
       (above, zero_before) = (lanes.load(visits.aboves, at), lanes.load(visits.zero_befores, at))
-      selected = leaves_choice(lanes.subtract(end, start), zero_before)
-      forced = lanes.of(k => min(zero_before[k], split[k] - start[k]))
+      selected = leaves_choice(total, zero_before)
+      forced = lanes.of(k => min(zero_before[k], zero_after[k]))
       count = lanes.unpack(choices.counts, settled, selected, forced)
       settled += selected.count_ones()
 
-      zero_split = lanes.add(above, count)
-      zero_end = lanes.add(above, zero_before)
-      zero_size = to_zero.add(zero_size, above, zero_split, zero_end)
-      one_start = lanes.add(first_one, lanes.subtract(start, above))
-      one_split = lanes.add(first_one, lanes.subtract(split, zero_split))
-      one_end = lanes.add(first_one, lanes.subtract(end, zero_end))
-      one_size = to_one.add(one_size, one_start, one_split, one_end)
+      // This is `Fork.after_one` in each lane.
+      zero_size = to_zero.add(zero_size, above, count, zero_before)
+      one_size = to_one.add(
+        one_size,
+        lanes.add(first_one, lanes.subtract(lanes.load(sheet.starts, at), above)),
+        lanes.subtract(zero_after, count),
+        lanes.subtract(total, zero_before),
+      )
       at += lanes.width
     }
 
@@ -197,11 +197,11 @@ pub simd fn Longer.extend(edit self, page: Page, visits: Visits, choices: Choice
 }
 
 // Stores the lanes that are forks from `at` on, and returns where they end.
-inline fn Sheet.add(edit self, at: Int, start: Lanes, split: Lanes, end: Lanes) -> Int {
-  selected = lanes.select(k => (start[k] < split[k]) & (split[k] < end[k]))
+inline fn Sheet.add(edit self, at: Int, start: Lanes, zero_after: Lanes, total: Lanes) -> Int {
+  selected = lanes.select(k => (0 < zero_after[k]) & (zero_after[k] < total[k]))
   lanes.pack(edit @starts, at, start, selected)
-  lanes.pack(edit @splits, at, split, selected)
-  lanes.pack(edit @ends, at, end, selected)
+  lanes.pack(edit @zero_afters, at, zero_after, selected)
+  lanes.pack(edit @totals, at, total, selected)
   at + selected.count_ones()
 }
 
@@ -213,8 +213,8 @@ pub simd fn Longer.move_to(edit self, edit pages: List<Page>) -> Size {
   if @after_one.full.is_empty() and zero.size + one.size <= capacity {
     for at in 0..one.size by lanes.width {
       lanes.store(edit zero.starts, zero.size + at, lanes.load(one.starts, at))
-      lanes.store(edit zero.splits, zero.size + at, lanes.load(one.splits, at))
-      lanes.store(edit zero.ends, zero.size + at, lanes.load(one.ends, at))
+      lanes.store(edit zero.zero_afters, zero.size + at, lanes.load(one.zero_afters, at))
+      lanes.store(edit zero.totals, zero.size + at, lanes.load(one.totals, at))
     }
 
     zero.size += replace(edit one.size, 0)
