@@ -51,6 +51,29 @@ pub inline fn Circle.word(self, at: Int) -> u64 {
 
 pub inline fn Circle.prefetch(self, at: Int) { @bytes.prefetch(margin + (at >> 3)) }
 
+// Returns the words that are `distance` past some positions, which is less than a whole turn.
+pub inline fn Circle.words_after(self, positions: Lanes, distance: u32) -> [u64; lanes.width] {
+  size = u32(@size)
+  plain = lanes.add(positions, lanes.all(distance))
+  wrapped = lanes.of(k => if plain[k] >= size { plain[k] - size } else { plain[k] })
+  @words_from(margin, wrapped)
+}
+
+pub inline fn Circle.bits_before_each(self, positions: Lanes) -> Lanes {
+  words = @words_from(margin - 4, positions)
+  lanes.of(k => u32(words[k] >> 32))
+}
+
+inline fn Circle.words_from(self, first_byte: u32, positions: Lanes) -> [u64; lanes.width] {
+  var words = [u64(0); lanes.width]
+  for k in 0..lanes.width {
+    words[k] = @bytes.load_le64(Int(first_byte + (positions[k] >> 3)))
+  }
+
+  for k in 0..lanes.width { words[k] = words[k].swap_bytes() <<% Int(positions[k] & 7) }
+  words
+}
+
 pub inline fn Circle.bit_at_each(self, positions: Lanes) -> Lanes {
   bytes = lanes.of(k => @bytes.load_le32(Int(margin + (positions[k] >> 3))))
   lanes.of(k => (bytes[k] >> Int(7 - (positions[k] & 7))) & 1)

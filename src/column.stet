@@ -36,9 +36,7 @@ pub inline fn Column.zeros_above(self, row: Int) -> Int {
 }
 
 inline fn Column.groups_of(self, rows: Lanes) -> [u64; lanes.width] {
-  var groups = [u64(0); lanes.width]
-  for k in 0..lanes.width { groups[k] = @groups[Int(rows[k] >> 5)] }
-  groups
+  lanes.gather(@groups, lanes.of(k => rows[k] >> 5))
 }
 
 pub inline fn Column.zeros_above_each(self, rows: Lanes) -> Lanes {

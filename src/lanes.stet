@@ -34,6 +34,12 @@ pub inline fn store(edit numbers: [u32], at: Int, lanes: Lanes) {
   for k in 0..width { numbers[at + k] = lanes[k] }
 }
 
+pub inline fn gather(words: [u64], indexes: Lanes) -> [u64; width] {
+  var gathered = [u64(0); width]
+  for k in 0..width { gathered[k] = words[Int(indexes[k])] }
+  gathered
+}
+
 // A loop over the lanes gets much better code if it has just one guard, as these do.
 pub inline fn add(a: Lanes, b: Lanes) -> Lanes { of(k => a[k] + b[k]) }
 pub inline fn subtract(a: Lanes, b: Lanes) -> Lanes { of(k => a[k] - b[k]) }

@@ -1,5 +1,6 @@
 // The command line, and all input and output.
 import cli
+import cores
 import io
 import settings
 import ./archive
@@ -106,6 +107,7 @@ fn run(command: Command) {
 }
 
 fn main() -> u8 {
+  cores.use_huge_pages()
   command = cli.read<Command>("cse") catch e { return cli.report(e) }
   run(command) catch e {
     return match e {
