@@ -70,17 +70,26 @@ fn sort_by_comparing(circle: Circle) -> Ordered {
 }
 
 // For a small circle, makes every rotation an anchor with a trail of one bit. The first one's is
-// long.
-pub fn sort_all(circle: Circle) -> List<Trail> {
-  var sorter = Sorter { circle, long_trails: [], first: 0, steps_left: Int.max_value() }
+// long. Returns none if the circle has long runs or repeats, which make that slow.
+pub fn sort_all(circle: Circle) -> List<Trail>? {
+  var sorter = Sorter {
+    circle,
+    long_trails: [],
+    first: 0,
+    steps_left: 4 * circle.size + small_circle_steps,
+  }
+
   sorter.make_room(circle.size)
   for at in 0..circle.size {
     sorter.entries[at] = entry_of(u32(at), circle.bits_before(at) & 1)
   }
 
   sorter.entries[0] = entry_of(0, is_long)
-  sorter.sort_entries(circle.size, 0) catch _ { panic("there was no limit") }
+  sorter.sort_entries(circle.size, 0) catch TooSlow(_) { return none }
 }
+
+// This many take about as long as visiting every window does.
+const small_circle_steps = 30_000
 
 data Bucket { pieces: List<List<u32>> = [], trails: List<Trail> = [] }
 

@@ -1,6 +1,7 @@
 import ./choices { Choices, capacity }
 import ./coder { Decoder, Encoder }
 import ./counts { Margins, max_bits }
+import ./samples
 import ./trees { Model }
 
 fn choice_of(total: Count, before: Count, after: Count) -> Choice? {
@@ -93,4 +94,25 @@ test "counts come back from each side of the largest table that a tree holds" {
   }
 
   check_counts(sent)
+}
+
+type SmallTotal = Int where 2 <= it <= 3000
+
+test "whatever a stream holds, trees read the same counts from it, within their bounds" (
+  tables: List<(SmallTotal, u16, u16)>,
+  seed: u32,
+) {
+  stream = samples.noise(2000, seed)
+  asked = tables.first_items(capacity)
+    .filter_map(((total, before, after)) => choice_of(total, before, after))
+  var decoder = Decoder.of(stream) else return
+  var reader = Model.new(copy decoder, max_bits), predictor = Predictor.new(max_bits)
+  var received = together(asked.map(choice => (choice, 0)))
+  received.has_counts = false
+  reader.pass_all(edit received)
+  for at, choice in asked {
+    count = Int(received.counts[at])
+    expect choice.margins.bounds().low <= count <= choice.margins.bounds().high
+    expect count == code_count(edit decoder, edit predictor, choice, 0)
+  }
 }

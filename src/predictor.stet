@@ -50,7 +50,7 @@ pub inline fn Counter.chance(self) -> Chance { @rounded }
 
 pub inline fn Counter.learn(edit self, is_yes: Bool) {
   (before, stage) = (Int(@exact), stages[Int(@age)])
-  target = Int(u32(0) -% u32(is_yes))
+  target = if is_yes { Int(u32.max_value()) } else { 0 }
   exact = u32(before + (((target - before) * Int(stage.rate)) >> 16))
   self = Counter { exact, rounded: u16(max(exact >> 16, 1)), age: stage.next }
 }

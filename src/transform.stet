@@ -11,21 +11,25 @@ import ./column { Column }
 import ./counts { Count }
 import ./lanes { Lanes }
 import ./tape { Tape }
-import ./windows { anchor_windows, no_bucket, window_bits, window_count }
+import ./windows { anchor_windows, window_bits, window_count }
 
 // `origin` is the row of the rotation that starts where the block does.
 pub data Sorted { column: Column, origin: Count }
 
 // Below this many bits, sorting every rotation is sooner done than visiting every window.
-const small_circle = 8192
+const small_circle = 16_384
 
 pub fn sort(circle: Circle) -> Sorted {
-  if circle.size < small_circle { sort_all(circle) } else { spread(circle, anchors.sort(circle)) }
+  if circle.size < small_circle and anchors.sort_all(circle) is some(trails) {
+    return of_every_trail(circle, trails)
+  }
+
+  spread(circle, anchors.sort(circle))
 }
 
-fn sort_all(circle: Circle) -> Sorted {
+fn of_every_trail(circle: Circle, trails: [Trail]) -> Sorted {
   var marks = Tape.new(circle.size), origin = 0
-  for row, trail in anchors.sort_all(circle) {
+  for row, trail in trails {
     if trail == is_long { origin = row }
     marks.add(~(if trail == is_long { circle.bits_before(0) } else { trail }), 1)
   }
@@ -59,9 +63,9 @@ fn spread(circle: Circle, take ordered: Ordered) -> Sorted {
 
   var spreader = Spreader { circle, marks: Tape.new(circle.size), sides: [Batch {}, Batch {}] }
   var pieces = List.filled(window_count, Piece {}), zero_run = List<Piece>()
-  var ready = copy anchor_windows, has_one = List.filled(window_count, false)
-  (has_one[0], has_one[window_count - 1]) = (true, true)
-  while ready.pop() is some(window) {
+  for number in windows.in_order {
+    window = Int(number)
+    if arrivals[2 * window].size + arrivals[2 * window + 1].size == 0 { continue }
     start = spreader.marks.size
     (after_zero, after_one) = (
       replace(edit arrivals[2 * window], Batch {}),
@@ -79,10 +83,9 @@ fn spread(circle: Circle, take ordered: Ordered) -> Sorted {
 
     pieces[window] = Piece { start, size: spreader.marks.size - start }
     for bit in 0..2 {
-      place = (bit << window_bits) | window
-      if place / 2 == window or windows.buckets[place / 2] != no_bucket { continue }
-      arrivals[place] = spreader.sides[bit].duplicate()
-      if replace(edit has_one[place / 2], true) { ready.push(place / 2) }
+      if windows.leads_on(window, bit) {
+        arrivals[(bit << window_bits) | window] = spreader.sides[bit].duplicate()
+      }
     }
   }
 

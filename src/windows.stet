@@ -42,6 +42,31 @@ fn number_buckets() -> [u16; window_count] {
   numbers
 }
 
+// Returns whether a rotation that steps back over a bit goes on to a new window, and isn't an
+// anchor.
+pub inline fn leads_on(window: Int, bit: Int) -> Bool {
+  earlier = ((bit << window_bits) | window) / 2
+  earlier != window and buckets[earlier] == no_bucket
+}
+
+// Every window, after those that lead on to it.
+pub const in_order: List<u16> = order_windows()
+
+fn order_windows() -> List<u16> {
+  // Two windows lead to each, counting a run's own.
+  var ready = copy anchor_windows, has_one = List.filled(window_count, false), order = List<u16>()
+  (has_one[0], has_one[window_count - 1]) = (true, true)
+  while ready.pop() is some(window) {
+    order.push(u16(window))
+    for bit in 0..2 {
+      earlier = ((bit << window_bits) | window) / 2
+      if leads_on(window, bit) and replace(edit has_one[earlier], true) { ready.push(earlier) }
+    }
+  }
+
+  order
+}
+
 pub inline fn bucket_at(circle: Circle, at: Int) -> u16 {
   buckets[Int(circle.word(at) >> (64 - window_bits))]
 }

@@ -1,19 +1,17 @@
 import ./samples
 
 test "only a run of one bit can come back to a window without passing an anchor" {
-  // Take away the windows that nothing leads to, until none are left.
-  var ways_in = List.filled(window_count, 2), ready = copy anchor_windows, taken = 0
-  (ways_in[0], ways_in[window_count - 1]) = (1, 1)
-  while ready.pop() is some(window) {
-    taken += 1
-    for earlier in [window / 2, (window + window_count) / 2] {
-      if earlier == window or is_anchor(earlier) { continue }
-      ways_in[earlier] -= 1
-      if ways_in[earlier] == 0 { ready.push(earlier) }
+  var is_done = List.filled(window_count, false)
+  for number in in_order {
+    window = Int(number)
+    for later in [2 * window % window_count, (2 * window + 1) % window_count] {
+      expect is_anchor(window) or later == window or is_done[later]
     }
+
+    is_done[window] = true
   }
 
-  expect taken == window_count
+  expect in_order.size == window_count and is_done.all(done => done)
 }
 
 test "vectors find the anchors that the windows say" (seed: u32, extra: u8) {
