@@ -34,17 +34,17 @@ inline fn trail_of(anchor: u32, bits_before: u32) -> Trail {
 // that anchor can be found again, and is in its true place.
 pub data Ordered { buckets: List<List<Trail>>, first: Int }
 
-// Comparing can take quadratic time, so each job gets this many steps for each anchor, and one for
-// every so many bits of the circle. If it runs out, a slower sort takes over that never does.
-const steps_per_anchor = 32
-const bits_per_step = 2
+// Comparing can take quadratic time, so each job gets only so many steps. If it runs out, a slower
+// sort takes over that never does.
+pub data Budget { per_anchor: Size = 32, per_byte: Size = 4 }
+
 const jobs = 16
 
-pub fn sort(circle: Circle) -> Ordered {
-  sort_by_comparing(circle) catch TooSlow(_) { sort_by_phrases(circle) }
+pub fn sort(circle: Circle, budget: Budget = Budget {}) -> Ordered {
+  sort_by_comparing(circle, budget) catch TooSlow(_) { sort_by_phrases(circle) }
 }
 
-fn sort_by_comparing(circle: Circle) -> Ordered {
+fn sort_by_comparing(circle: Circle, budget: Budget) -> Ordered {
   var parts =
     parallel.filled_by(circle.size.ceil_div(part_bits), part => collect(circle, part * part_bits))
   first = parts.filter_map(part => part.first).first() else panic("every circle has an anchor")
@@ -60,7 +60,7 @@ fn sort_by_comparing(circle: Circle) -> Ordered {
   parallel.parts(edit buckets, job_bounds(buckets), (_, edit share) => {
     var sorter = Sorter { circle, long_trails, first }
     sorter.steps_left =
-      circle.size / bits_per_step + steps_per_anchor * share.sum(bucket => bucket.size())
+      budget.per_byte * (circle.size / 8) + budget.per_anchor * share.sum(bucket => bucket.size())
     for edit bucket in share { bucket.trails = sorter.sort(bucket.pieces.take()) }
   })
 
@@ -70,14 +70,9 @@ fn sort_by_comparing(circle: Circle) -> Ordered {
 }
 
 // For a small circle, makes every rotation an anchor with a trail of one bit. The first one's is
-// long. Returns none if the circle has long runs or repeats, which make that slow.
-pub fn sort_all(circle: Circle) -> List<Trail>? {
-  var sorter = Sorter {
-    circle,
-    long_trails: [],
-    first: 0,
-    steps_left: 4 * circle.size + small_circle_steps,
-  }
+// long. Returns none if that takes more than `steps` after the first round.
+pub fn sort_all(circle: Circle, steps: Size = small_circle_steps) -> List<Trail>? {
+  var sorter = Sorter { circle, long_trails: [], first: 0, steps_left: 4 * circle.size + steps }
 
   sorter.make_room(circle.size)
   for at in 0..circle.size {

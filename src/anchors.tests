@@ -1,16 +1,26 @@
 import ./samples
 
-test "comparing gives up on a long periodic stretch, but not on text or on one long repeat" {
-  expect sort_by_comparing(Circle.of("0".repeat(6000).bytes + "1".bytes)) fails TooSlow {}
+test "comparing copes with text, a long repeat and a long periodic stretch" {
   text = samples.source_code
-  for block in [copy text, concat([text, "!", text])] {
-    ordered = sort_by_comparing(Circle.of(block))
+  for block in [
+    copy text,
+    concat([text, "!", text]),
+    concat(["0".repeat(6000), "1"]),
+    concat([text[..50].repeat(200), "1"]),
+  ] {
+    ordered = sort_by_comparing(Circle.of(block), Budget {})
     expect ordered.buckets.map(trails => trails.size)
       == sort_by_phrases(Circle.of(block)).buckets.map(trails => trails.size)
   }
 }
 
-test "a small circle with a long run is left to the windows" {
-  expect sort_all(Circle.of(List.filled(1000, u8(0)) + [1])) is none
-  expect sort_all(Circle.of(samples.source_code[..1000])) is not none
+test "once the budget runs out, the phrases take over" {
+  (circle, small) = (Circle.of(samples.source_code), Budget { per_anchor: 4, per_byte: 0 })
+  expect sort_by_comparing(circle, small) fails TooSlow {}
+  expect sort(circle, small) == sort_by_phrases(circle)
+}
+
+test "sorting every rotation gives up too" {
+  circle = Circle.of(samples.source_code[..1000])
+  expect sort_all(circle) is not none and sort_all(circle, 0) is none
 }

@@ -118,18 +118,22 @@ inline fn steps_to_compare(bits: Int, distance: Int) -> Int {
   1 + (bits >> (if distance & 7 == 0 { 8 } else { 6 }))
 }
 
-// Returns how many more bits two tied rotations share, and whether the first is the lesser.
-inline fn Sorter.compare(edit self, first: u32, second: u32, depth: Int) -> (Int, Bool) {
-  (a, b) = (@circle.advance(first, depth), @circle.advance(second, depth))
-  shared = @circle.shared_bits(a, b, @circle.size)
-  @steps_left -= steps_to_compare(shared, a - b)
-  (shared, @circle.word(@circle.advance(a, shared)) >> 63 == 0)
+// Returns how many bits two rotations share, up to `most`, and if they part there, whether the
+// first is the lesser.
+inline fn Sorter.compare(edit self, first: Int, second: Int, most: Int) -> (Int, Bool) {
+  shared = @circle.shared_bits(first, second, most)
+  @steps_left -= steps_to_compare(shared, first - second)
+  (shared, @circle.word(@circle.advance(first, shared)) >> 63 == 0)
 }
 
 inline fn Sorter.order_pair(edit self, tie: Tie) {
   at = Int(tie.start)
   (first, second) = (@entries[at], @entries[at + 1])
-  (_, in_order) = @compare(position_in(first), position_in(second), tie.depth)
+  (_, in_order) = @compare(
+    @circle.advance(position_in(first), tie.depth),
+    @circle.advance(position_in(second), tie.depth),
+    @circle.size,
+  )
   @entries[at + 1 - Int(in_order)] = first
   @entries[at + Int(in_order)] = second
 }
@@ -150,20 +154,41 @@ inline fn Sorter.split_by_bits(edit self, tie: Tie) {
   @split(tie, index_bits, _ => 64 - index_bits)
 }
 
-// A key says where an entry parts from the middle one, and which way. That gets past a long stretch
-// in one go.
+// A key says where an entry parts from a pivot, and which way. That gets past a long stretch in one
+// go. The pivot is the bits from the middle entry to the next, repeated forever. So in a stretch
+// that repeats them too, each entry parts from it at the same place as the one before.
 inline fn Sorter.split_by_pivot(edit self, tie: Tie) {
-  (start, size) = (Int(tie.start), Int(tie.end - tie.start))
-  pivot = position_in(@entries[start + size / 2])
+  (start, size, depth) = (Int(tie.start), Int(tie.end - tie.start), Int(tie.depth))
+  pivot = Int(position_in(@entries[start + size / 2]))
+  period = (Int(position_in(@entries[start + size / 2 + 1])) - pivot).floor_mod(@circle.size)
+  repeats_from = max(period, depth)
+  var shared = 0, is_less = false, previous = 0
   for at in 0..size {
-    var rank = 1 << 31
-    if at != size / 2 {
-      (shared, is_less) = @compare(position_in(@entries[start + at]), pivot, tie.depth)
-      rank = if is_less { shared } else { (1 << 32) - 1 - shared }
+    position = Int(position_in(@entries[start + at]))
+    if position == previous + period and shared >= period + repeats_from {
+      shared -= period
+    } else {
+      shared = repeats_from
+      if position != pivot and depth < period {
+        (more, less) =
+          @compare(@circle.advance(position, depth), @circle.advance(pivot, depth), period - depth)
+        (shared, is_less) = (depth + more, less)
+      }
+
+      if shared == repeats_from {
+        (more, less) = @compare(
+          @circle.advance(position, shared),
+          @circle.advance(position, shared - period),
+          @circle.size,
+        )
+        (shared, is_less) = (shared + more, less)
+      }
+
+      if @steps_left < 0 { return }
     }
 
-    if @steps_left < 0 { return }
-    @keys[at] = (u64(rank) << 32) | u64(at)
+    rank = if is_less { shared - depth } else { (1 << 32) - 1 - (shared - depth) }
+    (@keys[at], previous) = ((u64(rank) << 32) | u64(at), position)
   }
 
   @split(tie, 32, rank => min(Int(rank), (1 << 32) - 1 - Int(rank)) + 1)
