@@ -26,6 +26,12 @@ pub inline fn situation_of(margins: Margins) -> Situation {
 pub data Tables { total: Lanes, fewer: Lanes, more: Lanes, high: Lanes, rises: Lanes }
 
 pub inline fn Tables.of(total: Lanes, zero_before: Lanes, zero_after: Lanes) -> Tables {
+  // Each lane has the same bounds as `Margins.bounds` gives.
+  claim every k in 0..lanes.width {
+    Int(result.high[k]) == min(Int(zero_before[k]), Int(zero_after[k]))
+      and Int(result.high[k]) - Int(result.fewer[k]) == max(0, Int(zero_before[k]) + Int(zero_after[k]) - Int(total[k]))
+  }
+
   (one_before, one_after) = (lanes.subtract(total, zero_before), lanes.subtract(total, zero_after))
   rare_before = lanes.of(k => min(zero_before[k], one_before[k]))
   rare_after = lanes.of(k => min(zero_after[k], one_after[k]))
@@ -64,7 +70,7 @@ pub inline fn code_count<C: Coder>(
   count: Int,
 ) -> Count {
   // Whatever the stream holds, the count is one that the shorter patterns allow.
-  tested claim choice.margins.allows(result)
+  claim choice.margins.allows(result)
 
   Margins { total, zero_before, zero_after } = choice.margins
   Bounds { low, high } = choice.margins.bounds()
@@ -95,7 +101,7 @@ pub simd fn code_between<C: Coder>(
   meetings: Int,
 ) -> Count {
   require most >= 2
-  tested claim 0 < result < most
+  claim 0 < result < most
 
   product = Int(situation.fewer) * Int(situation.more)
   question = situation.first_middle_question(u32(8 * product / situation.total))
@@ -134,7 +140,7 @@ pub inline fn code_distance<C: Coder>(
   distance: Int,
 ) -> Count {
   require least <= most
-  tested claim result <= most
+  claim result <= most
 
   var low = least, high: Count = min(max(2 * least - 1, 0), most), question = first_question
   while high < most and predictor.ask(edit coder, question, distance > high) {
