@@ -73,7 +73,6 @@ fn sort_by_comparing(circle: Circle, budget: Budget) -> Ordered {
 // long. Returns none if that takes more than `steps` after the first round.
 pub fn sort_all(circle: Circle, steps: Size = small_circle_steps) -> List<Trail>? {
   var sorter = Sorter { circle, long_trails: [], first: 0, steps_left: 4 * circle.size + steps }
-
   sorter.make_room(circle.size)
   for at in 0..circle.size {
     sorter.entries[at] = entry_of(u32(at), circle.bits_before(at) & 1)

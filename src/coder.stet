@@ -1,5 +1,4 @@
 // A binary range coder, which spends a fraction of a bit on an answer that was expected.
-import hint
 import ./counts { Bounds, Count }
 
 // The chance of a yes, out of 65,536.
@@ -92,7 +91,6 @@ inline fn Encoder.shift_out(edit self, point: Int) -> Int {
 }
 
 fn carry(edit bytes: [u8]) {
-  hint.no_inline()
   for edit byte in reverse bytes {
     byte = byte +% 1
     if byte != 0 { break }

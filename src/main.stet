@@ -107,6 +107,7 @@ fn run(command: Command) {
 }
 
 fn main() -> u8 {
+  // Sorting and spelling jump about in memory.
   cores.use_huge_pages()
   command = cli.read<Command>("cse") catch e { return cli.report(e) }
   run(command) catch e {

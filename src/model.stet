@@ -29,7 +29,8 @@ pub inline fn Tables.of(total: Lanes, zero_before: Lanes, zero_after: Lanes) -> 
   // Each lane has the same bounds as `Margins.bounds` gives.
   claim every k in 0..lanes.width {
     Int(result.high[k]) == min(Int(zero_before[k]), Int(zero_after[k]))
-      and Int(result.high[k]) - Int(result.fewer[k]) == max(0, Int(zero_before[k]) + Int(zero_after[k]) - Int(total[k]))
+      and Int(result.high[k]) - Int(result.fewer[k])
+        == max(0, Int(zero_before[k]) + Int(zero_after[k]) - Int(total[k]))
   }
 
   (one_before, one_after) = (lanes.subtract(total, zero_before), lanes.subtract(total, zero_after))

@@ -1,7 +1,6 @@
 // Learns how often each of the model's questions is answered yes, in each kind of situation.
 //
 // Any change to the numbers here changes the compressed format.
-import arrays
 import ./coder { Chance, Coder, ask }
 import ./counts { Count }
 
@@ -35,10 +34,16 @@ const frozen = memory + 1
 // `rate` is the weight of a counter's next answer, out of 2^16.
 data Stage { rate: u16, next: Age }
 
-const stages: [Stage; frozen + 1] = arrays.filled_by(age => Stage {
-  rate: if age == frozen { 0 } else { u16((2 << 16) / (2 * age + 3)) },
-  next: u16(age + Int(age < memory)),
-})
+const stages: [Stage; frozen + 1] = make_stages()
+
+fn make_stages() -> [Stage; frozen + 1] {
+  var all = [Stage { rate: 0, next: frozen }; frozen + 1]
+  for age in 0..=memory {
+    all[age] = Stage { rate: u16((2 << 16) / (2 * age + 3)), next: u16(min(age + 1, memory)) }
+  }
+
+  all
+}
 
 // `exact` is out of 2^32, so that small steps aren't lost when an answer is all but certain.
 // `rounded` is the same for the coder, which would otherwise wait for it to be worked out.

@@ -3,7 +3,6 @@
 // Stepping back from row to row gives the block's bits in reverse, but each step waits for memory.
 // So the circle is cut at evenly spaced rows, several of the arcs between the cuts are followed at
 // once, and the arcs are then joined.
-import hint
 import parallel
 import ./circle { BlockSize }
 import ./column { Column }
@@ -91,7 +90,6 @@ simd fn follow_arcs(column: Column, cuts: Cuts, first_arc: Size, arc_count: Size
       }
 
       while ended != 0 {
-        hint.cold_path()
         lane = ended.trailing_zeros()
         ended &= ended - 1
         arc = following[lane] else continue

@@ -3,7 +3,6 @@
 // Which question comes next depends on the last answer, so the processor would guess wrong about
 // once for each count. Here vectors first lay out each count's questions as a tree, whose leaves
 // lead on to the next count's root. One loop then follows the edges, with nothing to guess.
-import hint
 import masks { Lane16 }
 import ./choices { Channel, Choice, Choices }
 import ./coder { Coder }
@@ -292,10 +291,7 @@ simd fn Forest.follow<C: Coder>(
     edge = if is_yes { if_yes } else { if_no }
     @exits[place & (batch - 1)] = u32(edge)
     counter.learn(is_yes)
-    if interval.is_narrow() {
-      hint.cold_path()
-      interval = coder.widen(interval)
-    }
+    if interval.is_narrow() { interval = coder.widen(interval) }
   }
 
   coder.put_back(interval)

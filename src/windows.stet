@@ -5,7 +5,6 @@
 // a run of one bit (Mykkeltveit, 1972). They're found by weighing the bits with one period of a
 // sine wave, and seeing where the sum stops being positive. About one rotation in 13 begins with
 // one.
-import arrays
 import ./circle { Circle, margin }
 import ./lanes
 
@@ -74,9 +73,20 @@ pub inline fn bucket_at(circle: Circle, at: Int) -> u16 {
 // What each of five nibbles adds to the sum at each bit of the byte that they begin with.
 const nibbles = 5
 
-const nibble_weights: [[[i8; 16]; nibbles]; 8] = arrays.filled_by(bit => {
-  arrays.filled_by(nibble => arrays.filled_by(value => i8(weigh(value, 4, 4 * nibble - bit))))
-})
+const nibble_weights: [[[i8; 16]; nibbles]; 8] = weigh_nibbles()
+
+fn weigh_nibbles() -> [[[i8; 16]; nibbles]; 8] {
+  var sums = [[[i8(0); 16]; nibbles]; 8]
+  for bit in 0..8 {
+    for nibble in 0..nibbles {
+      for value in 0..16 {
+        sums[bit][nibble][value] = i8(weigh(value, 4, 4 * nibble - bit))
+      }
+    }
+  }
+
+  sums
+}
 
 // `find` looks at this many bits at a time.
 pub const stride = 8 * stride_bytes
