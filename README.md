@@ -47,7 +47,15 @@ is how many of their counts had to be written. Framing is headers, checksums and
 bytes.
 
 To read the code, start with src/counts.stet, and go on to enumerate.stet and block.stet. The file
-format is at the top of archive.stet.
+format is at the top of archive.stet, and reference.tests has a plain, slow encoder for a block.
+
+## Where the speed comes from
+- Only about one rotation in 13 is sorted, and the order of the rest follows (transform.stet). If
+  comparing them takes too long, a sort in linear time takes over (phrases.stet).
+- Patterns are visited sixteen at a time, with vectors (forks.stet).
+- The coder's questions are laid out as trees, which it follows with few branches (trees.stet).
+- The decoder spells a block from many places at once (spell.stet).
+- Blocks are worked on side by side, and idle cores help with a large one (crew.stet).
 
 ## How it compares
 Compressed bytes, for 1 MiB of each kind of data:
@@ -59,20 +67,36 @@ Compressed bytes, for 1 MiB of each kind of data:
 | An x86-64 program | 565,639 | 554,384 | 536,486 | 469,460 |
 | Random bytes | 1,061,162 | 1,048,758 | 1,053,132 | 1,048,688 |
 
-On one core of a Xeon, a MiB took 0.4 to 0.7 s to compress, and 0.25 to 0.5 s to restore. Blocks are
-worked on side by side, and each needs up to about 50 times its size in memory. A single 128 MiB
-block of random bytes took 111 s and 79 s. A report also keeps a total for each length, and long
-repeats make many lengths, so use `--group-after` with very large blocks.
+Times and peak memory, on four cores of an EPYC with AVX-512. Without AVX-512, times are about 1.6
+times as long.
+
+| Data | Compress | Restore | Report | Memory |
+|-|-:|-:|-:|-:|
+| 30 MB of source code | 0.33 s | 0.31 s | 0.36 s | 60 MB |
+| 16 MB of executables | 0.23 s | 0.25 s | 0.23 s | 57 MB |
+| 5 MB of random bytes | 0.18 s | 0.22 s | 0.18 s | 137 MB |
+| 16 MB of prose | 0.18 s | 0.17 s | 0.18 s | 61 MB |
+| The same, as one block | 0.55 s | 0.65 s | 0.60 s | 134 MB |
+
+A large block of text needs about 8 times its size in memory, and a block of random bytes about 30
+times. A single 128 MiB block of random bytes took 12 s to compress and 15 s to restore. A report
+also keeps a total for each length, and long repeats make many lengths, so use `--group-after` with
+very large or very repetitive blocks.
 
 ## What's proved, and what's tested
+Counts are coded one at a time where a length has at most eight patterns to visit, and by the trees
+everywhere else. Most go by the trees.
+
 Proved, for every input:
 - The bounds on the count of 0w0 are exactly the values that leave none of the four longer patterns
-  with a count below zero. Finding the shorter patterns' counts is only tested.
-- Whatever a stream holds, a count that's decoded from it lies within those bounds.
-- A count goes to the adaptive coder only if its bounds hold more than one value. The period, the
+  with a count below zero. The vectors work out the same bounds. Finding the shorter patterns'
+  counts is only tested.
+- Whatever a stream holds, a count that's decoded one at a time lies within those bounds.
+- A count is coded one at a time only if its bounds hold more than one value. The period, the
   number of zeros and the rotation are coded another way, which writes nothing for a forced value.
 
 Checked on every run:
+- The program stops if the trees give a count that's outside its bounds.
 - The encoder stops if a pattern's true count isn't the one that it coded within the bounds.
 - The decoder writes a block only after its CRC-32 has matched.
 
@@ -80,6 +104,9 @@ Only tested:
 - Every block comes back exactly, at its own rotation. The tests have generated blocks, every
   repeated pattern of up to 8 bits, and files of several megabytes. slow/largest.sh has the
   largest block.
+- A block's stream is the one that a plain encoder writes, byte for byte.
+- The trees write nothing for a forced count. From any stream, they read the same counts as reading
+  one at a time does.
 - The counts that are written, and their bounds, match a plain version that counts substrings. The
   decoder asks for the same ones, and fewer patterns are visited than the block has bits.
 - A report adds up to the size of the real file.
