@@ -174,8 +174,9 @@ fn walk<S: Side, C: Channel>(
   while not channel.has_run_out() {
     visited = longer.move_to(edit pages)
     if visited == 0 { break }
-    if visited <= few {
-      page = pages.pop() else panic("a few forks share a page")
+
+    // Crews can leave even a few forks in several pages.
+    if visited <= few and pages.size == 1 and pages.pop() is some(page) {
       walk_few(edit side, edit channel, page, edit longer, edit progress, watch)
       longer.recycle(page)
       continue

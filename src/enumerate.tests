@@ -97,26 +97,42 @@ test "the same for every short pattern, repeated" {
   }
 }
 
-// Noise fills several rounds of pages at its widest.
-test "crews send and receive the same counts as one core does" {
-  set_time_limit(120s)
-  block = samples.noise(24_000) + samples.mixture(3000, 1)
+// Returns the tally of each length, after checking that crews change nothing.
+fn check_crews(block: [u8]) -> List<Tally> {
   sorted = transform.sort(Circle.of(block))
   var alone = Recorder {}, shared = Recorder {}, sender = Sender { column: sorted.column }
-  send(sorted.column, edit alone, (_, _) => {})
-  var written = 0, widest = 0
-  _ = walk(edit sender, edit shared, 0, (tally, _) => {
-    written += tally.written
-    widest = max(widest, tally.visited)
-  })
-
-  expect widest > crew_size * handful
-  expect shared.sent == alone.sent and written == alone.sent.size
+  var expected = List<Tally>(), tallies = List<Tally>()
+  send(sorted.column, edit alone, (tally, _) => expected.push(tally))
+  _ = walk(edit sender, edit shared, 0, (tally, _) => tallies.push(tally))
+  expect tallies == expected
+  expect shared.sent == alone.sent and tallies.sum(tally => tally.written) == alone.sent.size
 
   var player = Player { sent: alone.sent }
   var receiver = Receiver { draft: Draft.new(sorted.column.size, sorted.column.zeros) }
   expect walk(edit receiver, edit player, 0, (_, _) => {}) == sorted.column.size - 1
   expect (take receiver.draft).finish() == sorted.column
+  tallies
+}
+
+// Noise fills several rounds of pages at its widest.
+test "crews send and receive the same counts as one core does" {
+  set_time_limit(120s)
+  tallies = check_crews(samples.noise(24_000) + samples.mixture(3000, 1))
+  expect tallies.any(tally => tally.visited > crew_size * handful)
+}
+
+test "the same when the crews leave only a few forks, in several pages" {
+  var has_sudden_drop = false
+  for extra in 0..24 {
+    tallies = check_crews(samples.every_pattern_once(13) + [u8(extra)])
+    for at in 1..tallies.size {
+      if tallies[at - 1].visited >= many and 1 < tallies[at].visited <= few {
+        has_sudden_drop = true
+      }
+    }
+  }
+
+  expect has_sudden_drop
 }
 
 type Rows = Int where 2 <= it <= 200

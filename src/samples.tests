@@ -36,6 +36,21 @@ pub fn mixture(size: Size, seed: Int) -> List<u8> {
   bytes
 }
 
+// Returns a de Bruijn sequence, in which each pattern of `order` bits occurs once. So it has as
+// many forks as can be, and then suddenly none.
+pub fn every_pattern_once(order: Int) -> List<u8> {
+  size = 1 << order
+  var is_seen = List.filled(size, false), bytes = List.filled(size / 8, u8(0)), pattern = 0
+  for at in 0..size {
+    pattern = (2 * pattern + 1) % size
+    if is_seen[pattern] { pattern -= 1 }
+    is_seen[pattern] = true
+    bytes[at / 8] |= u8(pattern % 2) << (7 - at % 8)
+  }
+
+  bytes
+}
+
 // Some input in memory.
 pub type Input { pub bytes: List<u8>, pub at: Size = 0 }
 
