@@ -24,8 +24,13 @@ pub fn encode(take block: List<u8>) -> List<u8> {
 
 // Calls `watch` after each part has been written.
 pub fn encode_watched(take block: List<u8>, watch: fn(Part, Encoder)) -> List<u8> {
-  sizes = possible_sizes(block.size)
-  Sorted { column, origin } = transform.sort(Circle.of(block))
+  block_size = block.size
+  encode_sorted(transform.sort(Circle.of(block)), block_size, watch)
+}
+
+fn encode_sorted(sorted: Sorted, block_size: BlockSize, watch: fn(Part, Encoder)) -> List<u8> {
+  Sorted { column, origin } = sorted
+  sizes = possible_sizes(block_size)
   var encoder = Encoder.new()
   size_index = sizes.find(column.size) else panic("a period divides the block's size")
   _ = uniform(edit encoder, indexes(sizes.size), size_index)
@@ -42,16 +47,19 @@ pub fn encode_watched(take block: List<u8>, watch: fn(Part, Encoder)) -> List<u8
   (take model.coder).finish()
 }
 
-pub fn decode(stream: [u8], block_size: BlockSize) -> List<u8> {
+// How a block's work is split among cores. Tests use it to split a small block as if it were large.
+pub data Sharing { crew_from: Size = enumerate.large, spacing: spell.Spacing = spell.usual_spacing }
+
+pub fn decode(stream: [u8], block_size: BlockSize, sharing: Sharing = Sharing {}) -> List<u8> {
   var decoder = Decoder.of(stream) else fail Invalid {}
   sizes = possible_sizes(block_size)
   size = sizes[uniform(edit decoder, indexes(sizes.size), 0)]
   zeros = uniform(edit decoder, possible_zeros(size), 0)
   var model = Model.new(decoder, size)
-  column = enumerate.receive(size, zeros, edit model) else fail Invalid {}
+  column = enumerate.receive(size, zeros, edit model, sharing.crew_from) else fail Invalid {}
   origin = uniform(edit model.coder, indexes(size), 0)
   if not model.coder.is_finished() { fail Invalid {} }
-  spell.block(column, origin, block_size)
+  spell.block(column, origin, block_size, sharing.spacing)
 }
 
 fn indexes(size: Count) -> Bounds { Bounds { low: 0, high: size - 1 } }

@@ -1,6 +1,8 @@
+import ./column { Column }
 import ./plain
 import ./reference
 import ./samples { noise }
+import ./tape { Tape }
 
 type Block = List<u8> where it.size > 0
 
@@ -67,4 +69,57 @@ test "a stream that's cut short or runs on is refused" {
 test "any stream is refused, or gives a block of the right size" (stream: List<u8>, size: u8) {
   block = decode(stream, Int(size) + 1) catch _ { return }
   expect block.size == Int(size) + 1
+}
+
+// With this, 2,000 bytes of noise have crews at their widest lengths, and four teams of arcs.
+const as_if_large = Sharing { crew_from: 0, spacing: 1 }
+
+test "a damaged stream is refused by crews, as it is by one core" (seed: u32, at: u32, flip: u8) {
+  block = noise(2000, seed) + samples.mixture(1000, seed)
+  var stream = encode(block)
+  stream[Int(at) % stream.size] ^= max(flip, 1)
+
+  // Now and then damage makes another block's stream. Only the checksum can show that.
+  alone: List<u8>? = decode(stream, block.size) catch Invalid(_) { none }
+  shared: List<u8>? = decode(stream, block.size, as_if_large) catch Invalid(_) { none }
+  expect shared == alone and alone != block
+}
+
+test "crews refuse a stream that's damaged or cut short anywhere" {
+  block = noise(2000) + samples.mixture(1000, 1)
+  stream = encode(block)
+  expect decode(stream, block.size, as_if_large) == block
+  for at in 0..stream.size by 97 {
+    var damaged = copy stream
+    damaged[at] ^= 0x10
+    expect decode(damaged, block.size, as_if_large) fails Invalid {}
+    expect decode(stream[..at], block.size, as_if_large) fails Invalid {}
+  }
+}
+
+// Damage seldom gets past the counts, so this forges a stream that does. A column of any bits has
+// counts within their bounds, but its rows usually make several circles. Returns what's spelled.
+fn check_forged(last_bits: [u8], origin: Int) -> List<u8>? {
+  var marks = Tape.new(last_bits.size)
+  for bit in last_bits { marks.add(u32(1 - bit), 1) }
+  size = last_bits.size / 8
+  stream = encode_sorted(Sorted { column: Column.of_marks(marks), origin }, size, (_, _) => {})
+  expected = reference.spell(last_bits, origin, size)
+  for sharing in [Sharing {}, as_if_large] {
+    spelled: List<u8>? = decode(stream, size, sharing) catch Invalid(_) { none }
+    expect spelled == expected
+  }
+
+  expected
+}
+
+fn any_bits(size: Size, seed: Int) -> List<u8> { noise(size, seed).map(byte => byte & 1) }
+
+test "a forged stream spells the circle that its row is on" (seed: u32, row: u32) {
+  _ = check_forged(any_bits(16_000, seed), Int(row) % 16_000)
+}
+
+test "a forged stream may spell a circle of one row, and is refused if rows are tied" {
+  expect check_forged([0, 1] + any_bits(15_998, 1), 0) == List.filled(2000, u8(0))
+  expect check_forged([0, 0] + any_bits(15_998, 1), 0) is none
 }

@@ -8,7 +8,7 @@ part of enumerate
 import parallel
 
 // It pays from this many bits in the circle, and this many forks in a length.
-const large = 12 << 20
+pub const large = 12 << 20
 const many = 2048
 
 const crew_size = 4

@@ -24,9 +24,14 @@ pub fn send<C: Channel + Owned>(column: Column, edit channel: C, watch: fn(Tally
 
 // Rebuilds a column from the channel's counts. Returns none if it runs out, or if they leave some
 // rows tied, which a Circle's rotations never are.
-pub fn receive<C: Channel>(size: Count, zeros: Count, edit channel: C) -> Column? {
+pub fn receive<C: Channel>(
+  size: Count,
+  zeros: Count,
+  edit channel: C,
+  crew_from: Size = large,
+) -> Column? {
   var receiver = Receiver { draft: Draft.new(size, zeros) }
-  visited = walk(edit receiver, edit channel, large, (_, _) => {})
+  visited = walk(edit receiver, edit channel, crew_from, (_, _) => {})
   if visited == size - 1 { (take receiver.draft).finish() } else { none }
 }
 

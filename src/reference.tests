@@ -33,6 +33,31 @@ pub fn sort(circle: [u8]) -> Rows {
   }
 }
 
+// Steps back through any column from the row `origin`, until a block is full. Returns none if two
+// rows would spell the same bits forever.
+pub fn spell(last_bits: [u8], origin: Int, block_size: Size) -> List<u8>? {
+  later = List.filled_by(last_bits.size, row => row).sorted_by(row => last_bits[row])
+  var earlier = List.filled(later.size, 0)
+  for row, next in later { earlier[next] = row }
+
+  // Neighbors that always end in the same bit step back together, and so stay neighbors.
+  for first in 1..last_bits.size {
+    var row = first
+    while last_bits[row - 1] == last_bits[row] {
+      row = earlier[row]
+      if row == first { return none }
+    }
+  }
+
+  var block = List.filled(block_size, u8(0)), row = origin
+  for at in reverse 0..8 * block_size {
+    block[at / 8] |= last_bits[row] << (7 - at % 8)
+    row = earlier[row]
+  }
+
+  block
+}
+
 pub fn encode(block: [u8]) -> List<u8> {
   Rows { last_bits, origin } = sort(circle_of(block))
   size = last_bits.size

@@ -21,6 +21,8 @@ data Cuts { first: u32, spacing: Spacing }
 
 pub type Spacing = Int where 0 <= it < 31
 
+pub const usual_spacing = 10
+
 inline fn Cuts.row(self, arc: Size) -> u32 { @first + u32(arc << @spacing) }
 inline fn Cuts.has(self, row: u32) -> Bool { row & ((u32(1) << @spacing) - 1) == @first }
 
@@ -36,7 +38,7 @@ pub fn block(
   column: Column,
   origin: Count,
   block_size: BlockSize,
-  spacing: Spacing = 10,
+  spacing: Spacing = usual_spacing,
 ) -> List<u8> {
   require origin < column.size, 8 * block_size % column.size == 0
 

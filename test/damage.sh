@@ -1,0 +1,42 @@
+#!/bin/sh
+# Damages the files of blocks that are large enough for crews, and for several teams of arcs.
+# $PROGRAM has to refuse each one, and write nothing.
+set -eu
+
+# Checks that the file `damaged` is refused with a message.
+refused() {
+  code=0
+  "$PROGRAM" decompress damaged > output 2> errors || code=$?
+  if [ "$code" != 1 ] || [ -s output ] || [ "$(cat errors)" != "cse: $2" ]; then
+    echo "$1: it exited with $code, and said: $(cat errors)"
+    exit 1
+  fi
+}
+
+# Flips some bits of the byte at a position, in a copy of `packed`.
+flip() {
+  cp packed damaged
+  byte=$(od -An -tu1 -j "$1" -N1 packed)
+  printf "\\$(printf %o $((byte ^ $2)))" | dd of=damaged bs=1 seek="$1" conv=notrunc status=none
+}
+
+seq 1 400000 > numbers
+awk 'BEGIN { for (i = 0; i < 330000; i++) printf "%05x", x = (x * 69069 + 1) % 4294967296 }' \
+  | head -c 1700000 > digits
+
+for file in numbers digits; do
+  "$PROGRAM" compress --block-size 4M "$file" -o packed
+  "$PROGRAM" decompress packed | cmp - "$file"
+
+  # The block's size is at 4, its checksum at 12, and its stream from 16 to 12 before the end.
+  end=$(($(wc -c < packed) - 12))
+  for at in 4 5 6 12 16 17 20 $(seq 100 $((end / 12)) $((end - 1))) $(seq $((end - 8)) $((end - 1))); do
+    flip "$at" $((1 << at % 8))
+    refused "$file, with byte $at changed" "block 1 is damaged"
+  done
+
+  { head -c $((end / 2)) packed; head -c $((end - end / 2)) /dev/zero; tail -c 12 packed; } > damaged
+  refused "$file, with its second half blank" "block 1 is damaged"
+  head -c $((end - 1)) packed > damaged
+  refused "$file, cut short" "the input is cut short"
+done
