@@ -1,4 +1,6 @@
 // A binary range coder, which spends a fraction of a bit on an answer that was expected.
+must not panic
+
 import ./counts { Bounds, Count }
 
 // The chance of a yes, out of 65,536.
@@ -12,23 +14,35 @@ const full_range = (1 << 32) - 1
 // range. For the decoder, it's how far the stream's number lies above that.
 pub type Interval { point: Point, range: Range }
 
-type Point = Int where 0 <= it
+// The encoder's point has one more bit than a range, for a carry.
+type Point = Int where 0 <= it < 1 << 33
 
-type Range = Int where 0 <= it <= full_range
+type Range = Int where 1 <= it <= full_range
 
 pub inline fn Interval.is_narrow(self) -> Bool { @range < min_range }
 
 // One side of the stream. Code that asks its questions through this works in both directions, so
 // the decoder can't come to ask different ones.
 pub trait Coder {
+  // Whether this side could have such an interval.
+  spec allows(self, interval: Interval) -> Bool
+
   // A hot loop keeps a copy of the interval in registers, and puts it back when it's done.
   interval(self) -> Interval
+    claim @allows(result) and not result.is_narrow()
+
   put_back(edit self, interval: Interval)
+    proved require @allows(interval) and not interval.is_narrow()
 
   // The encoder writes `answer` and returns it. The decoder ignores it, and returns the one it
   // reads. If that leaves the interval narrow, it has to be widened before the next answer.
   narrow(self, edit interval: Interval, chance: Chance, answer: Bool) -> Bool
+    proved require @allows(interval) and not interval.is_narrow()
+    claim @allows(interval)
+
   widen(edit self, narrow: Interval) -> Interval
+    proved require @allows(narrow) and narrow.is_narrow()
+    claim @allows(result) and not result.is_narrow()
 
   // Whether a decoder has read past the end of its stream.
   has_run_out(self) -> Bool
@@ -42,15 +56,23 @@ pub inline fn ask<C: Coder>(edit coder: C, chance: Chance, answer: Bool) -> Bool
   is_yes
 }
 
-inline fn Interval.share(self, chance: Chance) -> Range { (@range * chance) >> 16 }
+inline fn Interval.share(self, chance: Chance) -> Range {
+  proved require not @is_narrow()
+  claim result == @range * chance / (1 << 16) and result < @range
+
+  (@range * chance) >> 16
+}
 
 pub type Encoder { bytes: List<u8>, now: Interval }
+  claim @now.point + @now.range <= 1 << 33 and not @now.is_narrow()
 
 pub fn Encoder.new() -> Encoder {
   Encoder { bytes: [], now: Interval { point: 0, range: full_range } }
 }
 
 pub Encoder is Coder {
+  spec fn allows(self, interval: Interval) -> Bool { interval.point + interval.range <= 1 << 33 }
+
   inline fn interval(self) -> Interval { @now }
   inline fn put_back(edit self, interval: Interval) { @now = interval }
 
@@ -109,6 +131,7 @@ pub fn Encoder.finish(take self) -> List<u8> {
 }
 
 pub type Decoder { bytes: [u8], position: Size, now: Interval }
+  claim @now.point < @now.range and not @now.is_narrow()
 
 // Returns none if no encoder's stream starts this way.
 pub fn Decoder.of(bytes: [u8]) -> Decoder? {
@@ -118,6 +141,8 @@ pub fn Decoder.of(bytes: [u8]) -> Decoder? {
 }
 
 pub Decoder is Coder {
+  spec fn allows(self, interval: Interval) -> Bool { interval.point < interval.range }
+
   inline fn interval(self) -> Interval { @now }
   inline fn put_back(edit self, interval: Interval) { @now = interval }
 
@@ -136,15 +161,24 @@ pub Decoder is Coder {
   inline fn widen(edit self, narrow: Interval) -> Interval {
     var point = narrow.point, range = narrow.range
     loop {
-      // Past the end this reads zeros, and `has_run_out` tells the caller.
-      point = (point << 8) | Int(@bytes.get(@position) else 0)
-      @position += 1
+      point = 256 * point + @next_byte()
       range <<= 8
       if range >= min_range { return Interval { point, range } }
     }
   }
 
   inline fn has_run_out(self) -> Bool { @position > @bytes.size }
+}
+
+// Past the end this reads zeros, and `has_run_out` tells the caller.
+inline fn Decoder.next_byte(edit self) -> u8 {
+  if @position >= @bytes.size {
+    @position = @bytes.size + 1
+    return 0
+  }
+
+  @position += 1
+  @bytes[@position - 1]
 }
 
 // Whether the bytes are exactly what an encoder writes for the answers that have been read.
