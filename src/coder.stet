@@ -1,6 +1,8 @@
 // A binary range coder, which spends a fraction of a bit on an answer that was expected.
 must not panic
 
+part proofs/coder
+
 import ./counts { Bounds, Count }
 
 // The chance of a yes, out of 65,536.
@@ -88,8 +90,18 @@ pub Encoder is Coder {
   }
 
   inline fn widen(edit self, narrow: Interval) -> Interval {
+    spec before = span_of(old @bytes, narrow.point, narrow.range)
+    claim if before.is_sound() {
+      span_of(@bytes, result.point, result.range) == before.widened()
+    }
+
     var point = narrow.point, range = narrow.range
     loop {
+      spec now = span_of(@bytes, point, range)
+
+      invariant point + range <= 1 << 33 and 1 <= range < min_range
+      invariant if before.is_sound() { now.is_sound() and now.widened() == before.widened() }
+
       point = @shift_out(point)
       range <<= 8
       if range >= min_range { return Interval { point, range } }
@@ -100,7 +112,11 @@ pub Encoder is Coder {
 }
 
 // Writes the top byte of the point, and returns the rest.
-inline fn Encoder.shift_out(edit self, point: Int) -> Int {
+inline fn Encoder.shift_out(edit self, point: Point) -> Point {
+  spec before = span_of(old @bytes, point, 1)
+  claim result == point % (1 << 24) * 256 and @bytes.size == old @bytes.size + 1
+  claim if before.is_sound() { span_of(@bytes, result, 256) == before.shifted() }
+
   if @bytes.last() is some(last) {
     // A carry is too hard to predict for a branch, but it seldom goes past one byte.
     sum = Int(last) + (point >> 32)
@@ -113,9 +129,24 @@ inline fn Encoder.shift_out(edit self, point: Int) -> Int {
 }
 
 fn carry(edit bytes: [u8]) {
-  for edit byte in reverse bytes {
-    byte = byte +% 1
-    if byte != 0 { break }
+  claim if big_endian(old bytes) + 1 < pow256(bytes.size) {
+    big_endian(bytes) == big_endian(old bytes) + 1
+  }
+
+  for at in reverse 0..bytes.size {
+    invariant bytes[..at] == (old bytes)[..at]
+    invariant big_endian(bytes[at..]) == 0
+    invariant big_endian((old bytes)[at..]) + 1 == pow256(bytes.size - at)
+
+    bytes[at] = bytes[at] +% 1
+    if bytes[at] != 0 {
+      proof big_endian_join(bytes[..at + 1], bytes[at + 1..])
+      proof big_endian_join((old bytes)[..at + 1], (old bytes)[at + 1..])
+      return
+    }
+
+    proof big_endian_join([bytes[at]], bytes[at + 1..])
+    proof big_endian_join([(old bytes)[at]], (old bytes)[at + 1..])
   }
 }
 
@@ -125,8 +156,20 @@ pub fn Encoder.bits_spent(self) -> F64 {
 }
 
 pub fn Encoder.finish(take self) -> List<u8> {
+  spec last = (old self).span()
+  claim if last.is_sound() { result.size == last.size and big_endian(result) == last.low }
+
   var encoder = self, point = encoder.now.point
-  for _ in 0..4 { point = encoder.shift_out(point) }
+  for done in 0..4 {
+    spec now = span_of(encoder.bytes, point, 1)
+
+    invariant now.size == last.size + done and 0 <= point < 1 << 33
+    invariant point % (1 << (8 * done)) == 0 and (done == 0 or point < 1 << 32)
+    invariant if last.is_sound() { now.is_sound() and now.low == last.low << (8 * done) }
+
+    point = encoder.shift_out(point)
+  }
+
   encoder.bytes
 }
 
@@ -159,8 +202,19 @@ pub Decoder is Coder {
   }
 
   inline fn widen(edit self, narrow: Interval) -> Interval {
+    spec before = span_in(old @bytes, old @position, narrow.point, narrow.range)
+    claim @bytes == old @bytes
+    claim if before.widened().size <= @bytes.size {
+      span_in(@bytes, @position, result.point, result.range) == before.widened()
+    }
+
     var point = narrow.point, range = narrow.range
     loop {
+      invariant 0 <= point < range < min_range and @bytes == old @bytes
+      invariant if before.widened().size <= @bytes.size {
+        span_in(@bytes, @position, point, range).widened() == before.widened()
+      }
+
       point = 256 * point + @next_byte()
       range <<= 8
       if range >= min_range { return Interval { point, range } }
