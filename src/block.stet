@@ -40,7 +40,7 @@ fn encode_sorted(sorted: Sorted, block_size: BlockSize, watch: fn(Part, Encoder)
   _ = uniform(edit encoder, zeros, column.zeros)
   watch(:length(Tally { length: 1, visited: 0, written: Int(zeros.low < zeros.high) }), encoder)
 
-  var model = Model.new(encoder, column.size)
+  var model = Model.new(encoder)
   enumerate.send(column, edit model, (tally, sent) => watch(:length(tally), sent.coder))
   _ = uniform(edit model.coder, indexes(column.size), origin)
   watch(:rotation, model.coder)
@@ -55,7 +55,7 @@ pub fn decode(stream: [u8], block_size: BlockSize, sharing: Sharing = Sharing {}
   sizes = possible_sizes(block_size)
   size = sizes[uniform(edit decoder, indexes(sizes.size), 0)]
   zeros = uniform(edit decoder, possible_zeros(size), 0)
-  var model = Model.new(decoder, size)
+  var model = Model.new(decoder)
   column = enumerate.receive(size, zeros, edit model, sharing.crew_from) else fail Invalid {}
   origin = uniform(edit model.coder, indexes(size), 0)
   if not model.coder.is_finished() { fail Invalid {} }

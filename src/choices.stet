@@ -23,6 +23,7 @@ pub type Numbers = [u32; capacity + lanes.width]
 pub data Choices {
   length: Size,
   size: Size,
+  rows: Count = 0,           // No total is more than this.
   has_counts: Bool = false,  // They're an encoder's, and the counts are the true ones.
   totals: Numbers,
   zero_befores: Numbers,
@@ -68,7 +69,7 @@ pub inline fn Choices.margins(self, at: Int) -> Margins {
 pub trait Channel {
   // The encoder writes `count` and returns it. The decoder ignores it, and returns the one it
   // reads.
-  pass(edit self, choice: Choice, count: Int) -> Count
+  pass(edit self, choice: Choice, count: Count) -> Count
 
   // The same for each of the choices, whose counts it writes or fills in.
   pass_all(edit self, edit choices: Choices)

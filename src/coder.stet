@@ -26,6 +26,8 @@ pub inline fn Interval.is_narrow(self) -> Bool { @range < min_range }
 // One side of the stream. Code that asks its questions through this works in both directions, so
 // the decoder can't come to ask different ones.
 pub trait Coder {
+  spec is_encoder() -> Bool
+
   // Whether this side could have such an interval.
   spec allows(self, interval: Interval) -> Bool
 
@@ -41,6 +43,7 @@ pub trait Coder {
   narrow(self, edit interval: Interval, chance: Chance, answer: Bool) -> Bool
     proved require @allows(interval) and not interval.is_narrow()
     claim @allows(interval)
+    claim if Self.is_encoder() { result == answer }
 
   widen(edit self, narrow: Interval) -> Interval
     proved require @allows(narrow) and narrow.is_narrow()
@@ -73,6 +76,7 @@ pub fn Encoder.new() -> Encoder {
 }
 
 pub Encoder is Coder {
+  spec fn is_encoder() -> Bool { true }
   spec fn allows(self, interval: Interval) -> Bool { interval.point + interval.range <= 1 << 33 }
 
   inline fn interval(self) -> Interval { @now }
@@ -184,6 +188,7 @@ pub fn Decoder.of(bytes: [u8]) -> Decoder? {
 }
 
 pub Decoder is Coder {
+  spec fn is_encoder() -> Bool { false }
   spec fn allows(self, interval: Interval) -> Bool { interval.point < interval.range }
 
   inline fn interval(self) -> Interval { @now }
@@ -241,10 +246,13 @@ pub fn Decoder.is_finished(self) -> Bool { @position == @bytes.size and @now.poi
 // Codes a value that's as likely as any other within its bounds.
 pub fn uniform<C: Coder>(edit coder: C, bounds: Bounds, value: Int) -> Count {
   claim bounds.low <= result <= bounds.high
+  claim if C.is_encoder() and bounds.low <= value <= bounds.high { result == value }
   claim if bounds.low == bounds.high { identical(coder, old coder) }
 
   var low = bounds.low, high = bounds.high
   while low < high {
+    invariant if C.is_encoder() and bounds.low <= value <= bounds.high { low <= value <= high }
+
     values = high - low + 1
     middle = low + values / 2
     if ask(edit coder, ((values / 2) << 16) / values, value < middle) {

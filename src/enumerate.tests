@@ -22,7 +22,7 @@ fn pass_each<C: Channel>(edit channel: C, edit choices: Choices) {
 type Recorder { sent: List<Written> = [] }
 
 Recorder is Channel {
-  fn pass(edit self, choice: Choice, count: Int) -> Count {
+  fn pass(edit self, choice: Choice, count: Count) -> Count {
     @sent.push(describe(choice, count))
     count
   }
@@ -35,7 +35,7 @@ Recorder is Channel {
 type Player { sent: List<Written>, next: Size = 0 }
 
 Player is Channel {
-  fn pass(edit self, choice: Choice, _count: Int) -> Count {
+  fn pass(edit self, choice: Choice, _count: Count) -> Count {
     expected = @sent[@next]
     @next += 1
     expect describe(choice, expected.count) == expected
@@ -50,7 +50,7 @@ Player is Channel {
 type Picker { picks: List<u8>, next: Size = 0 }
 
 Picker is Channel {
-  fn pass(edit self, choice: Choice, _count: Int) -> Count {
+  fn pass(edit self, choice: Choice, _count: Count) -> Count {
     bounds = choice.margins.bounds()
     @next += 1
     bounds.low + Int(@picks.get(@next) else 1) % (bounds.high - bounds.low + 1)

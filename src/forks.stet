@@ -102,7 +102,7 @@ pub simd fn Visits.look_up(edit self, column: Column, page: Page, edit choices: 
     found += selected.count_ones()
   }
 
-  choices.size = found
+  (choices.size, choices.rows) = (found, column.size)
   lanes.store(edit choices.totals, found, lanes.zeros)
   lanes.store(edit choices.zero_befores, found, lanes.zeros)
   lanes.store(edit choices.zero_afters, found, lanes.zeros)

@@ -8,18 +8,19 @@ import ./choices { Choice }
 import ./coder { Coder, uniform }
 import ./counts { Bounds, Count, Margins }
 import ./lanes { Lanes }
-import ./predictor { Predictor, Situation }
+import ./predictor {
+  Doubling, Predictor, Situation, doublings, first_end_question, first_middle_question,
+}
 
-// The count's bounds are `fewer` apart.
 pub inline fn situation_of(margins: Margins) -> Situation {
+  require margins.leaves_choice()
+  claim result.total == margins.total
+  claim result.fewer == margins.bounds().high - margins.bounds().low
+
   Margins { total, zero_before, zero_after } = margins
   rare_before = min(zero_before, total - zero_before)
   rare_after = min(zero_after, total - zero_after)
-  Situation {
-    total: u32(total),
-    fewer: u32(min(rare_before, rare_after)),
-    more: u32(max(rare_before, rare_after)),
-  }
+  Situation { total, fewer: min(rare_before, rare_after), more: max(rare_before, rare_after) }
 }
 
 // Sixteen tables. `high` is the upper bound of each count, and `rises` is as in `code_count`.
@@ -45,8 +46,12 @@ pub inline fn Tables.of(total: Lanes, zero_before: Lanes, zero_after: Lanes) -> 
   }
 }
 
-pub inline fn Tables.situation(self, k: Lane16) -> Situation {
-  Situation { total: @total[k], fewer: @fewer[k], more: @more[k] }
+pub inline fn Tables.first_end_question(self, k: Lane16) -> u32 {
+  first_end_question(@total[k], @fewer[k], @more[k])
+}
+
+pub inline fn Tables.first_middle_question(self, k: Lane16, eighths: u32) -> u32 {
+  first_middle_question(@total[k], @fewer[k], @more[k], eighths)
 }
 
 // These two undo each other. Their subtractions panic if a count is outside its bounds.
@@ -68,26 +73,30 @@ pub inline fn code_count<C: Coder>(
   edit coder: C,
   edit predictor: Predictor,
   choice: Choice,
-  count: Int,
+  count: Count,
 ) -> Count {
   // Whatever the stream holds, the count is one that the shorter patterns allow.
   claim choice.margins.allows(result)
 
+  // The encoder's answers lead to the count that it was given.
+  claim if C.is_encoder() and choice.margins.allows(count) { result == count }
+
   Margins { total, zero_before, zero_after } = choice.margins
   Bounds { low, high } = choice.margins.bounds()
   situation = situation_of(choice.margins)
-  question = situation.first_end_question()
+  question = first_end_question(u32(total), u32(situation.fewer), u32(situation.more))
+  predictor.make_room(total)
 
   // If both rare bits are the same, they meet more often as the count of 0w0 rises.
   rises = (2 * zero_before <= total) == (2 * zero_after <= total)
   meetings = if rises { count - low } else { high - count }
-  most = high - low
+  most = situation.fewer
   coded = if predictor.ask(edit coder, question, meetings == 0) {
     0
   } else if most == 1 or predictor.ask(edit coder, question + 1, meetings == most) {
     most
   } else {
-    code_between(edit coder, edit predictor, situation, most, meetings)
+    code_between(edit coder, edit predictor, situation, meetings)
   }
 
   if rises { low + coded } else { high - coded }
@@ -98,55 +107,56 @@ pub simd fn code_between<C: Coder>(
   edit coder: C,
   edit predictor: Predictor,
   situation: Situation,
-  most: Count,
-  meetings: Int,
+  meetings: SafeInt,
 ) -> Count {
-  require most >= 2
-  claim 0 < result < most
+  require situation.fewer >= 2, situation.total <= predictor.room
+  claim 0 < result < situation.fewer
+  claim if C.is_encoder() and 0 < meetings < situation.fewer { result == meetings }
+  claim predictor.room == old predictor.room
 
-  product = Int(situation.fewer) * Int(situation.more)
-  question = situation.first_middle_question(u32(8 * product / situation.total))
-  center = product.ceil_div(situation.total).clamp(1, most - 1)
+  Situation { total, fewer, more } = situation
+  product = fewer * more
+  prove 4 * product <= total * total
+  eighths = 8 * product / total
+  prove eighths <= 2 * total
+  question = first_middle_question(u32(total), u32(fewer), u32(more), u32(eighths))
+  center = product.ceil_div(total).clamp(1, fewer - 1)
   if center > 1 and predictor.ask(edit coder, question, meetings < center) {
-    center
-      - 1
-      - code_distance(
-        edit coder,
-        edit predictor,
-        question + 1,
-        0,
-        center - 2,
-        center - 1 - meetings,
-      )
+    distance = center - 1 - meetings
+    center - 1 - code_distance(edit coder, edit predictor, question, 0, center - 2, distance)
   } else {
-    center + code_distance(
-      edit coder,
-      edit predictor,
-      question + 1,
-      0,
-      most - 1 - center,
-      meetings - center,
-    )
+    distance = meetings - center
+    center + code_distance(edit coder, edit predictor, question, 0, fewer - 1 - center, distance)
   }
 }
 
 // Asks which of 0, 1, 2 to 3, 4 to 7 and so on has the distance, and then where it is among those.
-// It starts with the one that begins at `least`, where it asks `first_question`.
+// It skips the first few of them. Their questions come after `middle_question`.
 pub inline fn code_distance<C: Coder>(
   edit coder: C,
   edit predictor: Predictor,
-  first_question: Int,
-  least: Count,
+  middle_question: u32,
+  skipped: Doubling,
   most: Count,
   distance: Int,
 ) -> Count {
-  require least <= most
-  claim result <= most
+  spec least = (1 << skipped) / 2
+  require (1 << skipped) / 2 <= most < 1 << 29
+  require middle_question + doublings < predictor.counters.size
+  claim least <= result <= most
+  claim if C.is_encoder() and least <= distance <= most { result == distance }
+  claim predictor.room == old predictor.room
 
-  var low = least, high: Count = min(max(2 * least - 1, 0), most), question = first_question
-  while high < most and predictor.ask(edit coder, question, distance > high) {
+  var step: Doubling = skipped
+  var low: Count = (1 << step) / 2, high: Count = min((1 << step) - 1, most)
+  while high < most
+      and predictor.ask(edit coder, Int(middle_question) + 1 + step, distance > high) {
+    invariant least <= low <= high and high == min((1 << step) - 1, most)
+    invariant if C.is_encoder() and least <= distance { low <= distance }
+    invariant predictor.room == old predictor.room
+
     (low, high) = (high + 1, min(2 * high + 1, most))
-    question += 1
+    step += 1
   }
 
   uniform(edit coder, Bounds { low, high }, distance)

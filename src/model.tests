@@ -15,14 +15,14 @@ fn choice_of(total: Count, before: Count, after: Count) -> Choice? {
 }
 
 fn check_counts(sent: [(Choice, Int)]) {
-  var encoder = Encoder.new(), predictor = Predictor.new(max_bits)
+  var encoder = Encoder.new(), predictor = Predictor.new()
   for (choice, count) in sent {
     expect code_count(edit encoder, edit predictor, choice, count) == count
   }
 
   bytes = encoder.finish()
   var decoder = Decoder.of(bytes) else panic("the stream was refused")
-  predictor = Predictor.new(max_bits)
+  predictor = Predictor.new()
   for (choice, count) in sent {
     expect code_count(edit decoder, edit predictor, choice, 0) == count
   }
@@ -30,8 +30,8 @@ fn check_counts(sent: [(Choice, Int)]) {
   expect decoder.is_finished()
 
   // Trees have to ask the same questions.
-  var writer = Model.new(Encoder.new(), max_bits)
-  var reader = Model.new(Decoder.of(bytes) else panic("the stream was refused"), max_bits)
+  var writer = Model.new(Encoder.new())
+  var reader = Model.new(Decoder.of(bytes) else panic("the stream was refused"))
   for some_sent in sent.chunks(capacity - 3) {
     var written = together(some_sent), received = together(some_sent)
     received.counts.fill(7)
@@ -48,7 +48,7 @@ fn check_counts(sent: [(Choice, Int)]) {
 
 fn together(sent: [(Choice, Int)]) -> Choices {
   var all = Choices.new()
-  (all.size, all.has_counts) = (sent.size, true)
+  (all.size, all.rows, all.has_counts) = (sent.size, max_bits, true)
   for at, (choice, count) in sent {
     all.totals[at] = u32(choice.margins.total)
     all.zero_befores[at] = u32(choice.margins.zero_before)
@@ -106,7 +106,7 @@ test "whatever a stream holds, trees read the same counts from it, within their 
   asked = tables.first_items(capacity)
     .filter_map(((total, before, after)) => choice_of(total, before, after))
   var decoder = Decoder.of(stream) else return
-  var reader = Model.new(copy decoder, max_bits), predictor = Predictor.new(max_bits)
+  var reader = Model.new(copy decoder), predictor = Predictor.new()
   var received = together(asked.map(choice => (choice, 0)))
   received.has_counts = false
   reader.pass_all(edit received)

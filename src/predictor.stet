@@ -1,20 +1,25 @@
 // Learns how often each of the model's questions is answered yes, in each kind of situation.
 //
 // Any change to the numbers here changes the compressed format.
+must not panic
+
 import ./coder { Chance, Coder, ask }
-import ./counts { Count }
+import ./counts { Count, max_bits }
 
 // What both sides know of a pattern w before its count is coded. On each side of w, one bit is the
 // rarer. `fewer` and `more` are how often those two bits occur there.
-pub data Situation { total: u32, fewer: u32, more: u32 }
+pub data Situation { total: Count, fewer: Count, more: Count } where 1 <= fewer <= more <= total / 2
 
 // A distance is below 2^30, so it takes at most this many doublings to reach.
-const doublings = 30
+pub type Doubling = Int where 0 <= it < doublings
+
+pub const doublings = 30
 
 // How many values each feature of a situation can take.
 const sizes = 13
 const rarities = 9
 const gaps = 5
+const spreads = 63
 const small_sizes = 9
 
 // A *question* is the number of its counter, which is different in each kind of situation.
@@ -23,6 +28,8 @@ const end_questions = sizes * rarities * gaps * 2 * 2
 // The question whose two answers are always as likely as each other.
 pub const toss = end_questions
 const first_middle = toss + 1
+
+pub const all_questions = first_middle + (1 + doublings) * spreads * small_sizes * 2
 
 // A counter is the average of its answers, until it has seen this many. Then old ones fade.
 const memory = 400
@@ -60,15 +67,40 @@ pub inline fn Counter.learn(edit self, is_yes: Bool) {
   self = Counter { exact, rounded: u16(max(exact >> 16, 1)), age: stage.next }
 }
 
-pub type Predictor { pub counters: List<Counter> }
+// It only has the counters that a pattern with up to `room` occurrences can need, since making them
+// all would take longer than coding a small block does.
+pub type Predictor { pub readonly counters: List<Counter>, pub readonly room: Count }
+  claim @counters.size == questions_for(@room)
 
-// Makes the counters that a circle of so many bits can need.
-pub fn Predictor.new(size: Count) -> Predictor {
-  count = middle_question(scale(u32(2 * size)) + 1, 0, 0)
-  var counters = List.filled(count, Counter {})
+pub fn Predictor.new() -> Predictor {
+  var counters = List.filled(questions_for(0), Counter {})
   counters[toss].age = frozen
-  Predictor { counters }
+  Predictor { counters, room: 0 }
 }
+
+pub inline fn Predictor.make_room(edit self, total: Count) {
+  claim @room == max(old @room, total)
+
+  if total > @room { @grow(total) }
+}
+
+fn Predictor.grow(edit self, total: Count) {
+  proved require total > @room
+  claim @room == total
+
+  proof scale_rises(u32(2 * @room), u32(2 * total))
+  @counters.grow_to(questions_for(total), Counter {})
+  @room = total
+}
+
+pub inline fn questions_for(total: Count) -> Size {
+  claim toss < result <= all_questions
+
+  middle_question(scale(u32(2 * total)) + 1, 0, 0)
+}
+
+// A hot loop can update the counters itself.
+pub inline fn Predictor.all_counters(self) -> edit [Counter] { @counters[..] }
 
 // Writes or reads the answer to a question, and learns from it.
 pub inline fn Predictor.ask<C: Coder>(
@@ -77,6 +109,10 @@ pub inline fn Predictor.ask<C: Coder>(
   question: Int,
   answer: Bool,
 ) -> Bool {
+  proved require 0 <= question < @counters.size
+  claim @room == old @room
+  claim if C.is_encoder() { result == answer }
+
   edit counter = @counters[question]
   is_yes = ask(edit coder, counter.chance(), answer)
   counter.learn(is_yes)
@@ -85,12 +121,16 @@ pub inline fn Predictor.ask<C: Coder>(
 
 // Returns the question of whether the rare bits never meet. The next is whether they always do.
 // That depends on how wide the bounds are, and on the table's shape.
-pub inline fn Situation.first_end_question(self) -> u32 {
+// It takes a situation's numbers, so that a vector can also have lanes with none.
+pub inline fn first_end_question(total: u32, fewer: u32, more: u32) -> u32 {
+  claim result + 1 < toss
+
   // Vectors can't divide, so each ratio is found from the thresholds that it has reached.
-  thirds = @total / 3
-  rarity = doublings_within(@total >> 2, @more, 4) + doublings_within(thirds, @more, 4)
-  gap = u32(@fewer < @more) + doublings_within(@more >> 1, @fewer, 3)
-  (((min(scale(@fewer), sizes - 1) * rarities + rarity) * gaps + gap) * 2 + @parity()) * 2
+  thirds = total / 3
+  rarity = doublings_within(total >> 2, more, 4) + doublings_within(thirds, more, 4)
+  gap = u32(fewer < more) + doublings_within(more >> 1, fewer, 3)
+  kind = (min(scale(fewer), sizes - 1) * rarities + rarity) * gaps + gap
+  (kind * 2 + parity(total, fewer, more)) * 2
 }
 
 // Returns how many of `part`, twice that, four times that and so on fit in `whole`, up to `most`.
@@ -104,19 +144,39 @@ inline fn doublings_within(whole: u32, part: u32, most: Int) -> u32 {
 // Returns the question of whether the count is below what chance would give. The next ones are
 // whether it's farther from that than each doubling. They depend on how much chance would give,
 // which is `eighths` / 8.
-pub inline fn Situation.first_middle_question(self, eighths: u32) -> u32 {
-  middle_question(scale(eighths), min(@fewer, small_sizes - 1), @parity())
+pub inline fn first_middle_question(total: u32, fewer: u32, more: u32, eighths: u32) -> u32 {
+  claim result + doublings < 1 << 16
+  claim every room: Count {
+    if eighths <= 2 * room { result + doublings < questions_for(room) }
+  }
+
+  prove every room: Count {
+    if eighths <= 2 * room { scale(eighths) <= scale(u32(2 * room)) }
+  } by {
+    scale_rises(eighths, u32(2 * room))
+  }
+
+  middle_question(scale(eighths), min(fewer, small_sizes - 1), parity(total, fewer, more))
 }
 
 inline fn middle_question(spread: u32, size: u32, parity: u32) -> u32 {
+  require spread <= 64, size < small_sizes, parity <= 1
+
   first_middle + (1 + doublings) * ((spread * small_sizes + size) * 2 + parity)
 }
 
 // In data that occurs twice, all the counts are even.
-inline fn Situation.parity(self) -> u32 { (@total | @fewer | @more) & 1 }
+inline fn parity(total: u32, fewer: u32, more: u32) -> u32 { (total | fewer | more) & 1 }
 
 // Returns about twice the logarithm of a number. The numbers up to 4 are their own scales.
 inline fn scale(number: u32) -> u32 {
+  claim result <= 63 and (number > 1 << 31 or result < spreads)
+
   dropped = 30 - min(u32(number.leading_zeros()), 30)
   2 * dropped + ((number >> Int(dropped)) & 3)
+}
+
+proof fn scale_rises(smaller: u32, larger: u32) {
+  require smaller <= larger
+  claim scale(smaller) <= scale(larger) by bits
 }

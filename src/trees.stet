@@ -33,6 +33,9 @@ const reach = 4
 const far_below = centered - reach - 1
 const far_above = centered + reach
 
+// On the way to a far leaf, a tree has asked about this many doublings.
+const asked = 3
+
 // Past this total, the center can't be worked out exactly in the 24 bits of an F32.
 const largest_total = 2048
 
@@ -70,8 +73,7 @@ data Forest {
 
 pub type Model<C: Coder> { pub coder: C, predictor: Predictor, forest: Forest }
 
-// Makes a model for a circle of so many bits.
-pub fn Model.new<C: Coder>(take coder: C, size: Count) -> Model<C> {
+pub fn Model.new<C: Coder>(take coder: C) -> Model<C> {
   (edges, zeros) = ([u32(0); nodes * batch], [u32(0); batch + lanes.width])
   forest = Forest {
     if_yes: edges,
@@ -83,21 +85,22 @@ pub fn Model.new<C: Coder>(take coder: C, size: Count) -> Model<C> {
     middle_questions: zeros,
   }
 
-  Model { coder, predictor: Predictor.new(size), forest }
+  Model { coder, predictor: Predictor.new(), forest }
 }
 
 pub Model<C: Coder> is Channel {
-  inline fn pass(edit self, choice: Choice, count: Int) -> Count {
+  inline fn pass(edit self, choice: Choice, count: Count) -> Count {
     model.code_count(edit @coder, edit @predictor, choice, count)
   }
 
   fn pass_all(edit self, edit choices: Choices) {
+    @predictor.make_room(choices.rows)
     for first in 0..choices.size by batch {
       size = min(choices.size - first, batch)
       @forest.plant(choices, first, size)
       var next = @forest.roots[0]
       loop {
-        last = @forest.follow(edit @coder, edit @predictor.counters, next)
+        last = @forest.follow(edit @coder, edit @predictor.all_counters(), next)
         if leaf_of(last) is not trees.large | trees.far_below | trees.far_above { break }
         tree = Int(last % batch)
         @forest.finish_tree(
@@ -142,7 +145,7 @@ simd fn Forest.plant(edit self, choices: Choices, first: Size, size: Size) {
       lanes.zeros
     }
 
-    end = lanes.of(k => tables.situation(k).first_end_question())
+    end = lanes.of(k => tables.first_end_question(k))
     lanes.store(edit @meetings, at, met)
     lanes.store(edit @roots, at, lanes.of(k => if most[k] == 0 {
       stop
@@ -185,8 +188,7 @@ inline fn Forest.plant_between(
   tree = lanes.of(k => u32(at + k))
   product = lanes.of(k => u32(small(tables.fewer[k]) * small(tables.more[k])))
   total = lanes.of(k => u32(max(small(tables.total[k]), 1)))
-  question =
-    lanes.of(k => tables.situation(k).first_middle_question(quotient(8 * product[k], total[k])))
+  question = lanes.of(k => tables.first_middle_question(k, quotient(8 * product[k], total[k])))
   center = lanes.of(
     k => u32(
       max(min(small(quotient(product[k] + total[k] - 1, total[k])), small(tables.fewer[k]) - 1), 1)
@@ -307,10 +309,10 @@ simd fn Forest.finish_tree<C: Coder>(
   situation: Situation,
 ) {
   (most, center, meetings) = (Int(situation.fewer), Int(@centers[tree]), Int(@meetings[tree]))
-  question = Int(@middle_questions[tree]) + reach
+  question = @middle_questions[tree]
   leaf = leaf_of(@exits[tree])
   coded = if leaf == large {
-    model.code_between(edit coder, edit predictor, situation, most, meetings)
+    model.code_between(edit coder, edit predictor, situation, meetings)
   } else if leaf == far_below {
     center
       - 1
@@ -318,7 +320,7 @@ simd fn Forest.finish_tree<C: Coder>(
         edit coder,
         edit predictor,
         question,
-        reach,
+        asked,
         center - 2,
         center - 1 - meetings,
       )
@@ -327,7 +329,7 @@ simd fn Forest.finish_tree<C: Coder>(
       edit coder,
       edit predictor,
       question,
-      reach,
+      asked,
       most - 1 - center,
       meetings - center,
     )
