@@ -18,26 +18,48 @@ pub const capacity = 1024
 // There's room to store a whole vector at the end.
 pub type Numbers = [u32; capacity + lanes.width]
 
-// Choices of one length, with an array for each number. Up to the end of the last vector, the items
-// past `size` are zeros.
-pub data Choices {
-  length: Size,
-  size: Size,
-  rows: Count = 0,           // No total is more than this.
-  has_counts: Bool = false,  // They're an encoder's, and the counts are the true ones.
-  totals: Numbers,
-  zero_befores: Numbers,
-  zero_afters: Numbers,
-  counts: Numbers,
-  starts: Numbers,  // the first row that begins with w
-  aboves: Numbers,  // the zeros above that row
+// Choices of one length, with an array for each number.
+pub type Choices {
+  pub length: Size,
+  pub readonly size: Size = 0,
+  pub readonly rows: Count = 0,  // the circle's size
+  pub has_counts: Bool = false,  // They're an encoder's, and the counts are the true ones.
+  pub readonly totals: Numbers,
+  pub readonly zero_befores: Numbers,
+  pub readonly zero_afters: Numbers,
+  pub counts: Numbers,
+  pub readonly starts: Numbers,  // the first row that begins with w
+  pub readonly aboves: Numbers,  // the zeros above that row
+}
+  claim @size <= capacity
+  claim every at in 0..@size { @totals[at] <= @rows }
+
+  // A count with only one possible value is never put to the trees.
+  claim every at in 0..@size { has_choice(@totals[at], @zero_befores[at], @zero_afters[at]) }
+
+// Whether these are the margins of a table, and leave its count more than one possible value.
+pub spec fn has_choice(total: Int, zero_before: Int, zero_after: Int) -> Bool {
+  zero_before <= total
+    and zero_after <= total
+    and max(0, zero_before + zero_after - total) < min(zero_before, zero_after)
+}
+
+// Returns a bit for each of sixteen patterns whose count has to be written.
+pub inline fn select(total: Lanes, zero_before: Lanes, zero_after: Lanes) -> u64 {
+  claim result < 1 << lanes.width
+  claim every k in 0..lanes.width {
+    has_bit(result, k) == has_choice(total[k], zero_before[k], zero_after[k])
+  }
+
+  lanes.select(k => {
+    (0 < min(zero_before[k], zero_after[k])) & (max(zero_before[k], zero_after[k]) < total[k])
+  })
 }
 
 pub fn Choices.new() -> Choices {
   zeros = [u32(0); capacity + lanes.width]
   Choices {
     length: 0,
-    size: 0,
     totals: zeros,
     zero_befores: zeros,
     zero_afters: zeros,
@@ -45,6 +67,53 @@ pub fn Choices.new() -> Choices {
     starts: zeros,
     aboves: zeros,
   }
+}
+
+// Starts again, on a circle that has so many rows.
+pub inline fn Choices.clear(edit self, rows: Count) {
+  claim @size == 0 and @rows == rows
+
+  (@size, @rows, @has_counts) = (0, rows, false)
+}
+
+// Sixteen patterns, with the same numbers as Choices has.
+pub data Patterns {
+  total: Lanes,
+  zero_before: Lanes,
+  zero_after: Lanes,
+  start: Lanes,
+  above: Lanes,
+}
+
+// Adds the patterns that leave a choice.
+pub inline fn Choices.add(edit self, patterns: Patterns) {
+  require @size <= capacity - lanes.width
+  proved require every total in patterns.total { total <= @rows }
+  claim @rows == old @rows and @size <= old @size + lanes.width
+
+  // Often none are selected, but not often enough to predict.
+  (at, selected) = (@size, select(patterns.total, patterns.zero_before, patterns.zero_after))
+  lanes.pack(edit @totals, at, patterns.total, selected)
+  lanes.pack(edit @zero_befores, at, patterns.zero_before, selected)
+  lanes.pack(edit @zero_afters, at, patterns.zero_after, selected)
+  lanes.pack(edit @starts, at, patterns.start, selected)
+  lanes.pack(edit @aboves, at, patterns.above, selected)
+  prove every i in at..at + selected.count_ones() {
+    @totals[i] <= @rows and has_choice(@totals[i], @zero_befores[i], @zero_afters[i])
+  } by {
+    lanes.each_place_is_filled(selected, i - at)
+  }
+
+  @size = at + selected.count_ones()
+}
+
+// Fills up the last vector with patterns of no rows, which are safe to look up.
+pub inline fn Choices.seal(edit self) {
+  lanes.store(edit @totals, @size, lanes.zeros)
+  lanes.store(edit @zero_befores, @size, lanes.zeros)
+  lanes.store(edit @zero_afters, @size, lanes.zeros)
+  lanes.store(edit @starts, @size, lanes.zeros)
+  lanes.store(edit @aboves, @size, lanes.zeros)
 }
 
 pub fn Choices.prefetch(self) {
@@ -62,6 +131,8 @@ pub inline fn Choices.splits_at(self, at: Int) -> Lanes {
 }
 
 pub inline fn Choices.margins(self, at: Int) -> Margins {
+  require 0 <= at < @size
+
   Margins { total: @totals[at], zero_before: @zero_befores[at], zero_after: @zero_afters[at] }
 }
 

@@ -1,5 +1,5 @@
 // Holds the forks of a length, and finds those of the next sixteen at a time.
-import ./choices { Choices, Numbers, capacity }
+import ./choices { Choices, Numbers, Patterns, capacity, select }
 import ./column { Column }
 import ./counts { Count }
 import ./lanes { Lanes }
@@ -52,10 +52,6 @@ pub fn Visits.new() -> Visits {
   Visits { aboves: zeros, zero_befores: zeros }
 }
 
-inline fn leaves_choice(total: Lanes, zero_before: Lanes) -> u64 {
-  lanes.select(k => (0 < zero_before[k]) & (zero_before[k] < total[k]))
-}
-
 // How many forks ahead to ask for the part of the column that will be needed.
 const lookahead = 64
 
@@ -70,7 +66,7 @@ pub simd fn Visits.look_up(edit self, column: Column, page: Page, edit choices: 
   sheet = page.sheet
   is_dense = Int(sheet.starts[sheet.size - 1]) - Int(sheet.starts[0]) < dense_rows * sheet.size
   for at in 0..min(sheet.size, lookahead) { column.prefetch(sheet.starts[at]) }
-  var found = 0
+  choices.clear(column.size)
   for at in 0..sheet.size by lanes.width {
     (start, total) = (lanes.load(sheet.starts, at), lanes.load(sheet.totals, at))
     end = lanes.add(start, total)
@@ -91,23 +87,12 @@ pub simd fn Visits.look_up(edit self, column: Column, page: Page, edit choices: 
     zero_before = lanes.subtract(above_end, above)
     lanes.store(edit @aboves, at, above)
     lanes.store(edit @zero_befores, at, zero_before)
-
-    // Often none are selected, but not often enough to predict.
-    selected = leaves_choice(total, zero_before)
-    lanes.pack(edit choices.totals, found, total, selected)
-    lanes.pack(edit choices.zero_befores, found, zero_before, selected)
-    lanes.pack(edit choices.zero_afters, found, lanes.load(sheet.zero_afters, at), selected)
-    lanes.pack(edit choices.starts, found, start, selected)
-    lanes.pack(edit choices.aboves, found, above, selected)
-    found += selected.count_ones()
+    if lanes.select(k => total[k] > u32(column.size)) != 0 { panic("a fork has too many rows") }
+    zero_after = lanes.load(sheet.zero_afters, at)
+    choices.add(Patterns { total, zero_before, zero_after, start, above })
   }
 
-  (choices.size, choices.rows) = (found, column.size)
-  lanes.store(edit choices.totals, found, lanes.zeros)
-  lanes.store(edit choices.zero_befores, found, lanes.zeros)
-  lanes.store(edit choices.zero_afters, found, lanes.zeros)
-  lanes.store(edit choices.starts, found, lanes.zeros)
-  lanes.store(edit choices.aboves, found, lanes.zeros)
+  choices.seal()
 }
 
 // Pages that are being filled.
@@ -175,7 +160,7 @@ pub simd fn Longer.extend(edit self, page: Page, visits: Visits, choices: Choice
     while at < sheet.size and max(zero_size, one_size) <= capacity - lanes.width {
       (zero_after, total) = (lanes.load(sheet.zero_afters, at), lanes.load(sheet.totals, at))
       (above, zero_before) = (lanes.load(visits.aboves, at), lanes.load(visits.zero_befores, at))
-      selected = leaves_choice(total, zero_before)
+      selected = select(total, zero_before, zero_after)
       forced = lanes.of(k => min(zero_before[k], zero_after[k]))
       count = lanes.unpack(choices.counts, settled, selected, forced)
       settled += selected.count_ones()

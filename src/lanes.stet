@@ -30,6 +30,9 @@ pub inline fn load(numbers: [u32], at: Int) -> Lanes {
 
 pub inline fn store(edit numbers: [u32], at: Int, lanes: Lanes) {
   require 0 <= at <= numbers.size - width
+  claim every i in 0..numbers.size {
+    numbers[i] == if at <= i < at + width { lanes[i - at] } else { (old numbers)[i] }
+  }
 
   for k in 0..width { numbers[at + k] = lanes[k] }
 }
@@ -51,7 +54,32 @@ pub inline fn select(test: fn(Lane16) -> Bool) -> u64 { u64(masks.bitmask_x16(te
 
 // Stores the selected lanes from `at` on. It needs room for all sixteen, and spoils the rest.
 pub inline fn pack(edit numbers: [u32], at: Int, lanes: Lanes, selected: u64) {
-  store(edit numbers, at, filters.compress_u32(lanes, selected))
+  require 0 <= at <= numbers.size - width, selected < 1 << width
+  claim every i in 0..at { numbers[i] == (old numbers)[i] }
+  claim every k in 0..width {
+    if has_bit(selected, k) { numbers[at + place_of(selected, k)] == lanes[k] }
+  }
+
+  packed = filters.compress_u32(lanes, selected)
+  prove every k in 0..width {
+    if has_bit(selected, k) { packed[place_of(selected, k)] == lanes[k] }
+  }
+
+  store(edit numbers, at, packed)
+}
+
+// Where `pack` puts a lane.
+pub spec fn place_of(selected: u64, k: Int) -> Int {
+  require 0 <= k < width
+  claim 0 <= result < width by bits
+
+  (selected & ((u64(1) << k) - 1)).count_ones()
+}
+
+// `pack` leaves no gaps.
+pub proof fn each_place_is_filled(selected: u64, place: Int) {
+  require selected < 1 << width, 0 <= place < selected.count_ones()
+  claim any k in 0..width { has_bit(selected, k) and place_of(selected, k) == place } by bits
 }
 
 // Undoes `pack`. The lanes that aren't selected come from `others`.

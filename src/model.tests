@@ -1,4 +1,4 @@
-import ./choices { Choices, capacity }
+import ./choices { Choices, Patterns, capacity }
 import ./coder { Decoder, Encoder }
 import ./counts { Margins, max_bits }
 import ./samples
@@ -48,15 +48,26 @@ fn check_counts(sent: [(Choice, Int)]) {
 
 fn together(sent: [(Choice, Int)]) -> Choices {
   var all = Choices.new()
-  (all.size, all.rows, all.has_counts) = (sent.size, max_bits, true)
-  for at, (choice, count) in sent {
-    all.totals[at] = u32(choice.margins.total)
-    all.zero_befores[at] = u32(choice.margins.zero_before)
-    all.zero_afters[at] = u32(choice.margins.zero_after)
-    all.counts[at] = u32(count)
+  all.clear(max_bits)
+  for sixteen in sent.chunks(lanes.width) {
+    all.add(Patterns {
+      total: lanes_of(sixteen, margins => margins.total),
+      zero_before: lanes_of(sixteen, margins => margins.zero_before),
+      zero_after: lanes_of(sixteen, margins => margins.zero_after),
+      start: lanes.zeros,
+      above: lanes.zeros,
+    })
   }
 
+  expect all.size == sent.size
+  all.seal()
+  all.has_counts = true
+  for at, (_, count) in sent { all.counts[at] = u32(count) }
   all
+}
+
+fn lanes_of(sent: [(Choice, Int)], number: fn(Margins) -> Int) -> Lanes {
+  lanes.of(k => if k < sent.size { u32(number(sent[k].0.margins)) } else { 0 })
 }
 
 test "every count of every small table comes back" {
