@@ -125,6 +125,34 @@ pub fn Choices.prefetch(self) {
   }
 }
 
+// Returns sixteen items of one of the arrays, with zeros past the last choice.
+pub inline fn Choices.lanes_at(self, numbers: Numbers, at: Size) -> Lanes {
+  require at < @size
+  claim every k in 0..lanes.width {
+    result[k] == if at + k < @size { numbers[at + k] } else { 0 }
+  }
+
+  (all, left) = (lanes.load(numbers, at), u32(@size - at))
+  lanes.of(k => if u32(k) < left { all[k] } else { 0 })
+}
+
+// Whether the count at a position is one that its margins allow.
+pub spec fn Choices.allows(self, at: Int, count: Int) -> Bool {
+  require 0 <= at < @size
+
+  @margins(at).allows(count)
+}
+
+// Whether these are the same choices, whatever their counts are.
+pub spec fn Choices.are_same(self, other: Choices) -> Bool {
+  @size == other.size
+    and @rows == other.rows
+    and @has_counts == other.has_counts
+    and @totals == other.totals
+    and @zero_befores == other.zero_befores
+    and @zero_afters == other.zero_afters
+}
+
 // Returns the first row that begins with w1, for sixteen choices.
 pub inline fn Choices.splits_at(self, at: Int) -> Lanes {
   lanes.add(lanes.load(@starts, at), lanes.load(@zero_afters, at))
@@ -142,8 +170,8 @@ pub trait Channel {
   // reads.
   pass(edit self, choice: Choice, count: Count) -> Count
 
-  // The same for each of the choices, whose counts it writes or fills in.
-  pass_all(edit self, edit choices: Choices)
+  // The same for each of the choices. It returns false if they had counts, and any has changed.
+  pass_all(edit self, edit choices: Choices) -> Bool
 
   has_run_out(self) -> Bool
 }

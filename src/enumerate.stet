@@ -151,7 +151,10 @@ inline fn lesson_of(
 // Returns how many counts were written.
 inline fn pass_page<C: Channel>(edit channel: C, edit choices: Choices, length: Size) -> Size {
   choices.length = length
-  if choices.size > 0 { channel.pass_all(edit choices) }
+  if choices.size > 0 and not channel.pass_all(edit choices) {
+    panic("a count lies outside its bounds")
+  }
+
   choices.size
 }
 

@@ -10,13 +10,14 @@ fn describe(choice: Choice, count: Count) -> Written {
 }
 
 // A test's channel only has to pass one count.
-fn pass_each<C: Channel>(edit channel: C, edit choices: Choices) {
+fn pass_each<C: Channel>(edit channel: C, edit choices: Choices) -> Bool {
   for at in 0..choices.size {
     choice = Choice.of(choices.margins(at), choices.length) else panic("a forced count was passed")
     choices.counts[at] = u32(channel.pass(choice, choices.counts[at]))
   }
 
   choices.counts[choices.size..choices.size + lanes.width].fill(0)
+  true
 }
 
 type Recorder { sent: List<Written> = [] }
@@ -27,7 +28,7 @@ Recorder is Channel {
     count
   }
 
-  fn pass_all(edit self, edit choices: Choices) { pass_each(edit self, edit choices) }
+  fn pass_all(edit self, edit choices: Choices) -> Bool { pass_each(edit self, edit choices) }
   fn has_run_out(self) -> Bool { false }
 }
 
@@ -42,7 +43,7 @@ Player is Channel {
     expected.count
   }
 
-  fn pass_all(edit self, edit choices: Choices) { pass_each(edit self, edit choices) }
+  fn pass_all(edit self, edit choices: Choices) -> Bool { pass_each(edit self, edit choices) }
   fn has_run_out(self) -> Bool { false }
 }
 
@@ -56,7 +57,7 @@ Picker is Channel {
     bounds.low + Int(@picks.get(@next) else 1) % (bounds.high - bounds.low + 1)
   }
 
-  fn pass_all(edit self, edit choices: Choices) { pass_each(edit self, edit choices) }
+  fn pass_all(edit self, edit choices: Choices) -> Bool { pass_each(edit self, edit choices) }
   fn has_run_out(self) -> Bool { false }
 }
 

@@ -4,7 +4,7 @@
 // structured data that's usually never or always, so those are asked first. Otherwise it tends to
 // be near what chance would give. A question is only asked if both answers are within the bounds.
 import masks { Lane16 }
-import ./choices { Choice }
+import ./choices { Choice, Choices }
 import ./coder { Coder, uniform }
 import ./counts { Bounds, Count, Margins }
 import ./lanes { Lanes }
@@ -26,12 +26,49 @@ pub inline fn situation_of(margins: Margins) -> Situation {
 // Sixteen tables. `high` is the upper bound of each count, and `rises` is as in `code_count`.
 pub data Tables { total: Lanes, fewer: Lanes, more: Lanes, high: Lanes, rises: Lanes }
 
-pub inline fn Tables.of(total: Lanes, zero_before: Lanes, zero_after: Lanes) -> Tables {
+// The sixteen choices from `at` on. Past the last one, a table has no rows.
+pub inline fn Tables.at(choices: Choices, at: Size) -> Tables {
+  require at < choices.size
+  claim every k in 0..lanes.width {
+    if at + k < choices.size { result.has(k, choices, at + k) } else { result.fewer[k] == 0 }
+  }
+
+  claim every k in 0..lanes.width { result.fewer[k] <= result.high[k] }
+
+  Tables.of(
+    choices.lanes_at(choices.totals, at),
+    choices.lanes_at(choices.zero_befores, at),
+    choices.lanes_at(choices.zero_afters, at),
+  )
+}
+
+// Whether a lane has a choice's bounds, and keeps the rule on Situation.
+pub spec fn Tables.has(self, k: Int, choices: Choices, at: Int) -> Bool {
+  require 0 <= k < lanes.width, 0 <= at < choices.size
+
+  (total, before, after) = (choices.totals[at], choices.zero_befores[at], choices.zero_afters[at])
+  @total[k] == total
+    and @high[k] == min(before, after)
+    and @high[k] - @fewer[k] == max(0, before + after - total)
+    and 1 <= @fewer[k] <= @more[k] <= total / 2
+    and (@rises[k] != 0) == ((2 * before <= total) == (2 * after <= total))
+}
+
+inline fn Tables.of(total: Lanes, zero_before: Lanes, zero_after: Lanes) -> Tables {
+  proved require every k in 0..lanes.width { max(zero_before[k], zero_after[k]) <= total[k] }
+
   // Each lane has the same bounds as `Margins.bounds` gives.
   claim every k in 0..lanes.width {
     Int(result.high[k]) == min(Int(zero_before[k]), Int(zero_after[k]))
       and Int(result.high[k]) - Int(result.fewer[k])
         == max(0, Int(zero_before[k]) + Int(zero_after[k]) - Int(total[k]))
+  }
+
+  claim result.total == total
+  claim every k in 0..lanes.width {
+    result.fewer[k] <= result.more[k] <= total[k] / 2
+      and (result.rises[k] != 0)
+        == ((2 * zero_before[k] <= total[k]) == (2 * zero_after[k] <= total[k]))
   }
 
   (one_before, one_after) = (lanes.subtract(total, zero_before), lanes.subtract(total, zero_after))
@@ -54,17 +91,36 @@ pub inline fn Tables.first_middle_question(self, k: Lane16, eighths: u32) -> u32
   first_middle_question(@total[k], @fewer[k], @more[k], eighths)
 }
 
-// These two undo each other. Their subtractions panic if a count is outside its bounds.
+// These two undo each other. A count that's outside its bounds wraps round to too many meetings.
 pub inline fn Tables.meetings(self, counts: Lanes) -> Lanes {
-  @flipped(lanes.subtract(@high, counts))
+  claim every k in 0..lanes.width {
+    if @high[k] - @fewer[k] <= counts[k] <= @high[k] { result[k] == @meetings_for(k, counts[k]) }
+  }
+
+  @flipped(lanes.of(k => @high[k] -% counts[k]))
 }
 
 pub inline fn Tables.counts(self, meetings: Lanes) -> Lanes {
+  proved require every k in 0..lanes.width { meetings[k] <= @fewer[k] <= @high[k] }
+  claim every k in 0..lanes.width { meetings[k] == @meetings_for(k, result[k]) }
+
   lanes.subtract(@high, @flipped(meetings))
 }
 
+pub spec fn Tables.meetings_for(self, k: Int, count: Int) -> Int {
+  require 0 <= k < lanes.width
+
+  if @rises[k] != 0 { count - (@high[k] - @fewer[k]) } else { @high[k] - count }
+}
+
 inline fn Tables.flipped(self, numbers: Lanes) -> Lanes {
-  rest = lanes.subtract(@fewer, numbers)
+  claim every k in 0..lanes.width {
+    if numbers[k] <= @fewer[k] {
+      result[k] == if @rises[k] != 0 { @fewer[k] - numbers[k] } else { numbers[k] }
+    }
+  }
+
+  rest = lanes.of(k => @fewer[k] -% numbers[k])
   lanes.of(k => if @rises[k] != 0 { rest[k] } else { numbers[k] })
 }
 

@@ -36,8 +36,8 @@ fn check_counts(sent: [(Choice, Int)]) {
     var written = together(some_sent), received = together(some_sent)
     received.counts.fill(7)
     received.has_counts = false
-    writer.pass_all(edit written)
-    reader.pass_all(edit received)
+    expect writer.pass_all(edit written)
+    expect reader.pass_all(edit received)
     expect written == together(some_sent)
     expect received.counts[..received.size] == written.counts[..written.size]
   }
@@ -120,10 +120,18 @@ test "whatever a stream holds, trees read the same counts from it, within their 
   var reader = Model.new(copy decoder), predictor = Predictor.new()
   var received = together(asked.map(choice => (choice, 0)))
   received.has_counts = false
-  reader.pass_all(edit received)
+  expect reader.pass_all(edit received)
   for at, choice in asked {
     count = Int(received.counts[at])
     expect choice.margins.bounds().low <= count <= choice.margins.bounds().high
     expect count == code_count(edit decoder, edit predictor, choice, 0)
   }
+}
+
+test "an encoder notices a count that's outside its bounds" {
+  choice = choice_of(each(10, 5000), 7, 6) else panic("there's a choice")
+  bounds = choice.margins.bounds()
+  var writer = Model.new(Encoder.new())
+  var written = together([(choice, bounds.low), (choice, each(bounds.high + 1, max_bits))])
+  expect not writer.pass_all(edit written)
 }
