@@ -2,7 +2,10 @@
 //
 // The rotations that begin with a pattern w are neighboring rows, and their last bits are the bits
 // that come before each w. So the count of 0w is the number of zeros in that part of the column.
+part proofs/column
+
 import masks { Lane16 }
+import ./circle { agree, bit_at }
 import ./counts { Count }
 import ./lanes { Lanes }
 import ./tape { Tape }
@@ -10,28 +13,89 @@ import ./tape { Tape }
 // A group is 32 rows. Its low half has a *mark* for each that holds a zero, and its high half is
 // the number of zeros above them. That's one word, so that one gather reads it.
 pub type Column { groups: List<u64>, pub readonly size: Count, pub readonly zeros: Count }
+  claim @groups.size == @size / 32 + 1
 
-inline fn group_of(zeros_above: u32, marks: u32) -> u64 { (u64(zeros_above) << 33) | u64(marks) }
+// The last bit of a row.
+pub spec fn Column.bit(self, row: Int) -> Int {
+  opaque
+
+  claim 0 <= result <= 1
+
+  if 0 <= row < @size { 1 - Int(has_bit(@groups[row / 32], row % 32)) } else { 0 }
+}
+
+// What the groups give as the number of zeros above a row.
+pub spec fn Column.rank(self, row: Int) -> Int {
+  opaque
+
+  if 0 <= row <= @size { rank_in(@groups[row / 32], row % 32) } else { 0 }
+}
+
+// Whether that's right for every row, which in a Draft it needn't be.
+pub spec fn Column.is_whole(self) -> Bool {
+  opaque
+
+  @rank(0) == 0
+    and @rank(@size) == @zeros
+    and every row in 0..@size { @rank(row + 1) == @rank(row) + 1 - @bit(row) }
+}
+
+// The row of the rotation that starts a bit earlier.
+pub spec fn Column.earlier(self, row: Int) -> Int {
+  if @bit(row) == 0 { @rank(row) } else { @zeros + row - @rank(row) }
+}
+
+inline fn group_of(zeros_above: u32, marks: u32) -> u64 {
+  claim result >> 33 == zeros_above and marks_of(result) == marks by bits
+
+  (u64(zeros_above) << 33) | u64(marks)
+}
+
 inline fn marks_of(group: u64) -> u32 { u32(group & 0xffff_ffff) }
 
-inline fn bit_at_place(group: u64, place: u32) -> u32 { (~marks_of(group) >> Int(place)) & 1 }
+inline fn bit_at_place(group: u64, place: u32) -> u32 {
+  proved require place < 32
+  claim result == 1 - Int(has_bit(group, place)) by bits
+
+  (~marks_of(group) >> Int(place)) & 1
+}
 
 inline fn zeros_above_place(group: u64, place: u32) -> u32 {
+  proved require place < 32
+  claim result == rank_in(group, place) by bits
+
   u32(group >> 33) + u32((marks_of(group) & low_bits(place)).count_ones())
 }
 
 // Makes a column from a tape that has a 1 for each row that holds a zero.
 pub simd fn Column.of_marks(marks: Tape) -> Column {
+  require marks.size <= counts.max_bits
+  claim result.size == marks.size and result.is_whole()
+  claim every row in 0..marks.size { result.bit(row) == 1 - Int(marks.has(row)) }
+
   var groups = List.filled(marks.size / 32 + 1, u64(0)), zeros = 0
-  for at, edit group in groups {
-    group = group_of(u32(zeros), marks.words[at])
+  for at in 0..groups.size {
+    invariant groups.size == marks.size / 32 + 1
+    invariant every i in 0..at { marks_of(groups[i]) == marks.words[i] }
+    invariant 0 <= zeros <= 32 * at and are_counted(groups, at, zeros)
+
+    groups[at] = group_of(u32(zeros), marks.words[at])
     zeros += marks.words[at].count_ones()
   }
 
-  Column { groups, size: marks.size, zeros }
+  proof last_group_is_counted(groups[marks.size / 32], marks.size % 32)
+  column = Column { groups, size: marks.size, zeros }
+  prove every row in 0..marks.size { column.bit(row) == 1 - Int(marks.has(row)) } by {
+    marks_are_low_bits(column.groups[row / 32], row % 32)
+  }
+
+  proof counted_is_whole(column, zeros)
+  column
 }
 
 pub inline fn Column.zeros_above(self, row: Int) -> Int {
+  claim if row <= @size { result == @rank(row) }
+
   zeros_above_place(@groups[row >> 5], u32(row & 31))
 }
 
@@ -40,6 +104,10 @@ inline fn Column.groups_of(self, rows: Lanes) -> [u64; lanes.width] {
 }
 
 pub inline fn Column.zeros_above_each(self, rows: Lanes) -> Lanes {
+  claim every k in 0..lanes.width {
+    if rows[k] <= @size { result[k] == @rank(rows[k]) }
+  }
+
   groups = @groups_of(rows)
   lanes.of(k => zeros_above_place(groups[k], rows[k] & 31))
 }
@@ -72,6 +140,8 @@ pub inline fn Column.prefetch(self, row: u32) { @groups.prefetch(Int(row >> 5)) 
 
 // Returns the last bit of a row, and the row of the rotation that starts with that bit.
 pub inline fn Column.step_back(self, row: u32) -> (u32, u32) {
+  claim if row < @size { result.0 == @bit(row) and result.1 == @earlier(row) }
+
   group = @groups[Int(row >> 5)]
   (bit, above) = (bit_at_place(group, row & 31), zeros_above_place(group, row & 31))
   after_one = u32(@zeros) + (row - above)
@@ -85,6 +155,12 @@ pub simd fn Column.steps_back(self, from: Count, steps: Size) -> Count {
 }
 
 pub inline fn Column.step_back_each(self, rows: Lanes) -> (Lanes, Lanes) {
+  claim every k in 0..lanes.width {
+    if rows[k] < @size {
+      result.0[k] == @bit(rows[k]) and result.1[k] == @earlier(rows[k])
+    }
+  }
+
   groups = @groups_of(rows)
   bits = lanes.of(k => bit_at_place(groups[k], rows[k] & 31))
   above = lanes.of(k => zeros_above_place(groups[k], rows[k] & 31))
@@ -207,6 +283,33 @@ inline fn Draft.fill(edit self, start: u32, end: u32, zeros_above: u32, zeros: u
 }
 
 // Returns the column, once every row is in a stretch of one bit.
-pub fn Draft.finish(take self) -> Column { take @column }
+pub simd fn Draft.finish(take self) -> Column {
+  // Nothing is proved of the lessons, so this is checked on every call.
+  claim result.is_whole() and result.size == (old self).column.size
+
+  column = take @column
+  if not column.adds_up() { panic("the column's totals don't match its marks") }
+  column
+}
+
+inline fn Column.adds_up(self) -> Bool {
+  claim if result { @is_whole() }
+
+  var errors = @groups[0] >> 33
+  for at in 1..@groups.size {
+    invariant if errors == 0 { are_counted(@groups, at, total_after(@groups[at - 1])) }
+
+    errors |= (@groups[at] >> 33) ^ total_after(@groups[at - 1])
+  }
+
+  is_right = errors == 0 and @zeros_above(@size) == @zeros
+  proof if is_right {
+    counted_is_whole(self, total_after(@groups[@groups.size - 1]))
+  }
+
+  is_right
+}
+
+inline fn total_after(group: u64) -> u64 { (group >> 33) + u64(marks_of(group).count_ones()) }
 
 inline fn low_bits(count: u32) -> u32 { (u32.max_value() >> 1) >> Int(31 - count) }

@@ -148,7 +148,7 @@ proof fn whole_turn_is_a_period(block: [u8]) {
   }
 }
 
-proof fn repeats_anywhere(block: [u8], period: Int, at: Int) {
+pub proof fn repeats_anywhere(block: [u8], period: Int, at: Int) {
   require block.size > 0, has_period(block, period), at >= 0
   claim bit_at(block, at + period) == bit_at(block, at)
   decreases at
@@ -161,7 +161,7 @@ proof fn repeats_anywhere(block: [u8], period: Int, at: Int) {
   }
 }
 
-proof fn repeats_each_period(block: [u8], period: Int, at: Int, times: Int) {
+pub proof fn repeats_each_period(block: [u8], period: Int, at: Int, times: Int) {
   require block.size > 0, has_period(block, period), period >= 0, at >= 0, times >= 0
   claim bit_at(block, at + times * period) == bit_at(block, at)
   decreases times
