@@ -140,8 +140,11 @@ pub inline fn Column.prefetch(self, row: u32) { @groups.prefetch(Int(row >> 5)) 
 
 // Returns the last bit of a row, and the row of the rotation that starts with that bit.
 pub inline fn Column.step_back(self, row: u32) -> (u32, u32) {
-  claim if row < @size { result.0 == @bit(row) and result.1 == @earlier(row) }
+  proved require @is_whole() and row < @size
+  claim never panics
+  claim result.0 == @bit(row) and result.1 == @earlier(row) and result.1 < @size
 
+  proof earlier_is_a_row(self, row)
   group = @groups[Int(row >> 5)]
   (bit, above) = (bit_at_place(group, row & 31), zeros_above_place(group, row & 31))
   after_one = u32(@zeros) + (row - above)
@@ -149,16 +152,23 @@ pub inline fn Column.step_back(self, row: u32) -> (u32, u32) {
 }
 
 pub simd fn Column.steps_back(self, from: Count, steps: Size) -> Count {
+  require from < @size
+  proved require @is_whole()
+
   var row = u32(from)
   for _ in 0..steps { row = @step_back(row).1 }
   row
 }
 
 pub inline fn Column.step_back_each(self, rows: Lanes) -> (Lanes, Lanes) {
+  proved require @is_whole() and every row in rows { row < @size }
+  claim never panics
   claim every k in 0..lanes.width {
-    if rows[k] < @size {
-      result.0[k] == @bit(rows[k]) and result.1[k] == @earlier(rows[k])
-    }
+    result.0[k] == @bit(rows[k]) and result.1[k] == @earlier(rows[k])
+  }
+
+  prove every k in 0..lanes.width { 0 <= @rank(rows[k]) <= rows[k] } by {
+    earlier_is_a_row(self, rows[k])
   }
 
   groups = @groups_of(rows)

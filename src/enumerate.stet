@@ -30,6 +30,8 @@ pub fn receive<C: Channel>(
   edit channel: C,
   crew_from: Size = large,
 ) -> Column? {
+  claim if result is some(column) { column.is_whole() }
+
   var receiver = Receiver { draft: Draft.new(size, zeros) }
   visited = walk(edit receiver, edit channel, crew_from, (_, _) => {})
   if visited == size - 1 { (take receiver.draft).finish() } else { none }

@@ -26,6 +26,11 @@ proof fn bit_is_in_byte(block: [u8], at: Int) {
   claim bit_at(block, at) == bit_in(byte_at(block, at.floor_div(8)), at.floor_mod(8))
 }
 
+pub proof fn bit_is_in_block(block: [u8], at: Int, place: Int) {
+  require 0 <= at < block.size, 0 <= place < 8
+  claim bit_at(block, 8 * at + 7 - place) == Int(has_bit(block[at], place))
+}
+
 proof fn bit_is_in_bytes(bytes: [u8], at: Int) {
   require bytes.size > 2 * margin, has_margins(bytes), 0 <= margin + at.floor_div(8) < bytes.size
   claim bit_at(inside(bytes), at) == bit_in(bytes[margin + at.floor_div(8)], at.floor_mod(8))
