@@ -2,7 +2,7 @@
 //
 // The rotations that begin with a pattern w are neighboring rows, and their last bits are the bits
 // that come before each w. So the count of 0w is the number of zeros in that part of the column.
-part proofs/column
+part proofs/column, proofs/draft
 
 import masks { Lane16 }
 import ./circle { agree, bit_at }
@@ -46,6 +46,8 @@ pub spec fn Column.earlier(self, row: Int) -> Int {
 }
 
 inline fn group_of(zeros_above: u32, marks: u32) -> u64 {
+  proved require zeros_above < 1 << 31
+  claim never panics
   claim result >> 33 == zeros_above and marks_of(result) == marks by bits
 
   (u64(zeros_above) << 33) | u64(marks)
@@ -113,7 +115,7 @@ pub inline fn Column.zeros_above_each(self, rows: Lanes) -> Lanes {
 }
 
 // Some neighboring groups, in vectors. Picking lanes from those is much quicker than a gather.
-pub type Near { first: u32, totals: [u32; near_groups], marks: [u32; near_groups] }
+type Near { first: u32, totals: [u32; near_groups], marks: [u32; near_groups] }
 
 const near_groups = 32
 
@@ -122,7 +124,10 @@ pub inline fn Column.is_near(self, first_row: u32, last_row: u32) -> Bool {
   (Int(last_row >> 5) < first + near_groups) & (first + near_groups <= @groups.size)
 }
 
-pub inline fn Column.near(self, first_row: u32) -> Near {
+inline fn Column.near(self, first_row: u32) -> Near {
+  proved require first_row / 32 + near_groups <= @groups.size
+  claim result.first == first_row / 32 and result.is_from(self)
+
   groups = @groups[Int(first_row >> 5)..][..near_groups]
   var near = Near { first: first_row >> 5, totals: [0; near_groups], marks: [0; near_groups] }
   for k in 0..near_groups { near.totals[k] = u32(groups[k] >> 33) }
@@ -130,7 +135,29 @@ pub inline fn Column.near(self, first_row: u32) -> Near {
   near
 }
 
-pub inline fn Near.zeros_above_each(self, rows: Lanes) -> Lanes {
+// Returns the zeros above some rows that are all between two that `is_near` has passed.
+pub inline fn Column.zeros_above_near(self, first_row: u32, a: Lanes, b: Lanes) -> (Lanes, Lanes) {
+  proved require every k in 0..lanes.width {
+    first_row <= a[k] <= b[k] <= @size and @is_near(first_row, b[k])
+  }
+
+  claim never panics
+  claim every k in 0..lanes.width { result.0[k] == @rank(a[k]) and result.1[k] == @rank(b[k]) }
+
+  prove @is_near(first_row, b[0])
+  near = @near(first_row)
+  (near.zeros_above_each(a, proof_only(self)), near.zeros_above_each(b, proof_only(self)))
+}
+
+inline fn Near.zeros_above_each(self, rows: Lanes, column: ProofOnly<Column>) -> Lanes {
+  proved require @is_from(column)
+  proved require every row in rows { row <= column.size and 0 <= row / 32 - @first < near_groups }
+  claim every k in 0..lanes.width { result[k] == column.rank(rows[k]) }
+
+  prove every k in 0..lanes.width {
+    column.rank(rows[k]) == zeros_above_place(column.groups[rows[k] / 32], rows[k] & 31)
+  }
+
   group = lanes.subtract(lanes.of(k => rows[k] >> 5), lanes.all(@first))
   (total, marks) = (lanes.of(k => @totals[Int(group[k])]), lanes.of(k => @marks[Int(group[k])]))
   lanes.add(total, lanes.of(k => u32((marks[k] & low_bits(rows[k] & 31)).count_ones())))
@@ -185,15 +212,54 @@ pub type Draft { pub readonly column: Column }
 
 pub fn Draft.new(size: Count, zeros: Count) -> Draft {
   require zeros <= size
+  claim result.column.size == size and result.column.zeros == zeros
+  claim result.column.rank(0) == 0 and result.column.rank(size) == zeros
+  claim if size == 1 or 0 < zeros < size { result.column.is_settled(0, size) }
 
   var groups = List.filled(size / 32 + 1, u64(0))
-  groups[size / 32] = if size < 32 {
-    group_of(0, low_bits(u32(zeros)))
-  } else {
-    group_of(u32(zeros), 0)
+  last = if size < 32 { group_of(0, low_bits(u32(zeros))) } else { group_of(u32(zeros), 0) }
+  proof first_marks_are_counted(last, size, zeros)
+  groups[size / 32] = last
+  Draft { column: Column { groups, size, zeros } }
+}
+
+// Whether a column has what a Draft can know of the rows from one to another, given how many zeros
+// they hold. If they all hold the same bit, that's everything.
+pub spec fn Column.is_settled(self, start: Int, end: Int) -> Bool {
+  opaque
+
+  claim if result { 0 <= @rank(end) - @rank(start) <= end - start }
+
+  zeros = @rank(end) - @rank(start)
+  0 <= zeros <= end - start
+    and (zeros > 0 or @has_run(start, end, 1))
+    and (zeros < end - start or @has_run(start, end, 0))
+}
+
+pub spec fn Column.has_run(self, start: Int, end: Int, bit: Int) -> Bool {
+  every row in start..end {
+    @bit(row) == bit and @rank(row) == @rank(start) + if bit == 0 { row - start } else { 0 }
+  }
+}
+
+// Whether two columns are the same from one row to another.
+pub spec fn Column.matches(self, other: Column, start: Int, end: Int) -> Bool {
+  opaque
+
+  claim if result and start <= end {
+    @rank(start) == other.rank(start) and @rank(end) == other.rank(end)
   }
 
-  Draft { column: Column { groups, size, zeros } }
+  (every row in start..end + 1 { @rank(row) == other.rank(row) })
+    and every row in start..end { @bit(row) == other.bit(row) }
+}
+
+// Whether they differ only between two rows.
+pub spec fn Column.differs_within(self, other: Column, start: Int, end: Int) -> Bool {
+  @size == other.size
+    and @zeros == other.zeros
+    and @matches(other, 0, start)
+    and @matches(other, end, @size)
 }
 
 // Some neighboring rows, and how many of them hold a zero.
@@ -202,6 +268,40 @@ pub data Stretch { rows: u32, zeros: u32 }
 // How many zeros are above a row, and the stretches from there to the nearest known rows.
 pub data Lesson { row: u32, zeros_above: u32, upper: Stretch, lower: Stretch }
 
+pub spec fn Lesson.start(self) -> Int { @row - @upper.rows }
+pub spec fn Lesson.end(self) -> Int { @row + @lower.rows }
+
+// Whether it agrees with what a column has at its two ends.
+pub spec fn Lesson.fits(self, column: Column) -> Bool {
+  0 <= @start() < @row < @end() <= column.size
+    and @upper.zeros <= min(@upper.rows, @zeros_above)
+    and @lower.zeros <= @lower.rows
+    and @zeros_above - @upper.zeros <= @start()
+    and column.rank(@start()) == @zeros_above - @upper.zeros
+    and column.rank(@end()) == @zeros_above + @lower.zeros
+}
+
+pub spec fn Lesson.is_learned(self, column: Column) -> Bool { @is_begun(column, false, false) }
+
+// Sixteen lessons.
+pub data Lessons {
+  row: Lanes,
+  zeros_above: Lanes,
+  upper_rows: Lanes,
+  upper_zeros: Lanes,
+  lower_rows: Lanes,
+  lower_zeros: Lanes,
+}
+
+pub inline fn Lessons.at(self, k: Lane16) -> Lesson {
+  Lesson {
+    row: @row[k],
+    zeros_above: @zeros_above[k],
+    upper: Stretch { rows: @upper_rows[k], zeros: @upper_zeros[k] },
+    lower: Stretch { rows: @lower_rows[k], zeros: @lower_zeros[k] },
+  }
+}
+
 // Returns the marks of the row's group that the lesson changes, and what they become. It puts the
 // zeros next to the row, which is right for a stretch of one bit, and does no harm in any other.
 inline fn Lesson.changed(self) -> u32 { span(@row & 31, @upper.rows, @lower.rows) }
@@ -209,6 +309,9 @@ inline fn Lesson.marks(self) -> u32 { span(@row & 31, @upper.zeros, @lower.zeros
 
 // Returns the bits from `up` below a place to `down` above it, as far as a group goes.
 inline fn span(place: u32, up: u32, down: u32) -> u32 {
+  require place < 32
+  claim every k in 0..32 { has_bit32(result, k) == (place - up <= k < place + down) } by bits
+
   first = place - min(up, place)
   end = place + min(down, 32)
   (if end >= 32 { u32.max_value() } else { low_bits(end & 31) }) ^ low_bits(first)
@@ -223,73 +326,169 @@ inline fn Lesson.fills_up(self) -> Bool { @upper.is_plain() & @sets_total() }
 inline fn Lesson.fills_down(self) -> Bool { @lower.is_plain() & (@lower.rows > 32 - (@row & 31)) }
 
 pub inline fn Draft.learn(edit self, lesson: Lesson) {
+  proved require lesson.fits(@column)
+  claim never panics
+  claim lesson.is_learned(@column)
+  claim @column.differs_within(old @column, lesson.start(), lesson.end())
+
+  spec first = @column
   edit group = @column.groups[Int(lesson.row >> 5)]
   total = if lesson.sets_total() { lesson.total() } else { u32(group >> 33) }
   group = group_of(total, (marks_of(group) & ~lesson.changed()) | lesson.marks())
-  if lesson.fills_up() { @fill_up(lesson) }
+  proof marking_begins(lesson, first, @column)
+  spec marked = @column
+  if lesson.fills_up() { @fill_up(lesson, proof_only(true)) }
+  proof differences_add_up(first, marked, @column, lesson.start(), lesson.end())
+  spec filled = @column
   if lesson.fills_down() { @fill_down(lesson) }
+  proof differences_add_up(first, filled, @column, lesson.start(), lesson.end())
 }
 
-// Learns the first `count` of sixteen lessons.
-pub inline fn Draft.learn_each(edit self, count: Int, lesson: fn(Lane16) -> Lesson) {
+// Learns the first `count` of sixteen lessons, which are about different rows.
+pub inline fn Draft.learn_each(edit self, count: Int, lessons: Lessons) {
   require 0 <= count <= lanes.width
+  proved require lessons.are_apart(count) and every k in 0..count { lessons.at(k).fits(@column) }
+  proved require every k in 0..lanes.width {
+    lessons.upper_zeros[k] <= lessons.zeros_above[k] <= counts.max_bits
+  }
 
-  places = lanes.of(k => lesson(k).row >> 5)
-  changed = lanes.of(k => lesson(k).changed())
-  marks = lanes.of(k => lesson(k).marks())
-  kept_total = lanes.of(k => if lesson(k).sets_total() { 0 } else { u32.max_value() >> 1 })
-  total = lanes.of(k => lesson(k).total() & ~kept_total[k])
+  claim never panics
+  claim every k in 0..count { lessons.at(k).is_learned(@column) }
+  claim lessons.spare_the_rest(count, old @column, @column)
+
+  spec first = @column
+  places = lanes.of(k => lessons.row[k] >> 5)
+  changed = lanes.of(k => lessons.at(k).changed())
+  marks = lanes.of(k => lessons.at(k).marks())
+  kept_total = lanes.of(k => if lessons.at(k).sets_total() { 0 } else { u32.max_value() >> 1 })
+  total = lanes.of(k => if lessons.at(k).sets_total() { lessons.at(k).total() } else { 0 })
+  prove every k in 0..lanes.width { total[k] <= counts.max_bits and kept_total[k] < 1 << 31 }
   var kept = [u64(0); lanes.width], set = [u64(0); lanes.width]
   for k in 0..lanes.width { kept[k] = group_of(kept_total[k], ~changed[k]) }
   for k in 0..lanes.width { set[k] = group_of(total[k], marks[k]) }
-  edit groups = @column.groups[..]
+  prove every k in 0..lanes.width { lessons.at(k).has_masks(kept[k], set[k]) }
+  proof none_are_begun(lessons, count, first)
   for k in 0..count {
-    edit group = groups[Int(places[k])]
+    invariant lessons.are_begun(count, first, @column, k, ~u64(0), ~u64(0))
+
+    spec before = @column
+    edit group = @column.groups[Int(places[k])]
+    proof masks_mark(lessons.at(k), group, kept[k], set[k])
     group = (group & kept[k]) | set[k]
+    proof marking_begins(lessons.at(k), before, @column)
+    proof others_are_spared(lessons, count, first, before, @column, k)
   }
 
-  wanted = (u64(1) << count) - 1
-  var up = lanes.select(k => lesson(k).fills_up()) & wanted
-  var down = lanes.select(k => lesson(k).fills_down()) & wanted
+  var up = lanes.select(k => (k < count) & lessons.at(k).fills_up())
+  var down = lanes.select(k => (k < count) & lessons.at(k).fills_down())
   while up != 0 {
-    @fill_up(lesson(up.trailing_zeros()))
-    up &= up - 1
+    invariant lessons.are_begun(count, first, @column, count, up, down)
+    invariant every k in 0..64 {
+      if has_bit(up, k) { k < count and lessons.at(k).fills_up() }
+    }
+
+    decreases up
+
+    spec before = @column
+    k = masks.first_set_bit(up)
+    @fill_up(lessons.at(k), proof_only(has_bit(down, k)))
+    proof others_are_spared(lessons, count, first, before, @column, k)
+    up = masks.clear_first_set_bit(up)
   }
 
   while down != 0 {
-    @fill_down(lesson(down.trailing_zeros()))
-    down &= down - 1
+    invariant lessons.are_begun(count, first, @column, count, 0, down)
+    invariant every k in 0..64 {
+      if has_bit(down, k) { k < count and lessons.at(k).fills_down() }
+    }
+
+    decreases down
+
+    spec before = @column
+    k = masks.first_set_bit(down)
+    @fill_down(lessons.at(k))
+    proof others_are_spared(lessons, count, first, before, @column, k)
+    down = masks.clear_first_set_bit(down)
   }
 }
 
-inline fn Draft.fill_up(edit self, lesson: Lesson) {
+inline fn Draft.fill_up(edit self, lesson: Lesson, owes_down: ProofOnly<Bool>) {
+  proved require lesson.fills_up() and lesson.is_begun(@column, true, owes_down)
+  claim never panics
+  claim lesson.is_begun(@column, false, owes_down)
+  claim @column.differs_within(old @column, lesson.start(), lesson.end())
+
+  spec before = @column
   @fill(
     lesson.row - lesson.upper.rows,
     lesson.row,
     lesson.zeros_above - lesson.upper.zeros,
     lesson.upper.zeros,
   )
+  proof stays_settled(before, @column, lesson.start(), lesson.row, lesson.row, lesson.end())
+  proof stays_settled(before, @column, lesson.start(), lesson.row, lesson.end(), before.size)
 }
 
 inline fn Draft.fill_down(edit self, lesson: Lesson) {
+  proved require lesson.fills_down() and lesson.is_begun(@column, false, true)
+  claim never panics
+  claim lesson.is_learned(@column)
+  claim @column.differs_within(old @column, lesson.start(), lesson.end())
+
+  spec before = @column
   @fill(lesson.row, lesson.row + lesson.lower.rows, lesson.zeros_above, lesson.lower.zeros)
+  proof stays_settled(before, @column, lesson.row, lesson.end(), lesson.start(), lesson.row)
+  proof stays_settled(before, @column, lesson.row, lesson.end(), 0, lesson.start())
 }
 
 // Fills a stretch of one bit that crosses from one group to another.
 inline fn Draft.fill(edit self, start: u32, end: u32, zeros_above: u32, zeros: u32) {
-  marks = u32.max_value() * min(zeros, 1)
-  edit groups = @column.groups[Int(start >> 5)..=Int(end >> 5)]
-  first = u64(~low_bits(start & 31))
-  groups[0] = (groups[0] & ~first) | (u64(marks) & first)
-  var total = zeros_above + (marks & (32 - (start & 31)))
-  for at in 1..groups.size - 1 {
+  proved require start / 32 < end / 32 and end <= @column.size and zeros_above <= start
+  proved require zeros == 0 or zeros == end - start
+  proved require @column.rank(start) == zeros_above and @column.rank(end) == zeros_above + zeros
+  claim never panics
+  claim @column.is_settled(start, end) and @column.differs_within(old @column, start, end)
+
+  spec (before, is_zero) = (@column, zeros > 0)
+  marks = if zeros == 0 { u32(0) } else { u32.max_value() }
+  (first, last) = (Int(start >> 5), Int(end >> 5))
+  edit groups = @column.groups[..=last]
+  proof fills_top(groups[first], start & 31, marks)
+  groups[first] = with_top(groups[first], start & 31, marks)
+  step = u32(zeros > 0)
+  var total = zeros_above + step * (32 - (start & 31))
+  spec top = groups[first]
+  for at in first + 1..last {
+    invariant total == zeros_above + if is_zero { 32 * at - start } else { 0 }
+    invariant every i in 0..groups.size {
+      if first < i < at {
+        groups[i] >> 33 == zeros_above + (if is_zero { 32 * i - start } else { 0 })
+          and marks_of(groups[i]) == marks
+      } else {
+        groups[i] == if i == first { top } else { before.groups[i] }
+      }
+    }
+
     groups[at] = group_of(total, marks)
-    total += marks & 32
+    total += 32 * step
   }
 
-  last = low_bits(end & 31)
-  edit group = groups[groups.size - 1]
-  group = group_of(total, (marks_of(group) & ~last) | (marks & last))
+  low = low_bits(end & 31)
+  proof fills_bottom(groups[last], end & 31, marks, total)
+  groups[last] = group_of(total, (marks_of(groups[last]) & ~low) | (marks & low))
+  prove every i in first + 1..last { is_run(@column.groups[i], 0, 32, is_zero) } by {
+    fills_group(@column.groups[i], marks)
+  }
+
+  proof filling_settles(before, @column, start, end, is_zero)
+}
+
+// Returns a group with its marks replaced from a place on.
+inline fn with_top(group: u64, place: u32, marks: u32) -> u64 {
+  require place < 32
+
+  top = u64(~low_bits(place))
+  (group & ~top) | (u64(marks) & top)
 }
 
 // Returns the column, once every row is in a stretch of one bit.

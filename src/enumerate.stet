@@ -7,7 +7,7 @@
 part crew
 
 import ./choices { Channel, Choice, Choices, capacity }
-import ./column { Column, Draft, Lesson, Stretch }
+import ./column { Column, Draft, Lesson, Lessons, Stretch }
 import ./counts { Count, Margins }
 import ./forks { Fork, Longer, Page, Visits }
 import ./lanes
@@ -127,10 +127,14 @@ simd fn learn_all(edit draft: Draft, choices: Choices) {
     (split, above) = (choices.splits_at(at), lanes.load(choices.aboves, at))
     (total, count) = (lanes.load(choices.totals, at), lanes.load(choices.counts, at))
     (before, after) = (lanes.load(choices.zero_befores, at), lanes.load(choices.zero_afters, at))
-    draft.learn_each(
-      min(choices.size - at, lanes.width),
-      k => lesson_of(split[k], above[k], total[k], before[k], after[k], count[k]),
-    )
+    draft.learn_each(min(choices.size - at, lanes.width), Lessons {
+      row: split,
+      zeros_above: lanes.add(above, count),
+      upper_rows: after,
+      upper_zeros: count,
+      lower_rows: lanes.subtract(total, after),
+      lower_zeros: lanes.subtract(before, count),
+    })
   }
 }
 

@@ -74,8 +74,7 @@ pub simd fn Visits.look_up(edit self, column: Column, page: Page, edit choices: 
     (above, above_end) = if is_dense
         and last < sheet.size
         and column.is_near(sheet.starts[at], sheet.starts[last] + sheet.totals[last]) {
-      near = column.near(sheet.starts[at])
-      (near.zeros_above_each(start), near.zeros_above_each(end))
+      column.zeros_above_near(sheet.starts[at], start, end)
     } else {
       if at + lookahead < sheet.size {
         for k in 0..lanes.width { column.prefetch(sheet.starts[at + lookahead + k]) }
