@@ -1,6 +1,7 @@
 // The counts that have to be written, one at a time or many together.
 import ./counts { Count, Margins }
-import ./lanes { Lanes }
+import ./lanes { Lanes, place_of }
+import ./levels { Split, Step }
 
 // A count that has to be written, of the pattern 0w0 that's `length` bits long.
 pub type Choice { pub readonly margins: Margins, pub readonly length: Size }
@@ -71,7 +72,7 @@ pub fn Choices.new() -> Choices {
 
 // Starts again, on a circle that has so many rows.
 pub inline fn Choices.clear(edit self, rows: Count) {
-  claim @size == 0 and @rows == rows
+  claim @size == 0 and @rows == rows and not @has_counts
 
   (@size, @rows, @has_counts) = (0, rows, false)
 }
@@ -85,11 +86,62 @@ pub data Patterns {
   above: Lanes,
 }
 
+pub spec data Pattern { total: Int, zero_before: Int, zero_after: Int, start: Int, above: Int }
+
+pub spec fn Patterns.at(self, k: Int) -> Pattern {
+  require 0 <= k < lanes.width
+
+  Pattern {
+    total: @total[k],
+    zero_before: @zero_before[k],
+    zero_after: @zero_after[k],
+    start: @start[k],
+    above: @above[k],
+  }
+}
+
+pub spec fn Choices.pattern(self, at: Int) -> Pattern {
+  require 0 <= at < capacity + lanes.width
+
+  Pattern {
+    total: @totals[at],
+    zero_before: @zero_befores[at],
+    zero_after: @zero_afters[at],
+    start: @starts[at],
+    above: @aboves[at],
+  }
+}
+
+pub spec fn Pattern.has_choice(self) -> Bool { has_choice(@total, @zero_before, @zero_after) }
+
+// A visit to a pattern, given the count of 0w0.
+pub spec fn Pattern.step(self, count: Int) -> Step {
+  Step {
+    rows: Split { start: @start, middle: @start + @zero_after, end: @start + @total },
+    zeros: Split { start: @above, middle: @above + count, end: @above + @zero_before },
+  }
+}
+
+pub spec fn Choices.steps(self) -> [Step] {
+  opaque
+
+  claim result.size == @size
+  claim every at in 0..@size { result[at] == @pattern(at).step(@counts[at]) }
+
+  range_list(0, @size).map(at => @pattern(at).step(@counts[at]))
+}
+
 // Adds the patterns that leave a choice.
 pub inline fn Choices.add(edit self, patterns: Patterns) {
   require @size <= capacity - lanes.width
   proved require every total in patterns.total { total <= @rows }
-  claim @rows == old @rows and @size <= old @size + lanes.width
+  spec mask = select(patterns.total, patterns.zero_before, patterns.zero_after)
+  claim @rows == old @rows and @has_counts == old @has_counts
+  claim @size == old @size + mask.count_ones()
+  claim every at in 0..old @size { @pattern(at) == (old self).pattern(at) }
+  claim every k in 0..lanes.width {
+    if has_bit(mask, k) { @pattern(old @size + place_of(mask, k)) == patterns.at(k) }
+  }
 
   // Often none are selected, but not often enough to predict.
   (at, selected) = (@size, select(patterns.total, patterns.zero_before, patterns.zero_after))
@@ -105,15 +157,6 @@ pub inline fn Choices.add(edit self, patterns: Patterns) {
   }
 
   @size = at + selected.count_ones()
-}
-
-// Fills up the last vector with patterns of no rows, which are safe to look up.
-pub inline fn Choices.seal(edit self) {
-  lanes.store(edit @totals, @size, lanes.zeros)
-  lanes.store(edit @zero_befores, @size, lanes.zeros)
-  lanes.store(edit @zero_afters, @size, lanes.zeros)
-  lanes.store(edit @starts, @size, lanes.zeros)
-  lanes.store(edit @aboves, @size, lanes.zeros)
 }
 
 pub fn Choices.prefetch(self) {
@@ -151,11 +194,18 @@ pub spec fn Choices.are_same(self, other: Choices) -> Bool {
     and @totals == other.totals
     and @zero_befores == other.zero_befores
     and @zero_afters == other.zero_afters
+    and @starts == other.starts
+    and @aboves == other.aboves
+}
+
+// Whether every count is one that its margins allow.
+pub spec fn Choices.are_allowed(self) -> Bool {
+  every at in 0..@size { @allows(at, @counts[at]) }
 }
 
 // Returns the first row that begins with w1, for sixteen choices.
-pub inline fn Choices.splits_at(self, at: Int) -> Lanes {
-  lanes.add(lanes.load(@starts, at), lanes.load(@zero_afters, at))
+pub inline fn Choices.splits_at(self, at: Size) -> Lanes {
+  lanes.add(@lanes_at(@starts, at), @lanes_at(@zero_afters, at))
 }
 
 pub inline fn Choices.margins(self, at: Int) -> Margins {
@@ -169,9 +219,16 @@ pub trait Channel {
   // The encoder writes `count` and returns it. The decoder ignores it, and returns the one it
   // reads.
   pass(edit self, choice: Choice, count: Count) -> Count
+    claim choice.margins.allows(result)
 
   // The same for each of the choices. It returns false if they had counts, and any has changed.
   pass_all(edit self, edit choices: Choices) -> Bool
+    claim choices.are_same(old choices) and choices.are_allowed()
+    claim if choices.has_counts {
+      not result or every at in 0..choices.size { choices.counts[at] == (old choices).counts[at] }
+    } else {
+      result
+    }
 
   has_run_out(self) -> Bool
 }

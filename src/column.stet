@@ -106,9 +106,9 @@ inline fn Column.groups_of(self, rows: Lanes) -> [u64; lanes.width] {
 }
 
 pub inline fn Column.zeros_above_each(self, rows: Lanes) -> Lanes {
-  claim every k in 0..lanes.width {
-    if rows[k] <= @size { result[k] == @rank(rows[k]) }
-  }
+  proved require every row in rows { row <= @size }
+  claim never panics
+  claim every k in 0..lanes.width { result[k] == @rank(rows[k]) }
 
   groups = @groups_of(rows)
   lanes.of(k => zeros_above_place(groups[k], rows[k] & 31))

@@ -80,7 +80,7 @@ simd fn find_counts(column: Column, edit choices: Choices) {
   lanes.enable()
   for at in 0..choices.size by lanes.width {
     above_split = column.zeros_above_each(choices.splits_at(at))
-    above = lanes.load(choices.aboves, at)
+    above = choices.lanes_at(choices.aboves, at)
     lanes.store(edit choices.counts, at, lanes.subtract(above_split, above))
   }
 
@@ -124,9 +124,10 @@ Receiver is Side {
 simd fn learn_all(edit draft: Draft, choices: Choices) {
   lanes.enable()
   for at in 0..choices.size by lanes.width {
-    (split, above) = (choices.splits_at(at), lanes.load(choices.aboves, at))
-    (total, count) = (lanes.load(choices.totals, at), lanes.load(choices.counts, at))
-    (before, after) = (lanes.load(choices.zero_befores, at), lanes.load(choices.zero_afters, at))
+    (split, above) = (choices.splits_at(at), choices.lanes_at(choices.aboves, at))
+    (total, count) = (choices.lanes_at(choices.totals, at), choices.lanes_at(choices.counts, at))
+    (before, after) =
+      (choices.lanes_at(choices.zero_befores, at), choices.lanes_at(choices.zero_afters, at))
     draft.learn_each(min(choices.size - at, lanes.width), Lessons {
       row: split,
       zeros_above: lanes.add(above, count),

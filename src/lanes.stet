@@ -70,10 +70,20 @@ pub inline fn pack(edit numbers: [u32], at: Int, lanes: Lanes, selected: u64) {
 
 // Where `pack` puts a lane.
 pub spec fn place_of(selected: u64, k: Int) -> Int {
-  require 0 <= k < width
-  claim 0 <= result < width by bits
+  require 0 <= k <= width
+  claim 0 <= result <= k by bits
 
   (selected & ((u64(1) << k) - 1)).count_ones()
+}
+
+pub proof fn places_count_up(selected: u64) {
+  require selected < 1 << width
+  claim place_of(selected, 0) == 0 and place_of(selected, width) == selected.count_ones() by bits
+  claim every k in 0..width {
+    place_of(selected, k + 1) == place_of(selected, k) + Int(has_bit(selected, k))
+  } by bits
+
+  claim every k in 0..width { place_of(selected, k + 1) <= selected.count_ones() } by bits
 }
 
 // `pack` leaves no gaps.
@@ -84,5 +94,10 @@ pub proof fn each_place_is_filled(selected: u64, place: Int) {
 
 // Undoes `pack`. The lanes that aren't selected come from `others`.
 pub inline fn unpack(numbers: [u32], at: Int, selected: u64, others: Lanes) -> Lanes {
+  require 0 <= at <= numbers.size - width, selected < 1 << width
+  claim every k in 0..width {
+    result[k] == if has_bit(selected, k) { numbers[at + place_of(selected, k)] } else { others[k] }
+  }
+
   filters.expand_u32(load(numbers, at), selected, others)
 }

@@ -60,7 +60,6 @@ fn together(sent: [(Choice, Int)]) -> Choices {
   }
 
   expect all.size == sent.size
-  all.seal()
   all.has_counts = true
   for at, (_, count) in sent { all.counts[at] = u32(count) }
   all

@@ -138,14 +138,10 @@ pub Model<C: Coder> is Channel {
     claim never panics
 
     // Whatever the stream holds, each count is one that the shorter patterns allow.
-    claim choices.are_same(old choices)
     claim every at in 0..choices.size { choices.allows(at, choices.counts[at]) }
 
     // The encoder's answers lead to the counts that it was given.
     claim if is_true { result }
-    claim if result and choices.has_counts {
-      every at in 0..choices.size { choices.counts[at] == (old choices).counts[at] }
-    }
 
     @predictor.make_room(choices.rows)
     var is_kept = true, first: Size = 0
