@@ -29,6 +29,8 @@ pub fn encode_watched(take block: List<u8>, watch: fn(Part, Encoder)) -> List<u8
 }
 
 fn encode_sorted(sorted: Sorted, block_size: BlockSize, watch: fn(Part, Encoder)) -> List<u8> {
+  proved require sorted.column.is_whole() and sorted.column.size > 0
+
   Sorted { column, origin } = sorted
   sizes = possible_sizes(block_size)
   var encoder = Encoder.new()

@@ -205,6 +205,15 @@ pub spec fn Choices.are_allowed(self) -> Bool {
 
 // Returns the first row that begins with w1, for sixteen choices.
 pub inline fn Choices.splits_at(self, at: Size) -> Lanes {
+  require at < @size
+  proved require every k in 0..lanes.width {
+    at + k >= @size or @starts[at + k] + @zero_afters[at + k] <= counts.max_bits
+  }
+
+  claim every k in 0..lanes.width {
+    result[k] == if at + k < @size { @starts[at + k] + @zero_afters[at + k] } else { 0 }
+  }
+
   lanes.add(@lanes_at(@starts, at), @lanes_at(@zero_afters, at))
 }
 
@@ -216,14 +225,18 @@ pub inline fn Choices.margins(self, at: Int) -> Margins {
 
 // Carries counts from the encoder to the decoder.
 pub trait Channel {
+  spec is_encoder() -> Bool { false }
+
   // The encoder writes `count` and returns it. The decoder ignores it, and returns the one it
   // reads.
   pass(edit self, choice: Choice, count: Count) -> Count
     claim choice.margins.allows(result)
+    claim if Self.is_encoder() and choice.margins.allows(count) { result == count }
 
   // The same for each of the choices. It returns false if they had counts, and any has changed.
   pass_all(edit self, edit choices: Choices) -> Bool
     claim choices.are_same(old choices) and choices.are_allowed()
+    claim if Self.is_encoder() and (old choices).are_allowed() { result }
     claim if choices.has_counts {
       not result or every at in 0..choices.size { choices.counts[at] == (old choices).counts[at] }
     } else {

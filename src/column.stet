@@ -96,7 +96,9 @@ pub simd fn Column.of_marks(marks: Tape) -> Column {
 }
 
 pub inline fn Column.zeros_above(self, row: Int) -> Int {
-  claim if row <= @size { result == @rank(row) }
+  proved require 0 <= row <= @size
+  claim never panics
+  claim result == @rank(row)
 
   zeros_above_place(@groups[row >> 5], u32(row & 31))
 }
@@ -492,33 +494,6 @@ inline fn with_top(group: u64, place: u32, marks: u32) -> u64 {
 }
 
 // Returns the column, once every row is in a stretch of one bit.
-pub simd fn Draft.finish(take self) -> Column {
-  // Nothing is proved of the lessons, so this is checked on every call.
-  claim result.is_whole() and result.size == (old self).column.size
-
-  column = take @column
-  if not column.adds_up() { panic("the column's totals don't match its marks") }
-  column
-}
-
-inline fn Column.adds_up(self) -> Bool {
-  claim if result { @is_whole() }
-
-  var errors = @groups[0] >> 33
-  for at in 1..@groups.size {
-    invariant if errors == 0 { are_counted(@groups, at, total_after(@groups[at - 1])) }
-
-    errors |= (@groups[at] >> 33) ^ total_after(@groups[at - 1])
-  }
-
-  is_right = errors == 0 and @zeros_above(@size) == @zeros
-  proof if is_right {
-    counted_is_whole(self, total_after(@groups[@groups.size - 1]))
-  }
-
-  is_right
-}
-
-inline fn total_after(group: u64) -> u64 { (group >> 33) + u64(marks_of(group).count_ones()) }
+pub fn Draft.finish(take self) -> Column { take @column }
 
 inline fn low_bits(count: u32) -> u32 { (u32.max_value() >> 1) >> Int(31 - count) }

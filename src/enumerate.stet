@@ -4,13 +4,19 @@
 // Each fork is the place where two neighboring rows of the sorted rotations part, so a circle has
 // one fork fewer than it has bits. A fork without its first bit is a fork too, so each length's
 // forks are found by putting a bit in front of the last length's.
-part crew
+part crew, proofs/enumerate
 
-import ./choices { Channel, Choice, Choices, capacity }
-import ./column { Column, Draft, Lesson, Lessons, Stretch }
+import ./choices { Channel, Choice, Choices, Pattern, capacity }
+import ./column {
+  Column, Draft, Lesson, Lessons, Stretch, matches_through, settled_alike, whole_is_settled,
+}
 import ./counts { Count, Margins }
-import ./forks { Fork, Longer, Page, Visits }
+import ./forks { Fork, Longer, Page, Visits, can_extend, in_pages, on_stack, pages_join }
 import ./lanes
+import ./levels {
+  Level, Split, Step, are_in_order, avoids, longer_forks, longer_forks_join, mixed_among, rows_of,
+  spares,
+}
 
 // How many forks were visited for the counts of one length, and how many of those were written.
 pub data Tally { length: Size, visited: Size, written: Size }
@@ -18,7 +24,10 @@ pub data Tally { length: Size, visited: Size, written: Size }
 // Puts each count that the decoder can't work out to the channel, and calls `watch` after each
 // length.
 pub fn send<C: Channel + Owned>(column: Column, edit channel: C, watch: fn(Tally, C)) {
+  proved require column.is_whole() and column.size > 0 and C.is_encoder()
+
   var sender = Sender { column }
+  proof whole_is_settled(column, 0, column.size)
   _ = walk(edit sender, edit channel, large, watch)
 }
 
@@ -30,7 +39,11 @@ pub fn receive<C: Channel>(
   edit channel: C,
   crew_from: Size = large,
 ) -> Column? {
-  claim if result is some(column) { column.is_whole() }
+  require size == 1 and zeros <= 1 or 0 < zeros < size
+
+  // Whatever the counts are, so long as they're within their bounds.
+  claim never panics
+  claim if result is some(column) { column.is_whole() and column.size == size }
 
   var receiver = Receiver { draft: Draft.new(size, zeros) }
   visited = walk(edit receiver, edit channel, crew_from, (_, _) => {})
@@ -39,21 +52,47 @@ pub fn receive<C: Channel>(
 
 // Both sides go through the forks in the same way, and differ only in how they settle a choice.
 trait Side {
+  spec is_sender() -> Bool
+
   // It's right about the first and last rows of each fork, which are where shorter forks split.
   known(self) -> read Column
 
   // Returns the count of 0w0. There are `above` zeros above the fork.
   settle<C: Channel>(edit self, edit channel: C, fork: Fork, above: Int, choice: Choice) -> Count
+    proved require choice.margins.total == fork.total, choice.margins.zero_after == fork.zero_after
+    proved require step_of(fork, above, choice, 0).fits(@known())
+    proved require not Self.is_sender() or @known().is_whole()
+    claim has_learned(
+      [step_of(fork, above, choice, result)],
+      (old self).known(),
+      @known(),
+      Self.is_sender(),
+    )
 
-  // Many choices are settled by calling these before and after `pass_page`. The first returns
-  // whether it has found their counts.
+  // Many choices are settled by calling these before and after the channel has them. The first
+  // returns whether it has found their counts.
   prepare(self, edit choices: Choices) -> Bool
+    proved require not choices.has_counts and every step in choices.steps() { step.fits(@known()) }
+    proved require not Self.is_sender() or @known().is_whole()
+    claim have_same_patterns(choices, old choices) and result == are_fixed(choices)
+    claim are_prepared(choices, @known(), Self.is_sender())
+
   learn(edit self, choices: Choices)
+    proved require choices.are_allowed()
+    proved require are_in_order(rows_of(choices.steps()))
+    proved require every step in choices.steps() { step.fits(@known()) }
+    claim if Self.is_sender() {
+      @known() == (old self).known()
+    } else {
+      has_learned(choices.steps(), (old self).known(), @known(), false)
+    }
 }
 
 type Sender { column: read Column }
 
 Sender is Side {
+  spec fn is_sender() -> Bool { true }
+
   inline fn known(self) -> read Column { @column }
 
   inline fn settle<C: Channel>(
@@ -64,6 +103,7 @@ Sender is Side {
     choice: Choice,
   ) -> Count {
     count = @column.zeros_above(fork.start + fork.zero_after) - above
+    proof whole_has_learned([step_of(fork, above, choice, count)], @column)
     if channel.pass(choice, count) != count { panic("a count lies outside its bounds") }
     count
   }
@@ -77,19 +117,45 @@ Sender is Side {
 }
 
 simd fn find_counts(column: Column, edit choices: Choices) {
+  proved require column.is_whole() and every step in choices.steps() { step.fits(column) }
+  claim never panics
+  claim have_same_patterns(choices, old choices) and choices.has_counts
+
+  // Each true count lies within the bounds that the decoder will work out.
+  claim are_prepared(choices, column, true)
+
   lanes.enable()
-  for at in 0..choices.size by lanes.width {
+  prove every i in 0..choices.size { has_true_count(choices.pattern(i), column) } by {
+    true_count_is_allowed(choices.pattern(i), choices.steps()[i], column)
+  }
+
+  for vector in 0..choices.size.ceil_div(lanes.width) {
+    invariant choices.are_same(old choices)
+    invariant every i in 0..min(vector * lanes.width, choices.size) {
+      choices.counts[i] == true_count(choices.pattern(i), column)
+    }
+
+    at = vector * lanes.width
+    prove every k in 0..lanes.width {
+      at + k >= choices.size or has_true_count((old choices).pattern(at + k), column)
+    }
+
     above_split = column.zeros_above_each(choices.splits_at(at))
     above = choices.lanes_at(choices.aboves, at)
     lanes.store(edit choices.counts, at, lanes.subtract(above_split, above))
   }
 
   choices.has_counts = true
+  prove every i in 0..choices.size { choices.allows(i, choices.counts[i]) } by {
+    prove has_true_count((old choices).pattern(i), column)
+  }
 }
 
 type Receiver { draft: Draft }
 
 Receiver is Side {
+  spec fn is_sender() -> Bool { false }
+
   inline fn known(self) -> read Column { @draft.column }
 
   inline fn settle<C: Channel>(
@@ -99,70 +165,132 @@ Receiver is Side {
     above: Int,
     choice: Choice,
   ) -> Count {
+    spec before = @draft.column
     count = channel.pass(choice, 0)
     Margins { total, zero_before, zero_after } = choice.margins
-    @draft.learn(
-      lesson_of(
-        fork.start + fork.zero_after,
-        u32(above),
-        u32(total),
-        u32(zero_before),
-        u32(zero_after),
-        u32(count),
-      )
-    )
+    @draft.learn(Lesson {
+      row: fork.start + fork.zero_after,
+      zeros_above: u32(above + count),
+      upper: Stretch { rows: u32(zero_after), zeros: u32(count) },
+      lower: Stretch { rows: u32(total - zero_after), zeros: u32(zero_before - count) },
+    })
+
+    proof spares_the_rest(step_of(fork, above, choice, count), before, @draft.column)
     count
   }
 
   inline fn prepare(self, edit choices: Choices) -> Bool { choices.size == 0 }
 
   inline fn learn(edit self, choices: Choices) {
+    proof levels.spares_all(choices.steps(), @draft.column)
     if choices.size > 0 { learn_all(edit @draft, choices) }
   }
 }
 
 simd fn learn_all(edit draft: Draft, choices: Choices) {
+  spec steps = choices.steps()
+  proved require choices.are_allowed() and are_in_order(rows_of(steps))
+  proved require every step in steps { step.fits(draft.column) }
+  claim never panics
+  claim has_learned(steps, old draft.column, draft.column, false)
+
   lanes.enable()
-  for at in 0..choices.size by lanes.width {
-    (split, above) = (choices.splits_at(at), choices.lanes_at(choices.aboves, at))
-    (total, count) = (choices.lanes_at(choices.totals, at), choices.lanes_at(choices.counts, at))
-    (before, after) =
-      (choices.lanes_at(choices.zero_befores, at), choices.lanes_at(choices.zero_afters, at))
-    draft.learn_each(min(choices.size - at, lanes.width), Lessons {
-      row: split,
-      zeros_above: lanes.add(above, count),
-      upper_rows: after,
-      upper_zeros: count,
-      lower_rows: lanes.subtract(total, after),
-      lower_zeros: lanes.subtract(before, count),
-    })
+  proof levels.spares_all(steps, draft.column)
+  for vector in 0..choices.size.ceil_div(lanes.width) {
+    invariant is_learning(steps, vector * lanes.width, old draft.column, draft.column)
+
+    at = vector * lanes.width
+    spec before = draft.column
+    lessons = lessons_at(choices, at, proof_only(before))
+    count = min(choices.size - at, lanes.width)
+    proof lessons_fit(lessons, steps, at, count, old draft.column, before)
+    draft.learn_each(count, lessons)
+    proof learns_more(lessons, steps, at, count, old draft.column, before, draft.column)
   }
 }
 
-inline fn lesson_of(
-  split: u32,
-  above: u32,
-  total: u32,
-  zero_before: u32,
-  zero_after: u32,
-  count: u32,
-) -> Lesson {
-  Lesson {
-    row: split,
-    zeros_above: above + count,
-    upper: Stretch { rows: zero_after, zeros: count },
-    lower: Stretch { rows: total - zero_after, zeros: zero_before - count },
+inline fn lessons_at(choices: Choices, at: Size, column: ProofOnly<Column>) -> Lessons {
+  require at < choices.size
+  proved require choices.are_allowed() and every step in choices.steps() { step.fits(column) }
+  claim every k in 0..lanes.width {
+    result.upper_zeros[k] <= result.zeros_above[k] <= counts.max_bits
+      and (at + k >= choices.size or is_lesson_of(result.at(k), choices.steps()[at + k]))
+  }
+
+  prove every k in 0..lanes.width {
+    at + k >= choices.size
+      or choices.steps()[at + k].fits(column) and choices.allows(at + k, choices.counts[at + k])
+  }
+
+  (total, count) = (choices.lanes_at(choices.totals, at), choices.lanes_at(choices.counts, at))
+  zero_after = choices.lanes_at(choices.zero_afters, at)
+  Lessons {
+    row: choices.splits_at(at),
+    zeros_above: lanes.add(choices.lanes_at(choices.aboves, at), count),
+    upper_rows: zero_after,
+    upper_zeros: count,
+    lower_rows: lanes.subtract(total, zero_after),
+    lower_zeros: lanes.subtract(choices.lanes_at(choices.zero_befores, at), count),
   }
 }
 
-// Returns how many counts were written.
-inline fn pass_page<C: Channel>(edit channel: C, edit choices: Choices, length: Size) -> Size {
-  choices.length = length
-  if choices.size > 0 and not channel.pass_all(edit choices) {
+// What's been found out about a page of forks. In proofs, `level` is the length that it belongs to,
+// and `done` has the visits that the side has learned from so far.
+data Scratch { visits: Visits, choices: Choices }
+
+fn Scratch.new() -> Scratch { Scratch { visits: Visits.new(), choices: Choices.new() } }
+
+// Returns whether the counts are known already.
+inline fn Scratch.look_up<S: Side>(
+  edit self,
+  side: S,
+  page: Page,
+  level: ProofOnly<Level>,
+  done: ProofOnly<List<Step>>,
+) -> Bool {
+  proved require is_on(level, done, side.known(), S.is_sender()) and has_page(level, page)
+  claim @is_for(level, page) and result == are_fixed(@choices)
+
+  proof page_fits(level, done, side.known(), page)
+  @visits.look_up(side.known(), page, edit @choices)
+  proof forks.ranks_are_alike(@visits, page, side.known(), level.column)
+  proof steps_fit(level, done, side.known(), page, self)
+  spec before = @choices
+  is_known = side.prepare(edit @choices)
+  proof forks.counts_may_change(@visits, page, before, @choices)
+  is_known
+}
+
+// Puts the choices to the channel.
+inline fn Scratch.pass<C: Channel>(edit self, edit channel: C, length: Size) {
+  proved require not @choices.has_counts or C.is_encoder() and @choices.are_allowed()
+  claim never panics
+  claim @is_passed(old self)
+
+  @choices.length = length
+  if @choices.size > 0 and not channel.pass_all(edit @choices) {
     panic("a count lies outside its bounds")
   }
+}
 
-  choices.size
+inline fn Scratch.teach<S: Side>(
+  self,
+  edit side: S,
+  page: ProofOnly<Page>,
+  level: ProofOnly<Level>,
+  edit done: ProofOnly<List<Step>>,
+) {
+  proved require is_on(level, done, side.known(), S.is_sender())
+  proved require @is_for(level, page) and @choices.are_allowed()
+  proved require page.forks().is_prefix_of(level.after(done).left())
+  claim done == old done + @steps(page) and is_on(level, done, side.known(), S.is_sender())
+
+  spec before = side.known()
+  proof steps_fit(level, done, before, page, self)
+  side.learn(@choices)
+  proof if S.is_sender() { whole_has_learned(@choices.steps(), before) }
+  proof moves_on(level, done, before, side.known(), @steps(page))
+  done = proof_only(done + @steps(page))
 }
 
 // A long repeat leaves a few forks at each of very many lengths. Up to this many are visited one
@@ -179,45 +307,105 @@ fn walk<S: Side, C: Channel>(
   crew_from: Size,
   watch: fn(Tally, C),
 ) -> Size {
+  spec first = (old side).known()
+  proved require first.size > 0 and first.rank(0) == 0 and first.rank(first.size) == first.zeros
+  proved require first.is_settled(0, first.size)
+    and (not S.is_sender() or first.is_whole() and C.is_encoder())
+
+  // Fewer patterns are visited than the circle has bits.
+  claim result < first.size
+  claim side.known().size == first.size and (result < first.size - 1 or side.known().is_whole())
+
   (size, zeros) = (side.known().size, side.known().zeros)
 
   // The empty pattern is a fork, unless all the bits are the same.
-  if zeros == 0 or zeros == size { return 0 }
-  var longer = Longer.new(), visits = Visits.new(), choices = Choices.new()
-  var pages = List<Page>(), progress = Progress {}, crews = Crews {}
+  if zeros == 0 or zeros == size {
+    proof if size == 1 { levels.rows_are_settled(first) }
+    return 0
+  }
+
+  var longer = Longer.new(), scratch = Scratch.new(), crews = Crews {}
+  var pages = List<Page>(), progress = Progress {}
+  var level: ProofOnly<Level> = proof_only(Level.first(first, S.is_sender()))
+  proof levels.first_is_sound(first, S.is_sender())
   longer.push(Fork { start: 0, zero_after: u32(zeros), total: u32(size) })
   while not channel.has_run_out() {
+    invariant begins(level, progress, side.known(), S.is_sender()) and pages.is_empty()
+    invariant level.column.size == size and level.column.zeros == zeros and crews.are_idle()
+    invariant longer.forks(0) + longer.forks(1) == level.forks
+
+    proof levels.forks_are_few(level, side.known())
     visited = longer.move_to(edit pages)
     if visited == 0 { break }
 
     // Crews can leave even a few forks in several pages.
     if visited <= few and pages.size == 1 and pages.pop() is some(page) {
-      walk_few(edit side, edit channel, page, edit longer, edit progress, watch)
+      walk_few(edit side, edit channel, page, edit longer, edit progress, edit level, watch)
       longer.recycle(page)
       continue
     }
 
-    var written = 0
-    progress = Progress { length: progress.length + 1, visited: progress.visited + visited }
-    if visited >= many and size >= crew_from {
-      written =
-        crews.share_length(edit side, edit channel, edit pages, edit longer, progress.length)
+    var done: ProofOnly<List<Step>> = proof_only([])
+    proof stack_has_pages(level, pages, 0)
+    length = progress.length + 1
+    written = if visited >= many and size >= crew_from {
+      crews.share_length(edit side, edit channel, edit pages, edit longer, length, level, edit done)
+    } else {
+      scratch.go_through(edit side, edit channel, edit pages, edit longer, length, level, edit done)
     }
 
-    while pages.pop() is some(page) {
-      visits.look_up(side.known(), page, edit choices)
-      _ = side.prepare(edit choices)
-      written += pass_page(edit channel, edit choices, progress.length)
-      side.learn(choices)
-      longer.extend(page, visits, choices, zeros)
-      longer.recycle(page)
-    }
-
-    watch(Tally { length: progress.length, visited, written }, channel)
+    proof levels.next_is_sound(level.after(done), side.known())
+    level = proof_only(level.after(done).next(side.known()))
+    progress = Progress { length, visited: progress.visited + visited }
+    watch(Tally { length, visited, written }, channel)
   }
 
+  proof levels.forks_are_few(level, side.known())
+  proof if progress.visited == size - 1 { levels.all_cut_is_whole(level, side.known()) }
   progress.visited
 }
+
+// Goes through all of a length's pages on one core, and returns how many counts were written.
+inline fn Scratch.go_through<S: Side, C: Channel>(
+  edit self,
+  edit side: S,
+  edit channel: C,
+  edit pages: List<Page>,
+  edit longer: Longer,
+  length: Size,
+  level: ProofOnly<Level>,
+  edit done: ProofOnly<List<Step>>,
+) -> Size {
+  proved require is_on(level, done, side.known(), S.is_sender()) and longer.is_empty()
+  proved require not level.is_given or C.is_encoder()
+  proved require done.is_empty() and has_stack(level, pages) and on_stack(pages) == level.forks
+  claim is_on(level, done, side.known(), S.is_sender()) and holds(longer, level, done)
+  claim pages.is_empty() and level.after(done).left().is_empty()
+
+  proof levels.forks_are_few(level, level.column)
+  var written: Size = 0
+  while pages.pop() is some(page) {
+    invariant is_on(level, done, side.known(), S.is_sender()) and holds(longer, level, done)
+    invariant has_stack(level, pages) and on_stack(pages) == level.after(done).left()
+    invariant written <= done.size
+
+    _ = @look_up(side, page, level, done)
+    spec before = self
+    @pass(edit channel, length)
+    proof stays_for(level, page, before, self)
+    proof steps_can_extend(level, page, self)
+    proof extends_steps(done, @steps(page), level.column.zeros)
+    written += @choices.size
+    @teach(edit side, proof_only(page), level, edit done)
+    longer.extend(page, @visits, @choices, side.known().zeros)
+    longer.recycle(page)
+  }
+
+  written
+}
+
+// Two lengths' forks, with one in each half. Those that begin with 1 start at the half's middle.
+type Halves = [Fork; 4 * few]
 
 // Goes from length to length until there are no forks, or more than a few.
 simd fn walk_few<S: Side, C: Channel>(
@@ -226,45 +414,125 @@ simd fn walk_few<S: Side, C: Channel>(
   page: Page,
   edit longer: Longer,
   edit progress: Progress,
+  edit level: ProofOnly<Level>,
   watch: fn(Tally, C),
 ) {
-  // Each half has one length's forks. Those that begin with 1 start at its middle.
-  var halves = [Fork { start: 0, zero_after: 0, total: 0 }; 4 * few], half = 0
-  var size = page.size(), after_zero = size
-  for at in 0..size { halves[at] = page.fork(at) }
+  proved require begins(level, progress, side.known(), S.is_sender())
+  proved require page.forks() == level.forks and level.forks.size <= few and longer.is_empty()
+  claim begins(level, progress, side.known(), S.is_sender())
+  claim level.column.size == (old level).column.size
+    and level.column.zeros == (old level).column.zeros
+  claim longer.forks(0) + longer.forks(1) == level.forks
+
+  var halves: Halves = [Fork { start: 0, zero_after: 0, total: 0 }; 4 * few], half = 0
+  var size: Int = page.size(), after_zero = size
+  for at in 0..size {
+    invariant every i in 0..at { halves[i].rows() == level.forks[i] }
+
+    halves[at] = page.fork(at)
+  }
+
   zeros = side.known().zeros
   while 0 < size <= few and not channel.has_run_out() {
-    progress = Progress { length: progress.length + 1, visited: progress.visited + size }
-    other = half ^ (2 * few)
-    var next_zero = other, next_one = other + few, written = 0
-    for at in 0..size {
-      fork = halves[half + at + Int(at >= after_zero) * (few - after_zero)]
-      above = side.known().zeros_above(fork.start)
-      (total, zero_after) = (Int(fork.total), Int(fork.zero_after))
-      zero_before = side.known().zeros_above(Int(fork.start) + total) - above
-      var count = min(zero_before, zero_after)
-      if (0 < zero_before) & (zero_before < total) {
-        choice = Choice.of(Margins { total, zero_before, zero_after }, progress.length)
-          else panic("it's a fork")
-        count = side.settle(edit channel, fork, above, choice)
-        written += 1
-      }
+    invariant begins(level, progress, side.known(), S.is_sender())
+    invariant level.column.size == (old level).column.size and level.column.zeros == zeros
+    invariant half == 0 or half == 2 * few
+    invariant 0 <= after_zero <= few and 0 <= size - after_zero <= few and size == level.forks.size
+    invariant has_forks(halves, half, level.forks[..after_zero])
+    invariant has_forks(halves, half + few, level.forks[after_zero..])
 
-      zero = Fork { start: u32(above), zero_after: u32(count), total: u32(zero_before) }
-      one = fork.after_one(zero, u32(zeros))
+    proof levels.forks_are_few(level, side.known())
+    (length, other) = (progress.length + 1, 2 * few - half)
+    var next_zero = other, next_one = other + few, written = 0
+    var done: ProofOnly<List<Step>> = proof_only([])
+    spec before = halves
+    for at in 0..size {
+      spec zero_forks = longer_forks(done, 0, zeros)
+      spec one_forks = longer_forks(done, 1, zeros)
+
+      invariant is_on(level, done, side.known(), S.is_sender()) and done.size == at
+      invariant 0 <= written <= at and every i in half..half + 2 * few { halves[i] == before[i] }
+      invariant next_zero == other + zero_forks.size and has_forks(halves, other, zero_forks)
+      invariant next_one == other + few + one_forks.size
+        and has_forks(halves, other + few, one_forks)
+
+      fork = halves[place_in(half, after_zero, at)]
+      prove fork.rows() == level.forks[at]
+      (zero, one, is_written) = visit(edit side, edit channel, fork, length, level, edit done)
+      spec earlier = halves
       halves[next_zero] = zero
-      next_zero += Int(zero.parts())
       halves[next_one] = one
+      proof keeps_a_fork(earlier, halves, other, zero_forks, zero)
+      proof keeps_a_fork(earlier, halves, other + few, one_forks, one)
+      next_zero += Int(zero.parts())
       next_one += Int(one.parts())
+      written += Int(is_written)
     }
 
-    watch(Tally { length: progress.length, visited: size, written }, channel)
+    spec (zero_forks, one_forks) = (longer_forks(done, 0, zeros), longer_forks(done, 1, zeros))
+    proof levels.next_is_sound(level.after(done), side.known())
+    level = proof_only(level.after(done).next(side.known()))
+    prove level.forks[..zero_forks.size] == zero_forks
+      and level.forks[zero_forks.size..] == one_forks
+    progress = Progress { length, visited: progress.visited + size }
+    watch(Tally { length, visited: size, written }, channel)
     after_zero = next_zero - other
     size = after_zero + next_one - other - few
     half = other
   }
 
   for at in 0..size {
-    longer.push(halves[half + at + Int(at >= after_zero) * (few - after_zero)])
+    invariant longer.forks(0) == level.forks[..at] and longer.forks(1).is_empty()
+
+    prove halves[place_in(half, after_zero, at)].rows() == level.forks[at]
+    longer.push(halves[place_in(half, after_zero, at)])
   }
+}
+
+inline fn place_in(half: Int, after_zero: Int, at: Int) -> Int {
+  half + at + if at >= after_zero { few - after_zero } else { 0 }
+}
+
+// Returns the rows of 0w and of 1w, and whether a count was written.
+inline fn visit<S: Side, C: Channel>(
+  edit side: S,
+  edit channel: C,
+  fork: Fork,
+  length: Size,
+  level: ProofOnly<Level>,
+  edit done: ProofOnly<List<Step>>,
+) -> (Fork, Fork, Bool) {
+  proved require is_on(level, done, side.known(), S.is_sender())
+  proved require done.size < level.forks.size and fork.rows() == level.forks[done.size]
+  claim is_on(level, done, side.known(), S.is_sender()) and done.size == (old done).size + 1
+  claim every bit in 0..2 {
+    longer_forks(done, bit, level.column.zeros) == with_fork(
+      longer_forks(old done, bit, level.column.zeros),
+      if bit == 0 { result.0 } else { result.1 },
+    )
+  }
+
+  spec before = side.known()
+  proof levels.fork_fits(level.after(done), before, fork.rows())
+  above = side.known().zeros_above(fork.start)
+  (total, zero_after) = (Int(fork.total), Int(fork.zero_after))
+  zero_before = side.known().zeros_above(Int(fork.start) + total) - above
+  var count = min(zero_before, zero_after)
+  is_mixed = (0 < zero_before) & (zero_before < total)
+  if is_mixed {
+    choice = Choice.of(Margins { total, zero_before, zero_after }, length) else panic("it's a fork")
+    count = side.settle(edit channel, fork, above, choice)
+  }
+
+  spec step = level.step(fork.rows(), count)
+  prove mixed_among([step]) == if is_mixed { [step] } else { [] }
+  proof levels.spares_all([], before)
+  proof moves_on(level, done, before, side.known(), [step])
+  prove step.is_allowed()
+  zero = Fork { start: u32(above), zero_after: u32(count), total: u32(zero_before) }
+  one = fork.after_one(zero, u32(side.known().zeros))
+  proof extends_one_step(done, step, 0, before.zeros, zero)
+  proof extends_one_step(done, step, 1, before.zeros, one)
+  done = proof_only(done + [step])
+  (zero, one, is_mixed)
 }

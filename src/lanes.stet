@@ -99,5 +99,13 @@ pub inline fn unpack(numbers: [u32], at: Int, selected: u64, others: Lanes) -> L
     result[k] == if has_bit(selected, k) { numbers[at + place_of(selected, k)] } else { others[k] }
   }
 
-  filters.expand_u32(load(numbers, at), selected, others)
+  packed = load(numbers, at)
+  prove every i in 0..width { packed[i] == numbers[at + i] }
+  spread = filters.expand_u32(packed, selected, others)
+  prove every k in 0..width { has_bit(selected, k) or spread[k] == others[k] }
+  prove every k in 0..width {
+    not has_bit(selected, k) or spread[k] == packed[place_of(selected, k)]
+  }
+
+  spread
 }

@@ -113,12 +113,19 @@ pub spec fn avoids(steps: [Step], start: Int, end: Int) -> Bool {
   every step in steps { end <= step.rows.start or step.rows.end <= start }
 }
 
-// One length's work. `column` is as it was when that began, and `done` has the visits so far.
-pub spec data Level { column: Column, cuts: List<Int>, forks: List<Split>, done: List<Step> }
+// One length's work. `column` is as it was when that began, and `done` has the visits so far. A
+// sender's column `is_given`, and never changes.
+pub spec data Level {
+  column: Column,
+  is_given: Bool,
+  cuts: List<Int>,
+  forks: List<Split>,
+  done: List<Step>,
+}
 
-pub spec fn Level.first(column: Column) -> Level {
+pub spec fn Level.first(column: Column, is_given: Bool) -> Level {
   root = Split { start: 0, middle: column.zeros, end: column.size }
-  Level { column, cuts: [0, column.size], forks: [root], done: [] }
+  Level { column, is_given, cuts: [0, column.size], forks: [root], done: [] }
 }
 
 pub spec fn Level.after(self, steps: [Step]) -> Level { Level { ..self, done: @done + steps } }
@@ -129,7 +136,7 @@ pub spec fn Level.left(self) -> [Split] { @forks[min(@done.size, @forks.size)..]
 pub spec fn Level.longer(self, bit: Int) -> [Split] { longer_forks(@done, bit, @column.zeros) }
 
 pub spec fn Level.next(self, column: Column) -> Level {
-  Level { column, cuts: @next_cuts(), forks: @longer(0) + @longer(1), done: [] }
+  Level { ..self, column, cuts: @next_cuts(), forks: @longer(0) + @longer(1), done: [] }
 }
 
 spec fn Level.next_cuts(self) -> [Int] { @cuts + @forks.map(fork => fork.middle) }
@@ -227,12 +234,12 @@ pub spec fn Level.has_step(self, step: Step) -> Bool {
       or count == min(step.zeros.end - step.zeros.start, step.rows.middle - step.rows.start))
 }
 
-pub proof fn first_is_sound(column: Column) {
+pub proof fn first_is_sound(column: Column, is_given: Bool) {
   require 0 < column.zeros < column.size, column.is_settled(0, column.size)
   require column.rank(0) == 0, column.rank(column.size) == column.zeros
-  claim Level.first(column).is_at(column)
+  claim Level.first(column, is_given).is_at(column)
 
-  level = Level.first(column)
+  level = Level.first(column, is_given)
   prove level.next_cuts() == [0, column.size, column.zeros]
   prove level.cuts[0] == 0 and level.cuts[1] == column.size
   prove moved_in(column, 0, 0) == 0 and moved_in(column, 1, 0) == column.zeros

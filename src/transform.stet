@@ -20,6 +20,8 @@ pub data Sorted { column: Column, origin: Count }
 const small_circle = 16_384
 
 pub fn sort(circle: Circle) -> Sorted {
+  claim result.column.is_whole() and result.column.size == circle.size
+
   if circle.size < small_circle and anchors.sort_all(circle) is some(trails) {
     return of_every_trail(circle, trails)
   }
@@ -34,6 +36,7 @@ fn of_every_trail(circle: Circle, trails: [Trail]) -> Sorted {
     marks.add(~(if trail == is_long { circle.bits_before(0) } else { trail }), 1)
   }
 
+  if marks.size != circle.size { panic("a rotation was lost") }
   Sorted { column: Column.of_marks(marks), origin }
 }
 

@@ -126,6 +126,8 @@ pub fn Model.new<C: Coder>(take coder: C) -> Model<C> {
 }
 
 pub Model<C: Coder> is Channel {
+  spec fn is_encoder() -> Bool { C.is_encoder() }
+
   inline fn pass(edit self, choice: Choice, count: Count) -> Count {
     claim never panics
 
@@ -426,6 +428,7 @@ inline fn Forest.go_through<C: Coder>(
   loop {
     invariant predictor.room == old predictor.room
     invariant @has_come_to(fields_of(next), exits, predictor.counters.size, is_true)
+    decreases @edges_after(fields_of(next))
 
     last = @follow(edit exits, edit coder, edit predictor.all_counters(), next, is_true)
     if not is_pause(leaf_of(last)) { return }
@@ -451,11 +454,14 @@ simd fn Forest.follow<C: Coder>(
   proved require @has_come_to(fields_of(first), exits, counters.size, is_true)
   claim @has_come_to(fields_of(result), exits, counters.size, is_true)
   claim fields_of(result).question == stop
+  claim @edges_after(fields_of(result)) <= @edges_after(fields_of(first))
 
   var edge = Int(first), interval = coder.interval()
   while edge >> question_shift < counters.size {
     invariant 0 <= edge < 1 << 32 and coder.allows(interval) and not interval.is_narrow()
     invariant @has_come_to(fields_of(edge), exits, counters.size, is_true)
+    invariant @edges_after(fields_of(edge)) <= @edges_after(fields_of(first))
+    decreases @edges_after(fields_of(edge))
 
     spec (from, before) = (fields_of(edge), exits)
     proof fields_are_bits(edge)

@@ -130,6 +130,8 @@ spec fn rank_in(group: u64, place: Int) -> Int {
   (group >> 33) + (group & ((u64(1) << place) - 1)).count_ones()
 }
 
+spec fn total_after(group: u64) -> Int { (group >> 33) + marks_of(group).count_ones() }
+
 // Whether the first so many groups have the right totals, and `zeros` marks in all.
 spec fn are_counted(groups: [u64], count: Int, zeros: Int) -> Bool {
   0 <= count <= groups.size

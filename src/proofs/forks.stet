@@ -315,6 +315,19 @@ pub proof fn steps_are_from(visits: Visits, page: Page, choices: Choices, column
   }
 }
 
+pub proof fn ranks_are_alike(visits: Visits, page: Page, a: Column, b: Column) {
+  require visits.are_from(a, page)
+  require every fork in page.forks() {
+    a.rank(fork.start) == b.rank(fork.start) and a.rank(fork.end) == b.rank(fork.end)
+  }
+
+  claim visits.are_from(b, page)
+
+  prove every at in 0..page.sheet.size { visits.has_ranks(b, page, at) } by {
+    prove page.forks()[at] == page.sheet.rows(at) and visits.has_ranks(a, page, at)
+  }
+}
+
 // The visits stay those of the page, whatever counts its choices are given.
 pub proof fn counts_may_change(visits: Visits, page: Page, before: Choices, now: Choices) {
   require visits.are_for(page, before), now.size == before.size

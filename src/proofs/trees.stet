@@ -321,6 +321,13 @@ spec fn Forest.has_come_to(
     }
 }
 
+// No more than this many edges can come after this one.
+spec fn Forest.edges_after(self, edge: Fields) -> Int {
+  trees = @size - @tree_after(edge)
+  if trees == 0 { return 0 }
+  trees * (nodes + 1) - if edge.question == stop { nodes } else { edge.node }
+}
+
 proof fn step_is_sound(
   forest: Forest,
   from: Fields,
@@ -340,6 +347,7 @@ proof fn step_is_sound(
   require after.edges == before.edges.with_item_at(from.tree, edge)
 
   claim forest.has_come_to(fields_of(edge), after, questions, is_true)
+  claim 0 <= forest.edges_after(fields_of(edge)) < forest.edges_after(from)
 
   prove forest.has_tree(from.tree, questions)
   prove forest.branches.is_sound(forest.tree(from.tree, questions), from.node)
