@@ -442,7 +442,8 @@ simd fn walk_few<S: Side, C: Channel>(
     invariant has_forks(halves, half + few, level.forks[after_zero..])
 
     proof levels.forks_are_few(level, side.known())
-    (length, other) = (progress.length + 1, 2 * few - half)
+    progress = Progress { length: progress.length + 1, visited: progress.visited + size }
+    (length, other) = (progress.length, half ^ (2 * few))
     var next_zero = other, next_one = other + few, written = 0
     var done: ProofOnly<List<Step>> = proof_only([])
     spec before = halves
@@ -474,7 +475,6 @@ simd fn walk_few<S: Side, C: Channel>(
     level = proof_only(level.after(done).next(side.known()))
     prove level.forks[..zero_forks.size] == zero_forks
       and level.forks[zero_forks.size..] == one_forks
-    progress = Progress { length, visited: progress.visited + size }
     watch(Tally { length, visited: size, written }, channel)
     after_zero = next_zero - other
     size = after_zero + next_one - other - few
