@@ -133,6 +133,9 @@ fn Source.next_job<I, E>(edit self, read: fn(edit I, Size) -> List<u8> fails E) 
 
 // No block is written until its checksum has matched.
 pub fn decompress<E>(read: fn(Size) -> List<u8> fails E, write: fn([u8]) fails E) {
+  // Whatever the input holds.
+  claim never panics
+
   if read(magic.size) != magic.bytes { fail Damaged.not_compressed }
   var frames = List<Frame>(), bytes_held = 0, number = 1, checksum = u32(0)
   loop {
@@ -140,7 +143,7 @@ pub fn decompress<E>(read: fn(Size) -> List<u8> fails E, write: fn([u8]) fails E
       :frame(frame) => {
         bytes_held += frame.block_size + frame.stream.size
         frames.push(frame)
-        number += 1
+        number = number.saturating_add(1)
       }
       :end(expected) => {
         if unpack(frames, checksum, write) != expected { fail Damaged.bad_end }
@@ -159,10 +162,7 @@ pub fn decompress<E>(read: fn(Size) -> List<u8> fails E, write: fn([u8]) fails E
 
 // Writes the frames' blocks, and returns the checksum of all that has been written.
 fn unpack<E>(frames: [Frame], checksum_before: u32, write: fn([u8]) fails E) -> u32 {
-  blocks = parallel.map(frames, frame => {
-    block.decode(frame.stream, frame.block_size) catch _ { fail Damaged.bad_block(frame.number) }
-  })
-
+  blocks = decode_all(frames)
   var checksum = checksum_before
   for at, frame in frames {
     checksum = crc.crc32(checksum, blocks[at])
@@ -171,6 +171,15 @@ fn unpack<E>(frames: [Frame], checksum_before: u32, write: fn([u8]) fails E) -> 
   }
 
   checksum
+}
+
+fn decode_all(frames: [Frame]) -> List<List<u8>> {
+  claim never panics
+  claim if succeeds { result.size == frames.size }
+
+  parallel.map(frames, frame => {
+    block.decode(frame.stream, frame.block_size) catch _ { fail Damaged.bad_block(frame.number) }
+  })
 }
 
 fn is_full(blocks: Size, bytes: Size) -> Bool { blocks >= batch_blocks or bytes >= batch_bytes }

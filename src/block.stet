@@ -53,6 +53,11 @@ fn encode_sorted(sorted: Sorted, block_size: BlockSize, watch: fn(Part, Encoder)
 pub data Sharing { crew_from: Size = enumerate.large, spacing: spell.Spacing = spell.usual_spacing }
 
 pub fn decode(stream: [u8], block_size: BlockSize, sharing: Sharing = Sharing {}) -> List<u8> {
+  // Whatever the stream holds.
+  claim never panics
+  claim terminates
+  claim if succeeds { result.size == block_size }
+
   var decoder = Decoder.of(stream) else fail Invalid {}
   sizes = possible_sizes(block_size)
   size = sizes[uniform(edit decoder, indexes(sizes.size), 0)]

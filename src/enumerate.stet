@@ -43,6 +43,7 @@ pub fn receive<C: Channel>(
 
   // Whatever the counts are, so long as they're within their bounds.
   claim never panics
+  claim terminates
   claim if result is some(column) { column.is_whole() and column.size == size }
 
   var receiver = Receiver { draft: Draft.new(size, zeros) }
@@ -333,6 +334,7 @@ fn walk<S: Side, C: Channel>(
     invariant begins(level, progress, side.known(), S.is_sender()) and pages.is_empty()
     invariant level.column.size == size and level.column.zeros == zeros and crews.are_idle()
     invariant longer.forks(0) + longer.forks(1) == level.forks
+    decreases size - progress.visited
 
     proof levels.forks_are_few(level, side.known())
     visited = longer.move_to(edit pages)
@@ -418,8 +420,10 @@ simd fn walk_few<S: Side, C: Channel>(
   watch: fn(Tally, C),
 ) {
   proved require begins(level, progress, side.known(), S.is_sender())
-  proved require page.forks() == level.forks and level.forks.size <= few and longer.is_empty()
+  proved require page.forks() == level.forks and 0 < level.forks.size <= few and longer.is_empty()
+  proved require not channel.has_run_out()
   claim begins(level, progress, side.known(), S.is_sender())
+  claim progress.visited > (old progress).visited
   claim level.column.size == (old level).column.size
     and level.column.zeros == (old level).column.zeros
   claim longer.forks(0) + longer.forks(1) == level.forks
@@ -440,6 +444,9 @@ simd fn walk_few<S: Side, C: Channel>(
     invariant 0 <= after_zero <= few and 0 <= size - after_zero <= few and size == level.forks.size
     invariant has_forks(halves, half, level.forks[..after_zero])
     invariant has_forks(halves, half + few, level.forks[after_zero..])
+    invariant progress.visited > (old progress).visited
+      or progress == old progress and 0 < size <= few and not channel.has_run_out()
+    decreases counts.max_bits - progress.visited
 
     proof levels.forks_are_few(level, side.known())
     progress = Progress { length: progress.length + 1, visited: progress.visited + size }
