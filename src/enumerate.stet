@@ -62,7 +62,7 @@ trait Side {
   settle<C: Channel>(edit self, edit channel: C, fork: Fork, above: Int, choice: Choice) -> Count
     proved require choice.margins.total == fork.total, choice.margins.zero_after == fork.zero_after
     proved require step_of(fork, above, choice, 0).fits(@known())
-    proved require not Self.is_sender() or @known().is_whole()
+    proved require not Self.is_sender() or @known().is_whole() and C.is_encoder()
     claim has_learned(
       [step_of(fork, above, choice, result)],
       (old self).known(),
@@ -103,6 +103,8 @@ Sender is Side {
     above: Int,
     choice: Choice,
   ) -> Count {
+    claim never panics
+
     count = @column.zeros_above(fork.start + fork.zero_after) - above
     proof whole_has_learned([step_of(fork, above, choice, count)], @column)
     if channel.pass(choice, count) != count { panic("a count lies outside its bounds") }
@@ -421,7 +423,7 @@ simd fn walk_few<S: Side, C: Channel>(
 ) {
   proved require begins(level, progress, side.known(), S.is_sender())
   proved require page.forks() == level.forks and 0 < level.forks.size <= few and longer.is_empty()
-  proved require not channel.has_run_out()
+  proved require not channel.has_run_out() and (not S.is_sender() or C.is_encoder())
   claim begins(level, progress, side.known(), S.is_sender())
   claim progress.visited > (old progress).visited
   claim level.column.size == (old level).column.size
@@ -510,6 +512,7 @@ inline fn visit<S: Side, C: Channel>(
   edit done: ProofOnly<List<Step>>,
 ) -> (Fork, Fork, Bool) {
   proved require is_on(level, done, side.known(), S.is_sender())
+  proved require not S.is_sender() or C.is_encoder()
   proved require done.size < level.forks.size and fork.rows() == level.forks[done.size]
   claim is_on(level, done, side.known(), S.is_sender()) and done.size == (old done).size + 1
   claim every bit in 0..2 {
