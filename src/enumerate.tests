@@ -11,21 +11,25 @@ fn describe(choice: Choice, count: Count) -> Written {
 
 // A test's channel only has to pass one count.
 fn pass_each<C: Channel>(edit channel: C, edit choices: Choices) -> Bool {
+  var is_kept = true
   for at in 0..choices.size {
     choice = Choice.of(choices.margins(at), choices.length) else panic("a forced count was passed")
-    choices.counts[at] = u32(channel.pass(choice, choices.counts[at]))
+    count = channel.pass(choice, choices.counts[at])
+    if choices.has_counts and count != choices.counts[at] { is_kept = false }
+    choices.counts[at] = u32(count)
   }
 
-  choices.counts[choices.size..choices.size + lanes.width].fill(0)
-  true
+  is_kept
 }
 
 type Recorder { sent: List<Written> = [] }
 
 Recorder is Channel {
+  spec fn is_encoder() -> Bool { true }
+
   fn pass(edit self, choice: Choice, count: Count) -> Count {
     @sent.push(describe(choice, count))
-    count
+    count.clamp(choice.margins.bounds().low, choice.margins.bounds().high)
   }
 
   fn pass_all(edit self, edit choices: Choices) -> Bool { pass_each(edit self, edit choices) }
