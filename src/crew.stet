@@ -207,21 +207,7 @@ fn Crew.finish(edit self, zeros: Count, level: ProofOnly<Level>) {
   claim every hand in @hands { hand.finished == hand.pages.size }
 
   if @hands.all(hand => hand.finished == hand.pages.size) { return }
-  spec before = @hands
-  @hands.parallel_each((_number, edit hand) => {
-    invariant have_same_pages(@hands, before)
-    invariant every i, one in @hands {
-      if i < _number {
-        one.is_for(level, true) and one.finished == one.pages.size
-      } else {
-        one == before[i]
-      }
-    }
-
-    prove before[_number].is_for(level, true)
-    hand.finish(zeros, level)
-  })
-
+  @hands.parallel_each((_, edit hand) => hand.finish(zeros, level))
   proof same_pages_same_forks(@hands, old @hands)
 }
 
