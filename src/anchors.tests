@@ -20,6 +20,11 @@ test "once the budget runs out, the phrases take over" {
   expect sort(circle, small) == sort_by_phrases(circle)
 }
 
+test "it can run out in the middle of a long periodic stretch" {
+  circle = Circle.of(concat([samples.source_code[..50].repeat(200), "1"]))
+  expect sort_by_comparing(circle, Budget { per_anchor: 4, per_byte: 0 }) fails TooSlow {}
+}
+
 test "sorting every rotation gives up too" {
   circle = Circle.of(samples.source_code[..1000])
   expect sort_all(circle) is not none and sort_all(circle, 0) is none

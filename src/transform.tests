@@ -58,6 +58,45 @@ test "copies of some data with long trails in it" {
   check_each_way(concat([once, [1], once, once, [2], once]))
 }
 
+// Only the sorted column spells its block, so this checks more and larger blocks than a plain sort
+// has time for.
+fn check_by_spelling(block: [u8]) {
+  circle = Circle.of(block)
+  if circle.size == 1 { return }
+  for way in [
+    spread(circle, anchors.sort(circle)),
+    spread(circle, anchors.sort_by_phrases(circle)),
+  ] {
+    expect spell.block(way.column, way.origin, block.size) == block
+  }
+}
+
+// Runs make long trails, and the same word after different runs makes ties among them.
+test "a few words with runs between them" (picks: List<u8>, seed: u32) {
+  words = samples.mixture(48, seed)
+  var block = List<u8>()
+  for pick in picks {
+    block.extend(List.filled(Int(pick % 8), if pick & 8 == 0 { u8(0) } else { u8(255) }))
+    block.extend(words[12 * Int(pick >> 6)..][..3 * Int((pick >> 4) % 4) + 3])
+  }
+
+  if not block.is_empty() { check_by_spelling(block) }
+}
+
+test "copies of a word with different neighbors, in any number" {
+  (word, noise) = (samples.noise(each(2, 12)), samples.noise(700))
+  var block = List<u8>()
+  for at in 0..300 {
+    block.extend(word + noise[2 * at + 12..][..2])
+    check_by_spelling(block)
+  }
+}
+
+test "a run at the start, which may fill the first stride or the first part" {
+  blank = List.filled(each(70, 1500, 1_100_000), each(u8(0), u8(255)))
+  check_by_spelling(concat([blank, samples.noise(40), blank[..50], samples.noise(40)]))
+}
+
 test "a pattern that's repeated nearly all the way round" {
   check_each_way(each("U", "ab", "abcdefghij").repeat(1200).bytes[..1199] + [0])
 }
