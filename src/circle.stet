@@ -63,18 +63,15 @@ pub fn Circle.of(take block: List<u8>) -> Circle {
   spec whole = block
   size = block.size
   bytes = with_margins(block)
-  proof whole_turn_is_a_period(whole)
   var circle = Circle { bytes, size: 8 * size }
 
   // The shortest period divides every other, so it can be reached one prime factor at a time. The
   // bytes can stay as they are, since they repeat with each of those periods.
   primes = prime_factors(circle.size)
   for done, prime in primes {
-    invariant inside(circle.bytes) == whole
     invariant every other in primes[..done] { not can_shorten(whole, circle.size, other) }
 
     while circle.repeats(prime) {
-      invariant inside(circle.bytes) == whole
       invariant every other in primes[..done] { not can_shorten(whole, circle.size, other) }
 
       prove every other in primes[..done] {
@@ -83,8 +80,6 @@ pub fn Circle.of(take block: List<u8>) -> Circle {
         stays_unshortened(whole, circle.size, prime, other)
       }
 
-      proof quotient_divides(prime, circle.size)
-      proof divides_through(circle.size / prime, circle.size, 8 * size)
       circle.size /= prime
     }
   }
@@ -106,18 +101,14 @@ fn with_margins(take block: List<u8>) -> List<u8> {
   bytes.reserve_exact(2 * margin)
   bytes.grow_by(2 * margin, 0)
   bytes.copy_items(0, margin, size)
-  prove every i in 0..size { byte_at(whole, i) == whole[i] }
   for at in 0..margin {
-    invariant bytes.size == size + 2 * margin
     invariant every i in margin - at..margin + size + at { bytes[i] == byte_at(whole, i - margin) }
 
     proof bytes_repeat(whole, at)
-    proof bytes_repeat(whole, -1 - at)
     bytes[margin + size + at] = bytes[margin + at]
     bytes[margin - 1 - at] = bytes[margin - 1 - at + size]
   }
 
-  prove inside(bytes) == whole
   bytes
 }
 
@@ -127,7 +118,6 @@ fn Circle.repeats(self, times: Int) -> Bool {
   claim result == can_shorten(inside(@bytes), @size, times)
 
   if @size % times != 0 { return false }
-  proof quotient_divides(times, @size)
   proof one_turn_shows_a_period(inside(@bytes), @size, @size / times)
   @shared_bits(0, @size / times, @size) == @size
 }
@@ -244,8 +234,6 @@ simd fn Circle.many_shared_bits(self, first: Int, second: Int, most: Int) -> Int
       agreement_goes_on(block, @size, first, second, shared, a, b, min(same, stretch))
     }
 
-    proof if is_valid { turns_on(first + shared, a, @size, stretch) }
-    proof if is_valid { turns_on(second + shared, b, @size, stretch) }
     if same < stretch { return shared + same }
     (a, b, shared) = (@advance(a, stretch), @advance(b, stretch), shared + stretch)
   }
@@ -273,7 +261,6 @@ inline fn Circle.same_in_stretch(self, a: Int, b: Int, stretch: Int) -> Int {
       (from_a, from_b) = (margin + (a + done) / 8, margin + (b + done) / 8)
       count = same_bytes(@bytes[from_a..][..(stretch - done) / 8], @bytes[from_b..])
       proof if is_valid { same_bytes_agree(@bytes, a + done, b + done, count) }
-      proof agreements_join(block, a, b, done, done, 8 * count - 8)
       done += 8 * count - 8
     }
   }
@@ -288,13 +275,8 @@ inline fn same_bytes(first: [u8], second: [u8]) -> Size {
 
   var at: Size = 0
   while at + 32 <= first.size {
-    invariant at <= first.size and every i in 0..at { first[i] == second[i] }
-
     differences = masks.bitmask_x32(k => first[at + k] != second[at + k])
     if differences != 0 { break }
-    proof zero_has_no_bits()
-    prove every k in 0..32 { first[at + k] == second[at + k] }
-    prove every i in at..at + 32 { first[at + (i - at)] == second[at + (i - at)] }
     at += 32
   }
 
@@ -319,7 +301,6 @@ pub fn possible_sizes(block_size: BlockSize) -> List<Int> {
     }
 
     if bits % divisor == 0 {
-      proof quotient_divides(divisor, bits)
       sizes.push(divisor)
       sizes.push(bits / divisor)
     }
@@ -329,7 +310,6 @@ pub fn possible_sizes(block_size: BlockSize) -> List<Int> {
     if divides(size, bits) { sizes.has(size) }
   } by {
     quotient_divides(size, bits)
-    one_factor_is_small(size, bits / size, root)
   }
 
   sizes.sort()
@@ -345,15 +325,13 @@ fn prime_factors(number: Count) -> List<Int> {
   root = number.isqrt()
   var primes = List<Int>(), rest = number
   for divisor in 2..root + 1 {
-    invariant every prime in primes { prime >= 2 }
+    // Each smaller prime factor has been listed, and divided out of the rest.
     invariant covers(primes, number, divisor) and is_rest(rest, number, divisor, divisor)
 
     spec before = primes
     if rest % divisor == 0 { primes.push(divisor) }
     proof covers_one_more(before, primes, number, rest, divisor)
     while rest % divisor == 0 {
-      invariant is_rest(rest, number, divisor, divisor + 1)
-
       proof rest_is_divided(rest, number, divisor)
       rest /= divisor
     }

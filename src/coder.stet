@@ -103,7 +103,6 @@ pub Encoder is Coder {
     loop {
       spec now = span_of(@bytes, point, range)
 
-      invariant point + range <= 1 << 33 and 1 <= range < min_range
       invariant if before.is_sound() { now.is_sound() and now.widened() == before.widened() }
 
       point = @shift_out(point)
@@ -168,7 +167,6 @@ pub fn Encoder.finish(take self) -> List<u8> {
     spec now = span_of(encoder.bytes, point, 1)
 
     invariant now.size == last.size + done and 0 <= point < 1 << 33
-    invariant point % (1 << (8 * done)) == 0 and (done == 0 or point < 1 << 32)
     invariant if last.is_sound() { now.is_sound() and now.low == last.low << (8 * done) }
 
     point = encoder.shift_out(point)

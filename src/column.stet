@@ -77,7 +77,6 @@ pub simd fn Column.of_marks(marks: Tape) -> Column {
 
   var groups = List.filled(marks.size / 32 + 1, u64(0)), zeros = 0
   for at in 0..groups.size {
-    invariant groups.size == marks.size / 32 + 1
     invariant every i in 0..at { marks_of(groups[i]) == marks.words[i] }
     invariant 0 <= zeros <= 32 * at and are_counted(groups, at, zeros)
 
@@ -146,7 +145,6 @@ pub inline fn Column.zeros_above_near(self, first_row: u32, a: Lanes, b: Lanes) 
   claim never panics
   claim every k in 0..lanes.width { result.0[k] == @rank(a[k]) and result.1[k] == @rank(b[k]) }
 
-  prove @is_near(first_row, b[0])
   near = @near(first_row)
   (near.zeros_above_each(a, proof_only(self)), near.zeros_above_each(b, proof_only(self)))
 }
@@ -338,12 +336,8 @@ pub inline fn Draft.learn(edit self, lesson: Lesson) {
   total = if lesson.sets_total() { lesson.total() } else { u32(group >> 33) }
   group = group_of(total, (marks_of(group) & ~lesson.changed()) | lesson.marks())
   proof marking_begins(lesson, first, @column)
-  spec marked = @column
   if lesson.fills_up() { @fill_up(lesson, proof_only(true)) }
-  proof differences_add_up(first, marked, @column, lesson.start(), lesson.end())
-  spec filled = @column
   if lesson.fills_down() { @fill_down(lesson) }
-  proof differences_add_up(first, filled, @column, lesson.start(), lesson.end())
 }
 
 // Learns the first `count` of sixteen lessons, which are about different rows.
@@ -364,12 +358,9 @@ pub inline fn Draft.learn_each(edit self, count: Int, lessons: Lessons) {
   marks = lanes.of(k => lessons.at(k).marks())
   kept_total = lanes.of(k => if lessons.at(k).sets_total() { 0 } else { u32.max_value() >> 1 })
   total = lanes.of(k => if lessons.at(k).sets_total() { lessons.at(k).total() } else { 0 })
-  prove every k in 0..lanes.width { total[k] <= counts.max_bits and kept_total[k] < 1 << 31 }
   var kept = [u64(0); lanes.width], set = [u64(0); lanes.width]
   for k in 0..lanes.width { kept[k] = group_of(kept_total[k], ~changed[k]) }
   for k in 0..lanes.width { set[k] = group_of(total[k], marks[k]) }
-  prove every k in 0..lanes.width { lessons.at(k).has_masks(kept[k], set[k]) }
-  proof none_are_begun(lessons, count, first)
   for k in 0..count {
     invariant lessons.are_begun(count, first, @column, k, ~u64(0), ~u64(0))
 
@@ -428,7 +419,6 @@ inline fn Draft.fill_up(edit self, lesson: Lesson, owes_down: ProofOnly<Bool>) {
     lesson.upper.zeros,
   )
   proof stays_settled(before, @column, lesson.start(), lesson.row, lesson.row, lesson.end())
-  proof stays_settled(before, @column, lesson.start(), lesson.row, lesson.end(), before.size)
 }
 
 inline fn Draft.fill_down(edit self, lesson: Lesson) {
@@ -437,10 +427,7 @@ inline fn Draft.fill_down(edit self, lesson: Lesson) {
   claim lesson.is_learned(@column)
   claim @column.differs_within(old @column, lesson.start(), lesson.end())
 
-  spec before = @column
   @fill(lesson.row, lesson.row + lesson.lower.rows, lesson.zeros_above, lesson.lower.zeros)
-  proof stays_settled(before, @column, lesson.row, lesson.end(), lesson.start(), lesson.row)
-  proof stays_settled(before, @column, lesson.row, lesson.end(), 0, lesson.start())
 }
 
 // Fills a stretch of one bit that crosses from one group to another.
@@ -478,9 +465,7 @@ inline fn Draft.fill(edit self, start: u32, end: u32, zeros_above: u32, zeros: u
   low = low_bits(end & 31)
   proof fills_bottom(groups[last], end & 31, marks, total)
   groups[last] = group_of(total, (marks_of(groups[last]) & ~low) | (marks & low))
-  prove every i in first + 1..last { is_run(@column.groups[i], 0, 32, is_zero) } by {
-    fills_group(@column.groups[i], marks)
-  }
+  prove every i in first + 1..last { is_run(@column.groups[i], 0, 32, is_zero) }
 
   proof filling_settles(before, @column, start, end, is_zero)
 }

@@ -53,12 +53,11 @@ fn Crews.share_length<S: Side, C: Channel>(
   proof idle_has_no_forks(@passing.hands)
   var written: Size = 0
   while not (pages.is_empty() and @working.is_idle() and @passing.is_idle()) {
-    invariant is_on(level, done, side.known(), S.is_sender()) and holds(longer, level, done)
-    invariant longer.has_empty_tops() and has_stack(level, pages)
     invariant @working.is_for(level, true) and @passing.is_for(level, false)
+
+    // The forks that are left are in the same order as on one core.
     invariant level.after(done).left()
       == in_hands(@working.hands) + in_hands(@passing.hands) + on_stack(pages)
-    invariant written <= done.size + in_hands(@working.hands).size
     decreases 3 * on_stack(pages).size
       + 2 * in_hands(@passing.hands).size
       + in_hands(@working.hands).size
@@ -117,13 +116,10 @@ fn Crew.pass<C: Channel>(edit self, edit channel: C, length: Size, level: ProofO
   claim @is_for(level, true) and in_hands(@hands) == in_hands(old @hands)
 
   for number in 0..@hands.size {
-    invariant have_same_pages(@hands, old @hands)
     invariant every i, hand in @hands { hand.is_for(level, i < number) }
 
     @hands[number].pass(edit channel, length, level)
   }
-
-  proof same_pages_same_forks(@hands, old @hands)
 }
 
 inline fn Hand.pass<C: Channel>(edit self, edit channel: C, length: Size, level: ProofOnly<Level>) {
@@ -132,17 +128,6 @@ inline fn Hand.pass<C: Channel>(edit self, edit channel: C, length: Size, level:
   claim @is_for(level, true) and @pages == old @pages
 
   for at in 0..@pages.size {
-    invariant @scratch.size == (old @scratch).size
-    invariant every i in 0..@pages.size {
-      if i < at {
-        @scratch[i].is_passed((old @scratch)[i])
-      } else {
-        @scratch[i] == (old @scratch)[i]
-      }
-    }
-
-    prove @scratch[at].is_for(level, @pages[at])
-
     // Another core wrote them.
     if at == 0 { @scratch[0].choices.prefetch() }
     if at + 1 < @pages.size { @scratch[at + 1].choices.prefetch() }
@@ -175,12 +160,7 @@ fn Crew.work<S: Side>(
   @finish(side.known().zeros, level)
   spec hands = @hands
   for number in 0..@hands.size {
-    invariant is_on(level, done, side.known(), S.is_sender()) and holds(longer, level, done)
     invariant done.size == (old done).size + in_hands(hands[..number]).size
-    invariant longer.has_empty_tops() and @hands.size == hands.size
-    invariant every i, hand in @hands {
-      if i < number { hand.is_empty() } else { hand == hands[i] }
-    }
 
     proof hands_split(hands, number)
     proof part_is_next(
@@ -218,7 +198,6 @@ fn Crew.look_up<S: Side>(edit self, side: S, level: ProofOnly<Level>, done: Proo
   claim @is_for(level, false) and in_hands(@hands) == in_hands(old @hands)
 
   @hands.parallel_each((_, edit hand) => hand.look_up(side, level, done))
-  proof same_pages_same_forks(@hands, old @hands)
 }
 
 // Looks its pages up, and finishes those at the start whose counts are known already.
@@ -245,11 +224,7 @@ fn Hand.finish(edit self, zeros: Count, level: ProofOnly<Level>) {
   claim never panics
   claim @is_for(level, true) and @pages == old @pages and @finished == @pages.size
 
-  while @finished < @pages.size {
-    invariant @is_for(level, true) and @pages == old @pages
-
-    @finish_page(zeros, level)
-  }
+  while @finished < @pages.size { @finish_page(zeros, level) }
 }
 
 fn Hand.finish_page(edit self, zeros: Count, level: ProofOnly<Level>) {
@@ -267,7 +242,6 @@ fn Hand.finish_page(edit self, zeros: Count, level: ProofOnly<Level>) {
   proof extends_steps(@steps(@finished), scratch.steps(page), zeros)
   @longer.extend(page, scratch.visits, scratch.choices, zeros)
   @finished += 1
-  proof same_steps(old self, self, @finished)
 }
 
 // Has the side learn from its finished pages, and moves their longer forks to the end of the
@@ -292,24 +266,12 @@ fn Hand.hand_in<S: Side>(
     invariant done.size == (old done).size + in_pages(@pages[..at]).size
 
     proof pages_split(@pages, at)
-    proof part_is_next(
-      level,
-      old done,
-      done,
-      in_pages(@pages[..at]),
-      @pages[at].forks(),
-      in_pages(@pages[at + 1..]),
-    )
     @scratch[at].teach(edit side, proof_only(@pages[at]), level, edit done)
   }
 
   proof extends_steps(old done, @steps(@finished), level.column.zeros)
   longer.append(edit @longer)
-  while @pages.pop() is some(page) {
-    invariant @longer.is_empty()
-
-    @longer.recycle(page)
-  }
+  while @pages.pop() is some(page) { @longer.recycle(page) }
 
   @finished = 0
 }
@@ -339,21 +301,17 @@ fn Crew.deal(edit self, edit pages: List<Page>, level: ProofOnly<Level>) {
   }
 
   share = left.ceil_div(crew_size * left.ceil_div(crew_size * handful))
-  prove 0 <= share <= left and top.size() / 2 <= crew_size * share
+
+  // So at least one page is dealt.
+  prove top.size() / 2 <= crew_size * share
   var dealt: Size = 0
   for number in 0..crew_size {
     invariant has_stack(level, pages)
       and in_hands(@hands[..number]) + on_stack(pages) == on_stack(old pages)
-    invariant @hands.size == crew_size and dealt <= 1 << 20
     invariant on_stack(pages).size < on_stack(old pages).size
       or pages == old pages and dealt == 0 and (number == 0 or top.size() / 2 > number * share)
-    invariant every i, hand in @hands {
-      if i < number { hand.is_dealt(level) } else { hand.is_empty() }
-    }
 
-    spec before = @hands[..number]
     dealt = @hands[number].take_pages(edit pages, dealt, (number + 1) * share, level)
-    prove @hands[..number + 1][..number] == before
   }
 }
 
@@ -379,9 +337,6 @@ fn Hand.take_pages(
     invariant has_stack(level, pages)
       and has_stack(level, @pages)
       and total <= max(dealt, until + capacity)
-    invariant in_pages(@pages) + on_stack(pages) == on_stack(old pages)
-    invariant on_stack(pages).size < on_stack(old pages).size
-      or pages == old pages and total == dealt
 
     total += next.size()
     @pages.push(pages.pop() else panic("there's a next page"))

@@ -133,25 +133,17 @@ simd fn find_counts(column: Column, edit choices: Choices) {
   }
 
   for vector in 0..choices.size.ceil_div(lanes.width) {
-    invariant choices.are_same(old choices)
     invariant every i in 0..min(vector * lanes.width, choices.size) {
       choices.counts[i] == true_count(choices.pattern(i), column)
     }
 
     at = vector * lanes.width
-    prove every k in 0..lanes.width {
-      at + k >= choices.size or has_true_count((old choices).pattern(at + k), column)
-    }
-
     above_split = column.zeros_above_each(choices.splits_at(at))
     above = choices.lanes_at(choices.aboves, at)
     lanes.store(edit choices.counts, at, lanes.subtract(above_split, above))
   }
 
   choices.has_counts = true
-  prove every i in 0..choices.size { choices.allows(i, choices.counts[i]) } by {
-    prove has_true_count((old choices).pattern(i), column)
-  }
 }
 
 type Receiver { draft: Draft }
@@ -185,7 +177,6 @@ Receiver is Side {
   inline fn prepare(self, edit choices: Choices) -> Bool { choices.size == 0 }
 
   inline fn learn(edit self, choices: Choices) {
-    proof levels.spares_all(choices.steps(), @draft.column)
     if choices.size > 0 { learn_all(edit @draft, choices) }
   }
 }
@@ -198,15 +189,14 @@ simd fn learn_all(edit draft: Draft, choices: Choices) {
   claim has_learned(steps, old draft.column, draft.column, false)
 
   lanes.enable()
-  proof levels.spares_all(steps, draft.column)
   for vector in 0..choices.size.ceil_div(lanes.width) {
+    // The earlier steps have been learned, and the later ones still fit.
     invariant is_learning(steps, vector * lanes.width, old draft.column, draft.column)
 
     at = vector * lanes.width
     spec before = draft.column
     lessons = lessons_at(choices, at, proof_only(before))
     count = min(choices.size - at, lanes.width)
-    proof lessons_fit(lessons, steps, at, count, old draft.column, before)
     draft.learn_each(count, lessons)
     proof learns_more(lessons, steps, at, count, old draft.column, before, draft.column)
   }
@@ -218,11 +208,6 @@ inline fn lessons_at(choices: Choices, at: Size, column: ProofOnly<Column>) -> L
   claim every k in 0..lanes.width {
     result.upper_zeros[k] <= result.zeros_above[k] <= counts.max_bits
       and (at + k >= choices.size or is_lesson_of(result.at(k), choices.steps()[at + k]))
-  }
-
-  prove every k in 0..lanes.width {
-    at + k >= choices.size
-      or choices.steps()[at + k].fits(column) and choices.allows(at + k, choices.counts[at + k])
   }
 
   (total, count) = (choices.lanes_at(choices.totals, at), choices.lanes_at(choices.counts, at))
@@ -256,11 +241,8 @@ inline fn Scratch.look_up<S: Side>(
 
   proof page_fits(level, done, side.known(), page)
   @visits.look_up(side.known(), page, edit @choices)
-  proof forks.ranks_are_alike(@visits, page, side.known(), level.column)
   proof steps_fit(level, done, side.known(), page, self)
-  spec before = @choices
   is_known = side.prepare(edit @choices)
-  proof forks.counts_may_change(@visits, page, before, @choices)
   is_known
 }
 
@@ -432,11 +414,7 @@ simd fn walk_few<S: Side, C: Channel>(
 
   var halves: Halves = [Fork { start: 0, zero_after: 0, total: 0 }; 4 * few], half = 0
   var size: Int = page.size(), after_zero = size
-  for at in 0..size {
-    invariant every i in 0..at { halves[i].rows() == level.forks[i] }
-
-    halves[at] = page.fork(at)
-  }
+  for at in 0..size { halves[at] = page.fork(at) }
 
   zeros = side.known().zeros
   while 0 < size <= few and not channel.has_run_out() {
@@ -446,8 +424,6 @@ simd fn walk_few<S: Side, C: Channel>(
     invariant 0 <= after_zero <= few and 0 <= size - after_zero <= few and size == level.forks.size
     invariant has_forks(halves, half, level.forks[..after_zero])
     invariant has_forks(halves, half + few, level.forks[after_zero..])
-    invariant progress.visited > (old progress).visited
-      or progress == old progress and 0 < size <= few and not channel.has_run_out()
     decreases counts.max_bits - progress.visited
 
     proof levels.forks_are_few(level, side.known())
@@ -467,13 +443,9 @@ simd fn walk_few<S: Side, C: Channel>(
         and has_forks(halves, other + few, one_forks)
 
       fork = halves[place_in(half, after_zero, at)]
-      prove fork.rows() == level.forks[at]
       (zero, one, is_written) = visit(edit side, edit channel, fork, length, level, edit done)
-      spec earlier = halves
       halves[next_zero] = zero
       halves[next_one] = one
-      proof keeps_a_fork(earlier, halves, other, zero_forks, zero)
-      proof keeps_a_fork(earlier, halves, other + few, one_forks, one)
       next_zero += Int(zero.parts())
       next_one += Int(one.parts())
       written += Int(is_written)
@@ -493,7 +465,6 @@ simd fn walk_few<S: Side, C: Channel>(
   for at in 0..size {
     invariant longer.forks(0) == level.forks[..at] and longer.forks(1).is_empty()
 
-    prove halves[place_in(half, after_zero, at)].rows() == level.forks[at]
     longer.push(halves[place_in(half, after_zero, at)])
   }
 }
@@ -535,10 +506,7 @@ inline fn visit<S: Side, C: Channel>(
   }
 
   spec step = level.step(fork.rows(), count)
-  prove mixed_among([step]) == if is_mixed { [step] } else { [] }
-  proof levels.spares_all([], before)
   proof moves_on(level, done, before, side.known(), [step])
-  prove step.is_allowed()
   zero = Fork { start: u32(above), zero_after: u32(count), total: u32(zero_before) }
   one = fork.after_one(zero, u32(side.known().zeros))
   proof extends_one_step(done, step, 0, before.zeros, zero)

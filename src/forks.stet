@@ -88,7 +88,6 @@ pub simd fn Visits.look_up(edit self, column: Column, page: Page, edit choices: 
   for at in 0..min(sheet.size, lookahead) { column.prefetch(sheet.starts[at]) }
   choices.clear(column.size)
   for vector in 0..sheet.size.ceil_div(lanes.width) {
-    invariant choices.rows == column.size and not choices.has_counts
     invariant @have_found(page, choices, vector * lanes.width)
     invariant every i in 0..vector * lanes.width { @has_ranks(column, page, i) }
 
@@ -99,9 +98,6 @@ pub simd fn Visits.look_up(edit self, column: Column, page: Page, edit choices: 
     lanes.store(edit @aboves, at, above)
     lanes.store(edit @zero_befores, at, zero_before)
     patterns = @patterns_at(page, at)
-    prove every k in 0..lanes.width { patterns.total[k] <= column.size } by {
-      rows_fit(page, column, at + k)
-    }
 
     proof found_alike(before, self, page, at)
     choices.add(patterns)
@@ -121,9 +117,7 @@ inline fn Page.zeros_around(self, column: Column, at: Size, is_dense: Bool) -> (
   }
 
   sheet = @sheet
-  prove every k in 0..lanes.width { is_in(sheet.rows(at + k), column) } by {
-    rows_fit(self, column, at + k)
-  }
+  prove every k in 0..lanes.width { is_in(sheet.rows(at + k), column) }
 
   start = lanes.load(sheet.starts, at)
   end = lanes.add(start, lanes.load(sheet.totals, at))
@@ -131,11 +125,6 @@ inline fn Page.zeros_around(self, column: Column, at: Size, is_dense: Bool) -> (
   if is_dense
       and last < sheet.size
       and column.is_near(sheet.starts[at], sheet.starts[last] + sheet.totals[last]) {
-    prove every k in 0..lanes.width { start[0] <= start[k] and end[k] <= end[lanes.width - 1] } by {
-      rows_are_in_order(self, column, at, at + k)
-      rows_are_in_order(self, column, at + k, last)
-    }
-
     return column.zeros_above_near(sheet.starts[at], start, end)
   }
 
@@ -178,7 +167,6 @@ fn Pile.turn(edit self, edit spare: Spare) {
   claim @top.size() == 0 and @forks() == (old self).forks()
 
   @top.sheet.seal()
-  proof pages_join(@full, [@top])
   @full.push(replace(edit @top, spare.next()))
 }
 
@@ -202,12 +190,10 @@ pub fn Longer.push(edit self, fork: Fork) {
   claim @forks(0) == (old self).forks(0) + [fork.rows()] and @forks(1) == (old self).forks(1)
 
   edit sheet = @after_zero.top.sheet
-  spec before = sheet.forks(sheet.size)
   sheet.starts[sheet.size] = fork.start
   sheet.zero_afters[sheet.size] = fork.zero_after
   sheet.totals[sheet.size] = fork.total
   sheet.size += 1
-  prove sheet.forks(sheet.size) == before + [fork.rows()]
 }
 
 pub inline fn Longer.recycle(edit self, take page: Page) {
@@ -258,7 +244,6 @@ pub simd fn Longer.extend(edit self, page: Page, visits: Visits, choices: Choice
   while place.at < page.size() {
     spec done = steps[..min(place.at, steps.size)]
 
-    invariant place.is_in(page, visits)
     invariant every bit in 0..2 {
       @forks(bit) == (old self).forks(bit) + longer_forks(done, bit, zeros)
     }
@@ -308,7 +293,6 @@ inline fn Place.fill(
     spec done = steps[from..min(@at, steps.size)]
 
     invariant @is_in(page, visits) and @at >= from and max(zero_size, one_size) <= capacity
-    invariant @at > from or max(zero_size, one_size) <= capacity - lanes.width
     invariant to_zero.forks(zero_size) == zeros_were + longer_forks(done, 0, zeros)
     invariant to_one.forks(one_size) == ones_were + longer_forks(done, 1, zeros)
     decreases capacity - @at
@@ -374,8 +358,6 @@ inline fn Sheet.add(
   lanes.pack(edit @starts, at, start, selected)
   lanes.pack(edit @zero_afters, at, zero_after, selected)
   lanes.pack(edit @totals, at, total, selected)
-  proof lanes.places_count_up(selected)
-  prove @forks(at) == (old self).forks(at)
   proof packs_forks(self, at, splits, selected, lanes.width)
   at + selected.count_ones()
 }
@@ -400,7 +382,6 @@ pub simd fn Longer.move_to(edit self, edit pages: List<Page>) -> Size {
   for at, page in pages {
     invariant size == on_stack(pages[..at]).size
 
-    proof stack_grows(pages, at + 1)
     size += page.size()
   }
 
@@ -413,7 +394,6 @@ inline fn Sheet.take_all(edit self, edit other: Sheet) {
   claim @forks(@size) == (old self).forks(old @size) + (old other).forks(old other.size)
 
   for vector in 0..other.size.ceil_div(lanes.width) {
-    invariant @size == old @size
     invariant every i in 0..@size + vector * lanes.width {
       @rows(i) == if i < @size { (old self).rows(i) } else { other.rows(i - @size) }
     }
@@ -440,7 +420,6 @@ inline fn Pile.move_to(edit self, edit pages: List<Page>, edit spare: Spare) {
 
   while @full.pop() is some(page) {
     invariant @top.size() == 0 and in_pages(@full) + on_stack(pages) == all
-    invariant every page in pages { page.is_ready() }
 
     pages.push(page)
   }

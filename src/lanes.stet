@@ -100,9 +100,7 @@ pub inline fn unpack(numbers: [u32], at: Int, selected: u64, others: Lanes) -> L
   }
 
   packed = load(numbers, at)
-  prove every i in 0..width { packed[i] == numbers[at + i] }
   spread = filters.expand_u32(packed, selected, others)
-  prove every k in 0..width { has_bit(selected, k) or spread[k] == others[k] }
   prove every k in 0..width {
     not has_bit(selected, k) or spread[k] == packed[place_of(selected, k)]
   }

@@ -238,14 +238,6 @@ pub proof fn first_is_sound(column: Column, is_given: Bool) {
   require 0 < column.zeros < column.size, column.is_settled(0, column.size)
   require column.rank(0) == 0, column.rank(column.size) == column.zeros
   claim Level.first(column, is_given).is_at(column)
-
-  level = Level.first(column, is_given)
-  prove level.next_cuts() == [0, column.size, column.zeros]
-  prove level.cuts[0] == 0 and level.cuts[1] == column.size
-  prove moved_in(column, 0, 0) == 0 and moved_in(column, 1, 0) == column.zeros
-  prove moved_in(column, 1, column.size) == column.size
-  prove lead_to(level.cuts, column, level.next_cuts())
-  prove are_cuts(level.cuts, column)
 }
 
 pub proof fn fork_fits(level: Level, column: Column, fork: Split) {
@@ -259,27 +251,12 @@ pub proof fn fork_fits(level: Level, column: Column, fork: Split) {
 proof fn next_cuts_are(level: Level, row: Int) {
   claim level.next_cuts().has(row)
     == (level.cuts.has(row) or any fork in level.forks { fork.middle == row })
-
-  middles = level.forks.map(fork => fork.middle)
-  prove every i in 0..level.forks.size { middles.has(level.forks[i].middle) } by {
-    prove middles[i] == level.forks[i].middle
-  }
 }
 
 proof fn next_cuts_are_distinct(level: Level, column: Column) {
   require level.is_at(column)
   claim level.next_cuts().all_distinct(cut => cut)
   claim every cut in level.next_cuts() { 0 <= cut <= column.size }
-
-  (cuts, count) = (level.next_cuts(), level.cuts.size)
-  prove every j in count..cuts.size { cuts[j] == level.forks[j - count].middle }
-  prove every j in 0..cuts.size {
-    every i in 0..j { cuts[i] != cuts[j] }
-  } by {
-    if j >= count {
-      prove is_gap(level.cuts, level.forks[j - count].start, level.forks[j - count].end)
-    }
-  }
 }
 
 // This length's forks and all the shorter ones are fewer than the rows.
@@ -287,7 +264,6 @@ pub proof fn forks_are_few(level: Level, column: Column) {
   require level.is_at(column)
   claim level.cuts.size - 2 + level.forks.size < column.size
 
-  next_cuts_are_distinct(level, column)
   pigeonhole_in_range(level.next_cuts(), cut => cut, 0, column.size + 1)
 }
 
@@ -308,12 +284,6 @@ pub proof fn rows_are_settled(column: Column) {
   require column.rank(0) == 0, column.rank(column.size) == column.zeros
   require every row in 0..column.size { column.is_settled(row, row + 1) }
   claim column.is_whole()
-
-  prove every row in 0..column.size {
-    column.rank(row + 1) == column.rank(row) + 1 - column.bit(row)
-  } by {
-    unfold column.is_settled(row, row + 1)
-  }
 }
 
 pub proof fn mixed_are_among(steps: [Step]) {
@@ -325,11 +295,6 @@ pub proof fn mixed_are_among(steps: [Step]) {
   if steps.last() is some(last) {
     earlier = steps[..steps.size - 1]
     mixed_are_among(earlier)
-    if are_in_order(rows_of(steps)) {
-      prove are_in_order(rows_of(earlier))
-      prove every step in earlier { step.rows.end <= last.rows.start }
-      prove every step in mixed_among(earlier) { step.rows.end <= last.rows.start }
-    }
   }
 }
 
@@ -345,11 +310,8 @@ pub proof fn advances(level: Level, before: Column, now: Column, steps: [Step]) 
 
   mixed_are_among(steps)
   first = level.done.size
-  prove every i in 0..steps.size { steps[i].rows == level.forks[first + i] } by {
-    prove rows_of(steps)[i] == level.left()[i]
-  }
+  prove every i in 0..steps.size { steps[i].rows == level.forks[first + i] }
 
-  prove every step in mixed { is_gap(level.cuts, step.rows.start, step.rows.end) }
   prove every cut in level.cuts { now.rank(cut) == before.rank(cut) } by {
     prove avoids(mixed, cut, cut)
   }
@@ -366,10 +328,8 @@ pub proof fn advances(level: Level, before: Column, now: Column, steps: [Step]) 
 
   prove every i in 0..first { level.done[i].is_true(now) } by {
     Split { start, middle, end } = level.done[i].rows
-    prove every k in 0..steps.size { end <= steps[k].rows.start }
     prove avoids(mixed, start, middle) and avoids(mixed, middle, end)
     settled_alike(now, before, start, middle)
-    settled_alike(now, before, middle, end)
   }
 
   prove every step in steps { step.is_true(now) } by {
@@ -379,10 +339,6 @@ pub proof fn advances(level: Level, before: Column, now: Column, steps: [Step]) 
       run_is_settled(now, step.rows.start, step.rows.middle, step.rows.end)
     }
   }
-
-  all = level.done + steps
-  prove every i in 0..all.size { all[i].rows == level.forks[i] and all[i].is_true(now) }
-  prove level.after(steps).next_cuts() == level.next_cuts()
 }
 
 proof fn gap_stays_settled(
@@ -405,17 +361,6 @@ proof fn gap_stays_settled(
     settled_alike(now, before, start, end)
   } else {
     prove any step in mixed { step.rows.start == start and step.rows.end == end }
-    mixed_is_settled(now, start, end)
-  }
-}
-
-pub proof fn spares_all(steps: [Step], column: Column) {
-  claim spares(steps, column, column)
-
-  prove every end in 0..column.size + 1 {
-    every start in 0..end + 1 { column.matches(column, start, end) }
-  } by {
-    matches_itself(column, start, end)
   }
 }
 
@@ -423,18 +368,12 @@ pub proof fn forks_join(a: [Split], b: [Split]) {
   claim forks_among(a + b) == forks_among(a) + forks_among(b)
   decreases b.size
 
-  if b.size > 0 {
-    forks_join(a, b[..b.size - 1])
-    prove (a + b)[..a.size + b.size - 1] == a + b[..b.size - 1]
-  }
+  if b.size > 0 { forks_join(a, b[..b.size - 1]) }
 }
 
 pub proof fn longer_forks_join(a: [Step], b: [Step], bit: Int, all_zeros: Int) {
   claim longer_forks(a + b, bit, all_zeros)
     == longer_forks(a, bit, all_zeros) + longer_forks(b, bit, all_zeros)
-
-  prove all_longer(a + b, bit, all_zeros)
-    == all_longer(a, bit, all_zeros) + all_longer(b, bit, all_zeros)
 
   forks_join(all_longer(a, bit, all_zeros), all_longer(b, bit, all_zeros))
 }
@@ -448,9 +387,6 @@ proof fn forks_are_among(splits: [Split]) {
   if splits.last() is some(last) {
     earlier = splits[..splits.size - 1]
     forks_are_among(earlier)
-    if are_in_order(splits) {
-      prove every fork in forks_among(earlier) { fork.end <= last.start }
-    }
   }
 }
 
@@ -467,9 +403,6 @@ proof fn next_cuts_have_steps(level: Level, column: Column, row: Int) {
   require level.is_over(column)
   claim level.next_cuts().has(row)
     == (level.cuts.has(row) or any step in level.done { step.rows.middle == row })
-
-  next_cuts_are(level, row)
-  prove every i in 0..level.forks.size { level.done[i].rows == level.forks[i] }
 }
 
 proof fn old_cuts_rise(level: Level, column: Column, a: Int, b: Int) {
@@ -485,10 +418,10 @@ proof fn mixed_cuts_rise(level: Level, column: Column, cut: Int, row: Int) {
   claim rises(column, cut, row) and rises(column, row, cut)
 
   next_cuts_have_steps(level, column, row)
-  if level.cuts.has(row) {
-    old_cuts_rise(level, column, cut, row)
-    old_cuts_rise(level, column, row, cut)
-  } else if level.done.first_where(step => step.rows.middle == row) is some(step) {
+
+  // Old cuts rise already.
+  if level.cuts.has(row) { return }
+  if level.done.first_where(step => step.rows.middle == row) is some(step) {
     step_is_in_gap(level, column, step)
     old_cuts_rise(level, column, cut, step.rows.start)
     old_cuts_rise(level, column, step.rows.end, cut)
@@ -499,12 +432,6 @@ proof fn mixed_cuts_rise(level: Level, column: Column, cut: Int, row: Int) {
 proof fn one_cut_in_gap(level: Level, column: Column, step: Step, row: Int) {
   require level.is_over(column), level.done.has(step), level.next_cuts().has(row)
   claim row <= step.rows.start or row == step.rows.middle or step.rows.end <= row
-
-  step_is_in_gap(level, column, step)
-  next_cuts_are(level, row)
-  prove every fork in level.forks {
-    fork == step.rows or fork.end <= step.rows.start or step.rows.end <= fork.start
-  }
 }
 
 proof fn next_cuts_rise(level: Level, column: Column, a: Int, b: Int) {
@@ -512,9 +439,8 @@ proof fn next_cuts_rise(level: Level, column: Column, a: Int, b: Int) {
   claim rises(column, a, b)
 
   next_cuts_have_steps(level, column, a)
-  if level.cuts.has(a) {
-    mixed_cuts_rise(level, column, a, b)
-  } else if level.done.first_where(step => step.rows.middle == a) is some(step) {
+  if level.cuts.has(a) { return }
+  if level.done.first_where(step => step.rows.middle == a) is some(step) {
     step_is_in_gap(level, column, step)
     one_cut_in_gap(level, column, step, b)
     mixed_cuts_rise(level, column, step.rows.end, b)
@@ -526,16 +452,11 @@ proof fn next_gap_is_settled(level: Level, column: Column, start: Int, end: Int)
   claim column.is_settled(start, end)
 
   next_cuts_have_steps(level, column, start)
-  next_cuts_have_steps(level, column, end)
-  prove every cut in level.cuts { level.next_cuts().has(cut) }
   if level.done.first_where(step => step.rows.middle == start) is some(step) {
     step_is_in_gap(level, column, step)
     one_cut_in_gap(level, column, step, end)
-    prove end == step.rows.end
   } else if level.done.first_where(step => step.rows.middle == end) is some(step) {
     step_is_in_gap(level, column, step)
-    one_cut_in_gap(level, column, step, start)
-    prove start == step.rows.start
   } else {
     prove is_gap(level.cuts, start, end)
   }
@@ -552,8 +473,6 @@ proof fn longer_is_in_gap(level: Level, column: Column, step: Step, bit: Int) {
   claim if bit == 0 { end <= column.zeros } else { column.zeros <= start }
 
   step_is_in_gap(level, column, step)
-  prove start == moved_in(level.column, bit, step.rows.start)
-  prove end == moved_in(level.column, bit, step.rows.end)
   prove every cut in level.cuts {
     (zero, one) = (moved_in(level.column, 0, cut), moved_in(level.column, 1, cut))
     (zero <= start or end <= zero) and (one <= start or end <= one)
@@ -583,15 +502,10 @@ proof fn longer_are_forks(level: Level, column: Column, bit: Int) {
     every i in 0..j { all[i].end <= all[j].start }
   } by {
     step_is_in_gap(level, column, level.done[i])
-    step_is_in_gap(level, column, level.done[j])
-    prove level.forks[i].end <= level.forks[j].start
     old_cuts_rise(level, column, level.done[i].rows.end, level.done[j].rows.start)
   }
 
   forks_are_among(all)
-  prove every i in 0..all.size { all.has(level.done[i].longer(bit, column.zeros)) } by {
-    prove all[i] == level.done[i].longer(bit, column.zeros)
-  }
 
   prove every i in 0..all.size {
     (not all[i].parts() or is_gap(level.next_cuts(), all[i].start, all[i].end))
@@ -615,7 +529,6 @@ proof fn next_cut_leads_on(level: Level, column: Column, cut: Int, bit: Int) {
     longer_are_forks(level, column, bit)
     longer = step.longer(bit, column.zeros)
     prove longer.middle == moved_in(column, bit, cut)
-    prove not longer.parts() or level.next(column).forks.has(longer)
   }
 }
 
@@ -628,19 +541,13 @@ proof fn later_cut_is_led_to(level: Level, column: Column, row: Int) {
     row == moved_in(column, 0, cut) or row == moved_in(column, 1, cut)
   }
 
-  next_cuts_are(next, row)
-  if next.cuts.has(row) {
-    prove every cut in level.cuts {
-      next.cuts.has(cut) and column.rank(cut) == level.column.rank(cut)
-    }
-  } else if next.forks.first_where(fork => fork.middle == row) is some(fork) {
+  if next.cuts.has(row) { return }
+  if next.forks.first_where(fork => fork.middle == row) is some(fork) {
     bit = Int(not level.longer(0).has(fork))
-    prove level.longer(bit).has(fork)
     longer_are_forks(level, column, bit)
     if level.done.first_where(step => fork == step.longer(bit, column.zeros)) is some(step) {
       step_is_in_gap(level, column, step)
       next_cuts_have_steps(level, column, step.rows.middle)
-      prove row == moved_in(column, bit, step.rows.middle)
     }
   }
 }
@@ -659,10 +566,8 @@ pub proof fn next_is_sound(level: Level, column: Column) {
     next_cuts_rise(level, column, a, b)
   }
 
-  prove are_cuts(next.cuts, column)
   longer_are_forks(level, column, 0)
   longer_are_forks(level, column, 1)
-  prove are_forks(next.forks, next.cuts)
   prove every start in next.cuts {
     every end in next.cuts {
       if is_gap(next.cuts, start, end) { column.is_settled(start, end) }
@@ -676,7 +581,6 @@ pub proof fn next_is_sound(level: Level, column: Column) {
       and next.next_cuts().has(moved_in(column, 1, cut))
   } by {
     next_cut_leads_on(level, column, cut, 0)
-    next_cut_leads_on(level, column, cut, 1)
   }
 
   prove every row in next.next_cuts() {

@@ -174,7 +174,6 @@ pub simd fn code_between<C: Coder>(
   product = fewer * more
   prove 4 * product <= total * total
   eighths = 8 * product / total
-  prove eighths <= 2 * total
   question = first_middle_question(u32(total), u32(fewer), u32(more), u32(eighths))
   center = product.ceil_div(total).clamp(1, fewer - 1)
   if center > 1 and predictor.ask(edit coder, question, meetings < center) {
@@ -209,7 +208,6 @@ pub inline fn code_distance<C: Coder>(
       and predictor.ask(edit coder, Int(middle_question) + 1 + step, distance > high) {
     invariant least <= low <= high and high == min((1 << step) - 1, most)
     invariant if C.is_encoder() and least <= distance { low <= distance }
-    invariant predictor.room == old predictor.room
 
     (low, high) = (high + 1, min(2 * high + 1, most))
     step += 1

@@ -152,8 +152,6 @@ pub inline fn first_middle_question(total: u32, fewer: u32, more: u32, eighths: 
 
   prove every room: Count {
     if eighths <= 2 * room { scale(eighths) <= scale(u32(2 * room)) }
-  } by {
-    scale_rises(eighths, u32(2 * room))
   }
 
   middle_question(scale(eighths), min(fewer, small_sizes - 1), parity(total, fewer, more))

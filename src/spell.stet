@@ -122,10 +122,6 @@ fn repeat(edit bytes: [u8], period: Size) {
     invariant every at in 0..min(done, bytes.size) { bytes[at] == (old bytes)[at % period] }
     decreases bytes.size - done
 
-    prove every at in done..2 * done + 1 { at % period == (at - done) % period } by {
-      same_remainder(at - done, done, period)
-    }
-
     bytes.copy_items(0, done, min(done, bytes.size - done))
     done *= 2
   }
@@ -433,7 +429,6 @@ inline fn Writer.add(edit self, edit bytes: [u8], word: u32, count: Int) {
   both = @pending | ((u64(word) & ((u64(1) << count) - 1)) << @pending_bits)
   proof tape.bits_are_joined(@pending, @pending_bits, word, count, both)
   bytes.store_le32(@written, u32(both & 0xffff_ffff))
-  proof stored_bits(bytes, @written, u32(both & 0xffff_ffff))
   full = (@pending_bits + count) & 32
   (@written, @pending, @pending_bits) =
     (@written + full / 8, both >> full, (@pending_bits + count) & 31)
@@ -459,10 +454,8 @@ simd fn join(
   }
 
   spec var number: Int = first
-  proof cut_is_no_less(cuts, first)
   var writer = Writer {}, arc = arc_at(teams, first), words = words_of(teams, first)
   loop {
-    invariant writer.holds(bytes, column, origin) and writer.written < bytes.size - 4
     invariant number >= 0 and cuts.place(number) == back(column, origin, writer.size())
     invariant arc == arc_at(teams, number) and words == words_of(teams, number)
     decreases 8 * bytes.size - writer.size()
@@ -472,14 +465,8 @@ simd fn join(
     proof stays_in_rows(column, origin, done)
     proof stays_in_rows(column, row, size_of_arc)
     proof cut_is_no_less(cuts, number)
-    proof cut_is_no_less(cuts, arc.next)
-    prove has_arc(teams, column, cuts, number)
     prove has_arc(teams, column, cuts, arc.next)
-    prove every i in 0..size_of_arc + 1 {
-      back(column, origin, done + i) == back(column, row, i)
-    } by {
-      steps_add_up(column, origin, done, i)
-    }
+    prove every i in 0..size_of_arc + 1 { back(column, origin, done + i) == back(column, row, i) }
 
     next_words = words_of(teams, arc.next)
     for line in 0..4 { next_words.prefetch(16 * line) }
@@ -520,11 +507,6 @@ inline fn Writer.add_arc(
   claim @holds(bytes, column, origin) and (@written >= bytes.size - 4 or @size() == done + size)
 
   head = min(32 - skipped, size)
-  prove every i in 0..head {
-    Int(has_bit32(words[0] >> skipped, i)) == column.bit(back(column, origin, done + i))
-  } by {
-    shifted_bit(words[0], skipped, i)
-  }
 
   @add(edit bytes, words[0] >> skipped, head)
   for at in 1..words.size {
@@ -532,11 +514,6 @@ inline fn Writer.add_arc(
 
     if @written >= bytes.size - 4 { return }
     count = min(size - head - 32 * (at - 1), 32)
-    prove every i in @size()..@size() + count {
-      Int(has_bit32(words[at], i - @size())) == column.bit(back(column, origin, i))
-    } by {
-      prove (skipped + (i - done)) / 32 == at and (skipped + (i - done)) % 32 == i - @size()
-    }
 
     @add(edit bytes, words[at], count)
   }

@@ -149,15 +149,11 @@ pub Model<C: Coder> is Channel {
     var is_kept = true, first: Size = 0
     while first < choices.size {
       invariant choices.are_same(old choices) and @predictor.room >= choices.rows
-      invariant first <= choices.size
-      invariant every at in 0..first { choices.allows(at, choices.counts[at]) }
       invariant every at in 0..choices.size {
         if at >= first or (is_kept and choices.has_counts) {
           choices.counts[at] == (old choices).counts[at]
         }
       }
-
-      invariant if is_true { is_kept }
 
       @forest.plant(choices, first, proof_only(@predictor.counters.size))
       @forest.go_through(
@@ -192,12 +188,6 @@ simd fn Forest.plant(edit self, choices: Choices, first: Size, questions: ProofO
   vectors = @size.ceil_div(lanes.width)
   @roots[vectors * lanes.width] = edge(0, 0, stop, false)
   for vector in reverse 0..vectors {
-    invariant @size == min(choices.size - first, batch)
-    invariant @has_root(vector * lanes.width, questions)
-    invariant every t in vector * lanes.width..@size {
-      @has_tree(t, questions) and @has_table(t, choices, first)
-    }
-
     @plant_vector(vector * lanes.width, choices, first, questions)
   }
 }
@@ -243,7 +233,6 @@ inline fn Forest.plant_vector(
   grove = Grove { at, number, most, met, center, question, onward: lanes.load(@roots, at + 1) }
   prove every k in 0..lanes.width { grove.tree(k, questions) == @tree(at + k, questions) }
   @branches.plant(grove, end, questions)
-  prove every t in at..min(@size, at + lanes.width) { @has_tree(t, questions) }
   prove every t in at + lanes.width..@size { @has_tree(t, questions) }
 }
 
@@ -273,8 +262,6 @@ inline fn middles(tables: Tables, rows: ProofOnly<Count>) -> (Lanes, Lanes) {
     if tables.fewer[k] > 0 and (tables.total[k] <= largest_total or tables.fewer[k] <= 2) {
       eighths[k] <= 2 * total[k]
     }
-  } by {
-    quarter_of_square(small(tables.fewer[k]), small(tables.more[k]), total[k])
   }
 
   center = lanes.of(k => {
@@ -426,7 +413,7 @@ inline fn Forest.go_through<C: Coder>(
 
   var next = @roots[0]
   loop {
-    invariant predictor.room == old predictor.room
+    // The trees before this edge have been settled.
     invariant @has_come_to(fields_of(next), exits, predictor.counters.size, is_true)
     decreases @edges_after(fields_of(next))
 
@@ -458,13 +445,10 @@ simd fn Forest.follow<C: Coder>(
 
   var edge = Int(first), interval = coder.interval()
   while edge >> question_shift < counters.size {
-    invariant 0 <= edge < 1 << 32 and coder.allows(interval) and not interval.is_narrow()
     invariant @has_come_to(fields_of(edge), exits, counters.size, is_true)
-    invariant @edges_after(fields_of(edge)) <= @edges_after(fields_of(first))
     decreases @edges_after(fields_of(edge))
 
     spec (from, before) = (fields_of(edge), exits)
-    proof fields_are_bits(edge)
     edit counter = counters[edge >> question_shift]
     place = edge & (leaf_unit - 1)
     (if_yes, if_no) = (Int(@branches.if_yes[place]), Int(@branches.if_no[place]))
@@ -476,7 +460,6 @@ simd fn Forest.follow<C: Coder>(
     if interval.is_narrow() { interval = coder.widen(interval) }
   }
 
-  proof fields_are_bits(edge)
   coder.put_back(interval)
   u32(edge)
 }

@@ -17,25 +17,11 @@ spec fn has_margins(bytes: [u8]) -> Bool {
 proof fn bytes_repeat(block: [u8], at: Int) {
   require block.size > 0
   claim byte_at(block, at + block.size) == byte_at(block, at)
-
-  prove (at + block.size).floor_mod(block.size) == at.floor_mod(block.size)
-}
-
-proof fn bit_is_in_byte(block: [u8], at: Int) {
-  require block.size > 0
-  claim bit_at(block, at) == bit_in(byte_at(block, at.floor_div(8)), at.floor_mod(8))
-}
-
-pub proof fn bit_is_in_block(block: [u8], at: Int, place: Int) {
-  require 0 <= at < block.size, 0 <= place < 8
-  claim bit_at(block, 8 * at + 7 - place) == Int(has_bit(block[at], place))
 }
 
 proof fn bit_is_in_bytes(bytes: [u8], at: Int) {
   require bytes.size > 2 * margin, has_margins(bytes), 0 <= margin + at.floor_div(8) < bytes.size
   claim bit_at(inside(bytes), at) == bit_in(bytes[margin + at.floor_div(8)], at.floor_mod(8))
-
-  bit_is_in_byte(inside(bytes), at)
 }
 
 proof fn loaded_bit(bytes: [u8], at: Int, skipped: Int, k: Int) {
@@ -44,13 +30,7 @@ proof fn loaded_bit(bytes: [u8], at: Int, skipped: Int, k: Int) {
     == bit_in(bytes[at + (skipped + k) / 8], (skipped + k) % 8)
 
   word = bytes.load_be64(at)
-  prove has_bit(word <<% skipped, 63 - k) == has_bit(word, 63 - (skipped + k)) by bits
-  prove (word >> (56 - 8 * ((skipped + k) / 8))) & 255 == bytes[at + (skipped + k) / 8] by {
-    cases (skipped + k) / 8
-  }
-
-  prove has_bit(word, 63 - (skipped + k))
-    == has_bit((word >> (56 - 8 * ((skipped + k) / 8))) & 255, 7 - (skipped + k) % 8) by bits
+  prove (word >> (56 - 8 * ((skipped + k) / 8))) & 255 == bytes[at + (skipped + k) / 8]
 }
 
 proof fn leading_bits_are_same(a: u64, b: u64) {
@@ -72,8 +52,6 @@ proof fn same_bytes_agree(bytes: [u8], a: Int, b: Int, count: Int) {
     bit_at(inside(bytes), a + k) == bit_at(inside(bytes), b + k)
   } by {
     bit_is_in_bytes(bytes, a + k)
-    bit_is_in_bytes(bytes, b + k)
-    prove bytes[margin + a / 8 + (a % 8 + k) / 8] == bytes[margin + b / 8 + (a % 8 + k) / 8]
   }
 }
 
@@ -82,12 +60,6 @@ proof fn agreements_join(block: [u8], a: Int, b: Int, done: Int, from: Int, more
   claim if from <= done and agree(block, a, b, done) and agree(block, a + from, b + from, more) {
     every bits in 0..=from + more { agree(block, a, b, bits) }
   }
-
-  if from <= done and agree(block, a, b, done) and agree(block, a + from, b + from, more) {
-    prove every k in 0..from + more { bit_at(block, a + k) == bit_at(block, b + k) } by {
-      prove k < from or bit_at(block, a + from + (k - from)) == bit_at(block, b + from + (k - from))
-    }
-  }
 }
 
 // Whether `far` is a whole number of turns past `near`.
@@ -95,13 +67,6 @@ spec fn is_turned(far: Int, near: Int, size: Int) -> Bool {
   opaque
 
   size > 0 and far >= near and (far - near) % size == 0
-}
-
-proof fn turns_on(far: Int, near: Int, size: Int, by: Int) {
-  require is_turned(far, near, size)
-  claim is_turned(far + by, near + by, size) and is_turned(far + by, near + by - size, size)
-
-  division_is_unique(far - near + size, size, (far - near) / size + 1, 0)
 }
 
 proof fn agreement_goes_on(
@@ -128,29 +93,11 @@ proof fn agreement_goes_on(
     repeats_each_period(block, size, a + k, (first + shared - a) / size)
     repeats_each_period(block, size, b + k, (second + shared - b) / size)
   }
-
-  agreements_join(block, first, second, shared, shared, more)
 }
 
 proof fn whole_turn_repeats(block: [u8], at: Int) {
   require block.size > 0
   claim bit_at(block, at + 8 * block.size) == bit_at(block, at)
-
-  bit_is_in_byte(block, at)
-  bit_is_in_byte(block, at + 8 * block.size)
-  bytes_repeat(block, at.floor_div(8))
-}
-
-proof fn whole_turn_is_a_period(block: [u8]) {
-  require block.size > 0
-  claim has_period(block, 8 * block.size) and divides(8 * block.size, 8 * block.size)
-
-  product_divides(8 * block.size, 1)
-  prove every at in 0..8 * block.size {
-    bit_at(block, at + 8 * block.size) == bit_at(block, at)
-  } by {
-    whole_turn_repeats(block, at)
-  }
 }
 
 pub proof fn repeats_anywhere(block: [u8], period: Int, at: Int) {
@@ -186,7 +133,6 @@ proof fn one_turn_shows_a_period(block: [u8], size: Int, period: Int) {
     prove every at in 0..8 * block.size { bit_at(block, at + period) == bit_at(block, at) } by {
       repeats_each_period(block, size, at % size, at / size)
       repeats_each_period(block, size, period + at % size, at / size)
-      prove bit_at(block, 0 + at % size) == bit_at(block, period + at % size)
     }
   }
 }
@@ -200,9 +146,6 @@ proof fn shortens_by_factor(block: [u8], period: Int, times: Int, factor: Int) {
   require block.size > 0, has_period(block, period), period > 0, divides(factor, times)
   claim can_shorten(block, period * times, factor)
 
-  quotient_divides(factor, times)
-  prove period * times == factor * (times / factor * period)
-  product_divides(factor, times / factor * period)
   prove every at in 0..8 * block.size {
     bit_at(block, at + times / factor * period) == bit_at(block, at)
   } by {
@@ -215,10 +158,6 @@ proof fn stays_unshortened(block: [u8], size: Int, prime: Int, other: Int) {
   claim not can_shorten(block, size / prime, other)
 
   if can_shorten(block, size / prime, other) {
-    quotient_divides(prime, size)
-    quotient_divides(other, size / prime)
-    product_divides(other, prime)
-    prove size == size / prime / other * (other * prime)
     shortens_by_factor(block, size / prime / other, other * prime, other)
   }
 }
@@ -233,9 +172,7 @@ proof fn is_shortest(block: [u8], size: Int, primes: [Int], shorter: Int) {
 
   if not has_period(block, shorter) { return }
   if size % shorter == 0 {
-    quotient_divides(shorter, size)
     divides_through(size / shorter, size, 8 * block.size)
-    prove has_factor(size / shorter, primes)
     prove every prime in primes { not divides(prime, size / shorter) } by {
       shortens_by_factor(block, shorter, size / shorter, prime)
     }
@@ -244,7 +181,6 @@ proof fn is_shortest(block: [u8], size: Int, primes: [Int], shorter: Int) {
       bit_at(block, at + size % shorter) == bit_at(block, at)
     } by {
       repeats_each_period(block, shorter, at + size % shorter, size / shorter)
-      repeats_anywhere(block, size, at)
     }
 
     is_shortest(block, size, primes, size % shorter)

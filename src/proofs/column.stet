@@ -65,8 +65,6 @@ proof fn order_is_kept(column: Column, block: [u8], rows: [Int], starts: [Int], 
   (next_a, next_b) = (after(a, column.size), after(b, column.size))
   circle.repeats_anywhere(block, column.size, a)
   circle.repeats_anywhere(block, column.size, b)
-  prove column.bit(rows[next_a]) == bit_at(block, a)
-  prove column.bit(rows[next_b]) == bit_at(block, b)
   less_by_first_bit(block, a, b, column.size)
   earlier_keeps_order(column, rows[next_a], rows[next_b])
 }
@@ -90,9 +88,7 @@ proof fn less_by_first_bit(block: [u8], a: Int, b: Int, size: Int) {
       bit_at(block, a) == bit_at(block, b) and is_less(block, next_a, next_b, size)
     }
   } by {
-    prove bit_at(block, a + 0) == bit_at(block, b + 0)
     prove agree(block, next_a, next_b, same - 1)
-    prove bit_at(block, next_a + (same - 1)) < bit_at(block, next_b + (same - 1))
   }
 }
 
@@ -158,9 +154,7 @@ proof fn last_group_is_counted(group: u64, place: Int) {
 
 proof fn rank_counts_a_mark(group: u64, place: Int) {
   require 0 <= place < 32
-  claim rank_in(group, place + 1) == rank_in(group, place) + Int(has_bit(group, place)) by {
-    cases place
-  }
+  claim rank_in(group, place + 1) == rank_in(group, place) + Int(has_bit(group, place))
 
   claim rank_in(group, 0) == group >> 33 and rank_in(group, 32) == total_after(group)
 }
@@ -170,7 +164,6 @@ proof fn counted_is_whole(column: Column, marks: Int) {
   require column.rank(column.size) == column.zeros
   claim column.is_whole()
 
-  rank_counts_a_mark(column.groups[0], 0)
   prove every row in 0..column.size {
     column.rank(row + 1) == column.rank(row) + 1 - column.bit(row)
   } by {

@@ -5,25 +5,11 @@ proof fn quotient_divides(part: Int, whole: Int) {
   require divides(part, whole)
   claim divides(whole / part, whole) and whole / part * part == whole
   claim whole / (whole / part) == part and (part == 1 or whole / part < whole)
-
-  product_divides(whole / part, part)
-}
-
-proof fn product_divides(a: Int, b: Int) {
-  require a > 0, b > 0
-  claim divides(a, a * b) and a * b / a == b
-
-  division_is_unique(a * b, a, b, 0)
 }
 
 proof fn divides_through(a: Int, b: Int, c: Int) {
   require divides(a, b), divides(b, c)
   claim divides(a, c)
-
-  quotient_divides(a, b)
-  quotient_divides(b, c)
-  prove c == a * (b / a * (c / b))
-  product_divides(a, b / a * (c / b))
 }
 
 proof fn one_factor_is_small(a: Int, b: Int, root: Int) {
@@ -44,10 +30,6 @@ proof fn divides_other_factor(part: Int, a: Int, b: Int) {
 
   if a > 1 {
     prove not divides(a, part)
-    quotient_divides(part, a * b)
-    prove part % a * b == part * (b - part / a * (a * b / part))
-    prove part % a * b > 0
-    product_divides(part, b - part / a * (a * b / part))
     divides_other_factor(part, part % a, b)
   }
 }
@@ -75,10 +57,6 @@ proof fn rest_is_divided(rest: Int, number: Int, divisor: Int) {
   claim is_rest(rest / divisor, number, divisor, divisor + 1)
 
   quotient_divides(divisor, rest)
-  divides_through(rest / divisor, rest, number)
-  prove every small in 2..divisor { not divides(small, rest / divisor) } by {
-    divides_through(small, rest / divisor, rest)
-  }
 
   prove every part in 1..=number {
     if divides(part, number) and is_rough(part, divisor + 1) { divides(part, rest / divisor) }
@@ -90,15 +68,6 @@ proof fn rest_is_divided(rest: Int, number: Int, divisor: Int) {
 proof fn is_rough_or_covered(primes: [Int], number: Int, part: Int, limit: Int) {
   require covers(primes, number, limit), divides(part, number)
   claim is_rough(part, limit) or has_factor(part, primes)
-
-  if not has_factor(part, primes) {
-    prove every small in 2..limit { not divides(small, part) } by {
-      divides_through(small, part, number)
-      prove every prime in primes { not divides(prime, small) } by {
-        divides_through(prime, small, part)
-      }
-    }
-  }
 }
 
 proof fn covers_one_more(before: [Int], after: [Int], number: Int, rest: Int, divisor: Int) {
@@ -107,7 +76,6 @@ proof fn covers_one_more(before: [Int], after: [Int], number: Int, rest: Int, di
   claim covers(after, number, divisor + 1)
 
   if divides(divisor, number) { is_rough_or_covered(before, number, divisor, divisor) }
-  product_divides(divisor, 1)
 }
 
 proof fn covers_all(before: [Int], after: [Int], number: Int, rest: Int, root: Int) {
@@ -123,9 +91,6 @@ proof fn covers_all(before: [Int], after: [Int], number: Int, rest: Int, root: I
     if not has_factor(part, before) {
       quotient_divides(part, rest)
       one_factor_is_small(rest / part, part, root)
-      product_divides(part, 1)
-      prove rest / part == 1
-      prove after[before.size] == part
     }
   }
 }

@@ -62,7 +62,6 @@ proof fn first_marks_are_counted(group: u64, size: Int, zeros: Int) {
   marked = if size < 32 { zeros } else { 0 }
   prove every k in 0..32 { has_bit(group, k) == (k < marked) } by bits
   rank_counts_a_mark(group, 0)
-  counts_a_run(group, 0, marked, true)
   counts_a_run(group, marked, 32, false)
 }
 
@@ -74,11 +73,6 @@ proof fn fills_top(group: u64, place: u32, marks: u32) {
   claim every k in 0..32 {
     has_bit(now, k) == if k < place { has_bit(group, k) } else { marks != 0 }
   } by bits
-}
-
-proof fn fills_group(group: u64, marks: u32) {
-  require marks_of(group) == marks, marks == 0 or marks == u32.max_value()
-  claim every k in 0..32 { has_bit(group, k) == (marks != 0) } by bits
 }
 
 proof fn fills_bottom(group: u64, place: u32, marks: u32, total: u32) {
@@ -100,20 +94,7 @@ pub proof fn stays_settled(before: Column, now: Column, from: Int, to: Int, star
   claim now.matches(before, start, end)
   claim now.is_settled(start, end) == before.is_settled(start, end)
 
-  matches_within(
-    now,
-    before,
-    if end <= from { 0 } else { to },
-    if end <= from { from } else { now.size },
-    start,
-    end,
-  )
   settled_alike(now, before, start, end)
-}
-
-pub proof fn matches_within(a: Column, b: Column, from: Int, to: Int, start: Int, end: Int) {
-  require a.matches(b, from, to), from <= start, end <= to
-  claim a.matches(b, start, end)
 }
 
 pub proof fn settled_alike(a: Column, b: Column, start: Int, end: Int) {
@@ -128,12 +109,6 @@ pub proof fn matches_through(a: Column, b: Column, c: Column, start: Int, end: I
 
 pub proof fn matches_itself(column: Column, start: Int, end: Int) {
   claim column.matches(column, start, end)
-}
-
-proof fn differences_add_up(first: Column, second: Column, third: Column, start: Int, end: Int) {
-  require second.differs_within(first, start, end)
-  require third == second or third.differs_within(second, start, end)
-  claim third.differs_within(first, start, end)
 }
 
 pub proof fn whole_is_settled(column: Column, start: Int, end: Int) {
@@ -320,11 +295,6 @@ spec fn Lessons.are_begun(
   }
 }
 
-proof fn none_are_begun(lessons: Lessons, count: Int, column: Column) {
-  claim lessons.spare_the_rest(count, column, column)
-  claim every k in 0..64 { has_bit(~u64(0), k) } by bits
-}
-
 // Whether a lesson has got as far in one column as in another.
 spec fn Lesson.is_alike(self, a: Column, b: Column) -> Bool {
   @fits(a) == @fits(b)
@@ -354,14 +324,5 @@ proof fn others_are_spared(
     lesson = lessons.at(i)
     stays_settled(before, now, from, to, lesson.start(), lesson.row)
     stays_settled(before, now, from, to, lesson.row, lesson.end())
-  }
-
-  prove every end in 0..first.size + 1 {
-    every start in 0..end + 1 {
-      if lessons.avoid(count, start, end) { now.matches(first, start, end) }
-    }
-  } by {
-    stays_settled(before, now, from, to, start, end)
-    matches_through(now, before, first, start, end)
   }
 }

@@ -37,10 +37,6 @@ proof fn moves_on(level: Level, done: [Step], before: Column, now: Column, steps
   claim level.after(done + steps).is_at(now) and every step in steps { step.is_allowed() }
 
   levels.advances(level.after(done), before, now, steps)
-  prove level.after(done).after(steps) == level.after(done + steps)
-  prove every i in 0..steps.size { steps[i].is_true(now) } by {
-    prove level.after(done + steps).done[done.size + i] == steps[i]
-  }
 }
 
 spec fn step_of(fork: Fork, above: Int, choice: Choice, count: Int) -> Step {
@@ -92,10 +88,8 @@ proof fn whole_has_learned(steps: [Step], column: Column) {
 
   claim has_learned(steps, column, column, true)
 
-  levels.spares_all(steps, column)
   prove every step in steps { step.is_true(column) } by {
     whole_is_settled(column, step.rows.start, step.rows.middle)
-    whole_is_settled(column, step.rows.middle, step.rows.end)
   }
 }
 
@@ -104,15 +98,6 @@ proof fn whole_has_learned(steps: [Step], column: Column) {
 proof fn spares_the_rest(step: Step, before: Column, now: Column) {
   require now.differs_within(before, step.rows.start, step.rows.end)
   claim spares([step], before, now)
-
-  prove every end in 0..before.size + 1 {
-    every start in 0..end + 1 {
-      if avoids([step], start, end) { now.matches(before, start, end) }
-    }
-  } by {
-    prove [step][0] == step
-    column.stays_settled(before, now, step.rows.start, step.rows.end, start, end)
-  }
 }
 
 spec fn is_lesson_of(lesson: Lesson, step: Step) -> Bool {
@@ -136,24 +121,6 @@ spec fn are_lessons_of(lessons: Lessons, steps: [Step], at: Int, count: Int) -> 
     and count == min(steps.size - at, lanes.width)
     and are_in_order(rows_of(steps))
     and every k in 0..count { is_lesson_of(lessons.at(k), steps[at + k]) }
-}
-
-proof fn lessons_fit(
-  lessons: Lessons,
-  steps: [Step],
-  at: Int,
-  count: Int,
-  first: Column,
-  now: Column,
-) {
-  require are_lessons_of(lessons, steps, at, count), is_learning(steps, at, first, now)
-  claim lessons.are_apart(count) and every k in 0..count { lessons.at(k).fits(now) }
-
-  prove every j in 0..count {
-    every i in 0..j { lessons.at(i).end() <= lessons.at(j).start() }
-  } by {
-    prove rows_of(steps)[at + i].end <= rows_of(steps)[at + j].start
-  }
 }
 
 proof fn learns_more(
@@ -183,18 +150,9 @@ proof fn learns_more(
     steps[i].fits(now) and (i >= at + lanes.width or steps[i].is_true(now))
   } by {
     Split { start, middle, end } = steps[i].rows
-    if at <= i < at + count {
-      prove is_lesson_of(lessons.at(i - at), steps[i]) and lessons.at(i - at).is_learned(now)
-    } else {
-      prove every k in 0..count {
-        end <= lessons.at(k).start() or lessons.at(k).end() <= start
-      } by {
-        prove rows_of(steps)[max(i, at + k)].start >= rows_of(steps)[min(i, at + k)].end
-      }
-
+    if i < at or i >= at + count {
       prove lessons.avoid(count, start, middle) and lessons.avoid(count, middle, end)
       settled_alike(now, before, start, middle)
-      settled_alike(now, before, middle, end)
     }
   }
 }
@@ -218,8 +176,6 @@ proof fn stack_has_pages(level: Level, pages: [Page], skipped: Int) {
   decreases pages.size
 
   if pages.last() is some(page) {
-    prove every i in 0..page.forks().size { page.forks()[i] == level.forks[skipped + i] }
-    prove has_page(level, page)
     stack_has_pages(level, pages[..pages.size - 1], skipped + page.forks().size)
   }
 }
@@ -269,11 +225,7 @@ proof fn steps_fit(level: Level, done: [Step], column: Column, page: Page, scrat
   claim are_in_order(rows_of(scratch.choices.steps())) and scratch.choices.size <= page.forks().size
 
   page_fits(level, done, column, page)
-  forks.steps_are_from(scratch.visits, page, scratch.choices, level.column)
   forks.choices_are_mixed(scratch.visits, page, scratch.choices)
-  prove every i in 0..steps.size { level.has_step(steps[i]) and steps[i].fits(column) } by {
-    prove steps[i].rows == page.forks()[i] and level.step(page.forks()[i], 0).fits(column)
-  }
 
   levels.mixed_are_among(steps)
 }
@@ -281,8 +233,6 @@ proof fn steps_fit(level: Level, done: [Step], column: Column, page: Page, scrat
 proof fn choices_are_few(level: Level, page: Page, scratch: Scratch) {
   require scratch.is_for(level, page)
   claim scratch.choices.size <= page.forks().size
-
-  prove level.after([]) == level
 
   steps_fit(level, [], level.column, page, scratch)
 }
@@ -300,14 +250,9 @@ proof fn steps_can_extend(level: Level, page: Page, scratch: Scratch) {
   claim scratch.visits.are_for(page, scratch.choices) and scratch.choices.size <= page.forks().size
   claim every step in scratch.steps(page) { can_extend(step) }
 
-  prove level.after([]) == level
-
   steps_fit(level, [], level.column, page, scratch)
-  levels.mixed_are_among(scratch.steps(page))
   choices = scratch.choices
-  prove every at in 0..choices.size { choices.steps()[at].is_allowed() } by {
-    prove choices.allows(at, choices.counts[at])
-  }
+  prove every at in 0..choices.size { choices.steps()[at].is_allowed() }
 }
 
 // Whether it has just the longer forks that some visits lead to.
@@ -321,7 +266,6 @@ proof fn extends_steps(a: [Step], b: [Step], zeros: Int) {
   claim longer_forks(a + b, 1, zeros) == longer_forks(a, 1, zeros) + longer_forks(b, 1, zeros)
 
   longer_forks_join(a, b, 0, zeros)
-  longer_forks_join(a, b, 1, zeros)
 }
 
 // A few forks.
@@ -335,22 +279,9 @@ spec fn has_forks(halves: [Fork], first: Int, splits: [Split]) -> Bool {
     and every at, split in splits { halves[first + at].rows() == split }
 }
 
-proof fn keeps_a_fork(before: [Fork], now: [Fork], first: Int, splits: [Split], fork: Fork) {
-  spec end = first + splits.size
-
-  require has_forks(before, first, splits), now.size == before.size, end < now.size
-  require now[end] == fork, every at in first..end { now[at] == before[at] }
-
-  claim has_forks(now, first, with_fork(splits, fork))
-}
-
 proof fn extends_one_step(done: [Step], step: Step, bit: Int, zeros: Int, fork: Fork) {
   require fork.rows() == step.longer(bit, zeros)
   claim longer_forks(done + [step], bit, zeros) == with_fork(longer_forks(done, bit, zeros), fork)
-
-  longer_forks_join(done, [step], bit, zeros)
-  prove levels.all_longer([step], bit, zeros) == [fork.rows()]
-  prove levels.forks_among([fork.rows()]) == with_fork([], fork)
 }
 
 // Crews.
@@ -467,34 +398,16 @@ proof fn busy_has_forks(hands: [Hand], level: Level, is_passed: Bool) {
   }
 }
 
-proof fn hands_join(a: [Hand], b: [Hand]) {
-  claim in_hands(a + b) == in_hands(a) + in_hands(b)
-  decreases b.size
-
-  if b.size > 0 {
-    hands_join(a, b[..b.size - 1])
-    prove (a + b)[..a.size + b.size - 1] == a + b[..b.size - 1]
-  }
-}
-
 proof fn hands_split(hands: [Hand], at: Int) {
   require 0 <= at < hands.size
   claim in_hands(hands[..at + 1]) == in_hands(hands[..at]) + in_pages(hands[at].pages)
   claim in_hands(hands) == in_hands(hands[..at + 1]) + in_hands(hands[at + 1..])
-
-  prove hands[..at + 1][..at] == hands[..at] and hands == hands[..at + 1] + hands[at + 1..]
-
-  hands_join(hands[..at + 1], hands[at + 1..])
 }
 
 proof fn pages_split(pages: [Page], at: Int) {
   require 0 <= at < pages.size
   claim in_pages(pages[..at + 1]) == in_pages(pages[..at]) + pages[at].forks()
   claim in_pages(pages) == in_pages(pages[..at + 1]) + in_pages(pages[at + 1..])
-
-  prove pages[..at + 1][..at] == pages[..at] and pages == pages[..at + 1] + pages[at + 1..]
-
-  pages_join(pages[..at + 1], pages[at + 1..])
 }
 
 // Once the first of three parts is done, the second is next.
@@ -509,8 +422,4 @@ proof fn part_is_next(
   require level.done.is_empty(), before.size <= level.forks.size, done.size == before.size + a.size
   require (a + b + c).is_prefix_of(level.after(before).left())
   claim b.is_prefix_of(level.after(done).left())
-
-  prove every i in 0..b.size { b[i] == level.forks[done.size + i] } by {
-    prove (a + b + c)[a.size + i] == level.after(before).left()[a.size + i]
-  }
 }

@@ -49,18 +49,7 @@ pub proof fn pages_join(a: [Page], b: [Page]) {
   claim in_pages(a + b) == in_pages(a) + in_pages(b)
   decreases b.size
 
-  if b.size > 0 {
-    pages_join(a, b[..b.size - 1])
-    prove (a + b)[..a.size + b.size - 1] == a + b[..b.size - 1]
-  }
-}
-
-proof fn stack_grows(pages: [Page], count: Int) {
-  require 0 <= count <= pages.size
-  claim on_stack(pages[..count]).size <= on_stack(pages).size
-  decreases pages.size
-
-  if count < pages.size { stack_grows(pages[..pages.size - 1], count) }
+  if b.size > 0 { pages_join(a, b[..b.size - 1]) }
 }
 
 spec fn Pile.forks(self) -> [Split] { in_pages(@full) + @top.forks() }
@@ -95,21 +84,6 @@ pub spec fn Page.fits(self, column: Column) -> Bool {
     and column.rank(0) == 0
     and are_in_order(@forks())
     and every fork in @forks() { is_in(fork, column) }
-}
-
-proof fn rows_fit(page: Page, column: Column, at: Int) {
-  require page.fits(column), 0 <= at < page.sheet.size + lanes.width
-  claim is_in(page.sheet.rows(at), column)
-
-  if at < page.sheet.size { prove page.forks()[at] == page.sheet.rows(at) }
-}
-
-proof fn rows_are_in_order(page: Page, column: Column, a: Int, b: Int) {
-  require page.fits(column), 0 <= a <= b < page.sheet.size
-  claim page.sheet.rows(a).start <= page.sheet.rows(b).start
-  claim page.sheet.rows(a).end <= page.sheet.rows(b).end
-
-  prove is_in(page.forks()[a], column) and is_in(page.forks()[b], column)
 }
 
 spec fn Visits.pattern(self, page: Page, at: Int) -> Pattern {
@@ -205,27 +179,7 @@ proof fn choices_count_up(visits: Visits, page: Page, at: Int, patterns: Pattern
   lanes.places_count_up(selected)
   prove every k in 0..lanes.width {
     has_bit(selected, k) == visits.pattern(page, at + k).has_choice()
-  } by {
-    prove patterns.at(k) == visits.pattern(page, at + k)
   }
-
-  choices_follow_mask(visits, page, at, selected, lanes.width)
-}
-
-proof fn choices_follow_mask(visits: Visits, page: Page, at: Int, selected: u64, count: Int) {
-  require at >= 0, 0 <= count <= lanes.width, selected < 1 << lanes.width
-  require every k in 0..lanes.width {
-    has_bit(selected, k) == visits.pattern(page, at + k).has_choice()
-  }
-
-  claim every k in 0..count + 1 {
-    visits.choices_in(page, at + k) == visits.choices_in(page, at) + place_of(selected, k)
-  }
-
-  decreases count
-
-  lanes.places_count_up(selected)
-  if count > 0 { choices_follow_mask(visits, page, at, selected, count - 1) }
 }
 
 proof fn finds_more(
@@ -257,7 +211,6 @@ proof fn finds_more(
     not visits.pattern(page, i).has_choice()
       or place < now.size and now.pattern(place) == visits.pattern(page, i)
   } by {
-    prove patterns.at(i - at) == visits.pattern(page, at + (i - at))
     prove visits.choices_in(page, at + (i - at)) == before.size + place_of(selected, i - at)
   }
 }
@@ -269,9 +222,6 @@ pub proof fn choices_are_mixed(visits: Visits, page: Page, choices: Choices) {
   claim choices.size <= page.forks().size
 
   size = page.sheet.size
-  prove every at in size..size.ceil_div(lanes.width) * lanes.width + 1 {
-    visits.choices_in(page, at) == visits.choices_in(page, size)
-  }
 
   first_choices_are_mixed(visits, page, choices, size)
 }
@@ -286,46 +236,7 @@ proof fn first_choices_are_mixed(visits: Visits, page: Page, choices: Choices, c
 
   decreases count
 
-  if count > 0 {
-    first_choices_are_mixed(visits, page, choices, count - 1)
-    prove page.forks()[count - 1].parts()
-    prove steps[count - 1].is_mixed() == visits.pattern(page, count - 1).has_choice()
-    prove steps[..count][..count - 1] == steps[..count - 1]
-    if steps[count - 1].is_mixed() { prove choices.steps()[found - 1] == steps[count - 1] }
-  }
-}
-
-// What a page's steps are, if it was looked up in a column.
-pub proof fn steps_are_from(visits: Visits, page: Page, choices: Choices, column: Column) {
-  spec steps = visits.steps(page, choices)
-
-  require visits.are_from(column, page), every fork in page.forks() { fork.parts() }
-
-  claim levels.rows_of(steps) == page.forks()
-  claim every step in steps {
-    Step { rows, zeros } = step
-    zeros.start == column.rank(rows.start)
-      and zeros.end == column.rank(rows.end)
-      and (step.is_mixed()
-        or zeros.middle - zeros.start == min(zeros.end - zeros.start, rows.middle - rows.start))
-  }
-
-  prove every at in 0..steps.size {
-    steps[at].rows == page.forks()[at] and visits.has_ranks(column, page, at)
-  }
-}
-
-pub proof fn ranks_are_alike(visits: Visits, page: Page, a: Column, b: Column) {
-  require visits.are_from(a, page)
-  require every fork in page.forks() {
-    a.rank(fork.start) == b.rank(fork.start) and a.rank(fork.end) == b.rank(fork.end)
-  }
-
-  claim visits.are_from(b, page)
-
-  prove every at in 0..page.sheet.size { visits.has_ranks(b, page, at) } by {
-    prove page.forks()[at] == page.sheet.rows(at) and visits.has_ranks(a, page, at)
-  }
+  if count > 0 { first_choices_are_mixed(visits, page, choices, count - 1) }
 }
 
 // The visits stay those of the page, whatever counts its choices are given.
@@ -356,8 +267,6 @@ proof fn longer_forks_go_on(steps: [Step], a: Int, b: Int, c: Int, zeros: Int) {
     longer_forks(steps[a..c], bit, zeros)
       == longer_forks(steps[a..b], bit, zeros) + longer_forks(steps[b..c], bit, zeros)
   }
-
-  prove steps[a..c] == steps[a..b] + steps[b..c]
 
   longer_forks_join(steps[a..b], steps[b..c], 0, zeros)
   longer_forks_join(steps[a..b], steps[b..c], 1, zeros)

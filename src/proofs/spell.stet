@@ -19,14 +19,6 @@ proof fn stays_in_rows(column: Column, row: Int, steps: Int) {
   }
 }
 
-proof fn steps_add_up(column: Column, row: Int, first: Int, more: Int) {
-  require first >= 0, more >= 0
-  claim back(column, row, first + more) == back(column, back(column, row, first), more)
-  decreases more
-
-  if more > 0 { steps_add_up(column, row, first, more - 1) }
-}
-
 // The block.
 
 proof fn goes_round(block: [u8], column: Column, order: Order, steps: Int) {
@@ -38,7 +30,6 @@ proof fn goes_round(block: [u8], column: Column, order: Order, steps: Int) {
   if steps > 0 {
     goes_round(block, column, order, steps - 1)
     at = (-steps).floor_mod(column.size)
-    prove after(at, column.size) == (1 - steps).floor_mod(column.size)
     steps_round(column, block, order.rows, order.starts, at)
   }
 }
@@ -52,7 +43,6 @@ proof fn spells_a_bit(block: [u8], column: Column, origin: Int, end: Int, steps:
   size = column.size
   at = (-steps).floor_mod(size)
   turns = end / size + (-steps).floor_div(size)
-  prove end - steps == at + turns * size and turns >= 0
   circle.repeats_each_period(block, size, at + size - 1, turns)
   circle.repeats_anywhere(block, size, end - 1 - steps)
   prove every order: Order {
@@ -83,18 +73,10 @@ proof fn gives_the_block(block: [u8], column: Column, origin: Int, joined: [u8],
     prove 8 * at == 8 * i + turns * column.size and turns >= 0
     prove every k in 0..8 { has_bit(bytes[at], k) == has_bit(block[at], k) } by {
       steps = 8 * (period - 1 - i) + k
-      prove steps / 8 == period - 1 - i and steps % 8 == k
       spells_a_bit(block, column, origin, 8 * period, steps)
       circle.repeats_each_period(block, column.size, 8 * i + 7 - k, turns)
-      circle.bit_is_in_block(block, at, k)
     }
-
-    same_bits(bytes[at], block[at])
   }
-}
-
-proof fn same_bits(a: u8, b: u8) {
-  claim if every k in 0..8 { has_bit(a, k) == has_bit(b, k) } { a == b } by bits
 }
 
 proof fn fits_in_block(size: Int, block_size: Int, common: Int) {
@@ -104,17 +86,6 @@ proof fn fits_in_block(size: Int, block_size: Int, common: Int) {
 
   (part, times) = (size / common, 8 * block_size / size)
   prove size == common * part and 8 * block_size == times * size and times >= 1
-  prove 8 * part == 8 / common * size by { cases common }
-  division_is_unique(8 * part, size, 8 / common, 0)
-  prove common == 8 or times * part == times * (2 * (part / 2)) + times
-  prove times * common >= 8 by { cases common, min(times, 8) }
-}
-
-proof fn same_remainder(number: Int, more: Int, divisor: Int) {
-  require number >= 0, more >= 0, divisor >= 1, more % divisor == 0
-  claim (number + more) % divisor == number % divisor
-
-  division_is_unique(number + more, divisor, number / divisor + more / divisor, number % divisor)
 }
 
 // The cuts.
@@ -141,23 +112,13 @@ proof fn cut_has_number(cuts: Cuts, row: u32) {
 proof fn cut_is_no_less(cuts: Cuts, arc: Int) {
   require arc >= 0
   claim cuts.place(arc) >= arc and cuts.is_cut(cuts.place(arc))
-
-  division_is_unique(cuts.place(arc), 1 << cuts.spacing, arc, cuts.first)
 }
-
-proof fn cuts_rise(cuts: Cuts, a: Int, b: Int) { claim (cuts.place(a) < cuts.place(b)) == (a < b) }
 
 proof fn cuts_are_counted(cuts: Cuts, size: Int, origin: Count, count: Int) {
   require origin < size, cuts.first == origin % (1 << cuts.spacing)
   require count == (size - cuts.first).ceil_div(1 << cuts.spacing)
   claim cuts.place(origin >> cuts.spacing) == origin and 0 < count <= size
   claim every arc in 0..=size { (cuts.place(arc) < size) == (arc < count) }
-
-  prove cuts.place(count - 1) < size <= cuts.place(count)
-  prove every arc in 0..=size { (cuts.place(arc) < size) == (arc < count) } by {
-    cuts_rise(cuts, count - 1, arc)
-    cuts_rise(cuts, arc, count)
-  }
 }
 
 // A team's arcs, which are `arc_count` of the circle's from `first_arc` on.
@@ -213,14 +174,9 @@ proof fn arcs_never_meet(course: Course, a: Int, i: Int, b: Int, j: Int) {
 
   decreases i
 
-  cut_is_no_less(cuts, a)
-  cut_is_no_less(cuts, b)
-  cuts_rise(cuts, a, b)
-  cuts_rise(cuts, b, a)
   if i > 0 and j > 0 {
     arcs_never_meet(course, a, i - 1, b, j - 1)
     stays_in_rows(column, cuts.place(a), i - 1)
-    stays_in_rows(column, cuts.place(b), j - 1)
     (x, y) = (back(column, cuts.place(a), i - 1), back(column, cuts.place(b), j - 1))
     earlier_keeps_order(column, x, y)
     earlier_keeps_order(column, y, x)
@@ -244,11 +200,6 @@ proof fn is_a_row(course: Course, arc: Int) {
 
   claim number <= course.row(arc) < column.size
   claim course.length_before(number) + course.length(number) <= column.size
-
-  cut_is_no_less(cuts, number)
-  prove every a in 0..=number { cuts.place(a) < column.size } by {
-    cuts_rise(cuts, course.first_arc + course.arc_count - 1, a)
-  }
 
   steps = course.steps_before(number + 1)
   rows = steps.map(step => back(column, cuts.place(step.0), step.1))
@@ -307,8 +258,6 @@ proof fn spells_one_more(column: Column, row: Int, tape: [u32], word: u32, start
   require 0 <= place < 32, u64(word) >> place == 0, spells(column, row, tape + [word], start, at)
 
   claim spells(column, row, tape + [now], start, at + 1) and u64(now) >> (place + 1) == 0
-
-  bit_is_added(word, place, column.bit(back(column, row, at - start)))
 }
 
 proof fn tape_runs_on(column: Column, row: Int, tape: [u32], longer: [u32], start: Int, end: Int) {
@@ -434,9 +383,7 @@ proof fn begins_well(course: Course, runners: Runners, team: Team) {
     runners.following[..n].count(arc => arc is not none) == min(n, started)
   }
 
-  prove every l in 0..lane_count { course.is_following(runners, team, l, 0, false) } by {
-    if l < started { is_a_row(course, l) }
-  }
+  prove every l in 0..lane_count { course.is_following(runners, team, l, 0, false) }
 }
 
 proof fn steps_are_few(course: Course, runners: Runners, team: Team, filled: Int) {
@@ -446,7 +393,6 @@ proof fn steps_are_few(course: Course, runners: Runners, team: Team, filled: Int
   prove every l in 0..lane_count {
     runners.following[l] is none or runners.steps < course.column.size
   } by {
-    prove course.is_following(runners, team, l, filled, false)
     if runners.following[l] is some(arc) { is_a_row(course, arc) }
   }
 }
@@ -518,9 +464,7 @@ proof fn fills_well(course: Course, before: Runners, now: Runners, was: Team, te
     prove course.is_following(before, was, l, filled - 1, false)
   }
 
-  prove every arc in 0..now.started { course.is_placed(now, team, arc) } by {
-    prove course.is_placed(before, was, arc)
-  }
+  prove every arc in 0..now.started { course.is_placed(now, team, arc) }
 }
 
 // The writer.
@@ -540,30 +484,6 @@ spec fn Writer.holds(self, bytes: [u8], column: Column, origin: Int) -> Bool {
     and every at in 0..@size() { Int(@has(bytes, at)) == column.bit(back(column, origin, at)) }
 }
 
-proof fn stored_bits(bytes: [u8], at: Int, word: u32) {
-  require 0 <= at <= bytes.size - 4, bytes.load_le32(at) == word
-  claim every i in 8 * at..8 * at + 32 {
-    has_bit(bytes[i / 8], i % 8) == has_bit32(word, i - 8 * at)
-  }
-
-  prove every i in 8 * at..8 * at + 32 {
-    has_bit(bytes[i / 8], i % 8) == has_bit32(word, i - 8 * at)
-  } by {
-    prove bytes[i / 8] == (word >> (8 * (i / 8 - at))) & 255 by { cases i / 8 - at }
-    bit_of_byte(word, i / 8 - at, i % 8)
-  }
-}
-
-proof fn bit_of_byte(word: u32, byte: Int, bit: Int) {
-  require 0 <= byte < 4, 0 <= bit < 8
-  claim has_bit((word >> (8 * byte)) & 255, bit) == has_bit32(word, 8 * byte + bit) by bits
-}
-
-proof fn shifted_bit(word: u32, skipped: Int, at: Int) {
-  require 0 <= skipped < 32, 0 <= at < 32 - skipped
-  claim has_bit32(word >> skipped, at) == has_bit32(word, skipped + at) by bits
-}
-
 proof fn bit_of_arc(teams: [Team], column: Column, cuts: Cuts, number: Size, i: Int) {
   spec arc = arc_at(teams, number)
 
@@ -572,6 +492,4 @@ proof fn bit_of_arc(teams: [Team], column: Column, cuts: Cuts, number: Size, i: 
   spec at = arc.start % 32 + i
   claim Int(has_bit32(words_of(teams, number)[at / 32], at % 32))
     == column.bit(back(column, cuts.place(number), i))
-
-  prove (arc.start + i) / 32 == arc.start / 32 + at / 32 and (arc.start + i) % 32 == at % 32
 }

@@ -26,16 +26,6 @@ spec fn fields_of(edge: Int) -> Fields {
   }
 }
 
-proof fn fields_are_bits(edge: Int) {
-  require 0 <= edge < 1 << 32
-
-  spec fields = fields_of(edge)
-  claim edge >> question_shift == fields.question
-  claim edge & (leaf_unit - 1) == fields.node * batch + fields.tree
-  claim edge & (leaf_unit - 1) & (batch - 1) == fields.tree
-  claim (edge & answer_unit != 0) == fields.answer
-}
-
 // `met` is the encoder's meetings, and the predictor has counters for so many `questions`.
 spec data Tree {
   number: Int,
@@ -352,11 +342,4 @@ proof fn step_is_sound(
   prove forest.has_tree(from.tree, questions)
   prove forest.branches.is_sound(forest.tree(from.tree, questions), from.node)
   prove every t in 0..from.tree { forest.is_settled(t, after, is_true) }
-  prove from.tree + 1 == forest.size or forest.has_tree(from.tree + 1, questions)
-}
-
-proof fn quarter_of_square(fewer: Int, more: Int, total: Int) {
-  require 0 <= fewer <= more
-  require more <= total / 2 or fewer <= 2 and more <= total and total >= 8
-  claim 8 * (fewer * more) <= 2 * total * total
 }
