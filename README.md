@@ -48,6 +48,7 @@ bytes.
 
 To read the code, start with src/counts.stet, and go on to enumerate.stet and block.stet. The file
 format is at the top of archive.stet, and reference.tests has a plain, slow encoder for a block.
+src/proofs/ and levels.stet are only for the proofs, and levels.stet says why the method works.
 
 ## Where the speed comes from
 - Only about one rotation in 13 is sorted, and the order of the rest follows (transform.stet). If
@@ -84,30 +85,54 @@ also keeps a total for each length, and long repeats make many lengths, so use `
 very large or very repetitive blocks.
 
 ## What's proved, and what's tested
-Counts are coded one at a time where a length has at most eight patterns to visit, and by the trees
-everywhere else. Most go by the trees.
+`stet prove` checks the proofs. They hold for every input, and are about the code that runs, with
+its vectors, trees and crews.
 
-Proved, for every input:
+### Counts
+Proved:
 - The bounds on the count of 0w0 are exactly the values that leave none of the four longer patterns
-  with a count below zero. The vectors work out the same bounds. Finding the shorter patterns'
-  counts is only tested.
-- Whatever a stream holds, a count that's decoded one at a time lies within those bounds.
-- A count is coded one at a time only if its bounds hold more than one value. The period, the
-  number of zeros and the rotation are coded another way, which writes nothing for a forced value.
+  with a count below zero.
+- Whatever a stream holds, each count that's decoded lies within its bounds.
+- Each count that the encoder reads off its column lies within its bounds, and the answers that it
+  writes lead to that count.
+- A count is only put to the coder if its bounds hold more than one value. The period, the number of
+  zeros and the rotation are coded another way, which writes nothing for a forced value.
+- Fewer patterns are visited than the block has bits, in compressing and in restoring any stream.
 
-Checked on every run:
-- The program stops if the trees give a count that's outside its bounds.
-- The encoder stops if a pattern's true count isn't the one that it coded within the bounds.
-- The decoder writes a block only after its CRC-32 has matched.
+These proofs take a pattern's counts to be the numbers that are read off the column. That those are
+how often it occurs in the block is only tested, against a plain version that counts substrings.
+
+### Getting a block back
+That every block comes back exactly, at its own rotation, is only tested as a whole. The tests have
+generated blocks, every repeated pattern of up to 8 bits, and files of several megabytes, and
+slow/largest.sh has the largest block. Some of its steps are proved:
+
+| Step | Proved | Only tested |
+|-|-|-|
+| Period | The circle is the shortest pattern that gives the block. | |
+| Sort | | The column and the row are the right ones. |
+| Column | It keeps the bits that it's made from, and counts its zeros rightly. | |
+| Range coder | Asked at the same chances, the decoder reads every answer back. | The two sides ask the same questions at the same chances. |
+| Rebuilding | A column that's rebuilt has the right size, and counts its zeros rightly. | A sound stream is accepted, and gives the encoder's column. |
+| Spelling | A block's sorted column and its row give that very block. | |
+
+### Damaged files
+Proved: no input makes restoring panic, so long as memory lasts. Decoding a block always ends, and
+either refuses the stream or gives as many bytes as its frame says. The proof starts at
+`archive.decompress`, so opening the files and printing a message are only tested.
+
+Checked on every run: a block is written only after its CRC-32 has matched. So about one damaged
+block in four billion that decodes could still pass, and so could a file that's forged on purpose.
+
+Only tested: damaged and cut-off files are refused. test/damage.sh has blocks that are large enough
+for crews and for several teams of arcs.
+
+### The rest
+Checked on every run: the encoder stops if its sort gives more or fewer rows than the circle has
+bits.
 
 Only tested:
-- Every block comes back exactly, at its own rotation. The tests have generated blocks, every
-  repeated pattern of up to 8 bits, and files of several megabytes. slow/largest.sh has the
-  largest block.
-- A block's stream is the one that a plain encoder writes, byte for byte.
-- The trees write nothing for a forced count. From any stream, they read the same counts as reading
-  one at a time does.
-- The counts that are written, and their bounds, match a plain version that counts substrings. The
-  decoder asks for the same ones, and fewer patterns are visited than the block has bits.
+- Compressing and reporting never panic.
+- A block's stream is the one that a plain encoder writes, byte for byte, with or without crews.
+- From any stream, the trees read the same counts as reading one at a time does.
 - A report adds up to the size of the real file.
-- Damaged and cut-off files are refused without a crash.
