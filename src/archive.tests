@@ -80,3 +80,28 @@ test "a lost or moved frame is noticed" {
     file[end..],
   ])) fails :bad_block(1)
 }
+
+// Returns the magic bytes, each block's frame, and the frame at the end.
+fn pieces_of(file: [u8]) -> List<List<u8>> {
+  var pieces: List<List<u8>> = [copy file[..4]], at = 4
+  while at < file.size {
+    size = header_size + Int(file.load_le32(at + 4))
+    pieces.push(copy file[at..][..size])
+    at += size
+  }
+
+  pieces
+}
+
+// The 32-bit numbers -1, 0, 0 and so on. Each zero leaves their CRC-32 as it was.
+test "damage is noticed in the zeros after a minus one" {
+  pieces = pieces_of(packed(List.filled(4, u8(255)) + List.filled(16, u8(0)), 8))
+  expect unpacked((pieces[..2] + pieces[3..]).flatten()) fails _
+
+  // The last block has 4 bytes, and these bits say so.
+  for bit in 0..8 {
+    var damaged = copy pieces
+    damaged[3][0] ^= u8(1) << bit
+    expect unpacked(damaged.flatten()) fails _
+  }
+}
