@@ -105,3 +105,68 @@ test "damage is noticed in the zeros after a minus one" {
     expect unpacked(damaged.flatten()) fails _
   }
 }
+
+// Checks that a damaged file is refused, and that only true bytes are written before that.
+fn check_refused(pieces: [List<u8>], input: [u8]) {
+  var output = List<u8>()
+  expect unpack_into(edit output, pieces.flatten()) fails _
+  expect input.starts_with(output)
+}
+
+const crc_polynomial = u32(0xedb8_8320)
+
+// Adds the four bytes that bring the CRC-32 of some input to a given value.
+fn steer(edit input: List<u8>, target: u32) {
+  var register = ~target
+  for _ in 0..32 {
+    register = if register >> 31 == 0 {
+      register << 1
+    } else {
+      ((register ^ crc_polynomial) << 1) | 1
+    }
+  }
+
+  input.put_le32(register ^ ~crc.crc32(0, input))
+  expect crc.crc32(0, input) == target
+}
+
+// Any block can be made to end with the CRC-32 that it began with.
+test "a block is missed even if it leaves the CRC as it was" (
+  first: [u8; 8],
+  second: [u8; 4],
+  rest: [u8; 8],
+  rest_size: u8,
+) {
+  var input = concat([first, second])
+  steer(edit input, crc.crc32(0, first))
+  input.extend(rest[..Int(rest_size % 9)])
+  pieces = pieces_of(packed(input, 8))
+  check_refused(pieces[..2] + pieces[3..], input)
+  check_refused(pieces[..3] + pieces[2..], input)
+}
+
+// For each kind of run, there's one CRC-32 that it leaves as it was, however long the run is.
+test "a run's size is checked even if it leaves the CRC as it was" (
+  start: [u8; 36],
+  run: SmallSize,
+) {
+  (byte, still) = each((u8(0), u32(0xffff_ffff)), (u8(255), u32(0x492f_023f)))
+  var input = copy start[..]
+  steer(edit input, still)
+  input.grow_by(run, byte)
+  expect crc.crc32(0, input) == still
+
+  var pieces = pieces_of(packed(input, 40))
+  for size in 1..=80 {
+    pieces[2][0] = u8(size)
+    if size != run { check_refused(pieces, input) }
+  }
+}
+
+test "a sound stream in the wrong frame is never written" (input: [u8; 16]) {
+  if input[..8] == input[8..] { return }
+  var pieces = pieces_of(packed(input, 8))
+  stream = block.encode(copy input[8..])
+  pieces[1] = header(8, stream.size, pieces[1].load_le32(8)) + stream
+  check_refused(pieces, input)
+}
