@@ -25,6 +25,8 @@
   what the method does.
 - An output file is replaced whole or not at all, and is refused if it's the named input. On
   standard output, some of the blocks before a damaged one may already have been written.
+- Files are written as CSE2. Those that begin with CSE1 are still restored, but their checksum leaves
+  out the number of bytes, so it can miss damage in a run of zeros or of ones.
 - Nothing may follow the end of a compressed file, so two that are joined are refused.
 - A report adds up all the blocks. Neighboring lengths at which nothing was written share a row.
 - In a block size, K and M are powers of 1,024. The limit of 128M keeps a bit's position in 32 bits.

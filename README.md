@@ -121,8 +121,9 @@ Proved: no input makes restoring panic, so long as memory lasts. Decoding a bloc
 either refuses the stream or gives as many bytes as its frame says. The proof starts at
 `archive.decompress`, so opening the files and printing a message are only tested.
 
-Checked on every run: a block is written only after its CRC-32 has matched. So about one damaged
-block in four billion that decodes could still pass, and so could a file that's forged on purpose.
+Checked on every run: a block is written only after a checksum has matched, which covers the bytes
+so far and their number. So about one damaged block in four billion that decodes could still pass,
+and so could a file that's forged on purpose.
 
 Only tested: damaged and cut-off files are refused. test/damage.sh has blocks that are large enough
 for crews and for several teams of arcs.

@@ -1,13 +1,15 @@
-// The compressed file. It's the bytes "CSE1", a frame for each block, and an empty frame at the
+// The compressed file. It's the bytes "CSE2", a frame for each block, and an empty frame at the
 // end:
 //
 //   4 bytes   the size of the block, or 0 at the end
 //   4 bytes   the size of its stream, or 0 at the end
-//   4 bytes   the CRC-32 of this block and all those before it
+//   4 bytes   the checksum of this block and all those before it
 //   the rest  the stream
 //
 // Numbers have their lowest byte first. The checksum runs on from block to block, so it also shows
-// a frame that was lost or moved.
+// a frame that was lost or moved. It's the CRC-32 of the bytes plus their number, modulo 2^32.
+//
+// A file that begins with "CSE1" is the same, but has the CRC-32 alone. Those are only read.
 //
 // Input comes from a function `read`, which returns as many bytes as it's asked for, or else all
 // that are left.
@@ -17,7 +19,8 @@ import parallel
 import ./block
 import ./circle { BlockSize }
 
-const magic = "CSE1"
+const magic = "CSE2"
+const old_magic = "CSE1"
 const header_size = 12
 
 // Blocks are worked on side by side, in batches that end at either of these limits.
@@ -47,6 +50,16 @@ data Frame { number: Int, block_size: BlockSize, checksum: u32, stream: List<u8>
 
 type Entry = frame(Frame) | end(checksum: u32)
 
+// A CRC alone can stand still. After four 0xff bytes, any number of zeros leave it as it was.
+data Checksum { counts_bytes: Bool = true, crc: u32 = 0, size: u32 = 0 }
+
+fn Checksum.add(edit self, bytes: [u8]) {
+  @crc = crc.crc32(@crc, bytes)
+  if @counts_bytes { @size = @size +% u32.wrap(bytes.size) }
+}
+
+fn Checksum.value(self) -> u32 { @crc +% @size }
+
 pub fn compress<I: Owned, E: Copy>(
   block_size: BlockSize,
   take input: I,
@@ -67,7 +80,7 @@ pub fn compress<I: Owned, E: Copy>(
     for bytes in frames { write(bytes) }
   }
 
-  write(header(0, 0, source.checksum))
+  write(header(0, 0, source.checksum.value()))
 }
 
 fn pack(take blocks: List<Block>) -> List<u8> {
@@ -92,7 +105,7 @@ pub data Block { bytes: List<u8>, checksum: u32 }
 pub type Source<I> {
   input: I,
   block_size: BlockSize,
-  checksum: u32 = 0,
+  checksum: Checksum = Checksum {},
   in_batch: Size = 0,  // the bytes read for this batch
   pub readonly is_finished: Bool = false,
 }
@@ -123,9 +136,9 @@ fn Source.next_job<I, E>(edit self, read: fn(edit I, Size) -> List<u8> fails E) 
       and blocks.size < job_blocks {
     bytes = read(edit @input, @block_size)
     @is_finished = bytes.size < @block_size
-    @checksum = crc.crc32(@checksum, bytes)
+    @checksum.add(bytes)
     (size, @in_batch) = (size + bytes.size, @in_batch + bytes.size + header_size)
-    if not bytes.is_empty() { blocks.push(Block { bytes, checksum: @checksum }) }
+    if not bytes.is_empty() { blocks.push(Block { bytes, checksum: @checksum.value() }) }
   }
 
   if blocks.is_empty() { none } else { blocks }
@@ -136,8 +149,10 @@ pub fn decompress<E>(read: fn(Size) -> List<u8> fails E, write: fn([u8]) fails E
   // Whatever the input holds.
   claim never panics
 
-  if read(magic.size) != magic.bytes { fail Damaged.not_compressed }
-  var frames = List<Frame>(), bytes_held = 0, number = 1, checksum = u32(0)
+  start = read(magic.size)
+  if start != magic.bytes and start != old_magic.bytes { fail Damaged.not_compressed }
+  var checksum = Checksum { counts_bytes: start == magic.bytes }
+  var frames = List<Frame>(), bytes_held = 0, number = 1
   loop {
     match read_entry(number, read) {
       :frame(frame) => {
@@ -146,31 +161,29 @@ pub fn decompress<E>(read: fn(Size) -> List<u8> fails E, write: fn([u8]) fails E
         number = number.saturating_add(1)
       }
       :end(expected) => {
-        if unpack(frames, checksum, write) != expected { fail Damaged.bad_end }
+        unpack(frames, edit checksum, write)
+        if checksum.value() != expected { fail Damaged.bad_end }
         if not read(1).is_empty() { fail Damaged.trailing_bytes }
         return
       }
     }
 
     if is_full(frames.size, bytes_held) {
-      checksum = unpack(frames, checksum, write)
+      unpack(frames, edit checksum, write)
       frames.clear()
       bytes_held = 0
     }
   }
 }
 
-// Writes the frames' blocks, and returns the checksum of all that has been written.
-fn unpack<E>(frames: [Frame], checksum_before: u32, write: fn([u8]) fails E) -> u32 {
+// Writes the frames' blocks, and adds them to the checksum.
+fn unpack<E>(frames: [Frame], edit checksum: Checksum, write: fn([u8]) fails E) {
   blocks = decode_all(frames)
-  var checksum = checksum_before
   for at, frame in frames {
-    checksum = crc.crc32(checksum, blocks[at])
-    if checksum != frame.checksum { fail Damaged.bad_block(frame.number) }
+    checksum.add(blocks[at])
+    if checksum.value() != frame.checksum { fail Damaged.bad_block(frame.number) }
     write(blocks[at])
   }
-
-  checksum
 }
 
 fn decode_all(frames: [Frame]) -> List<List<u8>> {

@@ -28,20 +28,38 @@ test "a file comes back, however it's cut into blocks" (input: List<u8>, block_s
 }
 
 test "an empty file has no blocks" {
-  expect packed([], 8) == concat(["CSE1", [u8(0); 12]])
+  expect packed([], 8) == concat(["CSE2", [u8(0); 12]])
   expect unpacked(packed([], 8)) == []
 }
 
+const shells = "she sells sea shells by the sea shore, and the shells she sells are sea shells"
+
 // A round trip would still pass if a change to the model made old files unreadable.
 test "the format hasn't changed" {
-  text = "she sells sea shells by the sea shore, and the shells she sells are sea shells"
   file = codec.from_hex(
+    "435345324e0000003700000009d4c401fa72bc73404b88f70f44e5f1cd0d8c4c5273b330b8338637"
+      + "bee9c496d66da6e7c33e0e73f9206c44b4dbef26f4a92196ccc5a3571a5470000000000000000009"
+      + "d4c401"
+  ) else panic("not hex")
+  expect packed(shells, 100) == file
+  expect unpacked(file) == shells.bytes
+}
+
+test "a file in the first format still comes back, and is still checked" {
+  var file = codec.from_hex(
     "435345314e00000037000000bbd3c401fa72bc73404b88f70f44e5f1cd0d8c4c5273b330b8338637"
       + "bee9c496d66da6e7c33e0e73f9206c44b4dbef26f4a92196ccc5a3571a54700000000000000000bb"
       + "d3c401"
   ) else panic("not hex")
-  expect packed(text, 100) == file
-  expect unpacked(file) == text.bytes
+  expect unpacked(file) == shells.bytes
+  file[12] ^= 1
+  expect unpacked(file) fails :bad_block(1)
+}
+
+test "neither format passes for the other" {
+  var file = packed(sample, 8)
+  file[3] = '1'
+  expect unpacked(file) fails :bad_block(1)
 }
 
 test "a file comes back across the end of a batch" {

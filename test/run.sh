@@ -17,7 +17,7 @@ seq 1 400000 > numbers
 round_trip numbers 100000
 
 # This pins the format where the counts are large.
-[ "$(cksum < packed)" = "4012661087 92302" ] || { echo "the format has changed"; exit 1; }
+[ "$(cksum < packed)" = "619285210 92302" ] || { echo "the format has changed"; exit 1; }
 "$PROGRAM" report numbers | grep -q "became 92302 bytes"
 
 round_trip numbers 150000 --block-size 4M
@@ -42,5 +42,5 @@ round_trip two_batches 110000
 
 # Blocks whose forks are shared among cores give the same bytes on one core.
 "$PROGRAM" compress numbers --block-size 4M > packed
-[ "$(cksum < packed)" = "1115604665 136988" ] || { echo "the format has changed"; exit 1; }
+[ "$(cksum < packed)" = "2943949877 136988" ] || { echo "the format has changed"; exit 1; }
 STET_CORES=1 "$PROGRAM" compress numbers --block-size 4M | cmp - packed
