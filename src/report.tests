@@ -98,3 +98,15 @@ test "the same at the edges of a row's fields" {
     check_row(max(count, 1), Cost { visited: count, written: count, bits })
   }
 }
+
+// Returns the last column, in hundredths of a bit.
+fn hundredths_in(row: [Text]) -> Int {
+  row[row.size - 1].replace(".", "").to_int() else panic("not a number")
+}
+
+// A long run has a count at each of many lengths, which each cost far less than a hundredth.
+test "the bits of a long run don't get lost" {
+  rows = rows_of(costs_of(concat(["x", List.filled(2000, u8(0))]), 4096))
+  [.., total] = rows else panic("rows are missing")
+  expect rows[..rows.size - 1].sum(row => hundredths_in(row)) == hundredths_in(total)
+}
