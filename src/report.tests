@@ -15,7 +15,10 @@ fn rows_of(costs: Costs) -> List<List<Text>> {
   lines[1..lines.size - 2].map(row => row.words().map(word => Text(word)))
 }
 
-fn bits_in(row: [Text]) -> F64 { row[row.size - 1].to_float() else panic("not a number") }
+// Returns the last column, in hundredths of a bit.
+fn hundredths_in(row: [Text]) -> Int {
+  row[row.size - 1].replace(".", "").to_int() else panic("not a number")
+}
 
 test "the rows add up to the size of the real file" (
   input: List<u8>,
@@ -29,13 +32,28 @@ test "the rows add up to the size of the real file" (
 
   rows = rows_of(costs_of(input, block_size, group_after))
   [.., framing, total] = rows else panic("rows are missing")
-  expect bits_in(total) == F64(8 * file_size)
-  expect (rows[..rows.size - 1].sum(row => bits_in(row)) - bits_in(total)).abs()
-    <= 0.005 * F64(rows.size)
+  expect hundredths_in(total) == 800 * file_size
+  expect rows[..rows.size - 1].sum(row => hundredths_in(row)) == hundredths_in(total)
 
   // Framing is 16 bytes for the file, and 15 to 16 for a block, so no other bits can hide in it.
-  blocks = F64(input.size.ceil_div(block_size))
-  expect 128.0 + 120.0 * blocks - 0.01 <= bits_in(framing) <= 128.0 + 128.0 * blocks + 0.01
+  blocks = input.size.ceil_div(block_size)
+  expect 12_800 + 12_000 * blocks <= hundredths_in(framing) <= 12_800 + 12_800 * blocks
+}
+
+type MixtureSize = Int where 1 <= it <= 300
+
+test "the rows up to any length add up to what was spent" (size: MixtureSize, seed: u32) {
+  costs = costs_of(samples.mixture(size, seed), 200)
+  rows = rows_of(costs)
+  var shown = 0, spent = 0.0, length = 0
+  for row in rows[..rows.size - 4] {
+    last = row[0].split('-').last()?.to_int() else panic("not a length")
+    for cost in costs.lengths[length..last] { spent += cost.bits }
+    (shown, length) = (shown + hundredths_in(row), last)
+    expect (F64(shown) - 100.0 * spent).abs() <= 0.5
+  }
+
+  expect length == costs.longest
 }
 
 test "bits are spent at just the lengths that leave a choice" (bytes: SmallBlock) {
@@ -97,11 +115,6 @@ test "the same at the edges of a row's fields" {
   for bits in [0.0, 0.004, 0.005, 0.015, 0.125, 0.995, 0.9999, 99_999_999.999, 1e8, 1e14] {
     check_row(max(count, 1), Cost { visited: count, written: count, bits })
   }
-}
-
-// Returns the last column, in hundredths of a bit.
-fn hundredths_in(row: [Text]) -> Int {
-  row[row.size - 1].replace(".", "").to_int() else panic("not a number")
 }
 
 // A long run has a count at each of many lengths, which each cost far less than a hundredth.
