@@ -29,4 +29,6 @@
   out the number of bytes, so it can miss damage in a run of zeros or of ones.
 - Nothing may follow the end of a compressed file, so two that are joined are refused.
 - A report adds up all the blocks. Neighboring lengths at which nothing was written share a row.
+- A report's bits add up exactly, since it's their running total that's rounded. So a row can be off
+  by up to a hundredth, and in a long run a few rows show 0.01 among many that show 0.00.
 - In a block size, K and M are powers of 1,024. The limit of 128M keeps a bit's position in 32 bits.

@@ -51,9 +51,9 @@ fn Costs.add_block(edit self, take bytes: List<u8>) {
   @input_bytes += bytes.size
   var spent = 0.0
   stream = block.encode_watched(bytes, (part, encoder) => {
-    is_free = part is :length(Tally { written: 0, .. })
-    bits = if is_free { 0.0 } else { encoder.bits_spent() - spent }
-    spent += bits
+    before = spent
+    if part is not :length(Tally { written: 0, .. }) { spent = encoder.bits_spent() }
+    bits = spent - before
     match part {
       :period => @period_bits += bits
       :length(Tally { length, visited, written }) =>
@@ -112,15 +112,31 @@ fn sum(costs: [Cost]) -> Cost {
   total
 }
 
+// A long run has millions of rows that would each round to 0.00. So it's the running total that's
+// rounded, and a row shows how much that rose.
+data Rounder { spent: F64 = 0.0, hundredths: Size = 0 }
+
+// Returns the hundredths of a bit to show in the next row.
+inline fn Rounder.next(edit self, bits: F64) -> Size {
+  before = @hundredths
+  @spent += bits
+  @hundredths = (100.0 * @spent).round().to_int() else panic("it's the size of a file")
+  @hundredths - before
+}
+
+data Row { visited: Size, written: Size, hundredths: Size }
+
 pub fn Costs.print<E>(self, write: fn([u8]) fails E) {
   write(line("length", "visited", "written", "bits"))
 
   // Neighboring entries share a row if nothing was written in any of them.
-  var start = 0, rows = List<u8>()
+  var start = 0, rows = List<u8>(), rounder = Rounder {}
   while start < @lengths.size {
     free = @lengths[start..].find_where(cost => cost.written > 0) else (@lengths.size - start)
     end = start + max(free, 1)
-    add_row(edit rows, @covered_by(start) + 1, @covered_by(end), sum(@lengths[start..end]))
+    Cost { visited, written, bits } = sum(@lengths[start..end])
+    row = Row { visited, written, hundredths: rounder.next(bits) }
+    add_row(edit rows, @covered_by(start) + 1, @covered_by(end), row)
     start = end
     if rows.size >= 1 << 18 or end == @lengths.size {
       write(rows)
@@ -128,20 +144,20 @@ pub fn Costs.print<E>(self, write: fn([u8]) fails E) {
     }
   }
 
+  write(line("period", "", "", as_bits(rounder.next(@period_bits))))
+  write(line("rotation", "", "", as_bits(rounder.next(@rotation_bits))))
+
   // Besides the headers, framing includes the bytes that end each block's stream.
   counts = sum(@lengths)
   output_bytes = @stream_bytes + archive.framing_size(@blocks)
-  total = Cost { ..counts, bits: F64(8 * output_bytes) }
-  framing_bits = total.bits - counts.bits - @period_bits - @rotation_bits
-  write(line("period", "", "", @period_bits.to_fixed(2)))
-  write(line("rotation", "", "", @rotation_bits.to_fixed(2)))
-  write(line("framing", "", "", framing_bits.to_fixed(2)))
-  write(cost_line("total", total))
+  total = Row { visited: counts.visited, written: counts.written, hundredths: 800 * output_bytes }
+  write(line("framing", "", "", as_bits(total.hundredths - rounder.hundredths)))
+  write(row_line("total", total))
 
   input = "{@input_bytes.with_noun("byte", "bytes")} in {@blocks.with_noun("block", "blocks")}"
   write("\n{input} became {output_bytes} bytes")
   if @input_bytes > 0 {
-    write(", or {(total.bits / F64(@input_bytes)).to_fixed(3)} bits a byte")
+    write(", or {(F64(8 * output_bytes) / F64(@input_bytes)).to_fixed(3)} bits a byte")
   }
 
   write(".\n")
@@ -149,24 +165,19 @@ pub fn Costs.print<E>(self, write: fn([u8]) fails E) {
 
 // A long run has a row for each of its bits. So the usual row, for one length, is filled in from
 // right to left without making any strings.
-inline fn add_row(edit rows: List<u8>, first: Size, last: Size, cost: Cost) {
-  hundredths = (100.0 * cost.bits).round()
-  is_plain = first == last and max(first, cost.visited) < 100_000_000 and 0.0 <= cost.bits < 1e8
-
-  // Near a tie, the multiplication could have changed which way it rounds.
-  if not is_plain or (100.0 * cost.bits - hundredths).abs() > 0.499 {
-    rows.extend(cost_line(if first == last { "{first}" } else { "{first}-{last}" }, cost))
+inline fn add_row(edit rows: List<u8>, first: Size, last: Size, row: Row) {
+  if first != last or max(max(first, row.visited), row.hundredths / 100) >= 100_000_000 {
+    rows.extend(row_line(if first == last { "{first}" } else { "{first}-{last}" }, row))
     return
   }
 
   rows.extend(blank_row)
-  edit row = rows.last_items(blank_row.size)
-  bits = hundredths.to_int() else panic("it's small")
-  put_number(edit row[..u64(first).ilog10() + 1], first)
-  put_number(edit row[..29], cost.visited)
-  put_number(edit row[..41], cost.written)
-  put_number(edit row[..53], bits / 100)
-  put_number(edit row[..56], bits % 100)
+  edit text = rows.last_items(blank_row.size)
+  put_number(edit text[..u64(first).ilog10() + 1], first)
+  put_number(edit text[..29], row.visited)
+  put_number(edit text[..41], row.written)
+  put_number(edit text[..53], row.hundredths / 100)
+  put_number(edit text[..56], row.hundredths % 100)
 }
 
 const blank_row = line("", "0", "0", "0.00")
@@ -181,9 +192,11 @@ inline fn put_number(edit field: [u8], number: Size) {
   }
 }
 
-fn cost_line(label: Str, cost: Cost) -> Text {
-  line(label, "{cost.visited}", "{cost.written}", cost.bits.to_fixed(2))
+fn row_line(label: Str, row: Row) -> Text {
+  line(label, "{row.visited}", "{row.written}", as_bits(row.hundredths))
 }
+
+fn as_bits(hundredths: Size) -> Text { "{hundredths / 100}.{(hundredths % 100).zero_pad(2)}" }
 
 fn line(label: Str, visited: Str, written: Str, bits: Str) -> Text {
   "{label.pad_end(17)} {visited.pad_start(11)} {written.pad_start(11)} {bits.pad_start(14)}\n"

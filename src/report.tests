@@ -94,26 +94,25 @@ test "blocks that are measured together add up" (bytes: SmallBlock, copies: u8) 
   expect all.lengths.map(cost => cost.written) == one.lengths.map(cost => count * cost.written)
 }
 
-fn check_row(length: Size, cost: Cost) {
-  var row = List<u8>()
-  add_row(edit row, length, length, cost)
-  expect row == cost_line("{length}", cost).bytes
+fn check_row(length: Size, row: Row) {
+  var text = List<u8>()
+  add_row(edit text, length, length, row)
+  expect text == row_line("{length}", row).bytes
 }
 
 test "a row that's filled in matches one that's made of strings" (
   length: u32,
   visited: u32,
   written: u32,
-  thousandths: u32,
+  hundredths: u32,
 ) {
-  cost = Cost { visited, written: min(written, visited), bits: F64(thousandths) / 1000.0 }
-  check_row(Int(length) + 1, cost)
+  check_row(Int(length) + 1, Row { visited, written: min(written, visited), hundredths })
 }
 
 test "the same at the edges of a row's fields" {
   count = each(0, 9, 10, 99_999_999, 100_000_000, 1 << 40)
-  for bits in [0.0, 0.004, 0.005, 0.015, 0.125, 0.995, 0.9999, 99_999_999.999, 1e8, 1e14] {
-    check_row(max(count, 1), Cost { visited: count, written: count, bits })
+  for hundredths in [0, 1, 9, 10, 99, 100, 9_999_999_999, 10_000_000_000, 1 << 53] {
+    check_row(max(count, 1), Row { visited: count, written: count, hundredths })
   }
 }
 
