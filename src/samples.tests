@@ -36,6 +36,20 @@ pub fn mixture(size: Size, seed: Int) -> List<u8> {
   bytes
 }
 
+// Starts with three short strings of bits, and keeps replacing each by some of them joined.
+pub fn grown(size: Size, seed: Int) -> List<u8> {
+  var rng = random.new(seed)
+  var words = List.filled_by(3, _ => List.filled_by(1 + rng.below(20), _ => u8(rng.below(2))))
+  rules = List.filled_by(3, _ => List.filled_by(2 + rng.below(3), _ => rng.below(3)))
+  while words[0].size < 8 * size {
+    words = rules.map(rule => rule.flat_map(part => copy words[part]))
+  }
+
+  var bytes = List.filled(size, u8(0))
+  for at, bit in words[0][..8 * size] { bytes[at / 8] |= bit << (7 - at % 8) }
+  bytes
+}
+
 // Returns a de Bruijn sequence, in which each pattern of `order` bits occurs once. So it has as
 // many forks as can be, and then suddenly none.
 pub fn every_pattern_once(order: Int) -> List<u8> {

@@ -106,3 +106,49 @@ test "a Fibonacci word" {
   while word.size < 1500 { (shorter, word) = (word, word + shorter) }
   check_each_way(word)
 }
+
+// A key ends with its entry's index, so whether a tie is seen could depend on where the two are.
+test "a word that occurs twice, at every rotation" {
+  noise = plain.digits(samples.noise(32))
+  (word, gap, rest) = (noise[..64], each(10, 11), noise[64..188])
+  (one, other) = each(("0{word}1", "1{word}0"), ("1{word}0", "0{word}1"))
+  circle = one + rest[..gap] + other + rest[gap..]
+  for by in 0..circle.size { check_each_way(plain.repeating(plain.rotated(circle, by))) }
+}
+
+// These repeat themselves at every scale, and need not line up with bytes.
+test "matches a plain sort on words that are grown by rules" (size: MixtureSize, seed: u32) {
+  check_each_way(samples.grown(size, seed))
+}
+
+// Checks two stretches, followed by bytes that put them in either order if they're tied.
+fn check_either_way(start: [u8], first: [u8], second: [u8]) {
+  (low, high) = (concat([samples.noise(12), [0x10]]), concat([samples.noise(12), [0xe0]]))
+  check_by_spelling(concat([start, first, low, second, high]))
+  check_by_spelling(concat([start, first, high, second, low]))
+}
+
+test "two copies of a long trail that differ in any one bit" {
+  run = List.filled(each(3, 4, 5, 9), each(u8(0), u8(255)))
+  once = concat([samples.noise(3, 2), run, samples.noise(4, 3)])
+  for at in 0..8 * once.size {
+    var changed = copy once
+    changed[at / 8] ^= u8(1) << (at % 8)
+    check_either_way(samples.noise(5, 4), once, changed)
+  }
+}
+
+test "a long trail that crosses from one part to the next, and a longer one" {
+  start = List.filled((1 << 20) - 10, u8(0))
+  trail = samples.noise(4, 2) + List.filled(20, u8(0))
+  check_either_way(start, trail, trail + [0])
+}
+
+test "many phrases that about fill a word, and differ only at its end" {
+  var circle = ""
+  for at, byte in samples.noise(2000) {
+    circle.add("0000001111111" + "0".repeat(37 + at % 5) + "1" + plain.digits([byte]))
+  }
+
+  check_by_spelling(plain.repeating(circle))
+}
