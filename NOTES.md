@@ -10,6 +10,13 @@
   ruled out, so a count can be written although only one of its values would lead to a block.
 - **Should the counts know where bytes begin?** SPEC.md speaks only of a circle of bits, so they
   don't. Counting each of a byte's eight positions apart would compress binary records better.
+- **Should compressing check its own output?** It doesn't, and the round trip is only tested. A bug
+  in the sort would show only on restoring, when the original may be gone. Restoring each block
+  before it's written would rule that out, and take about twice as long.
+- **Should a block that needs too much memory be refused?** Nothing limits it, and README.md has the
+  worst cases that are known. A report could also group long lengths unless it's told not to.
+- **Should an output file be as private as its input?** A new one gets the usual permissions, as
+  with `>`, so others may be able to read the compressed copy of a private file. gzip copies them.
 
 ## Rules that must always hold
 1. I get back exactly the bytes that I put in, starting where they started, even if a block is one
@@ -25,6 +32,7 @@
   what the method does.
 - An output file is replaced whole or not at all, and is refused if it's the named input. On
   standard output, some of the blocks before a damaged one may already have been written.
+- A run that's interrupted leaves a hidden partial file, until the same output is next written.
 - Files are written as CSE2. Those that begin with CSE1 are still restored, but their checksum leaves
   out the number of bytes, so it can miss damage in a run of zeros or of ones.
 - Nothing may follow the end of a compressed file, so two that are joined are refused.

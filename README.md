@@ -80,9 +80,15 @@ times as long.
 | The same, as one block | 0.55 s | 0.65 s | 0.60 s | 134 MB |
 
 A large block of text needs about 8 times its size in memory, and a block of random bytes about 30
-times. A single 128 MiB block of random bytes took 12 s to compress and 15 s to restore. A report
-also keeps a total for each length, and long repeats make many lengths, so use `--group-after` with
-very large or very repetitive blocks.
+times. A single 128 MiB block of random bytes took 12 s to compress and 15 s to restore.
+
+A block that nearly repeats itself costs more. Compressing one that's mostly the byte 0x55 needs
+about 110 times its size, which is 14 GB for the largest. A 16 MiB Thue-Morse word, as one block,
+took 13 s to compress and 37 s to restore.
+
+A report keeps a total for each length, and a run has a length for each of its bits. So a nearly
+blank block needs about 200 times its size in memory, and prints 450 times its size. Use
+`--group-after` with such data.
 
 ## What's proved, and what's tested
 `stet prove` checks the proofs. They hold for every input, and are about the code that runs, with
@@ -136,4 +142,4 @@ Only tested:
 - Compressing and reporting never panic.
 - A block's stream is the one that a plain encoder writes, byte for byte, with or without crews.
 - From any stream, the trees read the same counts as reading one at a time does.
-- A report adds up to the size of the real file.
+- A report's rows add up exactly to the size of the real file.
