@@ -33,8 +33,8 @@
 - An output file is replaced whole or not at all, and is refused if it's the named input. On
   standard output, some of the blocks before a damaged one may already have been written.
 - A run that's interrupted leaves a hidden partial file, until the same output is next written.
-- Files are written as CSE2. Those that begin with CSE1 are still restored, but their checksum leaves
-  out the number of bytes, so it can miss damage in a run of zeros or of ones.
+- Files are written as CSE2. Those that begin with CSE1 are still restored, but their checksum
+  leaves out the number of bytes, so it can miss damage in a run of zeros or of ones.
 - Nothing may follow the end of a compressed file, so two that are joined are refused.
 - A report adds up all the blocks. Neighboring lengths at which nothing was written share a row.
 - A report's bits add up exactly, since it's their running total that's rounded. So a row can be off

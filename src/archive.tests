@@ -149,7 +149,7 @@ fn steer(edit input: List<u8>, target: u32) {
 }
 
 // Any block can be made to end with the CRC-32 that it began with.
-test "a block is missed even if it leaves the CRC as it was" (
+test "a lost or repeated block is noticed even if it leaves the CRC as it was" (
   first: [u8; 8],
   second: [u8; 4],
   rest: [u8; 8],
