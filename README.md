@@ -12,6 +12,9 @@ With no file, a command reads standard input, and with no `-o` it writes standar
 `--block-size` sets the bytes in a block, from 1 to 128M, and is 1M by default. The exit code is 1
 for damaged input, and 2 for a wrong command line or a file that can't be read or written.
 
+A report adds up the lengths past 256 in ranges that double: 257-512, 513-1024 and so on.
+`--group-after` sets another length in place of 256, and `--group-after never` turns that off.
+
 ## How it works
 The block is a circle of bits, so each occurrence of a pattern w has a bit before it and a bit after
 it. Once the counts of 0w, 1w, w0 and w1 are known, the count of 0w0 can only be
@@ -86,9 +89,9 @@ A block that nearly repeats itself costs more. Compressing one that's mostly the
 about 110 times its size, which is 14 GB for the largest. A 16 MiB Thue-Morse word, as one block,
 took 13 s to compress and 37 s to restore.
 
-A report keeps a total for each length, and a run has a length for each of its bits. So a nearly
-blank block needs about 200 times its size in memory, and prints 450 times its size. Use
-`--group-after` with such data.
+With `--group-after never`, a report keeps a total for each length, and a run has a length for each
+of its bits. So a nearly blank block then needs about 200 times its size in memory, and prints 450
+times its size.
 
 ## What's proved, and what's tested
 `stet prove` checks the proofs. They hold for every input, and are about the code that runs, with
@@ -142,4 +145,5 @@ Only tested:
 - Compressing and reporting never panic.
 - A block's stream is the one that a plain encoder writes, byte for byte, with or without crews.
 - From any stream, the trees read the same counts as reading one at a time does.
-- A report's rows add up exactly to the size of the real file.
+- However a report is grouped, its totals are the same, and its rows add up exactly to the size of
+  the real file.

@@ -23,8 +23,8 @@ data Decompress {
 }
 
 data Report {
-  block_size: BlockOption = default_block,  // bytes in a block, from 1 to 128M
-  group_after: report.Length?,              // add up longer lengths, in ranges that double
+  block_size: BlockOption = default_block,   // bytes in a block, from 1 to 128M
+  group_after: GroupOption = default_group,  // add up longer lengths in doubling ranges, or `never`
 }
 
 Command is cli.Cli
@@ -52,6 +52,26 @@ BlockOption is FromText {
 
   fn read(text: Str) -> BlockOption? {
     BlockOption { bytes: try BlockSize.of(try settings.SizeBase.binary.parse_size(text)) }
+  }
+}
+
+// With no length, a report is never grouped.
+data GroupOption { length: report.Length? }
+
+const default_group = GroupOption { length: 256 }
+
+GroupOption is Shown {
+  fn text(self) -> Text {
+    if @length is some(length) { "{length}" } else { "never" }
+  }
+}
+
+GroupOption is FromText {
+  misfit = "must be a length of at least 1, or never"
+
+  fn read(text: Str) -> GroupOption? {
+    if text == "never" { return GroupOption { length: none } }
+    GroupOption { length: try report.Length.of(try text.to_int()) }
   }
 }
 
@@ -100,7 +120,8 @@ fn run(command: Command) {
     }
     :report(file, options) => {
       input = io.reader_or_stdin(file?.path())
-      costs = report.measure(options.block_size.bytes, options.group_after, input, read_up_to)
+      group_after = options.group_after.length
+      costs = report.measure(options.block_size.bytes, group_after, input, read_up_to)
       io.with_stdout(write => costs.print(write))
     }
   }

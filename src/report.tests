@@ -56,6 +56,18 @@ test "the rows up to any length add up to what was spent" (size: MixtureSize, se
   expect length == costs.longest
 }
 
+test "grouping changes no total" (size: MixtureSize, seed: u32, limit: MixtureSize) {
+  input = samples.mixture(size, seed)
+  (grouped, whole) = (rows_of(costs_of(input, 200, limit)), rows_of(costs_of(input, 200)))
+  [.., total] = whole else panic("rows are missing")
+  expect grouped.last() == total
+  expect grouped[..grouped.size - 1].sum(row => hundredths_in(row)) == hundredths_in(total)
+  for column in [1, 2] {
+    counts = grouped[..grouped.size - 4].map(row => row[column].to_int() else panic("not a count"))
+    expect "{counts.sum()}" == total[column]
+  }
+}
+
 test "bits are spent at just the lengths that leave a choice" (bytes: SmallBlock) {
   circle = plain.circle_of(bytes)
   expected = plain.written_counts(circle)

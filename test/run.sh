@@ -35,6 +35,11 @@ round_trip nearly_blank 200
 { head -c 500000 noise; printf x; head -c 500000 noise; } > twice
 round_trip twice 620000
 
+# A nearly blank block has a count at each of millions of lengths, but its report is short.
+"$PROGRAM" report nearly_blank > report
+"$PROGRAM" report nearly_blank --group-after 256 | cmp - report
+[ "$(wc -l < report)" -le 300 ] || { echo "the report is too long"; exit 1; }
+
 # More than one batch of blocks.
 { head -c 40000000 /dev/zero; cat numbers; } > two_batches
 round_trip two_batches 110000
