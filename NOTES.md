@@ -29,16 +29,14 @@
   what the method does.
 - An output file is replaced whole or not at all, and is refused if it's the named input. On
   standard output, some of the blocks before a damaged one may already have been written.
-- An input is private if it's a named regular file, or a link to one, whose mode doesn't let both
-  its group and others read it. A new output from it has mode 0600, less the umask.
+- `/dev/stdin` is a named input like any other link, so it's private if it leads to a private file.
 - A run that's interrupted leaves a hidden partial file, until the same output is next written.
 - Files are written as CSE2. Those that begin with CSE1 are still restored, but their checksum
   leaves out the number of bytes, so it can miss damage in a run of zeros or of ones.
 - Files that an earlier version wrote wrongly, because of a bug in its crews, needn't open.
 - Nothing may follow the end of a compressed file, so two that are joined are refused.
 - A report adds up all the blocks. Neighboring lengths at which nothing was written share a row.
-- A report groups the lengths past 256, unless `--group-after` gives another length or `never`. Any
-  other word, or 0, is refused with exit code 2.
+- `--group-after` refuses 0, and any word but `never`, with exit code 2.
 - A report's bits add up exactly, since it's their running total that's rounded. So a row can be off
   by up to a hundredth, and in a long run a few rows show 0.01 among many that show 0.00.
 - In a block size, K and M are powers of 1,024. The limit of 128M keeps a bit's position in 32 bits.

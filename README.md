@@ -12,6 +12,12 @@ With no file, a command reads standard input, and with no `-o` it writes standar
 `--block-size` sets the bytes in a block, from 1 to 128M, and is 1M by default. The exit code is 1
 for damaged input, and 2 for a wrong command line or a file that can't be read or written.
 
+A new output file from a private input has mode 0600, less the umask, from its first byte. An input
+is private if it's a named regular file, or a link to one, whose mode doesn't let both its group and
+others read it. From standard input or a pipe, a new file gets the usual permissions. An output file
+that already exists keeps its permissions, even if the input is private, and so does one that the
+shell makes for `>`.
+
 A report adds up the lengths past 256 in ranges that double: 257-512, 513-1024 and so on.
 `--group-after` sets another length in place of 256, and `--group-after never` turns that off.
 
@@ -147,3 +153,5 @@ Only tested:
 - From any stream, the trees read the same counts as reading one at a time does.
 - However a report is grouped, its totals are the same, and its rows add up exactly to the size of
   the real file.
+- A new file from a private input is private, and so is any part of it that a kill, a power cut or a
+  failing disk leaves.

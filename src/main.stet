@@ -1,10 +1,12 @@
 // The command line, and all input and output.
 import cli
 import cores
+import file_details
 import io
 import settings
 import ./archive
 import ./circle { BlockSize, margin }
+import ./privacy
 import ./report
 
 // Compresses data by counting its bit patterns. With no FILE, it reads standard input.
@@ -95,28 +97,37 @@ fn read_up_to(edit input: io.Reader, size: Size) -> List<u8> {
   bytes
 }
 
-fn open_input(file: Path?, output: Path?) -> io.Reader {
-  if file is some(from) and output is some(to) and io.is_same_file(from, to) {
-    fail WouldOverwriteInput {}
-  }
+// Returns the input, and whether it's private.
+fn open_input(file: Path?, output: Path?) -> (io.Reader, Bool) {
+  from = file else return (io.stdin(), false)
+  if output is some(to) and io.is_same_file(from, to) { fail WouldOverwriteInput {} }
 
-  io.reader_or_stdin(file)
+  // The open file is asked for its mode, since its name may lead to another by now.
+  opened = io.open(from)
+  metadata = file_details.metadata_of(opened)
+  (opened.into_reader(), privacy.is_private(metadata))
 }
 
 fn run(command: Command) {
   match command {
     :compress(file, options) => {
-      var opened: io.Reader? = open_input(file?.path(), options.output?.path())
-      io.save_or_print(options.output?.path(), write => {
-        input = opened.take() else panic("the output is only filled once")
-        archive.compress(options.block_size.bytes, input, read_up_to, write)
-      })
+      (reader, is_private) = open_input(file?.path(), options.output?.path())
+      var opened: io.Reader? = reader
+      with Fs, Disk = privacy.OutputDisk { is_private } {
+        io.save_or_print(options.output?.path(), write => {
+          input = opened.take() else panic("the output is only filled once")
+          archive.compress(options.block_size.bytes, input, read_up_to, write)
+        })
+      }
     }
     :decompress(file, options) => {
-      var input = open_input(file?.path(), options.output?.path())
-      io.save_or_print(options.output?.path(), write => {
-        archive.decompress(size => read_up_to(edit input, size), write)
-      })
+      (reader, is_private) = open_input(file?.path(), options.output?.path())
+      var input = reader
+      with Fs, Disk = privacy.OutputDisk { is_private } {
+        io.save_or_print(options.output?.path(), write => {
+          archive.decompress(size => read_up_to(edit input, size), write)
+        })
+      }
     }
     :report(file, options) => {
       input = io.reader_or_stdin(file?.path())

@@ -1,6 +1,7 @@
 // These tests run the real main on a simulated machine.
 import server/scenarios {
-  CommandResult, check_all_or_nothing, read_file, read_file_bytes, run_command, write_file,
+  CommandResult, check_all_or_nothing, main_host, read_file, read_file_bytes, run_command,
+  write_file,
 }
 
 const poem = "the rain in spain stays mainly in the plain\n"
@@ -210,4 +211,105 @@ test "a mistake on the command line exits with 2" with scenarios {
 
 test "whatever fails, the output file is whole or absent" with scenarios {
   with_tool(() => check_all_or_nothing("compress poem -o packed"))
+}
+
+const diary = "Nobody else may read this.\n"
+
+fn set_mode(path: Path, mode: Int) {
+  main_host().run_function(() => file_details.chmod(path, mode) catch e { panic("{e}") })
+}
+
+fn mode_of(path: Path) -> Int? {
+  main_host().run_function(() => {
+    (file_details.metadata(path, follow: true) catch e { panic("{e}") })?.mode
+  })
+}
+
+fn make_link(at: Path, target: Path) {
+  main_host().run_function(() => file_details.make_symlink(target, at) catch e { panic("{e}") })
+}
+
+// Runs a scene in which `diary` and its compressed copy, `packed`, both have this mode.
+fn with_diary(mode: Int, scene: fn()) {
+  scenarios.run(main, autostart: false, files: [("diary", diary)], () => {
+    expect run_command("compress -o packed", input: diary) == CommandResult {}
+    set_mode("diary", mode)
+    set_mode("packed", mode)
+    scene()
+  })
+}
+
+test "a new output is private just if its input is" with scenarios {
+  (mode, expected) = each(
+    (0o600, 0o600),
+    (0o400, 0o600),
+    (0o640, 0o600),
+    (0o604, 0o600),
+    (0o733, 0o600),
+    (0o644, 0o644),
+    (0o444, 0o644),
+    (0o777, 0o644),
+  )
+  with_diary(mode, () => {
+    expect run_command("compress diary -o diary.cse") == CommandResult {}
+    expect run_command("decompress packed -o unpacked") == CommandResult {}
+    expect mode_of("diary.cse") == expected and mode_of("unpacked") == expected
+    expect read_file_bytes("diary.cse") == read_file_bytes("packed")
+    expect read_file("unpacked") == diary
+    expect run_command("decompress diary.cse") == CommandResult { stdout: diary }
+  })
+}
+
+test "links lead to a private input and to a new output" with scenarios {
+  with_diary(0o600, () => {
+    make_link("from", "packed")
+    make_link("to", "unpacked")
+    expect run_command("decompress from -o to") == CommandResult {}
+    expect read_file("unpacked") == diary and mode_of("unpacked") == 0o600
+    write_file("unpacked", poem)
+    expect run_command("decompress from -o to") == CommandResult {}
+    expect read_file("unpacked") == diary
+  })
+}
+
+test "an output that exists keeps its permissions" with scenarios {
+  (input_mode, output_mode) = (each(0o600, 0o644), each(0o600, 0o664))
+  with_diary(input_mode, () => {
+    write_file("old", poem)
+    set_mode("old", output_mode)
+    expect run_command("decompress packed -o old") == CommandResult {}
+    expect read_file("old") == diary and mode_of("old") == output_mode
+  })
+}
+
+test "a private output can go in a folder that can't be listed" with scenarios {
+  with_diary(0o600, () => {
+    write_file("drop/other", poem)
+    set_mode("drop", 0o300)
+    expect run_command("decompress packed -o drop/unpacked") == CommandResult {}
+    expect mode_of("drop/unpacked") == 0o600
+  })
+}
+
+test "a private input is refused the same outputs as any other" with scenarios {
+  (mode, output) =
+    (each(0o600, 0o644), each("diary", "diary/x", "no/x", "no/", ".", "/dev/nothing"))
+  with_diary(mode, () => expect run_command("compress diary -o {output}").exit_code == 2)
+}
+
+test "whatever fails, a private output is whole or absent" with scenarios {
+  with_diary(0o600, () => check_all_or_nothing("compress diary -o diary.cse"))
+}
+
+test "whatever fails, nobody else can read a file that's left" with scenarios {
+  command = each("compress diary", "decompress packed")
+  with_diary(0o600, () => {
+    // Or else a power cut would undo the inputs' own modes.
+    main_host().run_function(() => io.sync_tree(".") catch e { panic("{e}") })
+    simulate(() => { _ = run_command("{command} -o new") })
+    entries = main_host().run_function(() => io.list(".") catch e { panic("{e}") })
+    for entry in entries {
+      if entry.stat.kind is :file { expect mode_of("./{entry.name}") == 0o600 }
+    }
+  })
 }
