@@ -1,13 +1,13 @@
 # Notes
 
 ## Open questions
-- **Is the partial file for an existing output "newly made"?** Here it isn't. It's about to become
-  that output, so it has that output's permissions, even if the input is private. If others can read
-  the output, they can also read what an interrupted run leaves beside it.
+None.
 
 ## Rules that must always hold
+These hold with `--phases` and without it.
+
 1. I get back exactly the bytes that I put in, starting where they started, even if a block is one
-   pattern repeated.
+   pattern repeated. I don't have to remember how the file was made.
 2. Every count that's written lies within bounds that the decoder works out from shorter patterns.
 3. A count with only one possible value is never written.
 4. No block makes the work blow up: fewer patterns are visited than the block has bits.
@@ -16,13 +16,19 @@
 6. A damaged file is refused. It never crashes the program, or passes for other data.
 7. No file that the program newly makes from my private file can be read by anyone else, even for a
    moment, or after an interrupted run.
+8. With phases, each count is exactly how often its pattern starts at its phase. Bits from different
+   places in a byte are never counted together.
 
 ## Other rules
 - A pattern "leaves a choice" if either bit can follow it. It's visited even if it always follows
   the same bit, though its counts are then forced, and nothing is written.
 - A value is "possible" if it lies within the bounds from the patterns one bit shorter. So a count
   can be written although only one of its values would lead to a block, as for `UU` at length 2.
-- A block is a plain circle of bits, whose counts don't know where bytes begin.
+- With phases, the circle is the shortest run of whole bytes that repeats to make the block, and the
+  rotation is one of its bytes. A pattern is visited once for each phase at which it leaves a
+  choice, so a circle of m bytes has 8 × (m − 1) visits.
+- With phases, a block always writes 8 counts at length 1, each from 0 to m, and visits none there.
+- A report with phases adds up all eight in each row, and its last line ends with ", with phases."
 - Compressing doesn't check its own output, since it never removes its input.
 - No block is refused for the memory that it needs.
 - Data that doesn't compress is still sent as counts, and never stored as it is, so that sizes show
@@ -31,8 +37,13 @@
   standard output, some of the blocks before a damaged one may already have been written.
 - `/dev/stdin` is a named input like any other link, so it's private if it leads to a private file.
 - A run that's interrupted leaves a hidden partial file, until the same output is next written.
-- Files are written as CSE2. Those that begin with CSE1 are still restored, but their checksum
-  leaves out the number of bytes, so it can miss damage in a run of zeros or of ones.
+- The partial file for an existing output has that output's permissions, even if the input is
+  private. It doesn't count as newly made.
+- Files are written as CSE2, or as CSEP with phases, which has as many bytes of headers and
+  checksums. Those that begin with CSE1 are still restored, but their checksum leaves out the number
+  of bytes, so it can miss damage in a run of zeros or of ones.
+- A file whose record of phases has been changed is refused as damaged, even if it has no blocks.
+- `decompress` refuses `--phases` with exit code 2.
 - Files that an earlier version wrote wrongly, because of a bug in its crews, needn't open.
 - Nothing may follow the end of a compressed file, so two that are joined are refused.
 - A report adds up all the blocks. Neighboring lengths at which nothing was written share a row.
