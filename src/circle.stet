@@ -91,6 +91,10 @@ pub fn Circle.of(take block: List<u8>) -> Circle {
   circle
 }
 
+// Returns the size of the circle with phases, which is the shortest run of whole bytes that gives
+// the block when it's repeated.
+pub fn Circle.whole_bytes(self) -> BlockSize { @size / @size.gcd(8) }
+
 fn with_margins(take block: List<u8>) -> List<u8> {
   require 1 <= block.size <= max_block_bytes
   claim result.size == block.size + 2 * margin and inside(result) == block and has_margins(result)

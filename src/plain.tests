@@ -15,6 +15,14 @@ pub fn circle_of(block: [u8]) -> Text {
   all[..size]
 }
 
+// The same for a pattern of whole bytes.
+pub fn byte_circle_of(block: [u8]) -> Text {
+  all = digits(block)
+  var size = 8
+  while all[..size].repeat(all.size / size) != all { size += 8 }
+  all[..size]
+}
+
 // Returns the block that's a pattern of digits, 8 times over.
 pub fn repeating(pattern: Str) -> List<u8> {
   pattern.repeat(8).bytes.chunks(8).map(byte => u8(byte.parse_digits(2) else panic("not binary")))
@@ -27,6 +35,11 @@ pub fn patterns_up_to(longest: Int) -> List<Text> {
 
 pub fn sorted_rotations(circle: Str) -> List<Text> {
   List.filled_by(circle.size, by => rotated(circle, by)).sorted()
+}
+
+// The same for those that start at one place in a byte.
+pub fn sorted_rotations_at(circle: Str, phase: Int) -> List<Text> {
+  List.filled_by(circle.size / 8, byte => rotated(circle, 8 * byte + phase)).sorted()
 }
 
 // Counts a pattern on a circle. The pattern may be longer than the circle.

@@ -1,0 +1,37 @@
+import ./plain { SmallBlock }
+import ./samples
+
+fn check_sort(block: [u8]) {
+  Sorted { columns, origin } = sort(Circle.of(block))
+  circle = plain.byte_circle_of(block)
+  expect plain.sorted_rotations_at(circle, 0)[origin] == circle
+  for phase, column in columns {
+    rows = plain.sorted_rotations_at(circle, phase)
+    expect column.size == rows.size
+    expect zeros_at(columns, phase) == rows.count(rotation => rotation.starts_with("0"))
+    for row in 0..=rows.size {
+      expect column.zeros_above(row) == rows[..row].count(rotation => rotation.ends_with("0"))
+    }
+  }
+}
+
+test "a circle is a whole number of bytes" {
+  expect Circle.of("UU").whole_bytes() == 1
+  expect Circle.of("ABAB").whole_bytes() == 2
+  expect Circle.of("ABA").whole_bytes() == 3
+  expect Circle.of(plain.repeating("000000000001")).whole_bytes() == 3
+}
+
+test "each phase's column matches a plain sort" (bytes: SmallBlock, copies: u8) {
+  check_sort(List.filled(1 + Int(copies % 3), bytes).flatten())
+}
+
+test "the same for every short pattern, repeated" {
+  for pattern in plain.patterns_up_to(8) { check_sort(plain.repeating(pattern)) }
+}
+
+type MixtureSize = Int where 1 <= it <= 100
+
+test "the same for runs and repeats" (size: MixtureSize, seed: u32) {
+  check_sort(samples.mixture(size, seed))
+}
