@@ -3,7 +3,7 @@
 // Stepping back from row to row gives the block's bits in reverse, but each step waits for memory.
 // So the circle is cut at evenly spaced rows, several of the arcs between the cuts are followed at
 // once, and the arcs are then joined.
-part proofs/spell
+part links, proofs/spell
 
 import masks
 import parallel
@@ -11,6 +11,7 @@ import ./circle { BlockSize, bit_at, divides, has_period }
 import ./column { Column, after, earlier_is_a_row, earlier_keeps_order, steps_round }
 import ./counts { Count }
 import ./lanes
+import ./phases { Columns }
 import ./tape
 
 // A team follows this many arcs at once, until there are only a few left.

@@ -16,3 +16,21 @@ test "a block comes back from several teams of arcs" {
   Sorted { column, origin } = transform.sort(Circle.of(whole))
   for spacing in [0, 2, 5, 10] { expect block(column, origin, whole.size, spacing) == whole }
 }
+
+fn check_phases(whole: [u8]) {
+  phases.Sorted { columns, origin } = phases.sort(Circle.of(whole))
+  expect block_with_phases(columns, origin, whole.size) == whole
+}
+
+test "a block comes back from the columns of its phases" (bytes: Block, copies: u8) {
+  check_phases(List.filled(1 + Int(copies % 3), copy bytes[..]).flatten())
+}
+
+test "the same at every size and rotation of a small circle" {
+  for size in 1..=40 {
+    circle = samples.mixture(size, size)
+    for by in 0..size { check_phases(concat([circle[by..], circle, circle[..by]])) }
+  }
+}
+
+test "the same for a larger block" { check_phases(samples.mixture(100_000, each(1, 2, 3))) }
