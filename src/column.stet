@@ -214,13 +214,17 @@ pub fn Draft.new(size: Count, zeros: Count) -> Draft {
   require zeros <= size
   claim result.column.size == size and result.column.zeros == zeros
   claim result.column.rank(0) == 0 and result.column.rank(size) == zeros
-  claim if size == 1 or 0 < zeros < size { result.column.is_settled(0, size) }
+  claim result.column.is_settled(0, size)
 
   var groups = List.filled(size / 32 + 1, u64(0))
   last = if size < 32 { group_of(0, low_bits(u32(zeros))) } else { group_of(u32(zeros), 0) }
   proof first_marks_are_counted(last, size, zeros)
   groups[size / 32] = last
-  Draft { column: Column { groups, size, zeros } }
+  var draft = Draft { column: Column { groups, size, zeros } }
+
+  // With phases, a column can be all zeros, and then no lesson will say so.
+  if zeros == size and size >= 32 { draft.fill(0, u32(size), 0, u32(size)) }
+  draft
 }
 
 // Whether a column has what a Draft can know of the rows from one to another, given how many zeros

@@ -4,9 +4,11 @@
 // Each fork is the place where two neighboring rows of the sorted rotations part, so a circle has
 // one fork fewer than it has bits. A fork without its first bit is a fork too, so each length's
 // forks are found by putting a bit in front of the last length's.
-part crew, proofs/enumerate
+part crew, strands, proofs/enumerate
 
+import arrays
 import ./choices { Channel, Choice, Choices, Pattern, capacity }
+import ./circle { BlockSize }
 import ./column {
   Column, Draft, Lesson, Lessons, Stretch, matches_through, settled_alike, whole_is_settled,
 }
@@ -17,6 +19,7 @@ import ./levels {
   Level, Split, Step, are_in_order, avoids, longer_forks, longer_forks_join, mixed_among, rows_of,
   spares,
 }
+import ./phases { Columns }
 
 // How many forks were visited for the counts of one length, and how many of those were written.
 pub data Tally { length: Size, visited: Size, written: Size }

@@ -1,5 +1,5 @@
 import ./circle { Circle }
-import ./plain { SmallBlock, Written }
+import ./plain { Phased, SmallBlock, Written }
 import ./samples
 import ./spell
 import ./transform
@@ -155,4 +155,98 @@ test "counts that describe a repeated pattern are refused" {
   // With two zeros, two ones and no 00, the circle is 0101.
   var picker = Picker { picks: [0, 0] }
   expect receive(4, 2, edit picker) is none
+}
+
+// Returns what's sent for a block with phases, after checking that it brings the columns back, with
+// crews or without.
+fn sent_with_phases(block: [u8]) -> Phased {
+  columns = phases.sort(Circle.of(block)).columns
+  var recorder = Recorder {}, visited = List<Int>(), written = 0
+  send_with_phases(columns, edit recorder, (tally, so_far) => {
+    visited.push(tally.visited)
+    written += tally.written
+    expect tally.length == visited.size + 1 and written == so_far.sent.size
+  })
+
+  size = columns[0].size
+  expect visited.sum() == 8 * (size - 1)
+  zeros: [Count; 8] = arrays.filled_by(phase => phases.zeros_at(columns, phase))
+  for crew_from in [0, large] {
+    var player = Player { sent: recorder.sent }
+    expect receive_with_phases(size, zeros, edit player, crew_from) == columns
+    expect player.next == player.sent.size
+  }
+
+  Phased { written: recorder.sent, visited }
+}
+
+fn check_phases(block: [u8]) {
+  expect sent_with_phases(block) == plain.counts_with_phases(plain.byte_circle_of(block))
+}
+
+test "the counts of 01000001 01000010 with phases, worked by hand" {
+  expect sent_with_phases("AB") == Phased {
+    written: [
+      Written { length: 2, low: 0, high: 1, count: 0 },  // 00 at phase 6
+      Written { length: 8, low: 0, high: 1, count: 1 },  // 00100000 at phase 7, where B ends
+    ],
+    visited: [2, 1, 1, 1, 1, 1, 1],
+  }
+}
+
+test "with phases, each count is how often its pattern starts at its phase" (block: SmallBlock) {
+  check_phases(block)
+}
+
+test "the same for every short pattern that's repeated, with phases" {
+  for pattern in plain.patterns_up_to(8) { check_phases(plain.repeating(pattern)) }
+}
+
+type MixtureSize = Int where 1 <= it <= 60
+
+test "the same for runs and repeats" (size: MixtureSize, seed: u32) {
+  check_phases(samples.mixture(size, seed))
+}
+
+test "the same when a strand has more than a few forks" {
+  check_phases(each(samples.noise(150), copy samples.source_code[..150]))
+}
+
+test "a phase may have only zeros or only ones, in any number of rows" {
+  (keep, set) = each((u8(0x0f), u8(0x00)), (u8(0x3c), u8(0x81)), (u8(0x01), u8(0xfe)))
+  for size in 1..=100 {
+    _ = sent_with_phases(samples.noise(size).map(byte => (byte & keep) | set))
+  }
+}
+
+test "with phases, crews send and receive the same counts as one core does" {
+  set_time_limit(120s)
+  block = samples.noise(24_000) + samples.mixture(3000, 1)
+  alone = sent_with_phases(block)
+  expect alone.visited.any(visited => visited > 8 * many)
+
+  columns = phases.sort(Circle.of(block)).columns
+  var senders = List<Sender>(), shared = Recorder {}
+  for column in columns { senders.push(Sender { column }) }
+  _ = walk_strands(edit senders, edit shared, 0, (_, _) => {})
+  expect shared.sent == alone.written
+}
+
+test "with phases, any counts within their bounds give true columns, or none" (
+  size: Rows,
+  firsts: [u8; 8],
+  picks: List<u8>,
+) {
+  var picker = Picker { picks }
+  zeros: [Count; 8] = arrays.filled_by(phase => Int(firsts[phase]) % (size + 1))
+  columns = receive_with_phases(size, zeros, edit picker) else return
+  for column in columns {
+    earlier_rows = List.filled_by(size, row => Int(column.step_back(u32(row)).1))
+    expect earlier_rows.sorted() == List.filled_by(size, row => row)
+  }
+}
+
+test "with phases, counts that describe a repeated byte are refused" {
+  var picker = Picker { picks: [] }
+  expect receive_with_phases(2, [2, 0, 2, 0, 2, 0, 2, 0], edit picker) is none
 }

@@ -74,3 +74,43 @@ pub fn written_counts(circle: Str) -> List<Written> {
 
   written
 }
+
+// Counts the times that a pattern starts at one place in a byte.
+pub fn occurrences_at(circle: Str, phase: Int, pattern: Str) -> Int {
+  unrolled = circle.repeat(2 + pattern.size / circle.size)
+  var count = 0
+  for at in phase..circle.size by 8 { count += Int(unrolled[at..].starts_with(pattern)) }
+  count
+}
+
+// `visited` has the patterns that either bit can follow, for each length from 2 to the last.
+pub data Phased { written: List<Written>, visited: List<Int> }
+
+// The same as `written_counts`, for every pattern w at each phase where it starts twice or more. A
+// length's patterns go by the phase of the bit after them.
+pub fn counts_with_phases(circle: Str) -> Phased {
+  var written = List<Written>(), visited = List<Int>()
+  var patterns: List<(Int, Text)> = List.filled_by(8, phase => (phase, ""))
+  while not patterns.is_empty() {
+    var forks = 0
+    for (phase, w) in patterns.sorted_by(((phase, w)) => (phase + w.size) % 8) {
+      before = (phase + 7) % 8
+      zero_w = occurrences_at(circle, before, "0{w}")
+      w_zero = occurrences_at(circle, phase, "{w}0")
+      w_one = occurrences_at(circle, phase, "{w}1")
+      forks += Int(w_zero > 0 and w_one > 0)
+      possible = List.filled_by(zero_w + 1, n => n).filter(n => n <= w_zero and zero_w - n <= w_one)
+      if possible is [low, .., high] {
+        count = occurrences_at(circle, before, "0{w}0")
+        written.push(Written { length: w.size + 2, low, high, count })
+      }
+    }
+
+    if forks > 0 { visited.push(forks) }
+    var longer = List<(Int, Text)>()
+    for (phase, w) in patterns { longer.extend([(phase, "{w}0"), (phase, "{w}1")]) }
+    patterns = longer.filter(((phase, w)) => occurrences_at(circle, phase, w) > 1)
+  }
+
+  Phased { written, visited }
+}
