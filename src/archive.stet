@@ -87,7 +87,7 @@ fn pack(take blocks: List<Block>) -> List<u8> {
   var frames = List<u8>()
   for one in take blocks {
     (size, checksum) = (one.bytes.size, one.checksum)
-    stream = block.encode(take one.bytes)
+    stream = block.encode(take one.bytes, :without_phases)
     frames.extend(header(size, stream.size, checksum))
     frames.extend(stream)
   }
@@ -191,7 +191,9 @@ fn decode_all(frames: [Frame]) -> List<List<u8>> {
   claim if succeeds { result.size == frames.size }
 
   parallel.map(frames, frame => {
-    block.decode(frame.stream, frame.block_size) catch _ { fail Damaged.bad_block(frame.number) }
+    block.decode(frame.stream, frame.block_size, :without_phases) catch _ {
+      fail Damaged.bad_block(frame.number)
+    }
   })
 }
 

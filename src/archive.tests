@@ -184,7 +184,7 @@ test "a run's size is checked even if it leaves the CRC as it was" (
 test "a sound stream in the wrong frame is never written" (input: [u8; 16]) {
   if input[..8] == input[8..] { return }
   var pieces = pieces_of(packed(input, 8))
-  stream = block.encode(copy input[8..])
+  stream = block.encode(copy input[8..], :without_phases)
   pieces[1] = header(8, stream.size, pieces[1].load_le32(8)) + stream
   check_refused(pieces, input)
 }

@@ -4,10 +4,14 @@
 //   the number of zeros on the circle
 //   each count that leaves a choice, from short patterns to long
 //   which of the sorted rotations the block starts at
+//
+// With phases, the circle's size and the rotation are in whole bytes, and there's a number of zeros
+// for each phase.
 import ./circle { BlockSize, Circle, possible_sizes }
 import ./coder { Decoder, Encoder, uniform }
 import ./counts { Bounds, Count }
 import ./enumerate { Tally }
+import ./phases
 import ./spell
 import ./transform { Sorted }
 import ./trees { Model }
@@ -18,14 +22,24 @@ pub data Invalid {}
 // A part of the stream.
 pub type Part = period | length(Tally) | rotation
 
-pub fn encode(take block: List<u8>) -> List<u8> {
-  encode_watched(block, (_, _) => {})
+// With phases, a pattern has a count for each place in a byte where it can start.
+pub type Counting = without_phases | with_phases
+
+pub fn encode(take block: List<u8>, counting: Counting) -> List<u8> {
+  encode_watched(block, counting, (_, _) => {})
 }
 
 // Calls `watch` after each part has been written.
-pub fn encode_watched(take block: List<u8>, watch: fn(Part, Encoder)) -> List<u8> {
+pub fn encode_watched(
+  take block: List<u8>,
+  counting: Counting,
+  watch: fn(Part, Encoder),
+) -> List<u8> {
   block_size = block.size
-  encode_sorted(transform.sort(Circle.of(block)), block_size, watch)
+  match counting {
+    :without_phases => encode_sorted(transform.sort(Circle.of(block)), block_size, watch)
+    :with_phases => encode_with_phases(phases.sort(Circle.of(block)), block_size, watch)
+  }
 }
 
 fn encode_sorted(sorted: Sorted, block_size: BlockSize, watch: fn(Part, Encoder)) -> List<u8> {
@@ -49,11 +63,59 @@ fn encode_sorted(sorted: Sorted, block_size: BlockSize, watch: fn(Part, Encoder)
   (take model.coder).finish()
 }
 
+fn encode_with_phases(
+  sorted: phases.Sorted,
+  block_size: BlockSize,
+  watch: fn(Part, Encoder),
+) -> List<u8> {
+  proved require phases.are_whole(sorted.columns, sorted.columns[0].size)
+  proved require sorted.columns[0].size > 0
+
+  phases.Sorted { columns, origin } = sorted
+  (size, sizes) = (columns[0].size, possible_byte_sizes(block_size))
+  var encoder = Encoder.new()
+  size_index = sizes.find(size) else panic("a period divides the block's size")
+  _ = uniform(edit encoder, indexes(sizes.size), size_index)
+  watch(:period, encoder)
+
+  for phase in 0..8 {
+    _ = uniform(edit encoder, Bounds { low: 0, high: size }, phases.zeros_at(columns, phase))
+  }
+
+  watch(:length(Tally { length: 1, visited: 0, written: 8 }), encoder)
+
+  var model = Model.new(encoder)
+  enumerate.send_with_phases(
+    columns,
+    edit model,
+    (tally, sent) => watch(:length(tally), sent.coder),
+  )
+  _ = uniform(edit model.coder, indexes(size), origin)
+  watch(:rotation, model.coder)
+  (take model.coder).finish()
+}
+
 // How a block's work is split among cores. Tests use it to split a small block as if it were large.
 pub data Sharing { crew_from: Size = enumerate.large, spacing: spell.Spacing = spell.usual_spacing }
 
-pub fn decode(stream: [u8], block_size: BlockSize, sharing: Sharing = Sharing {}) -> List<u8> {
+pub fn decode(
+  stream: [u8],
+  block_size: BlockSize,
+  counting: Counting,
+  sharing: Sharing = Sharing {},
+) -> List<u8> {
   // Whatever the stream holds.
+  claim never panics
+  claim terminates
+  claim if succeeds { result.size == block_size }
+
+  match counting {
+    :without_phases => decode_without_phases(stream, block_size, sharing)
+    :with_phases => decode_with_phases(stream, block_size, sharing)
+  }
+}
+
+fn decode_without_phases(stream: [u8], block_size: BlockSize, sharing: Sharing) -> List<u8> {
   claim never panics
   claim terminates
   claim if succeeds { result.size == block_size }
@@ -67,6 +129,32 @@ pub fn decode(stream: [u8], block_size: BlockSize, sharing: Sharing = Sharing {}
   origin = uniform(edit model.coder, indexes(size), 0)
   if not model.coder.is_finished() { fail Invalid {} }
   spell.block(column, origin, block_size, sharing.spacing)
+}
+
+fn decode_with_phases(stream: [u8], block_size: BlockSize, sharing: Sharing) -> List<u8> {
+  claim never panics
+  claim terminates
+  claim if succeeds { result.size == block_size }
+
+  var decoder = Decoder.of(stream) else fail Invalid {}
+  sizes = possible_byte_sizes(block_size)
+  size = sizes[uniform(edit decoder, indexes(sizes.size), 0)]
+  var zeros: [Count; 8] = [0; 8]
+  for phase in 0..8 {
+    zeros[phase] = uniform(edit decoder, Bounds { low: 0, high: size }, 0)
+  }
+
+  var model = Model.new(decoder)
+  columns = enumerate.receive_with_phases(size, zeros, edit model, sharing.crew_from)
+    else fail Invalid {}
+  origin = uniform(edit model.coder, indexes(size), 0)
+  if not model.coder.is_finished() { fail Invalid {} }
+  spell.block_with_phases(columns, origin, block_size)
+}
+
+// Returns the sizes in bytes that a circle with phases could have, in increasing order.
+fn possible_byte_sizes(block_size: BlockSize) -> List<Int> {
+  possible_sizes(block_size).filter(bits => bits % 8 == 0).map(bits => bits / 8)
 }
 
 fn indexes(size: Count) -> Bounds { Bounds { low: 0, high: size - 1 } }

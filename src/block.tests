@@ -7,18 +7,26 @@ import ./tape { Tape }
 type Block = List<u8> where it.size > 0
 
 // Returns the size of the block's stream, after checking that it brings the block back.
-fn round_trip(block: [u8]) -> Size {
-  stream = encode(block)
-  expect decode(stream, block.size) == block
+fn round_trip(block: [u8], counting: Counting) -> Size {
+  stream = encode(block, counting)
+  expect decode(stream, block.size, counting) == block
   stream.size
 }
 
-test "a block comes back" (block: Block) { _ = round_trip(block) }
+test "a block comes back" (block: Block) {
+  for counting in Counting.all { _ = round_trip(block, counting) }
+}
 
 fn check_stream(block: [u8]) {
-  stream = reference.encode(block)
-  expect encode(block) == stream
-  expect decode(stream, block.size) == block
+  for counting in Counting.all {
+    stream = match counting {
+      :without_phases => reference.encode(block)
+      :with_phases => reference.encode_with_phases(block)
+    }
+
+    expect encode(block, counting) == stream
+    expect decode(stream, block.size, counting) == block
+  }
 }
 
 type MixtureSize = Int where 1 <= it <= 1500
@@ -33,67 +41,83 @@ test "the same for text, for noise and for a larger mixture" {
   check_stream(samples.mixture(10_000, 1))
 }
 
+test "the same for a block that repeats some bytes" (bytes: Block, copies: u8) {
+  check_stream(List.filled(2 + Int(copies % 5), copy bytes[..]).flatten())
+}
+
 test "every block of one byte comes back" {
-  for byte in 0..256 { _ = round_trip([u8(byte)]) }
+  counting = each(Counting.all)
+  for byte in 0..256 { _ = round_trip([u8(byte)], counting) }
 }
 
 test "a repeated pattern comes back at each of its rotations" {
   pattern = each("0", "1", "01", "001", "01101", "000000001", "011000010110001001100011")
   for by in 0..pattern.size {
-    expect round_trip(plain.repeating(plain.rotated(pattern, by).repeat(30))) <= 10
+    block = plain.repeating(plain.rotated(pattern, by).repeat(30))
+    expect round_trip(block, :without_phases) <= 10
+    expect round_trip(block, :with_phases) <= 16
   }
 }
 
 test "a repeated pattern comes back if it's cut short, or has one bit changed" {
   block = plain.repeating(each("0", "1", "001", "0110001").repeat(20))
-  _ = round_trip(block[1..])
+  counting = each(Counting.all)
+  _ = round_trip(block[1..], counting)
   for at in [0, 7, block.size - 1] {
     var changed = copy block
     changed[at] ^= 1
-    _ = round_trip(changed)
+    _ = round_trip(changed, counting)
   }
 }
 
 test "a second copy of some data costs little, and noise hardly grows" {
-  once = noise(4000)
-  expect round_trip(once) < 4000 * 105 / 100
-  expect round_trip(once + [0] + once) < 4000 * 125 / 100
+  (once, counting) = (noise(4000), each(Counting.all))
+  expect round_trip(once, counting) < 4000 * 105 / 100
+  expect round_trip(once + [0] + once, counting) < 4000 * 125 / 100
 }
 
 test "a stream that's cut short or runs on is refused" {
-  stream = encode("abracadabra")
-  for size in 0..stream.size { expect decode(stream[..size], 11) fails Invalid {} }
-  expect decode(stream + [0], 11) fails Invalid {}
+  counting = each(Counting.all)
+  stream = encode("abracadabra", counting)
+  for size in 0..stream.size { expect decode(stream[..size], 11, counting) fails Invalid {} }
+  expect decode(stream + [0], 11, counting) fails Invalid {}
 }
 
 test "any stream is refused, or gives a block of the right size" (stream: List<u8>, size: u8) {
-  block = decode(stream, Int(size) + 1) catch _ { return }
+  block = decode(stream, Int(size) + 1, each(Counting.all)) catch _ { return }
   expect block.size == Int(size) + 1
 }
 
 // With this, 2,000 bytes of noise have crews at their widest lengths, and four teams of arcs.
 const as_if_large = Sharing { crew_from: 0, spacing: 1 }
 
+// With phases, it takes more noise for a strand to have crews.
+fn block_for_crews(counting: Counting, seed: Int) -> List<u8> {
+  noise(if counting is :with_phases { 10_000 } else { 2000 }, seed) + samples.mixture(1000, seed)
+}
+
 test "a damaged stream is refused by crews, as it is by one core" (seed: u32, at: u32, flip: u8) {
-  block = noise(2000, seed) + samples.mixture(1000, seed)
-  var stream = encode(block)
+  counting = each(Counting.all)
+  block = block_for_crews(counting, seed)
+  var stream = encode(block, counting)
   stream[Int(at) % stream.size] ^= max(flip, 1)
 
   // Now and then damage makes another block's stream. Only the checksum can show that.
-  alone: List<u8>? = decode(stream, block.size) catch Invalid(_) { none }
-  shared: List<u8>? = decode(stream, block.size, as_if_large) catch Invalid(_) { none }
+  alone: List<u8>? = decode(stream, block.size, counting) catch Invalid(_) { none }
+  shared: List<u8>? = decode(stream, block.size, counting, as_if_large) catch Invalid(_) { none }
   expect shared == alone and alone != block
 }
 
 test "crews refuse a stream that's damaged or cut short anywhere" {
-  block = noise(2000) + samples.mixture(1000, 1)
-  stream = encode(block)
-  expect decode(stream, block.size, as_if_large) == block
+  counting = each(Counting.all)
+  block = block_for_crews(counting, 1)
+  stream = encode(block, counting)
+  expect decode(stream, block.size, counting, as_if_large) == block
   for at in 0..stream.size by 97 {
     var damaged = copy stream
     damaged[at] ^= 0x10
-    expect decode(damaged, block.size, as_if_large) fails Invalid {}
-    expect decode(stream[..at], block.size, as_if_large) fails Invalid {}
+    expect decode(damaged, block.size, counting, as_if_large) fails Invalid {}
+    expect decode(stream[..at], block.size, counting, as_if_large) fails Invalid {}
   }
 }
 
@@ -106,7 +130,7 @@ fn check_forged(last_bits: [u8], origin: Int) -> List<u8>? {
   stream = encode_sorted(Sorted { column: Column.of_marks(marks), origin }, size, (_, _) => {})
   expected = reference.spell(last_bits, origin, size)
   for sharing in [Sharing {}, as_if_large] {
-    spelled: List<u8>? = decode(stream, size, sharing) catch Invalid(_) { none }
+    spelled: List<u8>? = decode(stream, size, :without_phases, sharing) catch Invalid(_) { none }
     expect spelled == expected
   }
 
@@ -122,4 +146,14 @@ test "a forged stream spells the circle that its row is on" (seed: u32, row: u32
 test "a forged stream may spell a circle of one row, and is refused if rows are tied" {
   expect check_forged([0, 1] + any_bits(15_998, 1), 0) == List.filled(2000, u8(0))
   expect check_forged([0, 0] + any_bits(15_998, 1), 0) is none
+}
+
+// The same with phases, from any last bytes. Stepping back by a byte is a stable sort of those.
+test "a forged stream with phases spells the circle that its row is on" (seed: u32, row: u32) {
+  last_bytes = samples.mixture(300, seed) + noise(Int(seed % 300), seed)
+  (size, origin) = (last_bytes.size, Int(row) % last_bytes.size)
+  sorted = phases.Sorted { columns: phases.columns_of(last_bytes), origin }
+  stream = encode_with_phases(sorted, size, (_, _) => {})
+  spelled: List<u8>? = decode(stream, size, :with_phases) catch Invalid(_) { none }
+  expect spelled == reference.spell_bytes(last_bytes, origin)
 }

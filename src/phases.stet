@@ -37,7 +37,7 @@ pub fn sort(circle: Circle) -> Sorted {
 
 // Takes the last byte of each rotation at phase 0, in their order. Putting the same bit in front of
 // some rotations keeps them in order, so each phase's rows follow from those of the one after it.
-fn columns_of(take last_bytes: List<u8>) -> Columns {
+pub fn columns_of(take last_bytes: List<u8>) -> Columns {
   var rows = last_bytes, earlier = List.filled(rows.size, u8(0))
   var columns = [Column.of_marks(Tape.new(0)); 8]
   for place in 0..8 {

@@ -33,28 +33,42 @@ pub fn sort(circle: [u8]) -> Rows {
   }
 }
 
-// Steps back through any column from the row `origin`, until a block is full. Returns none if two
-// rows would spell the same bits forever.
-pub fn spell(last_bits: [u8], origin: Int, block_size: Size) -> List<u8>? {
-  later = List.filled_by(last_bits.size, row => row).sorted_by(row => last_bits[row])
+// Returns the row that each row of any column steps back to, or none if two rows would spell the
+// same bits forever.
+fn earlier_rows(column: [u8]) -> List<Int>? {
+  later = List.filled_by(column.size, row => row).sorted_by(row => column[row])
   var earlier = List.filled(later.size, 0)
   for row, next in later { earlier[next] = row }
 
-  // Neighbors that always end in the same bit step back together, and so stay neighbors.
-  for first in 1..last_bits.size {
+  // Neighbors that always end in the same way step back together, and so stay neighbors.
+  for first in 1..column.size {
     var row = first
-    while last_bits[row - 1] == last_bits[row] {
+    while column[row - 1] == column[row] {
       row = earlier[row]
       if row == first { return none }
     }
   }
 
+  earlier
+}
+
+// Steps back through any column from the row `origin`, until a block is full.
+pub fn spell(last_bits: [u8], origin: Int, block_size: Size) -> List<u8>? {
+  earlier = try earlier_rows(last_bits)
   var block = List.filled(block_size, u8(0)), row = origin
   for at in reverse 0..8 * block_size {
     block[at / 8] |= last_bits[row] << (7 - at % 8)
     row = earlier[row]
   }
 
+  block
+}
+
+// The same for a column of bytes.
+pub fn spell_bytes(last_bytes: [u8], origin: Int) -> List<u8>? {
+  earlier = try earlier_rows(last_bytes)
+  var block = copy last_bytes, row = origin
+  for at in reverse 0..block.size { (block[at], row) = (last_bytes[row], earlier[row]) }
   block
 }
 
@@ -84,6 +98,45 @@ pub fn encode(block: [u8]) -> List<u8> {
   }
 
   stream.uniform(0, size - 1, origin)
+  for _ in 0..4 { stream.shift_out() }
+  stream.bytes
+}
+
+// The same with phases. It counts a pattern from a list of the places where it starts.
+pub fn encode_with_phases(block: [u8]) -> List<u8> {
+  divisors = List.filled_by(block.size, n => n + 1).filter(n => block.size % n == 0)
+  size = divisors.first_where(n => block[n..] == block[..block.size - n]) else panic("it has one")
+  bits = List.filled_by(8 * size, at => (block[at / 8] >> (7 - at % 8)) & 1)
+
+  var stream = Stream {}
+  stream.uniform(0, divisors.size - 1, divisors.count(n => n < size))
+
+  // A pattern w is the places just after it, and has `length` bits.
+  var patterns = List.filled_by(8, phase => List.filled_by(size, byte => 8 * byte + phase))
+  for ends in patterns { stream.uniform(0, size, ends.count(end => bits[end] == 0)) }
+
+  var length = 0
+  while not patterns.is_empty() {
+    var longer = List.filled(16, List<List<Int>>())
+    for ends in patterns {
+      zero_after = ends.count(end => bits[end] == 0)
+      if zero_after == 0 or zero_after == ends.size { continue }
+      zero_w = ends.filter(end => bits[(end - length - 1).floor_mod(bits.size)] == 0)
+      one_w = ends.filter(end => bits[(end - length - 1).floor_mod(bits.size)] == 1)
+      stream.count(ends.size, zero_w.size, zero_after, zero_w.count(end => bits[end] == 0))
+      longer[2 * (ends[0] % 8)].push(zero_w)
+      longer[2 * (ends[0] % 8) + 1].push(one_w)
+    }
+
+    (patterns, length) = (longer.flatten(), length + 1)
+  }
+
+  twice = concat([block[..size], block[..size]])
+  stream.uniform(
+    0,
+    size - 1,
+    List.filled_by(size, at => at).count(at => twice[at..][..size] < block[..size]),
+  )
   for _ in 0..4 { stream.shift_out() }
   stream.bytes
 }

@@ -50,7 +50,7 @@ fn Costs.add_block(edit self, take bytes: List<u8>) {
   @blocks += 1
   @input_bytes += bytes.size
   var spent = 0.0
-  stream = block.encode_watched(bytes, (part, encoder) => {
+  stream = block.encode_watched(bytes, :without_phases, (part, encoder) => {
     before = spent
     if part is not :length(Tally { written: 0, .. }) { spent = encoder.bits_spent() }
     bits = spent - before
