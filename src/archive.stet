@@ -9,17 +9,21 @@
 // Numbers have their lowest byte first. The checksum runs on from block to block, so it also shows
 // a frame that was lost or moved. It's the CRC-32 of the bytes plus their number, modulo 2^32.
 //
-// A file that begins with "CSE1" is the same, but has the CRC-32 alone. Those are only read.
+// A file that's made with phases begins with "CSEP", and its CRC-32 starts with those four bytes.
+// So neither kind passes for the other, even if it has no blocks.
+//
+// A file that begins with "CSE1" is like "CSE2", but has the CRC-32 alone. Those are only read.
 //
 // Input comes from a function `read`, which returns as many bytes as it's asked for, or else all
 // that are left.
 import cores
 import crc
 import parallel
-import ./block
+import ./block { Counting }
 import ./circle { BlockSize }
 
 const magic = "CSE2"
+const phases_magic = "CSEP"
 const old_magic = "CSE1"
 const header_size = 12
 
@@ -53,6 +57,10 @@ type Entry = frame(Frame) | end(checksum: u32)
 // A CRC alone can stand still. After four 0xff bytes, any number of zeros leave it as it was.
 data Checksum { counts_bytes: Bool = true, crc: u32 = 0, size: u32 = 0 }
 
+fn Checksum.new(counting: Counting) -> Checksum {
+  Checksum { crc: if counting is :with_phases { crc.crc32(0, phases_magic) } else { 0 } }
+}
+
 fn Checksum.add(edit self, bytes: [u8]) {
   @crc = crc.crc32(@crc, bytes)
   if @counts_bytes { @size = @size +% u32.wrap(bytes.size) }
@@ -62,18 +70,19 @@ fn Checksum.value(self) -> u32 { @crc +% @size }
 
 pub fn compress<I: Owned, E: Copy>(
   block_size: BlockSize,
+  counting: Counting,
   take input: I,
   read: concurrent fn(edit I, Size) -> List<u8> fails E,
   write: fn([u8]) fails E,
 ) {
-  write(magic)
-  var source = Source.new(input, block_size)
+  write(if counting is :with_phases { phases_magic } else { magic })
+  var source = Source { input, block_size, checksum: Checksum.new(counting) }
   while not source.is_finished {
     (frames, rest) = fold_batch(
       source,
       read,
       List<List<u8>>(),
-      (take blocks) => pack(blocks),
+      (take blocks) => pack(blocks, counting),
       (edit frames, take more) => frames.push(more),
     )
     source = rest
@@ -83,11 +92,11 @@ pub fn compress<I: Owned, E: Copy>(
   write(header(0, 0, source.checksum.value()))
 }
 
-fn pack(take blocks: List<Block>) -> List<u8> {
+fn pack(take blocks: List<Block>, counting: Counting) -> List<u8> {
   var frames = List<u8>()
   for one in take blocks {
     (size, checksum) = (one.bytes.size, one.checksum)
-    stream = block.encode(take one.bytes, :without_phases)
+    stream = block.encode(take one.bytes, counting)
     frames.extend(header(size, stream.size, checksum))
     frames.extend(stream)
   }
@@ -150,8 +159,15 @@ pub fn decompress<E>(read: fn(Size) -> List<u8> fails E, write: fn([u8]) fails E
   claim never panics
 
   start = read(magic.size)
-  if start != magic.bytes and start != old_magic.bytes { fail Damaged.not_compressed }
-  var checksum = Checksum { counts_bytes: start == magic.bytes }
+  counting: Counting = if start == phases_magic.bytes {
+    :with_phases
+  } else if start == magic.bytes or start == old_magic.bytes {
+    :without_phases
+  } else {
+    fail Damaged.not_compressed
+  }
+
+  var checksum = Checksum { ..Checksum.new(counting), counts_bytes: start != old_magic.bytes }
   var frames = List<Frame>(), bytes_held = 0, number = 1
   loop {
     match read_entry(number, read) {
@@ -161,7 +177,7 @@ pub fn decompress<E>(read: fn(Size) -> List<u8> fails E, write: fn([u8]) fails E
         number = number.saturating_add(1)
       }
       :end(expected) => {
-        unpack(frames, edit checksum, write)
+        unpack(frames, counting, edit checksum, write)
         if checksum.value() != expected { fail Damaged.bad_end }
         if not read(1).is_empty() { fail Damaged.trailing_bytes }
         return
@@ -169,7 +185,7 @@ pub fn decompress<E>(read: fn(Size) -> List<u8> fails E, write: fn([u8]) fails E
     }
 
     if is_full(frames.size, bytes_held) {
-      unpack(frames, edit checksum, write)
+      unpack(frames, counting, edit checksum, write)
       frames.clear()
       bytes_held = 0
     }
@@ -177,8 +193,13 @@ pub fn decompress<E>(read: fn(Size) -> List<u8> fails E, write: fn([u8]) fails E
 }
 
 // Writes the frames' blocks, and adds them to the checksum.
-fn unpack<E>(frames: [Frame], edit checksum: Checksum, write: fn([u8]) fails E) {
-  blocks = decode_all(frames)
+fn unpack<E>(
+  frames: [Frame],
+  counting: Counting,
+  edit checksum: Checksum,
+  write: fn([u8]) fails E,
+) {
+  blocks = decode_all(frames, counting)
   for at, frame in frames {
     checksum.add(blocks[at])
     if checksum.value() != frame.checksum { fail Damaged.bad_block(frame.number) }
@@ -186,12 +207,12 @@ fn unpack<E>(frames: [Frame], edit checksum: Checksum, write: fn([u8]) fails E) 
   }
 }
 
-fn decode_all(frames: [Frame]) -> List<List<u8>> {
+fn decode_all(frames: [Frame], counting: Counting) -> List<List<u8>> {
   claim never panics
   claim if succeeds { result.size == frames.size }
 
   parallel.map(frames, frame => {
-    block.decode(frame.stream, frame.block_size, :without_phases) catch _ {
+    block.decode(frame.stream, frame.block_size, counting) catch _ {
       fail Damaged.bad_block(frame.number)
     }
   })

@@ -3,9 +3,9 @@ import ./samples { Input, read_up_to }
 
 type SmallSize = Int where 1 <= it <= 40
 
-fn packed(input: [u8], block_size: BlockSize) -> List<u8> {
+fn packed(input: [u8], block_size: BlockSize, counting: Counting = :without_phases) -> List<u8> {
   var output = List<u8>()
-  compress(block_size, Input { bytes: input }, read_up_to, bytes => output.extend(bytes))
+  compress(block_size, counting, Input { bytes: input }, read_up_to, bytes => output.extend(bytes))
   output
 }
 
@@ -24,12 +24,13 @@ fn unpacked(file: [u8]) -> List<u8> {
 const sample = "abracadaxyxyxyxybra"
 
 test "a file comes back, however it's cut into blocks" (input: List<u8>, block_size: SmallSize) {
-  expect unpacked(packed(input, block_size)) == input
+  expect unpacked(packed(input, block_size, each(Counting.all))) == input
 }
 
 test "an empty file has no blocks" {
   expect packed([], 8) == concat(["CSE2", [u8(0); 12]])
   expect unpacked(packed([], 8)) == []
+  expect packed([], 8, :with_phases).size == 16 and unpacked(packed([], 8, :with_phases)) == []
 }
 
 const shells = "she sells sea shells by the sea shore, and the shells she sells are sea shells"
@@ -62,20 +63,40 @@ test "neither format passes for the other" {
   expect unpacked(file) fails :bad_block(1)
 }
 
+test "the format with phases hasn't changed" {
+  file = codec.from_hex(
+    "435345504e0000002a000000fa8eb993ffad509ec10fd33601e73bc1b2c292c051e0e6ebf0ced3ea"
+      + "f114a209415df4d931fd650189053b08283f0000000000000000fa8eb993"
+  ) else panic("not hex")
+  expect packed(shells, 100, :with_phases) == file
+  expect unpacked(file) == shells.bytes
+}
+
+test "a file is refused if its record of phases is changed, even if it has no blocks" {
+  input = each("", "A", "UU", sample)
+  for byte in 0..256 {
+    var pieces = pieces_of(packed(input, 8, :with_phases))
+    pieces[0][3] = u8(byte)
+    if byte != 'P' { check_refused(pieces, input) }
+  }
+
+  check_refused([copy phases_magic.bytes] + pieces_of(packed(input, 8))[1..], input)
+}
+
 test "a file comes back across the end of a batch" {
   input = List.filled_by(batch_blocks + each(-1, 0, 1), i => u8.wrap(i))
-  expect unpacked(packed(input, 1)) == input
+  expect unpacked(packed(input, 1, each(Counting.all))) == input
 }
 
 test "a file that's cut short or runs on is refused" {
-  file = packed(sample, 8)
+  file = packed(sample, 8, each(Counting.all))
   for size in 0..4 { expect unpacked(file[..size]) fails :not_compressed }
   for size in 4..file.size { expect unpacked(file[..size]) fails :cut_short }
   expect unpacked(file + [0]) fails :trailing_bytes
 }
 
 test "a file with any byte changed is refused, and only true blocks are written" {
-  file = packed(sample, 8)
+  file = packed(sample, 8, each(Counting.all))
   flip = each(u8(0x01), u8(0x10), u8(0x80))
   for at in 0..file.size {
     var damaged = copy file, output = List<u8>()
@@ -86,7 +107,7 @@ test "a file with any byte changed is refused, and only true blocks are written"
 }
 
 test "a lost or moved frame is noticed" {
-  file = packed("aaaabbbb", 4)
+  file = packed("aaaabbbb", 4, each(Counting.all))
   second = 4 + header_size + Int(file.load_le32(8))
   end = file.size - header_size
   expect unpacked(concat([file[..second], file[end..]])) fails :bad_end
@@ -133,8 +154,13 @@ fn check_refused(pieces: [List<u8>], input: [u8]) {
 
 const crc_polynomial = u32(0xedb8_8320)
 
-// Adds the four bytes that bring the CRC-32 of some input to a given value.
-fn steer(edit input: List<u8>, target: u32) {
+// Returns the CRC-32 that a file has after some input.
+fn crc_of(input: [u8], counting: Counting) -> u32 {
+  crc.crc32(0, concat([if counting is :with_phases { "CSEP" } else { "" }, input]))
+}
+
+// Adds the four bytes that bring that to a given value.
+fn steer(edit input: List<u8>, counting: Counting, target: u32) {
   var register = ~target
   for _ in 0..32 {
     register = if register >> 31 == 0 {
@@ -144,8 +170,8 @@ fn steer(edit input: List<u8>, target: u32) {
     }
   }
 
-  input.put_le32(register ^ ~crc.crc32(0, input))
-  expect crc.crc32(0, input) == target
+  input.put_le32(register ^ ~crc_of(input, counting))
+  expect crc_of(input, counting) == target
 }
 
 // Any block can be made to end with the CRC-32 that it began with.
@@ -155,10 +181,11 @@ test "a lost or repeated block is noticed even if it leaves the CRC as it was" (
   rest: [u8; 8],
   rest_size: u8,
 ) {
+  counting = each(Counting.all)
   var input = concat([first, second])
-  steer(edit input, crc.crc32(0, first))
+  steer(edit input, counting, crc_of(first, counting))
   input.extend(rest[..Int(rest_size % 9)])
-  pieces = pieces_of(packed(input, 8))
+  pieces = pieces_of(packed(input, 8, counting))
   check_refused(pieces[..2] + pieces[3..], input)
   check_refused(pieces[..3] + pieces[2..], input)
 }
@@ -169,12 +196,13 @@ test "a run's size is checked even if it leaves the CRC as it was" (
   run: SmallSize,
 ) {
   (byte, still) = each((u8(0), u32(0xffff_ffff)), (u8(255), u32(0x492f_023f)))
+  counting = each(Counting.all)
   var input = copy start[..]
-  steer(edit input, still)
+  steer(edit input, counting, still)
   input.grow_by(run, byte)
-  expect crc.crc32(0, input) == still
+  expect crc_of(input, counting) == still
 
-  var pieces = pieces_of(packed(input, 40))
+  var pieces = pieces_of(packed(input, 40, counting))
   for size in 1..=80 {
     pieces[2][0] = u8(size)
     if size != run { check_refused(pieces, input) }
@@ -183,8 +211,9 @@ test "a run's size is checked even if it leaves the CRC as it was" (
 
 test "a sound stream in the wrong frame is never written" (input: [u8; 16]) {
   if input[..8] == input[8..] { return }
-  var pieces = pieces_of(packed(input, 8))
-  stream = block.encode(copy input[8..], :without_phases)
+  counting = each(Counting.all)
+  var pieces = pieces_of(packed(input, 8, counting))
+  stream = block.encode(copy input[8..], counting)
   pieces[1] = header(8, stream.size, pieces[1].load_le32(8)) + stream
   check_refused(pieces, input)
 }

@@ -5,6 +5,7 @@ import file_details
 import io
 import settings
 import ./archive
+import ./block { Counting }
 import ./circle { BlockSize, margin }
 import ./privacy
 import ./report
@@ -18,6 +19,7 @@ type Command =
 data Compress {
   output: cli.FileOrDash?,                  // write to this file instead of standard output
   block_size: BlockOption = default_block,  // bytes in a block, from 1 to 128M
+  phases: Bool,                             // count patterns apart at each place in a byte
 }
 
 data Decompress {
@@ -77,6 +79,10 @@ GroupOption is FromText {
   }
 }
 
+fn counting(has_phases: Bool) -> Counting {
+  if has_phases { :with_phases } else { :without_phases }
+}
+
 data WouldOverwriteInput {}
 
 // Returns the next `size` bytes, or all that are left.
@@ -116,7 +122,13 @@ fn run(command: Command) {
       with Fs, Disk = privacy.OutputDisk { is_private } {
         io.save_or_print(options.output?.path(), write => {
           input = opened.take() else panic("the output is only filled once")
-          archive.compress(options.block_size.bytes, input, read_up_to, write)
+          archive.compress(
+            options.block_size.bytes,
+            counting(options.phases),
+            input,
+            read_up_to,
+            write,
+          )
         })
       }
     }

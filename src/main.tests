@@ -20,9 +20,9 @@ fn compressed_poem() -> List<u8> {
 }
 
 test "a file comes back" with scenarios {
-  options = each("", "-b 1", "--block-size 16", "-b 128M")
+  (options, phases) = (each("", "-b 1", "--block-size 16", "-b 128M"), each("", "--phases"))
   with_tool(() => {
-    expect run_command("compress poem -o packed {options}") == CommandResult {}
+    expect run_command("compress poem -o packed {options} {phases}") == CommandResult {}
     expect run_command("decompress packed -o unpacked") == CommandResult {}
     expect read_file("unpacked") == poem
   })
@@ -35,6 +35,25 @@ test "standard input and output are the defaults" with scenarios {
     expect run_command("decompress", input: compressed_poem()) == CommandResult { stdout: poem }
     expect run_command("decompress - -o -", input: compressed_poem())
       == CommandResult { stdout: poem }
+  })
+}
+
+test "a file that's made with phases is restored unasked" with scenarios {
+  (text, options) = each(
+    ("It was the best of times, it was the worst of times: café, naïve, 1 2 3.\n", ""),
+    ("UUUUUUbcabcabananax", "-b 6"),
+    ("ba".repeat(150) + "c" + "ba".repeat(49), ""),
+  )
+  with_tool(() => {
+    write_file("text", text)
+    expect run_command("compress text --phases {options} -o packed") == CommandResult {}
+    expect run_command("decompress packed") == CommandResult { stdout: text }
+    expect run_command("compress --phases {options} -o piped", input: text) == CommandResult {}
+    expect read_file_bytes("piped") == read_file_bytes("packed")
+    expect (read_file_bytes("packed") else panic("nothing was saved")).starts_with("CSEP")
+
+    refused = run_command("decompress --phases packed")
+    expect refused.exit_code == 2 and refused.stdout == "" and refused.stderr.contains("--phases")
   })
 }
 
@@ -210,7 +229,8 @@ test "a mistake on the command line exits with 2" with scenarios {
 }
 
 test "whatever fails, the output file is whole or absent" with scenarios {
-  with_tool(() => check_all_or_nothing("compress poem -o packed"))
+  phases = each("", "--phases")
+  with_tool(() => check_all_or_nothing("compress poem -o packed {phases}"))
 }
 
 const diary = "Nobody else may read this.\n"
@@ -257,6 +277,9 @@ test "a new output is private just if its input is" with scenarios {
     expect read_file_bytes("diary.cse") == read_file_bytes("packed")
     expect read_file("unpacked") == diary
     expect run_command("decompress diary.cse") == CommandResult { stdout: diary }
+    expect run_command("compress diary --phases -o phased") == CommandResult {}
+    expect run_command("decompress phased -o restored") == CommandResult {}
+    expect mode_of("phased") == expected and mode_of("restored") == expected
   })
 }
 
@@ -302,7 +325,7 @@ test "whatever fails, a private output is whole or absent" with scenarios {
 }
 
 test "whatever fails, nobody else can read a file that's left" with scenarios {
-  command = each("compress diary", "decompress packed")
+  command = each("compress diary", "compress diary --phases", "decompress packed")
   with_diary(0o600, () => {
     // Or else a power cut would undo the inputs' own modes.
     main_host().run_function(() => io.sync_tree(".") catch e { panic("{e}") })

@@ -26,7 +26,7 @@ test "the rows add up to the size of the real file" (
   group_after: Length?,
 ) {
   var file_size = 0
-  archive.compress(block_size, Input { bytes: input }, read_up_to, bytes => {
+  archive.compress(block_size, :without_phases, Input { bytes: input }, read_up_to, bytes => {
     file_size += bytes.size
   })
 
