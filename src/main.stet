@@ -29,6 +29,7 @@ data Decompress {
 data Report {
   block_size: BlockOption = default_block,   // bytes in a block, from 1 to 128M
   group_after: GroupOption = default_group,  // add up longer lengths in doubling ranges, or `never`
+  phases: Bool,                              // count patterns apart at each place in a byte
 }
 
 Command is cli.Cli
@@ -144,7 +145,13 @@ fn run(command: Command) {
     :report(file, options) => {
       input = io.reader_or_stdin(file?.path())
       group_after = options.group_after.length
-      costs = report.measure(options.block_size.bytes, group_after, input, read_up_to)
+      costs = report.measure(
+        options.block_size.bytes,
+        counting(options.phases),
+        group_after,
+        input,
+        read_up_to,
+      )
       io.with_stdout(write => costs.print(write))
     }
   }

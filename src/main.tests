@@ -77,6 +77,38 @@ test "a report" with scenarios {
   })
 }
 
+test "a report with phases" with scenarios {
+  with_tool(() => {
+    expect run_command("report --phases") == CommandResult {
+      stdout: """
+        length                visited     written           bits
+        period                                              0.00
+        rotation                                            0.00
+        framing                                           128.00
+        total                       0           0         128.00
+
+        0 bytes in 0 blocks became 16 bytes, with phases.
+
+        """,
+    }
+
+    expect run_command("report --phases", input: "A").stdout == """
+      length                visited     written           bits
+      1                           0           8           8.00
+      period                                              0.00
+      rotation                                            0.00
+      framing                                           248.00
+      total                       0           8         256.00
+
+      1 byte in 1 block became 32 bytes, or 256.000 bits a byte, with phases.
+
+      """
+    expect run_command("compress poem --phases -b 16 -o packed") == CommandResult {}
+    size = (read_file_bytes("packed") else panic("nothing was saved")).size
+    expect run_command("report poem --phases -b 16").stdout.contains("became {size} bytes")
+  })
+}
+
 // Returns the first 233 letters of the Fibonacci word, which has counts to write at long lengths.
 fn fibonacci_word() -> Text {
   var word = "a", next = "ab"

@@ -1,6 +1,6 @@
 // Compresses some input, to show where the bits go.
 import ./archive
-import ./block
+import ./block { Counting }
 import ./circle { BlockSize }
 import ./enumerate { Tally }
 
@@ -11,6 +11,7 @@ data Cost { visited: Int = 0, written: Int = 0, bits: F64 = 0.0 }
 // The totals for all the blocks. Each length up to `group_after` has an entry in `lengths`,
 // starting with length 1. Past that, each entry is for as many lengths as all those before it.
 pub type Costs {
+  counting: Counting,
   group_after: Length,
   longest: Size = 0,
   blocks: Int = 0,
@@ -23,19 +24,20 @@ pub type Costs {
 
 pub fn measure<I: Owned, E: Copy>(
   block_size: BlockSize,
+  counting: Counting,
   group_after: Length?,
   take input: I,
   read: concurrent fn(edit I, Size) -> List<u8> fails E,
 ) -> Costs {
   limit = group_after else Int.max_value()
-  var total = Costs { group_after: limit }, source = archive.Source.new(input, block_size)
+  var total = Costs { counting, group_after: limit }, source = archive.Source.new(input, block_size)
   while not source.is_finished {
     (total, source) = archive.fold_batch(
       source,
       read,
       total,
       (take blocks) => {
-        var costs = Costs { group_after: limit }
+        var costs = Costs { counting, group_after: limit }
         for one in take blocks { costs.add_block(take one.bytes) }
         costs
       },
@@ -50,7 +52,7 @@ fn Costs.add_block(edit self, take bytes: List<u8>) {
   @blocks += 1
   @input_bytes += bytes.size
   var spent = 0.0
-  stream = block.encode_watched(bytes, :without_phases, (part, encoder) => {
+  stream = block.encode_watched(bytes, @counting, (part, encoder) => {
     before = spent
     if part is not :length(Tally { written: 0, .. }) { spent = encoder.bits_spent() }
     bits = spent - before
@@ -160,7 +162,7 @@ pub fn Costs.print<E>(self, write: fn([u8]) fails E) {
     write(", or {(F64(8 * output_bytes) / F64(@input_bytes)).to_fixed(3)} bits a byte")
   }
 
-  write(".\n")
+  write(if @counting is :with_phases { ", with phases.\n" } else { ".\n" })
 }
 
 // A long run has a row for each of its bits. So the usual row, for one length, is filled in from

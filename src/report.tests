@@ -3,8 +3,13 @@ import ./samples { Input, read_up_to }
 
 type SmallSize = Int where 1 <= it <= 40
 
-fn costs_of(input: [u8], block_size: BlockSize, group_after: Length? = none) -> Costs {
-  measure(block_size, group_after, Input { bytes: input }, read_up_to)
+fn costs_of(
+  input: [u8],
+  block_size: BlockSize,
+  group_after: Length? = none,
+  counting: Counting = :without_phases,
+) -> Costs {
+  measure(block_size, counting, group_after, Input { bytes: input }, read_up_to)
 }
 
 // Returns the words of each row of the table, without its heading.
@@ -25,12 +30,13 @@ test "the rows add up to the size of the real file" (
   block_size: SmallSize,
   group_after: Length?,
 ) {
+  counting = each(Counting.all)
   var file_size = 0
-  archive.compress(block_size, :without_phases, Input { bytes: input }, read_up_to, bytes => {
+  archive.compress(block_size, counting, Input { bytes: input }, read_up_to, bytes => {
     file_size += bytes.size
   })
 
-  rows = rows_of(costs_of(input, block_size, group_after))
+  rows = rows_of(costs_of(input, block_size, group_after, counting))
   [.., framing, total] = rows else panic("rows are missing")
   expect hundredths_in(total) == 800 * file_size
   expect rows[..rows.size - 1].sum(row => hundredths_in(row)) == hundredths_in(total)
@@ -43,7 +49,7 @@ test "the rows add up to the size of the real file" (
 type MixtureSize = Int where 1 <= it <= 300
 
 test "the rows up to any length add up to what was spent" (size: MixtureSize, seed: u32) {
-  costs = costs_of(samples.mixture(size, seed), 200)
+  costs = costs_of(samples.mixture(size, seed), 200, counting: each(Counting.all))
   rows = rows_of(costs)
   var shown = 0, spent = 0.0, length = 0
   for row in rows[..rows.size - 4] {
@@ -57,8 +63,9 @@ test "the rows up to any length add up to what was spent" (size: MixtureSize, se
 }
 
 test "grouping changes no total" (size: MixtureSize, seed: u32, limit: MixtureSize) {
-  input = samples.mixture(size, seed)
-  (grouped, whole) = (rows_of(costs_of(input, 200, limit)), rows_of(costs_of(input, 200)))
+  (input, counting) = (samples.mixture(size, seed), each(Counting.all))
+  grouped = rows_of(costs_of(input, 200, limit, counting))
+  whole = rows_of(costs_of(input, 200, none, counting))
   [.., total] = whole else panic("rows are missing")
   expect grouped.last() == total
   expect grouped[..grouped.size - 1].sum(row => hundredths_in(row)) == hundredths_in(total)
@@ -83,9 +90,35 @@ test "bits are spent at just the lengths that leave a choice" (bytes: SmallBlock
   }
 }
 
+test "with phases, a length adds up all eight" (bytes: SmallBlock) {
+  expected = plain.counts_with_phases(plain.byte_circle_of(bytes))
+  lengths = costs_of(bytes, bytes.size, counting: :with_phases).lengths
+  expect lengths.map(cost => cost.visited) == [0] + expected.visited
+  for at, cost in lengths {
+    expect cost.written
+      == if at == 0 { 8 } else { expected.written.count(count => count.length == at + 1) }
+    expect (cost.bits > 0.0) == (cost.written > 0)
+  }
+}
+
+// Returns the label, the visits and the counts of each length's row with phases, and of the total.
+fn rows_with_phases(input: Str) -> List<Text> {
+  rows = rows_of(costs_of(input, 100, 256, :with_phases))
+  rows.filter(row => row.size == 4).map(row => row[..3].join(" "))
+}
+
+test "the rows of a few words with phases" {
+  for input in ["A", "UU"] { expect rows_with_phases(input) == ["1 0 8", "total 0 8"] }
+  for input in ["AB", "ABAB"] {
+    expect rows_with_phases(input) == ["1 0 8", "2 2 1", "3-7 5 0", "8 1 1", "total 8 10"]
+  }
+
+  expect rows_with_phases("banana").last() == "total 40 15"
+}
+
 // Returns each length's row of a report, as its label and its number of counts.
 fn rows_for(written: [Int], group_after: Length) -> Text {
-  var costs = Costs { group_after }
+  var costs = Costs { counting: :without_phases, group_after }
   for at, count in written { costs.add_length(at + 1, Cost { written: count }) }
   rows = rows_of(costs)
   rows[..rows.size - 4].map(row => "{row[0]}:{row[2]}").join(" ")
@@ -130,7 +163,8 @@ test "the same at the edges of a row's fields" {
 
 // A long run has a count at each of many lengths, which each cost far less than a hundredth.
 test "the bits of a long run don't get lost" {
-  rows = rows_of(costs_of(concat(["x", List.filled(2000, u8(0))]), 4096))
+  rows =
+    rows_of(costs_of(concat(["x", List.filled(2000, u8(0))]), 4096, counting: each(Counting.all)))
   [.., total] = rows else panic("rows are missing")
   expect rows[..rows.size - 1].sum(row => hundredths_in(row)) == hundredths_in(total)
 }
