@@ -1,11 +1,15 @@
 // Reads a block back out of the columns of its phases.
 //
 // Going through all eight columns for each byte would wait for memory eight times. So that's first
-// done for all the rows in their order, in which neighbors stay near each other.
+// done for all the rows in their order, in which neighbors stay near each other. Joining four of
+// those steps in the same way leaves one wait for every four bytes.
 part of spell
 
 // The byte before a rotation at phase 0, and the row of the rotation that starts with that byte.
 data Link { row: u32, byte: u8 }
+
+// The same for four bytes.
+data Leap { row: u32, bytes: [u8; 4] }
 
 // Returns the block that starts at the rotation in row `origin` of phase 0, and goes round until
 // it's full.
@@ -15,10 +19,29 @@ pub fn block_with_phases(columns: Columns, origin: Count, block_size: BlockSize)
 
   size = columns[0].size
   links = parallel.filled_by(size, row => link_from(columns, u32(row)))
-  var bytes = List.filled(block_size, u8(0)), row: Int = origin
-  for at in reverse 0..size { (bytes[at], row) = (links[row].byte, Int(links[row].row)) }
+  var bytes = List.filled(block_size, u8(0))
+  follow_links(links, origin, edit bytes[..size])
   repeat(edit bytes, size)
   bytes
+}
+
+// Fills some bytes from their end, by stepping back from a row.
+fn follow_links(links: [Link], origin: Count, edit bytes: [u8]) {
+  leaps = parallel.filled_by(links.size, row => leap_from(links, u32(row)))
+  var row = u32(origin), left = bytes.size
+  while left >= 4 {
+    left -= 4
+    bytes[left..left + 4].copy_from(leaps[row].bytes)
+    row = leaps[row].row
+  }
+
+  for at in reverse 0..left { (bytes[at], row) = (links[row].byte, links[row].row) }
+}
+
+inline fn leap_from(links: [Link], start: u32) -> Leap {
+  var row = start, bytes = [u8(0); 4]
+  for at in reverse 0..4 { (bytes[at], row) = (links[row].byte, links[row].row) }
+  Leap { row, bytes }
 }
 
 simd fn link_from(columns: Columns, start: u32) -> Link {

@@ -4,6 +4,7 @@
 // so each phase has a column of its own, with m rows. A column holds the bits that come just before
 // its phase. Stepping back from one of its rows works as it does without phases, but leads to a row
 // of the phase before.
+import parallel
 import ./circle { Circle, margin }
 import ./column { Column }
 import ./counts { Count }
@@ -31,7 +32,7 @@ pub fn sort(circle: Circle) -> Sorted {
   symbols = circle.bytes[margin..][..circle.whole_bytes()].map(byte => u32(byte))
   starts = rotations.sort(symbols, 256)
   origin = starts.find(0) else panic("a rotation was lost")
-  last_bytes = starts.map(start => circle.bytes[margin + Int(start) - 1])
+  last_bytes = parallel.map(starts, start => circle.bytes[margin + Int(start) - 1])
   Sorted { columns: columns_of(last_bytes), origin }
 }
 
