@@ -314,8 +314,9 @@ fn walk<S: Side, C: Channel>(
 
   var longer = Longer.new(), scratch = Scratch.new(), crews = Crews {}
   var pages = List<Page>(), progress = Progress {}
-  var level: ProofOnly<Level> = proof_only(Level.first(first, S.is_sender()))
-  proof levels.first_is_sound(first, S.is_sender())
+  var level: ProofOnly<Level> = proof_only(Level.first(first, zeros, S.is_sender()))
+  proof levels.first_is_sound(first, zeros, S.is_sender())
+  proof levels.first_leads_on(level, first, S.is_sender())
   longer.push(Fork { start: 0, zero_after: u32(zeros), total: u32(size) })
   while not channel.has_run_out() {
     invariant begins(level, progress, side.known(), S.is_sender()) and pages.is_empty()
@@ -343,7 +344,7 @@ fn walk<S: Side, C: Channel>(
       scratch.go_through(edit side, edit channel, edit pages, edit longer, length, level, edit done)
     }
 
-    proof levels.next_is_sound(level.after(done), side.known())
+    proof levels.next_is_sound(level, done, side.known())
     level = proof_only(level.after(done).next(side.known()))
     progress = Progress { length, visited: progress.visited + visited }
     watch(Tally { length, visited, written }, channel)
@@ -455,7 +456,7 @@ simd fn walk_few<S: Side, C: Channel>(
     }
 
     spec (zero_forks, one_forks) = (longer_forks(done, 0, zeros), longer_forks(done, 1, zeros))
-    proof levels.next_is_sound(level.after(done), side.known())
+    proof levels.next_is_sound(level, done, side.known())
     level = proof_only(level.after(done).next(side.known()))
     prove level.forks[..zero_forks.size] == zero_forks
       and level.forks[zero_forks.size..] == one_forks

@@ -4,6 +4,9 @@
 // that length is a gap between two cuts, and makes a new cut in it. Putting a bit in front of the
 // cuts so far gives just those of the next length. So each fork's first and last rows are already
 // known when it's visited, and no row is cut twice.
+//
+// With phases, each column has its own levels, and putting a bit in front leads from one column's
+// cuts to another's. Without them, a level leads to itself.
 import ./column { Column, matches_itself, mixed_is_settled, run_is_settled, settled_alike }
 
 // Three rows, or the zeros above each.
@@ -123,9 +126,11 @@ pub spec data Level {
   done: List<Step>,
 }
 
-pub spec fn Level.first(column: Column, is_given: Bool) -> Level {
-  root = Split { start: 0, middle: column.zeros, end: column.size }
-  Level { column, is_given, cuts: [0, column.size], forks: [root], done: [] }
+// The first `zeros` rows begin with 0.
+pub spec fn Level.first(column: Column, zeros: Int, is_given: Bool) -> Level {
+  root = Split { start: 0, middle: zeros, end: column.size }
+  forks: List<Split> = if root.parts() { [root] } else { [] }
+  Level { column, is_given, cuts: [0, column.size], forks, done: [] }
 }
 
 pub spec fn Level.after(self, steps: [Step]) -> Level { Level { ..self, done: @done + steps } }
@@ -135,9 +140,12 @@ pub spec fn Level.left(self) -> [Split] { @forks[min(@done.size, @forks.size)..]
 
 pub spec fn Level.longer(self, bit: Int) -> [Split] { longer_forks(@done, bit, @column.zeros) }
 
-pub spec fn Level.next(self, column: Column) -> Level {
-  Level { ..self, column, cuts: @next_cuts(), forks: @longer(0) + @longer(1), done: [] }
+// The next length's level, whose forks come from the level that leads to this one.
+pub spec fn Level.next_from(self, column: Column, source: Level) -> Level {
+  Level { ..self, column, cuts: @next_cuts(), forks: source.longer(0) + source.longer(1), done: [] }
 }
+
+pub spec fn Level.next(self, column: Column) -> Level { @next_from(column, self) }
 
 spec fn Level.next_cuts(self) -> [Int] { @cuts + @forks.map(fork => fork.middle) }
 
@@ -186,6 +194,12 @@ spec fn lead_to(cuts: [Int], column: Column, next: [Int]) -> Bool {
     }
 }
 
+pub spec fn Level.leads_to(self, target: Level) -> Bool {
+  opaque
+
+  lead_to(@cuts, @column, target.next_cuts())
+}
+
 spec fn are_settled(cuts: [Int], column: Column) -> Bool {
   every start in cuts {
     every end in cuts {
@@ -208,7 +222,6 @@ pub spec fn Level.is_at(self, column: Column) -> Bool {
 
   are_cuts(@cuts, @column)
     and are_forks(@forks, @cuts)
-    and lead_to(@cuts, @column, @next_cuts())
     and column.size == @column.size
     and column.zeros == @column.zeros
     and (every cut in @cuts { column.rank(cut) == @column.rank(cut) })
@@ -234,10 +247,24 @@ pub spec fn Level.has_step(self, step: Step) -> Bool {
       or count == min(step.zeros.end - step.zeros.start, step.rows.middle - step.rows.start))
 }
 
-pub proof fn first_is_sound(column: Column, is_given: Bool) {
-  require 0 < column.zeros < column.size, column.is_settled(0, column.size)
+// The first level of a column, which another column with so many zeros leads to.
+pub proof fn first_is_sound(column: Column, zeros: Int, is_given: Bool) {
+  require column.size > 0, column.is_settled(0, column.size)
   require column.rank(0) == 0, column.rank(column.size) == column.zeros
-  claim Level.first(column, is_given).is_at(column)
+  claim Level.first(column, zeros, is_given).is_at(column)
+}
+
+pub proof fn first_leads_on(source: Level, column: Column, is_given: Bool) {
+  require source.is_at(source.column),
+    source.cuts == [0, column.size],
+    source.column.size == column.size
+  claim source.leads_to(Level.first(column, source.column.zeros, is_given))
+}
+
+// Visits change neither a level's cuts nor its forks.
+pub proof fn still_leads(source: Level, done: [Step], target: Level, target_done: [Step]) {
+  require source.leads_to(target)
+  claim source.after(done).leads_to(target.after(target_done))
 }
 
 pub proof fn fork_fits(level: Level, column: Column, fork: Split) {
@@ -391,7 +418,9 @@ proof fn forks_are_among(splits: [Split]) {
 }
 
 // A level whose forks have all been visited.
-spec fn Level.is_over(self, column: Column) -> Bool { @is_at(column) and @done.size == @forks.size }
+pub spec fn Level.is_over(self, column: Column) -> Bool {
+  @is_at(column) and @done.size == @forks.size
+}
 
 proof fn step_is_in_gap(level: Level, column: Column, step: Step) {
   require level.is_over(column), level.done.has(step)
@@ -463,13 +492,13 @@ proof fn next_gap_is_settled(level: Level, column: Column, start: Int, end: Int)
 }
 
 // With a bit in front, a fork's gap is a gap between the next cuts.
-proof fn longer_is_in_gap(level: Level, column: Column, step: Step, bit: Int) {
+proof fn longer_is_in_gap(level: Level, column: Column, step: Step, bit: Int, target: Level) {
   spec (start, end) = (step.longer(bit, column.zeros).start, step.longer(bit, column.zeros).end)
 
-  require level.is_over(column), level.done.has(step), 0 <= bit <= 1
+  require level.is_over(column), level.leads_to(target), level.done.has(step), 0 <= bit <= 1
 
-  claim level.next_cuts().has(start) and level.next_cuts().has(end)
-  claim every row in level.next_cuts() { row <= start or end <= row }
+  claim target.next_cuts().has(start) and target.next_cuts().has(end)
+  claim every row in target.next_cuts() { row <= start or end <= row }
   claim if bit == 0 { end <= column.zeros } else { column.zeros <= start }
 
   step_is_in_gap(level, column, step)
@@ -484,9 +513,9 @@ proof fn longer_is_in_gap(level: Level, column: Column, step: Step, bit: Int) {
   }
 }
 
-proof fn longer_are_forks(level: Level, column: Column, bit: Int) {
-  require level.is_over(column), 0 <= bit <= 1
-  claim are_forks(level.longer(bit), level.next_cuts())
+proof fn longer_are_forks(level: Level, column: Column, bit: Int, target: Level) {
+  require level.is_over(column), level.leads_to(target), 0 <= bit <= 1
+  claim are_forks(level.longer(bit), target.next_cuts())
   claim every fork in level.longer(bit) {
     (if bit == 0 { fork.end <= column.zeros } else { column.zeros <= fork.start })
       and any step in level.done { fork == step.longer(bit, column.zeros) }
@@ -508,43 +537,48 @@ proof fn longer_are_forks(level: Level, column: Column, bit: Int) {
   forks_are_among(all)
 
   prove every i in 0..all.size {
-    (not all[i].parts() or is_gap(level.next_cuts(), all[i].start, all[i].end))
+    (not all[i].parts() or is_gap(target.next_cuts(), all[i].start, all[i].end))
       and if bit == 0 { all[i].end <= column.zeros } else { column.zeros <= all[i].start }
   } by {
-    longer_is_in_gap(level, column, level.done[i], bit)
+    longer_is_in_gap(level, column, level.done[i], bit, target)
   }
 }
 
-proof fn next_cut_leads_on(level: Level, column: Column, cut: Int, bit: Int) {
-  require level.is_over(column), level.next_cuts().has(cut), 0 <= bit <= 1
-  claim level.next(column).next_cuts().has(moved_in(column, bit, cut))
+// The target's cuts once the forks that a level has led to have made theirs.
+spec fn Level.later_cuts(self, target: Level) -> [Int] {
+  target.next_from(target.column, self).next_cuts()
+}
+
+proof fn next_cut_leads_on(level: Level, column: Column, cut: Int, bit: Int, target: Level) {
+  require level.is_over(column), level.leads_to(target), level.next_cuts().has(cut), 0 <= bit <= 1
+  claim level.later_cuts(target).has(moved_in(column, bit, cut))
 
   next_cuts_have_steps(level, column, cut)
-  next_cuts_are(level.next(column), moved_in(column, bit, cut))
+  next_cuts_are(target.next_from(target.column, level), moved_in(column, bit, cut))
   if level.cuts.has(cut) {
     prove moved_in(column, bit, cut) == moved_in(level.column, bit, cut)
   } else if level.done.first_where(step => step.rows.middle == cut) is some(step) {
     step_is_in_gap(level, column, step)
-    longer_is_in_gap(level, column, step, bit)
-    longer_are_forks(level, column, bit)
+    longer_is_in_gap(level, column, step, bit, target)
+    longer_are_forks(level, column, bit, target)
     longer = step.longer(bit, column.zeros)
     prove longer.middle == moved_in(column, bit, cut)
   }
 }
 
-proof fn later_cut_is_led_to(level: Level, column: Column, row: Int) {
-  spec next = level.next(column)
+proof fn later_cut_is_led_to(level: Level, column: Column, row: Int, target: Level) {
+  spec next = target.next_from(target.column, level)
 
-  require level.is_over(column), next.next_cuts().has(row)
+  require level.is_over(column), level.leads_to(target), level.later_cuts(target).has(row)
 
-  claim any cut in next.cuts {
+  claim any cut in level.next_cuts() {
     row == moved_in(column, 0, cut) or row == moved_in(column, 1, cut)
   }
 
   if next.cuts.has(row) { return }
   if next.forks.first_where(fork => fork.middle == row) is some(fork) {
     bit = Int(not level.longer(0).has(fork))
-    longer_are_forks(level, column, bit)
+    longer_are_forks(level, column, bit, target)
     if level.done.first_where(step => fork == step.longer(bit, column.zeros)) is some(step) {
       step_is_in_gap(level, column, step)
       next_cuts_have_steps(level, column, step.rows.middle)
@@ -552,10 +586,15 @@ proof fn later_cut_is_led_to(level: Level, column: Column, row: Int) {
   }
 }
 
-pub proof fn next_is_sound(level: Level, column: Column) {
-  spec next = level.next(column)
+pub proof fn next_from_is_sound(
+  level: Level,
+  column: Column,
+  source: Level,
+  source_column: Column,
+) {
+  spec next = level.next_from(column, source)
 
-  require level.is_at(column), level.left().is_empty()
+  require level.is_over(column), source.is_over(source_column), source.leads_to(level)
 
   claim next.is_at(column) and next.cuts.size == level.cuts.size + level.forks.size
 
@@ -566,8 +605,8 @@ pub proof fn next_is_sound(level: Level, column: Column) {
     next_cuts_rise(level, column, a, b)
   }
 
-  longer_are_forks(level, column, 0)
-  longer_are_forks(level, column, 1)
+  longer_are_forks(source, source_column, 0, level)
+  longer_are_forks(source, source_column, 1, level)
   prove every start in next.cuts {
     every end in next.cuts {
       if is_gap(next.cuts, start, end) { column.is_settled(start, end) }
@@ -575,19 +614,47 @@ pub proof fn next_is_sound(level: Level, column: Column) {
   } by {
     next_gap_is_settled(level, column, start, end)
   }
+}
 
-  prove every cut in next.cuts {
-    next.next_cuts().has(moved_in(column, 0, cut))
-      and next.next_cuts().has(moved_in(column, 1, cut))
+// A level's next one leads to its target's.
+pub proof fn next_leads_on(
+  level: Level,
+  column: Column,
+  source: Level,
+  target: Level,
+  target_column: Column,
+) {
+  require level.is_over(column), level.leads_to(target)
+  claim level.next_from(column, source).leads_to(target.next_from(target_column, level))
+
+  later = level.later_cuts(target)
+  prove every cut in level.next_cuts() {
+    later.has(moved_in(column, 0, cut)) and later.has(moved_in(column, 1, cut))
   } by {
-    next_cut_leads_on(level, column, cut, 0)
+    next_cut_leads_on(level, column, cut, 0, target)
+    next_cut_leads_on(level, column, cut, 1, target)
   }
 
-  prove every row in next.next_cuts() {
-    any cut in next.cuts {
+  prove every row in later {
+    any cut in level.next_cuts() {
       row == moved_in(column, 0, cut) or row == moved_in(column, 1, cut)
     }
   } by {
-    later_cut_is_led_to(level, column, row)
+    later_cut_is_led_to(level, column, row, target)
   }
+}
+
+// Both of those, for a level that leads to itself.
+pub proof fn next_is_sound(level: Level, done: [Step], column: Column) {
+  spec over = level.after(done)
+  spec next = over.next(column)
+
+  require level.leads_to(level), over.is_at(column), over.left().is_empty()
+
+  claim next.is_at(column) and next.leads_to(next)
+  claim next.cuts.size == level.cuts.size + level.forks.size
+
+  still_leads(level, done, level, done)
+  next_from_is_sound(over, column, over, column)
+  next_leads_on(over, column, over, over, column)
 }

@@ -69,7 +69,7 @@ simd fn walk_strands<S: Side, C: Channel>(
     has_crews: 8 * size >= crew_from,
   }
 
-  spec level = Level.first(sides[0].known(), S.is_sender())
+  spec level = Level.first(sides[0].known(), 0, S.is_sender())
   while not channel.has_run_out() {
     var tally = Tally { length: progress.length + 1, visited: 0, written: 0 }
     for end in 0..8 {

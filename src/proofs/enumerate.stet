@@ -18,6 +18,7 @@ spec fn begins(level: Level, progress: Progress, column: Column, is_sender: Bool
     and level.is_given == is_sender
     and level.done.is_empty()
     and level.is_at(column)
+    and level.leads_to(level)
     and (not is_sender or column.is_whole())
     and progress.visited == level.cuts.size - 2
     and progress.length <= progress.visited + 1
