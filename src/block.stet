@@ -69,7 +69,7 @@ fn encode_with_phases(
   watch: fn(Part, Encoder),
 ) -> List<u8> {
   proved require phases.are_whole(sorted.columns, sorted.columns[0].size)
-  proved require sorted.columns[0].size > 0
+  proved require 0 < sorted.columns[0].size <= circle.max_block_bytes
 
   phases.Sorted { columns, origin } = sorted
   (size, sizes) = (columns[0].size, possible_byte_sizes(block_size))

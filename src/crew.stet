@@ -47,6 +47,7 @@ fn Crews.share_length<S: Side, C: Channel>(
   proved require @are_idle() and (not level.is_given or C.is_encoder())
   claim is_on(level, done, side.known(), S.is_sender()) and holds(longer, level, done)
   claim pages.is_empty() and level.after(done).left().is_empty() and @are_idle()
+  claim result <= done.size
 
   proof levels.forks_are_few(level, level.column)
   proof idle_has_no_forks(@working.hands)
@@ -54,6 +55,7 @@ fn Crews.share_length<S: Side, C: Channel>(
   var written: Size = 0
   while not (pages.is_empty() and @working.is_idle() and @passing.is_idle()) {
     invariant @working.is_for(level, true) and @passing.is_for(level, false)
+    invariant written <= done.size + in_hands(@working.hands).size
 
     // The forks that are left are in the same order as on one core.
     invariant level.after(done).left()

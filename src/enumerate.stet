@@ -4,7 +4,7 @@
 // Each fork is the place where two neighboring rows of the sorted rotations part, so a circle has
 // one fork fewer than it has bits. A fork without its first bit is a fork too, so each length's
 // forks are found by putting a bit in front of the last length's.
-part crew, strands, proofs/enumerate
+part crew, strands, proofs/enumerate, proofs/strands
 
 import arrays
 import ./choices { Channel, Choice, Choices, Pattern, capacity }
@@ -370,7 +370,7 @@ inline fn Scratch.go_through<S: Side, C: Channel>(
   proved require not level.is_given or C.is_encoder()
   proved require done.is_empty() and has_stack(level, pages) and on_stack(pages) == level.forks
   claim is_on(level, done, side.known(), S.is_sender()) and holds(longer, level, done)
-  claim pages.is_empty() and level.after(done).left().is_empty()
+  claim pages.is_empty() and level.after(done).left().is_empty() and result <= done.size
 
   proof levels.forks_are_few(level, level.column)
   var written: Size = 0

@@ -16,6 +16,9 @@ data Leap { row: u32, bytes: [u8; 4] }
 pub fn block_with_phases(columns: Columns, origin: Count, block_size: BlockSize) -> List<u8> {
   require origin < columns[0].size <= block_size
   proved require phases.are_whole(columns, columns[0].size)
+  claim never panics
+  claim terminates
+  claim result.size == block_size
 
   size = columns[0].size
   links = parallel.filled_by(size, row => link_from(columns, u32(row)))
@@ -27,9 +30,15 @@ pub fn block_with_phases(columns: Columns, origin: Count, block_size: BlockSize)
 
 // Fills some bytes from their end, by stepping back from a row.
 fn follow_links(links: [Link], origin: Count, edit bytes: [u8]) {
+  proved require origin < links.size <= counts.max_bits
+    and every link in links { link.row < links.size }
+
   leaps = parallel.filled_by(links.size, row => leap_from(links, u32(row)))
   var row = u32(origin), left = bytes.size
   while left >= 4 {
+    invariant row < links.size and 0 <= left <= bytes.size
+    decreases left
+
     left -= 4
     bytes[left..left + 4].copy_from(leaps[row].bytes)
     row = leaps[row].row
@@ -39,6 +48,10 @@ fn follow_links(links: [Link], origin: Count, edit bytes: [u8]) {
 }
 
 inline fn leap_from(links: [Link], start: u32) -> Leap {
+  proved require start < links.size and every link in links { link.row < links.size }
+  claim never panics
+  claim result.row < links.size
+
   var row = start, bytes = [u8(0); 4]
   for at in reverse 0..4 { (bytes[at], row) = (links[row].byte, links[row].row) }
   Leap { row, bytes }
@@ -46,6 +59,8 @@ inline fn leap_from(links: [Link], start: u32) -> Leap {
 
 simd fn link_from(columns: Columns, start: u32) -> Link {
   proved require phases.are_whole(columns, columns[0].size) and start < columns[0].size
+  claim never panics
+  claim result.row < columns[0].size
 
   var row = start, byte = u32(0)
   for place in 0..8 {

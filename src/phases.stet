@@ -5,7 +5,7 @@
 // its phase. Stepping back from one of its rows works as it does without phases, but leads to a row
 // of the phase before.
 import parallel
-import ./circle { Circle, margin }
+import ./circle { Circle, margin, max_block_bytes }
 import ./column { Column }
 import ./counts { Count }
 import ./rotations
@@ -29,8 +29,12 @@ pub inline fn zeros_at(columns: Columns, phase: Int) -> Count {
 pub data Sorted { columns: Columns, origin: Count }
 
 pub fn sort(circle: Circle) -> Sorted {
+  claim are_whole(result.columns, result.columns[0].size)
+  claim 0 < result.columns[0].size <= max_block_bytes
+
   symbols = circle.bytes[margin..][..circle.whole_bytes()].map(byte => u32(byte))
   starts = rotations.sort(symbols, 256)
+  if starts.size != symbols.size { panic("a rotation was lost") }
   origin = starts.find(0) else panic("a rotation was lost")
   last_bytes = parallel.map(starts, start => circle.bytes[margin + Int(start) - 1])
   Sorted { columns: columns_of(last_bytes), origin }
@@ -39,9 +43,16 @@ pub fn sort(circle: Circle) -> Sorted {
 // Takes the last byte of each rotation at phase 0, in their order. Putting the same bit in front of
 // some rotations keeps them in order, so each phase's rows follow from those of the one after it.
 pub fn columns_of(take last_bytes: List<u8>) -> Columns {
+  claim are_whole(result, (old last_bytes).size)
+
   var rows = last_bytes, earlier = List.filled(rows.size, u8(0))
   var columns = [Column.of_marks(Tape.new(0)); 8]
   for place in 0..8 {
+    invariant rows.size == (old last_bytes).size and earlier.size == rows.size
+    invariant every k in 0..place {
+      columns[(8 - k) % 8].is_whole() and columns[(8 - k) % 8].size == rows.size
+    }
+
     edit column = columns[(8 - place) % 8]
     column = column_of(rows, place)
     step_back(rows, place, column.zeros, edit earlier)
@@ -54,9 +65,13 @@ pub fn columns_of(take last_bytes: List<u8>) -> Columns {
 // Makes a column of one bit from each byte, counting from the lowest.
 simd fn column_of(bytes: [u8], place: Int) -> Column {
   require 0 <= place < 8
+  claim result.is_whole() and result.size == bytes.size
 
   var marks = Tape.new(bytes.size)
-  for chunk in bytes.chunks(32) {
+  for at in 0..bytes.size.ceil_div(32) {
+    invariant marks.size == min(32 * at, bytes.size)
+
+    chunk = bytes[32 * at..].first_items(32)
     var word = u32(0)
     for k, byte in chunk { word |= u32((~byte >> place) & 1) << k }
     marks.add(word, chunk.size)

@@ -11,11 +11,19 @@ pub fn send_with_phases<C: Channel + Owned>(
   edit channel: C,
   watch: fn(Tally, C),
 ) {
-  proved require phases.are_whole(columns, columns[0].size) and columns[0].size > 0
+  proved require phases.are_whole(columns, columns[0].size)
+  proved require 0 < columns[0].size <= circle.max_block_bytes
   proved require C.is_encoder()
 
   var senders = List<Sender>()
-  for column in columns { senders.push(Sender { column }) }
+  for phase, column in columns {
+    invariant senders.size == phase
+    invariant every sender in senders { can_begin(sender.column, columns[0].size, true) }
+
+    proof whole_is_settled(column, 0, column.size)
+    senders.push(Sender { column })
+  }
+
   _ = walk_strands(edit senders, edit channel, large, watch)
 }
 
@@ -28,6 +36,11 @@ pub fn receive_with_phases<C: Channel>(
   crew_from: Size = large,
 ) -> Columns? {
   require every count in zeros { count <= size }
+
+  // Whatever the counts are, so long as they're within their bounds.
+  claim never panics
+  claim terminates
+  claim if result is some(columns) { phases.are_whole(columns, size) }
 
   var receivers =
     List.filled_by(8, phase => Receiver { draft: Draft.new(size, zeros[(phase + 7) % 8]) })
@@ -43,6 +56,10 @@ const no_fork = Fork { start: 0, zero_after: 0, total: 0 }
 
 // The empty pattern is a fork, unless all the bits at its phase are the same.
 fn Strand.new(size: Count, zeros: Count) -> Strand {
+  claim result.holds(
+    if 0 < zeros < size { [Split { start: 0, middle: zeros, end: size }] } else { [] }
+  )
+
   root = Fork { start: 0, zero_after: u32(zeros), total: u32(size) }
   Strand { size: Int(root.parts()), forks: [root; 2 * few], pages: [] }
 }
@@ -57,7 +74,16 @@ simd fn walk_strands<S: Side, C: Channel>(
   crew_from: Size,
   watch: fn(Tally, C),
 ) -> Size {
-  require sides.size == 8
+  spec rows = (old sides)[0].known().size
+  proved require sides.size == 8 and 0 < sides[0].known().size <= circle.max_block_bytes
+  proved require every side in sides { can_begin(side.known(), rows, S.is_sender()) }
+  proved require not S.is_sender() or C.is_encoder()
+
+  // Fewer patterns are visited than the circle has bits.
+  claim result <= 8 * (rows - 1)
+  claim every side in sides {
+    side.known().size == rows and (result < 8 * (rows - 1) or side.known().is_whole())
+  }
 
   size = sides[0].known().size
   var strands = List.filled_by(8, phase => Strand.new(size, sides[(phase + 1) % 8].known().zeros))
@@ -69,37 +95,119 @@ simd fn walk_strands<S: Side, C: Channel>(
     has_crews: 8 * size >= crew_from,
   }
 
-  spec level = Level.first(sides[0].known(), 0, S.is_sender())
+  spec columns = sides.map(side => side.known())
+  spec var ring: List<Level> = first_ring(columns, S.is_sender())
+  proof first_ring_is_sound(columns, size, S.is_sender())
   while not channel.has_run_out() {
-    var tally = Tally { length: progress.length + 1, visited: 0, written: 0 }
-    for end in 0..8 {
-      edit strand = strands[end]
-      if strand.size == 0 { continue }
+    invariant is_ring(ring, size, S.is_sender()) and tools.are_idle() and strands.size == 8
+    invariant progress.visited == visited_in(ring) and progress.length <= progress.visited + 1
+    invariant every end in 0..8 {
+      strands[end].holds(ring[end].forks)
+        and sides[phase_of(end, progress.length + 1)].known() == ring[end].column
+    }
 
-      // The counts of one length are found from patterns that are two bits shorter.
-      edit side = sides[(end - (tally.length - 2)) & 7]
-      var done: ProofOnly<List<Step>> = proof_only([])
-      tally.visited += strand.size
-      tally.written += if strand.size <= few and strand.pages.is_empty() {
-        strand.visit_few(edit side, edit channel, tally.length, proof_only(level), edit done)
+    decreases 8 * size - progress.visited
+
+    proof ring_has_few_forks(ring, size, S.is_sender())
+    length = progress.length + 1
+    var turns: ProofOnly<List<Turn>> = proof_only([])
+    tally = take_turns(
+      edit strands,
+      edit sides,
+      edit channel,
+      edit tools,
+      length,
+      proof_only(ring),
+      edit turns,
+    )
+    if tally.visited == 0 { break }
+    proof next_ring_is_sound(ring, turns, size, S.is_sender())
+    spec ring = next_ring(ring, turns)
+    progress = Progress { length, visited: progress.visited + tally.visited }
+    watch(tally, channel)
+  }
+
+  proof ring_has_few_forks(ring, size, S.is_sender())
+  prove every phase in 0..8 {
+    sides[phase].known() == ring[(phase + progress.length - 1) % 8].column
+  }
+
+  progress.visited
+}
+
+// Returns the phase at which a strand's forks start. They're two bits shorter than their counts.
+inline fn phase_of(end: Size, length: Size) -> Int {
+  claim result == (end - (length - 2)).floor_mod(8)
+
+  (end - (length - 2)) & 7
+}
+
+// Visits the forks of one length.
+inline fn take_turns<S: Side, C: Channel>(
+  edit strands: [Strand],
+  edit sides: [S],
+  edit channel: C,
+  edit tools: Tools,
+  length: Size,
+  ring: ProofOnly<List<Level>>,
+  edit turns: ProofOnly<List<Turn>>,
+) -> Tally {
+  proved require strands.size == 8 and sides.size == 8 and turns.is_empty() and tools.are_idle()
+  proved require is_ring(ring, sides[0].known().size, S.is_sender())
+  proved require not S.is_sender() or C.is_encoder()
+  proved require every end in 0..8 {
+    strands[end].holds(ring[end].forks) and sides[phase_of(end, length)].known() == ring[end].column
+  }
+
+  claim result.visited == forks_in(ring) and tools.are_idle() and turns.size == 8
+  claim result.visited > 0 or sides == old sides
+  claim every end in 0..8 {
+    turns[end].ends(ring[end], S.is_sender())
+      and strands[end].has_moved_on(ring[end], turns[end].done)
+      and sides[phase_of(end, length)].known() == turns[end].column
+  }
+
+  var visited: Size = 0, written: Size = 0
+  for end in 0..8 {
+    invariant turns.size == end and tools.are_idle() and (visited > 0 or sides == old sides)
+    invariant written <= visited
+      and visited == forks_in(ring[..end])
+      and visited <= end * circle.max_block_bytes
+    invariant every e in end..8 {
+      strands[e].holds(ring[e].forks) and sides[phase_of(e, length)].known() == ring[e].column
+    }
+
+    invariant every e in 0..end {
+      turns[e].ends(ring[e], S.is_sender())
+        and strands[e].has_moved_on(ring[e], turns[e].done)
+        and sides[phase_of(e, length)].known() == turns[e].column
+    }
+
+    spec level = ring[end]
+    var done: ProofOnly<List<Step>> = proof_only([])
+    proof levels.forks_are_few(level, level.column)
+    edit strand = strands[end]
+    if strand.size > 0 {
+      edit side = sides[phase_of(end, length)]
+      visited += strand.size
+      written += if strand.size <= few and strand.pages.is_empty() {
+        strand.visit_few(edit side, edit channel, length, proof_only(level), edit done)
       } else {
         strand.visit_pages(
           edit side,
           edit channel,
           edit tools,
-          tally.length,
+          length,
           proof_only(level),
           edit done,
         )
       }
     }
 
-    if tally.visited == 0 { break }
-    progress = Progress { length: tally.length, visited: progress.visited + tally.visited }
-    watch(tally, channel)
+    turns = proof_only(turns + [Turn { done, column: sides[phase_of(end, length)].known() }])
   }
 
-  progress.visited
+  Tally { length, visited, written }
 }
 
 // Replaces its forks with those of the next length, and returns how many counts were written.
@@ -111,8 +219,22 @@ inline fn Strand.visit_few<S: Side, C: Channel>(
   level: ProofOnly<Level>,
   edit done: ProofOnly<List<Step>>,
 ) -> Size {
+  proved require is_on(level, done, side.known(), S.is_sender()) and done.is_empty()
+  proved require not S.is_sender() or C.is_encoder()
+  proved require @holds(level.forks) and @size <= few and @pages.is_empty()
+  claim is_on(level, done, side.known(), S.is_sender()) and @has_moved_on(level, done)
+  claim result <= done.size
+
   var after_one = [no_fork; few], next_zero = 0, next_one = 0, written = 0
   for at in 0..@size {
+    spec zero_forks = longer_forks(done, 0, level.column.zeros)
+    spec one_forks = longer_forks(done, 1, level.column.zeros)
+
+    invariant is_on(level, done, side.known(), S.is_sender()) and done.size == at
+    invariant 0 <= written <= at and every i in at..@size { @forks[i].rows() == level.forks[i] }
+    invariant next_zero == zero_forks.size and has_forks(@forks, 0, zero_forks)
+    invariant next_one == one_forks.size and has_forks(after_one, 0, one_forks)
+
     (zero, one, is_written) = visit(edit side, edit channel, @forks[at], length, level, edit done)
     @forks[next_zero] = zero
     after_one[next_one] = one
@@ -136,12 +258,27 @@ fn Strand.visit_pages<S: Side, C: Channel>(
   level: ProofOnly<Level>,
   edit done: ProofOnly<List<Step>>,
 ) -> Size {
+  proved require is_on(level, done, side.known(), S.is_sender()) and done.is_empty()
+  proved require not S.is_sender() or C.is_encoder()
+  proved require @holds(level.forks)
+    and tools.are_idle()
+    and level.column.size <= circle.max_block_bytes
+  claim is_on(level, done, side.known(), S.is_sender()) and @has_moved_on(level, done)
+  claim result <= done.size and tools.are_idle()
+
+  proof levels.forks_are_few(level, level.column)
   edit longer = tools.longer
   if @pages.is_empty() {
-    for fork in @forks[..@size] { longer.push(fork) }
+    for at in 0..@size {
+      invariant longer.forks(0) == level.forks[..at] and longer.forks(1).is_empty()
+
+      longer.push(@forks[at])
+    }
+
     _ = longer.move_to(edit @pages)
   }
 
+  proof stack_has_pages(level, @pages, 0)
   written = if @size >= many and tools.has_crews {
     tools.crews.share_length(
       edit side,
