@@ -154,7 +154,12 @@ fn decode_with_phases(stream: [u8], block_size: BlockSize, sharing: Sharing) -> 
 
 // Returns the sizes in bytes that a circle with phases could have, in increasing order.
 fn possible_byte_sizes(block_size: BlockSize) -> List<Int> {
-  possible_sizes(block_size).filter(bits => bits % 8 == 0).map(bits => bits / 8)
+  claim never panics
+  claim result.has(block_size) and every size in result { 1 <= size <= block_size }
+
+  sizes = possible_sizes(block_size)
+  prove circle.divides(8 * block_size, 8 * block_size) and sizes.has(8 * block_size)
+  sizes.filter(bits => bits % 8 == 0).map(bits => bits / 8)
 }
 
 fn indexes(size: Count) -> Bounds { Bounds { low: 0, high: size - 1 } }
