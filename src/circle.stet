@@ -93,7 +93,36 @@ pub fn Circle.of(take block: List<u8>) -> Circle {
 
 // Returns the size of the circle with phases, which is the shortest run of whole bytes that gives
 // the block when it's repeated.
-pub fn Circle.whole_bytes(self) -> BlockSize { @size / @size.gcd(8) }
+pub fn Circle.size_with_phases(self) -> BlockSize {
+  spec block = inside(@bytes)
+  claim result <= block.size and has_period(block, 8 * result)
+
+  // `Circle.of` gives the shortest circle of bits.
+  claim if every shorter in 1..@size { not has_period(block, shorter) } {
+    every fewer in 1..result { not has_period(block, 8 * fewer) }
+  }
+
+  size = whole_bytes(@size, @bytes.size - 2 * margin)
+  prove every bytes in 1..size + 1 {
+    has_period(block, 8 * bytes) == has_period(block, 8 * bytes % @size)
+  } by {
+    only_the_rest_matters(block, @size, 8 * bytes)
+  }
+
+  prove has_period(block, 0)
+  size
+}
+
+// Returns the fewest bytes that hold a whole number of turns of a circle.
+pub fn whole_bytes(size: Count, block_size: BlockSize) -> Size {
+  require size >= 1, 8 * block_size % size == 0
+  claim 1 <= result <= block_size and 8 * result % size == 0
+  claim every fewer in 1..result { 8 * fewer % size != 0 }
+
+  common = if size % 8 == 0 { 8 } else if size % 4 == 0 { 4 } else { 2 - size % 2 }
+  proof fits_in_block(size, block_size, common)
+  size / common
+}
 
 fn with_margins(take block: List<u8>) -> List<u8> {
   require 1 <= block.size <= max_block_bytes

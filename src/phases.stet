@@ -32,7 +32,7 @@ pub fn sort(circle: Circle) -> Sorted {
   claim are_whole(result.columns, result.columns[0].size)
   claim 0 < result.columns[0].size <= max_block_bytes
 
-  symbols = circle.bytes[margin..][..circle.whole_bytes()].map(byte => u32(byte))
+  symbols = circle.bytes[margin..][..circle.size_with_phases()].map(byte => u32(byte))
   starts = rotations.sort(symbols, 256)
   if starts.size != symbols.size { panic("a rotation was lost") }
   origin = starts.find(0) else panic("a rotation was lost")

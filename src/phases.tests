@@ -16,10 +16,10 @@ fn check_sort(block: [u8]) {
 }
 
 test "a circle is a whole number of bytes" {
-  expect Circle.of("UU").whole_bytes() == 1
-  expect Circle.of("ABAB").whole_bytes() == 2
-  expect Circle.of("ABA").whole_bytes() == 3
-  expect Circle.of(plain.repeating("000000000001")).whole_bytes() == 3
+  expect Circle.of("UU").size_with_phases() == 1
+  expect Circle.of("ABAB").size_with_phases() == 2
+  expect Circle.of("ABA").size_with_phases() == 3
+  expect Circle.of(plain.repeating("000000000001")).size_with_phases() == 3
 }
 
 test "each phase's column matches a plain sort" (bytes: SmallBlock, copies: u8) {

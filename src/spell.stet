@@ -7,7 +7,7 @@ part links, proofs/spell
 
 import masks
 import parallel
-import ./circle { BlockSize, bit_at, divides, has_period }
+import ./circle { BlockSize, bit_at, divides, has_period, whole_bytes }
 import ./column { Column, after, earlier_is_a_row, earlier_keeps_order, steps_round }
 import ./counts { Count }
 import ./lanes
@@ -101,16 +101,6 @@ pub spec fn is_sorted(block: [u8], column: Column, origin: Int) -> Bool {
 }
 
 pub spec data Order { rows: List<Int>, starts: List<Int> }
-
-// Returns the fewest bytes that hold a whole number of turns of a circle.
-fn whole_bytes(size: Count, block_size: BlockSize) -> Size {
-  require size >= 1, 8 * block_size % size == 0
-  claim 1 <= result <= block_size and 8 * result % size == 0
-
-  common = if size % 8 == 0 { 8 } else if size % 4 == 0 { 4 } else { 2 - size % 2 }
-  proof fits_in_block(size, block_size, common)
-  size / common
-}
 
 // Fills some bytes with copies of the first `period` of them.
 fn repeat(edit bytes: [u8], period: Size) {

@@ -124,6 +124,18 @@ pub proof fn repeats_each_period(block: [u8], period: Int, at: Int, times: Int) 
   }
 }
 
+// Turning a block by whole periods changes nothing.
+proof fn only_the_rest_matters(block: [u8], period: Int, turn: Int) {
+  require block.size > 0, has_period(block, period), period > 0, turn >= 0
+  claim has_period(block, turn) == has_period(block, turn % period)
+
+  prove every at in 0..8 * block.size {
+    bit_at(block, at + turn) == bit_at(block, at + turn % period)
+  } by {
+    repeats_each_period(block, period, at + turn % period, turn / period)
+  }
+}
+
 // Comparing one turn of a circle is enough to tell whether it has another period.
 proof fn one_turn_shows_a_period(block: [u8], size: Int, period: Int) {
   require block.size > 0, has_period(block, size), 0 < size <= 8 * block.size, period >= 0

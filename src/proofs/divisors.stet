@@ -94,3 +94,13 @@ proof fn covers_all(before: [Int], after: [Int], number: Int, rest: Int, root: I
     }
   }
 }
+
+proof fn fits_in_block(size: Int, block_size: Int, common: Int) {
+  require size >= 1, block_size >= 1, 8 * block_size % size == 0
+  require common == if size % 8 == 0 { 8 } else if size % 4 == 0 { 4 } else { 2 - size % 2 }
+  claim 1 <= size / common <= block_size and 8 * (size / common) % size == 0
+  claim every fewer in 1..size / common { 8 * fewer % size != 0 }
+
+  (part, times) = (size / common, 8 * block_size / size)
+  prove size == common * part and 8 * block_size == times * size and times >= 1
+}

@@ -79,15 +79,6 @@ proof fn gives_the_block(block: [u8], column: Column, origin: Int, joined: [u8],
   }
 }
 
-proof fn fits_in_block(size: Int, block_size: Int, common: Int) {
-  require size >= 1, block_size >= 1, 8 * block_size % size == 0
-  require common == if size % 8 == 0 { 8 } else if size % 4 == 0 { 4 } else { 2 - size % 2 }
-  claim 1 <= size / common <= block_size and 8 * (size / common) % size == 0
-
-  (part, times) = (size / common, 8 * block_size / size)
-  prove size == common * part and 8 * block_size == times * size and times >= 1
-}
-
 // The cuts.
 
 spec fn Cuts.place(self, arc: Int) -> Int {
