@@ -20,11 +20,25 @@ pub fn block_with_phases(columns: Columns, origin: Count, block_size: BlockSize)
   claim terminates
   claim result.size == block_size
 
+  // If the columns and the row are those of a block's sorted rotations, it gives that very block.
+  claim every whole: List<u8> {
+    if whole.size == block_size and is_sorted_with_phases(whole, columns, origin) {
+      result == whole
+    }
+  }
+
   size = columns[0].size
   links = parallel.filled_by(size, row => link_from(columns, u32(row)))
   var bytes = List.filled(block_size, u8(0))
   follow_links(links, origin, edit bytes[..size])
+  spec spelled = bytes[..size]
   repeat(edit bytes, size)
+  prove every whole: List<u8> {
+    if whole.size == block_size and is_sorted_with_phases(whole, columns, origin) { bytes == whole }
+  } by {
+    links_give_the_block(whole, columns, origin, links, spelled, bytes)
+  }
+
   bytes
 }
 
@@ -32,25 +46,40 @@ pub fn block_with_phases(columns: Columns, origin: Count, block_size: BlockSize)
 fn follow_links(links: [Link], origin: Count, edit bytes: [u8]) {
   proved require origin < links.size <= counts.max_bits
     and every link in links { link.row < links.size }
+  claim are_spelled(bytes, 0, links, origin)
 
   leaps = parallel.filled_by(links.size, row => leap_from(links, u32(row)))
   var row = u32(origin), left = bytes.size
   while left >= 4 {
     invariant row < links.size and 0 <= left <= bytes.size
+    invariant row == along(links, origin, bytes.size - left)
+      and are_spelled(bytes, left, links, origin)
     decreases left
+
+    prove every steps in 0..5 {
+      along(links, row, steps) == along(links, origin, bytes.size - left + steps)
+    } by {
+      goes_on(links, origin, bytes.size - left, steps)
+    }
 
     left -= 4
     bytes[left..left + 4].copy_from(leaps[row].bytes)
     row = leaps[row].row
   }
 
-  for at in reverse 0..left { (bytes[at], row) = (links[row].byte, links[row].row) }
+  for at in reverse 0..left {
+    invariant row < links.size and row == along(links, origin, bytes.size - at)
+    invariant are_spelled(bytes, at, links, origin)
+
+    (bytes[at], row) = (links[row].byte, links[row].row)
+  }
 }
 
 inline fn leap_from(links: [Link], start: u32) -> Leap {
   proved require start < links.size and every link in links { link.row < links.size }
   claim never panics
-  claim result.row < links.size
+  claim result.row < links.size and result.row == along(links, start, 4)
+  claim are_spelled(result.bytes, 0, links, start)
 
   var row = start, bytes = [u8(0); 4]
   for at in reverse 0..4 { (bytes[at], row) = (links[row].byte, links[row].row) }
@@ -60,13 +89,19 @@ inline fn leap_from(links: [Link], start: u32) -> Leap {
 simd fn link_from(columns: Columns, start: u32) -> Link {
   proved require phases.are_whole(columns, columns[0].size) and start < columns[0].size
   claim never panics
-  claim result.row < columns[0].size
+  claim result.row < columns[0].size and result.is_from(columns, start)
 
   var row = start, byte = u32(0)
   for place in 0..8 {
+    invariant row < columns[0].size and row == back_through(columns, start, place)
+    invariant u64(byte) >> place == 0
+      and every k in 0..place { Int(has_bit32(byte, k)) == bit_through(columns, start, k) }
+
     (bit, earlier) = columns[(8 - place) % 8].step_back(row)
+    proof bit_is_added(byte, place, bit)
     (byte, row) = (byte | (bit << place), earlier)
   }
 
+  proof low_byte_has_bits(byte)
   Link { row, byte: u8(byte) }
 }

@@ -3,12 +3,14 @@
 // Stepping back from row to row gives the block's bits in reverse, but each step waits for memory.
 // So the circle is cut at evenly spaced rows, several of the arcs between the cuts are followed at
 // once, and the arcs are then joined.
-part links, proofs/spell
+part links, proofs/links, proofs/spell
 
 import masks
 import parallel
 import ./circle { BlockSize, bit_at, divides, has_period, whole_bytes }
-import ./column { Column, after, earlier_is_a_row, earlier_keeps_order, steps_round }
+import ./column {
+  Column, Neighbors, after, earlier_is_a_row, earlier_keeps_order, steps_round, steps_to_a_phase,
+}
 import ./counts { Count }
 import ./lanes
 import ./phases { Columns }

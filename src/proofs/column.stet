@@ -92,6 +92,83 @@ proof fn less_by_first_bit(block: [u8], a: Int, b: Int, size: Int) {
   }
 }
 
+// The same as `sorts`, for the rotations that start at one phase. Here `rows` and `starts` count
+// the block's bytes.
+pub spec fn Column.sorts_phase(self, block: [u8], phase: Int, rows: [Int], starts: [Int]) -> Bool {
+  @is_whole()
+    and rows.size == @size
+    and starts.size == @size
+    and (every at, row in rows { 0 <= row < @size and starts[row] == at })
+    and (every row, at in starts { 0 <= at < @size and rows[at] == row })
+    and (every at, row in rows { @bit(row) == bit_at(block, 8 * (at + @size) + phase - 1) })
+    and every a in 0..@size {
+      every b in 0..@size {
+        (rows[a] < rows[b]) == is_less(block, 8 * a + phase, 8 * b + phase, 8 * @size)
+      }
+    }
+}
+
+// Two neighboring phases. `column` and the lists called `later` are those of the one after `phase`.
+pub spec data Neighbors {
+  phase: Int,
+  own: Column,
+  rows: List<Int>,
+  starts: List<Int>,
+  column: Column,
+  later_rows: List<Int>,
+  later_starts: List<Int>,
+}
+
+pub spec fn Neighbors.sort(self, block: [u8]) -> Bool {
+  block.size > 0
+    and 0 <= @phase < 8
+    and @own.size == @column.size
+    and circle.has_period(block, 8 * @own.size)
+    and @own.sorts_phase(block, @phase, @rows, @starts)
+    and @column.sorts_phase(block, (@phase + 1) % 8, @later_rows, @later_starts)
+}
+
+// The row of the rotation that starts a bit after the one in byte `at`.
+pub spec fn Neighbors.later_row(self, at: Int) -> Int {
+  @later_rows.get(if @phase == 7 { after(at, @own.size) } else { at }) else 0
+}
+
+// The same as `steps_round`, from one phase to the one before.
+pub proof fn steps_to_a_phase(pair: Neighbors, block: [u8], at: Int) {
+  spec (column, size) = (pair.column, pair.own.size)
+
+  require pair.sort(block), 0 <= at < size
+
+  claim column.earlier(pair.later_row(at)) == pair.rows[at]
+  claim column.bit(pair.later_row(at)) == bit_at(block, 8 * at + pair.phase)
+
+  places = range_list(0, size).map(row => column.earlier(pair.later_row(pair.starts[row])))
+  prove every row in 0..size { 0 <= places[row] < size } by {
+    earlier_is_a_row(column, pair.later_row(pair.starts[row]))
+  }
+
+  prove every row in 1..size { places[row - 1] < places[row] } by {
+    phases_keep_order(pair, block, pair.starts[row - 1], pair.starts[row])
+  }
+
+  rises_by_rows(places, 0, pair.rows[at])
+  rises_by_rows(places, pair.rows[at], size - 1)
+  circle.repeats_anywhere(block, 8 * size, 8 * at + pair.phase)
+}
+
+proof fn phases_keep_order(pair: Neighbors, block: [u8], a: Int, b: Int) {
+  spec size = pair.own.size
+
+  require pair.sort(block), 0 <= a < size, 0 <= b < size, pair.rows[a] < pair.rows[b]
+
+  claim pair.column.earlier(pair.later_row(a)) < pair.column.earlier(pair.later_row(b))
+
+  circle.repeats_anywhere(block, 8 * size, 8 * a + pair.phase)
+  circle.repeats_anywhere(block, 8 * size, 8 * b + pair.phase)
+  less_by_first_bit(block, 8 * a + pair.phase, 8 * b + pair.phase, 8 * size)
+  earlier_keeps_order(pair.column, pair.later_row(a), pair.later_row(b))
+}
+
 pub proof fn ranks_rise(column: Column, a: Int, b: Int) {
   require column.is_whole(), 0 <= a <= b <= column.size
   claim 0 <= column.rank(b) - column.rank(a) <= b - a
