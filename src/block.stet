@@ -158,6 +158,8 @@ fn possible_byte_sizes(block_size: BlockSize) -> List<Int> {
   claim result.has(block_size) and every size in result { 1 <= size <= block_size }
 
   sizes = possible_sizes(block_size)
+
+  // The circle can always be the whole block, so there's at least one size.
   prove circle.divides(8 * block_size, 8 * block_size) and sizes.has(8 * block_size)
   sizes.filter(bits => bits % 8 == 0).map(bits => bits / 8)
 }

@@ -261,12 +261,6 @@ pub proof fn first_leads_on(source: Level, column: Column, is_given: Bool) {
   claim source.leads_to(Level.first(column, source.column.zeros, is_given))
 }
 
-// Visits change neither a level's cuts nor its forks.
-pub proof fn still_leads(source: Level, done: [Step], target: Level, target_done: [Step]) {
-  require source.leads_to(target)
-  claim source.after(done).leads_to(target.after(target_done))
-}
-
 pub proof fn fork_fits(level: Level, column: Column, fork: Split) {
   require level.is_at(column), level.forks.has(fork)
   claim level.step(fork, 0).fits(column) and column.is_settled(fork.start, fork.end)
@@ -632,7 +626,6 @@ pub proof fn next_leads_on(
     later.has(moved_in(column, 0, cut)) and later.has(moved_in(column, 1, cut))
   } by {
     next_cut_leads_on(level, column, cut, 0, target)
-    next_cut_leads_on(level, column, cut, 1, target)
   }
 
   prove every row in later {
@@ -654,7 +647,6 @@ pub proof fn next_is_sound(level: Level, done: [Step], column: Column) {
   claim next.is_at(column) and next.leads_to(next)
   claim next.cuts.size == level.cuts.size + level.forks.size
 
-  still_leads(level, done, level, done)
   next_from_is_sound(over, column, over, column)
   next_leads_on(over, column, over, over, column)
 }

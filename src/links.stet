@@ -51,16 +51,9 @@ fn follow_links(links: [Link], origin: Count, edit bytes: [u8]) {
   leaps = parallel.filled_by(links.size, row => leap_from(links, u32(row)))
   var row = u32(origin), left = bytes.size
   while left >= 4 {
-    invariant row < links.size and 0 <= left <= bytes.size
     invariant row == along(links, origin, bytes.size - left)
       and are_spelled(bytes, left, links, origin)
     decreases left
-
-    prove every steps in 0..5 {
-      along(links, row, steps) == along(links, origin, bytes.size - left + steps)
-    } by {
-      goes_on(links, origin, bytes.size - left, steps)
-    }
 
     left -= 4
     bytes[left..left + 4].copy_from(leaps[row].bytes)
@@ -69,7 +62,6 @@ fn follow_links(links: [Link], origin: Count, edit bytes: [u8]) {
 
   for at in reverse 0..left {
     invariant row < links.size and row == along(links, origin, bytes.size - at)
-    invariant are_spelled(bytes, at, links, origin)
 
     (bytes[at], row) = (links[row].byte, links[row].row)
   }
@@ -98,10 +90,8 @@ simd fn link_from(columns: Columns, start: u32) -> Link {
       and every k in 0..place { Int(has_bit32(byte, k)) == bit_through(columns, start, k) }
 
     (bit, earlier) = columns[(8 - place) % 8].step_back(row)
-    proof bit_is_added(byte, place, bit)
     (byte, row) = (byte | (bit << place), earlier)
   }
 
-  proof low_byte_has_bits(byte)
   Link { row, byte: u8(byte) }
 }

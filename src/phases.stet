@@ -48,7 +48,6 @@ pub fn columns_of(take last_bytes: List<u8>) -> Columns {
   var rows = last_bytes, earlier = List.filled(rows.size, u8(0))
   var columns = [Column.of_marks(Tape.new(0)); 8]
   for place in 0..8 {
-    invariant rows.size == (old last_bytes).size and earlier.size == rows.size
     invariant every k in 0..place {
       columns[(8 - k) % 8].is_whole() and columns[(8 - k) % 8].size == rows.size
     }
@@ -69,8 +68,6 @@ simd fn column_of(bytes: [u8], place: Int) -> Column {
 
   var marks = Tape.new(bytes.size)
   for at in 0..bytes.size.ceil_div(32) {
-    invariant marks.size == min(32 * at, bytes.size)
-
     chunk = bytes[32 * at..].first_items(32)
     var word = u32(0)
     for k, byte in chunk { word |= u32((~byte >> place) & 1) << k }

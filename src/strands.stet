@@ -16,8 +16,7 @@ pub fn send_with_phases<C: Channel + Owned>(
   proved require C.is_encoder()
 
   var senders = List<Sender>()
-  for phase, column in columns {
-    invariant senders.size == phase
+  for column in columns {
     invariant every sender in senders { can_begin(sender.column, columns[0].size, true) }
 
     proof whole_is_settled(column, 0, column.size)
@@ -231,9 +230,11 @@ inline fn Strand.visit_few<S: Side, C: Channel>(
     spec one_forks = longer_forks(done, 1, level.column.zeros)
 
     invariant is_on(level, done, side.known(), S.is_sender()) and done.size == at
-    invariant 0 <= written <= at and every i in at..@size { @forks[i].rows() == level.forks[i] }
     invariant next_zero == zero_forks.size and has_forks(@forks, 0, zero_forks)
     invariant next_one == one_forks.size and has_forks(after_one, 0, one_forks)
+
+    // Those that begin with 0 only take the places of forks that have been visited.
+    invariant every i in at..@size { @forks[i].rows() == level.forks[i] }
 
     (zero, one, is_written) = visit(edit side, edit channel, @forks[at], length, level, edit done)
     @forks[next_zero] = zero

@@ -163,7 +163,6 @@ proof fn phases_keep_order(pair: Neighbors, block: [u8], a: Int, b: Int) {
 
   claim pair.column.earlier(pair.later_row(a)) < pair.column.earlier(pair.later_row(b))
 
-  circle.repeats_anywhere(block, 8 * size, 8 * a + pair.phase)
   circle.repeats_anywhere(block, 8 * size, 8 * b + pair.phase)
   less_by_first_bit(block, 8 * a + pair.phase, 8 * b + pair.phase, 8 * size)
   earlier_keeps_order(pair.column, pair.later_row(a), pair.later_row(b))

@@ -43,25 +43,11 @@ spec fn Link.is_from(self, columns: [Column], row: Int) -> Bool {
     and every k in 0..8 { Int(has_bit(@byte, k)) == bit_through(columns, row, k) }
 }
 
-proof fn low_byte_has_bits(word: u32) {
-  require u64(word) >> 8 == 0
-  claim word < 256
-  claim every k in 0..8 { has_bit(u8(word), k) == has_bit32(word, k) } by bits
-}
-
 // The row that's so many links back.
 spec fn along(links: [Link], row: Int, steps: Int) -> Int {
   decreases max(steps, 0)
 
   if steps <= 0 { row } else { links.get(along(links, row, steps - 1))?.row else 0 }
-}
-
-proof fn goes_on(links: [Link], row: Int, first: Int, more: Int) {
-  require first >= 0, more >= 0
-  claim along(links, along(links, row, first), more) == along(links, row, first + more)
-  decreases more
-
-  if more > 0 { goes_on(links, row, first, more - 1) }
 }
 
 // Whether the bytes from `start` on are those that come before a row.

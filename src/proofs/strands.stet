@@ -132,8 +132,6 @@ proof fn next_level_is_sound(ring: [Level], turns: [Turn], size: Int, is_sender:
 
   (source, over) = (ring[end].after(turns[end].done), ring[next].after(turns[next].done))
   target = ring[second].after(turns[second].done)
-  levels.still_leads(ring[end], turns[end].done, ring[next], turns[next].done)
-  levels.still_leads(ring[next], turns[next].done, ring[second], turns[second].done)
   levels.next_from_is_sound(over, turns[next].column, source, turns[end].column)
   levels.next_leads_on(over, turns[next].column, source, target, turns[second].column)
 }
