@@ -1,5 +1,5 @@
 #!/bin/sh
-# Sends the largest block through $PROGRAM and back. It takes about 75 seconds, and 4 GB of memory.
+# Sends the largest block through $PROGRAM and back. It takes about 3 minutes, and 4 GB of memory.
 set -eu
 
 folder=$(mktemp -d)
@@ -9,6 +9,8 @@ trap 'rm -r "$folder"' EXIT
 head -c 134217728 /dev/urandom > "$folder/noise"
 { head -c 134217727 /dev/zero; printf x; } > "$folder/nearly_blank"
 for file in "$folder/noise" "$folder/nearly_blank"; do
-  "$PROGRAM" compress --block-size 128M "$file" -o "$folder/packed"
-  "$PROGRAM" decompress "$folder/packed" | cmp - "$file"
+  for phases in "" --phases; do
+    "$PROGRAM" compress --block-size 128M $phases "$file" -o "$folder/packed"
+    "$PROGRAM" decompress "$folder/packed" | cmp - "$file"
+  done
 done

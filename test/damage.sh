@@ -24,9 +24,11 @@ seq 1 400000 > numbers
 awk 'BEGIN { for (i = 0; i < 330000; i++) printf "%05x", x = (x * 69069 + 1) % 4294967296 }' \
   | head -c 1700000 > digits
 
-for file in numbers digits; do
-  "$PROGRAM" compress --block-size 4M "$file" -o packed
-  "$PROGRAM" decompress packed | cmp - "$file"
+# Takes a file and the options to compress it with.
+damage() {
+  file=$*
+  "$PROGRAM" compress --block-size 4M "$@" -o packed
+  "$PROGRAM" decompress packed | cmp - "$1"
 
   # The block's size is at 4, its checksum at 12, and its stream from 16 to 12 before the end.
   end=$(($(wc -c < packed) - 12))
@@ -39,4 +41,12 @@ for file in numbers digits; do
   refused "$file, with its second half blank" "block 1 is damaged"
   head -c $((end - 1)) packed > damaged
   refused "$file, cut short" "the input is cut short"
-done
+}
+
+damage numbers
+damage digits
+damage digits --phases
+
+# That file has phases, and this makes it say that it hasn't.
+flip 3 $((0x50 ^ 0x32))
+refused "digits, with its record of phases changed" "block 1 is damaged"

@@ -49,3 +49,30 @@ round_trip two_batches 110000
 "$PROGRAM" compress numbers --block-size 4M > packed
 [ "$(cksum < packed)" = "2943949877 136988" ] || { echo "the format has changed"; exit 1; }
 STET_CORES=1 "$PROGRAM" compress numbers --block-size 4M | cmp - packed
+
+# The same with phases.
+round_trip numbers 100000 --phases
+[ "$(cksum < packed)" = "84921366 92241" ] || { echo "the format has changed"; exit 1; }
+"$PROGRAM" report numbers --phases | grep -q "became 92241 bytes.*, with phases.$"
+round_trip numbers 400000 --phases --block-size 4K
+round_trip noise 1530000 --phases
+round_trip repeated 120 --phases
+round_trip nearly_blank 200 --phases
+round_trip twice 620000 --phases
+round_trip two_batches 110000 --phases
+"$PROGRAM" report two_batches --phases --group-after 8 | grep -q "in 41 blocks became $size bytes"
+
+{ yes ba | tr -d '\n' | head -c 700000; printf c; yes ba | tr -d '\n' | head -c 300000; } > near
+round_trip near 200 --phases
+
+round_trip numbers 150000 --phases --block-size 4M
+[ "$(cksum < packed)" = "551682755 136715" ] || { echo "the format has changed"; exit 1; }
+STET_CORES=1 "$PROGRAM" compress numbers --phases --block-size 4M | cmp - packed
+
+# Phases cost nothing on source code, and save at least 5% of an x86-64 program.
+cat "$(dirname "$0")"/../src/*.stet > source
+round_trip source "$("$PROGRAM" compress source | wc -c)" --phases
+if [ "$(uname -m)" = x86_64 ]; then
+  head -c 1048576 "$PROGRAM" > program
+  round_trip program $(($("$PROGRAM" compress program | wc -c) * 95 / 100)) --phases
+fi
