@@ -157,10 +157,10 @@ test "counts that describe a repeated pattern are refused" {
   expect receive(4, 2, edit picker) is none
 }
 
-// Returns what's sent for a block with phases, after checking that it brings the columns back, with
+// Returns what's sent for a block with phases, after checking that it brings the block back, with
 // crews or without.
 fn sent_with_phases(block: [u8]) -> Phased {
-  columns = phases.sort(Circle.of(block)).columns
+  phases.Sorted { columns, origin } = phases.sort(Circle.of(block))
   var recorder = Recorder {}, visited = List<Int>(), written = 0
   send_with_phases(columns, edit recorder, (tally, so_far) => {
     visited.push(tally.visited)
@@ -177,6 +177,7 @@ fn sent_with_phases(block: [u8]) -> Phased {
     expect player.next == player.sent.size
   }
 
+  expect spell.block_with_phases(columns, origin, block.size) == block
   Phased { written: recorder.sent, visited }
 }
 
