@@ -12,11 +12,15 @@ With no file, a command reads standard input, and with no `-o` it writes standar
 `--block-size` sets the bytes in a block, from 1 to 128M, and is 1M by default. The exit code is 1
 for damaged input, and 2 for a wrong command line or a file that can't be read or written.
 
+With `--phases`, `compress` and `report` count the bits at each place in a byte apart. A file
+records how it was made, so `decompress` restores either kind, and refuses that option.
+
 A new output file from a private input has mode 0600, less the umask, from its first byte. An input
 is private if it's a named regular file, or a link to one, whose mode doesn't let both its group and
 others read it. From standard input or a pipe, a new file gets the usual permissions. An output file
 that already exists keeps its permissions, even if the input is private, and so does one that the
-shell makes for `>`.
+shell makes for `>`. The hidden partial file for an existing output has that output's permissions
+too. So if others can read the output, they can read what an interrupted run leaves beside it.
 
 A report adds up the lengths past 256 in ranges that double: 257-512, 513-1024 and so on.
 `--group-after` sets another length in place of 256, and `--group-after never` turns that off.
@@ -55,9 +59,36 @@ is the cost of saying 4. `visited` is the patterns w that were looked at for a l
 is how many of their counts had to be written. Framing is headers, checksums and the coder's last
 bytes.
 
+### With phases
+A bit's *phase* is its place in its byte, from 0 for the highest to 7. With `--phases`, a pattern
+has a separate count for each phase at which it can start. The bounds are the same, where 0w and 0w0
+start one phase before w does, and phase 7 comes before phase 0. The circle is the shortest run of
+whole bytes that repeats to make the block, and the rotation is one of those bytes.
+
+    $ printf AB | ./cse report --phases
+    length                visited     written           bits
+    1                           0           8          12.68
+    2                           2           1           1.00
+    3-7                         5           0           0.00
+    8                           1           1           2.58
+    period                                              1.00
+    rotation                                            1.00
+    framing                                           253.74
+    total                       8          10         272.00
+
+    2 bytes in 1 block became 34 bytes, or 136.000 bits a byte, with phases.
+
+AB is 01000001 01000010. Length 1 says how many zeros each phase has, out of 2: they're 2, 0, 2, 2,
+2, 2, 1 and 1. Only phases 6 and 7 have both bits, so the empty pattern is visited at those two. The
+bit before phase 6 is always 0, which forces that count. But 00 could start at phase 6 once or
+never, and the row for length 2 is the cost of saying never. A row adds up all eight phases, and a
+circle of m bytes has 8 × (m − 1) visits.
+
+### The code
 To read the code, start with src/counts.stet, and go on to enumerate.stet and block.stet. The file
 format is at the top of archive.stet, and reference.tests has a plain, slow encoder for a block.
 src/proofs/ and levels.stet are only for the proofs, and levels.stet says why the method works.
+For phases, read phases.stet, strands.stet and links.stet.
 
 ## Where the speed comes from
 - Only about one rotation in 13 is sorted, and the order of the rest follows (transform.stet). If
@@ -67,26 +98,39 @@ src/proofs/ and levels.stet are only for the proofs, and levels.stet says why th
 - The decoder spells a block from many places at once (spell.stet).
 - Blocks are worked on side by side, and idle cores help with a large one (crew.stet).
 
+Phases share the vectors, the trees and the crews. They sort a rotation for each byte, in linear
+time on one core (rotations.stet), and spell a block four bytes at a time (links.stet).
+
 ## How it compares
 Compressed bytes, for 1 MiB of each kind of data:
 
-| Data | cse | gzip -9 | bzip2 -9 | xz -9 |
-|-|-:|-:|-:|-:|
-| Manuals in Markdown | 258,458 | 373,991 | 286,550 | 308,088 |
-| Python source | 189,754 | 244,124 | 202,181 | 197,680 |
-| An x86-64 program | 565,639 | 554,384 | 536,486 | 469,460 |
-| Random bytes | 1,061,162 | 1,048,758 | 1,053,132 | 1,048,688 |
+| Data | cse | cse --phases | gzip -9 | bzip2 -9 | xz -9 |
+|-|-:|-:|-:|-:|-:|
+| Manuals in Markdown | 262,143 | 257,739 | 381,412 | 290,579 | 312,388 |
+| Python source | 189,754 | 184,361 | 244,124 | 202,181 | 197,680 |
+| An x86-64 program | 565,639 | 509,226 | 554,384 | 536,486 | 469,460 |
+| Random bytes | 1,061,176 | 1,061,131 | 1,048,754 | 1,053,414 | 1,048,688 |
+
+Phases saved 2% to 3% on each of eight samples of source code, and 8% to 12% on 13 of 14 samples of
+x86-64 programs. The other was the first MiB of a very large one, which is symbol tables and not
+machine code, and saved 4%.
 
 Times and peak memory, on four cores of an EPYC with AVX-512. Without AVX-512, times are about 1.6
-times as long.
+times as long. A large block's times depend on how busy the machine's memory is, and have been from
+0.6 to 2 times those below.
 
 | Data | Compress | Restore | Report | Memory |
 |-|-:|-:|-:|-:|
-| 30 MB of source code | 0.33 s | 0.31 s | 0.36 s | 60 MB |
-| 16 MB of executables | 0.23 s | 0.25 s | 0.23 s | 57 MB |
-| 5 MB of random bytes | 0.18 s | 0.22 s | 0.18 s | 137 MB |
-| 16 MB of prose | 0.18 s | 0.17 s | 0.18 s | 61 MB |
-| The same, as one block | 0.55 s | 0.65 s | 0.60 s | 134 MB |
+| 30 MB of source code | 0.33 s | 0.34 s | 0.34 s | 70 MB |
+| ... with phases | 0.52 s | 0.55 s | 0.50 s | 114 MB |
+| 16 MB of executables | 0.23 s | 0.24 s | 0.23 s | 61 MB |
+| ... with phases | 0.31 s | 0.30 s | 0.31 s | 113 MB |
+| 5 MB of random bytes | 0.17 s | 0.20 s | 0.17 s | 143 MB |
+| ... with phases | 0.21 s | 0.25 s | 0.21 s | 151 MB |
+| 16 MB of prose | 0.19 s | 0.17 s | 0.19 s | 62 MB |
+| ... with phases | 0.27 s | 0.26 s | 0.26 s | 116 MB |
+| The same, as one block | 0.88 s | 0.98 s | 0.98 s | 141 MB |
+| ... with phases | 1.86 s | 1.94 s | 2.09 s | 362 MB |
 
 A large block of text needs about 8 times its size in memory, and a block of random bytes about 30
 times. A single 128 MiB block of random bytes took 12 s to compress and 15 s to restore.
@@ -95,13 +139,19 @@ A block that nearly repeats itself costs more. Compressing one that's mostly the
 about 110 times its size, which is 14 GB for the largest. A 16 MiB Thue-Morse word, as one block,
 took 13 s to compress and 37 s to restore.
 
+With phases, a large block of text needs about 22 times its size, and takes up to four times as long
+as without them. The 128 MiB of random bytes took 26 s and 22 s, and 4.1 GB. The same amount of
+mostly 0x55 took 20 s each way, and 2.1 GB. The Thue-Morse word took 13 s each way, and one of
+128 MiB took 117 s and 92 s.
+
 With `--group-after never`, a report keeps a total for each length, and a run has a length for each
 of its bits. So a nearly blank block then needs about 200 times its size in memory, and prints 450
 times its size.
 
 ## What's proved, and what's tested
 `stet prove` checks the proofs. They hold for every input, and are about the code that runs, with
-its vectors, trees and crews.
+its vectors, trees and crews. All that follows holds both with phases and without them, whether it's
+proved, checked or tested, unless it says otherwise.
 
 ### Counts
 Proved:
@@ -110,12 +160,15 @@ Proved:
 - Whatever a stream holds, each count that's decoded lies within its bounds.
 - Each count that the encoder reads off its column lies within its bounds, and the answers that it
   writes lead to that count.
-- A count is only put to the coder if its bounds hold more than one value. The period, the number of
-  zeros and the rotation are coded another way, which writes nothing for a forced value.
+- A count is only put to the coder if its bounds hold more than one value. The period, the numbers
+  of zeros and the rotation are coded another way, which writes nothing for a forced value.
 - Fewer patterns are visited than the block has bits, in compressing and in restoring any stream.
 
 These proofs take a pattern's counts to be the numbers that are read off the column. That those are
 how often it occurs in the block is only tested, against a plain version that counts substrings.
+So with phases, it's only tested that each count is how often its pattern starts at its phase, and
+never mixes bits from different places in a byte. That there are at most 8 × (m − 1) visits is
+proved, and that a block has exactly so many is tested.
 
 ### Getting a block back
 That every block comes back exactly, at its own rotation, is only tested as a whole. The tests have
@@ -124,12 +177,12 @@ slow/largest.sh has the largest block. Some of its steps are proved:
 
 | Step | Proved | Only tested |
 |-|-|-|
-| Period | The circle is the shortest pattern that gives the block. | |
-| Sort | | The column and the row are the right ones. |
-| Column | It keeps the bits that it's made from, and counts its zeros rightly. | |
+| Period | The circle is the shortest pattern that gives the block. With phases, it's the shortest of whole bytes. | |
+| Sort | | The column and the row are the right ones. With phases there are eight columns, one for each. |
+| Column | It keeps the bits that it's made from, and counts its zeros rightly. | With phases, it's made from the right bit of each byte. |
 | Range coder | Asked at the same chances, the decoder reads every answer back. | The two sides ask the same questions at the same chances. |
 | Rebuilding | A column that's rebuilt has the right size, and counts its zeros rightly. | A sound stream is accepted, and gives the encoder's column. |
-| Spelling | A block's sorted column and its row give that very block. | |
+| Spelling | A block's sorted column, or its eight, and its row give that very block. | |
 
 ### Damaged files
 Proved: no input makes restoring panic, so long as memory lasts. Decoding a block always ends, and
@@ -140,12 +193,12 @@ Checked on every run: a block is written only after a checksum has matched, whic
 so far and their number. So about one damaged block in four billion that decodes could still pass,
 and so could a file that's forged on purpose.
 
-Only tested: damaged and cut-off files are refused. test/damage.sh has blocks that are large enough
-for crews and for several teams of arcs.
+Only tested: damaged and cut-off files are refused, and so are those whose record of phases has been
+changed. test/damage.sh has blocks that are large enough for crews and for several teams of arcs.
 
 ### The rest
 Checked on every run: the encoder stops if its sort gives more or fewer rows than the circle has
-bits.
+bits, or with phases, bytes.
 
 Only tested:
 - Compressing and reporting never panic.
@@ -153,5 +206,7 @@ Only tested:
 - From any stream, the trees read the same counts as reading one at a time does.
 - However a report is grouped, its totals are the same, and its rows add up exactly to the size of
   the real file.
+- Phases make an x86-64 program at least 5% smaller, and source code no larger (test/run.sh). Times
+  are only measured.
 - A new file from a private input is private, and so is any part of it that a kill, a power cut or a
   failing disk leaves.

@@ -1,5 +1,5 @@
 #!/bin/sh
-# Sends the largest block through $PROGRAM and back. It takes about 3 minutes, and 4 GB of memory.
+# Sends the largest block through $PROGRAM and back. It takes about 150 seconds, and 4 GB of memory.
 set -eu
 
 folder=$(mktemp -d)
