@@ -6,7 +6,6 @@
 // forks are found by putting a bit in front of the last length's.
 part crew, strands, proofs/enumerate, proofs/strands
 
-import arrays
 import ./choices { Channel, Choice, Choices, Pattern, capacity }
 import ./circle { BlockSize }
 import ./column {

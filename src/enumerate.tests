@@ -170,7 +170,8 @@ fn sent_with_phases(block: [u8]) -> Phased {
 
   size = columns[0].size
   expect visited.sum() == 8 * (size - 1)
-  zeros: [Count; 8] = arrays.filled_by(phase => phases.zeros_at(columns, phase))
+  var zeros: [Count; 8] = [0; 8]
+  for phase in 0..8 { zeros[phase] = phases.zeros_at(columns, phase) }
   for crew_from in [0, large] {
     var player = Player { sent: recorder.sent }
     expect receive_with_phases(size, zeros, edit player, crew_from) == columns
@@ -238,8 +239,8 @@ test "with phases, any counts within their bounds give true columns, or none" (
   firsts: [u8; 8],
   picks: List<u8>,
 ) {
-  var picker = Picker { picks }
-  zeros: [Count; 8] = arrays.filled_by(phase => Int(firsts[phase]) % (size + 1))
+  var picker = Picker { picks }, zeros: [Count; 8] = [0; 8]
+  for phase in 0..8 { zeros[phase] = Int(firsts[phase]) % (size + 1) }
   columns = receive_with_phases(size, zeros, edit picker) else return
   for column in columns {
     earlier_rows = List.filled_by(size, row => Int(column.step_back(u32(row)).1))

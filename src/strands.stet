@@ -45,7 +45,9 @@ pub fn receive_with_phases<C: Channel>(
     List.filled_by(8, phase => Receiver { draft: Draft.new(size, zeros[(phase + 7) % 8]) })
   visited = walk_strands(edit receivers, edit channel, crew_from, (_, _) => {})
   if visited < 8 * (size - 1) { return none }
-  arrays.filled_by(phase => replace(edit receivers[phase].draft, Draft.new(0, 0)).finish())
+  var columns = [Draft.new(0, 0).finish(); 8]
+  for phase, receiver in take receivers { columns[phase] = (take receiver.draft).finish() }
+  columns
 }
 
 // Its forks are in `pages`, unless there are only a few.
