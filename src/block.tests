@@ -93,7 +93,7 @@ const as_if_large = Sharing { crew_from: 0, spacing: 1 }
 
 // With phases, it takes more noise for a strand to have crews.
 fn block_for_crews(counting: Counting, seed: Int) -> List<u8> {
-  noise(if counting is :with_phases { 10_000 } else { 2000 }, seed) + samples.mixture(1000, seed)
+  noise(if counting is :with_phases { 12_000 } else { 2000 }, seed) + samples.mixture(1000, seed)
 }
 
 test "a damaged stream is refused by crews, as it is by one core" (seed: u32, at: u32, flip: u8) {
