@@ -23,7 +23,8 @@ These hold with `--phases` and without it.
 - A pattern "leaves a choice" if either bit can follow it. It's visited even if it always follows
   the same bit, though its counts are then forced, and nothing is written.
 - A value is "possible" if it lies within the bounds from the patterns one bit shorter. So a count
-  can be written although only one of its values would lead to a block, as for `UU` at length 2.
+  can be written although only one of its values would lead to a block, as for `UU` at length 2
+  without phases.
 - With phases, the circle is the shortest run of whole bytes that repeats to make the block, and the
   rotation is one of its bytes. A pattern is visited once for each phase at which it leaves a
   choice, so a circle of m bytes has 8 × (m − 1) visits.
