@@ -1,7 +1,9 @@
 # Notes
 
 ## Open questions
-None.
+- Should `list` have a quick way that reads only the headers? Its ticket doesn't mention damaged
+  files, so rule 6 applies. The checksums are of the original bytes, so it has to decode every block,
+  and takes about as long as `decompress`. A quick way would be an exception to that rule.
 
 ## Rules that must always hold
 These hold with `--phases` and without it.
@@ -18,6 +20,9 @@ These hold with `--phases` and without it.
    moment, or after an interrupted run.
 8. With phases, each count is exactly how often its pattern starts at its phase. Bits from different
    places in a byte are never counted together.
+9. For any input and options, the list of what `compress` writes ends with exactly the line that
+   `report` ends with.
+10. Listing makes and changes no file.
 
 ## Other rules
 - A pattern "leaves a choice" if either bit can follow it. It's visited even if it always follows
@@ -47,6 +52,9 @@ These hold with `--phases` and without it.
 - `decompress` refuses `--phases` with exit code 2.
 - Files that an earlier version wrote wrongly, because of a bug in its crews, needn't open.
 - Nothing may follow the end of a compressed file, so two that are joined are refused.
+- `list` refuses just the files that `decompress` does, with the same message and exit code 1. It may
+  already have printed rows for some of the sound blocks before the damage, but never its last line.
+  Its heading waits for the first row, or for the end of a sound file that has no blocks.
 - A report adds up all the blocks. Neighboring lengths at which nothing was written share a row.
 - `--group-after` refuses 0, and any word but `never`, with exit code 2.
 - A report's bits add up exactly, since it's their running total that's rounded. So a row can be off
