@@ -153,8 +153,19 @@ fn Source.next_job<I, E>(edit self, read: fn(edit I, Size) -> List<u8> fails E) 
   if blocks.is_empty() { none } else { blocks }
 }
 
-// No block is written until its checksum has matched.
 pub fn decompress<E>(read: fn(Size) -> List<u8> fails E, write: fn([u8]) fails E) {
+  // Whatever the input holds.
+  claim never panics
+
+  _ = each_block(read, (bytes, _) => write(bytes))
+}
+
+// Calls `visit` with each block and the size of its stream, but not until its checksum has matched.
+// Returns how the file was made.
+pub fn each_block<E>(
+  read: fn(Size) -> List<u8> fails E,
+  visit: fn([u8], Size) fails E,
+) -> Counting {
   // Whatever the input holds.
   claim never panics
 
@@ -177,33 +188,33 @@ pub fn decompress<E>(read: fn(Size) -> List<u8> fails E, write: fn([u8]) fails E
         number = number.saturating_add(1)
       }
       :end(expected) => {
-        unpack(frames, counting, edit checksum, write)
+        unpack(frames, counting, edit checksum, visit)
         if checksum.value() != expected { fail Damaged.bad_end }
         if not read(1).is_empty() { fail Damaged.trailing_bytes }
-        return
+        return counting
       }
     }
 
     if is_full(frames.size, bytes_held) {
-      unpack(frames, counting, edit checksum, write)
+      unpack(frames, counting, edit checksum, visit)
       frames.clear()
       bytes_held = 0
     }
   }
 }
 
-// Writes the frames' blocks, and adds them to the checksum.
+// Visits the frames' blocks, and adds them to the checksum.
 fn unpack<E>(
   frames: [Frame],
   counting: Counting,
   edit checksum: Checksum,
-  write: fn([u8]) fails E,
+  visit: fn([u8], Size) fails E,
 ) {
   blocks = decode_all(frames, counting)
   for at, frame in frames {
     checksum.add(blocks[at])
     if checksum.value() != frame.checksum { fail Damaged.bad_block(frame.number) }
-    write(blocks[at])
+    visit(blocks[at], frame.stream.size)
   }
 }
 

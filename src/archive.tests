@@ -27,6 +27,23 @@ test "a file comes back, however it's cut into blocks" (input: List<u8>, block_s
   expect unpacked(packed(input, block_size, each(Counting.all))) == input
 }
 
+test "each block is visited in order, with the size of its stream" (
+  input: List<u8>,
+  block_size: SmallSize,
+) {
+  counting = each(Counting.all)
+  var file = Input { bytes: packed(input, block_size, counting) }
+  var visited = List<(List<u8>, Int)>()
+  found = each_block(
+    size => read_up_to(edit file, size),
+    (bytes, stream_size) => { visited.push((copy bytes, stream_size)) },
+  )
+
+  expect found == counting
+  expect visited
+    == input.chunks(block_size).map(bytes => (copy bytes, block.encode(bytes, counting).size))
+}
+
 test "an empty file has no blocks" {
   expect packed([], 8) == concat(["CSE2", [u8(0); 12]])
   expect unpacked(packed([], 8)) == []
