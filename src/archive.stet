@@ -104,6 +104,9 @@ fn pack(take blocks: List<Block>, counting: Counting) -> List<u8> {
   frames
 }
 
+// Returns how many bytes a block takes in a file.
+pub fn frame_size(stream_size: Size) -> Size { header_size + stream_size }
+
 // Returns how many bytes a file has besides its blocks' streams.
 pub fn framing_size(blocks: Size) -> Size { magic.size + (blocks + 1) * header_size }
 

@@ -7,6 +7,7 @@ import settings
 import ./archive
 import ./block { Counting }
 import ./circle { BlockSize, margin }
+import ./listing
 import ./privacy
 import ./report
 
@@ -15,6 +16,7 @@ type Command =
   | compress(file: cli.FileOrDash?, Compress)  // compress a file
   | decompress(file: cli.FileOrDash?, Decompress)  // restore a compressed file
   | report(file: cli.FileOrDash?, Report)  // show the bits that compressing spends at each length
+  | list(file: cli.FileOrDash?)  // check a compressed file, and show the sizes of its blocks
 
 data Compress {
   output: cli.FileOrDash?,                  // write to this file instead of standard output
@@ -115,6 +117,11 @@ fn open_input(file: Path?, output: Path?) -> (io.Reader, Bool) {
   (opened.into_reader(), privacy.is_private(metadata))
 }
 
+fn list(file: Path?) {
+  var input = io.reader_or_stdin(file)
+  io.with_stdout(write => listing.print(size => read_up_to(edit input, size), write))
+}
+
 fn run(command: Command) {
   match command {
     :compress(file, options) => {
@@ -154,6 +161,7 @@ fn run(command: Command) {
       )
       io.with_stdout(write => costs.print(write))
     }
+    :list(file) => list(file?.path())
   }
 }
 

@@ -155,14 +155,23 @@ pub fn Costs.print<E>(self, write: fn([u8]) fails E) {
   total = Row { visited: counts.visited, written: counts.written, hundredths: 800 * output_bytes }
   write(line("framing", "", "", as_bits(total.hundredths - rounder.hundredths)))
   write(row_line("total", total))
+  write("\n" + summary(@input_bytes, @blocks, output_bytes, @counting))
+}
 
-  input = "{@input_bytes.with_noun("byte", "bytes")} in {@blocks.with_noun("block", "blocks")}"
-  write("\n{input} became {output_bytes} bytes")
-  if @input_bytes > 0 {
-    write(", or {(F64(8 * output_bytes) / F64(@input_bytes)).to_fixed(3)} bits a byte")
+// Returns the line that ends both a report and a list.
+pub fn summary(input_bytes: Size, blocks: Size, output_bytes: Size, counting: Counting) -> Text {
+  input = "{input_bytes.with_noun("byte", "bytes")} in {blocks.with_noun("block", "blocks")}"
+  var text = "{input} became {output_bytes} bytes"
+  if input_bytes > 0 {
+    text.add(", or {bits_a_byte(input_bytes, output_bytes)} bits a byte")
   }
 
-  write(if @counting is :with_phases { ", with phases.\n" } else { ".\n" })
+  text.add(if counting is :with_phases { ", with phases.\n" } else { ".\n" })
+  text
+}
+
+pub fn bits_a_byte(input_bytes: Size, output_bytes: Size) -> Text {
+  (F64(8 * output_bytes) / F64(input_bytes)).to_fixed(3)
 }
 
 // A long run has a row for each of its bits. So the usual row, for one length, is filled in from
@@ -200,6 +209,7 @@ fn row_line(label: Str, row: Row) -> Text {
 
 fn as_bits(hundredths: Size) -> Text { "{hundredths / 100}.{(hundredths % 100).zero_pad(2)}" }
 
-fn line(label: Str, visited: Str, written: Str, bits: Str) -> Text {
-  "{label.pad_end(17)} {visited.pad_start(11)} {written.pad_start(11)} {bits.pad_start(14)}\n"
+// Lays out a line of a report's table, or of a list's.
+pub fn line(label: Str, first: Str, second: Str, bits: Str) -> Text {
+  "{label.pad_end(17)} {first.pad_start(11)} {second.pad_start(11)} {bits.pad_start(14)}\n"
 }

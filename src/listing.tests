@@ -1,0 +1,86 @@
+import codec
+import ./block { Counting }
+import ./circle { BlockSize }
+import ./samples { Input, read_up_to }
+
+type SmallSize = Int where 1 <= it <= 40
+
+fn packed(input: [u8], block_size: BlockSize, counting: Counting) -> List<u8> {
+  var file = List<u8>()
+  archive.compress(block_size, counting, Input { bytes: input }, read_up_to, bytes => {
+    file.extend(bytes)
+  })
+
+  file
+}
+
+fn list_into(edit printed: List<u8>, file: [u8]) {
+  var input = Input { bytes: file }
+  print(size => read_up_to(edit input, size), bytes => printed.extend(bytes))
+}
+
+fn lines_in(printed: [u8]) -> List<Text> {
+  (printed.utf8() else panic("not text")).lines().map(line => Text(line))
+}
+
+fn listed(file: [u8]) -> List<Text> {
+  var printed = List<u8>()
+  list_into(edit printed, file)
+  lines_in(printed)
+}
+
+// Checks a list against each block compressed as a file of its own, and against the report.
+fn check_list(input: [u8], block_size: BlockSize, counting: Counting) {
+  file = packed(input, block_size, counting)
+  lines = listed(file)
+  blocks = input.chunks(block_size).list()
+  expect lines.size == blocks.size + 3 and lines[blocks.size + 1] == ""
+
+  var total = 16
+  for at, bytes in blocks {
+    stored = packed(bytes, block_size, counting).size - 16
+    bits = (F64(8 * stored) / F64(bytes.size)).to_fixed(3)
+    expect lines[at + 1].words().list().join(" ") == "{at + 1} {bytes.size} {stored} {bits}"
+    total += stored
+  }
+
+  expect total == file.size
+
+  var reported = List<u8>()
+  costs = report.measure(block_size, counting, 256, Input { bytes: input }, read_up_to)
+  costs.print(bytes => reported.extend(bytes))
+  expect lines.last() == lines_in(reported).last()
+}
+
+test "a list has a row for each block, and ends as the report does" (
+  input: List<u8>,
+  block_size: SmallSize,
+) {
+  check_list(input, block_size, each(Counting.all))
+}
+
+test "the same across the ends of batches, and past a thousand blocks" {
+  check_list(samples.noise(each(255, 256, 257, 1025)), 1, each(Counting.all))
+}
+
+test "a tie is rounded up in a row, as it is in the last line" {
+  lines = listed(packed(List.filled(128, u8(0)), 128, :with_phases))
+  expect lines[1..] == [
+    "1                         128          17          1.063",
+    "",
+    "128 bytes in 1 block became 33 bytes, or 2.063 bits a byte, with phases.",
+  ]
+}
+
+test "a file in the first format is listed" {
+  file = codec.from_hex(
+    "435345314e00000037000000bbd3c401fa72bc73404b88f70f44e5f1cd0d8c4c5273b330b8338637"
+      + "bee9c496d66da6e7c33e0e73f9206c44b4dbef26f4a92196ccc5a3571a54700000000000000000bb"
+      + "d3c401"
+  ) else panic("not hex")
+  expect listed(file)[1..] == [
+    "1                          78          67          6.872",
+    "",
+    "78 bytes in 1 block became 83 bytes, or 8.513 bits a byte.",
+  ]
+}
