@@ -84,3 +84,42 @@ test "a file in the first format is listed" {
     "78 bytes in 1 block became 83 bytes, or 8.513 bits a byte.",
   ]
 }
+
+// Checks that a damaged file is refused as restoring refuses it, and that nothing but the heading
+// and true rows is printed first.
+fn check_refused(damaged: [u8], sound: [u8]) {
+  var input = Input { bytes: damaged }, printed = List<u8>()
+  archive.decompress(size => read_up_to(edit input, size), _ => {}) catch damage {
+    expect list_into(edit printed, damaged) fails e and e == damage
+    table = listed(sound)
+    expect table[..table.size - 2].starts_with(lines_in(printed))
+    return
+  }
+
+  panic("the file was restored")
+}
+
+test "a file with any bit changed is refused, and only true rows are printed" {
+  file = packed(each("", "abracadaxyxyxyxybra"), 8, each(Counting.all))
+  for at in 0..file.size {
+    for bit in 0..8 {
+      var damaged = copy file
+      damaged[at] ^= u8(1) << bit
+      check_refused(damaged, file)
+    }
+  }
+}
+
+test "so is one that's cut short, runs on, or has the wrong record of phases" {
+  file = packed(each("", "abracadaxyxyxyxybra"), 8, each(Counting.all))
+  for size in 0..file.size { check_refused(file[..size], file) }
+  check_refused(file + file, file)
+  check_refused(concat([if file.starts_with("CSEP") { "CSE2" } else { "CSEP" }, file[4..]]), file)
+}
+
+test "damage is noticed after the first batch of blocks" {
+  file = packed(samples.noise(300), 1, each(Counting.all))
+  var damaged = copy file
+  damaged[file.size - 13] ^= 1
+  check_refused(damaged, file)
+}

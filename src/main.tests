@@ -311,6 +311,17 @@ test "list takes one file that it can read, and no option but help" with scenari
   })
 }
 
+test "list exits with 1 for damaged input, and has no heading without a row" with scenarios {
+  with_tool(() => {
+    expect run_command("list poem") == failure(1, "the input wasn't compressed by cse")
+    expect run_command("list") == failure(1, "the input wasn't compressed by cse")
+    var file = compressed_poem()
+    expect run_command("list", input: file[..20]) == failure(1, "the input is cut short")
+    file[20] ^= 1
+    expect run_command("list", input: file) == failure(1, "block 1 is damaged")
+  })
+}
+
 test "damaged input exits with 1, and leaves the output file alone" with scenarios {
   with_tool(() => {
     expect run_command("decompress poem") == failure(1, "the input wasn't compressed by cse")
