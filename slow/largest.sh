@@ -1,5 +1,6 @@
 #!/bin/sh
-# Sends the largest block through $PROGRAM and back. It takes about 150 seconds, and 4 GB of memory.
+# Sends the largest block through $PROGRAM and back, and lists it. It takes up to eight minutes, and
+# 4 GB of memory.
 set -eu
 
 folder=$(mktemp -d)
@@ -12,5 +13,8 @@ for file in "$folder/noise" "$folder/nearly_blank"; do
   for phases in "" --phases; do
     "$PROGRAM" compress --block-size 128M $phases "$file" -o "$folder/packed"
     "$PROGRAM" decompress "$folder/packed" | cmp - "$file"
+    stored=$(($(wc -c < "$folder/packed") - 16))
+    "$PROGRAM" list "$folder/packed" > "$folder/list"
+    grep -q "^1  *134217728  *$stored " "$folder/list"
   done
 done

@@ -69,6 +69,20 @@ round_trip numbers 150000 --phases --block-size 4M
 [ "$(cksum < packed)" = "551682755 136715" ] || { echo "the format has changed"; exit 1; }
 STET_CORES=1 "$PROGRAM" compress numbers --phases --block-size 4M | cmp - packed
 
+# Checks the list of a file's blocks against its size, its compressed size and its report.
+check_list() {
+  "$PROGRAM" compress "$@" > packed
+  cat packed | "$PROGRAM" list > list
+  [ "$(tail -n 1 list)" = "$("$PROGRAM" report "$@" | tail -n 1)" ] \
+    || { echo "$*: the list and the report end differently"; exit 1; }
+  sums=$(awk '$1 == NR - 1 && NF == 4 { bytes += $2; stored += $3 } END { print bytes, stored + 16 }' list)
+  [ "$sums" = "$(wc -c < "$1") $(wc -c < packed)" ] || { echo "$*: the rows add up to $sums"; exit 1; }
+}
+
+check_list numbers --phases
+head -c 70000 noise > many_blocks
+check_list many_blocks --block-size 1
+
 # Phases cost nothing on source code, and save at least 5% of an x86-64 program.
 cat "$(dirname "$0")"/../src/*.stet > source
 round_trip source "$("$PROGRAM" compress source | wc -c)" --phases
