@@ -169,9 +169,6 @@ pub fn each_block<E>(
   read: fn(Size) -> List<u8> fails E,
   visit: fn([u8], Size) fails E,
 ) -> Counting {
-  // Whatever the input holds.
-  claim never panics
-
   start = read(magic.size)
   counting: Counting = if start == phases_magic.bytes {
     :with_phases

@@ -7,6 +7,12 @@ const heading = report.line("block", "bytes", "stored", "bits a byte")
 // The headers alone would give every number here, but a damaged one would pass for true. The
 // checksums are of the original bytes, so each block is decoded before its row is written.
 pub fn print<E>(read: fn(Size) -> List<u8> fails E, write: fn([u8]) fails E) {
+  // Only a file that has passed every check gets a last line.
+  claim before report.summary(_, _, _, _) { archive.each_block returned _ }
+
+  // Whatever the input holds. The exceptions are for totals that would overflow at 64 PiB.
+  claim never panics except [print, archive.framing_size]
+
   var blocks = 0, input_bytes = 0, stream_bytes = 0
   counting = archive.each_block(read, (bytes, stream_size) => {
     // The heading waits, so that input that's refused from the start prints nothing.

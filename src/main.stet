@@ -118,6 +118,9 @@ fn open_input(file: Path?, output: Path?) -> (io.Reader, Bool) {
 }
 
 fn list(file: Path?) {
+  // No file is made or changed.
+  claim never uses files except [files.read]
+
   var input = io.reader_or_stdin(file)
   io.with_stdout(write => listing.print(size => read_up_to(edit input, size), write))
 }
