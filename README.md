@@ -6,6 +6,7 @@ how often each bit pattern occurs in it, from short patterns to long, until only
     stet build -o cse
     ./cse compress SPEC.md -o spec.cse
     ./cse decompress spec.cse | cmp - SPEC.md
+    ./cse list spec.cse
     ./cse report SPEC.md --group-after 16
 
 With no file, a command reads standard input, and with no `-o` it writes standard output.
@@ -24,6 +25,20 @@ too. So if others can read the output, they can read what an interrupted run lea
 
 A report adds up the lengths past 256 in ranges that double: 257-512, 513-1024 and so on.
 `--group-after` sets another length in place of 256, and `--group-after never` turns that off.
+
+`list` shows each block of a compressed file, and ends with the line that its report ends with:
+
+    $ printf banana | ./cse compress -b 4 | ./cse list
+    block                   bytes      stored    bits a byte
+    1                           4          22         44.000
+    2                           2          20         80.000
+
+    6 bytes in 2 blocks became 58 bytes, or 77.333 bits a byte.
+
+`bytes` is a block's original size, and `stored` is what it takes in the file, with its own header.
+The whole file is 16 bytes more than that column's sum. If it was made with phases, the last line
+says so. Listing checks every block, so it refuses a damaged file as `decompress` does, and takes
+about as much time and memory.
 
 ## How it works
 The block is a circle of bits, so each occurrence of a pattern w has a bit before it and a bit after
@@ -189,12 +204,22 @@ Proved: no input makes restoring panic, so long as memory lasts. Decoding a bloc
 either refuses the stream or gives as many bytes as its frame says. The proof starts at
 `archive.decompress`, so opening the files and printing a message are only tested.
 
-Checked on every run: a block is written only after a checksum has matched, which covers the bytes
+Checked on every run: a block is written or listed only after a checksum has matched, which covers the bytes
 so far and their number. So about one damaged block in four billion that decodes could still pass,
 and so could a file that's forged on purpose.
 
 Only tested: damaged and cut-off files are refused, and so are those whose record of phases has been
 changed. test/damage.sh has blocks that are large enough for crews and for several teams of arcs.
+
+### Lists
+Proved:
+- Listing makes and changes no file.
+- The last line is only made once the whole file has been read and accepted.
+- No input makes the reading and decoding for a list panic. Adding up its totals is only tested, and
+  they would overflow at 64 PiB.
+
+Only tested: the rows are right, the last line is exactly the report's, and a damaged file is
+refused with the message that `decompress` gives.
 
 ### The rest
 Checked on every run: the encoder stops if its sort gives more or fewer rows than the circle has
