@@ -164,9 +164,12 @@ of its bits. So a nearly blank block then needs about 200 times its size in memo
 times its size.
 
 ## What's proved, and what's tested
-`stet prove` checks the proofs. They hold for every input, and are about the code that runs, with
-its vectors, trees and crews. All that follows holds both with phases and without them, whether it's
-proved, checked or tested, unless it says otherwise.
+`stet prove` checks the proofs. They hold for every input, and are about the fast code that really
+runs. Each line below applies both with phases and without them, unless it says otherwise. No proof
+limits time or memory, which are only measured.
+
+The *column* is the last bit of each of a block's sorted rotations, and the block's *row* is its own
+place among them. *Trees* code many counts at once, and *crews* share a large block among cores.
 
 ### Counts
 Proved:
@@ -178,12 +181,13 @@ Proved:
 - A count is only put to the coder if its bounds hold more than one value. The period, the numbers
   of zeros and the rotation are coded another way, which writes nothing for a forced value.
 - Fewer patterns are visited than the block has bits, in compressing and in restoring any stream.
+- With phases, a circle of m bytes has at most 8 × (m − 1) visits.
 
-These proofs take a pattern's counts to be the numbers that are read off the column. That those are
-how often it occurs in the block is only tested, against a plain version that counts substrings.
-So with phases, it's only tested that each count is how often its pattern starts at its phase, and
-never mixes bits from different places in a byte. That there are at most 8 × (m − 1) visits is
-proved, and that a block has exactly so many is tested.
+Only tested:
+- Each count is how often its pattern really occurs in the block. The proofs take the counts from
+  the column, and the tests compare them with a plain version that counts substrings.
+- With phases, each count is how often its pattern starts at its phase, and never mixes bits from
+  different places in a byte. A circle of m bytes has exactly 8 × (m − 1) visits.
 
 ### Getting a block back
 That every block comes back exactly, at its own rotation, is only tested as a whole. The tests have
@@ -195,7 +199,7 @@ slow/largest.sh has the largest block. Some of its steps are proved:
 | Period | The circle is the shortest pattern that gives the block. With phases, it's the shortest of whole bytes. | |
 | Sort | | The column and the row are the right ones. With phases there are eight columns, one for each. |
 | Column | It keeps the bits that it's made from, and counts its zeros rightly. | With phases, it's made from the right bit of each byte. |
-| Range coder | Asked at the same chances, the decoder reads every answer back. | The two sides ask the same questions at the same chances. |
+| Range coder | Asked one question at a time, at the same chances, the decoder reads every answer back. | The same holds in the trees' faster loop, which most counts go through. The two sides ask the same questions at the same chances. |
 | Rebuilding | A column that's rebuilt has the right size, and counts its zeros rightly. | A sound stream is accepted, and gives the encoder's column. |
 | Spelling | A block's sorted column, or its eight, and its row give that very block. | |
 
@@ -204,22 +208,27 @@ Proved: no input makes restoring panic, so long as memory lasts. Decoding a bloc
 either refuses the stream or gives as many bytes as its frame says. The proof starts at
 `archive.decompress`, so opening the files and printing a message are only tested.
 
-Checked on every run: a block is written or listed only after a checksum has matched, which covers the bytes
-so far and their number. So about one damaged block in four billion that decodes could still pass,
-and so could a file that's forged on purpose.
+Checked on every run: a block is written or listed only after a checksum has matched. It covers the
+restored bytes so far, and their number. These can still pass:
+- About one in four billion of the damaged blocks that decode to wrong bytes.
+- A file that's forged on purpose.
+- Damage that still decodes to the right bytes. That's a known bug, which is in REVIEWS.md.
+- Damage in a run of zeros or of ones, in an old file that begins with CSE1. Its checksum leaves out
+  the number of bytes, so it can lose a whole block without warning.
 
-Only tested: damaged and cut-off files are refused, and so are those whose record of phases has been
-changed. test/damage.sh has blocks that are large enough for crews and for several teams of arcs.
+Only tested: other damaged and cut-off files are refused, and so are those whose record of phases
+has been changed. test/damage.sh tries blocks that are large enough to be shared among cores.
 
 ### Lists
 Proved:
 - Listing makes and changes no file.
-- The last line is only made once the whole file has been read and accepted.
-- No input makes the reading and decoding for a list panic. Adding up its totals is only tested, and
-  they would overflow at 64 PiB.
+- The last line is only made once the file has passed the check that `decompress` makes.
+- No input makes the reading and decoding for a list panic.
 
-Only tested: the rows are right, the last line is exactly the report's, and a damaged file is
-refused with the message that `decompress` gives.
+Only tested:
+- That check reads the whole file, and refuses damage with the message that `decompress` gives.
+- The rows are right, and the last line is exactly the report's.
+- Adding up the totals doesn't panic. They would overflow at 64 PiB.
 
 ### The rest
 Checked on every run: the encoder stops if its sort gives more or fewer rows than the circle has
@@ -231,7 +240,6 @@ Only tested:
 - From any stream, the trees read the same counts as reading one at a time does.
 - However a report is grouped, its totals are the same, and its rows add up exactly to the size of
   the real file.
-- Phases make an x86-64 program at least 5% smaller, and source code no larger (test/run.sh). Times
-  are only measured.
+- Phases make an x86-64 program at least 5% smaller, and source code no larger (test/run.sh).
 - A new file from a private input is private, and so is any part of it that a kill, a power cut or a
   failing disk leaves.
