@@ -334,6 +334,23 @@ test "damaged input exits with 1, and leaves the output file alone" with scenari
   })
 }
 
+fn compressed(input: [u8], options: Str = "") -> List<u8> {
+  expect run_command("compress {options} -o packed", input) == CommandResult {}
+  read_file_bytes("packed") else panic("nothing was saved")
+}
+
+test "a flipped bit is refused even if the stream still spells the same zeros" with scenarios {
+  (size, sound, flipped) =
+    each((4096, 0x07, 0x17), (1, 0x1f, 0x5f), (3, 0x0f, 0x2f), (5, 0x0f, 0x2f), (16, 0x0f, 0x2f))
+  with_tool(() => {
+    var file = compressed(List.filled(size, u8(0)))
+    expect file[16] == sound
+    file[16] = u8(flipped)
+    expect run_command("decompress", input: file) == failure(1, "block 1 is damaged")
+    expect run_command("list", input: file) == failure(1, "block 1 is damaged")
+  })
+}
+
 test "a mistake on the command line exits with 2" with scenarios {
   with_tool(() => {
     expect run_command("compress x") == failure(2, "\"x\": no such file or folder")
