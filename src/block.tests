@@ -88,6 +88,38 @@ test "any stream is refused, or gives a block of the right size" (stream: List<u
   expect block.size == Int(size) + 1
 }
 
+// The checksum is of the block, so it would never notice a change to a second stream for that
+// block.
+fn check_is_only_stream(stream: [u8], block_size: BlockSize, counting: Counting) {
+  block = decode(stream, block_size, counting) catch Invalid(_) { return }
+  expect encode(block, counting) == stream
+}
+
+test "a stream with a flipped bit is refused, or is the one that's written for another block" {
+  (counting, copies) = (each(Counting.all), each(1, 3, 16))
+  for pattern in plain.patterns_up_to(5) {
+    block = plain.repeating(pattern.repeat(copies))
+    stream = encode(block, counting)
+    for bit in 0..8 * stream.size {
+      var damaged = copy stream
+      damaged[bit / 8] ^= u8(1) << (bit % 8)
+      check_is_only_stream(damaged, block.size, counting)
+    }
+  }
+}
+
+test "the same for the stream of every short column, and each of its rows" {
+  for pattern in plain.patterns_up_to(9) {
+    (bits, size) = (pattern.bytes.map(digit => digit - '0'), pattern.size)
+    for origin in 0..size {
+      check_is_only_stream(forged_with_phases(bits, origin), size, :with_phases)
+      if size == 1 or bits.has(0) and bits.has(1) {
+        check_is_only_stream(forged(bits, origin, size), size, :without_phases)
+      }
+    }
+  }
+}
+
 // With this, 2,000 bytes of noise have crews at their widest lengths, and four teams of arcs.
 const as_if_large = Sharing { crew_from: 0, spacing: 1 }
 
@@ -122,12 +154,23 @@ test "crews refuse a stream that's damaged or cut short anywhere" {
 }
 
 // Damage seldom gets past the counts, so this forges a stream that does. A column of any bits has
-// counts within their bounds, but its rows usually make several circles. Returns what's spelled.
-fn check_forged(last_bits: [u8], origin: Int) -> List<u8>? {
+// counts within their bounds, but its rows usually make several circles.
+fn forged(last_bits: [u8], origin: Int, size: BlockSize) -> List<u8> {
   var marks = Tape.new(last_bits.size)
   for bit in last_bits { marks.add(u32(1 - bit), 1) }
+  encode_sorted(Sorted { column: Column.of_marks(marks), origin }, size, (_, _) => {})
+}
+
+// The same with phases, from any last bytes. Stepping back by a byte is a stable sort of those.
+fn forged_with_phases(last_bytes: [u8], origin: Int) -> List<u8> {
+  sorted = phases.Sorted { columns: phases.columns_of(last_bytes), origin }
+  encode_with_phases(sorted, last_bytes.size, (_, _) => {})
+}
+
+// Returns what's spelled.
+fn check_forged(last_bits: [u8], origin: Int) -> List<u8>? {
   size = last_bits.size / 8
-  stream = encode_sorted(Sorted { column: Column.of_marks(marks), origin }, size, (_, _) => {})
+  stream = forged(last_bits, origin, size)
   expected = reference.spell(last_bits, origin, size)
   for sharing in [Sharing {}, as_if_large] {
     spelled: List<u8>? = decode(stream, size, :without_phases, sharing) catch Invalid(_) { none }
@@ -148,12 +191,10 @@ test "a forged stream may spell a circle of one row, and is refused if rows are 
   expect check_forged([0, 0] + any_bits(15_998, 1), 0) is none
 }
 
-// The same with phases, from any last bytes. Stepping back by a byte is a stable sort of those.
 test "a forged stream with phases spells the circle that its row is on" (seed: u32, row: u32) {
   last_bytes = samples.mixture(300, seed) + noise(Int(seed % 300), seed)
   (size, origin) = (last_bytes.size, Int(row) % last_bytes.size)
-  sorted = phases.Sorted { columns: phases.columns_of(last_bytes), origin }
-  stream = encode_with_phases(sorted, size, (_, _) => {})
+  stream = forged_with_phases(last_bytes, origin)
   spelled: List<u8>? = decode(stream, size, :with_phases) catch Invalid(_) { none }
   expect spelled == reference.spell_bytes(last_bytes, origin)
 }
