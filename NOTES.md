@@ -15,7 +15,8 @@ These hold with `--phases` and without it.
 4. No block makes the work blow up: fewer patterns are visited than the block has bits.
 5. The report accounts for every bit of the compressed file. However it's grouped, its totals are
    the same, and its rows add up to the real file's size.
-6. A damaged file is refused. It never crashes the program, or passes for other data.
+6. A damaged file is refused. It never crashes the program, or passes for other data. A CSE2 or CSEP
+   file with one flipped bit is refused, but for the checksum's one chance in four billion.
 7. No file that the program newly makes from my private file can be read by anyone else, even for a
    moment, or after an interrupted run.
 8. With phases, each count is exactly how often its pattern starts at its phase. Bits from different

@@ -201,7 +201,7 @@ slow/largest.sh has the largest block. Some of its steps are proved:
 | Column | It keeps the bits that it's made from, and counts its zeros rightly. | With phases, it's made from the right bit of each byte. |
 | Range coder | Asked one question at a time, at the same chances, the decoder reads every answer back. | The same holds in the trees' faster loop, which most counts go through. The two sides ask the same questions at the same chances. |
 | Rebuilding | A column that's rebuilt has the right size, and counts its zeros rightly. | A sound stream is accepted, and gives the encoder's column. |
-| Spelling | A block's sorted column, or its eight, and its row give that very block. | |
+| Spelling | A block's sorted column, or its eight, and its row give that very block. | A column whose rows make more than one circle is refused. |
 
 ### Damaged files
 Proved: no input makes restoring panic, so long as memory lasts. Decoding a block always ends, and
@@ -212,12 +212,13 @@ Checked on every run: a block is written or listed only after a checksum has mat
 restored bytes so far, and their number. These can still pass:
 - About one in four billion of the damaged blocks that decode to wrong bytes.
 - A file that's forged on purpose.
-- Damage that still decodes to the right bytes. That's a known bug, which is in REVIEWS.md.
 - Damage in a run of zeros or of ones, in an old file that begins with CSE1. Its checksum leaves out
   the number of bytes, so it can lose a whole block without warning.
 
-Only tested: other damaged and cut-off files are refused, and so are those whose record of phases
-has been changed. test/damage.sh tries blocks that are large enough to be shared among cores.
+Only tested:
+- A block has just one stream, so a changed stream never gives the same bytes.
+- Other damaged and cut-off files are refused, and so are those whose record of phases has been
+  changed. test/damage.sh tries blocks that are large enough to be shared among cores.
 
 ### Lists
 Proved:

@@ -128,7 +128,7 @@ fn decode_without_phases(stream: [u8], block_size: BlockSize, sharing: Sharing) 
   column = enumerate.receive(size, zeros, edit model, sharing.crew_from) else fail Invalid {}
   origin = uniform(edit model.coder, indexes(size), 0)
   if not model.coder.is_finished() { fail Invalid {} }
-  spell.block(column, origin, block_size, sharing.spacing)
+  spell.block(column, origin, block_size, sharing.spacing) else fail Invalid {}
 }
 
 fn decode_with_phases(stream: [u8], block_size: BlockSize, sharing: Sharing) -> List<u8> {
@@ -149,7 +149,7 @@ fn decode_with_phases(stream: [u8], block_size: BlockSize, sharing: Sharing) -> 
     else fail Invalid {}
   origin = uniform(edit model.coder, indexes(size), 0)
   if not model.coder.is_finished() { fail Invalid {} }
-  spell.block_with_phases(columns, origin, block_size)
+  spell.block_with_phases(columns, origin, block_size) else fail Invalid {}
 }
 
 // Returns the sizes in bytes that a circle with phases could have, in increasing order.

@@ -182,16 +182,25 @@ fn check_forged(last_bits: [u8], origin: Int) -> List<u8>? {
 
 fn any_bits(size: Size, seed: Int) -> List<u8> { noise(size, seed).map(byte => byte & 1) }
 
-test "a forged stream spells the circle that its row is on" (seed: u32, row: u32) {
+test "a forged stream is refused unless its rows make one circle" (seed: u32, row: u32) {
   _ = check_forged(any_bits(16_000, seed), Int(row) % 16_000)
 }
 
-test "a forged stream may spell a circle of one row, and is refused if rows are tied" {
-  expect check_forged([0, 1] + any_bits(15_998, 1), 0) == List.filled(2000, u8(0))
+test "a forged stream is refused if its row is a circle by itself, or if rows are tied" {
+  expect check_forged([0, 1] + any_bits(15_998, 1), 0) is none
   expect check_forged([0, 0] + any_bits(15_998, 1), 0) is none
 }
 
-test "a forged stream with phases spells the circle that its row is on" (seed: u32, row: u32) {
+// A first row that ends in 0, or a last that ends in 1, steps back to itself.
+test "a forged stream is refused if just one row is off its circle" {
+  origin = each(0, 1, 5000, 15_999)
+  expect check_forged(reference.sort(any_bits(16_000, 1)).last_bits, origin) is not none
+  column = reference.sort(any_bits(15_999, 1)).last_bits
+  expect check_forged([0] + column, origin) is none
+  expect check_forged(column + [1], origin) is none
+}
+
+test "the same for a forged stream with phases" (seed: u32, row: u32) {
   last_bytes = samples.mixture(300, seed) + noise(Int(seed % 300), seed)
   (size, origin) = (last_bytes.size, Int(row) % last_bytes.size)
   stream = forged_with_phases(last_bytes, origin)

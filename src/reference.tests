@@ -33,21 +33,20 @@ pub fn sort(circle: [u8]) -> Rows {
   }
 }
 
-// Returns the row that each row of any column steps back to, or none if two rows would spell the
-// same bits forever.
+// Returns the row that each row of any column steps back to, or none unless they all make one
+// circle.
 fn earlier_rows(column: [u8]) -> List<Int>? {
   later = List.filled_by(column.size, row => row).sorted_by(row => column[row])
   var earlier = List.filled(later.size, 0)
   for row, next in later { earlier[next] = row }
 
-  // Neighbors that always end in the same way step back together, and so stay neighbors.
-  for first in 1..column.size {
-    var row = first
-    while column[row - 1] == column[row] {
-      row = earlier[row]
-      if row == first { return none }
-    }
+  var seen = Set<Int>(), row = 0
+  for _ in earlier {
+    _ = seen.add(row)
+    row = earlier[row]
   }
+
+  if seen.size < earlier.size { return none }
 
   earlier
 }

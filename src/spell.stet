@@ -50,18 +50,19 @@ data Arc { tape: u32 = 0, start: u32 = 0, end: u32 = 0, next: u32 = 0 }
 data Team { arcs: List<Arc>, tapes: List<List<u32>> }
 
 // Returns the block that starts at the rotation in row `origin`, and goes round until it's full.
-// There's a cut every 2^spacing rows.
+// Returns none if the rows make several circles, which a block's never do, though one of them may
+// spell a block. There's a cut every 2^spacing rows.
 pub fn block(
   column: Column,
   origin: Count,
   block_size: BlockSize,
   spacing: Spacing = usual_spacing,
-) -> List<u8> {
+) -> List<u8>? {
   require origin < column.size, 8 * block_size % column.size == 0
   proved require column.is_whole()
   claim never panics
   claim terminates
-  claim result.size == block_size
+  claim if result is some(bytes) { bytes.size == block_size }
 
   // If the column and the row are those of a block's sorted rotations, it gives that very block.
   claim every whole: List<u8> {
@@ -75,10 +76,12 @@ pub fn block(
     follow_arcs(column, cuts, team * team_arcs, min(arc_count - team * team_arcs, team_arcs))
   })
 
+  prove every arc in 0..arc_count { has_arc(teams, column, cuts, arc) }
+  if not is_one_circle(teams, origin >> spacing, column, proof_only(cuts)) { return none }
+
   // After this many bytes, the circle has come round to the start of a byte.
   period = whole_bytes(column.size, block_size)
   var bytes = List.filled(block_size + 4, u8(0))
-  prove every arc in 0..arc_count { has_arc(teams, column, cuts, arc) }
   join(teams, origin >> spacing, edit bytes[..period + 4], proof_only(column), proof_only(cuts))
   spec joined = bytes[..period]
   bytes[..period].reverse()
@@ -103,6 +106,43 @@ pub spec fn is_sorted(block: [u8], column: Column, origin: Int) -> Bool {
 }
 
 pub spec data Order { rows: List<Int>, starts: List<Int> }
+
+// Whether the arcs pass every row before they come back to the first.
+fn is_one_circle(teams: [Team], first: Size, column: Column, cuts: ProofOnly<Cuts>) -> Bool {
+  spec origin = cuts.place(first)
+  proved require column.is_whole(), origin < column.size
+  proved require every arc in 0..column.size {
+    if cuts.place(arc) < column.size { has_arc(teams, column, cuts, arc) }
+  }
+
+  // A block's own column is never refused.
+  claim every whole: List<u8> {
+    if whole.size > 0 and is_sorted(whole, column, origin) { result }
+  }
+
+  var number = first, passed = 0
+  loop {
+    invariant 0 <= passed < column.size and cuts.place(number) == back(column, origin, passed)
+    decreases column.size - passed
+
+    spec (done, row) = (passed, cuts.place(number))
+    proof stays_in_rows(column, origin, done)
+    proof cut_is_no_less(cuts, number)
+    arc = arc_at(teams, number)
+    spec size_of_arc = arc.end - arc.start
+    prove every i in 0..size_of_arc + 1 { back(column, origin, done + i) == back(column, row, i) }
+
+    (number, passed) = (arc.next, passed + Int(arc.end - arc.start))
+    if passed >= column.size { return true }
+    if number == first {
+      prove every whole: List<u8> { whole.size == 0 or not is_sorted(whole, column, origin) } by {
+        never_comes_back_early(whole, column, origin, passed)
+      }
+
+      return false
+    }
+  }
+}
 
 // Fills some bytes with copies of the first `period` of them.
 fn repeat(edit bytes: [u8], period: Size) {

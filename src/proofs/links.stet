@@ -50,6 +50,13 @@ spec fn along(links: [Link], row: Int, steps: Int) -> Int {
   if steps <= 0 { row } else { links.get(along(links, row, steps - 1))?.row else 0 }
 }
 
+// Whether the first `count` rows from one are all different.
+spec fn never_repeats(links: [Link], row: Int, count: Int) -> Bool {
+  every later in 0..count {
+    every steps in 0..later { along(links, row, steps) != along(links, row, later) }
+  }
+}
+
 // Whether the bytes from `start` on are those that come before a row.
 spec fn are_spelled(bytes: [u8], start: Int, links: [Link], row: Int) -> Bool {
   start >= 0 and every at in start..bytes.size {
@@ -100,6 +107,23 @@ proof fn goes_round_bytes(block: [u8], columns: [Column], orders: [Order], links
   if at + 1 < links.size {
     goes_round_bytes(block, columns, orders, links, at + 1)
     passes_bits(block, columns, orders, at + 1, 7)
+  }
+}
+
+proof fn links_make_one_circle(block: [u8], columns: [Column], origin: Int, links: [Link]) {
+  require block.size > 0, is_sorted_with_phases(block, columns, origin), are_links(links, columns)
+  claim never_repeats(links, origin, links.size)
+
+  prove every orders: List<Order> {
+    if are_orders(orders, block, columns) and orders[0].rows[0] == origin {
+      never_repeats(links, origin, links.size)
+    }
+  } by {
+    prove every steps in 0..links.size {
+      along(links, origin, steps) == orders[0].rows[after(links.size - 1 - steps, links.size)]
+    } by {
+      goes_round_bytes(block, columns, orders, links, links.size - 1 - steps)
+    }
   }
 }
 

@@ -34,6 +34,23 @@ proof fn goes_round(block: [u8], column: Column, order: Order, steps: Int) {
   }
 }
 
+proof fn never_comes_back_early(block: [u8], column: Column, origin: Int, steps: Int) {
+  require 0 < steps < column.size
+  claim if block.size > 0 and is_sorted(block, column, origin) {
+    back(column, origin, steps) != origin
+  }
+
+  if block.size > 0 and is_sorted(block, column, origin) {
+    prove every order: Order {
+      if column.sorts(block, order.rows, order.starts) and order.rows[0] == origin {
+        back(column, origin, steps) != origin
+      }
+    } by {
+      goes_round(block, column, order, steps)
+    }
+  }
+}
+
 // Counting back from the end of any whole number of turns gives the bits that the rows end in.
 proof fn spells_a_bit(block: [u8], column: Column, origin: Int, end: Int, steps: Int) {
   require block.size > 0, is_sorted(block, column, origin), column.size > 0
