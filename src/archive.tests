@@ -234,3 +234,87 @@ test "a sound stream in the wrong frame is never written" (input: [u8; 16]) {
   pieces[1] = header(8, stream.size, pieces[1].load_le32(8)) + stream
   check_refused(pieces, input)
 }
+
+// Returns what's wrong with a file, if its first changed byte is in the frame with this number and
+// start.
+fn damage_in(file: [u8], number: Int, start: Size) -> Damaged {
+  if file.size < start + header_size { return :cut_short }
+  (size, stream_size) = (file.load_le32(start), file.load_le32(start + 4))
+  if size == 0 and stream_size == 0 { return :bad_end }
+  runs_past_end = start + header_size + Int(stream_size) > file.size
+  if runs_past_end and 1 <= size <= 128 << 20 { :cut_short } else { :bad_block(number) }
+}
+
+// Checks that a file gives just the blocks before its first changed or missing byte, and that the
+// message is for that place. Its first four bytes are left as they were.
+fn check_first_damage(damaged: [u8], sound: [u8], input: [u8], block_size: BlockSize) {
+  var number = 1, start = 4, expected = Damaged.trailing_bytes
+  for frame in pieces_of(sound)[1..] {
+    if not damaged[start..].starts_with(frame) {
+      expected = damage_in(damaged, number, start)
+      break
+    }
+
+    (number, start) = (number + 1, start + frame.size)
+  }
+
+  var output = List<u8>()
+  expect unpack_into(edit output, damaged) fails e and e == expected
+  expect output == input.first_items((number - 1) * block_size)
+}
+
+test "any flip or cut gives the blocks before it, and is blamed on its own frame" {
+  input = each(sample, "\0".repeat(19))
+  file = packed(input, 8, each(Counting.all))
+  for at in 4..file.size {
+    check_first_damage(file[..at], file, input, 8)
+    for bit in 0..8 {
+      var damaged = copy file
+      damaged[at] ^= u8(1) << bit
+      check_first_damage(damaged, file, input, 8)
+    }
+  }
+}
+
+test "the same for several kinds of damage at once" (
+  input: List<u8>,
+  block_size: SmallSize,
+  flips: List<u32>,
+  cut: u32?,
+  extra: List<u8>,
+) {
+  file = packed(input, block_size, each(Counting.all))
+  var damaged = copy file
+  for flip in flips.first_items(3) {
+    damaged[4 + Int(flip / 8) % (file.size - 4)] ^= u8(1) << (flip % 8)
+  }
+
+  if cut is some(at) { damaged.truncate(4 + Int(at) % file.size) } else { damaged.extend(extra) }
+  if damaged != file { check_first_damage(damaged, file, input, block_size) }
+}
+
+test "the same around the end of a batch" {
+  input = samples.noise(batch_blocks + 3)
+  file = packed(input, 1, each(Counting.all))
+  start = pieces_of(file)[..batch_blocks + each(-1, 0, 1, 2)].flatten().size
+  for at in [start, start + 4, start + 8, start + header_size] {
+    var damaged = copy file
+    damaged[at] ^= 2
+    check_first_damage(damaged, file, input, 1)
+    check_first_damage(damaged[..file.size - 1], file, input, 1)
+    check_first_damage(file[..at], file, input, 1)
+  }
+}
+
+data BadSector {}
+
+test "the blocks before a part that can't be read are written too" {
+  file = packed(sample, 8)
+  var input = Input { bytes: file }, output = List<u8>()
+  third = pieces_of(file)[..3].flatten().size
+  expect decompress(
+    size => if input.at < third { read_up_to(edit input, size) } else { fail BadSector {} },
+    bytes => output.extend(bytes),
+  ) fails BadSector {}
+  expect output == sample.bytes[..16]
+}

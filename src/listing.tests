@@ -85,14 +85,15 @@ test "a file in the first format is listed" {
   ]
 }
 
-// Checks that a damaged file is refused as restoring refuses it, and that nothing but the heading
-// and true rows is printed first.
+// Checks that a damaged file is refused as restoring refuses it, and that nothing is printed first
+// but the heading and the rows of the blocks that restoring writes.
 fn check_refused(damaged: [u8], sound: [u8]) {
-  var input = Input { bytes: damaged }, printed = List<u8>()
-  archive.decompress(size => read_up_to(edit input, size), _ => {}) catch damage {
+  var input = Input { bytes: damaged }, printed = List<u8>(), blocks = 0
+  archive.decompress(size => read_up_to(edit input, size), _ => { blocks += 1 }) catch damage {
     expect list_into(edit printed, damaged) fails e and e == damage
     table = listed(sound)
-    expect table[..table.size - 2].starts_with(lines_in(printed))
+    expect blocks <= table.size - 3
+    expect lines_in(printed) == table[..if blocks == 0 { 0 } else { blocks + 1 }]
     return
   }
 
