@@ -24,6 +24,8 @@ These hold with `--phases` and without it.
 9. For any input and options, the list of what `compress` writes ends with exactly the line that
    `report` ends with.
 10. Listing makes and changes no file.
+11. From a damaged file, standard output gets exactly the sound blocks before the first damage, and
+    the message never blames a sound block.
 
 ## Other rules
 - A pattern "leaves a choice" if either bit can follow it. It's visited even if it always follows
@@ -40,8 +42,10 @@ These hold with `--phases` and without it.
 - No block is refused for the memory that it needs.
 - Data that doesn't compress is still sent as counts, and never stored as it is, so that sizes show
   what the method does.
-- An output file is replaced whole or not at all, and is refused if it's the named input. On
-  standard output, some of the blocks before a damaged one may already have been written.
+- An output file is replaced whole or not at all, and is refused if it's the named input.
+- If part of the input can't be read, standard output still gets the sound blocks before it.
+- A header with an impossible size of block is called damaged, wherever its stream would end. If a
+  size in the empty frame at the end is damaged, the message names the block after the last.
 - `/dev/stdin` is a named input like any other link, so it's private if it leads to a private file.
 - A run that's interrupted leaves a hidden partial file, until the same output is next written.
 - The partial file for an existing output has that output's permissions, even if the input is
@@ -53,9 +57,8 @@ These hold with `--phases` and without it.
 - `decompress` refuses `--phases` with exit code 2.
 - Files that an earlier version wrote wrongly, because of a bug in its crews, needn't open.
 - Nothing may follow the end of a compressed file, so two that are joined are refused.
-- `list` refuses just the files that `decompress` does, with the same message and exit code 1. It may
-  already have printed rows for some of the sound blocks before the damage, but never its last line.
-  Its heading waits for the first row, or for the end of a sound file that has no blocks.
+- `list` refuses just the files that `decompress` does, with the same message and exit code 1. Its
+  heading waits for the first row, or for the end of a sound file that has no blocks.
 - A report adds up all the blocks. Neighboring lengths at which nothing was written share a row.
 - `--group-after` refuses 0, and any word but `never`, with exit code 2.
 - A report's bits add up exactly, since it's their running total that's rounded. So a row can be off

@@ -40,6 +40,11 @@ The whole file is 16 bytes more than that column's sum. If it was made with phas
 says so. Listing checks every block, so it refuses a damaged file as `decompress` does, and takes
 about as much time and memory.
 
+A damaged file is refused, and the message is for its first damage. Standard output gets every sound
+block before that and nothing after it, and `list` prints those blocks' rows, but no last line. An
+output file is left as it was. If a block's header is damaged so that its stream would run past the
+end of the file, the message is "the input is cut short", since the two look the same.
+
 ## How it works
 The block is a circle of bits, so each occurrence of a pattern w has a bit before it and a bit after
 it. Once the counts of 0w, 1w, w0 and w1 are known, the count of 0w0 can only be
@@ -219,6 +224,8 @@ Only tested:
 - A block has just one stream, so a changed stream never gives the same bytes.
 - Other damaged and cut-off files are refused, and so are those whose record of phases has been
   changed. test/damage.sh tries blocks that are large enough to be shared among cores.
+- Exactly the blocks before the first damage are written or listed, and the message is for that
+  damage.
 
 ### Lists
 Proved:

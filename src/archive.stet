@@ -164,7 +164,8 @@ pub fn decompress<E>(read: fn(Size) -> List<u8> fails E, write: fn([u8]) fails E
 }
 
 // Calls `visit` with each block and the size of its stream, but not until its checksum has matched.
-// Returns how the file was made.
+// It fails with the first damage, after visiting every block before it. Returns how the file was
+// made.
 pub fn each_block<E>(
   read: fn(Size) -> List<u8> fails E,
   visit: fn([u8], Size) fails E,
@@ -181,7 +182,14 @@ pub fn each_block<E>(
   var checksum = Checksum { ..Checksum.new(counting), counts_bytes: start != old_magic.bytes }
   var frames = List<Frame>(), bytes_held = 0, number = 1
   loop {
-    match read_entry(number, read) {
+    // The frames that are waiting come first in the file. If one is damaged, this may not even be
+    // where a frame starts.
+    entry = read_entry(number, read) catch failure {
+      unpack(frames, counting, edit checksum, visit)
+      fail failure
+    }
+
+    match entry {
       :frame(frame) => {
         bytes_held += frame.block_size + frame.stream.size
         frames.push(frame)
@@ -212,21 +220,23 @@ fn unpack<E>(
 ) {
   blocks = decode_all(frames, counting)
   for at, frame in frames {
-    checksum.add(blocks[at])
+    bytes = blocks[at] else fail Damaged.bad_block(frame.number)
+    checksum.add(bytes)
     if checksum.value() != frame.checksum { fail Damaged.bad_block(frame.number) }
-    visit(blocks[at], frame.stream.size)
+    visit(bytes, frame.stream.size)
   }
 }
 
-fn decode_all(frames: [Frame], counting: Counting) -> List<List<u8>> {
+// A stream that's refused gives none, and doesn't cost the blocks before it.
+fn decode_all(frames: [Frame], counting: Counting) -> List<List<u8>?> {
   claim never panics
-  claim if succeeds { result.size == frames.size }
+  claim result.size == frames.size
 
-  parallel.map(frames, frame => {
-    block.decode(frame.stream, frame.block_size, counting) catch _ {
-      fail Damaged.bad_block(frame.number)
-    }
-  })
+  parallel.map(frames, frame => frame.decode(counting))
+}
+
+fn Frame.decode(self, counting: Counting) -> List<u8>? {
+  block.decode(@stream, @block_size, counting) catch _ { none }
 }
 
 fn is_full(blocks: Size, bytes: Size) -> Bool { blocks >= batch_blocks or bytes >= batch_bytes }

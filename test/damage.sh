@@ -1,13 +1,14 @@
 #!/bin/sh
 # Damages the files of blocks that are large enough for crews, and for several teams of arcs.
-# $PROGRAM has to refuse each one, and write nothing.
+# $PROGRAM has to refuse each one, and write only the blocks before the damage.
 set -eu
 
-# Checks that the file `damaged` is refused with a message.
+# Checks that the file `damaged` is refused with a message. It has to give the bytes of a file that's
+# named third, or else none.
 refused() {
   code=0
   "$PROGRAM" decompress damaged > output 2> errors || code=$?
-  if [ "$code" != 1 ] || [ -s output ] || [ "$(cat errors)" != "cse: $2" ]; then
+  if [ "$code" != 1 ] || ! cmp -s output "${3:-/dev/null}" || [ "$(cat errors)" != "cse: $2" ]; then
     echo "$1: it exited with $code, and said: $(cat errors)"
     exit 1
   fi
@@ -50,3 +51,11 @@ damage digits --phases
 # That file has phases, and this makes it say that it hasn't.
 flip 3 $((0x50 ^ 0x32))
 refused "digits, with its record of phases changed" "block 1 is damaged"
+
+seq 1 4000000 > many
+"$PROGRAM" compress many -o packed
+head -c -1 packed > damaged
+refused "30 blocks, without the last byte" "the input is cut short" many
+flip $(($(wc -c < packed) - 13)) 1
+head -c $((29 << 20)) many > sound
+refused "30 blocks, with the last one changed" "block 30 is damaged" sound
