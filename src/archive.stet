@@ -36,12 +36,19 @@ const job_blocks = 32
 const job_bytes = 16 << 10
 
 // Blocks are numbered from 1.
-pub type Damaged = not_compressed | cut_short | bad_block(Int) | bad_end | trailing_bytes
+pub type Damaged =
+  | not_compressed
+  | bad_start
+  | cut_short
+  | bad_block(Int)
+  | bad_end
+  | trailing_bytes
 
 pub Damaged is Shown {
   fn text(self) -> LogLine {
     match self {
       :not_compressed => "the input wasn't compressed by cse"
+      :bad_start => "the start of the input is damaged"
       :cut_short => "the input is cut short"
       :bad_block(number) => "block {number} is damaged"
       :bad_end => "the end of the input is damaged, or a block is missing"

@@ -77,7 +77,54 @@ test "a file in the first format still comes back, and is still checked" {
 test "neither format passes for the other" {
   var file = packed(sample, 8)
   file[3] = '1'
-  expect unpacked(file) fails :bad_block(1)
+  expect unpacked(file) fails :bad_start
+}
+
+// Returns the file that an old version wrote for some input.
+fn in_first_format(input: [u8], block_size: BlockSize) -> List<u8> {
+  var file = copy old_magic.bytes, sum = u32(0)
+  for bytes in input.chunks(block_size) {
+    stream = block.encode(bytes, :without_phases)
+    sum = crc.crc32(sum, bytes)
+    file.extend(header(bytes.size, stream.size, sum) + stream)
+  }
+
+  file + header(0, 0, sum)
+}
+
+fn in_every_format(input: [u8], block_size: BlockSize) -> List<List<u8>> {
+  [in_first_format(input, block_size)] + Counting.all.map(way => packed(input, block_size, way))
+}
+
+test "a file that starts like another format is refused for that, and no block is blamed" (
+  input: List<u8>,
+  block_size: SmallSize,
+) {
+  files = in_every_format(input, block_size)
+  for file in files {
+    expect unpacked(file) == input
+    for other in files {
+      var damaged = concat([other[..4], file[4..]]), output = List<u8>()
+
+      // With no blocks, only those bytes tell CSE1 from CSE2.
+      if damaged == other { continue }
+      expect unpack_into(edit output, damaged) fails :bad_start
+      expect output == []
+    }
+  }
+}
+
+test "a first block that has another format's checksum is blamed for it" (
+  input: List<u8>,
+  block_size: SmallSize,
+) {
+  files = in_every_format(input + [0], block_size)
+  for file in files {
+    for other in files {
+      damaged = concat([file[..12], other[12..16], file[16..]])
+      if damaged != file { expect unpacked(damaged) fails :bad_block(1) }
+    }
+  }
 }
 
 test "the format with phases hasn't changed" {

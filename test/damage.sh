@@ -50,7 +50,12 @@ damage digits --phases
 
 # That file has phases, and this makes it say that it hasn't.
 flip 3 $((0x50 ^ 0x32))
-refused "digits, with its record of phases changed" "block 1 is damaged"
+refused "digits, with its record of phases changed" "the start of the input is damaged"
+
+# This makes CSE2 say CSE1, where the first block fills a batch by itself.
+head -c 40M /dev/zero | "$PROGRAM" compress --block-size 32M -o packed
+flip 3 3
+refused "zeros, with the wrong version" "the start of the input is damaged"
 
 seq 1 4000000 > many
 "$PROGRAM" compress many -o packed
