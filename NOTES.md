@@ -53,7 +53,9 @@ These hold with `--phases` and without it.
 - Files are written as CSE2, or as CSEP with phases, which has as many bytes of headers and
   checksums. Those that begin with CSE1 are still restored, but their checksum leaves out the number
   of bytes, so it can miss damage in a run of zeros or of ones.
-- A file whose record of phases has been changed is refused as damaged, even if it has no blocks.
+- A file whose record of phases has been changed is refused, even if it has no blocks, with "the
+  start of the input is damaged". So is one with blocks that has CSE1 and CSE2 swapped. To tell, a
+  first block that fails is tried in the other formats, so it can take three times as long to refuse.
 - `decompress` refuses `--phases` with exit code 2.
 - Files that an earlier version wrote wrongly, because of a bug in its crews, needn't open.
 - Nothing may follow the end of a compressed file, so two that are joined are refused.

@@ -25,6 +25,7 @@ import ./circle { BlockSize }
 const magic = "CSE2"
 const phases_magic = "CSEP"
 const old_magic = "CSE1"
+const formats: List<Text> = [magic, phases_magic, old_magic]
 const header_size = 12
 
 // Blocks are worked on side by side, in batches that end at either of these limits.
@@ -178,75 +179,103 @@ pub fn each_block<E>(
   visit: fn([u8], Size) fails E,
 ) -> Counting {
   start = read(magic.size)
-  counting: Counting = if start == phases_magic.bytes {
-    :with_phases
-  } else if start == magic.bytes or start == old_magic.bytes {
-    :without_phases
-  } else {
-    fail Damaged.not_compressed
-  }
-
-  var checksum = Checksum { ..Checksum.new(counting), counts_bytes: start != old_magic.bytes }
-  var frames = List<Frame>(), bytes_held = 0, number = 1
+  format = formats.first_where(name => name.bytes == start) else fail Damaged.not_compressed
+  var checker = Checker.new(format), number = 1
   loop {
-    // The frames that are waiting come first in the file. If one is damaged, this may not even be
-    // where a frame starts.
-    entry = read_entry(number, read) catch failure {
-      unpack(frames, counting, edit checksum, visit)
-      fail failure
+    var batch = List<Entry>()
+    {
+      // The frames that were read come first in the file. If one of them is damaged, the reading
+      // may have failed where no frame starts.
+      read_batch(edit batch, number, read) catch failure {
+        checker.unpack(batch, visit)
+        fail failure
+      }
+
+      checker.unpack(batch, visit)
+    } catch Damaged(damage) {
+      if checker.is_at_start and has_other_format(batch, format, read) { fail Damaged.bad_start }
+      fail damage
     }
 
+    if batch.last() is some(:end(_)) {
+      if not read(1).is_empty() { fail Damaged.trailing_bytes }
+      return checker.counting
+    }
+
+    number = number.saturating_add(batch.size)
+  }
+}
+
+// Reads entries, from the one with this number, until the batch is full or has the end.
+fn read_batch<E>(edit batch: List<Entry>, first: Int, read: fn(Size) -> List<u8> fails E) {
+  var bytes_held = 0
+  while batch.size < batch_blocks and bytes_held < batch_bytes {
+    batch.push(read_entry(first.saturating_add(batch.size), read))
+    :frame(frame) = batch[batch.size - 1] else return
+    bytes_held += frame.block_size + frame.stream.size
+  }
+}
+
+// Checks a file's entries in order. It's at the start until a block has passed.
+data Checker { counting: Counting, checksum: Checksum, is_at_start: Bool = true }
+
+fn Checker.new(format: Str) -> Checker {
+  counting: Counting = if format == phases_magic { :with_phases } else { :without_phases }
+  checksum = Checksum { ..Checksum.new(counting), counts_bytes: format != old_magic }
+  Checker { counting, checksum }
+}
+
+// Visits the entries' blocks, as far as the first damage.
+fn Checker.unpack<E>(edit self, entries: [Entry], visit: fn([u8], Size) fails E) {
+  blocks = decode_all(entries, @counting)
+  for at, entry in entries {
     match entry {
       :frame(frame) => {
-        bytes_held += frame.block_size + frame.stream.size
-        frames.push(frame)
-        number = number.saturating_add(1)
+        bytes = blocks[at] else fail Damaged.bad_block(frame.number)
+        @checksum.add(bytes)
+        if @checksum.value() != frame.checksum { fail Damaged.bad_block(frame.number) }
+        @is_at_start = false
+        visit(bytes, frame.stream.size)
       }
-      :end(expected) => {
-        unpack(frames, counting, edit checksum, visit)
-        if checksum.value() != expected { fail Damaged.bad_end }
-        if not read(1).is_empty() { fail Damaged.trailing_bytes }
-        return counting
-      }
-    }
-
-    if is_full(frames.size, bytes_held) {
-      unpack(frames, counting, edit checksum, visit)
-      frames.clear()
-      bytes_held = 0
+      :end(expected) => if @checksum.value() != expected { fail Damaged.bad_end }
     }
   }
 }
 
-// Visits the frames' blocks, and adds them to the checksum.
-fn unpack<E>(
-  frames: [Frame],
-  counting: Counting,
-  edit checksum: Checksum,
-  visit: fn([u8], Size) fails E,
-) {
-  blocks = decode_all(frames, counting)
-  for at, frame in frames {
-    bytes = blocks[at] else fail Damaged.bad_block(frame.number)
-    checksum.add(bytes)
-    if checksum.value() != frame.checksum { fail Damaged.bad_block(frame.number) }
-    visit(bytes, frame.stream.size)
-  }
+fn Checker.accepts(edit self, entries: [Entry]) -> Bool {
+  @unpack(entries, (_, _) => {}) catch _ { return false }
+  true
 }
 
 // A stream that's refused gives none, and doesn't cost the blocks before it.
-fn decode_all(frames: [Frame], counting: Counting) -> List<List<u8>?> {
+fn decode_all(entries: [Entry], counting: Counting) -> List<List<u8>?> {
   claim never panics
-  claim result.size == frames.size
+  claim result.size == entries.size
 
-  parallel.map(frames, frame => frame.decode(counting))
+  parallel.map(entries, entry => entry.decode(counting))
 }
 
-fn Frame.decode(self, counting: Counting) -> List<u8>? {
-  block.decode(@stream, @block_size, counting) catch _ { none }
+fn Entry.decode(self, counting: Counting) -> List<u8>? {
+  :frame(frame) = self else return none
+  block.decode(frame.stream, frame.block_size, counting) catch _ { none }
 }
 
-fn is_full(blocks: Size, bytes: Size) -> Bool { blocks >= batch_blocks or bytes >= batch_bytes }
+// Whether the first entry is sound in another format, so that it's the file's start that's wrong.
+fn has_other_format<E>(batch: [Entry], format: Str, read: fn(Size) -> List<u8> fails E) -> Bool {
+  if batch.is_empty() { return false }
+  for other in formats {
+    var checker = Checker.new(other)
+    if other == format or not checker.accepts(batch[..1]) { continue }
+    if other == phases_magic or format == phases_magic { return true }
+
+    // One flipped bit can turn CSE2's checksum into CSE1's, so here the next entry decides.
+    if batch.size > 1 { return checker.accepts(batch[1..2]) }
+    next = read_entry(2, read) catch _ { return false }
+    return checker.accepts([next])
+  }
+
+  false
+}
 
 fn header(block_size: Size, stream_size: Size, checksum: u32) -> List<u8> {
   var bytes = List<u8>()
