@@ -1,7 +1,8 @@
 // These tests run the real main on a simulated machine.
+import sim
 import server/scenarios {
-  CommandResult, check_all_or_nothing, main_host, read_file, read_file_bytes, run_command,
-  write_file,
+  CommandResult, check_all_or_nothing, main_host, read_file, read_file_bytes, remove_file,
+  run_command, write_file,
 }
 
 const poem = "the rain in spain stays mainly in the plain\n"
@@ -516,5 +517,38 @@ test "whatever fails, nobody else can read a file that's left" with scenarios {
     for entry in entries {
       if entry.stat.kind is :file { expect mode_of("./{entry.name}") == 0o600 }
     }
+  })
+}
+
+// Runs a command, and calls `meanwhile` just before one of its file operations. Returns none if it
+// has fewer.
+fn interrupt<T>(command: Str, operation: Int, meanwhile: concurrent fn() -> T) -> T? {
+  (run, answer) =
+    sim.pause_at_file_operation(operation, 1m, () => run_command(command), _ => meanwhile())
+  expect run == CommandResult {}
+  answer
+}
+
+fn has_partial_file() -> Bool {
+  names = main_host().run_function(() => io.list_names(".") catch e { panic("{e}") })
+  names.any(name => name.starts_with(".out"))
+}
+
+test "an output that's made private or removed during a run ends up private" with scenarios {
+  (command, is_removed) = (each("compress diary", "decompress packed"), each(false, true))
+  with_diary(0o600, () => {
+    for operation in 1..100 {
+      write_file("out", poem)
+      set_mode("out", 0o644)
+      was_changed = interrupt("{command} -o out", operation, () => {
+        if not has_partial_file() { return false }
+        if is_removed { remove_file("out") } else { set_mode("out", 0o600) }
+        true
+      })
+
+      if was_changed == true { break }
+    }
+
+    expect mode_of("out") == 0o600
   })
 }
