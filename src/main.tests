@@ -1,8 +1,8 @@
 // These tests run the real main on a simulated machine.
 import sim
 import server/scenarios {
-  CommandResult, check_all_or_nothing, main_host, read_file, read_file_bytes, remove_file,
-  run_command, write_file,
+  CommandResult, check_all_or_nothing, main_host, read_file, read_file_bytes, run_command,
+  write_file,
 }
 
 const poem = "the rain in spain stays mainly in the plain\n"
@@ -529,26 +529,132 @@ fn interrupt<T>(command: Str, operation: Int, meanwhile: concurrent fn() -> T) -
   answer
 }
 
+// With no mode, there's no output.
+fn set_output(mode: Int?) {
+  bits = mode else return main_host().run_function(() => io.remove("out") catch e { panic("{e}") })
+  if mode_of("out") is none { write_file("out", poem) }
+  set_mode("out", bits)
+}
+
 fn has_partial_file() -> Bool {
   names = main_host().run_function(() => io.list_names(".") catch e { panic("{e}") })
-  names.any(name => name.starts_with(".out"))
+  names.any(name => name.starts_with("."))
+}
+
+// Runs a command that writes `out`, and calls `change` as soon as there's a partial file.
+fn run_while(command: Str, set_up: fn(), change: concurrent fn()) {
+  for operation in 1..100 {
+    set_up()
+    was_changed = interrupt(command, operation, () => {
+      if has_partial_file() { change() }
+      has_partial_file()
+    })
+
+    if was_changed == true { return }
+  }
+
+  panic("there was never a partial file")
 }
 
 test "an output that's made private or removed during a run ends up private" with scenarios {
-  (command, is_removed) = (each("compress diary", "decompress packed"), each(false, true))
+  (command, later) = (each("compress diary", "decompress packed"), each(0o600, none))
   with_diary(0o600, () => {
-    for operation in 1..100 {
-      write_file("out", poem)
-      set_mode("out", 0o644)
-      was_changed = interrupt("{command} -o out", operation, () => {
-        if not has_partial_file() { return false }
-        if is_removed { remove_file("out") } else { set_mode("out", 0o600) }
-        true
-      })
+    run_while("{command} -o out", () => set_output(0o644), () => set_output(later))
+    expect mode_of("out") == 0o600
+  })
+}
 
-      if was_changed == true { break }
+type Mode = Int where 0 <= it <= 0o777
+
+// No program can look at a file and replace it in one step. Replacing takes this many operations.
+const operations_to_replace = 1
+
+test "whenever an output changes, the finished file has only what both it and the change allow" (
+  first: Mode?,
+  later: Mode?,
+) with scenarios {
+  is_private = each(false, true)
+  at_first = first.map(mode => mode | 0o600)
+  as_new = if is_private { 0o600 } else { 0o644 }
+  allowed = later else if is_private { 0o600 } else { 0o777 }
+  with_diary(as_new, () => {
+    var modes = List<Int?>()
+    for operation in 1..100 {
+      set_output(none)
+      set_output(at_first)
+      is_writing = interrupt("decompress packed -o out", operation, () => {
+        if has_partial_file() { set_output(later) }
+        has_partial_file()
+      }) else break
+
+      if is_writing { modes.push(mode_of("out")) }
     }
 
-    expect mode_of("out") == 0o600
+    expect modes.size > operations_to_replace
+    for mode in modes[..modes.size - operations_to_replace] {
+      expect mode == (at_first else as_new) & allowed
+    }
+  })
+}
+
+test "a link that's changed during a run doesn't hide what the output lacks" with scenarios {
+  (input_mode, change) = each((0o600, "removed"), (0o644, "restricted"), (0o644, "replaced"))
+  with_diary(input_mode, () => {
+    write_file("secret", poem)
+    set_mode("secret", 0o600)
+    run_while(
+      "decompress packed -o out",
+      () => {
+        write_file("target", poem)
+        set_output(none)
+        make_link("out", "target")
+      },
+      () => {
+        set_output(none)
+        if change == "restricted" { set_mode("target", 0o600) }
+        if change == "replaced" { make_link("out", "secret") }
+      },
+    )
+
+    expect read_file("target") == diary and mode_of("target") == 0o600
+  })
+}
+
+test "an output's old owner and group don't get it back" with scenarios {
+  (mode, expected) = each((0o640, 0o600), (0o664, 0o644), (0o604, 0o600))
+  with_diary(0o600, () => {
+    run_while(
+      "decompress packed -o out",
+      () => {
+        set_output(none)
+        set_output(mode)
+        main_host().run_function(() => file_details.chown("out", 7, 7) catch e { panic("{e}") })
+      },
+      () => main_host()
+        .run_function(() => file_details.chown("out", 0, 0) catch e { panic("{e}") }),
+    )
+
+    found = main_host().run_function(() => {
+      file_details.metadata("out", follow: true) catch e { panic("{e}") }
+    })
+
+    expect found?.user == 0 and found?.mode == expected
+  })
+}
+
+test "a power cut after the run doesn't make the output public again" with scenarios {
+  seed = each(0..10)
+  with_diary(0o600, () => {
+    run_while("decompress packed -o out", () => set_output(0o644), () => set_output(0o600))
+    main_host().edit_disk(disk => disk.restart(seed))
+    expect read_file("out") == diary and mode_of("out") == 0o600
+  })
+}
+
+test "a private input can be saved on a disk that keeps no modes" with scenarios {
+  with_diary(0o600, () => {
+    main_host().edit_disk(disk => { disk.fixed_mode = 0o750 })
+    expect run_command("decompress packed -o out") == CommandResult {}
+    expect read_file("out") == diary and mode_of("out") == 0o750
   })
 }

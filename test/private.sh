@@ -32,6 +32,29 @@ has_mode piped 644
 wait $!
 [ -p pipe ]
 
+# Compresses a pipe to `out`, and runs a command while that waits for its input.
+meanwhile() {
+  "$PROGRAM" compress -o out < pipe &
+  {
+    # A pipe holds less than this, so the program has made its partial file and begun to read.
+    head -c 2M /dev/zero
+    "$@"
+  } > pipe
+  wait $!
+}
+
+# Nothing that's taken from the output during a run comes back.
+touch out
+meanwhile chmod 600 out
+has_mode out 600
+meanwhile install -m 440 diary out
+has_mode out 440
+(umask 077; touch out)
+meanwhile chmod 666 out
+has_mode out 600
+meanwhile ln -s diary out
+has_mode out 600
+
 # This input is all holes, and is far too long to finish before the kill.
 truncate -s 100G endless
 chmod 600 endless
@@ -57,6 +80,25 @@ os.setxattr("shared", "system.posix_acl_default", struct.pack("<I", 2) + entries
   has_mode shared/private 600
   "$PROGRAM" compress -o shared/usual < diary
   has_mode shared/usual 666
+
+  # Gives `out` mode 0640, and an ACL that also lets one user read it.
+  let_read() {
+    python3 -c '
+import os, struct, sys
+acl = [(0x01, 6, -1), (0x02, 4, int(sys.argv[1])), (0x04, 0, -1), (0x10, 4, -1), (0x20, 0, -1)]
+entries = b"".join(struct.pack("<HHi", *entry) for entry in acl)
+os.setxattr("out", "system.posix_acl_access", struct.pack("<I", 2) + entries)
+' "$1"
+  }
+
+  touch out
+  let_read 1001
+  meanwhile true
+  has_mode out 640
+  touch out
+  let_read 1001
+  meanwhile let_read 1002
+  has_mode out 600
 else
   echo "the check with an ACL needs python3, and a disk that has ACLs" > "$SKIP_FILE"
 fi
