@@ -26,6 +26,7 @@ These hold with `--phases` and without it.
 10. Listing makes and changes no file.
 11. From a damaged file, standard output gets exactly the sound blocks before the first damage, and
     the message never blames a sound block.
+12. Compressing and restoring never undo my making their output private.
 
 ## Other rules
 - A pattern "leaves a choice" if either bit can follow it. It's visited even if it always follows
@@ -46,6 +47,11 @@ These hold with `--phases` and without it.
 - If part of the input can't be read, standard output still gets the sound blocks before it.
 - A header with an impossible size of block is called damaged, wherever its stream would end. If a
   size in the empty frame at the end is damaged, the message names the block after the last.
+- If an output's group or ACL is changed during a run, the finished file has the ones that it began
+  with, but gives its group and others only what the output gave everyone. If its owner is changed
+  during a run by root, the finished file is root's.
+- A link that's put at the output's name during a run is replaced, by a file of at most 0600 if the
+  program can't follow it.
 - `/dev/stdin` is a named input like any other link, so it's private if it leads to a private file.
 - A run that's interrupted leaves a hidden partial file, until the same output is next written.
 - The partial file for an existing output has that output's permissions, even if the input is

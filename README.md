@@ -21,7 +21,12 @@ is private if it's a named regular file, or a link to one, whose mode doesn't le
 others read it. From standard input or a pipe, a new file gets the usual permissions. An output file
 that already exists keeps its permissions, even if the input is private, and so does one that the
 shell makes for `>`. The hidden partial file for an existing output has that output's permissions
-too. So if others can read the output, they can read what an interrupted run leaves beside it.
+too, as they were when the run began. So if others could read the output, they can read what an
+interrupted run leaves beside it.
+
+The finished file loses any permission that the output lacks just before it's replaced, even if that
+output first appeared during the run, and it gains none. So `chmod 600` on an output works while the
+program runs. If the output has gone by then, a private input gives at most 0600.
 
 A report adds up the lengths past 256 in ranges that double: 257-512, 513-1024 and so on.
 `--group-after` sets another length in place of 256, and `--group-after never` turns that off.
@@ -238,6 +243,17 @@ Only tested:
 - The rows are right, and the last line is exactly the report's.
 - Adding up the totals doesn't panic. They would overflow at 64 PiB.
 
+### Outputs
+Proved: the mode that's worked out for a finished file has no permission that its partial file or
+the output lacks. It has all the others, if the two have the same group and ACL. If the input is
+private and the output has gone, it's at most 0600.
+
+Only tested:
+- The output is looked at just before it's replaced, and the finished file gets that mode. Looking
+  and replacing are two steps, so a change in the instant between them is still lost.
+- A new file from a private input is private, and so is any part of it that a kill, a power cut or a
+  failing disk leaves.
+
 ### The rest
 Checked on every run: the encoder stops if its sort gives more or fewer rows than the circle has
 bits, or with phases, bytes.
@@ -249,5 +265,3 @@ Only tested:
 - However a report is grouped, its totals are the same, and its rows add up exactly to the size of
   the real file.
 - Phases make an x86-64 program at least 5% smaller, and source code no larger (test/run.sh).
-- A new file from a private input is private, and so is any part of it that a kill, a power cut or a
-  failing disk leaves.

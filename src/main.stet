@@ -117,6 +117,19 @@ fn open_input(file: Path?, output: Path?) -> (io.Reader, Bool) {
   (opened.into_reader(), privacy.is_private(metadata))
 }
 
+// Has `work` read the input and write the output.
+fn convert<E>(
+  file: cli.FileOrDash?,
+  output: cli.FileOrDash?,
+  work: fn(take io.Reader, fn([u8]) fails io.Error) fails E | io.Error,
+) {
+  (reader, is_private) = open_input(file?.path(), output?.path())
+  var opened: io.Reader? = reader
+  privacy.save(output?.path(), is_private, write => {
+    work(opened.take() else panic("the output is only filled once"), write)
+  })
+}
+
 fn list(file: Path?) {
   // No file is made or changed.
   claim never uses files except [files.read]
@@ -125,33 +138,16 @@ fn list(file: Path?) {
   io.with_stdout(write => listing.print(size => read_up_to(edit input, size), write))
 }
 
+// allow(unused-provider): the input isn't meant to be read through the output's disk.
 fn run(command: Command) {
   match command {
-    :compress(file, options) => {
-      (reader, is_private) = open_input(file?.path(), options.output?.path())
-      var opened: io.Reader? = reader
-      with Fs, Disk = privacy.OutputDisk { is_private } {
-        io.save_or_print(options.output?.path(), write => {
-          input = opened.take() else panic("the output is only filled once")
-          archive.compress(
-            options.block_size.bytes,
-            counting(options.phases),
-            input,
-            read_up_to,
-            write,
-          )
-        })
-      }
-    }
-    :decompress(file, options) => {
-      (reader, is_private) = open_input(file?.path(), options.output?.path())
+    :compress(file, options) => convert(file, options.output, (take input, write) => {
+      archive.compress(options.block_size.bytes, counting(options.phases), input, read_up_to, write)
+    })
+    :decompress(file, options) => convert(file, options.output, (take reader, write) => {
       var input = reader
-      with Fs, Disk = privacy.OutputDisk { is_private } {
-        io.save_or_print(options.output?.path(), write => {
-          archive.decompress(size => read_up_to(edit input, size), write)
-        })
-      }
-    }
+      archive.decompress(size => read_up_to(edit input, size), write)
+    })
     :report(file, options) => {
       input = io.reader_or_stdin(file?.path())
       group_after = options.group_after.length

@@ -488,12 +488,13 @@ test "an output that exists keeps its permissions" with scenarios {
   })
 }
 
-test "a private output can go in a folder that can't be listed" with scenarios {
-  with_diary(0o600, () => {
+test "an output can go in a folder that can't be listed" with scenarios {
+  mode = each(0o600, 0o644)
+  with_diary(mode, () => {
     write_file("drop/other", poem)
     set_mode("drop", 0o300)
     expect run_command("decompress packed -o drop/unpacked") == CommandResult {}
-    expect mode_of("drop/unpacked") == 0o600
+    expect mode_of("drop/unpacked") == mode
   })
 }
 
