@@ -64,3 +64,19 @@ refused "30 blocks, without the last byte" "the input is cut short" many
 flip $(($(wc -c < packed) - 13)) 1
 head -c $((29 << 20)) many > sound
 refused "30 blocks, with the last one changed" "block 30 is damaged" sound
+
+# Standard output gets every sound block by any of its names, and so does a named pipe.
+seq 1 20000 > few
+"$PROGRAM" compress few --block-size 10K | head -c -1 > damaged
+ln -s /dev/stdout link
+for name in - /dev/stdout /proc/self/fd/1 link; do
+  "$PROGRAM" decompress damaged -o "$name" 2> errors | cmp - few
+  code=0
+  "$PROGRAM" decompress damaged -o "$name" > output 2> errors || code=$?
+  [ "$code" = 1 ]
+  cmp output few
+done
+mkfifo pipe
+"$PROGRAM" decompress damaged -o pipe 2> errors &
+cmp pipe few
+wait $! || [ $? = 1 ]
