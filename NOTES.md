@@ -44,6 +44,7 @@ These hold with `--phases` and without it.
 - Data that doesn't compress is still sent as counts, and never stored as it is, so that sizes show
   what the method does.
 - An output file is replaced whole or not at all, and is refused if it's the named input.
+- An output that's a pipe, a terminal or a link to a standard stream gets what standard output would.
 - If part of the input can't be read, standard output still gets the sound blocks before it.
 - A header with an impossible size of block is called damaged, wherever its stream would end. If a
   size in the empty frame at the end is damaged, the message names the block after the last.

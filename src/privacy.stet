@@ -1,19 +1,30 @@
-// Keeps a file that's made from a private one private, and an output that's made private too.
+// Saves an output. It stays private if its input is, or if it's made private in the meantime.
 import io
-import system { At, FileId, FsError, OpenFile, Overwrite }
+import system { At, FileAccess, OpenFile, OpenMode, Overwrite }
 import unix
 
 pub fn is_private(input: unix.Metadata) -> Bool {
   input.kind is :file and input.mode & 0o044 != 0o044
 }
 
-// Saves what `fill` writes, or prints it if there's no output.
-pub fn save<E>(
-  output: Path?,
-  is_private: Bool,
-  fill: fn(fn([u8]) fails io.Error) fails E | io.Error,
-) {
-  with Fs, Disk = OutputDisk { output, is_private } { io.save_or_print(output, fill) }
+// What a save has found its output to be.
+port Saving {
+  has_opened_stream() -> Bool
+}
+
+// Saves what `fill` writes, or prints it if there's no output. If `fill` fails, a file is left as
+// it was, but a stream gets all that was written.
+pub fn save<E: Owned>(output: Path?, is_private: Bool, fill: fn(fn([u8]) fails io.Error) fails E) {
+  var failure: E? = none
+  with Fs, Disk, Saving = OutputDisk { output, is_private } {
+    io.save_or_print(output, write => fill(write) catch reason {
+      // Failing here drops what's buffered for a stream that has a name.
+      if not Saving.has_opened_stream() { fail reason }
+      failure = reason
+    })
+  }
+
+  if take failure is some(reason) { fail reason }
 }
 
 // Who may use a file. `acl` has the entries of its ACL that its mode doesn't show.
@@ -117,7 +128,7 @@ fn narrow(draft: OpenFile, places: [At], is_private: Bool) {
 // `io.save_or_print` takes no mode, and the other ways fall short. A folder's default ACL overrides
 // a umask, a chmod comes too late, and `io.Folder.save_with` fails in a folder that can't be
 // listed.
-data OutputDisk { output: Path?, is_private: Bool, places: List<At> = [] }
+data OutputDisk { output: Path?, is_private: Bool, places: List<At> = [], is_stream: Bool = false }
 
 OutputDisk is Disk {
   fn draft(
@@ -138,8 +149,13 @@ OutputDisk is Disk {
     Disk.publish(draft, even_if_canceled, stays_open)
   }
 
-  forward open,
-    open_like,
+  fn open(edit self, at: At, mode: OpenMode, access: FileAccess) -> Disk.open {
+    opened = Disk.open(at, mode, access)
+    if mode is :to_stream and opened is :ok(_) { @is_stream = true }
+    opened
+  }
+
+  forward open_like,
     open_to_change,
     open_above,
     save_target,
@@ -165,6 +181,10 @@ OutputDisk is Disk {
     free_space,
     close,
     real_path
+}
+
+OutputDisk is Saving {
+  fn has_opened_stream(self) -> Bool { @is_stream }
 }
 
 // A save uses this port too.
