@@ -659,3 +659,28 @@ test "a private input can be saved on a disk that keeps no modes" with scenarios
     expect read_file("out") == diary and mode_of("out") == 0o750
   })
 }
+
+test "an input that's moved to the output's name during a run isn't replaced" with scenarios {
+  (command, input) = each(("compress", "diary"), ("decompress", "packed"))
+  with_diary(0o644, () => {
+    before = read_file_bytes(input)
+    for operation in 1..100 {
+      (run, was_moved) = sim.pause_at_file_operation(
+        operation,
+        1m,
+        () => run_command("{command} {input} -o out"),
+        _ => has_partial_file() and main_host().run_function(() => {
+          io.rename("./{input}", "out") catch e { panic("{e}") }
+          true
+        }),
+      )
+
+      if was_moved == true {
+        expect run == failure(2, "the output would replace the input")
+        break
+      }
+    }
+
+    expect read_file_bytes("out") == before
+  })
+}
