@@ -26,7 +26,7 @@ These hold with `--phases` and without it.
 10. Listing makes and changes no file.
 11. From a damaged file, standard output gets exactly the sound blocks before the first damage, and
     the message never blames a sound block.
-12. Compressing and restoring never undo my making their output private.
+12. Compressing and restoring never change their input, or undo my making their output private.
 
 ## Other rules
 - A pattern "leaves a choice" if either bit can follow it. It's visited even if it always follows
@@ -43,7 +43,12 @@ These hold with `--phases` and without it.
 - No block is refused for the memory that it needs.
 - Data that doesn't compress is still sent as counts, and never stored as it is, so that sizes show
   what the method does.
-- An output file is replaced whole or not at all, and is refused if it's the named input.
+- An output file is replaced whole or not at all.
+- A named output is refused if it's the named input, even if that isn't a regular file. So is one
+  that the input has been moved to by the time that all the data is written.
+- If standard error is the input file, `compress` and `decompress` fail without a message.
+- /dev/stdin, /dev/stdout and /dev/stderr say which files the standard streams are. On a system that
+  lacks them, an input that's a standard stream's file isn't noticed.
 - An output that's a pipe, a terminal or a link to a standard stream gets what standard output would.
 - If part of the input can't be read, standard output still gets the sound blocks before it.
 - A header with an impossible size of block is called damaged, wherever its stream would end. If a
@@ -54,7 +59,8 @@ These hold with `--phases` and without it.
 - A link that's put at the output's name during a run is replaced, by a file of at most 0600 if the
   program can't follow it.
 - `/dev/stdin` is a named input like any other link, so it's private if it leads to a private file.
-- A run that's interrupted leaves a hidden partial file, until the same output is next written.
+- A run that's interrupted leaves a hidden partial file, until the same output is next written
+  from some other input.
 - The partial file for an existing output has that output's permissions, even if the input is
   private. It doesn't count as newly made.
 - Files are written as CSE2, or as CSEP with phases, which has as many bytes of headers and

@@ -13,6 +13,10 @@ With no file, a command reads standard input, and with no `-o` it writes standar
 `--block-size` sets the bytes in a block, from 1 to 128M, and is 1M by default. The exit code is 1
 for damaged input, and 2 for a wrong command line or a file that can't be read or written.
 
+If their input and output are the same regular file, by any name or standard stream, `compress` and
+`decompress` write nothing, say "the output would replace the input", and exit with 2. A terminal or
+/dev/null can be both standard input and standard output.
+
 With `--phases`, `compress` and `report` count the bits at each place in a byte apart. A file
 records how it was made, so `decompress` restores either kind, and refuses that option.
 
@@ -251,6 +255,7 @@ private and the output has gone, it's at most 0600.
 Only tested:
 - The output is looked at just before it's replaced, and the finished file gets that mode. Looking
   and replacing are two steps, so a change in the instant between them is still lost.
+- Compressing and restoring never change their input (test/input.sh).
 - A new file from a private input is private, and so is any part of it that a kill, a power cut or a
   failing disk leaves.
 

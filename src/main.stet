@@ -8,6 +8,7 @@ import ./archive
 import ./block { Counting }
 import ./circle { BlockSize, margin }
 import ./listing
+import ./overlap
 import ./privacy
 import ./report
 
@@ -86,8 +87,6 @@ fn counting(has_phases: Bool) -> Counting {
   if has_phases { :with_phases } else { :without_phases }
 }
 
-data WouldOverwriteInput {}
-
 // Returns the next `size` bytes, or all that are left.
 fn read_up_to(edit input: io.Reader, size: Size) -> List<u8> {
   // The size may come from a damaged file, so memory is only taken for bytes that exist. A block
@@ -107,9 +106,8 @@ fn read_up_to(edit input: io.Reader, size: Size) -> List<u8> {
 }
 
 // Returns the input, and whether it's private.
-fn open_input(file: Path?, output: Path?) -> (io.Reader, Bool) {
+fn open_input(file: Path?) -> (io.Reader, Bool) {
   from = file else return (io.stdin(), false)
-  if output is some(to) and io.is_same_file(from, to) { fail WouldOverwriteInput {} }
 
   // The open file is asked for its mode, since its name may lead to another by now.
   opened = io.open(from)
@@ -123,10 +121,13 @@ fn convert<E>(
   output: cli.FileOrDash?,
   work: fn(take io.Reader, fn([u8]) fails io.Error) fails E | io.Error,
 ) {
-  (reader, is_private) = open_input(file?.path(), output?.path())
+  before = overlap.refuse_if_same(file?.path(), output?.path())
+  _lock = overlap.keep_if_partial(file?.path())
+  (reader, is_private) = open_input(file?.path())
   var opened: io.Reader? = reader
   privacy.save(output?.path(), is_private, write => {
     work(opened.take() else panic("the output is only filled once"), write)
+    overlap.refuse_if_moved(before, output?.path())
   })
 }
 
@@ -164,15 +165,23 @@ fn run(command: Command) {
   }
 }
 
+// Prints why a command failed, unless that would change the input of a command that must not.
+fn complain(command: Command, code: u8, message: LogLine) -> u8 {
+  :compress(file, _) | :decompress(file, _) = command else return io.report(code, message)
+  is_silent = overlap.is_standard_error(file?.path()) catch _ { false }
+  if is_silent { code } else { io.report(code, message) }
+}
+
 fn main() -> u8 {
   // Sorting and spelling jump about in memory.
   cores.use_huge_pages()
   command = cli.read<Command>("cse") catch e { return cli.report(e) }
   run(command) catch e {
     return match e {
-      archive.Damaged(damage) => io.report(1, "cse: {damage}")
-      WouldOverwriteInput(_) => io.report(2, "cse: the output would replace the input")
-      io.Error(reason) => io.report(2, "cse: {reason}")
+      archive.Damaged(damage) => complain(command, 1, "cse: {damage}")
+      overlap.WouldOverwriteInput(_) =>
+        complain(command, 2, "cse: the output would replace the input")
+      io.Error(reason) => complain(command, 2, "cse: {reason}")
     }
   }
 
