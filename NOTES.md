@@ -1,9 +1,7 @@
 # Notes
 
 ## Open questions
-- Should `list` have a quick way that reads only the headers? Its ticket doesn't mention damaged
-  files, so rule 6 applies. The checksums are of the original bytes, so it has to decode every block,
-  and takes about as long as `decompress`. A quick way would be an exception to that rule.
+None.
 
 ## Rules that must always hold
 These hold with `--phases` and without it.
@@ -18,7 +16,8 @@ These hold with `--phases` and without it.
 6. A damaged file is refused. It never crashes the program, or passes for other data. A CSE2 or CSEP
    file with one flipped bit is refused, but for the checksum's one chance in four billion.
 7. No file that the program newly makes from my private file can be read by anyone else, even for a
-   moment, or after an interrupted run.
+   moment, or after an interrupted run. Only a named input can be private, so one that's read
+   through `<` or a pipe isn't.
 8. With phases, each count is exactly how often its pattern starts at its phase. Bits from different
    places in a byte are never counted together.
 9. For any input and options, the list of what `compress` writes ends with exactly the line that
@@ -40,7 +39,8 @@ These hold with `--phases` and without it.
 - With phases, a block always writes 8 counts at length 1, each from 0 to m, and visits none there.
 - A report with phases adds up all eight in each row, and its last line ends with ", with phases."
 - Compressing doesn't check its own output, since it never removes its input.
-- No block is refused for the memory that it needs.
+- Memory and time have no limit, so no block is refused for what it needs.
+- `list` has no quick way that reads only the headers, since rule 6 applies to it too.
 - Data that doesn't compress is still sent as counts, and never stored as it is, so that sizes show
   what the method does.
 - An output file is replaced whole or not at all.
@@ -61,14 +61,14 @@ These hold with `--phases` and without it.
 - `/dev/stdin` is a named input like any other link, so it's private if it leads to a private file.
 - A run that's interrupted leaves a hidden partial file, until the same output is next written
   from some other input.
-- The partial file for an existing output has that output's permissions, even if the input is
-  private. It doesn't count as newly made.
+- The partial file for an existing output has the permissions that the output had when the run
+  began, even if the input is private. It doesn't count as newly made.
 - Files are written as CSE2, or as CSEP with phases, which has as many bytes of headers and
-  checksums. Those that begin with CSE1 are still restored, but their checksum leaves out the number
-  of bytes, so it can miss damage in a run of zeros or of ones.
+  checksums. Sound ones that begin with CSE1 still open, with no warning, but their checksum leaves
+  out the number of bytes, so it can miss damage in a run of zeros or of ones.
 - A file whose record of phases has been changed is refused, even if it has no blocks, with "the
   start of the input is damaged". So is one with blocks that has CSE1 and CSE2 swapped. To tell, a
-  first block that fails is tried in the other formats, so it can take three times as long to refuse.
+  first block that fails is tried in the other formats, so refusing it can take three times as long.
 - `decompress` refuses `--phases` with exit code 2.
 - Files that an earlier version wrote wrongly, because of a bug in its crews, needn't open.
 - Nothing may follow the end of a compressed file, so two that are joined are refused.

@@ -168,6 +168,10 @@ A block that nearly repeats itself costs more. Compressing one that's mostly the
 about 110 times its size, which is 14 GB for the largest. A 16 MiB Thue-Morse word, as one block,
 took 13 s to compress and 37 s to restore.
 
+**Beware of near copies in a large block,** since nothing limits memory or time. As one block, 32
+copies of 1 MiB of random bytes, with one bit flipped, took 49 s to compress and 76 s to restore.
+Plain random bytes took under 4 s.
+
 With phases, a large block of text needs about 22 times its size, and takes up to four times as long
 as without them. The 128 MiB of random bytes took 26 s and 22 s, and 4.1 GB. The same amount of
 mostly 0x55 took 20 s each way, and 2.1 GB. The Thue-Morse word took 13 s each way, and one of
