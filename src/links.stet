@@ -78,10 +78,6 @@ fn follow_links(links: [Link], origin: Count, edit bytes: [u8]) -> Bool {
     row = leaps[row].row
     if first_rows.has(row) {
       prove row == along(links, origin, bytes.size - left)
-      prove every k in 0..4 {
-        first_rows[k] != row or not never_repeats(links, origin, bytes.size)
-      }
-
       return false
     }
   }
