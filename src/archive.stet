@@ -1,5 +1,5 @@
-// The compressed file. It's the bytes "CSE2", a frame for each block, and an empty frame at the
-// end:
+// The compressed file. It's four bytes that name its format, a frame for each block, and an empty
+// frame at the end:
 //
 //   4 bytes   the size of the block, or 0 at the end
 //   4 bytes   the size of its stream, or 0 at the end
@@ -7,12 +7,7 @@
 //   the rest  the stream
 //
 // Numbers have their lowest byte first. The checksum runs on from block to block, so it also shows
-// a frame that was lost or moved. It's the CRC-32 of the bytes plus their number, modulo 2^32.
-//
-// A file that's made with phases begins with "CSEP", and its CRC-32 starts with those four bytes.
-// So neither kind passes for the other, even if it has no blocks.
-//
-// A file that begins with "CSE1" is like "CSE2", but has the CRC-32 alone. Those are only read.
+// a frame that was lost or moved.
 //
 // Input comes from a function `read`, which returns as many bytes as it's asked for, or else all
 // that are left.
@@ -22,10 +17,23 @@ import parallel
 import ./block { Counting }
 import ./circle { BlockSize }
 
-const magic = "CSE2"
-const phases_magic = "CSEP"
-const old_magic = "CSE1"
-const formats: List<Text> = [magic, phases_magic, old_magic]
+// A format's checksum is the CRC-32 of `crc_start` and then the original bytes. If it counts those
+// bytes, their number is added, modulo 2^32.
+//
+// CSE1 is only read. CSEP has its own `crc_start` so that neither way of counting passes for the
+// other, even in a file that has no blocks.
+table Format | magic: Str | counting: Counting | crc_start: Str | counts_bytes: Bool {
+  cse2       | "CSE2"     | :without_phases    | ""             | true
+  csep       | "CSEP"     | :with_phases       | "CSEP"         | true
+  cse1       | "CSE1"     | :without_phases    | ""             | false
+}
+
+table format_to_write(counting: Counting) -> Format {
+  :without_phases => :cse2
+  :with_phases    => :csep
+}
+
+const magic_size = 4
 const header_size = 12
 
 // Blocks are worked on side by side, in batches that end at either of these limits.
@@ -63,15 +71,15 @@ data Frame { number: Int, block_size: BlockSize, checksum: u32, stream: List<u8>
 type Entry = frame(Frame) | end(checksum: u32)
 
 // A CRC alone can stand still. After four 0xff bytes, any number of zeros leave it as it was.
-data Checksum { counts_bytes: Bool = true, crc: u32 = 0, size: u32 = 0 }
+data Checksum { format: Format, crc: u32, size: u32 = 0 }
 
-fn Checksum.new(counting: Counting) -> Checksum {
-  Checksum { crc: if counting is :with_phases { crc.crc32(0, phases_magic) } else { 0 } }
+fn Checksum.new(format: Format) -> Checksum {
+  Checksum { format, crc: crc.crc32(0, format.crc_start) }
 }
 
 fn Checksum.add(edit self, bytes: [u8]) {
   @crc = crc.crc32(@crc, bytes)
-  if @counts_bytes { @size = @size +% u32.wrap(bytes.size) }
+  if @format.counts_bytes { @size = @size +% u32.wrap(bytes.size) }
 }
 
 fn Checksum.value(self) -> u32 { @crc +% @size }
@@ -83,8 +91,9 @@ pub fn compress<I: Owned, E: Copy>(
   read: concurrent fn(edit I, Size) -> List<u8> fails E,
   write: fn([u8]) fails E,
 ) {
-  write(if counting is :with_phases { phases_magic } else { magic })
-  var source = Source { input, block_size, checksum: Checksum.new(counting) }
+  format = format_to_write(counting)
+  write(format.magic)
+  var source = Source { input, block_size, checksum: Checksum.new(format) }
   while not source.is_finished {
     (frames, rest) = fold_batch(
       source,
@@ -116,7 +125,7 @@ fn pack(take blocks: List<Block>, counting: Counting) -> List<u8> {
 pub fn frame_size(stream_size: Size) -> Size { header_size + stream_size }
 
 // Returns how many bytes a file has besides its blocks' streams.
-pub fn framing_size(blocks: Size) -> Size { magic.size + (blocks + 1) * header_size }
+pub fn framing_size(blocks: Size) -> Size { magic_size + (blocks + 1) * header_size }
 
 // `checksum` is that of this block and all those before it.
 pub data Block { bytes: List<u8>, checksum: u32 }
@@ -125,7 +134,7 @@ pub data Block { bytes: List<u8>, checksum: u32 }
 pub type Source<I> {
   input: I,
   block_size: BlockSize,
-  checksum: Checksum = Checksum {},
+  checksum: Checksum = Checksum { format: :cse2, crc: 0 },
   in_batch: Size = 0,  // the bytes read for this batch
   pub readonly is_finished: Bool = false,
 }
@@ -178,8 +187,9 @@ pub fn each_block<E>(
   read: fn(Size) -> List<u8> fails E,
   visit: fn([u8], Size) fails E,
 ) -> Counting {
-  start = read(magic.size)
-  format = formats.first_where(name => name.bytes == start) else fail Damaged.not_compressed
+  start = read(magic_size)
+  format =
+    Format.all.first_where(known => known.magic.bytes == start) else fail Damaged.not_compressed
   var checker = Checker.new(format), number = 1
   loop {
     var batch = List<Entry>()
@@ -199,7 +209,7 @@ pub fn each_block<E>(
 
     if batch.last() is some(:end(_)) {
       if not read(1).is_empty() { fail Damaged.trailing_bytes }
-      return checker.counting
+      return format.counting
     }
 
     number = number.saturating_add(batch.size)
@@ -217,17 +227,13 @@ fn read_batch<E>(edit batch: List<Entry>, first: Int, read: fn(Size) -> List<u8>
 }
 
 // Checks a file's entries in order. It's at the start until a block has passed.
-data Checker { counting: Counting, checksum: Checksum, is_at_start: Bool = true }
+data Checker { format: Format, checksum: Checksum, is_at_start: Bool = true }
 
-fn Checker.new(format: Str) -> Checker {
-  counting: Counting = if format == phases_magic { :with_phases } else { :without_phases }
-  checksum = Checksum { ..Checksum.new(counting), counts_bytes: format != old_magic }
-  Checker { counting, checksum }
-}
+fn Checker.new(format: Format) -> Checker { Checker { format, checksum: Checksum.new(format) } }
 
 // Visits the entries' blocks, as far as the first damage.
 fn Checker.unpack<E>(edit self, entries: [Entry], visit: fn([u8], Size) fails E) {
-  blocks = decode_all(entries, @counting)
+  blocks = decode_all(entries, @format.counting)
   for at, entry in entries {
     match entry {
       :frame(frame) => {
@@ -261,12 +267,12 @@ fn Entry.decode(self, counting: Counting) -> List<u8>? {
 }
 
 // Whether the first entry is sound in another format, so that it's the file's start that's wrong.
-fn has_other_format<E>(batch: [Entry], format: Str, read: fn(Size) -> List<u8> fails E) -> Bool {
+fn has_other_format<E>(batch: [Entry], format: Format, read: fn(Size) -> List<u8> fails E) -> Bool {
   if batch.is_empty() { return false }
-  for other in formats {
+  for other in Format.all {
     var checker = Checker.new(other)
     if other == format or not checker.accepts(batch[..1]) { continue }
-    if other == phases_magic or format == phases_magic { return true }
+    if other.counting != format.counting { return true }
 
     // One flipped bit can turn CSE2's checksum into CSE1's, so here the next entry decides.
     if batch.size > 1 { return checker.accepts(batch[1..2]) }

@@ -82,7 +82,7 @@ test "neither format passes for the other" {
 
 // Returns the file that an old version wrote for some input.
 fn in_first_format(input: [u8], block_size: BlockSize) -> List<u8> {
-  var file = copy old_magic.bytes, sum = u32(0)
+  var file = copy "CSE1".bytes, sum = u32(0)
   for bytes in input.chunks(block_size) {
     stream = block.encode(bytes, :without_phases)
     sum = crc.crc32(sum, bytes)
@@ -144,7 +144,7 @@ test "a file is refused if its record of phases is changed, even if it has no bl
     if byte != 'P' { check_refused(pieces, input) }
   }
 
-  check_refused([copy phases_magic.bytes] + pieces_of(packed(input, 8))[1..], input)
+  check_refused([copy "CSEP".bytes] + pieces_of(packed(input, 8))[1..], input)
 }
 
 test "a file comes back across the end of a batch" {
