@@ -11,9 +11,9 @@
 //
 // Input comes from a function `read`, which returns as many bytes as it's asked for, or else all
 // that are left.
-import cores
 import crc
 import parallel
+import ./batches { batch_bytes }
 import ./block { Counting }
 import ./circle { BlockSize }
 
@@ -22,13 +22,13 @@ import ./circle { BlockSize }
 //
 // CSE1 is only read. CSEP has its own `crc_start` so that neither way of counting passes for the
 // other, even in a file that has no blocks.
-table Format | magic: Str | counting: Counting | crc_start: Str | counts_bytes: Bool {
-  cse2       | "CSE2"     | :without_phases    | ""             | true
-  csep       | "CSEP"     | :with_phases       | "CSEP"         | true
-  cse1       | "CSE1"     | :without_phases    | ""             | false
+pub table Format | magic: Str | counting: Counting | crc_start: Str | counts_bytes: Bool {
+  cse2           | "CSE2"     | :without_phases    | ""             | true
+  csep           | "CSEP"     | :with_phases       | "CSEP"         | true
+  cse1           | "CSE1"     | :without_phases    | ""             | false
 }
 
-table format_to_write(counting: Counting) -> Format {
+pub table format_to_write(counting: Counting) -> Format {
   :without_phases => :cse2
   :with_phases    => :csep
 }
@@ -36,13 +36,8 @@ table format_to_write(counting: Counting) -> Format {
 const magic_size = 4
 const header_size = 12
 
-// Blocks are worked on side by side, in batches that end at either of these limits.
+// Blocks are decoded side by side, in batches that end at this many, or at `batch_bytes`.
 const batch_blocks = 256
-const batch_bytes = 32 << 20
-
-// A core takes small blocks several at a time, up to either of these limits.
-const job_blocks = 32
-const job_bytes = 16 << 10
 
 // Blocks are numbered from 1.
 pub type Damaged =
@@ -71,107 +66,24 @@ data Frame { number: Int, block_size: BlockSize, checksum: u32, stream: List<u8>
 type Entry = frame(Frame) | end(checksum: u32)
 
 // A CRC alone can stand still. After four 0xff bytes, any number of zeros leave it as it was.
-data Checksum { format: Format, crc: u32, size: u32 = 0 }
+pub type Checksum { format: Format, crc: u32, size: u32 = 0 }
 
-fn Checksum.new(format: Format) -> Checksum {
+pub fn Checksum.new(format: Format) -> Checksum {
   Checksum { format, crc: crc.crc32(0, format.crc_start) }
 }
 
-fn Checksum.add(edit self, bytes: [u8]) {
+pub fn Checksum.add(edit self, bytes: [u8]) {
   @crc = crc.crc32(@crc, bytes)
   if @format.counts_bytes { @size = @size +% u32.wrap(bytes.size) }
 }
 
-fn Checksum.value(self) -> u32 { @crc +% @size }
-
-pub fn compress<I: Owned, E: Copy>(
-  block_size: BlockSize,
-  counting: Counting,
-  take input: I,
-  read: concurrent fn(edit I, Size) -> List<u8> fails E,
-  write: fn([u8]) fails E,
-) {
-  format = format_to_write(counting)
-  write(format.magic)
-  var source = Source { input, block_size, checksum: Checksum.new(format) }
-  while not source.is_finished {
-    (frames, rest) = fold_batch(
-      source,
-      read,
-      List<List<u8>>(),
-      (take blocks) => pack(blocks, counting),
-      (edit frames, take more) => frames.push(more),
-    )
-    source = rest
-    for bytes in frames { write(bytes) }
-  }
-
-  write(header(0, 0, source.checksum.value()))
-}
-
-fn pack(take blocks: List<Block>, counting: Counting) -> List<u8> {
-  var frames = List<u8>()
-  for one in take blocks {
-    (size, checksum) = (one.bytes.size, one.checksum)
-    stream = block.encode(take one.bytes, counting)
-    frames.extend(header(size, stream.size, checksum))
-    frames.extend(stream)
-  }
-
-  frames
-}
+pub fn Checksum.value(self) -> u32 { @crc +% @size }
 
 // Returns how many bytes a block takes in a file.
 pub fn frame_size(stream_size: Size) -> Size { header_size + stream_size }
 
 // Returns how many bytes a file has besides its blocks' streams.
 pub fn framing_size(blocks: Size) -> Size { magic_size + (blocks + 1) * header_size }
-
-// `checksum` is that of this block and all those before it.
-pub data Block { bytes: List<u8>, checksum: u32 }
-
-// Some input that's being cut into blocks.
-pub type Source<I> {
-  input: I,
-  block_size: BlockSize,
-  checksum: Checksum = Checksum { format: :cse2, crc: 0 },
-  in_batch: Size = 0,  // the bytes read for this batch
-  pub readonly is_finished: Bool = false,
-}
-
-pub fn Source.new<I>(take input: I, block_size: BlockSize) -> Source<I> {
-  Source { input, block_size }
-}
-
-// Has each core read some blocks and `work` on them, until it has done a batch. Their results are
-// added to the total in order.
-pub inline fn fold_batch<I: Owned, T: Owned, R: Copy + Owned, E: Copy>(
-  take source: Source<I>,
-  read: concurrent fn(edit I, Size) -> List<u8> fails E,
-  take total: T,
-  work: concurrent fn(take List<Block>) -> R fails E,
-  add: concurrent fn(edit T, take R) fails E,
-) -> (T, Source<I>) {
-  var fresh = source
-  fresh.in_batch = 0
-  cores.fold_stream(fresh, (edit from) => from.next_job(read), :in_order, total, work, add)
-}
-
-fn Source.next_job<I, E>(edit self, read: fn(edit I, Size) -> List<u8> fails E) -> List<Block>? {
-  var blocks = List<Block>(), size = 0
-  while not @is_finished
-      and @in_batch < batch_bytes
-      and size < job_bytes
-      and blocks.size < job_blocks {
-    bytes = read(edit @input, @block_size)
-    @is_finished = bytes.size < @block_size
-    @checksum.add(bytes)
-    (size, @in_batch) = (size + bytes.size, @in_batch + bytes.size + header_size)
-    if not bytes.is_empty() { blocks.push(Block { bytes, checksum: @checksum.value() }) }
-  }
-
-  if blocks.is_empty() { none } else { blocks }
-}
 
 pub fn decompress<E>(read: fn(Size) -> List<u8> fails E, write: fn([u8]) fails E) {
   // Whatever the input holds.
@@ -283,7 +195,7 @@ fn has_other_format<E>(batch: [Entry], format: Format, read: fn(Size) -> List<u8
   false
 }
 
-fn header(block_size: Size, stream_size: Size, checksum: u32) -> List<u8> {
+pub fn header(block_size: Size, stream_size: Size, checksum: u32) -> List<u8> {
   var bytes = List<u8>()
   for number in [u32(block_size), u32(stream_size), checksum] { bytes.put_le32(number) }
   bytes

@@ -1,11 +1,18 @@
 import codec
 import ./samples { Input, read_up_to }
+import ./writer
 
 type SmallSize = Int where 1 <= it <= 40
 
 fn packed(input: [u8], block_size: BlockSize, counting: Counting = :without_phases) -> List<u8> {
   var output = List<u8>()
-  compress(block_size, counting, Input { bytes: input }, read_up_to, bytes => output.extend(bytes))
+  writer.compress(
+    block_size,
+    counting,
+    Input { bytes: input },
+    read_up_to,
+    bytes => output.extend(bytes),
+  )
   output
 }
 

@@ -2,12 +2,13 @@ import codec
 import ./block { Counting }
 import ./circle { BlockSize }
 import ./samples { Input, read_up_to }
+import ./writer
 
 type SmallSize = Int where 1 <= it <= 40
 
 fn packed(input: [u8], block_size: BlockSize, counting: Counting) -> List<u8> {
   var file = List<u8>()
-  archive.compress(block_size, counting, Input { bytes: input }, read_up_to, bytes => {
+  writer.compress(block_size, counting, Input { bytes: input }, read_up_to, bytes => {
     file.extend(bytes)
   })
 

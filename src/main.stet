@@ -11,6 +11,7 @@ import ./listing
 import ./overlap
 import ./privacy
 import ./report
+import ./writer
 
 // Compresses data by counting its bit patterns. With no FILE, it reads standard input.
 type Command =
@@ -143,7 +144,7 @@ fn list(file: Path?) {
 fn run(command: Command) {
   match command {
     :compress(file, options) => convert(file, options.output, (take input, write) => {
-      archive.compress(options.block_size.bytes, counting(options.phases), input, read_up_to, write)
+      writer.compress(options.block_size.bytes, counting(options.phases), input, read_up_to, write)
     })
     :decompress(file, options) => convert(file, options.output, (take reader, write) => {
       var input = reader

@@ -1,5 +1,7 @@
 // Compresses some input, to show where the bits go.
+import cores
 import ./archive
+import ./batches { Source }
 import ./block { Counting }
 import ./circle { BlockSize }
 import ./enumerate { Tally }
@@ -30,15 +32,16 @@ pub fn measure<I: Owned, E: Copy>(
   read: concurrent fn(edit I, Size) -> List<u8> fails E,
 ) -> Costs {
   limit = group_after else Int.max_value()
-  var total = Costs { counting, group_after: limit }, source = archive.Source.new(input, block_size)
-  while not source.is_finished {
-    (total, source) = archive.fold_batch(
+  var total = Costs { counting, group_after: limit }, source = Source.new(input, block_size)
+  while source.start_batch() {
+    (total, source) = cores.fold_stream(
       source,
-      read,
+      (edit from) => from.next_job(read),
+      :in_order,
       total,
       (take blocks) => {
         var costs = Costs { counting, group_after: limit }
-        for one in take blocks { costs.add_block(take one.bytes) }
+        for bytes in take blocks { costs.add_block(take bytes) }
         costs
       },
       (edit costs, take other) => costs.add(other),

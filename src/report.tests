@@ -1,5 +1,6 @@
 import ./plain { SmallBlock }
 import ./samples { Input, read_up_to }
+import ./writer
 
 type SmallSize = Int where 1 <= it <= 40
 
@@ -32,7 +33,7 @@ test "the rows add up to the size of the real file" (
 ) {
   counting = each(Counting.all)
   var file_size = 0
-  archive.compress(block_size, counting, Input { bytes: input }, read_up_to, bytes => {
+  writer.compress(block_size, counting, Input { bytes: input }, read_up_to, bytes => {
     file_size += bytes.size
   })
 
