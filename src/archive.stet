@@ -34,7 +34,7 @@ pub table format_to_write(counting: Counting) -> Format {
 }
 
 const magic_size = 4
-const header_size = 12
+pub const header_size = 12
 
 // Blocks are decoded side by side, in batches that end at this many, or at `batch_bytes`.
 const batch_blocks = 256

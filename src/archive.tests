@@ -1,34 +1,6 @@
 import codec
-import ./samples { Input, read_up_to }
-import ./writer
-
-type SmallSize = Int where 1 <= it <= 40
-
-fn packed(input: [u8], block_size: BlockSize, counting: Counting = :without_phases) -> List<u8> {
-  var output = List<u8>()
-  writer.compress(
-    block_size,
-    counting,
-    Input { bytes: input },
-    read_up_to,
-    bytes => output.extend(bytes),
-  )
-  output
-}
-
-fn unpack_into(edit output: List<u8>, file: [u8]) {
-  var input = Input { bytes: file }
-  decompress(size => read_up_to(edit input, size), bytes => output.extend(bytes))
-}
-
-fn unpacked(file: [u8]) -> List<u8> {
-  var output = List<u8>()
-  unpack_into(edit output, file)
-  output
-}
-
-// Three blocks, of which the second is one repeated pattern.
-const sample = "abracadaxyxyxyxybra"
+import ./archives { first_format_file, packed, pieces_of, sample, shells, unpack_into, unpacked }
+import ./samples { Input, SmallSize, read_up_to }
 
 test "a file comes back, however it's cut into blocks" (input: List<u8>, block_size: SmallSize) {
   expect unpacked(packed(input, block_size, each(Counting.all))) == input
@@ -57,8 +29,6 @@ test "an empty file has no blocks" {
   expect packed([], 8, :with_phases).size == 16 and unpacked(packed([], 8, :with_phases)) == []
 }
 
-const shells = "she sells sea shells by the sea shore, and the shells she sells are sea shells"
-
 // A round trip would still pass if a change to the model made old files unreadable.
 test "the format hasn't changed" {
   file = codec.from_hex(
@@ -71,11 +41,7 @@ test "the format hasn't changed" {
 }
 
 test "a file in the first format still comes back, and is still checked" {
-  var file = codec.from_hex(
-    "435345314e00000037000000bbd3c401fa72bc73404b88f70f44e5f1cd0d8c4c5273b330b8338637"
-      + "bee9c496d66da6e7c33e0e73f9206c44b4dbef26f4a92196ccc5a3571a54700000000000000000bb"
-      + "d3c401"
-  ) else panic("not hex")
+  var file = first_format_file()
   expect unpacked(file) == shells.bytes
   file[12] ^= 1
   expect unpacked(file) fails :bad_block(1)
@@ -148,10 +114,10 @@ test "a file is refused if its record of phases is changed, even if it has no bl
   for byte in 0..256 {
     var pieces = pieces_of(packed(input, 8, :with_phases))
     pieces[0][3] = u8(byte)
-    if byte != 'P' { check_refused(pieces, input) }
+    if byte != 'P' { check_restoring_refuses(pieces, input) }
   }
 
-  check_refused([copy "CSEP".bytes] + pieces_of(packed(input, 8))[1..], input)
+  check_restoring_refuses([copy "CSEP".bytes] + pieces_of(packed(input, 8))[1..], input)
 }
 
 test "a file comes back across the end of a batch" {
@@ -191,18 +157,6 @@ test "a lost or moved frame is noticed" {
   ])) fails :bad_block(1)
 }
 
-// Returns the magic bytes, each block's frame, and the frame at the end.
-fn pieces_of(file: [u8]) -> List<List<u8>> {
-  var pieces: List<List<u8>> = [copy file[..4]], at = 4
-  while at < file.size {
-    size = header_size + Int(file.load_le32(at + 4))
-    pieces.push(copy file[at..][..size])
-    at += size
-  }
-
-  pieces
-}
-
 // The 32-bit numbers -1, 0, 0 and so on. Each zero leaves their CRC-32 as it was.
 test "damage is noticed in the zeros after a minus one" {
   pieces = pieces_of(packed(List.filled(4, u8(255)) + List.filled(16, u8(0)), 8))
@@ -217,7 +171,7 @@ test "damage is noticed in the zeros after a minus one" {
 }
 
 // Checks that a damaged file is refused, and that only true bytes are written before that.
-fn check_refused(pieces: [List<u8>], input: [u8]) {
+fn check_restoring_refuses(pieces: [List<u8>], input: [u8]) {
   var output = List<u8>()
   expect unpack_into(edit output, pieces.flatten()) fails _
   expect input.starts_with(output)
@@ -257,8 +211,8 @@ test "a lost or repeated block is noticed even if it leaves the CRC as it was" (
   steer(edit input, counting, crc_of(first, counting))
   input.extend(rest[..Int(rest_size % 9)])
   pieces = pieces_of(packed(input, 8, counting))
-  check_refused(pieces[..2] + pieces[3..], input)
-  check_refused(pieces[..3] + pieces[2..], input)
+  check_restoring_refuses(pieces[..2] + pieces[3..], input)
+  check_restoring_refuses(pieces[..3] + pieces[2..], input)
 }
 
 // For each kind of run, there's one CRC-32 that it leaves as it was, however long the run is.
@@ -276,7 +230,7 @@ test "a run's size is checked even if it leaves the CRC as it was" (
   var pieces = pieces_of(packed(input, 40, counting))
   for size in 1..=80 {
     pieces[2][0] = u8(size)
-    if size != run { check_refused(pieces, input) }
+    if size != run { check_restoring_refuses(pieces, input) }
   }
 }
 
@@ -286,7 +240,7 @@ test "a sound stream in the wrong frame is never written" (input: [u8; 16]) {
   var pieces = pieces_of(packed(input, 8, counting))
   stream = block.encode(copy input[8..], counting)
   pieces[1] = header(8, stream.size, pieces[1].load_le32(8)) + stream
-  check_refused(pieces, input)
+  check_restoring_refuses(pieces, input)
 }
 
 // Returns what's wrong with a file, if its first changed byte is in the frame with this number and

@@ -1,19 +1,7 @@
-import codec
+import ./archives { first_format_file, packed, sample }
 import ./block { Counting }
 import ./circle { BlockSize }
-import ./samples { Input, read_up_to }
-import ./writer
-
-type SmallSize = Int where 1 <= it <= 40
-
-fn packed(input: [u8], block_size: BlockSize, counting: Counting) -> List<u8> {
-  var file = List<u8>()
-  writer.compress(block_size, counting, Input { bytes: input }, read_up_to, bytes => {
-    file.extend(bytes)
-  })
-
-  file
-}
+import ./samples { Input, SmallSize, read_up_to }
 
 fn list_into(edit printed: List<u8>, file: [u8]) {
   var input = Input { bytes: file }
@@ -74,12 +62,7 @@ test "a tie is rounded up in a row, as it is in the last line" {
 }
 
 test "a file in the first format is listed" {
-  file = codec.from_hex(
-    "435345314e00000037000000bbd3c401fa72bc73404b88f70f44e5f1cd0d8c4c5273b330b8338637"
-      + "bee9c496d66da6e7c33e0e73f9206c44b4dbef26f4a92196ccc5a3571a54700000000000000000bb"
-      + "d3c401"
-  ) else panic("not hex")
-  expect listed(file)[1..] == [
+  expect listed(first_format_file())[1..] == [
     "1                          78          67          6.872",
     "",
     "78 bytes in 1 block became 83 bytes, or 8.513 bits a byte.",
@@ -88,7 +71,7 @@ test "a file in the first format is listed" {
 
 // Checks that a damaged file is refused as restoring refuses it, and that nothing is printed first
 // but the heading and the rows of the blocks that restoring writes.
-fn check_refused(damaged: [u8], sound: [u8]) {
+fn check_refused_as_in_restoring(damaged: [u8], sound: [u8]) {
   var input = Input { bytes: damaged }, printed = List<u8>(), blocks = 0
   archive.decompress(size => read_up_to(edit input, size), _ => { blocks += 1 }) catch damage {
     expect list_into(edit printed, damaged) fails e and e == damage
@@ -102,26 +85,29 @@ fn check_refused(damaged: [u8], sound: [u8]) {
 }
 
 test "a file with any bit changed is refused, and only true rows are printed" {
-  file = packed(each("", "abracadaxyxyxyxybra"), 8, each(Counting.all))
+  file = packed(each("", sample), 8, each(Counting.all))
   for at in 0..file.size {
     for bit in 0..8 {
       var damaged = copy file
       damaged[at] ^= u8(1) << bit
-      check_refused(damaged, file)
+      check_refused_as_in_restoring(damaged, file)
     }
   }
 }
 
 test "so is one that's cut short, runs on, or has the wrong record of phases" {
-  file = packed(each("", "abracadaxyxyxyxybra"), 8, each(Counting.all))
-  for size in 0..file.size { check_refused(file[..size], file) }
-  check_refused(file + file, file)
-  check_refused(concat([if file.starts_with("CSEP") { "CSE2" } else { "CSEP" }, file[4..]]), file)
+  file = packed(each("", sample), 8, each(Counting.all))
+  for size in 0..file.size { check_refused_as_in_restoring(file[..size], file) }
+  check_refused_as_in_restoring(file + file, file)
+  check_refused_as_in_restoring(
+    concat([if file.starts_with("CSEP") { "CSE2" } else { "CSEP" }, file[4..]]),
+    file,
+  )
 }
 
 test "damage is noticed after the first batch of blocks" {
   file = packed(samples.noise(300), 1, each(Counting.all))
   var damaged = copy file
   damaged[file.size - 13] ^= 1
-  check_refused(damaged, file)
+  check_refused_as_in_restoring(damaged, file)
 }

@@ -1,8 +1,6 @@
+import ./archives { packed }
 import ./plain { SmallBlock }
-import ./samples { Input, read_up_to }
-import ./writer
-
-type SmallSize = Int where 1 <= it <= 40
+import ./samples { Input, SmallSize, read_up_to }
 
 fn costs_of(
   input: [u8],
@@ -32,11 +30,7 @@ test "the rows add up to the size of the real file" (
   group_after: Length?,
 ) {
   counting = each(Counting.all)
-  var file_size = 0
-  writer.compress(block_size, counting, Input { bytes: input }, read_up_to, bytes => {
-    file_size += bytes.size
-  })
-
+  file_size = packed(input, block_size, counting).size
   rows = rows_of(costs_of(input, block_size, group_after, counting))
   [.., framing, total] = rows else panic("rows are missing")
   expect hundredths_in(total) == 800 * file_size

@@ -1,6 +1,9 @@
 // Blocks for the tests. Drawn bytes seldom have the runs and repeats that real files do.
 import random
 
+// A generated input has several blocks of such a size.
+pub type SmallSize = Int where 1 <= it <= 40
+
 // Real text. Any file of a few thousand bytes would do.
 pub const source_code: [u8] = embed "reference.tests"
 
