@@ -3,6 +3,7 @@ import codec
 import ./archive
 import ./block { Counting }
 import ./circle { BlockSize }
+import ./reader
 import ./samples { Input, read_up_to }
 import ./writer
 
@@ -35,7 +36,7 @@ pub fn packed(
 
 pub fn unpack_into(edit output: List<u8>, file: [u8]) {
   var input = Input { bytes: file }
-  archive.decompress(size => read_up_to(edit input, size), bytes => output.extend(bytes))
+  reader.decompress(size => read_up_to(edit input, size), bytes => output.extend(bytes))
 }
 
 pub fn unpacked(file: [u8]) -> List<u8> {

@@ -73,7 +73,7 @@ test "a file in the first format is listed" {
 // but the heading and the rows of the blocks that restoring writes.
 fn check_refused_as_in_restoring(damaged: [u8], sound: [u8]) {
   var input = Input { bytes: damaged }, printed = List<u8>(), blocks = 0
-  archive.decompress(size => read_up_to(edit input, size), _ => { blocks += 1 }) catch damage {
+  reader.decompress(size => read_up_to(edit input, size), _ => { blocks += 1 }) catch damage {
     expect list_into(edit printed, damaged) fails e and e == damage
     table = listed(sound)
     expect blocks <= table.size - 3

@@ -4,12 +4,12 @@ import cores
 import file_details
 import io
 import settings
-import ./archive
 import ./block { Counting }
 import ./circle { BlockSize, margin }
 import ./listing
 import ./overlap
 import ./privacy
+import ./reader
 import ./report
 import ./writer
 
@@ -124,8 +124,8 @@ fn convert<E>(
 ) {
   before = overlap.refuse_if_same(file?.path(), output?.path())
   _lock = overlap.keep_if_partial(file?.path())
-  (reader, is_private) = open_input(file?.path())
-  var opened: io.Reader? = reader
+  (input, is_private) = open_input(file?.path())
+  var opened: io.Reader? = input
   privacy.save(output?.path(), is_private, write => {
     work(opened.take() else panic("the output is only filled once"), write)
     overlap.refuse_if_moved(before, output?.path())
@@ -146,9 +146,9 @@ fn run(command: Command) {
     :compress(file, options) => convert(file, options.output, (take input, write) => {
       writer.compress(options.block_size.bytes, counting(options.phases), input, read_up_to, write)
     })
-    :decompress(file, options) => convert(file, options.output, (take reader, write) => {
-      var input = reader
-      archive.decompress(size => read_up_to(edit input, size), write)
+    :decompress(file, options) => convert(file, options.output, (take opened, write) => {
+      var input = opened
+      reader.decompress(size => read_up_to(edit input, size), write)
     })
     :report(file, options) => {
       input = io.reader_or_stdin(file?.path())
@@ -179,7 +179,7 @@ fn main() -> u8 {
   command = cli.read<Command>("cse") catch e { return cli.report(e) }
   run(command) catch e {
     return match e {
-      archive.Damaged(damage) => complain(command, 1, "cse: {damage}")
+      reader.Damaged(damage) => complain(command, 1, "cse: {damage}")
       overlap.WouldOverwriteInput(_) =>
         complain(command, 2, "cse: the output would replace the input")
       io.Error(reason) => complain(command, 2, "cse: {reason}")

@@ -1,6 +1,6 @@
 // Writes a compressed file.
 import cores
-import ./archive { Checksum }
+import ./archive { Checksum, Header }
 import ./batches { Source }
 import ./block { Counting }
 import ./circle { BlockSize }
@@ -29,7 +29,7 @@ pub fn compress<I: Owned, E: Copy>(
     for bytes in frames { write(bytes) }
   }
 
-  write(archive.header(0, 0, summed.checksum.value()))
+  write(Header.of_end(summed.checksum.value()).bytes())
 }
 
 // The checksum runs on from block to block, so it's worked out while they're read in order.
@@ -52,9 +52,10 @@ fn Summed.next_job<I, E>(edit self, read: fn(edit I, Size) -> List<u8> fails E) 
 fn pack(take job: Job, counting: Counting) -> List<u8> {
   var frames = List<u8>()
   for at, bytes in take job.blocks {
-    size = bytes.size
+    block_size = u32(bytes.size)
     stream = block.encode(take bytes, counting)
-    frames.extend(archive.header(size, stream.size, job.checksums[at]))
+    header = Header { block_size, stream_size: u32(stream.size), checksum: job.checksums[at] }
+    frames.extend(header.bytes())
     frames.extend(stream)
   }
 
