@@ -37,6 +37,14 @@ data Frame { number: Int, block_size: BlockSize, checksum: u32, stream: List<u8>
 
 type Entry = frame(Frame) | end(checksum: u32)
 
+// Returns what's wrong with a file whose first damage is in this entry.
+fn Entry.blame(self) -> Damaged {
+  match self {
+    :frame(frame) => :bad_block(frame.number)
+    :end(_) => :bad_end
+  }
+}
+
 pub fn decompress<E>(read: fn(Size) -> List<u8> fails E, write: fn([u8]) fails E) {
   // Whatever the input holds.
   claim never panics
@@ -56,21 +64,18 @@ pub fn each_block<E>(
     Format.all.first_where(known => known.magic.bytes == start) else fail Damaged.not_compressed
   var checker = Checker.new(format), number = 1
   loop {
+    // The entries that were read come first in the file, so they're checked before a failure to
+    // read counts. If one of them is damaged, the reading may have failed where no frame starts.
     var batch = List<Entry>()
-    {
-      // The frames that were read come first in the file. If one of them is damaged, the reading
-      // may have failed where no frame starts.
-      read_batch(edit batch, number, read) catch failure {
-        checker.unpack(batch, visit)
-        fail failure
-      }
-
-      checker.unpack(batch, visit)
-    } catch Damaged(damage) {
-      if checker.is_at_start and has_other_format(batch, format, read) { fail Damaged.bad_start }
-      fail damage
+    failure = failure_of(() => read_batch(edit batch, number, read))
+    passed = checker.unpack(batch, visit)
+    if batch.get(passed) is some(damaged) {
+      is_first = number == 1 and passed == 0
+      if is_first and has_other_format(batch, format, read) { fail Damaged.bad_start }
+      fail damaged.blame()
     }
 
+    if take failure is some(reason) { fail reason }
     if batch.last() is some(:end(_)) {
       if not read(1).is_empty() { fail Damaged.trailing_bytes }
       return format.counting
@@ -78,6 +83,11 @@ pub fn each_block<E>(
 
     number = number.saturating_add(batch.size)
   }
+}
+
+fn failure_of<E: Owned>(action: fn() fails E) -> E? {
+  action() catch reason { return reason }
+  none
 }
 
 // Reads entries, from the one with this number, until the batch is full or has the end.
@@ -90,31 +100,31 @@ fn read_batch<E>(edit batch: List<Entry>, first: Int, read: fn(Size) -> List<u8>
   }
 }
 
-// Checks a file's entries in order. It's at the start until a block has passed.
-data Checker { format: Format, checksum: Checksum, is_at_start: Bool = true }
+// Checks a file's entries in order.
+data Checker { format: Format, checksum: Checksum }
 
 fn Checker.new(format: Format) -> Checker { Checker { format, checksum: Checksum.new(format) } }
 
-// Visits the entries' blocks, as far as the first damage.
-fn Checker.unpack<E>(edit self, entries: [Entry], visit: fn([u8], Size) fails E) {
+// Visits the entries' blocks as far as the first damage, and returns how many entries have passed.
+fn Checker.unpack<E>(edit self, entries: [Entry], visit: fn([u8], Size) fails E) -> Size {
   blocks = decode_all(entries, @format.counting)
   for at, entry in entries {
     match entry {
       :frame(frame) => {
-        bytes = blocks[at] else fail Damaged.bad_block(frame.number)
+        bytes = blocks[at] else return at
         @checksum.add(bytes)
-        if @checksum.value() != frame.checksum { fail Damaged.bad_block(frame.number) }
-        @is_at_start = false
+        if @checksum.value() != frame.checksum { return at }
         visit(bytes, frame.stream.size)
       }
-      :end(expected) => if @checksum.value() != expected { fail Damaged.bad_end }
+      :end(expected) => if @checksum.value() != expected { return at }
     }
   }
+
+  entries.size
 }
 
 fn Checker.accepts(edit self, entries: [Entry]) -> Bool {
-  @unpack(entries, (_, _) => {}) catch _ { return false }
-  true
+  @unpack(entries, (_, _) => {}) == entries.size
 }
 
 // A stream that's refused gives none, and doesn't cost the blocks before it.
@@ -132,7 +142,8 @@ fn Entry.decode(self, counting: Counting) -> List<u8>? {
 
 // Whether the first entry is sound in another format, so that it's the file's start that's wrong.
 fn has_other_format<E>(batch: [Entry], format: Format, read: fn(Size) -> List<u8> fails E) -> Bool {
-  if batch.is_empty() { return false }
+  require not batch.is_empty()
+
   for other in Format.all {
     var checker = Checker.new(other)
     if other == format or not checker.accepts(batch[..1]) { continue }
