@@ -1,16 +1,15 @@
-// The command line, and all input and output.
+// The command line. It opens the files for a report or a list, and saving.stet opens the others.
 import cli
 import cores
-import file_details
 import io
 import settings
 import ./block { Counting }
 import ./circle { BlockSize, margin }
 import ./listing
 import ./overlap
-import ./privacy
 import ./reader
 import ./report
+import ./saving
 import ./writer
 
 // Compresses data by counting its bit patterns. With no FILE, it reads standard input.
@@ -106,32 +105,6 @@ fn read_up_to(edit input: io.Reader, size: Size) -> List<u8> {
   bytes
 }
 
-// Returns the input, and whether it's private.
-fn open_input(file: Path?) -> (io.Reader, Bool) {
-  from = file else return (io.stdin(), false)
-
-  // The open file is asked for its mode, since its name may lead to another by now.
-  opened = io.open(from)
-  metadata = file_details.metadata_of(opened)
-  (opened.into_reader(), privacy.is_private(metadata))
-}
-
-// Has `work` read the input and write the output.
-fn convert<E>(
-  file: cli.FileOrDash?,
-  output: cli.FileOrDash?,
-  work: fn(take io.Reader, fn([u8]) fails io.Error) fails E | io.Error,
-) {
-  before = overlap.refuse_if_same(file?.path(), output?.path())
-  _lock = overlap.keep_if_partial(file?.path())
-  (input, is_private) = open_input(file?.path())
-  var opened: io.Reader? = input
-  privacy.save(output?.path(), is_private, write => {
-    work(opened.take() else panic("the output is only filled once"), write)
-    overlap.refuse_if_moved(before, output?.path())
-  })
-}
-
 fn list(file: Path?) {
   // No file is made or changed.
   claim never uses files except [files.read]
@@ -143,13 +116,21 @@ fn list(file: Path?) {
 // allow(unused-provider): the input isn't meant to be read through the output's disk.
 fn run(command: Command) {
   match command {
-    :compress(file, options) => convert(file, options.output, (take input, write) => {
-      writer.compress(options.block_size.bytes, counting(options.phases), input, read_up_to, write)
-    })
-    :decompress(file, options) => convert(file, options.output, (take opened, write) => {
-      var input = opened
-      reader.decompress(size => read_up_to(edit input, size), write)
-    })
+    :compress(file, Compress { output, block_size, phases }) => saving.convert(
+      file?.path(),
+      output?.path(),
+      (take input, write) => {
+        writer.compress(block_size.bytes, counting(phases), input, read_up_to, write)
+      },
+    )
+    :decompress(file, Decompress { output }) => saving.convert(
+      file?.path(),
+      output?.path(),
+      (take opened, write) => {
+        var input = opened
+        reader.decompress(size => read_up_to(edit input, size), write)
+      },
+    )
     :report(file, options) => {
       input = io.reader_or_stdin(file?.path())
       group_after = options.group_after.length

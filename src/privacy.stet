@@ -1,30 +1,15 @@
-// Saves an output. It stays private if its input is, or if it's made private in the meantime.
-import io
-import system { At, FileAccess, OpenFile, OpenMode, Overwrite }
+// Decides who may use an output. It stays private if its input is, or if it's made private during
+// the run. A *draft* is the hidden partial file, which takes the output's name once it's finished.
+import system { At, OpenFile }
 import unix
 
 pub fn is_private(input: unix.Metadata) -> Bool {
   input.kind is :file and input.mode & 0o044 != 0o044
 }
 
-// What a save has found its output to be.
-port Saving {
-  has_opened_stream() -> Bool
-}
-
-// Saves what `fill` writes, or prints it if there's no output. If `fill` fails, a file is left as
-// it was, but a stream gets all that was written.
-pub fn save<E: Owned>(output: Path?, is_private: Bool, fill: fn(fn([u8]) fails io.Error) fails E) {
-  var failure: E? = none
-  with Fs, Disk, Saving = OutputDisk { output, is_private } {
-    io.save_or_print(output, write => fill(write) catch reason {
-      // Failing here drops what's buffered for a stream that has a name.
-      if not Saving.has_opened_stream() { fail reason }
-      failure = reason
-    })
-  }
-
-  if take failure is some(reason) { fail reason }
+// Returns the mode for a draft that doesn't take an old output's permissions.
+pub fn new_mode(usual: Int?, is_private: Bool) -> Int? {
+  if is_private { 0o600 } else { usual }
 }
 
 // Who may use a file. `acl` has the entries of its ACL that its mode doesn't show.
@@ -91,7 +76,7 @@ fn access_at(place: At, draft: Access) -> Access? {
 }
 
 // Takes from a draft any permission that the output now lacks, at any of its places.
-fn narrow(draft: OpenFile, places: [At], is_private: Bool) {
+pub fn narrow(draft: OpenFile, places: [At], is_private: Bool) {
   var own = access_of(draft)
   loop {
     (mode, user) = (own.mode, own.user)
@@ -119,85 +104,4 @@ fn narrow(draft: OpenFile, places: [At], is_private: Bool) {
     // Or else a power cut could undo that. It takes time, so the output is then looked at again.
     if Disk.sync(draft, true) is :failed(reason) { fail reason }
   }
-}
-
-// The disk that an output is saved to. A save writes a hidden draft, which it then renames. If the
-// draft replaces a file, it takes that file's permissions, and if not, this chooses its mode. Just
-// before the rename, this narrows them.
-//
-// `io.save_or_print` takes no mode, and the other ways fall short. A folder's default ACL overrides
-// a umask, a chmod comes too late, and `io.Folder.save_with` fails in a folder that can't be
-// listed.
-data OutputDisk { output: Path?, is_private: Bool, places: List<At> = [], is_stream: Bool = false }
-
-OutputDisk is Disk {
-  fn draft(
-    edit self,
-    folder: OpenFile,
-    name: [u8],
-    overwrite: Overwrite,
-    mode: Int?,
-  ) -> Disk.draft {
-    // These are one file, unless a link is changed during the run.
-    @places = [folder.entry(name)]
-    if @output is some(path) { @places.push(:path(path)) }
-    Disk.draft(folder, name, overwrite, if @is_private { 0o600 } else { mode })
-  }
-
-  fn publish(self, draft: OpenFile, even_if_canceled: Bool, stays_open: Bool) -> Disk.publish {
-    narrow(draft, @places, @is_private) catch reason { return :failed(reason) }
-    Disk.publish(draft, even_if_canceled, stays_open)
-  }
-
-  fn open(edit self, at: At, mode: OpenMode, access: FileAccess) -> Disk.open {
-    opened = Disk.open(at, mode, access)
-    if mode is :to_stream and opened is :ok(_) { @is_stream = true }
-    opened
-  }
-
-  forward open_like,
-    open_to_change,
-    open_above,
-    save_target,
-    draft_in_turn,
-    draft_like,
-    create_to_replace,
-    copy_range,
-    read_at,
-    read_at_yielding,
-    write_at,
-    sync,
-    sync_yielding,
-    resize,
-    reserve,
-    truncate_and_reopen,
-    size,
-    stat_file,
-    lock,
-    is_locked,
-    sync_parent,
-    unlink,
-    keep_open,
-    free_space,
-    close,
-    real_path
-}
-
-OutputDisk is Saving {
-  fn has_opened_stream(self) -> Bool { @is_stream }
-}
-
-// A save uses this port too.
-OutputDisk is Fs {
-  forward begin,
-    read,
-    write,
-    list,
-    list_with_stat,
-    stat_path,
-    prefetch,
-    mkdir,
-    mkdir_above,
-    rename,
-    remove
 }
