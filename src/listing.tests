@@ -1,6 +1,7 @@
 import ./archives { first_format_file, packed, sample }
 import ./block { Counting }
 import ./circle { BlockSize }
+import ./report
 import ./samples { Input, SmallSize, read_up_to }
 
 fn list_into(edit printed: List<u8>, file: [u8]) {

@@ -1,24 +1,22 @@
 // Compresses some input, to show where the bits go.
 import cores
-import ./archive
 import ./batches { Source }
 import ./block { Counting }
 import ./circle { BlockSize }
 import ./enumerate { Tally }
+import ./tables { Totals, bits_end, first_end, line, second_end }
 
 pub type Length = Int where it >= 1
 
 data Cost { visited: Int = 0, written: Int = 0, bits: F64 = 0.0 }
 
-// The totals for all the blocks. Each length up to `group_after` has an entry in `lengths`,
+// The costs of all the blocks. Each length up to `group_after` has an entry in `lengths`,
 // starting with length 1. Past that, each entry is for as many lengths as all those before it.
 pub type Costs {
   counting: Counting,
   group_after: Length,
   longest: Size = 0,
-  blocks: Int = 0,
-  input_bytes: Int = 0,
-  stream_bytes: Int = 0,
+  totals: Totals = Totals.new(),
   lengths: List<Cost> = [],
   period_bits: F64 = 0.0,
   rotation_bits: F64 = 0.0,
@@ -52,8 +50,7 @@ pub fn measure<I: Owned, E: Copy>(
 }
 
 fn Costs.add_block(edit self, take bytes: List<u8>) {
-  @blocks += 1
-  @input_bytes += bytes.size
+  block_size = bytes.size
   var spent = 0.0
   stream = block.encode_watched(bytes, @counting, (part, encoder) => {
     before = spent
@@ -67,13 +64,11 @@ fn Costs.add_block(edit self, take bytes: List<u8>) {
     }
   })
 
-  @stream_bytes += stream.size
+  @totals.add_block(block_size, stream.size)
 }
 
 fn Costs.add(edit self, take other: Costs) {
-  @blocks += other.blocks
-  @input_bytes += other.input_bytes
-  @stream_bytes += other.stream_bytes
+  @totals.add(other.totals)
   @longest = max(@longest, other.longest)
   @period_bits += other.period_bits
   @rotation_bits += other.rotation_bits
@@ -154,27 +149,11 @@ pub fn Costs.print<E>(self, write: fn([u8]) fails E) {
 
   // Besides the headers, framing includes the bytes that end each block's stream.
   counts = sum(@lengths)
-  output_bytes = @stream_bytes + archive.framing_size(@blocks)
+  output_bytes = @totals.file_size()
   total = Row { visited: counts.visited, written: counts.written, hundredths: 800 * output_bytes }
   write(line("framing", "", "", as_bits(total.hundredths - rounder.hundredths)))
   write(row_line("total", total))
-  write("\n" + summary(@input_bytes, @blocks, output_bytes, @counting))
-}
-
-// Returns the line that ends both a report and a list.
-pub fn summary(input_bytes: Size, blocks: Size, output_bytes: Size, counting: Counting) -> Text {
-  input = "{input_bytes.with_noun("byte", "bytes")} in {blocks.with_noun("block", "blocks")}"
-  var text = "{input} became {output_bytes} bytes"
-  if input_bytes > 0 {
-    text.add(", or {bits_a_byte(input_bytes, output_bytes)} bits a byte")
-  }
-
-  text.add(if counting is :with_phases { ", with phases.\n" } else { ".\n" })
-  text
-}
-
-pub fn bits_a_byte(input_bytes: Size, output_bytes: Size) -> Text {
-  (F64(8 * output_bytes) / F64(input_bytes)).to_fixed(3)
+  write("\n" + @totals.summary(@counting))
 }
 
 // A long run has a row for each of its bits. So the usual row, for one length, is filled in from
@@ -188,10 +167,10 @@ inline fn add_row(edit rows: List<u8>, first: Size, last: Size, row: Row) {
   rows.extend(blank_row)
   edit text = rows.last_items(blank_row.size)
   put_number(edit text[..u64(first).ilog10() + 1], first)
-  put_number(edit text[..29], row.visited)
-  put_number(edit text[..41], row.written)
-  put_number(edit text[..53], row.hundredths / 100)
-  put_number(edit text[..56], row.hundredths % 100)
+  put_number(edit text[..first_end], row.visited)
+  put_number(edit text[..second_end], row.written)
+  put_number(edit text[..bits_end - ".00".size], row.hundredths / 100)
+  put_number(edit text[..bits_end], row.hundredths % 100)
 }
 
 const blank_row = line("", "0", "0", "0.00")
@@ -211,8 +190,3 @@ fn row_line(label: Str, row: Row) -> Text {
 }
 
 fn as_bits(hundredths: Size) -> Text { "{hundredths / 100}.{(hundredths % 100).zero_pad(2)}" }
-
-// Lays out a line of a report's table, or of a list's.
-pub fn line(label: Str, first: Str, second: Str, bits: Str) -> Text {
-  "{label.pad_end(17)} {first.pad_start(11)} {second.pad_start(11)} {bits.pad_start(14)}\n"
-}

@@ -130,7 +130,7 @@ test "blocks that are measured together add up" (bytes: SmallBlock, copies: u8) 
   count = 1 + Int(copies % 9)
   one = costs_of(bytes, bytes.size, 4)
   all = costs_of(List.filled(count, bytes).flat_map(each_copy => copy each_copy), bytes.size, 4)
-  expect all.blocks == count and all.longest == one.longest
+  expect all.totals.blocks == count and all.longest == one.longest
   expect all.lengths.map(cost => cost.written) == one.lengths.map(cost => count * cost.written)
 }
 
