@@ -4,7 +4,7 @@
 // Each fork is the place where two neighboring rows of the sorted rotations part, so a circle has
 // one fork fewer than it has bits. A fork without its first bit is a fork too, so each length's
 // forks are found by putting a bit in front of the last length's.
-part crew, strands, proofs/enumerate, proofs/strands
+part advance, crew, strands, proofs/enumerate, proofs/strands
 
 import ./choices { Channel, Choice, Choices, Pattern, capacity }
 import ./circle { BlockSize }
@@ -280,10 +280,6 @@ inline fn Scratch.teach<S: Side>(
   done = proof_only(done + @steps(page))
 }
 
-// A long repeat leaves a few forks at each of very many lengths. Up to this many are visited one
-// at a time, which is sooner done than a vector.
-const few = 8
-
 // `visited` is the forks of all the lengths up to `length`.
 data Progress { length: Size = 1, visited: Size = 0 }
 
@@ -311,38 +307,24 @@ fn walk<S: Side, C: Channel>(
     return 0
   }
 
-  var longer = Longer.new(), scratch = Scratch.new(), crews = Crews {}
-  var pages = List<Page>(), progress = Progress {}
+  var strand = Strand.new(size, zeros), tools = Tools.new(size >= crew_from), progress = Progress {}
   var level: ProofOnly<Level> = proof_only(Level.first(first, zeros, S.is_sender()))
   proof levels.first_is_sound(first, zeros, S.is_sender())
   proof levels.first_leads_on(level, first, S.is_sender())
-  longer.push(Fork { start: 0, zero_after: u32(zeros), total: u32(size) })
-  while not channel.has_run_out() {
-    invariant begins(level, progress, side.known(), S.is_sender()) and pages.is_empty()
-    invariant level.column.size == size and level.column.zeros == zeros and crews.are_idle()
-    invariant longer.forks(0) + longer.forks(1) == level.forks
+  while strand.size > 0 and not channel.has_run_out() {
+    invariant begins(level, progress, side.known(), S.is_sender()) and strand.holds(level.forks)
+    invariant level.column.size == size and level.column.zeros == zeros and tools.are_idle()
     decreases size - progress.visited
 
     proof levels.forks_are_few(level, side.known())
-    visited = longer.move_to(edit pages)
-    if visited == 0 { break }
-
-    // Crews can leave even a few forks in several pages.
-    if visited <= few and pages.size == 1 and pages.pop() is some(page) {
-      walk_few(edit side, edit channel, page, edit longer, edit progress, edit level, watch)
-      longer.recycle(page)
+    if strand.has_few() {
+      walk_few(edit side, edit channel, edit strand, edit progress, edit level, watch)
       continue
     }
 
+    (length, visited) = (progress.length + 1, strand.size)
     var done: ProofOnly<List<Step>> = proof_only([])
-    proof stack_has_pages(level, pages, 0)
-    length = progress.length + 1
-    written = if visited >= many and size >= crew_from {
-      crews.share_length(edit side, edit channel, edit pages, edit longer, length, level, edit done)
-    } else {
-      scratch.go_through(edit side, edit channel, edit pages, edit longer, length, level, edit done)
-    }
-
+    written = strand.visit_pages(edit side, edit channel, edit tools, length, level, edit done)
     proof levels.next_is_sound(level, done, side.known())
     level = proof_only(level.after(done).next(side.known()))
     progress = Progress { length, visited: progress.visited + visited }
@@ -354,166 +336,42 @@ fn walk<S: Side, C: Channel>(
   progress.visited
 }
 
-// Goes through all of a length's pages on one core, and returns how many counts were written.
-inline fn Scratch.go_through<S: Side, C: Channel>(
-  edit self,
-  edit side: S,
-  edit channel: C,
-  edit pages: List<Page>,
-  edit longer: Longer,
-  length: Size,
-  level: ProofOnly<Level>,
-  edit done: ProofOnly<List<Step>>,
-) -> Size {
-  proved require is_on(level, done, side.known(), S.is_sender()) and longer.is_empty()
-  proved require not level.is_given or C.is_encoder()
-  proved require done.is_empty() and has_stack(level, pages) and on_stack(pages) == level.forks
-  claim is_on(level, done, side.known(), S.is_sender()) and holds(longer, level, done)
-  claim pages.is_empty() and level.after(done).left().is_empty() and result <= done.size
-
-  proof levels.forks_are_few(level, level.column)
-  var written: Size = 0
-  while pages.pop() is some(page) {
-    invariant is_on(level, done, side.known(), S.is_sender()) and holds(longer, level, done)
-    invariant has_stack(level, pages) and on_stack(pages) == level.after(done).left()
-    invariant written <= done.size
-
-    _ = @look_up(side, page, level, done)
-    spec before = self
-    @pass(edit channel, length)
-    proof stays_for(level, page, before, self)
-    proof steps_can_extend(level, page, self)
-    proof extends_steps(done, @steps(page), level.column.zeros)
-    written += @choices.size
-    @teach(edit side, proof_only(page), level, edit done)
-    longer.extend(page, @visits, @choices, side.known().zeros)
-    longer.recycle(page)
-  }
-
-  written
-}
-
-// Two lengths' forks, with one in each half. Those that begin with 1 start at the half's middle.
-type Halves = [Fork; 4 * few]
-
-// Goes from length to length until there are no forks, or more than a few.
+// Goes from length to length until there are no forks, or more than a few. Calling `Strand.advance`
+// for each length would do the same, but takes up to a tenth longer on a long repeat, since here
+// the places stay in registers. With phases they can't, as the strands take turns at each length.
 simd fn walk_few<S: Side, C: Channel>(
   edit side: S,
   edit channel: C,
-  page: Page,
-  edit longer: Longer,
+  edit strand: Strand,
   edit progress: Progress,
   edit level: ProofOnly<Level>,
   watch: fn(Tally, C),
 ) {
   proved require begins(level, progress, side.known(), S.is_sender())
-  proved require page.forks() == level.forks and 0 < level.forks.size <= few and longer.is_empty()
+  proved require strand.holds(level.forks) and strand.has_few() and strand.size > 0
   proved require not channel.has_run_out() and (not S.is_sender() or C.is_encoder())
-  claim begins(level, progress, side.known(), S.is_sender())
+  claim begins(level, progress, side.known(), S.is_sender()) and strand.holds(level.forks)
   claim progress.visited > (old progress).visited
   claim level.column.size == (old level).column.size
     and level.column.zeros == (old level).column.zeros
-  claim longer.forks(0) + longer.forks(1) == level.forks
 
-  var halves: Halves = [Fork { start: 0, zero_after: 0, total: 0 }; 4 * few], half = 0
-  var size: Int = page.size(), after_zero = size
-  for at in 0..size { halves[at] = page.fork(at) }
-
-  zeros = side.known().zeros
-  while 0 < size <= few and not channel.has_run_out() {
+  var halves = strand.halves, places = strand.places
+  while 0 < places.size <= few and not channel.has_run_out() {
     invariant begins(level, progress, side.known(), S.is_sender())
-    invariant level.column.size == (old level).column.size and level.column.zeros == zeros
-    invariant half == 0 or half == 2 * few
-    invariant 0 <= after_zero <= few and 0 <= size - after_zero <= few and size == level.forks.size
-    invariant has_forks(halves, half, level.forks[..after_zero])
-    invariant has_forks(halves, half + few, level.forks[after_zero..])
+      and places.hold(halves, level.forks)
+    invariant level.column.size == (old level).column.size
+      and level.column.zeros == (old level).column.zeros
     decreases counts.max_bits - progress.visited
 
     proof levels.forks_are_few(level, side.known())
-    progress = Progress { length: progress.length + 1, visited: progress.visited + size }
-    (length, other) = (progress.length, half ^ (2 * few))
-    var next_zero = other, next_one = other + few, written = 0
+    (length, visited) = (progress.length + 1, places.size)
+    progress = Progress { length, visited: progress.visited + visited }
     var done: ProofOnly<List<Step>> = proof_only([])
-    spec before = halves
-    for at in 0..size {
-      spec zero_forks = longer_forks(done, 0, zeros)
-      spec one_forks = longer_forks(done, 1, zeros)
-
-      invariant is_on(level, done, side.known(), S.is_sender()) and done.size == at
-      invariant 0 <= written <= at and every i in half..half + 2 * few { halves[i] == before[i] }
-      invariant next_zero == other + zero_forks.size and has_forks(halves, other, zero_forks)
-      invariant next_one == other + few + one_forks.size
-        and has_forks(halves, other + few, one_forks)
-
-      fork = halves[place_in(half, after_zero, at)]
-      (zero, one, is_written) = visit(edit side, edit channel, fork, length, level, edit done)
-      halves[next_zero] = zero
-      halves[next_one] = one
-      next_zero += Int(zero.parts())
-      next_one += Int(one.parts())
-      written += Int(is_written)
-    }
-
-    spec (zero_forks, one_forks) = (longer_forks(done, 0, zeros), longer_forks(done, 1, zeros))
+    written = visit_few(edit halves, edit places, edit side, edit channel, length, level, edit done)
     proof levels.next_is_sound(level, done, side.known())
     level = proof_only(level.after(done).next(side.known()))
-    prove level.forks[..zero_forks.size] == zero_forks
-      and level.forks[zero_forks.size..] == one_forks
-    watch(Tally { length, visited: size, written }, channel)
-    after_zero = next_zero - other
-    size = after_zero + next_one - other - few
-    half = other
+    watch(Tally { length, visited, written }, channel)
   }
 
-  for at in 0..size {
-    invariant longer.forks(0) == level.forks[..at] and longer.forks(1).is_empty()
-
-    longer.push(halves[place_in(half, after_zero, at)])
-  }
-}
-
-inline fn place_in(half: Int, after_zero: Int, at: Int) -> Int {
-  half + at + if at >= after_zero { few - after_zero } else { 0 }
-}
-
-// Returns the rows of 0w and of 1w, and whether a count was written.
-inline fn visit<S: Side, C: Channel>(
-  edit side: S,
-  edit channel: C,
-  fork: Fork,
-  length: Size,
-  level: ProofOnly<Level>,
-  edit done: ProofOnly<List<Step>>,
-) -> (Fork, Fork, Bool) {
-  proved require is_on(level, done, side.known(), S.is_sender())
-  proved require not S.is_sender() or C.is_encoder()
-  proved require done.size < level.forks.size and fork.rows() == level.forks[done.size]
-  claim is_on(level, done, side.known(), S.is_sender()) and done.size == (old done).size + 1
-  claim every bit in 0..2 {
-    longer_forks(done, bit, level.column.zeros) == with_fork(
-      longer_forks(old done, bit, level.column.zeros),
-      if bit == 0 { result.0 } else { result.1 },
-    )
-  }
-
-  spec before = side.known()
-  proof levels.fork_fits(level.after(done), before, fork.rows())
-  above = side.known().zeros_above(fork.start)
-  (total, zero_after) = (Int(fork.total), Int(fork.zero_after))
-  zero_before = side.known().zeros_above(Int(fork.start) + total) - above
-  var count = min(zero_before, zero_after)
-  is_mixed = (0 < zero_before) & (zero_before < total)
-  if is_mixed {
-    choice = Choice.of(Margins { total, zero_before, zero_after }, length) else panic("it's a fork")
-    count = side.settle(edit channel, fork, above, choice)
-  }
-
-  spec step = level.step(fork.rows(), count)
-  proof moves_on(level, done, before, side.known(), [step])
-  zero = Fork { start: u32(above), zero_after: u32(count), total: u32(zero_before) }
-  one = fork.after_one(zero, u32(side.known().zeros))
-  proof extends_one_step(done, step, 0, before.zeros, zero)
-  proof extends_one_step(done, step, 1, before.zeros, one)
-  done = proof_only(done + [step])
-  (zero, one, is_mixed)
+  (strand.size, strand.halves, strand.places) = (places.size, halves, places)
 }

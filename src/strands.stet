@@ -1,7 +1,7 @@
 // Goes through a circle's patterns with phases, to send their counts or to receive them.
 //
 // A fork at one phase is looked up in that phase's column, and with a bit in front, it starts at
-// the phase before. But it still ends where it did. So a length's forks make eight *strands*, by
+// the phase before. But it still ends where it did. So a length's forks make eight strands, by
 // the phase of the bit that follows them, and each strand leads on to itself. They're visited in
 // the order of those phases, and each in the same way as a whole length is without phases.
 part of enumerate
@@ -50,24 +50,6 @@ pub fn receive_with_phases<C: Channel>(
   columns
 }
 
-// Its forks are in `pages`, unless there are only a few.
-data Strand { size: Size, forks: [Fork; 2 * few], pages: List<Page> }
-
-const no_fork = Fork { start: 0, zero_after: 0, total: 0 }
-
-// The empty pattern is a fork, unless all the bits at its phase are the same.
-fn Strand.new(size: Count, zeros: Count) -> Strand {
-  claim result.holds(
-    if 0 < zeros < size { [Split { start: 0, middle: zeros, end: size }] } else { [] }
-  )
-
-  root = Fork { start: 0, zero_after: u32(zeros), total: u32(size) }
-  Strand { size: Int(root.parts()), forks: [root; 2 * few], pages: [] }
-}
-
-// What the strands take turns to use.
-data Tools { longer: Longer, scratch: Scratch, crews: Crews, has_crews: Bool }
-
 // Takes a side for each phase, and returns how many forks it visited.
 simd fn walk_strands<S: Side, C: Channel>(
   edit sides: [S],
@@ -88,14 +70,7 @@ simd fn walk_strands<S: Side, C: Channel>(
 
   size = sides[0].known().size
   var strands = List.filled_by(8, phase => Strand.new(size, sides[(phase + 1) % 8].known().zeros))
-  var progress = Progress {}
-  var tools = Tools {
-    longer: Longer.new(),
-    scratch: Scratch.new(),
-    crews: Crews {},
-    has_crews: 8 * size >= crew_from,
-  }
-
+  var progress = Progress {}, tools = Tools.new(8 * size >= crew_from)
   spec columns = sides.map(side => side.known())
   spec var ring: List<Level> = first_ring(columns, S.is_sender())
   proof first_ring_is_sound(columns, size, S.is_sender())
@@ -191,124 +166,18 @@ inline fn take_turns<S: Side, C: Channel>(
     if strand.size > 0 {
       edit side = sides[phase_of(end, length)]
       visited += strand.size
-      written += if strand.size <= few and strand.pages.is_empty() {
-        strand.visit_few(edit side, edit channel, length, proof_only(level), edit done)
-      } else {
-        strand.visit_pages(
-          edit side,
-          edit channel,
-          edit tools,
-          length,
-          proof_only(level),
-          edit done,
-        )
-      }
+      written += strand.advance(
+        edit side,
+        edit channel,
+        edit tools,
+        length,
+        proof_only(level),
+        edit done,
+      )
     }
 
     turns = proof_only(turns + [Turn { done, column: sides[phase_of(end, length)].known() }])
   }
 
   Tally { length, visited, written }
-}
-
-// Replaces its forks with those of the next length, and returns how many counts were written.
-inline fn Strand.visit_few<S: Side, C: Channel>(
-  edit self,
-  edit side: S,
-  edit channel: C,
-  length: Size,
-  level: ProofOnly<Level>,
-  edit done: ProofOnly<List<Step>>,
-) -> Size {
-  proved require is_on(level, done, side.known(), S.is_sender()) and done.is_empty()
-  proved require not S.is_sender() or C.is_encoder()
-  proved require @holds(level.forks) and @size <= few and @pages.is_empty()
-  claim is_on(level, done, side.known(), S.is_sender()) and @has_moved_on(level, done)
-  claim result <= done.size
-
-  var after_one = [no_fork; few], next_zero = 0, next_one = 0, written = 0
-  for at in 0..@size {
-    spec zero_forks = longer_forks(done, 0, level.column.zeros)
-    spec one_forks = longer_forks(done, 1, level.column.zeros)
-
-    invariant is_on(level, done, side.known(), S.is_sender()) and done.size == at
-    invariant next_zero == zero_forks.size and has_forks(@forks, 0, zero_forks)
-    invariant next_one == one_forks.size and has_forks(after_one, 0, one_forks)
-
-    // Those that begin with 0 only take the places of forks that have been visited.
-    invariant every i in at..@size { @forks[i].rows() == level.forks[i] }
-
-    (zero, one, is_written) = visit(edit side, edit channel, @forks[at], length, level, edit done)
-    @forks[next_zero] = zero
-    after_one[next_one] = one
-    next_zero += Int(zero.parts())
-    next_one += Int(one.parts())
-    written += Int(is_written)
-  }
-
-  for at in 0..next_one { @forks[next_zero + at] = after_one[at] }
-  @size = next_zero + next_one
-  written
-}
-
-// The same for more than a few.
-fn Strand.visit_pages<S: Side, C: Channel>(
-  edit self,
-  edit side: S,
-  edit channel: C,
-  edit tools: Tools,
-  length: Size,
-  level: ProofOnly<Level>,
-  edit done: ProofOnly<List<Step>>,
-) -> Size {
-  proved require is_on(level, done, side.known(), S.is_sender()) and done.is_empty()
-  proved require not S.is_sender() or C.is_encoder()
-  proved require @holds(level.forks)
-    and tools.are_idle()
-    and level.column.size <= circle.max_block_bytes
-  claim is_on(level, done, side.known(), S.is_sender()) and @has_moved_on(level, done)
-  claim result <= done.size and tools.are_idle()
-
-  proof levels.forks_are_few(level, level.column)
-  edit longer = tools.longer
-  if @pages.is_empty() {
-    for at in 0..@size {
-      invariant longer.forks(0) == level.forks[..at] and longer.forks(1).is_empty()
-
-      longer.push(@forks[at])
-    }
-
-    _ = longer.move_to(edit @pages)
-  }
-
-  proof stack_has_pages(level, @pages, 0)
-  written = if @size >= many and tools.has_crews {
-    tools.crews.share_length(
-      edit side,
-      edit channel,
-      edit @pages,
-      edit longer,
-      length,
-      level,
-      edit done,
-    )
-  } else {
-    tools.scratch.go_through(
-      edit side,
-      edit channel,
-      edit @pages,
-      edit longer,
-      length,
-      level,
-      edit done,
-    )
-  }
-
-  @size = longer.move_to(edit @pages)
-  if @size <= few and @pages.size == 1 and @pages.pop() is some(page) {
-    for at in 0..@size { @forks[at] = page.fork(at) }
-    longer.recycle(page)
-  }
-
-  written
 }

@@ -285,6 +285,52 @@ proof fn extends_one_step(done: [Step], step: Step, bit: Int, zeros: Int, fork: 
   claim longer_forks(done + [step], bit, zeros) == with_fork(longer_forks(done, bit, zeros), fork)
 }
 
+// Strands.
+
+spec fn Places.hold(self, halves: Halves, forks: [Split]) -> Bool {
+  @size == forks.size
+    and has_forks(halves, @half, forks[..@after_zero])
+    and has_forks(halves, @half + few, forks[@after_zero..])
+}
+
+spec fn all_longer_forks(level: Level, done: [Step]) -> [Split] {
+  longer_forks(done, 0, level.column.zeros) + longer_forks(done, 1, level.column.zeros)
+}
+
+spec fn Strand.holds(self, forks: [Split]) -> Bool {
+  @size == forks.size
+    and if @pages.is_empty() {
+      @places.hold(@halves, forks)
+    } else {
+      on_stack(@pages) == forks and every page in @pages { page.is_ready() }
+    }
+}
+
+// Whether some visits have been through all of a level, and it has the forks that they lead to.
+spec fn Strand.has_moved_on(self, level: Level, done: [Step]) -> Bool {
+  done.size == level.forks.size and @holds(all_longer_forks(level, done))
+}
+
+// Whether there can't be too many longer forks to count. With phases, a column is small enough for
+// twice its forks. Without them, the longer forks are in the same column, so it has more rows.
+spec fn has_room(level: Level) -> Bool {
+  level.column.size <= circle.max_block_bytes or level.leads_to(level)
+}
+
+proof fn longer_forks_fit(level: Level, done: [Step], column: Column) {
+  require has_room(level), level.done.is_empty()
+  require level.after(done).is_at(column), level.after(done).left().is_empty()
+  claim all_longer_forks(level, done).size <= counts.max_bits
+
+  levels.forks_are_few(level.after(done), column)
+  if level.leads_to(level) {
+    levels.next_is_sound(level, done, column)
+    levels.forks_are_few(level.after(done).next(column), column)
+  }
+}
+
+spec fn Tools.are_idle(self) -> Bool { @longer.is_empty() and @crews.are_idle() }
+
 // Crews.
 
 // The visits to its first so many pages.

@@ -2,25 +2,6 @@
 // column that the strand has come to.
 part of enumerate
 
-spec fn Strand.holds(self, forks: [Split]) -> Bool {
-  @size == forks.size
-    and if @pages.is_empty() {
-      has_forks(@forks, 0, forks)
-    } else {
-      on_stack(@pages) == forks and every page in @pages { page.is_ready() }
-    }
-}
-
-// Whether some visits have been through all of a level, and it has the forks that they lead to.
-spec fn Strand.has_moved_on(self, level: Level, done: [Step]) -> Bool {
-  done.size == level.forks.size
-    and @holds(
-      longer_forks(done, 0, level.column.zeros) + longer_forks(done, 1, level.column.zeros)
-    )
-}
-
-spec fn Tools.are_idle(self) -> Bool { @longer.is_empty() and @crews.are_idle() }
-
 // The strand that's in the phase before, and so in the column that this one goes to next.
 spec fn ahead(end: Int) -> Int {
   if end == 0 { 7 } else { end - 1 }
