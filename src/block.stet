@@ -13,7 +13,7 @@ import ./counts { Bounds, Count }
 import ./enumerate { Tally }
 import ./phases
 import ./spell
-import ./transform { Sorted }
+import ./transform
 import ./trees { Model }
 
 // The stream isn't one that `encode` writes for a block of that size.
@@ -37,30 +37,27 @@ pub fn encode_watched(
 ) -> List<u8> {
   block_size = block.size
   match counting {
-    :without_phases => encode_sorted(transform.sort(Circle.of(block)), block_size, watch)
+    :without_phases => encode_without_phases(transform.sort(Circle.of(block)), block_size, watch)
     :with_phases => encode_with_phases(phases.sort(Circle.of(block)), block_size, watch)
   }
 }
 
-fn encode_sorted(sorted: Sorted, block_size: BlockSize, watch: fn(Part, Encoder)) -> List<u8> {
+fn encode_without_phases(
+  sorted: transform.Sorted,
+  block_size: BlockSize,
+  watch: fn(Part, Encoder),
+) -> List<u8> {
   proved require sorted.column.is_whole() and sorted.column.size > 0
 
-  Sorted { column, origin } = sorted
-  sizes = possible_sizes(block_size)
-  var encoder = Encoder.new()
-  size_index = sizes.find(column.size) else panic("a period divides the block's size")
-  _ = uniform(edit encoder, indexes(sizes.size), size_index)
-  watch(:period, encoder)
-
+  transform.Sorted { column, origin } = sorted
+  var encoder = start_encoding(possible_sizes(block_size), column.size, watch)
   zeros = possible_zeros(column.size)
   _ = uniform(edit encoder, zeros, column.zeros)
   watch(:length(Tally { length: 1, visited: 0, written: Int(zeros.low < zeros.high) }), encoder)
 
   var model = Model.new(encoder)
   enumerate.send(column, edit model, (tally, sent) => watch(:length(tally), sent.coder))
-  _ = uniform(edit model.coder, indexes(column.size), origin)
-  watch(:rotation, model.coder)
-  (take model.coder).finish()
+  finish_encoding(take model.coder, column.size, origin, watch)
 }
 
 fn encode_with_phases(
@@ -72,12 +69,8 @@ fn encode_with_phases(
   proved require 0 < sorted.columns[0].size <= circle.max_block_bytes
 
   phases.Sorted { columns, origin } = sorted
-  (size, sizes) = (columns[0].size, possible_byte_sizes(block_size))
-  var encoder = Encoder.new()
-  size_index = sizes.find(size) else panic("a period divides the block's size")
-  _ = uniform(edit encoder, indexes(sizes.size), size_index)
-  watch(:period, encoder)
-
+  size = columns[0].size
+  var encoder = start_encoding(possible_byte_sizes(block_size), size, watch)
   for phase in 0..8 {
     _ = uniform(edit encoder, Bounds { low: 0, high: size }, phases.zeros_at(columns, phase))
   }
@@ -90,13 +83,40 @@ fn encode_with_phases(
     edit model,
     (tally, sent) => watch(:length(tally), sent.coder),
   )
-  _ = uniform(edit model.coder, indexes(size), origin)
-  watch(:rotation, model.coder)
-  (take model.coder).finish()
+  finish_encoding(take model.coder, size, origin, watch)
+}
+
+// Starts a stream with its period, which is one of the sizes that the circle could have.
+fn start_encoding(sizes: [Int], size: Count, watch: fn(Part, Encoder)) -> Encoder {
+  var encoder = Encoder.new()
+  size_index = sizes.find(size) else panic("a period divides the block's size")
+  _ = uniform(edit encoder, indexes(sizes.size), size_index)
+  watch(:period, encoder)
+  encoder
+}
+
+// Ends a stream with its rotation, which is one of the circle's `size` rows.
+fn finish_encoding(
+  take coder: Encoder,
+  size: Count,
+  origin: Count,
+  watch: fn(Part, Encoder),
+) -> List<u8> {
+  var encoder = coder
+  _ = uniform(edit encoder, indexes(size), origin)
+  watch(:rotation, encoder)
+  encoder.finish()
 }
 
 // How a block's work is split among cores. Tests use it to split a small block as if it were large.
-pub data Sharing { crew_from: Size = enumerate.large, spacing: spell.Spacing = spell.usual_spacing }
+pub data Sharing {
+  // A circle has crews if it has this many bits.
+  crew_from: Size = enumerate.large,
+
+  // How far apart the places are that a block is spelled from. This does nothing with phases, where
+  // a block is spelled from one place.
+  spacing: spell.Spacing = spell.usual_spacing,
+}
 
 pub fn decode(
   stream: [u8],
@@ -120,14 +140,11 @@ fn decode_without_phases(stream: [u8], block_size: BlockSize, sharing: Sharing) 
   claim terminates
   claim if succeeds { result.size == block_size }
 
-  var decoder = Decoder.of(stream) else fail Invalid {}
-  sizes = possible_sizes(block_size)
-  size = sizes[uniform(edit decoder, indexes(sizes.size), 0)]
+  var (decoder, size) = start_decoding(stream, possible_sizes(block_size))
   zeros = uniform(edit decoder, possible_zeros(size), 0)
   var model = Model.new(decoder)
   column = enumerate.receive(size, zeros, edit model, sharing.crew_from) else fail Invalid {}
-  origin = uniform(edit model.coder, indexes(size), 0)
-  if not model.coder.is_finished() { fail Invalid {} }
+  origin = finish_decoding(edit model.coder, size)
   spell.block(column, origin, block_size, sharing.spacing) else fail Invalid {}
 }
 
@@ -136,9 +153,7 @@ fn decode_with_phases(stream: [u8], block_size: BlockSize, sharing: Sharing) -> 
   claim terminates
   claim if succeeds { result.size == block_size }
 
-  var decoder = Decoder.of(stream) else fail Invalid {}
-  sizes = possible_byte_sizes(block_size)
-  size = sizes[uniform(edit decoder, indexes(sizes.size), 0)]
+  var (decoder, size) = start_decoding(stream, possible_byte_sizes(block_size))
   var zeros: [Count; 8] = [0; 8]
   for phase in 0..8 {
     zeros[phase] = uniform(edit decoder, Bounds { low: 0, high: size }, 0)
@@ -147,9 +162,22 @@ fn decode_with_phases(stream: [u8], block_size: BlockSize, sharing: Sharing) -> 
   var model = Model.new(decoder)
   columns = enumerate.receive_with_phases(size, zeros, edit model, sharing.crew_from)
     else fail Invalid {}
-  origin = uniform(edit model.coder, indexes(size), 0)
-  if not model.coder.is_finished() { fail Invalid {} }
+  origin = finish_decoding(edit model.coder, size)
   spell.block_with_phases(columns, origin, block_size) else fail Invalid {}
+}
+
+// Reads the period, and returns the rest of the stream and the circle's size.
+inline fn start_decoding(stream: [u8], sizes: [Int]) -> (Decoder, Int) {
+  var decoder = Decoder.of(stream) else fail Invalid {}
+  size = sizes[uniform(edit decoder, indexes(sizes.size), 0)]
+  (decoder, size)
+}
+
+// Reads the rotation, after which the stream has to end.
+inline fn finish_decoding(edit decoder: Decoder, size: Count) -> Count {
+  origin = uniform(edit decoder, indexes(size), 0)
+  if not decoder.is_finished() { fail Invalid {} }
+  origin
 }
 
 // Returns the sizes in bytes that a circle with phases could have, in increasing order.

@@ -158,7 +158,11 @@ test "crews refuse a stream that's damaged or cut short anywhere" {
 fn forged(last_bits: [u8], origin: Int, size: BlockSize) -> List<u8> {
   var marks = Tape.new(last_bits.size)
   for bit in last_bits { marks.add(u32(1 - bit), 1) }
-  encode_sorted(Sorted { column: Column.of_marks(marks), origin }, size, (_, _) => {})
+  encode_without_phases(
+    transform.Sorted { column: Column.of_marks(marks), origin },
+    size,
+    (_, _) => {},
+  )
 }
 
 // The same with phases, from any last bytes. Stepping back by a byte is a stable sort of those.
