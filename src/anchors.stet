@@ -7,7 +7,7 @@ part sorter, phrases
 
 import parallel
 import ./circle { Circle, word_bits }
-import ./lanes { Lanes }
+import ./lanes
 import ./windows { anchor_windows, stride, window_bits }
 
 // A short trail is its own bits, with the nearest lowest. A long one is `is_long` and the position

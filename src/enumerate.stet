@@ -12,7 +12,7 @@ import ./column {
   Column, Draft, Lesson, Lessons, Stretch, matches_through, settled_alike, whole_is_settled,
 }
 import ./counts { Count, Margins }
-import ./forks { Fork, Longer, Page, Visits, can_extend, in_pages, on_stack, pages_join }
+import ./forks { Fork, Longer, Page, Visits, can_extend, in_pages, on_stack }
 import ./lanes
 import ./levels {
   Level, Split, Step, are_in_order, avoids, longer_forks, longer_forks_join, mixed_among, rows_of,

@@ -6,8 +6,7 @@ import ./column { Column }
 import ./counts { Count, max_bits }
 import ./lanes { Lanes, place_of }
 import ./levels {
-  Split, Step, all_longer, are_in_order, forks_among, forks_join, longer_forks, longer_forks_join,
-  mixed_among,
+  Split, Step, all_longer, are_in_order, forks_among, longer_forks, longer_forks_join, mixed_among,
 }
 
 // The `total` rows from `start` on, which begin with w. The first `zero_after` go on with 0.

@@ -7,7 +7,7 @@
 //
 // With phases, each column has its own levels, and putting a bit in front leads from one column's
 // cuts to another's. Without them, a level leads to itself.
-import ./column { Column, matches_itself, mixed_is_settled, run_is_settled, settled_alike }
+import ./column { Column, run_is_settled, settled_alike }
 
 // Three rows, or the zeros above each.
 pub spec data Split { start: Int, middle: Int, end: Int }

@@ -4,7 +4,7 @@
 must not panic
 
 import ./coder { Chance, Coder, ask }
-import ./counts { Count, max_bits }
+import ./counts { Count }
 
 // What both sides know of a pattern w before its count is coded. On each side of w, one bit is the
 // rarer. `fewer` and `more` are how often those two bits occur there.

@@ -7,7 +7,7 @@ part links, proofs/links, proofs/spell
 
 import masks
 import parallel
-import ./circle { BlockSize, bit_at, divides, has_period, whole_bytes }
+import ./circle { BlockSize, bit_at, has_period, whole_bytes }
 import ./column {
   Column, Neighbors, after, earlier_is_a_row, earlier_keeps_order, steps_round, steps_to_a_phase,
 }

@@ -6,10 +6,10 @@
 // it. Once all of a window's rotations have arrived, their next bits are that window's part of the
 // column.
 import ./anchors { Ordered, Trail, is_long }
-import ./circle { Circle, margin, word_bits }
+import ./circle { Circle }
 import ./column { Column }
 import ./counts { Count }
-import ./lanes { Lanes }
+import ./lanes
 import ./tape { Tape }
 import ./windows { anchor_windows, window_bits, window_count }
 

@@ -107,10 +107,6 @@ pub proof fn matches_through(a: Column, b: Column, c: Column, start: Int, end: I
   claim a.matches(c, start, end)
 }
 
-pub proof fn matches_itself(column: Column, start: Int, end: Int) {
-  claim column.matches(column, start, end)
-}
-
 pub proof fn whole_is_settled(column: Column, start: Int, end: Int) {
   require column.is_whole(), 0 <= start <= end <= column.size
   claim column.is_settled(start, end)
@@ -137,11 +133,6 @@ pub proof fn run_is_settled(column: Column, start: Int, split: Int, end: Int) {
 
   claim column.is_settled(start, split) and column.is_settled(split, end)
   claim column.rank(split) == column.rank(start) + min(zeros, split - start)
-}
-
-pub proof fn mixed_is_settled(column: Column, start: Int, end: Int) {
-  require 0 < column.rank(end) - column.rank(start) < end - start
-  claim column.is_settled(start, end)
 }
 
 proof fn filling_settles(before: Column, now: Column, start: Int, end: Int, is_zero: Bool) {
