@@ -16,9 +16,13 @@ fn failure(exit_code: Int, message: Str) -> CommandResult {
   CommandResult { exit_code, stderr: "cse: {message}\n" }
 }
 
-fn compressed_poem() -> List<u8> {
-  expect run_command("compress poem -o poem.cse") == CommandResult {}
-  read_file_bytes("poem.cse") else panic("nothing was saved")
+// Returns a file that a command has to have saved.
+fn saved(path: Str) -> List<u8> { read_file_bytes(path) else panic("nothing was saved") }
+
+// Compresses standard input to the file `packed`, and returns that.
+fn compressed(input: [u8], options: Str = "") -> List<u8> {
+  expect run_command("compress {options} -o packed", input) == CommandResult {}
+  saved("packed")
 }
 
 test "a file comes back" with scenarios {
@@ -32,11 +36,11 @@ test "a file comes back" with scenarios {
 
 test "standard input and output are the defaults" with scenarios {
   with_tool(() => {
-    expect run_command("compress -o packed", input: poem) == CommandResult {}
-    expect read_file_bytes("packed") == compressed_poem()
-    expect run_command("decompress", input: compressed_poem()) == CommandResult { stdout: poem }
-    expect run_command("decompress - -o -", input: compressed_poem())
-      == CommandResult { stdout: poem }
+    file = compressed(poem)
+    expect run_command("compress poem -o named") == CommandResult {}
+    expect saved("named") == file
+    expect run_command("decompress", input: file) == CommandResult { stdout: poem }
+    expect run_command("decompress - -o -", input: file) == CommandResult { stdout: poem }
   })
 }
 
@@ -52,7 +56,7 @@ test "a file that's made with phases is restored unasked" with scenarios {
     expect run_command("decompress packed") == CommandResult { stdout: text }
     expect run_command("compress --phases {options} -o piped", input: text) == CommandResult {}
     expect read_file_bytes("piped") == read_file_bytes("packed")
-    expect (read_file_bytes("packed") else panic("nothing was saved")).starts_with("CSEP")
+    expect saved("packed").starts_with("CSEP")
 
     refused = run_command("decompress --phases packed")
     expect refused.exit_code == 2 and refused.stdout == "" and refused.stderr.contains("--phases")
@@ -75,7 +79,7 @@ test "a report" with scenarios {
 
       """
     expect run_command("report").stdout.ends_with("0 bytes in 0 blocks became 16 bytes.\n")
-    expect run_command("report poem").stdout.contains("became {compressed_poem().size} bytes")
+    expect run_command("report poem").stdout.contains("became {compressed(poem).size} bytes")
   })
 }
 
@@ -106,7 +110,7 @@ test "a report with phases" with scenarios {
 
       """
     expect run_command("compress poem --phases -b 16 -o packed") == CommandResult {}
-    size = (read_file_bytes("packed") else panic("nothing was saved")).size
+    size = saved("packed").size
     expect run_command("report poem --phases -b 16").stdout.contains("became {size} bytes")
   })
 }
@@ -252,7 +256,7 @@ test "a list, from a file or from standard input" with scenarios {
         """,
     }
 
-    file = read_file_bytes("fruit.cse") else panic("nothing was saved")
+    file = saved("fruit.cse")
     expect run_command("list fruit.cse") == listed
     expect run_command("list", input: file) == listed
     expect run_command("list -", input: file) == listed
@@ -295,7 +299,7 @@ test "a list of no blocks has a heading and no rows" with scenarios {
 
 test "list takes one file that it can read, and no option but help" with scenarios {
   with_tool(() => {
-    _ = compressed_poem()
+    write_file("poem.cse", compressed(poem))
     expect run_command("list missing.cse") == failure(2, "\"missing.cse\": no such file or folder")
     for (arguments, named) in [
       ("poem.cse --phases", "--phases"),
@@ -317,7 +321,7 @@ test "list exits with 1 for damaged input, and has no heading without a row" wit
   with_tool(() => {
     expect run_command("list poem") == failure(1, "the input wasn't compressed by cse")
     expect run_command("list") == failure(1, "the input wasn't compressed by cse")
-    var file = compressed_poem()
+    var file = compressed(poem)
     expect run_command("list", input: file[..20]) == failure(1, "the input is cut short")
     file[20] ^= 1
     expect run_command("list", input: file) == failure(1, "block 1 is damaged")
@@ -327,18 +331,13 @@ test "list exits with 1 for damaged input, and has no heading without a row" wit
 test "damaged input exits with 1, and leaves the output file alone" with scenarios {
   with_tool(() => {
     expect run_command("decompress poem") == failure(1, "the input wasn't compressed by cse")
-    var file = compressed_poem()
+    var file = compressed(poem)
     expect run_command("decompress", input: file[..20]) == failure(1, "the input is cut short")
     file[20] ^= 1
     write_file("damaged", file)
     expect run_command("decompress damaged -o poem") == failure(1, "block 1 is damaged")
     expect read_file("poem") == poem
   })
-}
-
-fn compressed(input: [u8], options: Str = "") -> List<u8> {
-  expect run_command("compress {options} -o packed", input) == CommandResult {}
-  read_file_bytes("packed") else panic("nothing was saved")
 }
 
 test "a flipped bit is refused even if the stream still spells the same zeros" with scenarios {
@@ -420,17 +419,15 @@ test "whatever fails, the output file is whole or absent" with scenarios {
 const diary = "Nobody else may read this.\n"
 
 fn set_mode(path: Path, mode: Int) {
-  main_host().run_function(() => file_details.chmod(path, mode) catch e { panic("{e}") })
+  main_host().run_function(() => file_details.chmod(path, mode))
 }
 
 fn mode_of(path: Path) -> Int? {
-  main_host().run_function(() => {
-    (file_details.metadata(path, follow: true) catch e { panic("{e}") })?.mode
-  })
+  main_host().run_function(() => file_details.metadata(path, follow: true))?.mode
 }
 
 fn make_link(at: Path, target: Path) {
-  main_host().run_function(() => file_details.make_symlink(target, at) catch e { panic("{e}") })
+  main_host().run_function(() => file_details.make_symlink(target, at))
 }
 
 // Runs a scene in which `diary` and its compressed copy, `packed`, both have this mode.
@@ -513,9 +510,9 @@ test "whatever fails, nobody else can read a file that's left" with scenarios {
   command = each("compress diary", "compress diary --phases", "decompress packed")
   with_diary(0o600, () => {
     // Or else a power cut would undo the inputs' own modes.
-    main_host().run_function(() => io.sync_tree(".") catch e { panic("{e}") })
+    main_host().run_function(() => io.sync_tree("."))
     simulate(() => { _ = run_command("{command} -o new") })
-    entries = main_host().run_function(() => io.list(".") catch e { panic("{e}") })
+    entries = main_host().run_function(() => io.list("."))
     for entry in entries {
       if entry.stat.kind is :file { expect mode_of("./{entry.name}") == 0o600 }
     }
@@ -533,13 +530,13 @@ fn interrupt<T>(command: Str, operation: Int, meanwhile: concurrent fn() -> T) -
 
 // With no mode, there's no output.
 fn set_output(mode: Int?) {
-  bits = mode else return main_host().run_function(() => io.remove("out") catch e { panic("{e}") })
+  bits = mode else return main_host().run_function(() => io.remove("out"))
   if mode_of("out") is none { write_file("out", poem) }
   set_mode("out", bits)
 }
 
 fn has_partial_file() -> Bool {
-  names = main_host().run_function(() => io.list_names(".") catch e { panic("{e}") })
+  names = main_host().run_function(() => io.list_names("."))
   names.any(name => name.starts_with("."))
 }
 
@@ -630,16 +627,12 @@ test "an output's old owner and group don't get it back" with scenarios {
       () => {
         set_output(none)
         set_output(mode)
-        main_host().run_function(() => file_details.chown("out", 7, 7) catch e { panic("{e}") })
+        main_host().run_function(() => file_details.chown("out", 7, 7))
       },
-      () => main_host()
-        .run_function(() => file_details.chown("out", 0, 0) catch e { panic("{e}") }),
+      () => main_host().run_function(() => file_details.chown("out", 0, 0)),
     )
 
-    found = main_host().run_function(() => {
-      file_details.metadata("out", follow: true) catch e { panic("{e}") }
-    })
-
+    found = main_host().run_function(() => file_details.metadata("out", follow: true))
     expect found?.user == 0 and found?.mode == expected
   })
 }
@@ -671,7 +664,7 @@ test "an input that's moved to the output's name during a run isn't replaced" wi
         1m,
         () => run_command("{command} {input} -o out"),
         _ => has_partial_file() and main_host().run_function(() => {
-          io.rename("./{input}", "out") catch e { panic("{e}") }
+          io.rename("./{input}", "out")
           true
         }),
       )
