@@ -1,7 +1,7 @@
 import ./column { Column }
 import ./plain
 import ./reference
-import ./samples { noise }
+import ./samples { UpTo, noise }
 import ./tape { Tape }
 
 type Block = List<u8> where it.size > 0
@@ -29,9 +29,7 @@ fn check_stream(block: [u8]) {
   }
 }
 
-type MixtureSize = Int where 1 <= it <= 1500
-
-test "the stream is the one that a plain encoder writes" (size: MixtureSize, seed: u32) {
+test "the stream is the one that a plain encoder writes" (size: UpTo<1500>, seed: u32) {
   check_stream(samples.mixture(size, seed))
 }
 

@@ -1,6 +1,6 @@
 import ./circle { Circle }
 import ./plain { Phased, SmallBlock, Written }
-import ./samples
+import ./samples { UpTo }
 import ./spell
 import ./transform
 
@@ -204,9 +204,7 @@ test "the same for every short pattern that's repeated, with phases" {
   for pattern in plain.patterns_up_to(8) { check_phases(plain.repeating(pattern)) }
 }
 
-type MixtureSize = Int where 1 <= it <= 60
-
-test "the same for runs and repeats" (size: MixtureSize, seed: u32) {
+test "the same for runs and repeats" (size: UpTo<60>, seed: u32) {
   check_phases(samples.mixture(size, seed))
 }
 

@@ -1,5 +1,5 @@
 import ./plain { SmallBlock }
-import ./samples
+import ./samples { UpTo }
 
 fn check_sort(block: [u8]) {
   Sorted { columns, origin } = sort(Circle.of(block))
@@ -30,8 +30,6 @@ test "the same for every short pattern, repeated" {
   for pattern in plain.patterns_up_to(8) { check_sort(plain.repeating(pattern)) }
 }
 
-type MixtureSize = Int where 1 <= it <= 100
-
-test "the same for runs and repeats" (size: MixtureSize, seed: u32) {
+test "the same for runs and repeats" (size: UpTo<100>, seed: u32) {
   check_sort(samples.mixture(size, seed))
 }

@@ -1,6 +1,6 @@
 import ./archives { packed }
 import ./plain { SmallBlock }
-import ./samples { Input, SmallSize, read_up_to }
+import ./samples { Input, SmallSize, UpTo, read_up_to }
 
 fn costs_of(
   input: [u8],
@@ -41,9 +41,7 @@ test "the rows add up to the size of the real file" (
   expect 12_800 + 12_000 * blocks <= hundredths_in(framing) <= 12_800 + 12_800 * blocks
 }
 
-type MixtureSize = Int where 1 <= it <= 300
-
-test "the rows up to any length add up to what was spent" (size: MixtureSize, seed: u32) {
+test "the rows up to any length add up to what was spent" (size: UpTo<300>, seed: u32) {
   costs = costs_of(samples.mixture(size, seed), 200, counting: each(Counting.all))
   rows = rows_of(costs)
   var shown = 0, spent = 0.0, length = 0
@@ -57,7 +55,7 @@ test "the rows up to any length add up to what was spent" (size: MixtureSize, se
   expect length == costs.longest
 }
 
-test "grouping changes no total" (size: MixtureSize, seed: u32, limit: MixtureSize) {
+test "grouping changes no total" (size: UpTo<300>, seed: u32, limit: UpTo<300>) {
   (input, counting) = (samples.mixture(size, seed), each(Counting.all))
   grouped = rows_of(costs_of(input, 200, limit, counting))
   whole = rows_of(costs_of(input, 200, none, counting))

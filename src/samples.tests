@@ -1,8 +1,11 @@
 // Blocks for the tests. Drawn bytes seldom have the runs and repeats that real files do.
 import random
 
+// A size for a test to draw. Each test has the largest that its plain version has time for.
+pub type UpTo<most> = Int where 1 <= it <= most
+
 // A generated input has several blocks of such a size.
-pub type SmallSize = Int where 1 <= it <= 40
+pub type SmallSize = UpTo<40>
 
 // Real text. Any file of a few thousand bytes would do.
 pub const source_code: [u8] = embed "reference.tests"

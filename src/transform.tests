@@ -1,6 +1,6 @@
 import ./plain { SmallBlock }
 import ./reference
-import ./samples
+import ./samples { UpTo }
 import ./spell
 
 fn check_transform(block: [u8]) {
@@ -44,9 +44,7 @@ test "long runs, across the end of the block" {
   check_transform(plain.repeating("1".repeat(each(0, 65)) + "0".repeat(70) + "1010011"))
 }
 
-type MixtureSize = Int where 1 <= it <= 2000
-
-test "matches a plain sort on runs and repeats" (size: MixtureSize, seed: u32) {
+test "matches a plain sort on runs and repeats" (size: UpTo<2000>, seed: u32) {
   check_each_way(samples.mixture(size, seed))
 }
 
@@ -117,7 +115,7 @@ test "a word that occurs twice, at every rotation" {
 }
 
 // These repeat themselves at every scale, and need not line up with bytes.
-test "matches a plain sort on words that are grown by rules" (size: MixtureSize, seed: u32) {
+test "matches a plain sort on words that are grown by rules" (size: UpTo<2000>, seed: u32) {
   check_each_way(samples.grown(size, seed))
 }
 
