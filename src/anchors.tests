@@ -20,7 +20,7 @@ test "once the budget runs out, the phrases take over" {
   expect sort(circle, small) == sort_by_phrases(circle)
 }
 
-test "it can run out in the middle of a long periodic stretch" {
+test "the budget can run out in the middle of a long periodic stretch" {
   circle = Circle.of(concat([samples.source_code[..50].repeat(200), "1"]))
   expect sort_by_comparing(circle, Budget { per_anchor: 4, per_byte: 0 }) fails TooSlow {}
 }

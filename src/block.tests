@@ -33,13 +33,13 @@ test "the stream is the one that a plain encoder writes" (size: UpTo<1500>, seed
   check_stream(samples.mixture(size, seed))
 }
 
-test "the same for text, for noise and for a larger mixture" {
+test "the streams of text, noise and a larger mixture are a plain encoder's" {
   check_stream(samples.source_code)
   check_stream(noise(5000))
   check_stream(samples.mixture(10_000, 1))
 }
 
-test "the same for a block that repeats some bytes" (bytes: Block, copies: u8) {
+test "a repeating block's stream is a plain encoder's" (bytes: Block, copies: u8) {
   check_stream(List.filled(2 + Int(copies % 5), copy bytes[..]).flatten())
 }
 
@@ -106,7 +106,7 @@ test "a stream with a flipped bit is refused, or is the one that's written for a
   }
 }
 
-test "the same for the stream of every short column, and each of its rows" {
+test "no short column, at any of its rows, gives a block a second stream" {
   for pattern in plain.patterns_up_to(9) {
     (bits, size) = (pattern.bytes.map(digit => digit - '0'), pattern.size)
     for origin in 0..size {
@@ -188,6 +188,17 @@ test "a forged stream is refused unless its rows make one circle" (seed: u32, ro
   _ = check_forged(any_bits(16_000, seed), Int(row) % 16_000)
 }
 
+test "with phases, a forged stream is refused unless its rows make one circle" (
+  seed: u32,
+  row: u32,
+) {
+  last_bytes = samples.mixture(300, seed) + noise(Int(seed % 300), seed)
+  (size, origin) = (last_bytes.size, Int(row) % last_bytes.size)
+  stream = forged_with_phases(last_bytes, origin)
+  spelled: List<u8>? = decode(stream, size, :with_phases) catch Invalid(_) { none }
+  expect spelled == reference.spell_bytes(last_bytes, origin)
+}
+
 test "a forged stream is refused if its row is a circle by itself, or if rows are tied" {
   expect check_forged([0, 1] + any_bits(15_998, 1), 0) is none
   expect check_forged([0, 0] + any_bits(15_998, 1), 0) is none
@@ -200,12 +211,4 @@ test "a forged stream is refused if just one row is off its circle" {
   column = reference.sort(any_bits(15_999, 1)).last_bits
   expect check_forged([0] + column, origin) is none
   expect check_forged(column + [1], origin) is none
-}
-
-test "the same for a forged stream with phases" (seed: u32, row: u32) {
-  last_bytes = samples.mixture(300, seed) + noise(Int(seed % 300), seed)
-  (size, origin) = (last_bytes.size, Int(row) % last_bytes.size)
-  stream = forged_with_phases(last_bytes, origin)
-  spelled: List<u8>? = decode(stream, size, :with_phases) catch Invalid(_) { none }
-  expect spelled == reference.spell_bytes(last_bytes, origin)
 }

@@ -95,7 +95,7 @@ test "sends just the counts that a plain version finds a choice for" (block: Sma
   expect sent_counts(block) == plain.written_counts(plain.circle_of(block))
 }
 
-test "the same for every short pattern, repeated" {
+test "every short pattern, repeated, sends the counts that a plain version does" {
   for pattern in plain.patterns_up_to(8) {
     block = plain.repeating(pattern)
     expect sent_counts(block) == plain.written_counts(plain.circle_of(block))
@@ -126,7 +126,7 @@ test "crews send and receive the same counts as one core does" {
   expect tallies.any(tally => tally.visited > crew_size * handful)
 }
 
-test "the same when the crews leave only a few forks, in several pages" {
+test "crews agree with one core when they leave only a few forks, in several pages" {
   var has_sudden_drop = false
   for extra in 0..24 {
     tallies = check_crews(samples.every_pattern_once(13) + [u8(extra)])
@@ -200,15 +200,15 @@ test "with phases, each count is how often its pattern starts at its phase" (blo
   check_phases(block)
 }
 
-test "the same for every short pattern that's repeated, with phases" {
+test "with phases, every short pattern, repeated, has a plain version's counts" {
   for pattern in plain.patterns_up_to(8) { check_phases(plain.repeating(pattern)) }
 }
 
-test "the same for runs and repeats" (size: UpTo<60>, seed: u32) {
+test "with phases, runs and repeats have a plain version's counts" (size: UpTo<60>, seed: u32) {
   check_phases(samples.mixture(size, seed))
 }
 
-test "the same when a strand has more than a few forks" {
+test "with phases, a strand of more than a few forks has a plain version's counts" {
   check_phases(each(samples.noise(150), copy samples.source_code[..150]))
 }
 

@@ -49,7 +49,7 @@ test "a list has a row for each block, and ends as the report does" (
   check_list(input, block_size, each(Counting.all))
 }
 
-test "the same across the ends of batches, and past a thousand blocks" {
+test "a list is right across the ends of batches, and past a thousand blocks" {
   check_list(samples.noise(each(255, 256, 257, 1025)), 1, each(Counting.all))
 }
 
@@ -96,7 +96,7 @@ test "a file with any bit changed is refused, and only true rows are printed" {
   }
 }
 
-test "so is one that's cut short, runs on, or has the wrong record of phases" {
+test "a file is refused if it's cut short, runs on, or has the wrong record of phases" {
   file = packed(each("", sample), 8, each(Counting.all))
   for size in 0..file.size { check_refused_as_in_restoring(file[..size], file) }
   check_refused_as_in_restoring(file + file, file)

@@ -26,10 +26,10 @@ test "each phase's column matches a plain sort" (bytes: SmallBlock, copies: u8) 
   check_sort(List.filled(1 + Int(copies % 3), bytes).flatten())
 }
 
-test "the same for every short pattern, repeated" {
+test "each phase's column matches a plain sort on every short pattern, repeated" {
   for pattern in plain.patterns_up_to(8) { check_sort(plain.repeating(pattern)) }
 }
 
-test "the same for runs and repeats" (size: UpTo<100>, seed: u32) {
+test "each phase's column matches a plain sort on runs and repeats" (size: UpTo<100>, seed: u32) {
   check_sort(samples.mixture(size, seed))
 }

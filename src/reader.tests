@@ -252,7 +252,7 @@ test "any flip or cut gives the blocks before it, and is blamed on its own frame
   }
 }
 
-test "the same for several kinds of damage at once" (
+test "of several kinds of damage, the first ends the output and is blamed" (
   input: List<u8>,
   block_size: SmallSize,
   flips: List<u32>,
@@ -269,7 +269,7 @@ test "the same for several kinds of damage at once" (
   if damaged != file { check_first_damage(damaged, file, input, block_size) }
 }
 
-test "the same around the end of a batch" {
+test "damage around the end of a batch gives the blocks before it, and is blamed on its frame" {
   input = samples.noise(batch_blocks + 3)
   file = packed(input, 1, each(Counting.all))
   start = pieces_of(file)[..batch_blocks + each(-1, 0, 1, 2)].flatten().size

@@ -147,7 +147,7 @@ test "a row that's filled in matches one that's made of strings" (
   check_row(Int(length) + 1, Row { visited, written: min(written, visited), hundredths })
 }
 
-test "the same at the edges of a row's fields" {
+test "a row that's filled in matches one of strings at the edges of its fields" {
   count = each(0, 9, 10, 99_999_999, 100_000_000, 1 << 40)
   for hundredths in [0, 1, 9, 10, 99, 100, 9_999_999_999, 10_000_000_000, 1 << 53] {
     check_row(max(count, 1), Row { visited: count, written: count, hundredths })

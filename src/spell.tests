@@ -26,11 +26,13 @@ test "a block comes back from the columns of its phases" (bytes: Block, copies: 
   check_phases(List.filled(1 + Int(copies % 3), copy bytes[..]).flatten())
 }
 
-test "the same at every size and rotation of a small circle" {
+test "with phases, a small circle comes back at every size and rotation" {
   for size in 1..=40 {
     circle = samples.mixture(size, size)
     for by in 0..size { check_phases(concat([circle[by..], circle, circle[..by]])) }
   }
 }
 
-test "the same for a larger block" { check_phases(samples.mixture(100_000, each(1, 2, 3))) }
+test "with phases, a larger block comes back" {
+  check_phases(samples.mixture(100_000, each(1, 2, 3)))
+}
