@@ -83,3 +83,27 @@ test "the first damage ends the output, and is the one that's named" with scenar
     }
   })
 }
+
+test "a changed start, a lost last block and a joined file each have their own message"
+    with scenarios {
+  with_tool(() => {
+    file = compressed(three_blocks, "-b 8 --phases")
+    expect run_command("decompress", input: concat(["CSE2", file[4..]]))
+      == failure(1, "the start of the input is damaged")
+    expect run_command("decompress", input: concat([file[..40], file[58..]])) == CommandResult {
+      ..failure(1, "the end of the input is damaged, or a block is missing"),
+      stdout: three_blocks[..16],
+    }
+
+    expect run_command("list", input: file + file) == CommandResult {
+      ..failure(1, "there's more data after the last block"),
+      stdout: """
+        block                   bytes      stored    bits a byte
+        1                           8          18         18.000
+        2                           8          18         18.000
+        3                           8          18         18.000
+
+        """,
+    }
+  })
+}

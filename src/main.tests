@@ -1,5 +1,6 @@
 // These tests run the real main on a simulated machine. So do report_command.tests,
 // list_command.tests, damage.tests and saving.tests, which share the helpers here.
+import codec
 import server/scenarios { CommandResult, read_file, read_file_bytes, run_command, write_file }
 
 pub const poem = "the rain in spain stays mainly in the plain\n"
@@ -61,14 +62,25 @@ test "a file that's made with phases is restored unasked" with scenarios {
   })
 }
 
+test "a file in the first format is restored with no warning" with scenarios {
+  file = codec.from_hex("435345312200000008000000130a0a12772071473f5b5c000000000000000000130a0a12")
+    else panic("not hex")
+  with_tool(() => {
+    expect run_command("decompress", input: file) == CommandResult { stdout: "FE".repeat(17) }
+  })
+}
+
 test "a mistake on the command line exits with 2" with scenarios {
   with_tool(() => {
     expect run_command("compress x") == failure(2, "\"x\": no such file or folder")
     expect run_command("compress poem -o ./poem")
       == failure(2, "the output would replace the input")
     for size in ["0", "129M", "big"] {
-      refused = run_command("compress poem -b {size}")
-      expect refused.exit_code == 2 and refused.stderr.contains("must be a size from 1 to 128M")
+      for command in ["compress", "report"] {
+        refused = run_command("{command} poem -b {size}")
+        expect refused.exit_code == 2 and refused.stdout == ""
+        expect refused.stderr.contains("must be a size from 1 to 128M")
+      }
     }
   })
 }

@@ -54,6 +54,28 @@ test "a report with phases" with scenarios {
   })
 }
 
+test "a report with phases adds up all eight in a row, and lengths that write nothing share one"
+    with scenarios {
+  with_tool(() => {
+    expect run_command("report --phases", input: "AB") == CommandResult {
+      stdout: """
+        length                visited     written           bits
+        1                           0           8          12.68
+        2                           2           1           1.00
+        3-7                         5           0           0.00
+        8                           1           1           2.58
+        period                                              1.00
+        rotation                                            1.00
+        framing                                           253.74
+        total                       8          10         272.00
+
+        2 bytes in 1 block became 34 bytes, or 136.000 bits a byte, with phases.
+
+        """,
+    }
+  })
+}
+
 // Returns the first 233 letters of the Fibonacci word, which has counts to write at long lengths.
 fn fibonacci_word() -> Text {
   var word = "a", next = "ab"
