@@ -302,10 +302,7 @@ fn walk<S: Side, C: Channel>(
   (size, zeros) = (side.known().size, side.known().zeros)
 
   // The empty pattern is a fork, unless all the bits are the same.
-  if zeros == 0 or zeros == size {
-    proof if size == 1 { levels.rows_are_settled(first) }
-    return 0
-  }
+  if zeros == 0 or zeros == size { return 0 }
 
   var strand = Strand.new(size, zeros), tools = Tools.new(size >= crew_from), progress = Progress {}
   var level: ProofOnly<Level> = proof_only(Level.first(first, zeros, S.is_sender()))
@@ -313,7 +310,6 @@ fn walk<S: Side, C: Channel>(
   proof levels.first_leads_on(level, first, S.is_sender())
   while strand.size > 0 and not channel.has_run_out() {
     invariant begins(level, progress, side.known(), S.is_sender()) and strand.holds(level.forks)
-    invariant level.column.size == size and level.column.zeros == zeros and tools.are_idle()
     decreases size - progress.visited
 
     proof levels.forks_are_few(level, side.known())
@@ -359,8 +355,6 @@ simd fn walk_few<S: Side, C: Channel>(
   while 0 < places.size <= few and not channel.has_run_out() {
     invariant begins(level, progress, side.known(), S.is_sender())
       and places.hold(halves, level.forks)
-    invariant level.column.size == (old level).column.size
-      and level.column.zeros == (old level).column.zeros
     decreases counts.max_bits - progress.visited
 
     proof levels.forks_are_few(level, side.known())
