@@ -55,7 +55,8 @@ These hold with `--phases` and without it.
 - A list's heading waits for the first row, or for the end of a sound file that has no blocks.
 
 ### Inputs and outputs
-- An output that's a pipe, a terminal or a link to a standard stream gets what standard output would.
+- An output that's a pipe, a terminal or a link to a standard stream gets what standard output
+  would.
 - An interrupted run's partial file stays until the same output is next written from some other
   input.
 - A named output is refused if it's the named input, even if that isn't a regular file. So is one
